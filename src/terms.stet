@@ -1,0 +1,26 @@
+// The terms that the orchestra and the hotel agreed.
+import json { Json }
+import ./input { Invalid }
+import ./money { Rate }
+
+pub data Terms {
+  rates: Map<Text, Rate>,  // For one room for one night, by normalized room type.
+}
+
+Terms is Json
+
+pub fn parse(text: Str) -> Terms {
+  written = json.decode_strict<Terms>(text) catch e { fail Invalid { message: "{e}" } }
+  var rates = Map<Text, Rate>()
+  for label, rate in written.rates {
+    room_type = input.normalize(label)
+    if room_type.is_empty() { fail Invalid { message: "a rate has no room type" } }
+    if rates.has(room_type) {
+      fail Invalid { message: "there are two rates for \"{room_type}\"" }
+    }
+
+    rates[room_type] = rate
+  }
+
+  Terms { ..written, rates }
+}

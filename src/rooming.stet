@@ -1,0 +1,81 @@
+// The rooming list: who was meant to sleep where, and so which rooms were booked on each night.
+import csv
+import time { Date }
+import unicode
+import ./input { invalid }
+import ./money { Rate }
+import ./terms { Terms }
+
+// A player's name, as the list first spells it.
+pub type Player = Text
+
+// One row of the list. Players share a room by having the same label in `room`, which needn't be
+// the hotel's room number.
+pub data Stay {
+  line: Int,
+  room: Text,
+  room_type: Text,
+  rate: Rate,
+  player: Player,
+  arrive: Date,
+  depart: Date,
+}
+
+// One room for one night, which is named by the date of its evening.
+pub data Booking { night: Date, room: Text, room_type: Text, rate: Rate, players: List<Player> }
+
+pub type RoomingList { pub readonly stays: List<Stay> }
+
+data Row { room: Text, room_type: Text, name: Text, arrive: Date, depart: Date }
+Row is csv.Csv { room_type as "type" }
+
+pub fn Stay.covers(self, night: Date) -> Bool { @arrive <= night < @depart }
+
+fn Stay.overlaps(self, other: Stay) -> Bool { @arrive < other.depart and other.arrive < @depart }
+
+pub fn parse(text: Str, terms: Terms) -> RoomingList {
+  var stays = List<Stay>(), spellings = Map<Text, Player>()
+  for (line, row) in input.read_rows<Row>(text) {
+    room = input.normalize_room(row.room)
+    room_type = input.normalize(row.room_type)
+    name = unicode.words(row.name).list().join(" ")
+    if room.is_empty() or name.is_empty() { fail invalid(line, "a stay needs a room and a name") }
+    if row.depart <= row.arrive {
+      fail invalid(line, "the departure must be after the arrival")
+    }
+
+    rate = terms.rates.get(room_type)
+      else fail invalid(line, "the terms have no rate for \"{room_type}\"")
+
+    player = spellings.get_or_insert(unicode.name_key(name), name)
+    stay = Stay { line, room, room_type, rate, player, arrive: row.arrive, depart: row.depart }
+    for earlier in stays { check_compatible(stay, earlier) }
+    stays.push(stay)
+  }
+
+  RoomingList { stays }
+}
+
+fn check_compatible(stay: Stay, earlier: Stay) {
+  if not stay.overlaps(earlier) { return }
+  if stay.player == earlier.player {
+    fail invalid(stay.line, "{stay.player} already has a bed on line {earlier.line}")
+  }
+
+  if stay.room == earlier.room and stay.room_type != earlier.room_type {
+    fail invalid(stay.line, "room {stay.room} has another type on line {earlier.line}")
+  }
+}
+
+pub fn RoomingList.players(self) -> List<Player> { Set.of(@stays.map(stay => stay.player)).keys() }
+
+pub fn RoomingList.bookings_on(self, night: Date) -> List<Booking> {
+  stays_by_room = @stays.filter(stay => stay.covers(night)).group_by(stay => stay.room)
+  stays_by_room.map((room, stays) => Booking {
+    night,
+    room,
+    room_type: stays[0].room_type,
+    rate: stays[0].rate,
+    players: stays.map(stay => stay.player),
+  })
+}

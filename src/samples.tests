@@ -1,0 +1,20 @@
+// Inputs that the tests of several modules share.
+import time { Date }
+import ./rooming { RoomingList }
+import ./terms { Terms }
+
+pub const rates = `"rates": {"single": 100, "twin": 140, "triple": 180, "suite": 250}`
+
+pub fn plain_terms() -> Terms { terms.parse("\{{rates}}") }
+
+// A day in March 2027.
+pub fn march(day: Int) -> Date { Date.of(2027, 3, day) else panic("March has no such day") }
+
+// Each row is room,type,name,arrive,depart, where 3/1 is short for 2027-03-01.
+pub fn list_of(rows: [Str]) -> RoomingList {
+  rooming.parse(sheet("room,type,name,arrive,depart", rows), plain_terms())
+}
+
+pub fn sheet(headings: Str, rows: [Str]) -> Text {
+  "{headings}\n{rows.join("\n")}\n".replace("3/", "2027-03-0")
+}

@@ -1,5 +1,7 @@
 // Inputs that the tests of several modules share.
 import time { Date }
+import ./bill { Line }
+import ./names { Roster }
 import ./rooming { RoomingList }
 import ./terms { Terms }
 
@@ -13,6 +15,11 @@ pub fn march(day: Int) -> Date { Date.of(2027, 3, day) else panic("March has no 
 // Each row is room,type,name,arrive,depart, where 3/1 is short for 2027-03-01.
 pub fn list_of(rows: [Str]) -> RoomingList {
   rooming.parse(sheet("room,type,name,arrive,depart", rows), plain_terms())
+}
+
+// Each row is date,room,type,guest,charge,amount.
+pub fn bill_of(list: RoomingList, rows: [Str]) -> List<Line> {
+  bill.parse(sheet("date,room,type,guest,charge,amount", rows), Roster(list.players()))
 }
 
 pub fn sheet(headings: Str, rows: [Str]) -> Text {

@@ -1,0 +1,110 @@
+// The hotel's bill. A hotel may split one room night between roommates, post it twice, or reverse
+// it and post it again, so the lines for one room night are gathered into a single charge.
+import csv
+import time { Date }
+import unicode
+import ./input { invalid }
+import ./money { Amount, Money }
+import ./names { Roster }
+import ./rooming { Player }
+
+pub type Kind = room
+
+pub data Line {
+  number: Int,
+  kind: Kind,
+  night: Date,
+  room: Text,
+  room_type: Text,
+  guests: List<Text>,
+  players: List<Player>,  // Those of the guests who are on the rooming list.
+  amount: Amount,
+}
+
+pub data Charge {
+  lines: List<Int>,
+  kind: Kind,
+  night: Date,
+  room: Text,
+  room_type: Text,  // This is empty if the bill doesn't say.
+  guests: List<Text>,
+  players: List<Player>,
+  amount: Money,
+  is_reversed: Bool,  // Credits cancel it, so it's as if it had never been posted.
+}
+
+data Row { date: Date, room: Text, room_type: Text, guest: Text, charge: Text, amount: Text }
+Row is csv.Csv { room_type as "type" }
+
+const guest_separators = ascii_set(";&+")
+
+pub fn parse(text: Str, roster: Roster) -> List<Line> {
+  input.read_rows<Row>(text).map(((number, row)) => parse_line(number, row, roster))
+}
+
+fn parse_line(number: Int, row: Row, roster: Roster) -> Line {
+  kinds = Kind.all.map(kind => kind.name).join(", ")
+  kind = Kind.from_name(input.normalize(row.charge))
+    else fail invalid(number, "\"{row.charge}\" isn't a kind of charge. Use one of: {kinds}")
+  amount = money.parse_amount(row.amount)
+    else fail invalid(number, "\"{row.amount}\" isn't an amount such as 1400.00 or -25,50")
+  room = input.normalize_room(row.room)
+  if kind == :room and room.is_empty() { fail invalid(number, "a room night needs a room number") }
+
+  guests = row.guest.split_in(guest_separators)
+    .map(guest => unicode.words(guest).list().join(" "))
+    .filter(guest => not guest.is_empty())
+  var players = List<Player>()
+  for guest in guests {
+    candidates = roster.candidates(guest)
+    if candidates.size > 1 {
+      fail invalid(number, "\"{guest}\" could be {candidates.join(" or ")}. Write the name in full")
+    }
+
+    for player in candidates { players.push_unique(player) }
+  }
+
+  room_type = input.normalize(row.room_type)
+  Line { number, kind, night: row.date, room, room_type, guests, players, amount }
+}
+
+pub fn gather(lines: [Line]) -> List<Charge> {
+  lines.group_by(line => (line.kind, line.night, line.room)).values().map(group => merge(group))
+}
+
+fn merge(lines: [Line]) -> Charge {
+  first = lines[0]
+  amount = lines.sum(line => line.amount)
+  if amount < 0 {
+    fail invalid(
+      first.number,
+      "more is credited than was charged. Give a credit the night and room of what it corrects",
+    )
+  }
+
+  standing = standing_lines(lines)
+  Charge {
+    lines: lines.map(line => line.number),
+    kind: first.kind,
+    night: first.night,
+    room: first.room,
+    room_type: standing.last_where(line => not line.room_type.is_empty())?.room_type else "",
+    guests: Set.of(standing.flat_map(line => line.guests)).keys(),
+    players: Set.of(standing.flat_map(line => line.players)).keys(),
+    amount,
+    is_reversed: amount == 0 and lines.all(line => line.amount != 0),
+  }
+}
+
+// The postings that no credit takes back in full. Only these say who was in the room.
+fn standing_lines(lines: [Line]) -> List<Line> {
+  var standing = lines.filter(line => line.amount >= 0)
+  for credit in lines.filter(line => line.amount < 0) {
+    at = standing.find_where(line => line.amount == -credit.amount and line.guests == credit.guests)
+      else standing.find_where(line => line.amount == -credit.amount)
+      else continue
+    _ = standing.remove(at)
+  }
+
+  standing
+}

@@ -1,0 +1,57 @@
+import ./input { Invalid }
+import ./samples { bill_of, list_of }
+
+fn charges(rows: [Str]) -> List<Charge> {
+  gather(bill_of(list_of(["1,twin,Ann Lee,3/1,3/3", "1,twin,Bo Lee,3/1,3/3"]), rows))
+}
+
+fn only_charge(rows: [Str]) -> Charge {
+  [charge] = charges(rows) else panic("expected one charge")
+  charge
+}
+
+test "a line may name several guests, not all of them players" {
+  charge = only_charge([`3/1,101,TWIN,"LEE, ANN & Sam Fox",Room,140`])
+  expect charge.guests == ["LEE, ANN", "Sam Fox"] and charge.players == ["Ann Lee"]
+}
+
+test "halves of a room and its tax are one charge" {
+  charge = only_charge(["3/1,101,twin,Ann,room,65", "3/1,101,twin,Bo,room,65", "3/1,101,,,room,10"])
+  expect charge.amount == 140 and charge.lines == [2, 3, 4] and charge.room_type == "twin"
+  expect charge.players == ["Ann Lee", "Bo Lee"]
+}
+
+test "other nights and other rooms are other charges" {
+  rows = ["3/1,101,twin,Ann,room,140", "3/2,101,twin,Ann,room,140", "3/1,102,twin,Bo,room,140"]
+  expect charges(rows).size == 3
+}
+
+test "a reversed line doesn't say who was in the room" {
+  charge =
+    only_charge(["3/1,101,twin,Bo,room,140", "3/1,101,suite,Ann,room,250", "3/1,101,,,room,-250"])
+  expect charge.amount == 140 and charge.room_type == "twin" and charge.players == ["Bo Lee"]
+  expect not charge.is_reversed
+}
+
+test "a room that's billed at nothing was slept in, and one that's reversed wasn't" {
+  expect not only_charge(["3/1,101,twin,Ann,room,0"]).is_reversed
+  expect only_charge(["3/1,101,twin,Ann,room,140", "3/1,101,twin,Ann,room,-140"]).is_reversed
+}
+
+test "a line that would take a guess is refused" {
+  (row, message) = each(
+    ("3/1,101,twin,Lee,room,140", `"Lee" could be Ann Lee or Bo Lee`),
+    ("3/1,101,twin,Ann,room,1.400", `"1.400" isn't an amount`),
+    ("3/1,101,twin,Ann,rom,140", `"rom" isn't a kind of charge`),
+    ("3/1,,twin,Ann,room,140", "a room night needs a room number"),
+    ("3/1,101,twin,Ann,room,-140", "more is credited than was charged"),
+  )
+  refusal = {
+    _ = charges([row])
+    ""
+  } catch Invalid(e) {
+    e.message
+  }
+
+  expect refusal.starts_with("line 2: {message}")
+}

@@ -33,6 +33,8 @@ pub data Charge {
   is_reversed: Bool,  // Credits cancel it, so it's as if it had never been posted.
 }
 
+pub fn Charge.is_occupied_room(self) -> Bool { @kind == :room and not @is_reversed }
+
 data Row { date: Date, room: Text, room_type: Text, guest: Text, charge: Text, amount: Text }
 Row is csv.Csv { room_type as "type" }
 

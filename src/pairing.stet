@@ -1,0 +1,106 @@
+// Decides which booking each charge on the bill stands for. Room numbers change at the front desk,
+// players swap beds, and a bill may name only one occupant. So every possible pair is scored, and
+// each night gets the pairing with the highest total.
+import graph
+import ./bill { Charge }
+import ./rooming { Booking, Player, RoomingList }
+
+pub data Pair { charge: Charge, booking: Booking? }
+
+// What a charge and a booking have in common.
+type Evidence = name_and_type | type_only | name_only | nothing
+
+// How far a charge's names can be relied on.
+type Standing =
+  | present   // A room with a player who's on the list tonight, and is billed in no other room.
+  | unnamed   // A room with no guest's name.
+  | repeated  // A room whose players are also billed elsewhere, so it may be a double charge.
+  | excluded  // It can't stand for any booking.
+
+// A score of 0 forbids the pair. The gaps between the scores matter:
+// - A player who's present gets a booking before anything else is weighed.
+// - Type beats name, so that two players who trade rooms aren't an upgrade and a downgrade.
+// - Having nothing in common costs so much that two upgrades aren't mistaken for a trade.
+table score(standing: Standing, evidence: Evidence) -> u32 {
+  :present or :unnamed | :name_and_type => 1_000_000
+  :present or :unnamed | :type_only     => 999_800
+  :present or :unnamed | :name_only     => 999_700
+  :present             | :nothing       => 990_000
+  :repeated            | :name_and_type => 320
+  :repeated            | :type_only     => 120
+  :repeated            | :name_only     => 20
+  _                    | _              => 0
+}
+
+const top_score: u32 = 1_000_001
+
+// Returns a pair for each charge, in the same order.
+pub fn pair(list: RoomingList, charges: [Charge]) -> List<Pair> {
+  var pairs = charges.map(charge => Pair { charge, booking: none })
+  positions = List.filled_by(charges.size, at => at)
+  for night, tonight in positions.group_by(at => charges[at].night) {
+    bookings = pair_night(list.bookings_on(night), tonight.map(at => charges[at]))
+    for row, at in tonight { pairs[at].booking = bookings[row] }
+  }
+
+  pairs
+}
+
+// Returns each charge's booking.
+fn pair_night(bookings: [Booking], charges: [Charge]) -> List<Booking?> {
+  listed = Set.of(bookings.flat_map(booking => booking.players))
+  var room_counts = Map<Player, Int>()
+  for charge in charges.filter(charge => charge.is_occupied_room()) {
+    for player in charge.players { room_counts.increment(player) }
+  }
+
+  var costs = List<u32>()
+  for charge in charges {
+    standing = standing_of(charge, listed, room_counts)
+    for booking in bookings {
+      costs.push(top_score - score_pair(charge, standing, booking))
+    }
+  }
+
+  var chosen = List<Booking?>.filled(charges.size, none)
+  for row, assigned in graph.min_cost_assignment(charges.size, bookings.size, costs) {
+    column = assigned else continue
+    if costs[row * bookings.size + column] < top_score { chosen[row] = bookings[column] }
+  }
+
+  chosen
+}
+
+fn standing_of(charge: Charge, listed: Set<Player>, room_counts: Map<Player, Int>) -> Standing {
+  if not charge.is_occupied_room() { return :excluded }
+  if charge.guests.is_empty() { return :unnamed }
+  on_list = charge.players.filter(player => listed.has(player))
+  if on_list.is_empty() { return :excluded }
+  if on_list.any(player => room_counts.get(player) == 1) { :present } else { :repeated }
+}
+
+fn score_pair(charge: Charge, standing: Standing, booking: Booking) -> u32 {
+  base = score(standing, evidence_for(charge, booking))
+
+  // Of two pairs that are otherwise equal, the better is the one whose rate covers the charge.
+  if base > 0 and charge.amount <= booking.rate { base + 1 } else { base }
+}
+
+fn evidence_for(charge: Charge, booking: Booking) -> Evidence {
+  has_name = if charge.players.is_empty() {
+    charge.room == booking.room
+  } else {
+    charge.players.any(player => booking.players.has(player))
+  }
+
+  // The price stands in for the type if the bill gives none, or if a player's rate moved with them.
+  has_type = charge.room_type == booking.room_type
+    or (charge.amount == booking.rate and (has_name or charge.room_type.is_empty()))
+
+  match (has_name, has_type) {
+    (true, true) => :name_and_type
+    (false, true) => :type_only
+    (true, false) => :name_only
+    (false, false) => :nothing
+  }
+}

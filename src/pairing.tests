@@ -1,0 +1,48 @@
+import ./samples { bill_of, list_of }
+
+const stays: List<Str> = [
+  "A,twin,Ann,3/1,3/2",
+  "A,twin,Bo,3/1,3/2",
+  "B,twin,Cy,3/1,3/2",
+  "B,twin,Di,3/1,3/2",
+  "C,single,Ed,3/1,3/2",
+]
+
+// The label of each charge's booking, or - if it has none.
+fn paired(list_rows: [Str], bill_rows: [Str]) -> Text {
+  list = list_of(list_rows)
+  pairs = pair(list, bill.gather(bill_of(list, bill_rows)))
+  pairs.map(pair => Text(pair.booking?.room else "-")).join(" ")
+}
+
+test "one occupant's name finds the booking" {
+  expect paired(stays, ["3/1,101,twin,Di,room,140", "3/1,102,twin,Ann,room,140"]) == "B A"
+}
+
+test "roommates who turn up in two rooms have swapped with someone" {
+  expect paired(stays, ["3/1,101,twin,Ann,room,140", "3/1,102,twin,Bo,room,140"]) is "A B" | "B A"
+}
+
+test "players who trade rooms take over each other's bookings" {
+  rows = ["3/1,101,twin,Ed,room,140", "3/1,102,twin,Cy,room,140", "3/1,103,single,Bo,room,100"]
+  expect paired(stays, rows) == "A B C"
+}
+
+test "two upgrades aren't a trade" {
+  rows = ["3/1,101,twin,Ed,room,140", "3/1,102,twin,Cy,room,140", "3/1,103,suite,Bo,room,250"]
+  expect paired(stays, rows) == "C B A"
+}
+
+test "a room with no name or no type is found by what the bill does say" {
+  expect paired(stays, ["3/1,101,single,,room,100", "3/1,B,twin,,room,140"]) == "C B"
+  expect paired(stays, ["3/1,101,,Bo,room,100", "3/1,102,suite,,room,250"]) == "C -"
+}
+
+test "a stranger, a reversed room and another night get no booking" {
+  rows = ["3/1,101,twin,Zed,room,140", "3/1,102,twin,Cy,room,140", "3/1,102,,,room,-140"]
+  expect paired(stays, rows + ["3/2,103,single,Ed,room,100"]) == "- - -"
+}
+
+test "a player who's billed for two rooms gets the one that was booked" {
+  expect paired(stays, ["3/1,101,suite,Ed,room,250", "3/1,102,single,Ed,room,100"]) == "- C"
+}

@@ -3,6 +3,7 @@ import time { Date }
 import ./bill { Line }
 import ./names { Roster }
 import ./rooming { RoomingList }
+import ./statement { Statement }
 import ./terms { Terms }
 
 pub const rates = `"rates": {"single": 100, "twin": 140, "triple": 180, "suite": 250}`
@@ -20,6 +21,23 @@ pub fn list_of(rows: [Str]) -> RoomingList {
 // Each row is date,room,type,guest,charge,amount.
 pub fn bill_of(list: RoomingList, rows: [Str]) -> List<Line> {
   bill.parse(sheet("date,room,type,guest,charge,amount", rows), Roster(list.players()))
+}
+
+// `more_terms` is JSON members to go beside the rates.
+pub fn statement_of(list_rows: [Str], bill_rows: [Str], more_terms: Str = "") -> Statement {
+  members = if more_terms.is_empty() { Text(rates) } else { "{rates}, {more_terms}" }
+  list = list_of(list_rows)
+  statement.reconcile(terms.parse("\{{members}}"), list, bill_of(list, bill_rows))
+}
+
+// Who owes what, as in "orchestra 100, Ann 40, disputed 5". Those who owe nothing are left out.
+pub fn outcome(list_rows: [Str], bill_rows: [Str], more_terms: Str = "") -> Text {
+  result = statement_of(list_rows, bill_rows, more_terms)
+  var owed = Map.of_pairs([(Text("orchestra"), result.orchestra())])
+  for player, amount in result.players() { owed[player] = amount }
+  owed["disputed"] = result.disputed()
+  owed.retain((_, amount) => amount != 0)
+  owed.map((who, amount) => "{who} {amount.text().without_trailing_zeros()}").join(", ")
 }
 
 pub fn sheet(headings: Str, rows: [Str]) -> Text {

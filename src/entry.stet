@@ -1,0 +1,46 @@
+// One charge, what it turned out to be, and who pays it.
+import ./bill { Charge }
+import ./money { Money }
+import ./pairing { Pair }
+import ./rooming { Booking, Player }
+
+pub type Finding =
+  | as_listed  // The room that the list gave these players.
+  | swap       // Another room than the list gave them, with no more to pay.
+  | upgrade    // A dearer type of room than was booked.
+  | stranger   // Nobody on the charge is on the list.
+  | unbooked   // A room that no booking was left for.
+  | reversed   // The hotel took it back.
+
+pub data Share { player: Player, amount: Money }
+
+pub type Entry {
+  pub readonly charge: Charge,
+  pub readonly booking: Booking?,
+  pub readonly finding: Finding,
+  pub readonly orchestra: Money,
+  pub readonly shares: List<Share>,
+  pub readonly disputed: Money,
+}
+
+// Whatever isn't given to the orchestra or to a player is disputed.
+pub fn Entry.new(
+  pair: Pair,
+  finding: Finding,
+  orchestra: Money = 0,
+  take shares: List<Share> = [],
+) -> Entry {
+  disputed = pair.charge.amount - orchestra - shares.sum(share => share.amount)
+  Entry { charge: pair.charge, booking: pair.booking, finding, orchestra, shares, disputed }
+}
+
+pub fn Entry.private(self) -> Money { @shares.sum(share => share.amount) }
+
+// The first players get any odd cents. With no players, there are no shares.
+pub fn share_evenly(amount: Money, players: [Player]) -> List<Share> {
+  if amount == 0 { return [] }
+  parts = amount.split_by_weights(List.filled(players.size, 1)) else return []
+  List.filled_by(players.size, at => Share { player: players[at], amount: parts[at] })
+}
+
+expect share_evenly(1, ["a", "b", "c"]).map(share => share.amount) == [0.34, 0.33, 0.33]

@@ -1,0 +1,50 @@
+// Who pays for a room that was slept in.
+import time { Date }
+import ./bill { Charge }
+import ./entry { Entry, Finding, share_evenly }
+import ./pairing { Pair }
+import ./rooming { Booking, Player }
+import ./terms { Terms }
+
+// The nights on which the bill names each player in a room.
+pub type Sightings = Set<(Date, Player)>
+
+pub fn sightings(charges: [Charge]) -> Sightings {
+  rooms = charges.filter(charge => charge.is_occupied_room())
+  Set.of(rooms.flat_map(room => room.players.map(player => (room.night, player))))
+}
+
+// Who slept in the room. If the bill names just one of the listed roommates, the others are taken
+// to be there too, unless it names them in another room.
+pub fn occupants(pair: Pair, seen: Sightings) -> List<Player> {
+  charge = pair.charge
+  booking = pair.booking else return charge.players
+  if charge.guests.size > 1 or not has_listed_players(charge, booking) { return charge.players }
+  charge.players + booking.players.filter(player => not seen.has((charge.night, player)))
+}
+
+fn has_listed_players(charge: Charge, booking: Booking) -> Bool {
+  charge.players.all(player => booking.players.has(player))
+}
+
+pub fn is_moved(charge: Charge, booking: Booking) -> Bool {
+  has_other_type = not charge.room_type.is_empty() and charge.room_type != booking.room_type
+  has_other_type or not has_listed_players(charge, booking)
+}
+
+// The orchestra pays up to the rate that it booked, and the occupants pay the rest of the agreed
+// rate for the room that they had. A type with no agreed rate is held to the booked one.
+pub fn settle_booked(pair: Pair, booking: Booking, occupants: [Player], terms: Terms) -> Entry {
+  charge = pair.charge
+  finding: Finding = if is_moved(charge, booking) { :swap } else { :as_listed }
+  if charge.amount == booking.rate { return Entry(pair, finding, orchestra: charge.amount) }
+
+  accepted = min(charge.amount, terms.rates.get(charge.room_type) else booking.rate)
+  if accepted <= booking.rate { return Entry(pair, finding, orchestra: accepted) }
+  Entry(pair, :upgrade, booking.rate, share_evenly(accepted - booking.rate, occupants))
+}
+
+pub fn settle_unbooked(pair: Pair) -> Entry {
+  is_stranger = pair.charge.players.is_empty() and not pair.charge.guests.is_empty()
+  Entry(pair, if is_stranger { :stranger } else { :unbooked })
+}

@@ -1,0 +1,18 @@
+The orchestra owes    860.00
+Players owe           300.00
+To dispute             15.00
+The bill's total    1,175.00
+
+What each player owes (the others owe nothing)
+Player        Owes  Date        Room  Amount  For
+Emil Novak  300.00
+                    2027-03-01  305   150.00  upgrade to suite from booking 3 (single, Emil Novak)
+                    2027-03-02  305   150.00  upgrade to suite from booking 3 (single, Emil Novak)
+
+Charges to dispute
+Date        Room  Guest     Lines  Billed  Disputed  Why
+2027-03-02  204   ADE/FEMI  8      115.00     15.00  the agreed rate is 100.00
+
+Room swaps
+Date        Room  Guest      Lines  Change
+2027-03-02  202   COSTA/BEA  6      twin in place of booking 2 (twin, Chloe Park & Dana Roth)

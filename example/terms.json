@@ -1,0 +1,3 @@
+{
+  "rates": { "single": 100.00, "twin": 140.00, "suite": 250.00 }
+}

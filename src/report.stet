@@ -1,0 +1,114 @@
+// The statement as the travel manager reads it.
+import unicode { Align }
+import ./entry { Entry }
+import ./money { Money }
+import ./rooming { Booking, Player }
+import ./statement { Statement }
+import ./input
+
+pub fn text(statement: Statement) -> Text {
+  entries = statement.entries.sorted_by(entry => entry.charge.night)
+  owed = statement.players()
+  sections = [summary(statement, owed), players(entries, owed), disputes(entries), swaps(entries)]
+  sections.filter(section => not section.is_empty()).join("\n")
+}
+
+fn summary(statement: Statement, owed: Map<Player, Money>) -> Text {
+  rows: List<List<Text>> = [
+    ["The orchestra owes", shown(statement.orchestra())],
+    ["Players owe", shown(owed.values().sum())],
+    ["To dispute", shown(statement.disputed())],
+    ["The bill's total", shown(statement.billed())],
+  ]
+  unicode.format_table(rows, [:left, :right])
+}
+
+fn players(entries: [Entry], owed: Map<Player, Money>) -> Text {
+  var items = Map<Player, List<List<Text>>>()
+  for entry in entries {
+    for share in entry.shares {
+      items.get_or_insert(share.player, []).push([
+        "",
+        "",
+        "{entry.charge.night}",
+        entry.charge.room,
+        shown(share.amount),
+        describe(entry),
+      ])
+    }
+  }
+
+  var rows = List<List<Text>>()
+  for player in owed.keys().sorted_by(player => input.normalize(player)) {
+    rows.push([player, shown(owed[player])])
+    rows.append(items[player])
+  }
+
+  section(
+    "What each player owes (the others owe nothing)",
+    ["Player", "Owes", "Date", "Room", "Amount", "For"],
+    [:left, :right, :left, :left, :right],
+    rows,
+  )
+}
+
+fn disputes(entries: [Entry]) -> Text {
+  rows = entries.filter(entry => entry.disputed != 0).map(entry => {
+    identify(entry) + [shown(entry.charge.amount), shown(entry.disputed), dispute_reason(entry)]
+  })
+
+  section(
+    "Charges to dispute",
+    ["Date", "Room", "Guest", "Lines", "Billed", "Disputed", "Why"],
+    [:left, :left, :left, :left, :right, :right],
+    rows,
+  )
+}
+
+fn swaps(entries: [Entry]) -> Text {
+  rows = entries
+    .filter(entry => entry.finding == :swap)
+    .map(entry => identify(entry) + [describe(entry)])
+  section("Room swaps", ["Date", "Room", "Guest", "Lines", "Change"], [], rows)
+}
+
+// The cells that let the hotel find a charge on its bill.
+fn identify(entry: Entry) -> List<Text> {
+  charge = entry.charge
+  ["{charge.night}", charge.room, charge.guests.join(" & "), charge.lines.map(n => "{n}").join(" ")]
+}
+
+fn describe(entry: Entry) -> Text {
+  room_type = if entry.charge.room_type.is_empty() { "room" } else { entry.charge.room_type }
+  booked = entry.booking.map(booking => describe_booking(booking)) else "no booking"
+  match entry.finding {
+    :as_listed => booked
+    :swap => "{room_type} in place of {booked}"
+    :upgrade => "upgrade to {room_type} from {booked}"
+    :stranger => "the guest isn't on the rooming list"
+    :unbooked => "no booking is left for this room"
+    :reversed => "reversed by the hotel"
+  }
+}
+
+fn describe_booking(booking: Booking) -> Text {
+  "booking {booking.room} ({booking.room_type}, {booking.players.join(" & ")})"
+}
+
+fn dispute_reason(entry: Entry) -> Text {
+  agreed = shown(entry.charge.amount - entry.disputed)
+  match entry.finding {
+    :as_listed | :swap | :upgrade => "the agreed rate is {agreed}"
+    :stranger | :unbooked | :reversed => describe(entry)
+  }
+}
+
+// A section with no rows is left out.
+fn section(title: Str, take headings: List<Text>, alignments: [Align], rows: [List<Text>]) -> Text {
+  if rows.is_empty() { return "" }
+  var lines: List<List<Text>> = [headings]
+  lines.extend(rows)
+  "{title}\n{unicode.format_table(lines, alignments)}"
+}
+
+fn shown(amount: Money) -> Text { amount.text().with_commas() }

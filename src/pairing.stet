@@ -3,7 +3,7 @@
 // each night gets the pairing with the highest total.
 import graph
 import ./bill { Charge }
-import ./rooming { Booking, Player, RoomingList }
+import ./rooming { Booking, Player }
 
 pub data Pair { charge: Charge, booking: Booking? }
 
@@ -34,20 +34,8 @@ table score(standing: Standing, evidence: Evidence) -> u32 {
 
 const top_score: u32 = 1_000_001
 
-// Returns a pair for each charge, in the same order.
-pub fn pair(list: RoomingList, charges: [Charge]) -> List<Pair> {
-  var pairs = charges.map(charge => Pair { charge, booking: none })
-  positions = List.filled_by(charges.size, at => at)
-  for night, tonight in positions.group_by(at => charges[at].night) {
-    bookings = pair_night(list.bookings_on(night), tonight.map(at => charges[at]))
-    for row, at in tonight { pairs[at].booking = bookings[row] }
-  }
-
-  pairs
-}
-
-// Returns each charge's booking.
-fn pair_night(bookings: [Booking], charges: [Charge]) -> List<Booking?> {
+// Takes one night's bookings and charges, and returns a pair for each charge, in the same order.
+pub fn pair(bookings: [Booking], charges: [Charge]) -> List<Pair> {
   listed = Set.of(bookings.flat_map(booking => booking.players))
   var room_counts = Map<Player, Int>()
   for charge in charges.filter(charge => charge.is_occupied_room()) {
@@ -62,13 +50,13 @@ fn pair_night(bookings: [Booking], charges: [Charge]) -> List<Booking?> {
     }
   }
 
-  var chosen = List<Booking?>.filled(charges.size, none)
+  var pairs = charges.map(charge => Pair { charge, booking: none })
   for row, assigned in graph.min_cost_assignment(charges.size, bookings.size, costs) {
     column = assigned else continue
-    if costs[row * bookings.size + column] < top_score { chosen[row] = bookings[column] }
+    if costs[row * bookings.size + column] < top_score { pairs[row].booking = bookings[column] }
   }
 
-  chosen
+  pairs
 }
 
 fn standing_of(charge: Charge, listed: Set<Player>, room_counts: Map<Player, Int>) -> Standing {

@@ -1,26 +1,17 @@
 // Who pays for a room that was slept in.
-import time { Date }
 import ./bill { Charge }
 import ./entry { Entry, Finding, share_evenly }
 import ./pairing { Pair }
 import ./rooming { Booking, Player }
 import ./terms { Terms }
 
-// The nights on which the bill names each player in a room.
-pub type Sightings = Set<(Date, Player)>
-
-pub fn sightings(charges: [Charge]) -> Sightings {
-  rooms = charges.filter(charge => charge.is_occupied_room())
-  Set.of(rooms.flat_map(room => room.players.map(player => (room.night, player))))
-}
-
 // Who slept in the room. If the bill names just one of the listed roommates, the others are taken
 // to be there too, unless it names them in another room.
-pub fn occupants(pair: Pair, seen: Sightings) -> List<Player> {
+pub fn occupants(pair: Pair, named_tonight: Set<Player>) -> List<Player> {
   charge = pair.charge
   booking = pair.booking else return charge.players
   if charge.guests.size > 1 or not has_listed_players(charge, booking) { return charge.players }
-  charge.players + booking.players.filter(player => not seen.has((charge.night, player)))
+  charge.players + booking.players.filter(player => not named_tonight.has(player))
 }
 
 fn has_listed_players(charge: Charge, booking: Booking) -> Bool {

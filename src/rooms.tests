@@ -55,3 +55,7 @@ test "a stranger's room and a room too many are disputed" {
   expect statement_of(twin, rows).entries.map(entry => entry.finding)
     == [:as_listed, :unbooked, :stranger]
 }
+
+test "a booking doesn't cover another night" {
+  expect outcome(single, ["3/4,101,single,Ann,room,100"]) == "disputed 100"
+}

@@ -2,24 +2,20 @@
 import ./bill { Line }
 import ./entry { Entry }
 import ./money { Money }
-import ./pairing { Pair }
+import ./night
+import ./pairing
 import ./rooming { Player, RoomingList }
-import ./rooms { Sightings }
 import ./terms { Terms }
 
 pub data Statement { entries: List<Entry> }
 
 pub fn reconcile(terms: Terms, list: RoomingList, lines: [Line]) -> Statement {
-  charges = bill.gather(lines)
-  pairs = pairing.pair(list, charges)
-  seen = rooms.sightings(charges)
-  Statement { entries: pairs.map(pair => settle(pair, seen, terms)) }
-}
+  var entries = List<Entry>()
+  for date, charges in bill.gather(lines).group_by(charge => charge.night) {
+    entries.append(night.settle(pairing.pair(list.bookings_on(date), charges), terms))
+  }
 
-fn settle(pair: Pair, seen: Sightings, terms: Terms) -> Entry {
-  if pair.charge.is_reversed { return Entry(pair, :reversed) }
-  booking = pair.booking else return rooms.settle_unbooked(pair)
-  rooms.settle_booked(pair, booking, rooms.occupants(pair, seen), terms)
+  Statement { entries }
 }
 
 pub fn Statement.billed(self) -> Money { @entries.sum(entry => entry.charge.amount) }

@@ -1,0 +1,24 @@
+// Settles the charges of one night.
+import ./entry { Entry }
+import ./pairing { Pair }
+import ./rooming { Player }
+import ./rooms
+import ./terms { Terms }
+
+// What the night as a whole says about each of its charges.
+type Night {
+  named: Set<Player>,  // The players whom the bill names in a room.
+}
+
+// Returns an entry for each pair, in the same order.
+pub fn settle(pairs: [Pair], terms: Terms) -> List<Entry> {
+  occupied = pairs.filter(pair => pair.charge.is_occupied_room())
+  night = Night { named: Set.of(occupied.flat_map(pair => pair.charge.players)) }
+  pairs.map(pair => night.settle(pair, terms))
+}
+
+fn Night.settle(self, pair: Pair, terms: Terms) -> Entry {
+  if pair.charge.is_reversed { return Entry(pair, :reversed) }
+  booking = pair.booking else return rooms.settle_unbooked(pair)
+  rooms.settle_booked(pair, booking, rooms.occupants(pair, @named), terms)
+}

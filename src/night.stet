@@ -3,22 +3,29 @@ import ./entry { Entry }
 import ./pairing { Pair }
 import ./rooming { Player }
 import ./rooms
+import ./swaps
 import ./terms { Terms }
 
 // What the night as a whole says about each of its charges.
 type Night {
-  named: Set<Player>,  // The players whom the bill names in a room.
+  named: Set<Player>,       // The players whom the bill names in a room.
+  cost_neutral: Set<Text>,  // The rooms in swaps that changed no cost.
 }
 
 // Returns an entry for each pair, in the same order.
 pub fn settle(pairs: [Pair], terms: Terms) -> List<Entry> {
   occupied = pairs.filter(pair => pair.charge.is_occupied_room())
-  night = Night { named: Set.of(occupied.flat_map(pair => pair.charge.players)) }
+  night = Night {
+    named: Set.of(occupied.flat_map(pair => pair.charge.players)),
+    cost_neutral: swaps.cost_neutral_rooms(pairs),
+  }
+
   pairs.map(pair => night.settle(pair, terms))
 }
 
 fn Night.settle(self, pair: Pair, terms: Terms) -> Entry {
   if pair.charge.is_reversed { return Entry(pair, :reversed) }
   booking = pair.booking else return rooms.settle_unbooked(pair)
+  if @cost_neutral.has(pair.charge.room) { return Entry(pair, :swap, pair.charge.amount) }
   rooms.settle_booked(pair, booking, rooms.occupants(pair, @named), terms)
 }

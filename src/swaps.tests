@@ -1,0 +1,88 @@
+import random
+import ./samples { outcome }
+
+const two_twins: List<Str> = [
+  "A,twin,Ann,3/1,3/2",
+  "A,twin,Bo,3/1,3/2",
+  "B,twin,Cy,3/1,3/2",
+  "B,twin,Di,3/1,3/2",
+]
+
+const regrouped: List<Str> = ["3/1,101,single,Ann,room,100", "3/1,102,triple,Cy,room,180"]
+
+test "two twins become a single and a triple" {
+  expect outcome(two_twins, regrouped) == "orchestra 280"
+}
+
+test "an upgrade or an overcharge beside a swap is still found" {
+  list = two_twins + ["C,single,Ed,3/1,3/2"]
+  expect outcome(list, ["3/1,103,suite,Ed,room,250"] + regrouped) == "orchestra 380, Ed 150"
+  expect outcome(list, ["3/1,103,single,Ed,room,140"] + regrouped) == "orchestra 380, disputed 40"
+}
+
+test "an undercharge doesn't excuse an overcharge when nobody moved" {
+  expect outcome(two_twins, ["3/1,101,twin,Ann,room,160", "3/1,102,twin,Cy,room,120"])
+    == "orchestra 260, disputed 20"
+}
+
+test "a free room doesn't pay for an upgrade" {
+  list = ["A,twin,Ann,3/1,3/2", "B,single,Bo,3/1,3/2"]
+  expect outcome(list, ["3/1,101,suite,Ann,room,240", "3/1,102,single,Bo,room,0"])
+    == "orchestra 140, Ann 100"
+}
+
+test "rates that follow the players around three rooms change nothing" {
+  list = ["A,single,Ann,3/1,3/2", "B,twin,Bo,3/1,3/2", "C,suite,Cy,3/1,3/2"]
+  rows = ["3/1,101,twin,Ann,room,100", "3/1,102,suite,Bo,room,140", "3/1,103,single,Cy,room,250"]
+  expect outcome(list, rows) == "orchestra 490"
+}
+
+test "a rate may follow the roommate whom the bill doesn't name" {
+  list = two_twins[..2] + ["C,suite,Ed,3/1,3/2"]
+  expect outcome(list, ["3/1,101,twin,Ann,room,250", "3/1,102,suite,Bo,room,140"])
+    == "orchestra 390"
+}
+
+table Room | beds: Int | rate: Int {
+  single   | 1         | 100
+  twin     | 2         | 140
+  triple   | 3         | 180
+  suite    | 1         | 250
+}
+
+type Naming = one_occupant | every_occupant | nobody
+
+// Books these rooms, and then shuffles the players among the beds.
+test "however the players trade beds, the orchestra pays what it booked" (
+  booked: List<Room>,
+  naming: Naming,
+  shows_types: Bool,
+  seed: u64,
+) {
+  if booked.is_empty() { return }
+  var rng = random.new(seed), list = List<Text>(), players = List<Text>()
+  for label, room in booked {
+    for bed in 0..room.beds {
+      players.push("P{label}x{bed}")
+      list.push("L{label},{room.name},P{label}x{bed},3/1,3/2")
+    }
+  }
+
+  var bill = List<Text>()
+  rng.shuffle(edit players)
+  for number, room in booked {
+    occupants = players.split_off(players.size - room.beds)
+    guest = match naming {
+      :one_occupant => occupants[0]
+      :every_occupant => occupants.join("&")
+      :nobody => ""
+    }
+
+    shown_type = if shows_types { room.name } else { "" }
+    bill.push("3/1,{number},{shown_type},{guest},room,{room.rate}")
+  }
+
+  rng.shuffle(edit bill)
+  expect outcome(list.map(row => row[..]), bill.map(row => row[..]))
+    == "orchestra {booked.sum(room => room.rate)}"
+}

@@ -6,3 +6,4 @@ date,room,type,guest,charge,amount
 2027-03-02,202,twin,COSTA/BEA,room,140.00
 2027-03-02,305,suite,NOVAK/EMIL,room,250.00
 2027-03-02,204,single,ADE/FEMI,room,115.00
+2027-03-03,201,twin,MUELLER/ANNA,room,140.00

@@ -1,13 +1,15 @@
 The orchestra owes    860.00
-Players owe           300.00
+Players owe           440.00
 To dispute             15.00
-The bill's total    1,175.00
+The bill's total    1,315.00
 
 What each player owes (the others owe nothing)
-Player        Owes  Date        Room  Amount  For
-Emil Novak  300.00
-                    2027-03-01  305   150.00  upgrade to suite from booking 3 (single, Emil Novak)
-                    2027-03-02  305   150.00  upgrade to suite from booking 3 (single, Emil Novak)
+Player         Owes  Date        Room  Amount  For
+Anna Müller  140.00
+                     2027-03-03  201   140.00  private night (twin)
+Emil Novak   300.00
+                     2027-03-01  305   150.00  upgrade to suite from booking 3 (single, Emil Novak)
+                     2027-03-02  305   150.00  upgrade to suite from booking 3 (single, Emil Novak)
 
 Charges to dispute
 Date        Room  Guest     Lines  Billed  Disputed  Why

@@ -8,6 +8,7 @@ pub type Finding =
   | as_listed  // The room that the list gave these players.
   | swap       // Another room than the list gave them, with no more to pay.
   | upgrade    // A dearer type of room than was booked.
+  | extension  // A private night, before or after a player's listed stay.
   | stranger   // Nobody on the charge is on the list.
   | unbooked   // A room that no booking was left for.
   | reversed   // The hotel took it back.

@@ -1,5 +1,6 @@
 // Settles the charges of one night.
 import ./entry { Entry }
+import ./extensions { Extension, Presence }
 import ./pairing { Pair }
 import ./rooming { Player }
 import ./rooms
@@ -10,14 +11,16 @@ import ./terms { Terms }
 type Night {
   named: Set<Player>,       // The players whom the bill names in a room.
   cost_neutral: Set<Text>,  // The rooms in swaps that changed no cost.
+  extensions: Map<Text, Extension>,
 }
 
 // Returns an entry for each pair, in the same order.
-pub fn settle(pairs: [Pair], terms: Terms) -> List<Entry> {
+pub fn settle(pairs: [Pair], presence: Presence, terms: Terms) -> List<Entry> {
   occupied = pairs.filter(pair => pair.charge.is_occupied_room())
   night = Night {
     named: Set.of(occupied.flat_map(pair => pair.charge.players)),
     cost_neutral: swaps.cost_neutral_rooms(pairs),
+    extensions: presence.extensions(pairs),
   }
 
   pairs.map(pair => night.settle(pair, terms))
@@ -25,6 +28,10 @@ pub fn settle(pairs: [Pair], terms: Terms) -> List<Entry> {
 
 fn Night.settle(self, pair: Pair, terms: Terms) -> Entry {
   if pair.charge.is_reversed { return Entry(pair, :reversed) }
+  if @extensions.get(pair.charge.room) is some(extension) {
+    return extensions.settle(pair, extension, terms)
+  }
+
   booking = pair.booking else return rooms.settle_unbooked(pair)
   if @cost_neutral.has(pair.charge.room) { return Entry(pair, :swap, pair.charge.amount) }
   rooms.settle_booked(pair, booking, rooms.occupants(pair, @named), terms)

@@ -85,6 +85,7 @@ fn describe(entry: Entry) -> Text {
     :as_listed => booked
     :swap => "{room_type} in place of {booked}"
     :upgrade => "upgrade to {room_type} from {booked}"
+    :extension => "private night ({room_type})"
     :stranger => "the guest isn't on the rooming list"
     :unbooked => "no booking is left for this room"
     :reversed => "reversed by the hotel"
@@ -98,7 +99,7 @@ fn describe_booking(booking: Booking) -> Text {
 fn dispute_reason(entry: Entry) -> Text {
   agreed = shown(entry.charge.amount - entry.disputed)
   match entry.finding {
-    :as_listed | :swap | :upgrade => "the agreed rate is {agreed}"
+    :as_listed | :swap | :upgrade | :extension => "the agreed rate is {agreed}"
     :stranger | :unbooked | :reversed => describe(entry)
   }
 }

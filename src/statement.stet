@@ -1,6 +1,7 @@
 // Reconciles a whole bill, and adds up who owes what.
 import ./bill { Line }
 import ./entry { Entry }
+import ./extensions { Presence }
 import ./money { Money }
 import ./night
 import ./pairing
@@ -10,9 +11,11 @@ import ./terms { Terms }
 pub data Statement { entries: List<Entry> }
 
 pub fn reconcile(terms: Terms, list: RoomingList, lines: [Line]) -> Statement {
+  charges = bill.gather(lines)
+  presence = Presence(list, charges)
   var entries = List<Entry>()
-  for date, charges in bill.gather(lines).group_by(charge => charge.night) {
-    entries.append(night.settle(pairing.pair(list.bookings_on(date), charges), terms))
+  for date, tonight in charges.group_by(charge => charge.night) {
+    entries.append(night.settle(pairing.pair(list.bookings_on(date), tonight), presence, terms))
   }
 
   Statement { entries }

@@ -36,3 +36,24 @@ test "a player pays for one room a night" {
 test "a private night doesn't take a booking that someone else left empty" {
   expect outcome(single + ["B,single,Bo,3/3,3/5"], ["3/4,101,single,Ann,room,100"]) == "Ann 100"
 }
+
+const bo_stays_on: List<Str> = ["A,twin,Ann,3/3,3/4", "A,twin,Bo,3/3,3/5"]
+
+test "a room that's still under the name of a roommate who has left isn't an extension" {
+  expect outcome(bo_stays_on, ["3/4,101,twin,Ann,room,140"]) == "orchestra 140"
+  expect outcome(bo_stays_on, ["3/4,101,suite,Ann,room,250"]) == "orchestra 140, Bo 110"
+}
+
+test "nor is it when the one who stayed on had swapped into that room" {
+  others: List<Str> = ["B,twin,Cy,3/3,3/4", "B,twin,Di,3/3,3/4"]
+  expect outcome(bo_stays_on + others, ["3/4,101,twin,Cy,room,140"]) == "orchestra 140"
+}
+
+test "it is an extension if the one who stayed on has a room of their own" {
+  expect outcome(bo_stays_on, ["3/4,101,twin,Ann,room,140", "3/4,102,twin,Bo,room,140"])
+    == "orchestra 140, Ann 140"
+}
+
+test "the next player to have a room isn't a roommate" {
+  expect outcome(single + ["A,single,Bo,3/4,3/5"], ["3/4,101,single,Ann,room,100"]) == "Ann 100"
+}

@@ -15,6 +15,7 @@ type Standing =
   | present   // A room with a player who's on the list tonight, and is billed in no other room.
   | unnamed   // A room with no guest's name.
   | repeated  // A room whose players are also billed elsewhere, so it may be a double charge.
+  | off_list  // A room whose players aren't on the list tonight. It may be a private extension.
   | excluded  // It can't stand for any booking.
 
 // A score of 0 forbids the pair. The gaps between the scores matter:
@@ -29,6 +30,9 @@ table score(standing: Standing, evidence: Evidence) -> u32 {
   :repeated            | :name_and_type => 320
   :repeated            | :type_only     => 120
   :repeated            | :name_only     => 20
+  :off_list            | :name_and_type => 220
+  :off_list            | :type_only     => 70
+  :off_list            | :name_only     => 20
   _                    | _              => 0
 }
 
@@ -62,23 +66,28 @@ pub fn pair(bookings: [Booking], charges: [Charge]) -> List<Pair> {
 fn standing_of(charge: Charge, listed: Set<Player>, room_counts: Map<Player, Int>) -> Standing {
   if not charge.is_occupied_room() { return :excluded }
   if charge.guests.is_empty() { return :unnamed }
+  if charge.players.is_empty() { return :excluded }
   on_list = charge.players.filter(player => listed.has(player))
-  if on_list.is_empty() { return :excluded }
+  if on_list.is_empty() { return :off_list }
   if on_list.any(player => room_counts.get(player) == 1) { :present } else { :repeated }
 }
 
 fn score_pair(charge: Charge, standing: Standing, booking: Booking) -> u32 {
-  base = score(standing, evidence_for(charge, booking))
+  // A hotel keeps a room under one name after that guest has left and a roommate has stayed on.
+  // That's the only way for a name that's off the list to stand for a booking.
+  if standing == :off_list and booking.absent_roommates.is_empty() { return 0 }
+  names = if standing == :off_list { booking.absent_roommates[..] } else { booking.players[..] }
+  base = score(standing, evidence_for(charge, booking, names))
 
   // Of two pairs that are otherwise equal, the better is the one whose rate covers the charge.
   if base > 0 and charge.amount <= booking.rate { base + 1 } else { base }
 }
 
-fn evidence_for(charge: Charge, booking: Booking) -> Evidence {
+fn evidence_for(charge: Charge, booking: Booking, names: [Player]) -> Evidence {
   has_name = if charge.players.is_empty() {
     charge.room == booking.room
   } else {
-    charge.players.any(player => booking.players.has(player))
+    charge.players.any(player => names.has(player))
   }
 
   // The price stands in for the type if the bill gives none, or if a player's rate moved with them.

@@ -22,7 +22,14 @@ pub data Stay {
 }
 
 // One room for one night, which is named by the date of its evening.
-pub data Booking { night: Date, room: Text, room_type: Text, rate: Rate, players: List<Player> }
+pub data Booking {
+  night: Date,
+  room: Text,
+  room_type: Text,
+  rate: Rate,
+  players: List<Player>,
+  absent_roommates: List<Player>,  // They share this room with those players on other nights.
+}
 
 pub type RoomingList { pub readonly stays: List<Stay> }
 
@@ -70,12 +77,23 @@ fn check_compatible(stay: Stay, earlier: Stay) {
 pub fn RoomingList.players(self) -> List<Player> { Set.of(@stays.map(stay => stay.player)).keys() }
 
 pub fn RoomingList.bookings_on(self, night: Date) -> List<Booking> {
-  stays_by_room = @stays.filter(stay => stay.covers(night)).group_by(stay => stay.room)
-  stays_by_room.map((room, stays) => Booking {
+  @stays.group_by(stay => stay.room).filter_map((_, stays) => booking_on(night, stays))
+}
+
+// Takes all the stays in one room.
+fn booking_on(night: Date, stays: [Stay]) -> Booking? {
+  tonight = stays.filter(stay => stay.covers(night))
+  first = try tonight.first()
+  players = tonight.map(stay => stay.player)
+  absent_roommates = stays
+    .filter(other => not players.has(other.player) and tonight.any(stay => stay.overlaps(other)))
+    .map(other => other.player)
+  Booking {
     night,
-    room,
-    room_type: stays[0].room_type,
-    rate: stays[0].rate,
-    players: stays.map(stay => stay.player),
-  })
+    room: first.room,
+    room_type: first.room_type,
+    rate: first.rate,
+    players,
+    absent_roommates,
+  }
 }

@@ -11,11 +11,12 @@ pub fn occupants(pair: Pair, named_tonight: Set<Player>) -> List<Player> {
   charge = pair.charge
   booking = pair.booking else return charge.players
   if charge.guests.size > 1 or not has_listed_players(charge, booking) { return charge.players }
-  charge.players + booking.players.filter(player => not named_tonight.has(player))
+  named = charge.players.filter(player => booking.players.has(player))
+  named + booking.players.filter(player => not named_tonight.has(player))
 }
 
 fn has_listed_players(charge: Charge, booking: Booking) -> Bool {
-  charge.players.all(player => booking.players.has(player))
+  charge.players.all(player => booking.players.has(player) or booking.absent_roommates.has(player))
 }
 
 pub fn is_moved(charge: Charge, booking: Booking) -> Bool {

@@ -1,7 +1,7 @@
-The orchestra owes    860.00
+The orchestra owes    910.00
 Players owe           440.00
-To dispute             15.00
-The bill's total    1,315.00
+To dispute             65.00
+The bill's total    1,415.00
 
 What each player owes (the others owe nothing)
 Player         Owes  Date        Room  Amount  For
@@ -12,9 +12,10 @@ Emil Novak   300.00
                      2027-03-02  305   150.00  upgrade to suite from booking 3 (single, Emil Novak)
 
 Charges to dispute
-Date        Room  Guest     Lines  Billed  Disputed  Why
-2027-03-02  204   ADE/FEMI  8      115.00     15.00  the agreed rate is 100.00
+Date        Room  Guest       Lines  Billed  Disputed  Why
+2027-03-01  203   NOVAK/EMIL  6       50.00     50.00  an unused booking fee, but the room or its guest is also billed for the night
+2027-03-02  204   ADE/FEMI    10     115.00     15.00  the agreed rate is 100.00
 
 Room swaps
 Date        Room  Guest      Lines  Change
-2027-03-02  202   COSTA/BEA  6      twin in place of booking 2 (twin, Chloe Park & Dana Roth)
+2027-03-02  202   COSTA/BEA  8      twin in place of booking 2 (twin, Chloe Park & Dana Roth)

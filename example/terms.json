@@ -1,3 +1,4 @@
 {
-  "rates": { "single": 100.00, "twin": 140.00, "suite": 250.00 }
+  "rates": { "single": 100.00, "twin": 140.00, "suite": 250.00 },
+  "unused": { "fee_percent": 50 }
 }

@@ -8,7 +8,9 @@ import ./money { Amount, Money }
 import ./names { Roster }
 import ./rooming { Player }
 
-pub type Kind = room
+pub type Kind =
+  | room    // A night in a room, or part of its price.
+  | unused  // A fee for one booking that went unused for one night.
 
 pub data Line {
   number: Int,
@@ -71,7 +73,16 @@ fn parse_line(number: Int, row: Row, roster: Roster) -> Line {
 }
 
 pub fn gather(lines: [Line]) -> List<Charge> {
-  lines.group_by(line => (line.kind, line.night, line.room)).values().map(group => merge(group))
+  groups = lines.group_by(line => (line.kind, line.night, subject_of(line)))
+  groups.values().map(group => merge(group))
+}
+
+// Lines of the same kind and night are one charge if they have the same subject.
+type Subject = room(Text) | players(List<Player>) | line(Int)
+
+fn subject_of(line: Line) -> Subject {
+  if not line.room.is_empty() { return :room(line.room) }
+  if line.players.is_empty() { :line(line.number) } else { :players(line.players.sorted()) }
 }
 
 fn merge(lines: [Line]) -> Charge {

@@ -5,13 +5,16 @@ import ./pairing { Pair }
 import ./rooming { Booking, Player }
 
 pub type Finding =
-  | as_listed  // The room that the list gave these players.
-  | swap       // Another room than the list gave them, with no more to pay.
-  | upgrade    // A dearer type of room than was booked.
-  | extension  // A private night, before or after a player's listed stay.
-  | stranger   // Nobody on the charge is on the list.
-  | unbooked   // A room that no booking was left for.
-  | reversed   // The hotel took it back.
+  | as_listed   // The room that the list gave these players.
+  | swap        // Another room than the list gave them, with no more to pay.
+  | upgrade     // A dearer type of room than was booked.
+  | extension   // A private night, before or after a player's listed stay.
+  | stranger    // Nobody on the charge is on the list.
+  | unbooked    // A room that no booking was left for.
+  | unused      // A fee for a booking that stayed empty.
+  | slept_in    // A fee for a room or a player that's also billed as staying.
+  | none_empty  // A fee that no empty booking was left for.
+  | reversed    // The hotel took it back.
 
 pub data Share { player: Player, amount: Money }
 

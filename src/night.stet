@@ -1,6 +1,7 @@
 // Settles the charges of one night.
 import ./entry { Entry }
 import ./extensions { Extension, Presence }
+import ./fees
 import ./pairing { Pair }
 import ./rooming { Player }
 import ./rooms
@@ -9,6 +10,7 @@ import ./terms { Terms }
 
 // What the night as a whole says about each of its charges.
 type Night {
+  occupied: Set<Text>,      // The numbers of the rooms that were slept in.
   named: Set<Player>,       // The players whom the bill names in a room.
   cost_neutral: Set<Text>,  // The rooms in swaps that changed no cost.
   extensions: Map<Text, Extension>,
@@ -18,6 +20,7 @@ type Night {
 pub fn settle(pairs: [Pair], presence: Presence, terms: Terms) -> List<Entry> {
   occupied = pairs.filter(pair => pair.charge.is_occupied_room())
   night = Night {
+    occupied: Set.of(occupied.map(pair => pair.charge.room)),
     named: Set.of(occupied.flat_map(pair => pair.charge.players)),
     cost_neutral: swaps.cost_neutral_rooms(pairs),
     extensions: presence.extensions(pairs),
@@ -28,6 +31,13 @@ pub fn settle(pairs: [Pair], presence: Presence, terms: Terms) -> List<Entry> {
 
 fn Night.settle(self, pair: Pair, terms: Terms) -> Entry {
   if pair.charge.is_reversed { return Entry(pair, :reversed) }
+  match pair.charge.kind {
+    :room => @settle_room(pair, terms)
+    :unused => fees.settle(pair, @occupied, @named, terms)
+  }
+}
+
+fn Night.settle_room(self, pair: Pair, terms: Terms) -> Entry {
   if @extensions.get(pair.charge.room) is some(extension) {
     return extensions.settle(pair, extension, terms)
   }

@@ -3,7 +3,9 @@
 // each night gets the pairing with the highest total.
 import graph
 import ./bill { Charge }
+import ./money { Money }
 import ./rooming { Booking, Player }
+import ./terms { Terms }
 
 pub data Pair { charge: Charge, booking: Booking? }
 
@@ -16,12 +18,17 @@ type Standing =
   | unnamed   // A room with no guest's name.
   | repeated  // A room whose players are also billed elsewhere, so it may be a double charge.
   | off_list  // A room whose players aren't on the list tonight. It may be a private extension.
+  | fee       // An unused booking fee.
+  // One that names a player who's billed in a room, and so may have moved out of theirs.
+  | doubted_fee
   | excluded  // It can't stand for any booking.
 
 // A score of 0 forbids the pair. The gaps between the scores matter:
 // - A player who's present gets a booking before anything else is weighed.
 // - Type beats name, so that two players who trade rooms aren't an upgrade and a downgrade.
 // - Having nothing in common costs so much that two upgrades aren't mistaken for a trade.
+// - A fee never takes a booking from a room that's surely occupied, but does from a doubtful one.
+// - A fee's type outweighs a room's, so that an upgrade doesn't take a booking that was left empty.
 table score(standing: Standing, evidence: Evidence) -> u32 {
   :present or :unnamed | :name_and_type => 1_000_000
   :present or :unnamed | :type_only     => 999_800
@@ -33,24 +40,36 @@ table score(standing: Standing, evidence: Evidence) -> u32 {
   :off_list            | :name_and_type => 220
   :off_list            | :type_only     => 70
   :off_list            | :name_only     => 20
+  :fee                 | :name_and_type => 150
+  :fee                 | :type_only     => 130
+  :fee                 | :name_only     => 100
+  :fee                 | :nothing       => 10
+  :doubted_fee         | :name_and_type => 40
+  :doubted_fee         | :name_only     => 30
   _                    | _              => 0
 }
 
 const top_score: u32 = 1_000_001
 
 // Takes one night's bookings and charges, and returns a pair for each charge, in the same order.
-pub fn pair(bookings: [Booking], charges: [Charge]) -> List<Pair> {
+pub fn pair(bookings: [Booking], charges: [Charge], terms: Terms) -> List<Pair> {
   listed = Set.of(bookings.flat_map(booking => booking.players))
-  var room_counts = Map<Player, Int>()
+  var room_counts = Map<Player, Int>(), occupied = Set<Text>()
   for charge in charges.filter(charge => charge.is_occupied_room()) {
+    occupied.add(charge.room)
     for player in charge.players { room_counts.increment(player) }
   }
 
   var costs = List<u32>()
   for charge in charges {
-    standing = standing_of(charge, listed, room_counts)
+    standing = match charge.kind {
+      _ if charge.is_reversed => Standing.excluded
+      :room => room_standing(charge, listed, room_counts)
+      :unused => fee_standing(charge, occupied, room_counts)
+    }
+
     for booking in bookings {
-      costs.push(top_score - score_pair(charge, standing, booking))
+      costs.push(top_score - score_pair(charge, standing, booking, terms))
     }
   }
 
@@ -63,8 +82,7 @@ pub fn pair(bookings: [Booking], charges: [Charge]) -> List<Pair> {
   pairs
 }
 
-fn standing_of(charge: Charge, listed: Set<Player>, room_counts: Map<Player, Int>) -> Standing {
-  if not charge.is_occupied_room() { return :excluded }
+fn room_standing(charge: Charge, listed: Set<Player>, room_counts: Map<Player, Int>) -> Standing {
   if charge.guests.is_empty() { return :unnamed }
   if charge.players.is_empty() { return :excluded }
   on_list = charge.players.filter(player => listed.has(player))
@@ -72,18 +90,24 @@ fn standing_of(charge: Charge, listed: Set<Player>, room_counts: Map<Player, Int
   if on_list.any(player => room_counts.get(player) == 1) { :present } else { :repeated }
 }
 
-fn score_pair(charge: Charge, standing: Standing, booking: Booking) -> u32 {
+fn fee_standing(charge: Charge, occupied: Set<Text>, room_counts: Map<Player, Int>) -> Standing {
+  if occupied.has(charge.room) { return :excluded }
+  if charge.players.any(player => room_counts.has(player)) { :doubted_fee } else { :fee }
+}
+
+fn score_pair(charge: Charge, standing: Standing, booking: Booking, terms: Terms) -> u32 {
   // A hotel keeps a room under one name after that guest has left and a roommate has stayed on.
   // That's the only way for a name that's off the list to stand for a booking.
   if standing == :off_list and booking.absent_roommates.is_empty() { return 0 }
   names = if standing == :off_list { booking.absent_roommates[..] } else { booking.players[..] }
-  base = score(standing, evidence_for(charge, booking, names))
+  price: Money = if charge.kind == :unused { terms.unused_fee(booking.rate) } else { booking.rate }
+  base = score(standing, evidence_for(charge, booking, names, price))
 
-  // Of two pairs that are otherwise equal, the better is the one whose rate covers the charge.
-  if base > 0 and charge.amount <= booking.rate { base + 1 } else { base }
+  // Of two pairs that are otherwise equal, the better is the one whose price covers the charge.
+  if base > 0 and charge.amount <= price { base + 1 } else { base }
 }
 
-fn evidence_for(charge: Charge, booking: Booking, names: [Player]) -> Evidence {
+fn evidence_for(charge: Charge, booking: Booking, names: [Player], price: Money) -> Evidence {
   has_name = if charge.players.is_empty() {
     charge.room == booking.room
   } else {
@@ -92,7 +116,7 @@ fn evidence_for(charge: Charge, booking: Booking, names: [Player]) -> Evidence {
 
   // The price stands in for the type if the bill gives none, or if a player's rate moved with them.
   has_type = charge.room_type == booking.room_type
-    or (charge.amount == booking.rate and (has_name or charge.room_type.is_empty()))
+    or (charge.amount == price and (has_name or charge.room_type.is_empty()))
 
   match (has_name, has_type) {
     (true, true) => :name_and_type

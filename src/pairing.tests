@@ -1,4 +1,4 @@
-import ./samples { bill_of, list_of, march }
+import ./samples { bill_of, list_of, march, plain_terms }
 
 const stays: List<Str> = [
   "A,twin,Ann,3/1,3/2",
@@ -11,7 +11,7 @@ const stays: List<Str> = [
 // The label of each charge's booking, or - if it has none.
 fn paired(list_rows: [Str], bill_rows: [Str]) -> Text {
   list = list_of(list_rows)
-  pairs = pair(list.bookings_on(march(1)), bill.gather(bill_of(list, bill_rows)))
+  pairs = pair(list.bookings_on(march(1)), bill.gather(bill_of(list, bill_rows)), plain_terms())
   pairs.map(pair => Text(pair.booking?.room else "-")).join(" ")
 }
 

@@ -88,6 +88,9 @@ fn describe(entry: Entry) -> Text {
     :extension => "private night ({room_type})"
     :stranger => "the guest isn't on the rooming list"
     :unbooked => "no booking is left for this room"
+    :unused => "fee for unused {booked}"
+    :slept_in => "an unused booking fee, but the room or its guest is also billed for the night"
+    :none_empty => "an unused booking fee, but no empty booking is left for it"
     :reversed => "reversed by the hotel"
   }
 }
@@ -100,7 +103,8 @@ fn dispute_reason(entry: Entry) -> Text {
   agreed = shown(entry.charge.amount - entry.disputed)
   match entry.finding {
     :as_listed | :swap | :upgrade | :extension => "the agreed rate is {agreed}"
-    :stranger | :unbooked | :reversed => describe(entry)
+    :unused => "the agreed fee is {agreed}"
+    :stranger | :unbooked | :slept_in | :none_empty | :reversed => describe(entry)
   }
 }
 

@@ -15,7 +15,8 @@ pub fn reconcile(terms: Terms, list: RoomingList, lines: [Line]) -> Statement {
   presence = Presence(list, charges)
   var entries = List<Entry>()
   for date, tonight in charges.group_by(charge => charge.night) {
-    entries.append(night.settle(pairing.pair(list.bookings_on(date), tonight), presence, terms))
+    pairs = pairing.pair(list.bookings_on(date), tonight, terms)
+    entries.append(night.settle(pairs, presence, terms))
   }
 
   Statement { entries }

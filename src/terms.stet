@@ -1,11 +1,19 @@
 // The terms that the orchestra and the hotel agreed.
 import json { Json }
 import ./input { Invalid }
-import ./money { Rate }
+import ./money { Money, Rate }
 
 pub data Terms {
   rates: Map<Text, Rate>,  // For one room for one night, by normalized room type.
+  unused: UnusedBookings = UnusedBookings {},
 }
+
+pub data UnusedBookings {
+  fee_percent: Percent = 0,  // Of the booking's rate.
+}
+
+type Hundredths = Decimal(2)
+pub type Percent = Hundredths where 0 <= it <= 100
 
 Terms is Json
 
@@ -23,4 +31,8 @@ pub fn parse(text: Str) -> Terms {
   }
 
   Terms { ..written, rates }
+}
+
+pub fn Terms.unused_fee(self, rate: Money) -> Money {
+  rate.mul_div(@unused.fee_percent.units, 10_000, :half_up) else panic("a fee is at most the rate")
 }

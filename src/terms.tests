@@ -14,8 +14,14 @@ test "misspelled or impossible terms are refused" {
     `{}`,
     `{"rates": {"": 100}}`,
     `{"rates": {"twin": -1}}`,
+    `{"rates": {}, "unused": {"fee_percent": 101}}`,
     `{"rates": {"twin": 140.001}}`,
     `{"rates": {"twin": 140}, "free_roms": {}}`,
   )
   expect parse(text) fails Invalid { .. }
+}
+
+test "a fee is rounded to the nearest cent" {
+  expect parse(`{"rates": {}, "unused": {"fee_percent": 50}}`).unused_fee(99.99) == 50.00
+  expect parse(`{"rates": {}, "unused": {"fee_percent": 33.33}}`).unused_fee(140) == 46.66
 }

@@ -1,0 +1,57 @@
+import ./samples { outcome, statement_of }
+
+const half = `"unused": {"fee_percent": 50}`
+const singles: List<Str> = ["A,single,Ann,3/1,3/2", "B,single,Bo,3/1,3/2"]
+const single_and_twin: List<Str> = ["A,single,Ann,3/1,3/2", "B,twin,Bo,3/1,3/2"]
+const ann_stays = "3/1,101,single,Ann,room,100"
+
+test "an empty booking costs the agreed fee and no more" {
+  expect outcome(singles, ["3/1,,single,Bo,unused,50"], half) == "orchestra 50"
+  expect outcome(singles, ["3/1,,single,Bo,unused,100"], half) == "orchestra 50, disputed 50"
+  expect outcome(singles, ["3/1,,single,Bo,unused,50"]) == "disputed 50"
+}
+
+test "each empty booking has one fee at most" {
+  fee = "3/1,,,Orchestra,unused,50"
+  expect outcome(singles, [fee, fee, fee], half) == "orchestra 100, disputed 50"
+  named = "3/1,,single,Bo,unused,50"
+  expect outcome(singles, [named, named], half) == "orchestra 50, disputed 50"
+}
+
+test "a fee for a room or a player that's billed as staying is disputed, though another is empty" {
+  fee = each("3/1,101,single,,unused,50", "3/1,0101,single,Bo,unused,50", "3/1,,,Ann,unused,50")
+  expect outcome(singles, [fee, ann_stays], half) == "orchestra 100, disputed 50"
+  expect statement_of(singles, [fee, ann_stays], half).entries[0].finding == :slept_in
+}
+
+test "a fee for the room that a player was upgraded from is disputed" {
+  rows = ["3/1,305,suite,Ann,room,250", "3/1,101,single,Ann,unused,50"]
+  expect outcome(singles, rows, half) == "orchestra 100, Ann 150, disputed 50"
+}
+
+test "a room isn't unused because one roommate is missing" {
+  twin = ["A,twin,Ann,3/1,3/2", "A,twin,Bo,3/1,3/2"]
+  expect outcome(twin, ["3/1,101,twin,Ann,room,140", "3/1,,twin,Bo,unused,70"], half)
+    == "orchestra 140, disputed 70"
+}
+
+test "a player who moves in with another leaves a booking that is empty" {
+  rows = ["3/1,102,twin,Ann,room,140", "3/1,101,single,Ann,unused,50"]
+  expect outcome(single_and_twin, rows, half) == "orchestra 190"
+}
+
+test "an upgrade doesn't take a booking that the hotel says was empty" {
+  fee = each("3/1,,twin,Bo,unused,70", "3/1,,,,unused,70")
+  expect outcome(single_and_twin, ["3/1,102,twin,Ann,room,140", fee], half)
+    == "orchestra 170, Ann 40"
+}
+
+test "a double charge doesn't take one either" {
+  rows = [ann_stays, "3/1,102,single,Ann,room,100", "3/1,,single,,unused,50"]
+  expect outcome(singles, rows, half) == "orchestra 150, disputed 100"
+}
+
+test "a room night that's reversed can be charged as unused" {
+  rows = [ann_stays, "3/1,101,single,Ann,room,-100", "3/1,101,single,Ann,unused,50"]
+  expect outcome(singles, rows, half) == "orchestra 50"
+}

@@ -12,6 +12,7 @@ pub type Finding =
   | stranger    // Nobody on the charge is on the list.
   | unbooked    // A room that no booking was left for.
   | unused      // A fee for a booking that stayed empty.
+  | waived      // The same, but one of the nights that may go unused for free.
   | slept_in    // A fee for a room or a player that's also billed as staying.
   | none_empty  // A fee that no empty booking was left for.
   | reversed    // The hotel took it back.
@@ -39,6 +40,14 @@ pub fn Entry.new(
 }
 
 pub fn Entry.private(self) -> Money { @shares.sum(share => share.amount) }
+
+pub fn Entry.is_used_booking(self) -> Bool { @charge.kind == :room and @booking is not none }
+
+pub fn Entry.waive(edit self) {
+  @finding = :waived
+  @disputed += @orchestra
+  @orchestra = 0
+}
 
 // The first players get any odd cents. With no players, there are no shares.
 pub fn share_evenly(amount: Money, players: [Player]) -> List<Share> {

@@ -15,3 +15,13 @@ pub fn settle(pair: Pair, occupied: Set<Text>, named: Set<Player>, terms: Terms)
 
   Entry(pair, :unused, orchestra: min(charge.amount, terms.unused_fee(booking.rate)))
 }
+
+// Disputes the fees that fall within the allowance of free unused nights. Empty bookings that the
+// hotel didn't charge for use it up first, and then the cheapest fees do.
+pub fn waive_free_nights(edit entries: List<Entry>, booked_nights: Int, free_nights: Int) {
+  unused_nights = booked_nights - entries.count(entry => entry.is_used_booking())
+  chargeable = max(unused_nights - free_nights, 0)
+  fees = List.filled_by(entries.size, at => at).filter(at => entries[at].finding == :unused)
+  cheapest_first = fees.sorted_by(at => entries[at].orchestra)
+  for at in cheapest_first.first_items(max(fees.size - chargeable, 0)) { entries[at].waive() }
+}

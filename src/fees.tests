@@ -55,3 +55,20 @@ test "a room night that's reversed can be charged as unused" {
   rows = [ann_stays, "3/1,101,single,Ann,room,-100", "3/1,101,single,Ann,unused,50"]
   expect outcome(singles, rows, half) == "orchestra 50"
 }
+
+fn with_free_nights(count: Int) -> Text {
+  "\"unused\": \{\"fee_percent\": 50, \"free_nights\": {count}}"
+}
+
+test "the cheapest unused nights are the free ones" {
+  rows = ["3/1,,twin,Bo,unused,70", "3/1,,single,Ann,unused,50"]
+  expect outcome(single_and_twin, rows, with_free_nights(1)) == "orchestra 70, disputed 50"
+  expect outcome(single_and_twin, rows, with_free_nights(each(2, 3))) == "disputed 120"
+}
+
+test "an empty booking that wasn't charged for uses up a free night, whichever night it's on" {
+  list = ["A,single,Ann,3/1,3/4"]
+  rows = [ann_stays, "3/2,,single,Ann,unused,50"]
+  expect outcome(list, rows, with_free_nights(1)) == "orchestra 150"
+  expect outcome(list, rows, with_free_nights(2)) == "orchestra 100, disputed 50"
+}

@@ -89,6 +89,7 @@ fn describe(entry: Entry) -> Text {
     :stranger => "the guest isn't on the rooming list"
     :unbooked => "no booking is left for this room"
     :unused => "fee for unused {booked}"
+    :waived => "one of the unused nights that carry no fee"
     :slept_in => "an unused booking fee, but the room or its guest is also billed for the night"
     :none_empty => "an unused booking fee, but no empty booking is left for it"
     :reversed => "reversed by the hotel"
@@ -104,7 +105,7 @@ fn dispute_reason(entry: Entry) -> Text {
   match entry.finding {
     :as_listed | :swap | :upgrade | :extension => "the agreed rate is {agreed}"
     :unused => "the agreed fee is {agreed}"
-    :stranger | :unbooked | :slept_in | :none_empty | :reversed => describe(entry)
+    :stranger | :unbooked | :waived | :slept_in | :none_empty | :reversed => describe(entry)
   }
 }
 

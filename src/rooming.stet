@@ -97,3 +97,19 @@ fn booking_on(night: Date, stays: [Stay]) -> Booking? {
     absent_roommates,
   }
 }
+
+// How many room nights were booked in all.
+pub fn RoomingList.room_nights(self) -> Int {
+  @stays.group_by(stay => stay.room).values().sum(stays => nights_covered(stays))
+}
+
+fn nights_covered(stays: [Stay]) -> Int {
+  var count = 0, counted_until = Int.min_value()
+  for stay in stays.sorted_by(stay => stay.arrive) {
+    start = max(counted_until, stay.arrive.day_number())
+    counted_until = max(counted_until, stay.depart.day_number())
+    count += counted_until - start
+  }
+
+  count
+}

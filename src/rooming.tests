@@ -43,3 +43,15 @@ test "a missing column or a bad date is refused" {
 
   expect list_of(["1,twin,Ann,2027-02-30,3/3"]) fails Invalid { .. }
 }
+
+type Day = Int where 1 <= it <= 4
+
+test "the room nights are the bookings of every night" (stays: List<(Bool, Day, Day)>) {
+  var rows = List<Text>()
+  for player, (room, arrive, nights) in stays {
+    rows.push("{room},twin,P{player},3/{arrive},3/{arrive + nights}")
+  }
+
+  list = list_of(rows.map(row => row[..]))
+  expect list.room_nights() == march(1).through(march(9)).sum(night => list.bookings_on(night).size)
+}

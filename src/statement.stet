@@ -2,6 +2,7 @@
 import ./bill { Line }
 import ./entry { Entry }
 import ./extensions { Presence }
+import ./fees
 import ./money { Money }
 import ./night
 import ./pairing
@@ -19,6 +20,7 @@ pub fn reconcile(terms: Terms, list: RoomingList, lines: [Line]) -> Statement {
     entries.append(night.settle(pairs, presence, terms))
   }
 
+  fees.waive_free_nights(edit entries, list.room_nights(), terms.unused.free_nights)
   Statement { entries }
 }
 

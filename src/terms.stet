@@ -10,6 +10,7 @@ pub data Terms {
 
 pub data UnusedBookings {
   fee_percent: Percent = 0,  // Of the booking's rate.
+  free_nights: Size = 0,     // How many room nights of the whole stay may go unused with no fee.
 }
 
 type Hundredths = Decimal(2)

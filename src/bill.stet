@@ -11,6 +11,10 @@ import ./rooming { Player }
 pub type Kind =
   | room    // A night in a room, or part of its price.
   | unused  // A fee for one booking that went unused for one night.
+  | extra   // Something personal, such as the minibar.
+  | group   // Something of the orchestra's own, such as a rehearsal room or a deposit.
+
+fn Kind.is_nightly(self) -> Bool { self is :room | :unused }
 
 pub data Line {
   number: Int,
@@ -81,6 +85,7 @@ pub fn gather(lines: [Line]) -> List<Charge> {
 type Subject = room(Text) | players(List<Player>) | line(Int)
 
 fn subject_of(line: Line) -> Subject {
+  if not line.kind.is_nightly() { return :line(line.number) }
   if not line.room.is_empty() { return :room(line.room) }
   if line.players.is_empty() { :line(line.number) } else { :players(line.players.sorted()) }
 }
@@ -88,14 +93,14 @@ fn subject_of(line: Line) -> Subject {
 fn merge(lines: [Line]) -> Charge {
   first = lines[0]
   amount = lines.sum(line => line.amount)
-  if amount < 0 {
+  if first.kind.is_nightly() and amount < 0 {
     fail invalid(
       first.number,
       "more is credited than was charged. Give a credit the night and room of what it corrects",
     )
   }
 
-  standing = standing_lines(lines)
+  standing = if first.kind.is_nightly() { standing_lines(lines) } else { copy lines }
   Charge {
     lines: lines.map(line => line.number),
     kind: first.kind,

@@ -9,12 +9,14 @@ pub type Finding =
   | swap        // Another room than the list gave them, with no more to pay.
   | upgrade     // A dearer type of room than was booked.
   | extension   // A private night, before or after a player's listed stay.
-  | stranger    // Nobody on the charge is on the list.
+  | stranger    // It can't be traced to anyone on the list.
   | unbooked    // A room that no booking was left for.
   | unused      // A fee for a booking that stayed empty.
   | waived      // The same, but one of the nights that may go unused for free.
   | slept_in    // A fee for a room or a player that's also billed as staying.
   | none_empty  // A fee that no empty booking was left for.
+  | extra       // A player's own purchase.
+  | group       // The orchestra's own purchase.
   | reversed    // The hotel took it back.
 
 pub data Share { player: Player, amount: Money }

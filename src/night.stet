@@ -1,9 +1,11 @@
 // Settles the charges of one night.
 import ./entry { Entry }
-import ./extensions { Extension, Presence }
+import ./extensions { Extension }
+import ./extras
 import ./fees
 import ./pairing { Pair }
-import ./rooming { Player }
+import ./presence { Presence }
+import ./rooming { Player, RoomingList }
 import ./rooms
 import ./swaps
 import ./terms { Terms }
@@ -17,23 +19,25 @@ type Night {
 }
 
 // Returns an entry for each pair, in the same order.
-pub fn settle(pairs: [Pair], presence: Presence, terms: Terms) -> List<Entry> {
+pub fn settle(pairs: [Pair], list: RoomingList, presence: Presence, terms: Terms) -> List<Entry> {
   occupied = pairs.filter(pair => pair.charge.is_occupied_room())
   night = Night {
     occupied: Set.of(occupied.map(pair => pair.charge.room)),
     named: Set.of(occupied.flat_map(pair => pair.charge.players)),
     cost_neutral: swaps.cost_neutral_rooms(pairs),
-    extensions: presence.extensions(pairs),
+    extensions: extensions.find(pairs, list, presence),
   }
 
-  pairs.map(pair => night.settle(pair, terms))
+  pairs.map(pair => night.settle(pair, presence, terms))
 }
 
-fn Night.settle(self, pair: Pair, terms: Terms) -> Entry {
+fn Night.settle(self, pair: Pair, presence: Presence, terms: Terms) -> Entry {
   if pair.charge.is_reversed { return Entry(pair, :reversed) }
   match pair.charge.kind {
     :room => @settle_room(pair, terms)
     :unused => fees.settle(pair, @occupied, @named, terms)
+    :extra => extras.settle(pair, presence)
+    :group => Entry(pair, :group, orchestra: pair.charge.amount)
   }
 }
 

@@ -86,12 +86,14 @@ fn describe(entry: Entry) -> Text {
     :swap => "{room_type} in place of {booked}"
     :upgrade => "upgrade to {room_type} from {booked}"
     :extension => "private night ({room_type})"
-    :stranger => "the guest isn't on the rooming list"
+    :stranger => "it isn't for anyone on the rooming list"
     :unbooked => "no booking is left for this room"
     :unused => "fee for unused {booked}"
     :waived => "one of the unused nights that carry no fee"
     :slept_in => "an unused booking fee, but the room or its guest is also billed for the night"
     :none_empty => "an unused booking fee, but no empty booking is left for it"
+    :extra => "extra on line {entry.charge.lines[0]}"
+    :group => "the orchestra's own charge"
     :reversed => "reversed by the hotel"
   }
 }
@@ -105,7 +107,8 @@ fn dispute_reason(entry: Entry) -> Text {
   match entry.finding {
     :as_listed | :swap | :upgrade | :extension => "the agreed rate is {agreed}"
     :unused => "the agreed fee is {agreed}"
-    :stranger | :unbooked | :waived | :slept_in | :none_empty | :reversed => describe(entry)
+    :stranger | :unbooked | :waived | :slept_in | :none_empty | :extra | :group | :reversed =>
+      describe(entry)
   }
 }
 

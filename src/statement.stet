@@ -1,11 +1,11 @@
 // Reconciles a whole bill, and adds up who owes what.
 import ./bill { Line }
 import ./entry { Entry }
-import ./extensions { Presence }
 import ./fees
 import ./money { Money }
 import ./night
 import ./pairing
+import ./presence { Presence }
 import ./rooming { Player, RoomingList }
 import ./terms { Terms }
 
@@ -13,11 +13,11 @@ pub data Statement { entries: List<Entry> }
 
 pub fn reconcile(terms: Terms, list: RoomingList, lines: [Line]) -> Statement {
   charges = bill.gather(lines)
-  presence = Presence(list, charges)
+  presence = Presence(charges)
   var entries = List<Entry>()
   for date, tonight in charges.group_by(charge => charge.night) {
     pairs = pairing.pair(list.bookings_on(date), tonight, terms)
-    entries.append(night.settle(pairs, presence, terms))
+    entries.append(night.settle(pairs, list, presence, terms))
   }
 
   fees.waive_free_nights(edit entries, list.room_nights(), terms.unused.free_nights)

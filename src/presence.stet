@@ -1,0 +1,43 @@
+// What the whole bill says about who was in the hotel when.
+import time { Date, DayNumber }
+import ./bill { Charge }
+import ./rooming { Player }
+
+pub type Presence {
+  named: Set<(DayNumber, Player)> = Set(),
+  rooms: Map<(DayNumber, Text), List<Player>> = Map(),
+}
+
+pub fn Presence.new(charges: [Charge]) -> Presence {
+  var presence = Presence {}
+  for charge in charges.filter(charge => charge.is_occupied_room()) {
+    day = charge.night.day_number()
+    presence.rooms[(day, charge.room)] = charge.players
+    for player in charge.players { presence.named.add((day, player)) }
+  }
+
+  presence
+}
+
+// A night counts if the bill has the player's name, or has the room under a roommate's.
+pub fn Presence.is_billed_throughout(
+  self,
+  player: Player,
+  room: Str,
+  first: Date,
+  end: Date,
+) -> Bool {
+  for day in first.day_number()..end.day_number() {
+    if not @named.has((day, player)) and not @rooms.has((day, room)) { return false }
+  }
+
+  true
+}
+
+// The players in whose names the room is billed that night, or else on the night before, since a
+// charge may be posted on the morning that they leave.
+pub fn Presence.holders(self, room: Str, date: Date) -> List<Player> {
+  if @rooms.get((date.day_number(), room)) is some(players) { return players }
+  day_before = date.plus_days(-1) else return []
+  @rooms.get((day_before.day_number(), room)) else []
+}

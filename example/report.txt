@@ -1,6 +1,6 @@
-The orchestra owes    910.00
+The orchestra owes    810.00
 Players owe           452.50
-To dispute             65.00
+To dispute            165.00
 The bill's total    1,427.50
 
 What each player owes (the others owe nothing)
@@ -15,8 +15,9 @@ Emil Novak   300.00
 
 Charges to dispute
 Date        Room  Guest       Lines  Billed  Disputed  Why
-2027-03-01  203   NOVAK/EMIL  6       50.00     50.00  an unused booking fee, but the room or its guest is also billed for the night
+2027-03-01  203   NOVAK/EMIL  6       50.00     50.00  unused fee for a room or guest billed as staying
 2027-03-02  204   ADE/FEMI    10     115.00     15.00  the agreed rate is 100.00
+                                               100.00  1 free room night earned, billed at 100.00 with 0.00 credited
 
 Room swaps
 Date        Room  Guest         Lines  Change

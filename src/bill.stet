@@ -11,6 +11,7 @@ import ./rooming { Player }
 pub type Kind =
   | room    // A night in a room, or part of its price.
   | unused  // A fee for one booking that went unused for one night.
+  | free    // A credit for free rooms.
   | extra   // Something personal, such as the minibar.
   | group   // Something of the orchestra's own, such as a rehearsal room or a deposit.
 

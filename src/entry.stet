@@ -15,6 +15,7 @@ pub type Finding =
   | waived      // The same, but one of the nights that may go unused for free.
   | slept_in    // A fee for a room or a player that's also billed as staying.
   | none_empty  // A fee that no empty booking was left for.
+  | free        // A credit for free rooms.
   | extra       // A player's own purchase.
   | group       // The orchestra's own purchase.
   | reversed    // The hotel took it back.

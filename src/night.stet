@@ -36,6 +36,7 @@ fn Night.settle(self, pair: Pair, presence: Presence, terms: Terms) -> Entry {
   match pair.charge.kind {
     :room => @settle_room(pair, terms)
     :unused => fees.settle(pair, @occupied, @named, terms)
+    :free => Entry(pair, :free, orchestra: pair.charge.amount)
     :extra => extras.settle(pair, presence)
     :group => Entry(pair, :group, orchestra: pair.charge.amount)
   }

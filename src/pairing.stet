@@ -66,7 +66,7 @@ pub fn pair(bookings: [Booking], charges: [Charge], terms: Terms) -> List<Pair> 
       _ if charge.is_reversed => Standing.excluded
       :room => room_standing(charge, listed, room_counts)
       :unused => fee_standing(charge, occupied, room_counts)
-      :extra | :group => :excluded
+      :free | :extra | :group => :excluded
     }
 
     for booking in bookings {

@@ -4,12 +4,18 @@ import ./entry { Entry }
 import ./money { Money }
 import ./rooming { Booking, Player }
 import ./statement { Statement }
+import ./free_rooms { Account }
 import ./input
 
 pub fn text(statement: Statement) -> Text {
   entries = statement.entries.sorted_by(entry => entry.charge.night)
   owed = statement.players()
-  sections = [summary(statement, owed), players(entries, owed), disputes(entries), swaps(entries)]
+  sections = [
+    summary(statement, owed),
+    players(entries, owed),
+    disputes(entries, statement.free_rooms),
+    swaps(entries),
+  ]
   sections.filter(section => not section.is_empty()).join("\n")
 }
 
@@ -52,10 +58,14 @@ fn players(entries: [Entry], owed: Map<Player, Money>) -> Text {
   )
 }
 
-fn disputes(entries: [Entry]) -> Text {
-  rows = entries.filter(entry => entry.disputed != 0).map(entry => {
+fn disputes(entries: [Entry], account: Account) -> Text {
+  var rows = entries.filter(entry => entry.disputed != 0).map(entry => {
     identify(entry) + [shown(entry.charge.amount), shown(entry.disputed), dispute_reason(entry)]
   })
+
+  if account.shortfall() != 0 {
+    rows.push(["", "", "", "", "", shown(account.shortfall()), shortfall_reason(account)])
+  }
 
   section(
     "Charges to dispute",
@@ -90,8 +100,9 @@ fn describe(entry: Entry) -> Text {
     :unbooked => "no booking is left for this room"
     :unused => "fee for unused {booked}"
     :waived => "one of the unused nights that carry no fee"
-    :slept_in => "an unused booking fee, but the room or its guest is also billed for the night"
-    :none_empty => "an unused booking fee, but no empty booking is left for it"
+    :slept_in => "unused fee for a room or guest billed as staying"
+    :none_empty => "unused fee with no empty booking left for it"
+    :free => "credit for free rooms"
     :extra => "extra on line {entry.charge.lines[0]}"
     :group => "the orchestra's own charge"
     :reversed => "reversed by the hotel"
@@ -107,9 +118,14 @@ fn dispute_reason(entry: Entry) -> Text {
   match entry.finding {
     :as_listed | :swap | :upgrade | :extension => "the agreed rate is {agreed}"
     :unused => "the agreed fee is {agreed}"
-    :stranger | :unbooked | :waived | :slept_in | :none_empty | :extra | :group | :reversed =>
-      describe(entry)
+    :stranger | :unbooked | :waived | :slept_in | :none_empty | :free | :extra | :group
+      | :reversed => describe(entry)
   }
+}
+
+fn shortfall_reason(account: Account) -> Text {
+  earned = account.earned.with_noun("free room night")
+  "{earned} earned, billed at {shown(account.billed)} with {shown(account.credited)} credited"
 }
 
 // A section with no rows is left out.

@@ -2,6 +2,7 @@
 import ./bill { Line }
 import ./entry { Entry }
 import ./fees
+import ./free_rooms { Account }
 import ./money { Money }
 import ./night
 import ./pairing
@@ -9,7 +10,7 @@ import ./presence { Presence }
 import ./rooming { Player, RoomingList }
 import ./terms { Terms }
 
-pub data Statement { entries: List<Entry> }
+pub data Statement { entries: List<Entry>, free_rooms: Account }
 
 pub fn reconcile(terms: Terms, list: RoomingList, lines: [Line]) -> Statement {
   charges = bill.gather(lines)
@@ -21,14 +22,19 @@ pub fn reconcile(terms: Terms, list: RoomingList, lines: [Line]) -> Statement {
   }
 
   fees.waive_free_nights(edit entries, list.room_nights(), terms.unused.free_nights)
-  Statement { entries }
+  account = free_rooms.account(entries, terms.free_rooms)
+  Statement { entries, free_rooms: account }
 }
 
 pub fn Statement.billed(self) -> Money { @entries.sum(entry => entry.charge.amount) }
 
-pub fn Statement.orchestra(self) -> Money { @entries.sum(entry => entry.orchestra) }
+pub fn Statement.orchestra(self) -> Money {
+  @entries.sum(entry => entry.orchestra) - @free_rooms.shortfall()
+}
 
-pub fn Statement.disputed(self) -> Money { @entries.sum(entry => entry.disputed) }
+pub fn Statement.disputed(self) -> Money {
+  @entries.sum(entry => entry.disputed) + @free_rooms.shortfall()
+}
 
 pub fn Statement.players(self) -> Map<Player, Money> {
   var owed = Map<Player, Money>()

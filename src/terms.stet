@@ -5,8 +5,15 @@ import ./money { Money, Rate }
 
 pub data Terms {
   rates: Map<Text, Rate>,  // For one room for one night, by normalized room type.
+  free_rooms: FreeRooms? = none,
   unused: UnusedBookings = UnusedBookings {},
 }
+
+// For every `one_per` room nights that the orchestra pays for, one more is free.
+pub data FreeRooms { one_per: Positive, counted: Period = :stay }
+
+pub type Period = stay | night
+pub type Positive = Int where it >= 1
 
 pub data UnusedBookings {
   fee_percent: Percent = 0,  // Of the booking's rate.

@@ -14,6 +14,7 @@ test "misspelled or impossible terms are refused" {
     `{}`,
     `{"rates": {"": 100}}`,
     `{"rates": {"twin": -1}}`,
+    `{"rates": {}, "free_rooms": {"one_per": 0}}`,
     `{"rates": {}, "unused": {"fee_percent": 101}}`,
     `{"rates": {"twin": 140.001}}`,
     `{"rates": {"twin": 140}, "free_roms": {}}`,

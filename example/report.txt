@@ -20,5 +20,5 @@ Date        Room  Guest       Lines  Billed  Disputed  Why
                                                100.00  1 free room night earned, billed at 100.00 with 0.00 credited
 
 Room swaps
-Date        Room  Guest         Lines  Change
-2027-03-02  201   MUELLER/ANNA  7      twin in place of booking 2 (twin, Chloe Park & Dana Roth)
+Date        Room  Guest      Lines  Change
+2027-03-02  202   COSTA/BEA  8      twin in place of booking 2 (twin, Chloe Park & Dana Roth)

@@ -49,15 +49,25 @@ table score(standing: Standing, evidence: Evidence) -> u32 {
   _                    | _              => 0
 }
 
-const top_score: u32 = 1_000_001
+const top_score: u32 = 1_000_003
 
 // Takes one night's bookings and charges, and returns a pair for each charge, in the same order.
-pub fn pair(bookings: [Booking], charges: [Charge], terms: Terms) -> List<Pair> {
+pub fn pair(
+  bookings: [Booking],
+  charges: [Charge],
+  night_before: [Pair],
+  terms: Terms,
+) -> List<Pair> {
   listed = Set.of(bookings.flat_map(booking => booking.players))
   var room_counts = Map<Player, Int>(), occupied = Set<Text>()
   for charge in charges.filter(charge => charge.is_occupied_room()) {
     occupied.add(charge.room)
     for player in charge.players { room_counts.increment(player) }
+  }
+
+  var labels_before = Map<Text, Text>()
+  for earlier in night_before.filter(earlier => earlier.charge.is_occupied_room()) {
+    if earlier.booking is some(booking) { labels_before[earlier.charge.room] = booking.room }
   }
 
   var costs = List<u32>()
@@ -70,7 +80,8 @@ pub fn pair(bookings: [Booking], charges: [Charge], terms: Terms) -> List<Pair> 
     }
 
     for booking in bookings {
-      costs.push(top_score - score_pair(charge, standing, booking, terms))
+      is_continued = labels_before.get(charge.room) == booking.room
+      costs.push(top_score - score_pair(charge, standing, booking, is_continued, terms))
     }
   }
 
@@ -96,7 +107,13 @@ fn fee_standing(charge: Charge, occupied: Set<Text>, room_counts: Map<Player, In
   if charge.players.any(player => room_counts.has(player)) { :doubted_fee } else { :fee }
 }
 
-fn score_pair(charge: Charge, standing: Standing, booking: Booking, terms: Terms) -> u32 {
+fn score_pair(
+  charge: Charge,
+  standing: Standing,
+  booking: Booking,
+  is_continued: Bool,
+  terms: Terms,
+) -> u32 {
   // A hotel keeps a room under one name after that guest has left and a roommate has stayed on.
   // That's the only way for a name that's off the list to stand for a booking.
   if standing == :off_list and booking.absent_roommates.is_empty() { return 0 }
@@ -104,8 +121,11 @@ fn score_pair(charge: Charge, standing: Standing, booking: Booking, terms: Terms
   price: Money = if charge.kind == :unused { terms.unused_fee(booking.rate) } else { booking.rate }
   base = score(standing, evidence_for(charge, booking, names, price))
 
-  // Of two pairs that are otherwise equal, the better is the one whose price covers the charge.
-  if base > 0 and charge.amount <= price { base + 1 } else { base }
+  if base == 0 { return 0 }
+
+  // Of two pairs that are otherwise equal, the better is the one whose price covers the charge, and
+  // then the one in which the room keeps the booking that it had the night before.
+  base + (if charge.amount <= price { 2 } else { 0 }) + (if is_continued { 1 } else { 0 })
 }
 
 fn evidence_for(charge: Charge, booking: Booking, names: [Player], price: Money) -> Evidence {

@@ -1,4 +1,4 @@
-import ./samples { bill_of, list_of, march, plain_terms }
+import ./samples { bill_of, list_of, march, plain_terms, statement_of }
 
 const stays: List<Str> = [
   "A,twin,Ann,3/1,3/2",
@@ -11,7 +11,7 @@ const stays: List<Str> = [
 // The label of each charge's booking, or - if it has none.
 fn paired(list_rows: [Str], bill_rows: [Str]) -> Text {
   list = list_of(list_rows)
-  pairs = pair(list.bookings_on(march(1)), bill.gather(bill_of(list, bill_rows)), plain_terms())
+  pairs = pair(list.bookings_on(march(1)), bill.gather(bill_of(list, bill_rows)), [], plain_terms())
   pairs.map(pair => Text(pair.booking?.room else "-")).join(" ")
 }
 
@@ -45,4 +45,18 @@ test "a stranger and a reversed room get no booking" {
 
 test "a player who's billed for two rooms gets the one that was booked" {
   expect paired(stays, ["3/1,101,suite,Ed,room,250", "3/1,102,single,Ed,room,100"]) == "- C"
+}
+
+test "when the names can't decide, a room keeps the booking that it had" {
+  list = stays[..4].map(row => row.replace("3/2", "3/3"))
+  (first, second) = each(("Ann", "Bo"), ("Bo", "Ann"))
+  rows = [
+    "3/2,102,twin,{second},room,140",
+    "3/2,101,twin,{first},room,140",
+    "3/1,101,twin,Ann,room,140",
+    "3/1,102,twin,Cy,room,140",
+  ]
+  entries = statement_of(list.map(row => row[..]), rows.map(row => row[..])).entries
+  expect entries.map(entry => "{entry.charge.room}{entry.booking?.room else ""}")
+    == ["101A", "102B", "102B", "101A"]
 }

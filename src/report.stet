@@ -1,14 +1,14 @@
 // The statement as the travel manager reads it.
 import unicode { Align }
 import ./entry { Entry }
+import ./free_rooms { Account }
+import ./input
 import ./money { Money }
 import ./rooming { Booking, Player }
 import ./statement { Statement }
-import ./free_rooms { Account }
-import ./input
 
 pub fn text(statement: Statement) -> Text {
-  entries = statement.entries.sorted_by(entry => entry.charge.night)
+  entries = statement.entries
   owed = statement.players()
   sections = [
     summary(statement, owed),

@@ -5,19 +5,20 @@ import ./fees
 import ./free_rooms { Account }
 import ./money { Money }
 import ./night
-import ./pairing
+import ./pairing { Pair }
 import ./presence { Presence }
 import ./rooming { Player, RoomingList }
 import ./terms { Terms }
 
+// The entries are in order of their dates.
 pub data Statement { entries: List<Entry>, free_rooms: Account }
 
 pub fn reconcile(terms: Terms, list: RoomingList, lines: [Line]) -> Statement {
-  charges = bill.gather(lines)
+  charges = bill.gather(lines).sorted_by(charge => charge.night)
   presence = Presence(charges)
-  var entries = List<Entry>()
+  var entries = List<Entry>(), pairs = List<Pair>()
   for date, tonight in charges.group_by(charge => charge.night) {
-    pairs = pairing.pair(list.bookings_on(date), tonight, terms)
+    pairs = pairing.pair(list.bookings_on(date), tonight, night_before: pairs, terms: terms)
     entries.append(night.settle(pairs, list, presence, terms))
   }
 

@@ -16,6 +16,7 @@ data Options {
   list: cli.File,   // CSV with the columns room, type, name, arrive and depart
   bill: cli.File,   // CSV with the columns date, room, type, guest, charge and amount
   terms: cli.File,  // JSON with the agreed terms
+  csv: Bool,        // print every charge and who pays it, as CSV
 }
 
 Options is cli.Cli { list as "LIST", bill as "BILL", terms as "TERMS" }
@@ -39,7 +40,8 @@ fn main() -> u8 {
     return io.report(2, "rooming: {system.unquoted_line(e.message)}")
   }
 
-  io.with_stdout(print => print(report.text(result))) catch e {
+  output = if options.csv { report.spreadsheet(result) } else { report.text(result) }
+  io.with_stdout(print => print(output)) catch e {
     return io.report(3, "rooming: the output is incomplete: {e}")
   }
 

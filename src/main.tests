@@ -59,3 +59,36 @@ test "a name on the bill can't send control codes to the terminal" with scenario
     expect reconcile().stdout.contains("Zed\u{fffd}[2J")
   })
 }
+
+test "--csv has a row for each party to each charge" with scenarios {
+  with_example(() => {
+    write_file(
+      "terms.json",
+      `{"rates": {"single": 100, "twin": 140}, "free_rooms": {"one_per": 1}}`,
+    )
+    write_file(
+      "bill.csv",
+      headings + """
+        2027-03-01,201,twin,Costa,room,140
+        2027-03-01,202,twin,Novak,room,150
+        2027-03-01,203,single,Novak,room,100
+        2027-03-01,203,single,Novak,room,-100
+        2027-03-01,204,twin,Roth,room,140
+        2027-03-01,,,=A1,extra,5
+        """,
+    )
+    expect run_command("--csv list.csv bill.csv terms.json").stdout == """
+      date,room,guest,lines,finding,party,player,amount,note
+      2027-03-01,201,Costa,2,as_listed,orchestra,,140.00,"booking 1 (twin, Anna Müller & Bea Costa)"
+      2027-03-01,202,Novak,3,upgrade,orchestra,,100.00,"upgrade to twin from booking 3 (single, Emil Novak)"
+      2027-03-01,202,Novak,3,upgrade,player,Emil Novak,40.00,"upgrade to twin from booking 3 (single, Emil Novak)"
+      2027-03-01,202,Novak,3,upgrade,disputed,,10.00,the agreed rate is 140.00
+      2027-03-01,203,,4 5,reversed,orchestra,,0.00,reversed by the hotel
+      2027-03-01,204,Roth,6,as_listed,orchestra,,140.00,"booking 2 (twin, Chloe Park & Dana Roth)"
+      "2027-03-01","","'=A1","7","stranger","disputed","","5.00","it isn't for anyone on the rooming list"
+      "","","","","free","orchestra","","-100.00","1 free room night earned, billed at 100.00 with 0.00 credited"
+      ,,,,free,disputed,,100.00,"1 free room night earned, billed at 100.00 with 0.00 credited"
+
+      """
+  })
+}

@@ -1,4 +1,5 @@
 // The statement as the travel manager reads it.
+import csv
 import unicode { Align }
 import ./entry { Entry }
 import ./free_rooms { Account }
@@ -80,6 +81,41 @@ fn swaps(entries: [Entry]) -> Text {
     .filter(entry => entry.finding == :swap)
     .map(entry => identify(entry) + [describe(entry)])
   section("Room swaps", ["Date", "Room", "Guest", "Lines", "Change"], [], rows)
+}
+
+// Every charge, night by night, with a row for each party to it. The amounts add up to the bill.
+pub fn spreadsheet(statement: Statement) -> Text {
+  var sheet = csv.Writer.for_people(',', line_ending: :lf)
+  sheet.write_row([
+    "date", "room", "guest", "lines", "finding", "party", "player", "amount", "note",
+  ])
+  for entry in statement.entries {
+    // A charge of nothing gets a row too, so that every line of the bill appears.
+    if entry.orchestra != 0 or entry.charge.amount == 0 {
+      sheet.write_row(spreadsheet_row(entry, "orchestra", "", entry.orchestra, describe(entry)))
+    }
+
+    for share in entry.shares {
+      sheet.write_row(spreadsheet_row(entry, "player", share.player, share.amount, describe(entry)))
+    }
+
+    if entry.disputed != 0 {
+      sheet.write_row(spreadsheet_row(entry, "disputed", "", entry.disputed, dispute_reason(entry)))
+    }
+  }
+
+  shortfall = statement.free_rooms.shortfall()
+  if shortfall != 0 {
+    reason = shortfall_reason(statement.free_rooms)
+    sheet.write_row(["", "", "", "", "free", "orchestra", "", (-shortfall).text(), reason])
+    sheet.write_row(["", "", "", "", "free", "disputed", "", shortfall.text(), reason])
+  }
+
+  sheet.take_text()
+}
+
+fn spreadsheet_row(entry: Entry, party: Str, player: Str, amount: Money, note: Str) -> List<Text> {
+  identify(entry) + [Text(entry.finding.name), party, player, amount.text(), note]
 }
 
 // The cells that let the hotel find a charge on its bill.

@@ -1,0 +1,117 @@
+// Whole tours, checked against what really happened and against the rules in NOTES.md.
+import random
+import ./money { Money }
+import ./samples { statement_of }
+
+const terms_text = `"unused": {"fee_percent": 50, "free_nights": 1}, "free_rooms": {"one_per": 3}`
+
+fn reconciled(list_rows: [Text], bill_rows: [Text], more_terms: Str) -> Statement {
+  statement_of(list_rows.map(row => row[..]), bill_rows.map(row => row[..]), more_terms)
+}
+
+table RoomType | beds: Int | rate: Money {
+  single       | 1         | 100
+  twin         | 2         | 140
+}
+
+// What happens to one booked room for the nights of the 2nd and the 3rd.
+type Story = stays | no_show | upgrades | extends | overcharged | posted_twice | false_fee
+
+// The model knows each room's story, and the program has only the bill. Each night, the players who
+// have ordinary stays trade beds, and the bill names one occupant of each room.
+test "a tour is divided as its stories say" (tour: List<(RoomType, Story)>, seed: u64) {
+  var rng = random.new(seed), list = List<Text>(), bill = List<Text>(), traders = List<Text>()
+  var orchestra: Money = 0, disputed: Money = 0, owed = Map<Player, Money>()
+  for label, (room, story) in tour {
+    for bed in 0..room.beds {
+      list.push("L{label},{room.name},P{label}x{bed},3/2,3/4")
+      if story == :stays { traders.push("P{label}x{bed}") }
+    }
+  }
+
+  for day in 2..4 {
+    var waiting = copy traders
+    rng.shuffle(edit waiting)
+    for label, (room, story) in tour {
+      guest = if story == :stays {
+        waiting.split_off(waiting.size - room.beds)[0]
+      } else {
+        "P{label}x0"
+      }
+
+      start = "3/{day},{label},{room.name},{guest}"
+      fee = room.rate.div(2, :down)
+      orchestra += if story == :no_show { fee } else { room.rate }
+      match story {
+        :stays => bill.push("{start},room,{room.rate}")
+        :no_show => bill.push("3/{day},,{room.name},{guest},unused,{fee}")
+        :upgrades => {
+          bill.push("3/{day},{label},suite,{guest},room,250")
+          for bed in 0..room.beds {
+            owed.get_or_insert("P{label}x{bed}", 0) += (250 - room.rate).div(room.beds, :down)
+          }
+        }
+        :extends => {
+          bill.push("{start},room,{room.rate}")
+          bill.push("3/{day + 2},{label},{room.name},{guest},room,{room.rate}")
+          owed.get_or_insert(guest, 0) += room.rate
+        }
+        :overcharged => {
+          bill.push("{start},room,{room.rate + 7}")
+          disputed += 7
+        }
+        :posted_twice => {
+          bill.append(["{start},room,{room.rate}", "{start},room,{room.rate}"])
+          disputed += room.rate
+        }
+        :false_fee => {
+          bill.append(["{start},room,{room.rate}", "3/{day},,{room.name},{guest},unused,{fee}"])
+          disputed += fee
+        }
+      }
+    }
+  }
+
+  rng.shuffle(edit bill)
+  result = reconciled(list, bill, `"unused": {"fee_percent": 50}`)
+  expect (result.orchestra(), result.players(), result.disputed()) == (orchestra, owed, disputed)
+}
+
+const crowd: List<Str> = [
+  "A,twin,Ann,3/1,3/2",
+  "A,twin,Bo,3/1,3/3",
+  "B,single,Cy,3/1,3/3",
+  "C,suite,Di,3/2,3/3",
+]
+
+// Any bill at all, from a few values so that they often collide.
+test "no bill breaks the rules" (size: u8, seed: u64) {
+  var rng = random.new(seed), rows = List<Text>(), total: Money = 0
+  for _ in 0..size % 24 {
+    kind = ["room", "room", "room", "unused", "unused", "extra"][rng.below(6)]
+    room = if kind == "room" { 1 + rng.below(4) } else { rng.below(5) }
+    room_type = ["single", "twin", "suite", "loft", ""][rng.below(5)]
+    guest = ["Ann", "Bo", "Cy", "Di", "Ann & Cy", "Zed", ""][rng.below(7)]
+    amount = Money.units([0, 5000, 7001, 10000, 14000, 18000, 25000][rng.below(7)])
+    rows.push(
+      "3/{1 + rng.below(3)},{if room == 0 { "" } else { "{room}" }},{room_type},{guest},{kind},{amount}"
+    )
+    total += amount
+  }
+
+  result = statement_of(crowd, rows.map(row => row[..]), terms_text)
+  expect result.orchestra() + result.players().values().sum() + result.disputed() == total
+  expect result.orchestra() >= 0
+
+  // The list books 100 + 140 for the first night, and 100 + 140 + 250 for the second.
+  expect result.orchestra() <= 730
+  for entry in result.entries {
+    expect entry.orchestra >= 0 and entry.disputed >= 0
+    expect entry.shares.all(share => share.amount >= 0)
+    if entry.charge.kind != :unused or entry.orchestra == 0 { continue }
+    for other in result.entries.filter(other => other.charge.night == entry.charge.night) {
+      if other.charge.kind != :room { continue }
+      expect other.charge.room != entry.charge.room and other.booking != entry.booking
+    }
+  }
+}

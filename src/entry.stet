@@ -42,8 +42,6 @@ pub fn Entry.new(
   Entry { charge: pair.charge, booking: pair.booking, finding, orchestra, shares, disputed }
 }
 
-pub fn Entry.private(self) -> Money { @shares.sum(share => share.amount) }
-
 pub fn Entry.is_used_booking(self) -> Bool { @charge.kind == :room and @booking is not none }
 
 pub fn Entry.waive(edit self) {

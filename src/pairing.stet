@@ -10,43 +10,45 @@ import ./terms { Terms }
 pub data Pair { charge: Charge, booking: Booking? }
 
 // What a charge and a booking have in common.
-type Evidence = name_and_type | type_only | name_only | nothing
+type Evidence = name_and_type | name_and_price | type_only | name_only | nothing
 
 // How far a charge's names can be relied on.
 type Standing =
-  | present   // A room with a player who's on the list tonight, and is billed in no other room.
-  | unnamed   // A room with no guest's name.
-  | repeated  // A room whose players are also billed elsewhere, so it may be a double charge.
-  | off_list  // A room whose players aren't on the list tonight. It may be a private extension.
-  | fee       // An unused booking fee.
-  // One that names a player who's billed in a room, and so may have moved out of theirs.
-  | doubted_fee
-  | excluded  // It can't stand for any booking.
+  | present      // A room with a player who's on the list tonight, and is billed in no other room.
+  | unnamed      // A room with no guest's name.
+  | repeated     // A room whose players are also billed elsewhere, so it may be a double charge.
+  | off_list     // A room whose players aren't on the list tonight. It may be a private extension.
+  | fee          // An unused booking fee.
+  | doubted_fee  // One that names a player who's billed in a room, though perhaps not in their own.
+  | excluded     // It can't stand for any booking.
 
 // A score of 0 forbids the pair. The gaps between the scores matter:
 // - A player who's present gets a booking before anything else is weighed.
 // - Type beats name, so that two players who trade rooms aren't an upgrade and a downgrade.
+// - Name and price beat type only narrowly, so that rates may follow players who trade rooms, but
+//   an overcharge in one of those rooms doesn't become an upgrade in the other.
 // - Having nothing in common costs so much that two upgrades aren't mistaken for a trade.
 // - A fee never takes a booking from a room that's surely occupied, but does from a doubtful one.
 // - A fee's type outweighs a room's, so that an upgrade doesn't take a booking that was left empty.
 table score(standing: Standing, evidence: Evidence) -> u32 {
-  :present or :unnamed | :name_and_type => 1_000_000
-  :present or :unnamed | :type_only     => 999_800
-  :present or :unnamed | :name_only     => 999_700
-  :present             | :nothing       => 990_000
-  :repeated            | :name_and_type => 320
-  :repeated            | :type_only     => 120
-  :repeated            | :name_only     => 20
-  :off_list            | :name_and_type => 220
-  :off_list            | :type_only     => 70
-  :off_list            | :name_only     => 20
-  :fee                 | :name_and_type => 150
-  :fee                 | :type_only     => 130
-  :fee                 | :name_only     => 100
-  :fee                 | :nothing       => 10
-  :doubted_fee         | :name_and_type => 40
-  :doubted_fee         | :name_only     => 30
-  _                    | _              => 0
+  :present or :unnamed | :name_and_type                => 1_000_000
+  :present or :unnamed | :name_and_price               => 999_850
+  :present or :unnamed | :type_only                    => 999_800
+  :present or :unnamed | :name_only                    => 999_700
+  :present             | :nothing                      => 990_000
+  :repeated            | :name_and_type                => 320
+  :repeated            | :type_only                    => 120
+  :repeated            | :name_and_price or :name_only => 20
+  :off_list            | :name_and_type                => 220
+  :off_list            | :type_only                    => 70
+  :off_list            | :name_and_price or :name_only => 20
+  :fee                 | :name_and_type                => 150
+  :fee                 | :type_only                    => 130
+  :fee                 | :name_and_price or :name_only => 100
+  :fee                 | :nothing                      => 10
+  :doubted_fee         | :name_and_type                => 40
+  :doubted_fee         | :name_and_price or :name_only => 30
+  _                    | _                             => 0
 }
 
 const top_score: u32 = 1_000_003
@@ -120,7 +122,6 @@ fn score_pair(
   names = if standing == :off_list { booking.absent_roommates[..] } else { booking.players[..] }
   price: Money = if charge.kind == :unused { terms.unused_fee(booking.rate) } else { booking.rate }
   base = score(standing, evidence_for(charge, booking, names, price))
-
   if base == 0 { return 0 }
 
   // Of two pairs that are otherwise equal, the better is the one whose price covers the charge, and
@@ -135,14 +136,18 @@ fn evidence_for(charge: Charge, booking: Booking, names: [Player], price: Money)
     charge.players.any(player => names.has(player))
   }
 
-  // The price stands in for the type if the bill gives none, or if a player's rate moved with them.
-  has_type = charge.room_type == booking.room_type
-    or (charge.amount == price and (has_name or charge.room_type.is_empty()))
+  // The price stands in for the type if the bill gives none.
+  has_price = charge.amount == price
+  has_type = if charge.room_type.is_empty() {
+    has_price
+  } else {
+    charge.room_type == booking.room_type
+  }
 
   match (has_name, has_type) {
     (true, true) => :name_and_type
     (false, true) => :type_only
-    (true, false) => :name_only
+    (true, false) => if has_price { :name_and_price } else { :name_only }
     (false, false) => :nothing
   }
 }

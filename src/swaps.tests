@@ -86,3 +86,9 @@ test "however the players trade beds, the orchestra pays what it booked" (
   expect outcome(list.map(row => row[..]), bill.map(row => row[..]))
     == "orchestra {booked.sum(room => room.rate)}"
 }
+
+test "an overcharge in a traded room doesn't become the other player's upgrade" {
+  list = ["A,twin,Ann,3/1,3/2", "B,single,Bo,3/1,3/2"]
+  expect outcome(list, ["3/1,101,single,Ann,room,140", "3/1,102,twin,Bo,room,140"])
+    == "orchestra 240, disputed 40"
+}

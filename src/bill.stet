@@ -78,8 +78,26 @@ fn parse_line(number: Int, row: Row, roster: Roster) -> Line {
 }
 
 pub fn gather(lines: [Line]) -> List<Charge> {
+  claim if succeeds {
+    result.sum(charge => charge.amount) == lines.sum(line => line.amount)
+  }
+
   groups = lines.group_by(line => (line.kind, line.night, subject_of(line)))
-  groups.values().map(group => merge(group))
+  proof sum_by_groups(
+    lines,
+    line => (line.kind, line.night, subject_of(line)),
+    groups,
+    line => line.amount.units,
+  )
+  var charges = List<Charge>()
+  for at, group in groups.values() {
+    invariant charges.sum(charge => charge.amount)
+      == groups.values()[..at].sum(done => done.sum(line => line.amount))
+
+    charges.push(merge(group))
+  }
+
+  charges
 }
 
 // Lines of the same kind and night are one charge if they have the same subject.
@@ -92,6 +110,8 @@ fn subject_of(line: Line) -> Subject {
 }
 
 fn merge(lines: [Line]) -> Charge {
+  claim if succeeds { result.amount == lines.sum(line => line.amount) }
+
   first = lines[0]
   amount = lines.sum(line => line.amount)
   if first.kind.is_nightly() and amount < 0 {

@@ -22,6 +22,8 @@ pub type Finding =
 
 pub data Share { player: Player, amount: Money }
 
+pub spec fn total_of(shares: [Share]) -> Money { shares.sum(share => share.amount) }
+
 pub type Entry {
   pub readonly charge: Charge,
   pub readonly booking: Booking?,
@@ -30,6 +32,7 @@ pub type Entry {
   pub readonly shares: List<Share>,
   pub readonly disputed: Money,
 }
+  claim @orchestra + total_of(@shares) + @disputed == @charge.amount
 
 // Whatever isn't given to the orchestra or to a player is disputed.
 pub fn Entry.new(

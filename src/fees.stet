@@ -19,6 +19,8 @@ pub fn settle(pair: Pair, occupied: Set<Text>, named: Set<Player>, terms: Terms)
 // Disputes the fees that fall within the allowance of free unused nights. Empty bookings that the
 // hotel didn't charge for use it up first, and then the cheapest fees do.
 pub fn waive_free_nights(edit entries: List<Entry>, booked_nights: Int, free_nights: Int) {
+  claim entries.sum(entry => entry.charge.amount) == (old entries).sum(entry => entry.charge.amount)
+
   unused_nights = booked_nights - entries.count(entry => entry.is_used_booking())
   chargeable = max(unused_nights - free_nights, 0)
   fees = List.filled_by(entries.size, at => at).filter(at => entries[at].finding == :unused)

@@ -20,6 +20,11 @@ type Night {
 
 // Returns an entry for each pair, in the same order.
 pub fn settle(pairs: [Pair], list: RoomingList, presence: Presence, terms: Terms) -> List<Entry> {
+  claim result.size == pairs.size
+  claim every at in 0..pairs.size {
+    result[at].charge == pairs[at].charge and result[at].booking == pairs[at].booking
+  }
+
   occupied = pairs.filter(pair => pair.charge.is_occupied_room())
   night = Night {
     occupied: Set.of(occupied.map(pair => pair.charge.room)),

@@ -60,6 +60,9 @@ pub fn pair(
   night_before: [Pair],
   terms: Terms,
 ) -> List<Pair> {
+  claim result.size == charges.size
+  claim every at in 0..charges.size { result[at].charge == charges[at] }
+
   listed = Set.of(bookings.flat_map(booking => booking.players))
   var room_counts = Map<Player, Int>(), occupied = Set<Text>()
   for charge in charges.filter(charge => charge.is_occupied_room()) {

@@ -14,10 +14,19 @@ import ./terms { Terms }
 pub data Statement { entries: List<Entry>, free_rooms: Account }
 
 pub fn reconcile(terms: Terms, list: RoomingList, lines: [Line]) -> Statement {
+  // Every cent of every line is in the statement.
+  claim if succeeds { result.billed() == lines.sum(line => line.amount) }
+
   charges = bill.gather(lines).sorted_by(charge => charge.night)
   presence = Presence(charges)
   var entries = List<Entry>(), pairs = List<Pair>()
-  for date, tonight in charges.group_by(charge => charge.night) {
+  nights = charges.group_by(charge => charge.night)
+  proof sum_by_groups(charges, charge => charge.night, nights, charge => charge.amount.units)
+  for at, tonight in nights.values() {
+    invariant entries.sum(entry => entry.charge.amount)
+      == nights.values()[..at].sum(done => done.sum(charge => charge.amount))
+
+    date = tonight[0].night
     pairs = pairing.pair(list.bookings_on(date), tonight, night_before: pairs, terms: terms)
     entries.append(night.settle(pairs, list, presence, terms))
   }
@@ -38,10 +47,18 @@ pub fn Statement.disputed(self) -> Money {
 }
 
 pub fn Statement.players(self) -> Map<Player, Money> {
+  claim result.values().sum() == @entries.sum(entry => entry.shares.sum(share => share.amount))
+
   var owed = Map<Player, Money>()
   for entry in @entries {
     for share in entry.shares { owed.get_or_insert(share.player, 0) += share.amount }
   }
 
   owed
+}
+
+// What the orchestra owes, what the players owe and what's disputed add up to the bill.
+pub proof fn totals_add_up(statement: Statement) {
+  claim statement.orchestra() + statement.players().values().sum() + statement.disputed()
+    == statement.billed()
 }

@@ -41,7 +41,13 @@ pub fn Entry.new(
   orchestra: Money = 0,
   take shares: List<Share> = [],
 ) -> Entry {
-  disputed = pair.charge.amount - orchestra - shares.sum(share => share.amount)
+  var disputed = pair.charge.amount - orchestra
+  for at, share in shares {
+    invariant orchestra + total_of(shares[..at]) + disputed == pair.charge.amount
+
+    disputed -= share.amount
+  }
+
   Entry { charge: pair.charge, booking: pair.booking, finding, orchestra, shares, disputed }
 }
 

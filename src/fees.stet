@@ -20,10 +20,22 @@ pub fn settle(pair: Pair, occupied: Set<Text>, named: Set<Player>, terms: Terms)
 // hotel didn't charge for use it up first, and then the cheapest fees do.
 pub fn waive_free_nights(edit entries: List<Entry>, booked_nights: Int, free_nights: Int) {
   claim entries.sum(entry => entry.charge.amount) == (old entries).sum(entry => entry.charge.amount)
+  claim entries.size == (old entries).size
+  claim every at in 0..entries.size { is_same_or_waived((old entries)[at], entries[at]) }
 
   unused_nights = booked_nights - entries.count(entry => entry.is_used_booking())
   chargeable = max(unused_nights - free_nights, 0)
   fees = List.filled_by(entries.size, at => at).filter(at => entries[at].finding == :unused)
   cheapest_first = fees.sorted_by(at => entries[at].orchestra)
   for at in cheapest_first.first_items(max(fees.size - chargeable, 0)) { entries[at].waive() }
+}
+
+pub spec fn is_same_or_waived(before: Entry, after: Entry) -> Bool {
+  after == before
+    or (before.finding == :unused
+      and after.finding == :waived
+      and after.charge == before.charge
+      and after.booking == before.booking
+      and after.shares == before.shares
+      and after.orchestra == 0)
 }

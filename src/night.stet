@@ -7,6 +7,7 @@ import ./pairing { Pair }
 import ./presence { Presence }
 import ./rooming { Player, RoomingList }
 import ./rooms
+import ./rules
 import ./swaps
 import ./terms { Terms }
 
@@ -24,6 +25,8 @@ pub fn settle(pairs: [Pair], list: RoomingList, presence: Presence, terms: Terms
   claim every at in 0..pairs.size {
     result[at].charge == pairs[at].charge and result[at].booking == pairs[at].booking
   }
+
+  claim rules.no_room_is_both(result)
 
   occupied = pairs.filter(pair => pair.charge.is_occupied_room())
   night = Night {

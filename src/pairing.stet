@@ -9,6 +9,16 @@ import ./terms { Terms }
 
 pub data Pair { charge: Charge, booking: Booking? }
 
+pub spec fn has_distinct_bookings(pairs: [Pair]) -> Bool {
+  every later in 0..pairs.size {
+    every earlier in 0..later {
+      if pairs[earlier].booking is some(first) and pairs[later].booking is some(second) {
+        first.room != second.room
+      }
+    }
+  }
+}
+
 // What a charge and a booking have in common.
 type Evidence = name_and_type | name_and_price | type_only | name_only | nothing
 
@@ -62,6 +72,7 @@ pub fn pair(
 ) -> List<Pair> {
   claim result.size == charges.size
   claim every at in 0..charges.size { result[at].charge == charges[at] }
+  claim has_distinct_bookings(result)
 
   listed = Set.of(bookings.flat_map(booking => booking.players))
   var room_counts = Map<Player, Int>(), occupied = Set<Text>()
@@ -90,10 +101,20 @@ pub fn pair(
     }
   }
 
-  var pairs = charges.map(charge => Pair { charge, booking: none })
+  var pairs = charges.map(charge => Pair { charge, booking: none }), taken = Set<Text>()
   for row, assigned in graph.min_cost_assignment(charges.size, bookings.size, costs) {
+    invariant pairs.size == charges.size
+    invariant every at in 0..charges.size { pairs[at].charge == charges[at] }
+    invariant every done in pairs {
+      if done.booking is some(booking) { taken.has(booking.room) }
+    }
+
+    invariant has_distinct_bookings(pairs)
+
     column = assigned else continue
-    if costs[row * bookings.size + column] < top_score { pairs[row].booking = bookings[column] }
+    if costs[row * bookings.size + column] == top_score { continue }
+    if not taken.add(bookings[column].room) { panic("an assignment uses each booking once") }
+    pairs[row].booking = bookings[column]
   }
 
   pairs

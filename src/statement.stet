@@ -8,6 +8,7 @@ import ./night
 import ./pairing { Pair }
 import ./presence { Presence }
 import ./rooming { Player, RoomingList }
+import ./rules
 import ./terms { Terms }
 
 // The entries are in order of their dates.
@@ -16,17 +17,28 @@ pub data Statement { entries: List<Entry>, free_rooms: Account }
 pub fn reconcile(terms: Terms, list: RoomingList, lines: [Line]) -> Statement {
   // Every cent of every line is in the statement.
   claim if succeeds { result.billed() == lines.sum(line => line.amount) }
+  claim if succeeds { rules.no_room_is_both(result.entries) }
+  claim if succeeds { rules.no_booking_is_shared(result.entries) }
 
   charges = bill.gather(lines).sorted_by(charge => charge.night)
   presence = Presence(charges)
   var entries = List<Entry>(), pairs = List<Pair>()
   nights = charges.group_by(charge => charge.night)
   proof sum_by_groups(charges, charge => charge.night, nights, charge => charge.amount.units)
-  for at, tonight in nights.values() {
+  for at, group in nights.entry_list() {
     invariant entries.sum(entry => entry.charge.amount)
-      == nights.values()[..at].sum(done => done.sum(charge => charge.amount))
+      == nights.entry_list()[..at].sum(done => done.value.sum(charge => charge.amount))
 
-    date = tonight[0].night
+    invariant every entry in entries {
+      any done in 0..at { nights.entry_list()[done].key == entry.charge.night }
+    }
+
+    invariant rules.no_room_is_both(entries) and rules.no_booking_is_shared(entries)
+
+    date = group.key
+    tonight = group.value
+    prove every entry in entries { entry.charge.night != date }
+    prove every charge in tonight { charge.night == date }
     pairs = pairing.pair(list.bookings_on(date), tonight, night_before: pairs, terms: terms)
     entries.append(night.settle(pairs, list, presence, terms))
   }

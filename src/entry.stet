@@ -7,6 +7,7 @@ import ./rooming { Booking, Player }
 pub type Finding =
   | as_listed   // The room that the list gave these players.
   | swap        // Another room than the list gave them, with no more to pay.
+  | balanced    // Part of a swap whose prices differ from the bookings', but add up to the same.
   | upgrade     // A dearer type of room than was booked.
   | extension   // A private night, before or after a player's listed stay.
   | stranger    // It can't be traced to anyone on the list.

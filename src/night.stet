@@ -51,11 +51,11 @@ fn Night.settle(self, pair: Pair, presence: Presence, terms: Terms) -> Entry {
 }
 
 fn Night.settle_room(self, pair: Pair, terms: Terms) -> Entry {
-  if @extensions.get(pair.charge.room) is some(extension) {
+  booking = pair.booking else {
+    extension = @extensions.get(pair.charge.room) else return rooms.settle_unbooked(pair)
     return extensions.settle(pair, extension, terms)
   }
 
-  booking = pair.booking else return rooms.settle_unbooked(pair)
-  if @cost_neutral.has(pair.charge.room) { return Entry(pair, :swap, pair.charge.amount) }
+  if @cost_neutral.has(pair.charge.room) { return Entry(pair, :balanced, pair.charge.amount) }
   rooms.settle_booked(pair, booking, rooms.occupants(pair, @named), terms)
 }

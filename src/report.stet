@@ -78,7 +78,7 @@ fn disputes(entries: [Entry], account: Account) -> Text {
 
 fn swaps(entries: [Entry]) -> Text {
   rows = entries
-    .filter(entry => entry.finding == :swap)
+    .filter(entry => entry.finding is :swap | :balanced)
     .map(entry => identify(entry) + [describe(entry)])
   section("Room swaps", ["Date", "Room", "Guest", "Lines", "Change"], [], rows)
 }
@@ -130,6 +130,7 @@ fn describe(entry: Entry) -> Text {
   match entry.finding {
     :as_listed => booked
     :swap => "{room_type} in place of {booked}"
+    :balanced => "{room_type} for {booked}, at a price that another room balances"
     :upgrade => "upgrade to {room_type} from {booked}"
     :extension => "private night ({room_type})"
     :stranger => "it isn't for anyone on the rooming list"
@@ -152,7 +153,7 @@ fn describe_booking(booking: Booking) -> Text {
 fn dispute_reason(entry: Entry) -> Text {
   agreed = shown(entry.charge.amount - entry.disputed)
   match entry.finding {
-    :as_listed | :swap | :upgrade | :extension => "the agreed rate is {agreed}"
+    :as_listed | :swap | :balanced | :upgrade | :extension => "the agreed rate is {agreed}"
     :unused => "the agreed fee is {agreed}"
     :stranger | :unbooked | :waived | :slept_in | :none_empty | :free | :extra | :group
       | :reversed => describe(entry)

@@ -1,5 +1,5 @@
 import random
-import ./samples { outcome }
+import ./samples { outcome, statement_of }
 
 const two_twins: List<Str> = [
   "A,twin,Ann,3/1,3/2",
@@ -12,6 +12,7 @@ const regrouped: List<Str> = ["3/1,101,single,Ann,room,100", "3/1,102,triple,Cy,
 
 test "two twins become a single and a triple" {
   expect outcome(two_twins, regrouped) == "orchestra 280"
+  expect statement_of(two_twins, regrouped).entries.all(entry => entry.finding == :balanced)
 }
 
 test "an upgrade or an overcharge beside a swap is still found" {

@@ -62,6 +62,8 @@ pub fn Entry.waive(edit self) {
 
 // The first players get any odd cents. With no players, there are no shares.
 pub fn share_evenly(amount: Money, players: [Player]) -> List<Share> {
+  claim result.is_empty() or total_of(result) == amount
+
   if amount == 0 { return [] }
   parts = amount.split_by_weights(List.filled(players.size, 1)) else return []
   List.filled_by(players.size, at => Share { player: players[at], amount: parts[at] })

@@ -27,6 +27,19 @@ pub fn settle(pairs: [Pair], list: RoomingList, presence: Presence, terms: Terms
   }
 
   claim rules.no_room_is_both(result)
+  claim every entry in result { rules.accepts_booked_price(entry) }
+  claim every entry in result { rules.keeps_to_terms(entry, terms) }
+  claim every entry in result {
+    if entry.finding == :unused { entry.charge.kind == :unused }
+  }
+
+  claim if rules.is_even_swap(pairs) {
+    every entry in result {
+      if rules.is_slept_in(entry) and entry.booking is not none {
+        rules.is_all_the_orchestras(entry)
+      }
+    }
+  }
 
   occupied = pairs.filter(pair => pair.charge.is_occupied_room())
   night = Night {
@@ -36,10 +49,25 @@ pub fn settle(pairs: [Pair], list: RoomingList, presence: Presence, terms: Terms
     extensions: extensions.find(pairs, list, presence),
   }
 
-  pairs.map(pair => night.settle(pair, presence, terms))
+  entries = pairs.map(pair => night.settle(pair, presence, terms))
+  prove every at in 0..pairs.size {
+    if rules.is_even_swap(pairs)
+        and rules.is_slept_in(entries[at])
+        and pairs[at].booking is not none {
+      rules.is_all_the_orchestras(entries[at])
+    }
+  }
+
+  entries
 }
 
 fn Night.settle(self, pair: Pair, presence: Presence, terms: Terms) -> Entry {
+  claim if rules.is_slept_in(result)
+      and pair.booking is not none
+      and (rules.surplus(pair) == 0 or @cost_neutral.has(pair.charge.room)) {
+    rules.is_all_the_orchestras(result)
+  }
+
   if pair.charge.is_reversed { return Entry(pair, :reversed) }
   match pair.charge.kind {
     :room => @settle_room(pair, terms)

@@ -1,6 +1,8 @@
 // The rules that every statement is proved to keep. They're worded apart from the code, and never
 // run.
-import ./entry { Entry }
+import ./entry { Entry, total_of }
+import ./pairing { Pair }
+import ./terms { Terms }
 
 pub spec fn is_slept_in(entry: Entry) -> Bool {
   entry.charge.kind == :room and not entry.charge.is_reversed
@@ -31,5 +33,60 @@ pub spec fn no_booking_is_shared(entries: [Entry]) -> Bool {
         first.room != second.room
       }
     }
+  }
+}
+
+pub spec fn is_all_the_orchestras(entry: Entry) -> Bool {
+  entry.orchestra == entry.charge.amount and entry.shares.is_empty() and entry.disputed == 0
+}
+
+// Whoever slept in it, a room that costs what its booking does is the orchestra's.
+pub spec fn accepts_booked_price(entry: Entry) -> Bool {
+  if is_slept_in(entry) and entry.booking is some(booking) and entry.charge.amount == booking.rate {
+    is_all_the_orchestras(entry)
+  }
+}
+
+// How much more a room costs than its booking. A free room doesn't count.
+pub spec fn surplus(pair: Pair) -> Int {
+  booking = pair.booking else return 0
+  charge = pair.charge
+  if charge.kind != :room or charge.is_reversed or charge.amount == 0 { return 0 }
+  charge.amount.units - booking.rate.units
+}
+
+pub spec fn shows_a_move(pair: Pair) -> Bool {
+  booking = pair.booking else return false
+  (pair.charge.room_type != "" and pair.charge.room_type != booking.room_type)
+    or any player in pair.charge.players {
+      not booking.players.has(player) and not booking.absent_roommates.has(player)
+    }
+}
+
+// A move changed some of the night's prices, but not their total.
+pub spec fn is_even_swap(night: [Pair]) -> Bool {
+  night.sum(pair => surplus(pair)) == 0
+    and any pair in night { surplus(pair) != 0 and shows_a_move(pair) }
+}
+
+// The most that the orchestra and the players can be asked to pay for each kind of charge.
+pub spec fn keeps_to_terms(entry: Entry, terms: Terms) -> Bool {
+  charge = entry.charge
+  match (charge.kind, entry.booking) {
+    (:room, some(booking)) => entry.finding == :balanced
+      or (entry.orchestra <= booking.rate
+        and charge.amount - entry.disputed
+          <= max(booking.rate, terms.rates.get(charge.room_type) else 0)
+        and (charge.amount > booking.rate or entry.shares.is_empty()))
+    (:room, none) => entry.orchestra == 0
+      and if terms.rates.get(charge.room_type) is some(rate) { total_of(entry.shares) <= rate }
+
+    // The fee is rounded to the nearest cent, and the percentage is in hundredths.
+    (:unused, some(booking)) => entry.shares.is_empty()
+      and entry.orchestra.units * 10_000
+        <= booking.rate.units * terms.unused.fee_percent.units + 5_000
+    (:unused, none) => entry.shares.is_empty() and entry.orchestra == 0
+    (:extra, _) => entry.orchestra == 0
+    (:free | :group, _) => entry.shares.is_empty()
   }
 }

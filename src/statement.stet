@@ -19,6 +19,13 @@ pub fn reconcile(terms: Terms, list: RoomingList, lines: [Line]) -> Statement {
   claim if succeeds { result.billed() == lines.sum(line => line.amount) }
   claim if succeeds { rules.no_room_is_both(result.entries) }
   claim if succeeds { rules.no_booking_is_shared(result.entries) }
+  claim if succeeds {
+    every entry in result.entries { rules.accepts_booked_price(entry) }
+  }
+
+  claim if succeeds {
+    every entry in result.entries { rules.keeps_to_terms(entry, terms) }
+  }
 
   charges = bill.gather(lines).sorted_by(charge => charge.night)
   presence = Presence(charges)
@@ -34,6 +41,11 @@ pub fn reconcile(terms: Terms, list: RoomingList, lines: [Line]) -> Statement {
     }
 
     invariant rules.no_room_is_both(entries) and rules.no_booking_is_shared(entries)
+    invariant every entry in entries { rules.accepts_booked_price(entry) }
+    invariant every entry in entries { rules.keeps_to_terms(entry, terms) }
+    invariant every entry in entries {
+      if entry.finding == :unused { entry.charge.kind == :unused }
+    }
 
     date = group.key
     tonight = group.value

@@ -3,13 +3,29 @@
 import ./money { Money }
 import ./pairing { Pair }
 import ./rooms
+import ./rules
 
 // A room that's charged at more or less than its booking's rate.
 data Change { room: Text, difference: Money, is_moved: Bool }
 
 // Takes one night's pairs, and returns the numbers of the rooms whose differences cancel exactly.
 pub fn cost_neutral_rooms(pairs: [Pair]) -> Set<Text> {
+  claim if rules.is_even_swap(pairs) {
+    every pair in pairs {
+      if rules.surplus(pair) != 0 { result.has(pair.charge.room) }
+    }
+  }
+
   changes = pairs.filter_map(pair => change_in(pair))
+  prove changes.sum(change => change.difference.units) == pairs.sum(pair => rules.surplus(pair))
+  prove every pair in pairs {
+    if rules.surplus(pair) != 0 {
+      any change in changes {
+        change.room == pair.charge.room and (change.is_moved or not rules.shows_a_move(pair))
+      }
+    }
+  }
+
   if changes.any(change => change.is_moved) and changes.sum(change => change.difference) == 0 {
     return Set.of(changes.map(change => change.room))
   }
@@ -28,6 +44,13 @@ pub fn cost_neutral_rooms(pairs: [Pair]) -> Set<Text> {
 }
 
 fn change_in(pair: Pair) -> Change? {
+  claim (result is none) == (rules.surplus(pair) == 0)
+  claim if result is some(change) {
+    change.room == pair.charge.room
+      and change.difference.units == rules.surplus(pair)
+      and change.is_moved == rules.shows_a_move(pair)
+  }
+
   charge = pair.charge
   booking = try pair.booking
 

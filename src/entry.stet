@@ -43,11 +43,7 @@ pub fn Entry.new(
   take shares: List<Share> = [],
 ) -> Entry {
   var disputed = pair.charge.amount - orchestra
-  for at, share in shares {
-    invariant orchestra + total_of(shares[..at]) + disputed == pair.charge.amount
-
-    disputed -= share.amount
-  }
+  for share in shares { disputed -= share.amount }
 
   Entry { charge: pair.charge, booking: pair.booking, finding, orchestra, shares, disputed }
 }

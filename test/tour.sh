@@ -1,0 +1,39 @@
+#!/bin/sh
+# Runs the built program on a four-week stay, for an orchestra of 90 and for one ten times the size.
+# Everyone shares a twin, roommates change every night, and the bill names one occupant of each room.
+set -eu
+
+reconcile_tour() {
+  players=$1
+  echo '{"rates": {"twin": 140}, "free_rooms": {"one_per": 20}}' > terms.json
+  awk -v players="$players" 'BEGIN {
+    print "room,type,name,arrive,depart"
+    for (p = 0; p < players; p++) printf "%d,twin,First%d Last%d,2027-03-01,2027-03-29\n", p / 2, p, p
+  }' > list.csv
+
+  # Each night, one room is overcharged by 5.00, and one player spends 3.00 at the bar.
+  awk -v players="$players" 'BEGIN {
+    print "date,room,type,guest,charge,amount"
+    for (day = 1; day <= 28; day++) {
+      for (room = 0; room < players / 2; room++) {
+        p = (room * 7 + day * 11) % players
+        printf "2027-03-%02d,%d,twin,LAST%d/FIRST%d,room,%d\n", day, 1000 + room, p, p, room ? 140 : 145
+      }
+      printf "2027-03-%02d,,,Last3,extra,3\n", day
+    }
+  }' > bill.csv
+
+  room_nights=$((players * 14))
+  free=$((room_nights / 21 * 140))
+  {
+    echo "The orchestra owes $((room_nights * 140 - free)).00"
+    echo "Players owe 84.00"
+    echo "To dispute $((free + 28 * 5)).00"
+    echo "The bill's total $((room_nights * 140 + 28 * 8)).00"
+  } > expected
+  "$PROGRAM" list.csv bill.csv terms.json > report
+  head -4 report | tr -d , | tr -s ' ' | diff expected -
+}
+
+reconcile_tour 90
+reconcile_tour 900

@@ -6,11 +6,41 @@ SPEC.md leaves these open. Each says what the program does today.
 - **Who asked for an upgrade?** A bill doesn't say. The players in the room pay the difference between the agreed rates, even if the hotel moved them unasked.
 - **Who pays when roommates split up and take one more room than was booked?** Nobody agreed to that room, and the bill can't show whose idea it was, so it's disputed.
 - **Which nights are the free ones?** The cheapest, both for free rooms and for unused bookings that carry no fee. That's the reading that a hotel can't argue with.
+- **Is a room in the name of a player who has left their own extension?** Not if a shared room that has lost a roommate is otherwise unaccounted for that night, and is theirs or of the same type. Hotels keep a room under one name, so the orchestra pays.
 
 ## Rules that must always hold
 1. What the orchestra owes, what the players owe and what's disputed add up to the bill, to the cent.
 2. A room swap that changes no cost is never disputed.
 3. A room night is never accepted as both slept in and unused.
 4. No booking is paid for twice.
-5. Nobody pays more for a room than an agreed rate, or more for an unused booking than the agreed fee.
+5. Nobody pays more for a room than an agreed rate, unless a swap saves as much on other rooms, or more for an unused booking than the agreed fee.
 6. The orchestra doesn't pay for a player's upgrade, private night or extras, and a player doesn't pay for a room as the orchestra booked it.
+
+## Other rules
+
+### Names
+- A name on the bill matches whatever its case, accents, titles or word order, and may use initials or only a surname. Misspellings don't match.
+- A name that could be two players is refused as a mistake in the input. Two players with the same name need different spellings on the list.
+- A room or an extra that names only people who aren't on the list is disputed. So a deputy has to be added to the list.
+
+### Corrections
+- A credit for a room or a fee needs the night and room of what it corrects, or for a fee with no room, the player. One that's larger than those charges is refused as a mistake in the input.
+- A room that's credited in full counts as not slept in, and not as a free room.
+- If a room night's lines give several types, the last one that wasn't reversed counts.
+
+### Rooms
+- A player in a type of room that the orchestra had booked, and that's otherwise unaccounted for, has swapped and not upgraded. If the hotel charges a fee for that booking, it's an upgrade.
+- Another type of room at exactly the booked rate is accepted. At any other price it's held to its own agreed rate, or to the booked rate if the terms don't price it.
+- A higher price is balanced by lower ones only if they cancel to the cent, across the whole night or between two rooms, and the bill shows a move in one of them.
+- Roommates share an upgrade evenly. If the bill names only one, the listed roommates count too, unless it names them in another room. Odd cents go to those named first.
+- A private extension has to be joined to the player's listed stay by an unbroken run of billed nights, or it's disputed. The players whom the bill names pay for it, up to the agreed rate, and for one room a night.
+- Only booked rooms that were slept in earn free rooms. Free rooms that weren't given come off the orchestra's total and are disputed. A credit beyond the terms is kept.
+
+### Unused bookings
+- A fee needs a booking that was empty that night. If it names a player who's billed in a room, that has to be the player's own booking.
+- Fees with the same room number and night are one fee, so leave out the number of a hotel's catch-all account.
+- Empty bookings that the hotel didn't charge for use up the free nights first. So the bill should cover the whole stay.
+- A fee is rounded to the nearest cent, and half a cent goes up.
+
+### Extras
+- An extra with no name goes to the players named on that room's night, or else on the night before. If there are none, it's disputed.

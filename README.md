@@ -60,8 +60,9 @@ Proved, for every bill that gets a report (see [src/rules.stet](src/rules.stet) 
 
 - The orchestra's, the players' and the disputed amounts add up to the bill's lines, to the cent.
 - A room that's paired with a booking and charged at its rate is the orchestra's in full, whoever
-  slept in it. So are all of a night's paired rooms, if a move changed their prices but not their
-  total.
+  slept in it. So are all of a night's paired rooms, if the bill shows a move that changed their
+  prices but not their total (leaving aside rooms billed at 0). Free rooms that the hotel failed to
+  give are worked out afterwards, and disputed separately.
 - No unused booking fee is accepted for a room number that's billed as slept in that night.
 - Apart from swaps in which prices balance, the orchestra pays no more for a room than its booking's
   rate, and players pay nothing towards a room that costs no more than that. Together they pay no

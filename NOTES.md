@@ -4,7 +4,7 @@
 SPEC.md leaves these open. Each says what the program does today.
 
 - **Who asked for an upgrade?** A bill doesn't say. The players in the room pay the difference between the agreed rates, even if the hotel moved them unasked.
-- **Who pays when roommates split up and take one more room than was booked?** Nobody agreed to that room, and the bill can't show whose idea it was, so it's disputed.
+- **Who pays when roommates split up and their rooms cost more than was booked?** Nobody agreed to the extra room, and the bill can't show whose idea it was, so it's disputed.
 - **Which nights are the free ones?** The cheapest, both for free rooms and for unused bookings that carry no fee. That's the reading that a hotel can't argue with.
 - **Is a room in the name of a player who has left their own extension?** Not if a shared room that has lost a roommate is otherwise unaccounted for that night, and is theirs or of the same type. Hotels keep a room under one name, so the orchestra pays.
 

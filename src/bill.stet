@@ -25,6 +25,7 @@ pub data Line {
   room_type: Text,
   guests: List<Text>,
   players: List<Player>,  // Those of the guests who are on the rooming list.
+  has_stranger: Bool,     // One of the guests isn't.
   amount: Amount,
 }
 
@@ -36,6 +37,7 @@ pub data Charge {
   room_type: Text,  // This is empty if the bill doesn't say.
   guests: List<Text>,
   players: List<Player>,
+  has_stranger: Bool,
   amount: Money,
   is_reversed: Bool,  // Credits cancel it, so it's as if it had never been posted.
 }
@@ -63,18 +65,19 @@ fn parse_line(number: Int, row: Row, roster: Roster) -> Line {
   guests = row.guest.split_in(guest_separators)
     .map(guest => unicode.words(guest).list().join(" "))
     .filter(guest => not guest.is_empty())
-  var players = List<Player>()
+  var players = List<Player>(), has_stranger = false
   for guest in guests {
     candidates = roster.candidates(guest)
     if candidates.size > 1 {
       fail invalid(number, "\"{guest}\" could be {candidates.join(" or ")}. Write the name in full")
     }
 
+    if candidates.is_empty() { has_stranger = true }
     for player in candidates { players.push_unique(player) }
   }
 
   room_type = input.normalize(row.room_type)
-  Line { number, kind, night: row.date, room, room_type, guests, players, amount }
+  Line { number, kind, night: row.date, room, room_type, guests, players, has_stranger, amount }
 }
 
 pub fn gather(lines: [Line]) -> List<Charge> {
@@ -130,6 +133,7 @@ fn merge(lines: [Line]) -> Charge {
     room_type: standing.last_where(line => not line.room_type.is_empty())?.room_type else "",
     guests: Set.of(standing.flat_map(line => line.guests)).keys(),
     players: Set.of(standing.flat_map(line => line.players)).keys(),
+    has_stranger: standing.any(line => line.has_stranger),
     amount,
     is_reversed: amount == 0 and lines.all(line => line.amount != 0),
   }

@@ -2,12 +2,13 @@
 import ./bill { Charge }
 import ./money { Money }
 import ./pairing { Pair }
+import ./regrouping { Regrouping }
 import ./rooming { Booking, Player }
 
 pub type Finding =
   | as_listed   // The room that the list gave these players.
   | swap        // Another room than the list gave them, with no more to pay.
-  | balanced    // Part of a swap whose prices differ from the bookings', but add up to the same.
+  | balanced    // Part of a move whose prices differ from the bookings', but add up to no more.
   | upgrade     // A dearer type of room than was booked.
   | extension   // A private night, before or after a player's listed stay.
   | stranger    // It can't be traced to anyone on the list.
@@ -28,6 +29,7 @@ pub spec fn total_of(shares: [Share]) -> Money { shares.sum(share => share.amoun
 pub type Entry {
   pub readonly charge: Charge,
   pub readonly booking: Booking?,
+  pub readonly regrouping: Frozen<Regrouping>?,
   pub readonly finding: Finding,
   pub readonly orchestra: Money,
   pub readonly shares: List<Share>,
@@ -45,7 +47,20 @@ pub fn Entry.new(
   var disputed = pair.charge.amount - orchestra
   for share in shares { disputed -= share.amount }
 
-  Entry { charge: pair.charge, booking: pair.booking, finding, orchestra, shares, disputed }
+  Entry {
+    charge: pair.charge,
+    booking: pair.booking,
+    regrouping: pair.regrouping,
+    finding,
+    orchestra,
+    shares,
+    disputed,
+  }
+}
+
+// The bookings that the charge stands for, by itself or with the other rooms of its regrouping.
+pub fn Entry.bookings(self) -> List<Booking> {
+  if @booking is some(booking) { [booking] } else { @regrouping?.bookings else [] }
 }
 
 pub fn Entry.is_used_booking(self) -> Bool { @charge.kind == :room and @booking is not none }

@@ -3,7 +3,7 @@ import random
 import ./money { Money }
 import ./report
 import ./rooming { Player }
-import ./samples { statement_of }
+import ./samples { outcome, statement_of }
 
 const ann_and_bo: List<Str> = ["A,twin,Ann Lee,3/1,3/2", "A,twin,Bo Kim,3/1,3/2"]
 const even_split: List<Str> = ["3/1,101,single,Ann Lee,room,70", "3/1,102,single,Bo Kim,room,70"]
@@ -21,6 +21,72 @@ test "a split that costs nothing is the orchestra's" {
     2027-03-01  102   Bo Kim   3      single for booking A (twin, Ann Lee & Bo Kim), at a price that another room balances
 
     """
+}
+
+test "a split that costs more is a room too many" {
+  rows = ["3/1,101,twin,Ann Lee,room,140", "3/1,102,single,Bo Kim,room,100"]
+  expect outcome(ann_and_bo, rows) == "orchestra 140, disputed 100"
+  expect statement_of(ann_and_bo, rows).entries.map(entry => entry.finding)
+    == [:as_listed, :unbooked]
+  expect outcome(ann_and_bo, ["3/1,101,twin,Ann Lee,room,70.01", even_split[1]])
+    == "orchestra 70.01, disputed 70"
+}
+
+test "a split that costs less holds each room to its type's rate, if it has one" {
+  bo = "3/1,102,single,Bo Kim,room,20"
+  expect outcome(ann_and_bo, ["3/1,101,single,Ann Lee,room,120", bo]) == "orchestra 140"
+  expect outcome(ann_and_bo, ["3/1,101,single,Ann Lee,room,110", bo])
+    == "orchestra 120, disputed 10"
+  expect outcome(ann_and_bo, ["3/1,101,{each("loft", "")},Ann Lee,room,110", bo]) == "orchestra 130"
+}
+
+test "a split needn't name every roommate, and may spell one in two ways" {
+  expect outcome(ann_and_bo + ["A,twin,Cy Fox,3/1,3/2"], even_split) == "orchestra 140"
+  expect outcome(ann_and_bo, even_split + ["3/1,101,,LEE/ANN,room,0"]) == "orchestra 140"
+}
+
+test "rooms that name a player twice, nobody or anyone else aren't a split" {
+  list = ann_and_bo + ["B,single,Cy Fox,3/5,3/6"]
+  guest = each("Ann Lee", "Ann Lee & Bo Kim", "", "Bo Kim & Zed", "Bo Kim & Cy Fox")
+  result = statement_of(list, ["3/1,101,twin,Ann Lee,room,70", "3/1,102,single,{guest},room,70"])
+  expect (result.orchestra(), result.disputed()) == (70, 70)
+  expect result.entries.count(entry => entry.finding == :unbooked) == 1
+}
+
+test "a split isn't followed if another room needs its booking" {
+  expect outcome(ann_and_bo, even_split + ["3/1,103,twin,,room,140"])
+    == "orchestra 140, disputed 140"
+}
+
+const with_cy: List<Str> = ann_and_bo + ["C,single,Cy Fox,3/1,3/2"]
+
+test "a split gives back a booking that it had taken from another player" {
+  expect outcome(with_cy, even_split + ["3/1,103,suite,Cy Fox,room,250"])
+    == "orchestra 240, Cy Fox 150"
+  expect outcome(with_cy, even_split + ["3/1,103,twin,Cy Fox,room,140"])
+    == "orchestra 240, Cy Fox 40"
+}
+
+test "a split's saving doesn't excuse an overcharge" {
+  expect outcome(with_cy, even_split + ["3/1,103,single,Cy Fox,room,170"])
+    == "orchestra 240, disputed 70"
+}
+
+test "a split that finds an empty booking is an ordinary swap, whatever else is disputed" {
+  entries = statement_of(with_cy, even_split + ["3/1,103,twin,Zed,room,140"]).entries
+  expect entries.map(entry => entry.finding) == [:swap, :swap, :stranger]
+}
+
+test "a trade that looks like a split stays a trade, though a double charge wants a booking" {
+  list = [
+    "A,suite,Ann,3/1,3/2", "A,suite,Bo,3/1,3/2", "C,single,Cy,3/1,3/2", "D,single,Di,3/1,3/2",
+    "E,single,Ed,3/1,3/2",
+  ]
+  rows = [
+    "3/1,101,single,Ann,room,100", "3/1,102,single,Bo,room,100", "3/1,103,suite,Cy,room,250",
+    "3/1,104,single,Ed,room,100", "3/1,105,single,Ed,room,100",
+  ]
+  expect outcome(list, rows) == "orchestra 550, disputed 100"
 }
 
 table Room | beds: Int | rate: Money {

@@ -80,6 +80,7 @@ fn Night.settle(self, pair: Pair, presence: Presence, terms: Terms) -> Entry {
 
 fn Night.settle_room(self, pair: Pair, terms: Terms) -> Entry {
   booking = pair.booking else {
+    if pair.regrouping is some(one) { return rooms.settle_regrouped(pair, one, terms) }
     extension = @extensions.get(pair.charge.room) else return rooms.settle_unbooked(pair)
     return extensions.settle(pair, extension, terms)
   }

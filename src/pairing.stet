@@ -4,10 +4,12 @@
 import graph
 import ./bill { Charge }
 import ./money { Money }
+import ./regrouping { Regrouping }
 import ./rooming { Booking, Player }
 import ./terms { Terms }
 
-pub data Pair { charge: Charge, booking: Booking? }
+// A room that's part of a regrouping has no booking of its own.
+pub data Pair { charge: Charge, booking: Booking?, regrouping: Frozen<Regrouping>? }
 
 pub spec fn has_distinct_bookings(pairs: [Pair]) -> Bool {
   every later in 0..pairs.size {
@@ -64,17 +66,28 @@ table score(standing: Standing, evidence: Evidence) -> u32 {
 const top_score: u32 = 1_000_003
 
 // Takes one night's bookings and charges, and returns a pair for each charge, in the same order.
+// The regroupings' rooms and bookings are set aside.
 pub fn pair(
-  bookings: [Booking],
+  booked: [Booking],
   charges: [Charge],
-  night_before: [Pair],
+  earlier_pairs: [Pair],
   terms: Terms,
+  regroupings: [Frozen<Regrouping>] = [],
 ) -> List<Pair> {
   claim result.size == charges.size
   claim every at in 0..charges.size { result[at].charge == charges[at] }
   claim has_distinct_bookings(result)
 
-  listed = Set.of(bookings.flat_map(booking => booking.players))
+  var taken = Set<Text>(), regrouped = Map<Text, Frozen<Regrouping>>()
+  for one in regroupings {
+    for room in one.rooms { regrouped[room.room] = one }
+    for booking in one.bookings {
+      if not taken.add(booking.room) { panic("no booking is in two regroupings") }
+    }
+  }
+
+  bookings = booked.filter(booking => not taken.has(booking.room))
+  listed = Set.of(booked.flat_map(booking => booking.players))
   var room_counts = Map<Player, Int>(), occupied = Set<Text>()
   for charge in charges.filter(charge => charge.is_occupied_room()) {
     occupied.add(charge.room)
@@ -82,7 +95,7 @@ pub fn pair(
   }
 
   var labels_before = Map<Text, Text>()
-  for earlier in night_before.filter(earlier => earlier.charge.is_occupied_room()) {
+  for earlier in earlier_pairs.filter(earlier => earlier.charge.is_occupied_room()) {
     if earlier.booking is some(booking) { labels_before[earlier.charge.room] = booking.room }
   }
 
@@ -90,6 +103,7 @@ pub fn pair(
   for charge in charges {
     standing = match charge.kind {
       _ if charge.is_reversed => Standing.excluded
+      :room if regrouped.has(charge.room) => :excluded
       :room => room_standing(charge, listed, room_counts)
       :unused => fee_standing(charge, occupied, room_counts)
       :free | :extra | :group => :excluded
@@ -101,7 +115,12 @@ pub fn pair(
     }
   }
 
-  var pairs = charges.map(charge => Pair { charge, booking: none }), taken = Set<Text>()
+  var pairs = charges.map(charge => Pair {
+    charge,
+    booking: none,
+    regrouping: if charge.is_occupied_room() { regrouped.get(charge.room) } else { none },
+  })
+
   for row, assigned in graph.min_cost_assignment(charges.size, bookings.size, costs) {
     invariant pairs.size == charges.size
     invariant every at in 0..charges.size { pairs[at].charge == charges[at] }
@@ -149,8 +168,13 @@ fn score_pair(
   if base == 0 { return 0 }
 
   // Of two pairs that are otherwise equal, the better is the one whose price covers the charge, and
-  // then the one in which the room keeps the booking that it had the night before.
+  // then the one in which the room keeps the booking that it had in the earlier pairs.
   base + (if charge.amount <= price { 2 } else { 0 }) + (if is_continued { 1 } else { 0 })
+}
+
+// The higher this is, the likelier it is that the fee is for that booking.
+pub fn fee_fit(fee: Charge, booking: Booking, terms: Terms) -> u32 {
+  score_pair(fee, :fee, booking, false, terms)
 }
 
 fn evidence_for(charge: Charge, booking: Booking, names: [Player], price: Money) -> Evidence {

@@ -126,7 +126,7 @@ fn identify(entry: Entry) -> List<Text> {
 
 fn describe(entry: Entry) -> Text {
   room_type = if entry.charge.room_type.is_empty() { "room" } else { entry.charge.room_type }
-  booked = entry.booking.map(booking => describe_booking(booking)) else "no booking"
+  booked = entry.bookings().map(booking => describe_booking(booking)).join(" and ")
   match entry.finding {
     :as_listed => booked
     :swap => "{room_type} in place of {booked}"

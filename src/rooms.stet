@@ -2,6 +2,7 @@
 import ./bill { Charge }
 import ./entry { Entry, Finding, share_evenly }
 import ./pairing { Pair }
+import ./regrouping { Regrouping }
 import ./rooming { Booking, Player }
 import ./terms { Terms }
 
@@ -34,6 +35,13 @@ pub fn settle_booked(pair: Pair, booking: Booking, occupants: [Player], terms: T
   accepted = min(charge.amount, terms.rates.get(charge.room_type) else booking.rate)
   if accepted <= booking.rate { return Entry(pair, finding, orchestra: accepted) }
   Entry(pair, :upgrade, booking.rate, share_evenly(accepted - booking.rate, occupants))
+}
+
+// Rooms that together cost less than was booked are each held to their type's rate, if it has one.
+pub fn settle_regrouped(pair: Pair, regrouping: Regrouping, terms: Terms) -> Entry {
+  charge = pair.charge
+  if regrouping.is_even() { return Entry(pair, :balanced, charge.amount) }
+  Entry(pair, :balanced, min(charge.amount, terms.rates.get(charge.room_type) else charge.amount))
 }
 
 pub fn settle_unbooked(pair: Pair) -> Entry {

@@ -4,7 +4,7 @@ import ./entry { Entry }
 import ./fees
 import ./free_rooms { Account }
 import ./money { Money }
-import ./night
+import ./moves { Tonight }
 import ./pairing { Pair }
 import ./presence { Presence }
 import ./rooming { Player, RoomingList }
@@ -51,8 +51,9 @@ pub fn reconcile(terms: Terms, list: RoomingList, lines: [Line]) -> Statement {
     tonight = group.value
     prove every entry in entries { entry.charge.night != date }
     prove every charge in tonight { charge.night == date }
-    pairs = pairing.pair(list.bookings_on(date), tonight, night_before: pairs, terms: terms)
-    entries.append(night.settle(pairs, list, presence, terms))
+    bookings = list.bookings_on(date)
+    pairs = pairing.pair(bookings, tonight, earlier_pairs: pairs, terms: terms)
+    entries.append(Tonight { bookings, charges: tonight, list, presence, terms }.settle(pairs))
   }
 
   fees.waive_free_nights(edit entries, list.room_nights(), terms.unused.free_nights)

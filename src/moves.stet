@@ -1,0 +1,125 @@
+// Decides which of a night's regroupings to follow. Pairing one to one comes first, so that
+// ordinary trades stay as they are, and a regrouping only mends what that leaves wrong.
+//
+// A room too many doesn't always show where the move was, since it may take another player's
+// booking and leave that player without. So the night is paired again around the regroupings, as a
+// trial, and the two pairings are compared.
+import graph
+import ./bill { Charge }
+import ./entry { Entry }
+import ./night
+import ./pairing { Pair }
+import ./presence { Presence }
+import ./regrouping { Regrouping }
+import ./rooming { Booking, RoomingList }
+import ./terms { Terms }
+
+// One night's bookings and charges, and what else it takes to settle them.
+pub data Tonight {
+  bookings: [Booking],
+  charges: [Charge],
+  list: read RoomingList,
+  presence: read Presence,
+  terms: read Terms,
+}
+
+// Takes the night as it's paired one to one, and returns an entry for each charge, in order.
+pub fn Tonight.settle(self, one_to_one: [Pair]) -> List<Entry> {
+  before = night.settle(one_to_one, @list, @presence, @terms)
+  var possible = regrouping.find(@bookings, @charges)
+  if possible.is_empty() { return before }
+
+  var trial = @settle_around(possible, one_to_one)
+  loop {
+    unopposed = without_needed(possible, before, trial, @terms)
+    if unopposed.size == possible.size { break }
+    possible = unopposed
+    trial = @settle_around(possible, one_to_one)
+  }
+
+  // Following one move can show up another, whose higher price it had seemed to balance.
+  var entries = copy before, followed = List<Frozen<Regrouping>>()
+  loop {
+    wronged = positions(trial).filter(at => is_wronged(entries[at], trial[at]))
+    wanted = knock_on(wronged, trial, before)
+    more = possible.filter(one => uses_any(one, wanted))
+    if more.is_empty() { return entries }
+    followed.append(more)
+    possible.retain(one => not uses_any(one, wanted))
+    entries = @settle_around(followed, one_to_one)
+  }
+}
+
+// Where it's a tie, the other rooms keep the bookings that they had.
+fn Tonight.settle_around(
+  self,
+  regroupings: [Frozen<Regrouping>],
+  one_to_one: [Pair],
+) -> List<Entry> {
+  pairs = pairing.pair(@bookings, @charges, one_to_one, @terms, regroupings)
+  night.settle(pairs, @list, @presence, @terms)
+}
+
+// Whether a room calls for a regrouping, given what it would be in the trial.
+fn is_wronged(entry: Entry, trial: Entry) -> Bool {
+  entry.finding is :unbooked | :upgrade or loses_even_move(entry, trial)
+}
+
+// The room is part of a move that changes no cost, and yet the orchestra doesn't pay for it all.
+fn loses_even_move(entry: Entry, trial: Entry) -> Bool {
+  entry.orchestra != entry.charge.amount and trial.regrouping is some(one) and one.is_even()
+}
+
+// Leaves out the regroupings whose bookings another charge needs. A room that could fall back on
+// another booking doesn't stand in the way of a move that changes no cost.
+fn without_needed(
+  regroupings: [Frozen<Regrouping>],
+  before: [Entry],
+  trial: [Entry],
+  terms: Terms,
+) -> List<Frozen<Regrouping>> {
+  others = positions(trial).filter(at => trial[at].regrouping is none)
+  needed = knock_on(others.filter(at => is_ousted(before[at], trial[at], terms)), before, trial)
+  traded = knock_on(others.filter(at => loses_trade(before[at], trial[at])), before, trial)
+  shortchanged = positions(trial).filter(at => loses_even_move(before[at], trial[at]))
+  yielded = traded.difference(Set.of(shortchanged.flat_map(at => labels(trial[at]))))
+  regroupings.filter(one => not uses_any(one, needed) and not uses_any(one, yielded))
+}
+
+// A room is left with no booking, or an accepted fee with none that fits it as well.
+fn is_ousted(before: Entry, trial: Entry, terms: Terms) -> Bool {
+  had = before.booking else return false
+  if before.charge.kind == :room { return trial.booking is none }
+  if before.orchestra == 0 { return false }
+  has = trial.booking else return true
+  pairing.fee_fit(before.charge, has, terms) < pairing.fee_fit(before.charge, had, terms)
+}
+
+// A room that was no upgrade gets another booking, which covers less of it.
+fn loses_trade(before: Entry, trial: Entry) -> Bool {
+  before.charge.kind == :room
+    and before.finding != :upgrade
+    and trial.booking != before.booking
+    and trial.orchestra < before.orchestra
+}
+
+// The labels of the bookings that these charges have in one pairing. If another charge has one of
+// those in the other pairing, it has to make way, so its bookings count too, and so on.
+fn knock_on(starts: [Int], one: [Entry], other: [Entry]) -> Set<Text> {
+  var holders = Map<Text, Int>()
+  for at, entry in other {
+    if entry.booking is some(booking) { holders[booking.room] = at }
+  }
+
+  graph.reachable(starts.flat_map(at => labels(one[at])), label => {
+    holders.get(label).map(at => labels(one[at])) else []
+  })
+}
+
+fn labels(entry: Entry) -> List<Text> { entry.bookings().map(booking => booking.room) }
+
+fn uses_any(one: Regrouping, booking_labels: Set<Text>) -> Bool {
+  one.bookings.any(booking => booking_labels.has(booking.room))
+}
+
+fn positions(entries: [Entry]) -> List<Int> { List.filled_by(entries.size, at => at) }

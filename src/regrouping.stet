@@ -1,0 +1,58 @@
+// Finds the moves in which rooms and bookings can't be paired one to one, by the bill's names.
+import graph { Graph }
+import ./bill { Charge }
+import ./money { Money }
+import ./rooming { Booking, Player }
+
+// Rooms that together stand for some of a night's bookings. They name only those bookings' players,
+// and no other room does. The bookings are in the list's order.
+pub type Regrouping { pub readonly rooms: List<Charge>, pub readonly bookings: List<Booking> }
+
+pub fn Regrouping.cost(self) -> Money { @rooms.sum(room => room.amount) }
+
+pub fn Regrouping.rate(self) -> Money { @bookings.sum(booking => booking.rate) }
+
+pub fn Regrouping.is_even(self) -> Bool { @cost() == @rate() }
+
+// Takes one night's bookings and charges. No room or booking is in two of the results.
+pub fn find(bookings: [Booking], charges: [Charge]) -> List<Frozen<Regrouping>> {
+  rooms = charges.filter(charge => charge.is_occupied_room())
+  var booking_of = Map<Player, Int>()
+  for at, booking in bookings {
+    for player in booking.players { booking_of[player] = at }
+  }
+
+  // The nodes are the bookings and then the rooms, and each name links a room to a booking.
+  var links = List<(Int, Int)>()
+  for at, room in rooms {
+    for player in room.players {
+      if booking_of.get(player) is some(booking) { links.push((booking, bookings.size + at)) }
+    }
+  }
+
+  linked = Graph.from_edges(bookings.size + rooms.size, links) else panic("a link joins two nodes")
+  linked.connected_components().to_lists().filter_map(nodes => {
+    count = nodes.count(node => node < bookings.size)
+    if count == 0 or nodes.size == count * 2 { return none }
+    regrouping_of(
+      nodes[count..].map(node => rooms[node - bookings.size]),
+      nodes[..count].map(node => bookings[node]),
+    )
+  })
+}
+
+fn regrouping_of(take rooms: List<Charge>, take bookings: List<Booking>) -> Frozen<Regrouping>? {
+  listed = Set.of(bookings.flat_map(booking => booking.players))
+  named = rooms.flat_map(room => room.players)
+  if rooms.any(room => room.has_stranger) or not named.all(player => listed.has(player)) {
+    return none
+  }
+
+  if Set.of(named).size < named.size { return none }
+  is_split = bookings.size == 1 and rooms.size > 1
+  if not is_split or rooms.sum(room => room.amount) > bookings.sum(booking => booking.rate) {
+    return none
+  }
+
+  Frozen.of(Regrouping { rooms, bookings })
+}

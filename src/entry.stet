@@ -1,4 +1,5 @@
 // One charge, what it turned out to be, and who pays it.
+import time { Date }
 import ./bill { Charge }
 import ./money { Money }
 import ./pairing { Pair }
@@ -63,12 +64,35 @@ pub fn Entry.bookings(self) -> List<Booking> {
   if @booking is some(booking) { [booking] } else { @regrouping?.bookings else [] }
 }
 
-pub fn Entry.is_used_booking(self) -> Bool { @charge.kind == :room and @booking is not none }
-
 pub fn Entry.waive(edit self) {
   @finding = :waived
   @disputed += @orchestra
   @orchestra = 0
+}
+
+// A booked room night that was slept in, and what the orchestra pays for it.
+pub data UsedNight { night: Date, price: Money }
+
+// A regrouping counts for its rooms or its bookings, whichever are fewer, at an even price.
+pub fn used_nights(entries: [Entry]) -> List<UsedNight> {
+  var used = List<UsedNight>(), regrouped = Map<(Date, Text, Int), Money>()
+  for entry in entries {
+    night = entry.charge.night
+    if entry.regrouping is some(one) {
+      count = min(one.rooms.size, one.bookings.size)
+      regrouped.get_or_insert((night, one.rooms[0].room, count), 0) += entry.orchestra
+    } else if entry.charge.kind == :room and entry.booking is not none {
+      used.push(UsedNight { night, price: entry.orchestra })
+    }
+  }
+
+  for (night, _, count), paid in regrouped {
+    prices = paid.split_by_weights(List.filled(count, 1))
+      else panic("a regrouping has a room and a booking")
+    used.append(prices.map(price => UsedNight { night, price }))
+  }
+
+  used
 }
 
 // The first players get any odd cents. With no players, there are no shares.

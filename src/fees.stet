@@ -1,5 +1,5 @@
 // Fees for bookings that nobody slept in.
-import ./entry { Entry }
+import ./entry { Entry, used_nights }
 import ./pairing { Pair }
 import ./rooming { Player }
 import ./terms { Terms }
@@ -23,7 +23,7 @@ pub fn waive_free_nights(edit entries: List<Entry>, booked_nights: Int, free_nig
   claim entries.size == (old entries).size
   claim every at in 0..entries.size { is_same_or_waived((old entries)[at], entries[at]) }
 
-  unused_nights = booked_nights - entries.count(entry => entry.is_used_booking())
+  unused_nights = booked_nights - used_nights(entries).size
   chargeable = max(unused_nights - free_nights, 0)
   fees = List.filled_by(entries.size, at => at).filter(at => entries[at].finding == :unused)
   cheapest_first = fees.sorted_by(at => entries[at].orchestra)

@@ -89,6 +89,43 @@ test "a trade that looks like a split stays a trade, though a double charge want
   expect outcome(list, rows) == "orchestra 550, disputed 100"
 }
 
+test "a split counts as one room towards free rooms, and other disputes make no difference" {
+  list = with_cy + ["D,single,Di Orr,3/1,3/2"]
+  rows = even_split + ["3/1,103,single,Cy Fox,room,115", "3/1,104,single,Di Orr,room,100"]
+  expect report.text(statement_of(list, rows, `"free_rooms": {"one_per": 2}`)) == """
+    The orchestra owes  240.00
+    Players owe           0.00
+    To dispute          115.00
+    The bill's total    355.00
+
+    Charges to dispute
+    Date        Room  Guest   Lines  Billed  Disputed  Why
+    2027-03-01  103   Cy Fox  4      115.00     15.00  the agreed rate is 100.00
+                                               100.00  1 free room night earned, billed at 100.00 with 0.00 credited
+
+    Room swaps
+    Date        Room  Guest    Lines  Change
+    2027-03-01  101   Ann Lee  2      single for booking A (twin, Ann Lee & Bo Kim), at a price that another room balances
+    2027-03-01  102   Bo Kim   3      single for booking A (twin, Ann Lee & Bo Kim), at a price that another room balances
+
+    """
+  expect outcome(list, rows, `"free_rooms": {"one_per": 3}`) == "orchestra 340, disputed 15"
+}
+
+test "a split counts once on each night, at the price of all its rooms" {
+  list = ["A,twin,Ann Lee,3/1,3/3", "A,twin,Bo Kim,3/1,3/3"]
+  rows = even_split + ["3/2,101,single,Ann Lee,room,70", "3/2,102,single,Bo Kim,room,60"]
+  expect outcome(list, rows, `"free_rooms": {"one_per": 1}`) == "orchestra 140, disputed 130"
+  expect outcome(list, rows, `"free_rooms": {"one_per": 1, "counted": "night"}`) == "orchestra 270"
+}
+
+test "a split counts as one room towards free unused nights" {
+  list = ann_and_bo + ["C,single,Cy Fox,3/2,3/4"]
+  rows = even_split + ["3/2,,single,Cy Fox,unused,50", "3/3,,single,Cy Fox,unused,50"]
+  expect outcome(list, rows, `"unused": {"fee_percent": 50, "free_nights": 1}`)
+    == "orchestra 190, disputed 50"
+}
+
 table Room | beds: Int | rate: Money {
   single   | 1         | 100
   twin     | 2         | 140

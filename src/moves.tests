@@ -126,6 +126,23 @@ test "a split counts as one room towards free unused nights" {
     == "orchestra 190, disputed 50"
 }
 
+const singles: List<Str> = ["A,single,Ann Lee,3/1,3/2", "B,single,Bo Kim,3/1,3/2"]
+const shared_twin = "3/1,101,twin,Ann Lee & Bo Kim,room,140"
+
+test "players who share a room for less than was booked owe nothing" {
+  expect report.text(statement_of(singles, [shared_twin])) == """
+    The orchestra owes  140.00
+    Players owe           0.00
+    To dispute            0.00
+    The bill's total    140.00
+
+    Room swaps
+    Date        Room  Guest             Lines  Change
+    2027-03-01  101   Ann Lee & Bo Kim  2      twin in place of booking A (single, Ann Lee) and booking B (single, Bo Kim)
+
+    """
+}
+
 table Room | beds: Int | rate: Money {
   single   | 1         | 100
   twin     | 2         | 140

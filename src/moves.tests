@@ -185,10 +185,22 @@ fn Model.regroup(edit self, take players: List<Player>, room_count: Int, total: 
   @orchestra += total
 }
 
-type Story = trades(Room) | overcharged(Room) | upgrades | splits(is_triple: Bool)
+// Books two or three rooms, and returns all their players and their total rate.
+fn Model.book_several(edit self) -> (List<Player>, Money) {
+  rooms = List.filled_by(2 + @rng.below(2), _ => Room.all[@rng.below(3)])
+  (rooms.flat_map(room => @book(room)), rooms.sum(room => room.rate))
+}
+
+type Story =
+  | trades(Room)
+  | overcharged(Room)
+  | upgrades
+  | splits(is_triple: Bool)
+  | shares_at_booked_cost
+  | shares_for_less
 
 // The odd cents keep an overcharge or an upgrade from being balanced by chance.
-test "a move that changes no cost is the orchestra's, whatever else happens that night" (
+test "a move that adds no cost is the orchestra's, whatever else happens that night" (
   stories: List<Story>,
   seed: u64,
 ) {
@@ -214,6 +226,15 @@ test "a move that changes no cost is the orchestra's, whatever else happens that
       :splits(is_triple) => {
         room: Room = if is_triple { :triple } else { :twin }
         model.regroup(model.book(room), 2 + model.rng.below(room.beds - 1), room.rate)
+      }
+      :shares_at_booked_cost => {
+        (players, rate) = model.book_several()
+        model.regroup(players, 1, rate)
+      }
+      :shares_for_less => {
+        room = Room.all[model.rng.below(3)]
+        model.charge(room.name, model.book_several().0, room.rate)
+        model.orchestra += room.rate
       }
     }
   }

@@ -18,46 +18,62 @@ import ./terms { Terms }
 pub data Tonight {
   bookings: [Booking],
   charges: [Charge],
+  one_to_one: [Pair],  // The charges as they're paired with no regrouping.
   list: read RoomingList,
   presence: read Presence,
   terms: read Terms,
 }
 
-// Takes the night as it's paired one to one, and returns an entry for each charge, in order.
-pub fn Tonight.settle(self, one_to_one: [Pair]) -> List<Entry> {
-  before = night.settle(one_to_one, @list, @presence, @terms)
-  var possible = regrouping.find(@bookings, @charges)
-  if possible.is_empty() { return before }
+// The night with some regroupings followed. There's an entry for each charge, in the same order.
+data Reading { followed: List<Frozen<Regrouping>>, entries: List<Entry> }
 
-  var trial = @settle_around(possible, one_to_one)
-  loop {
-    unopposed = without_needed(possible, before, trial, @terms)
-    if unopposed.size == possible.size { break }
-    possible = unopposed
-    trial = @settle_around(possible, one_to_one)
+// Returns an entry for each charge, in the same order.
+pub fn Tonight.settle(self) -> List<Entry> {
+  found = regrouping.find(@bookings, @charges)
+  var reading = @mend(@follow([]), found)
+
+  // A room too many may have kept a fee from a booking that a shared room left empty. So the other
+  // moves are weighed again, once those into more rooms have given their bookings back.
+  spread = reading.followed.filter(one => one.extra_rooms() > 0)
+  if 0 < spread.size < reading.followed.size {
+    reading = @mend(@follow(spread), found.filter(one => not spread.has(one)))
   }
 
-  // Following one move can show up another, whose higher price it had seemed to balance.
-  var entries = copy before, followed = List<Frozen<Regrouping>>()
+  reading.entries
+}
+
+// Also follows those of the candidates that a room calls for, and that no other charge prevents.
+fn Tonight.mend(self, take before: Reading, candidates: [Frozen<Regrouping>]) -> Reading {
+  var open = copy candidates, trial = List<Entry>()
   loop {
-    wronged = positions(trial).filter(at => is_wronged(entries[at], trial[at]))
-    wanted = knock_on(wronged, trial, before)
-    more = possible.filter(one => uses_any(one, wanted))
-    if more.is_empty() { return entries }
-    followed.append(more)
-    possible.retain(one => not uses_any(one, wanted))
-    entries = @settle_around(followed, one_to_one)
+    if open.is_empty() { return before }
+    trial = @follow(copy before.followed + copy open).entries
+    unopposed = without_needed(open, before.entries, trial, @terms)
+    if unopposed.size == open.size { break }
+    open = unopposed
+  }
+
+  // Following one move can show up another, such as one whose higher price it seemed to balance.
+  var reading = before
+  loop {
+    wronged = positions(trial).filter(at => is_wronged(reading.entries[at], trial[at]))
+    wanted = knock_on(wronged, trial, reading.entries)
+    more = open.filter(one => uses_any(one, wanted))
+    if more.is_empty() { return reading }
+    open.retain(one => not uses_any(one, wanted))
+    reading = @follow(reading.followed + more)
   }
 }
 
-// Where it's a tie, the other rooms keep the bookings that they had.
-fn Tonight.settle_around(
-  self,
-  regroupings: [Frozen<Regrouping>],
-  one_to_one: [Pair],
-) -> List<Entry> {
-  pairs = pairing.pair(@bookings, @charges, one_to_one, @terms, regroupings)
-  night.settle(pairs, @list, @presence, @terms)
+// Pairs the other charges again. Where it's a tie, a room keeps the booking that it had.
+fn Tonight.follow(self, take followed: List<Frozen<Regrouping>>) -> Reading {
+  pairs = if followed.is_empty() {
+    copy @one_to_one
+  } else {
+    pairing.pair(@bookings, @charges, @one_to_one, @terms, followed)
+  }
+
+  Reading { followed, entries: night.settle(pairs, @list, @presence, @terms) }
 }
 
 // Whether a room calls for a regrouping, given what it would be in the trial.

@@ -143,6 +143,121 @@ test "players who share a room for less than was booked owe nothing" {
     """
 }
 
+test "a shared room is an upgrade only above the sum of its bookings" {
+  expect report.text(statement_of(singles, ["3/1,101,suite,Ann Lee & Bo Kim,room,250"])) == """
+    The orchestra owes  200.00
+    Players owe          50.00
+    To dispute            0.00
+    The bill's total    250.00
+
+    What each player owes (the others owe nothing)
+    Player    Owes  Date        Room  Amount  For
+    Ann Lee  25.00
+                    2027-03-01  101    25.00  upgrade to suite from booking A (single, Ann Lee) and booking B (single, Bo Kim)
+    Bo Kim   25.00
+                    2027-03-01  101    25.00  upgrade to suite from booking A (single, Ann Lee) and booking B (single, Bo Kim)
+
+    """
+}
+
+test "a shared room is held to its agreed rate, unless it costs just what was booked" {
+  expect outcome(singles, ["3/1,101,twin,Bo Kim & Ann Lee,room,150"])
+    == "orchestra 140, disputed 10"
+  expect outcome(singles, ["3/1,101,suite,Bo Kim & Ann Lee,room,260"])
+    == "orchestra 200, Bo Kim 25, Ann Lee 25, disputed 10"
+  room_type = each("single", "twin", "loft", "")
+  expect outcome(singles, ["3/1,101,{room_type},Bo Kim & Ann Lee,room,200"]) == "orchestra 200"
+}
+
+test "a room that doesn't name all who share it, or names a stranger, stays an upgrade" {
+  expect outcome(singles, ["3/1,101,twin,Ann Lee,room,140"]) == "orchestra 100, Ann Lee 40"
+  expect outcome(singles, ["3/1,101,twin,Ann Lee & Bo Kim & Zed,room,140"]) == upgraded(100)
+  two_twins = ann_and_bo + ["C,twin,Cy Fox,3/1,3/2"]
+  expect outcome(two_twins, ["3/1,101,triple,Ann Lee & Cy Fox,room,180"])
+    == "orchestra 140, Ann Lee 20, Cy Fox 20"
+}
+
+fn upgraded(orchestra: Int) -> Text { "orchestra {orchestra}, Ann Lee 20, Bo Kim 20" }
+
+const half = `"unused": {"fee_percent": 50}`
+const bos_fee = "3/1,,single,Bo Kim,unused,50"
+
+test "a shared room stays an upgrade if a fee is accepted for one of its bookings" {
+  expect report.text(statement_of(singles, [shared_twin, bos_fee], half)) == """
+    The orchestra owes  150.00
+    Players owe          40.00
+    To dispute            0.00
+    The bill's total    190.00
+
+    What each player owes (the others owe nothing)
+    Player    Owes  Date        Room  Amount  For
+    Ann Lee  20.00
+                    2027-03-01  101    20.00  upgrade to twin from booking A (single, Ann Lee)
+    Bo Kim   20.00
+                    2027-03-01  101    20.00  upgrade to twin from booking A (single, Ann Lee)
+
+    """
+  list = singles + ["C,suite,Cy Fox,3/1,3/2"]
+  expect outcome(list, [shared_twin, "3/1,,single,,unused,50"], half) == upgraded(150)
+}
+
+test "a fee that's disputed, or that another empty booking explains, makes no difference" {
+  expect outcome(singles, [shared_twin, bos_fee]) == "orchestra 140, disputed 50"
+  expect outcome(singles, [shared_twin, "3/1,101,single,,unused,50"], half)
+    == "orchestra 140, disputed 50"
+  cy: List<Str> = ["C,single,Cy Fox,3/1,3/2"]
+  expect outcome(each(singles + cy, cy + singles), [shared_twin, "3/1,,single,,unused,50"], half)
+    == "orchestra 190"
+}
+
+test "a shared room stays an upgrade if another room needs one of its bookings" {
+  expect outcome(singles, [shared_twin, "3/1,102,single,,room,100"]) == upgraded(200)
+}
+
+test "a fee holds back only its own move, even if a split had taken its booking" {
+  list = singles + ["C,triple,Cy,3/1,3/2", "C,triple,Di,3/1,3/2", "C,triple,Ed,3/1,3/2"]
+  rows = [shared_twin, bos_fee, "3/1,102,,Cy,room,60", "3/1,103,,Di,room,60", "3/1,104,,Ed,room,60"]
+  expect outcome(list, rows, half) == upgraded(330)
+}
+
+test "a shared room is followed though a split seemed to balance its price" {
+  list = singles + ["C,triple,Cy,3/1,3/2", "C,triple,Di,3/1,3/2"]
+  rows = [shared_twin, "3/1,102,triple,Cy,room,140", "3/1,103,triple,Di,room,40"]
+  expect outcome(list, rows) == "orchestra 320"
+}
+
+test "a shared room is followed though a split that had no need to be would take its booking" {
+  list = [
+    "A,triple,Ann,3/1,3/2", "B,single,Bo,3/1,3/2", "C,twin,Cy,3/1,3/2",
+    "D,twin,Di,3/1,3/2", "D,twin,Ed,3/1,3/2", "E,twin,Flo,3/1,3/2", "E,twin,Gus,3/1,3/2",
+    "F,twin,Hal,3/1,3/2", "F,twin,Ida,3/1,3/2", "G,triple,Jo,3/1,3/2",
+    "H,triple,Kit,3/1,3/2", "I,single,Lu,3/1,3/2",
+  ]
+  rows = [
+    "3/1,101,suite,Ed,room,70",
+    "3/1,107,triple,Kit & Lu,room,180",
+    "3/1,102,triple,Di,room,70",
+    "3/1,104,twin,Gus,room,90",
+    "3/1,108,triple,Jo,room,180",
+    "3/1,100,triple,Ann & Bo & Cy,room,420",
+    "3/1,106,,Ida,room,40",
+    "3/1,105,triple,Hal,room,100",
+    "3/1,103,suite,Flo,room,50",
+  ]
+  expect outcome(list, rows) == "orchestra 1200"
+}
+
+test "a shared room is one room slept in, and leaves its other booking empty" {
+  list = singles + ["C,suite,Cy Fox,3/1,3/2"]
+  rows = [shared_twin, "3/1,102,suite,Cy Fox,room,250"]
+  expect outcome(list, rows, `"free_rooms": {"one_per": 1}`) == "orchestra 250, disputed 140"
+  expect outcome(list, rows, `"free_rooms": {"one_per": 2}`) == "orchestra 390"
+  fee = [shared_twin, "3/1,,suite,Cy Fox,unused,125"]
+  expect outcome(list, fee, `"unused": {"fee_percent": 50, "free_nights": 1}`) == "orchestra 265"
+  expect outcome(list, fee, `"unused": {"fee_percent": 50, "free_nights": 2}`)
+    == "orchestra 140, disputed 125"
+}
+
 table Room | beds: Int | rate: Money {
   single   | 1         | 100
   twin     | 2         | 140

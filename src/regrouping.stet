@@ -12,6 +12,8 @@ pub fn Regrouping.cost(self) -> Money { @rooms.sum(room => room.amount) }
 
 pub fn Regrouping.rate(self) -> Money { @bookings.sum(booking => booking.rate) }
 
+pub fn Regrouping.extra_rooms(self) -> Int { @rooms.size - @bookings.size }
+
 pub fn Regrouping.is_even(self) -> Bool { @cost() == @rate() }
 
 // Takes one night's bookings and charges. No room or booking is in two of the results.
@@ -49,10 +51,15 @@ fn regrouping_of(take rooms: List<Charge>, take bookings: List<Booking>) -> Froz
   }
 
   if Set.of(named).size < named.size { return none }
-  is_split = bookings.size == 1 and rooms.size > 1
-  if not is_split or rooms.sum(room => room.amount) > bookings.sum(booking => booking.rate) {
-    return none
+  cost = rooms.sum(room => room.amount)
+  rate = bookings.sum(booking => booking.rate)
+  names_everyone = named.size == listed.size
+  is_allowed = match (bookings.size, rooms.size) {
+    (1, 2..) => cost <= rate    // A split.
+    (2.., 1) => names_everyone  // A shared room.
+    else => false
   }
 
+  if not is_allowed { return none }
   Frozen.of(Regrouping { rooms, bookings })
 }

@@ -1,6 +1,7 @@
 // Who pays for a room that was slept in.
 import ./bill { Charge }
 import ./entry { Entry, Finding, share_evenly }
+import ./money { Money }
 import ./pairing { Pair }
 import ./regrouping { Regrouping }
 import ./rooming { Booking, Player }
@@ -25,21 +26,36 @@ pub fn is_moved(charge: Charge, booking: Booking) -> Bool {
   has_other_type or not has_listed_players(charge, booking)
 }
 
-// The orchestra pays up to the rate that it booked, and the occupants pay the rest of the agreed
-// rate for the room that they had. A type with no agreed rate is held to the booked one.
 pub fn settle_booked(pair: Pair, booking: Booking, occupants: [Player], terms: Terms) -> Entry {
-  charge = pair.charge
-  finding: Finding = if is_moved(charge, booking) { :swap } else { :as_listed }
-  if charge.amount == booking.rate { return Entry(pair, finding, orchestra: charge.amount) }
-
-  accepted = min(charge.amount, terms.rates.get(charge.room_type) else booking.rate)
-  if accepted <= booking.rate { return Entry(pair, finding, orchestra: accepted) }
-  Entry(pair, :upgrade, booking.rate, share_evenly(accepted - booking.rate, occupants))
+  finding: Finding = if is_moved(pair.charge, booking) { :swap } else { :as_listed }
+  settle_at(booking.rate, pair, finding, occupants, terms)
 }
 
-// Rooms that together cost less than was booked are each held to their type's rate, if it has one.
+// The orchestra pays up to the rate that it booked, and the occupants pay the rest of the agreed
+// rate for the room that they had. A type with no agreed rate is held to the booked one.
+fn settle_at(
+  booked: Money,
+  pair: Pair,
+  finding: Finding,
+  occupants: [Player],
+  terms: Terms,
+) -> Entry {
+  charge = pair.charge
+  if charge.amount == booked { return Entry(pair, finding, orchestra: charge.amount) }
+
+  accepted = min(charge.amount, terms.rates.get(charge.room_type) else booked)
+  if accepted <= booked { return Entry(pair, finding, orchestra: accepted) }
+  Entry(pair, :upgrade, booked, share_evenly(accepted - booked, occupants))
+}
+
+// A shared room's bookings count as one. Several rooms that together cost less than was booked are
+// each held to their type's rate, if it has one.
 pub fn settle_regrouped(pair: Pair, regrouping: Regrouping, terms: Terms) -> Entry {
   charge = pair.charge
+  if regrouping.rooms.size == 1 {
+    return settle_at(regrouping.rate(), pair, :swap, charge.players, terms)
+  }
+
   if regrouping.is_even() { return Entry(pair, :balanced, charge.amount) }
   Entry(pair, :balanced, min(charge.amount, terms.rates.get(charge.room_type) else charge.amount))
 }

@@ -53,7 +53,9 @@ pub fn reconcile(terms: Terms, list: RoomingList, lines: [Line]) -> Statement {
     prove every charge in tonight { charge.night == date }
     bookings = list.bookings_on(date)
     pairs = pairing.pair(bookings, tonight, earlier_pairs: pairs, terms: terms)
-    entries.append(Tonight { bookings, charges: tonight, list, presence, terms }.settle(pairs))
+    entries.append(
+      Tonight { bookings, charges: tonight, one_to_one: pairs, list, presence, terms }.settle()
+    )
   }
 
   fees.waive_free_nights(edit entries, list.room_nights(), terms.unused.free_nights)

@@ -19,6 +19,8 @@ pub data Tonight {
   bookings: [Booking],
   charges: [Charge],
   one_to_one: [Pair],  // The charges as they're paired with no regrouping.
+  // The first lines of the fees that are known to fall on free unused nights.
+  waived: read Set<Int>,
   list: read RoomingList,
   presence: read Presence,
   terms: read Terms,
@@ -48,7 +50,7 @@ fn Tonight.mend(self, take before: Reading, candidates: [Frozen<Regrouping>]) ->
   loop {
     if open.is_empty() { return before }
     trial = @follow(copy before.followed + copy open).entries
-    unopposed = without_needed(open, before.entries, trial, @terms)
+    unopposed = @without_needed(open, before.entries, trial)
     if unopposed.size == open.size { break }
     open = unopposed
   }
@@ -88,14 +90,14 @@ fn loses_even_move(entry: Entry, trial: Entry) -> Bool {
 
 // Leaves out the regroupings whose bookings another charge needs. A room that could fall back on
 // another booking doesn't stand in the way of a move that changes no cost.
-fn without_needed(
+fn Tonight.without_needed(
+  self,
   regroupings: [Frozen<Regrouping>],
   before: [Entry],
   trial: [Entry],
-  terms: Terms,
 ) -> List<Frozen<Regrouping>> {
   others = positions(trial).filter(at => trial[at].regrouping is none)
-  needed = knock_on(others.filter(at => is_ousted(before[at], trial[at], terms)), before, trial)
+  needed = knock_on(others.filter(at => @is_ousted(before[at], trial[at])), before, trial)
   traded = knock_on(others.filter(at => loses_trade(before[at], trial[at])), before, trial)
   shortchanged = positions(trial).filter(at => loses_even_move(before[at], trial[at]))
   yielded = traded.difference(Set.of(shortchanged.flat_map(at => labels(trial[at]))))
@@ -103,12 +105,12 @@ fn without_needed(
 }
 
 // A room is left with no booking, or an accepted fee with none that fits it as well.
-fn is_ousted(before: Entry, trial: Entry, terms: Terms) -> Bool {
+fn Tonight.is_ousted(self, before: Entry, trial: Entry) -> Bool {
   had = before.booking else return false
   if before.charge.kind == :room { return trial.booking is none }
-  if before.orchestra == 0 { return false }
+  if before.orchestra == 0 or @waived.has(before.charge.lines[0]) { return false }
   has = trial.booking else return true
-  pairing.fee_fit(before.charge, has, terms) < pairing.fee_fit(before.charge, had, terms)
+  pairing.fee_fit(before.charge, has, @terms) < pairing.fee_fit(before.charge, had, @terms)
 }
 
 // A room that was no upgrade gets another booking, which covers less of it.

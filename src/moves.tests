@@ -210,6 +210,19 @@ test "a fee that's disputed, or that another empty booking explains, makes no di
     == "orchestra 190"
 }
 
+test "nor does a fee that falls on a free unused night" {
+  one_free = `"unused": {"fee_percent": 50, "free_nights": 1}`
+  expect outcome(singles, [shared_twin, bos_fee], one_free) == "orchestra 140, disputed 50"
+
+  // The empty booking still uses up the free night, so the next fee is due.
+  rows = [shared_twin, bos_fee, "3/2,,suite,Cy Fox,unused,125"]
+  expect outcome(singles + ["C,suite,Cy Fox,3/2,3/3"], rows, one_free)
+    == "orchestra 265, disputed 50"
+
+  // An empty booking that wasn't charged for takes the free night, so this fee is accepted.
+  expect outcome(singles + ["C,suite,Cy Fox,3/2,3/3"], rows[..2], one_free) == upgraded(150)
+}
+
 test "a shared room stays an upgrade if another room needs one of its bookings" {
   expect outcome(singles, [shared_twin, "3/1,102,single,,room,100"]) == upgraded(200)
 }

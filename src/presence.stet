@@ -19,6 +19,10 @@ pub fn Presence.new(charges: [Charge]) -> Presence {
   presence
 }
 
+pub fn Presence.is_named(self, player: Player, night: Date) -> Bool {
+  @named.has((night.day_number(), player))
+}
+
 // A night counts if the bill has the player's name, or has the room under a roommate's.
 pub fn Presence.is_billed_throughout(
   self,

@@ -1,5 +1,5 @@
 // Reconciles a whole bill, and adds up who owes what.
-import ./bill { Line }
+import ./bill { Charge, Line }
 import ./entry { Entry }
 import ./fees
 import ./free_rooms { Account }
@@ -29,6 +29,37 @@ pub fn reconcile(terms: Terms, list: RoomingList, lines: [Line]) -> Statement {
 
   charges = bill.gather(lines).sorted_by(charge => charge.night)
   presence = Presence(charges)
+  var entries = settle_stay(charges, Set(), list, presence, terms)
+
+  // Only the whole stay shows which fees are waived, and those mustn't hold back a move.
+  waived =
+    entries.filter(entry => entry.finding == :waived and may_hold_back_a_move(entry, presence))
+  if not waived.is_empty() {
+    entries =
+      settle_stay(charges, Set.of(waived.map(fee => fee.charge.lines[0])), list, presence, terms)
+  }
+
+  account = free_rooms.account(entries, terms.free_rooms)
+  Statement { entries, free_rooms: account }
+}
+
+fn may_hold_back_a_move(fee: Entry, presence: Presence) -> Bool {
+  fee.booking is some(booking)
+    and booking.players.any(player => presence.is_named(player, booking.night))
+}
+
+fn settle_stay(
+  charges: [Charge],
+  waived: Set<Int>,
+  list: RoomingList,
+  presence: Presence,
+  terms: Terms,
+) -> List<Entry> {
+  claim result.sum(entry => entry.charge.amount) == charges.sum(charge => charge.amount)
+  claim rules.no_room_is_both(result) and rules.no_booking_is_shared(result)
+  claim every entry in result { rules.accepts_booked_price(entry) }
+  claim every entry in result { rules.keeps_to_terms(entry, terms) }
+
   var entries = List<Entry>(), pairs = List<Pair>()
   nights = charges.group_by(charge => charge.night)
   proof sum_by_groups(charges, charge => charge.night, nights, charge => charge.amount.units)
@@ -54,13 +85,20 @@ pub fn reconcile(terms: Terms, list: RoomingList, lines: [Line]) -> Statement {
     bookings = list.bookings_on(date)
     pairs = pairing.pair(bookings, tonight, earlier_pairs: pairs, terms: terms)
     entries.append(
-      Tonight { bookings, charges: tonight, one_to_one: pairs, list, presence, terms }.settle()
+      Tonight {
+        bookings,
+        charges: tonight,
+        one_to_one: pairs,
+        waived,
+        list,
+        presence,
+        terms,
+      }.settle()
     )
   }
 
   fees.waive_free_nights(edit entries, list.room_nights(), terms.unused.free_nights)
-  account = free_rooms.account(entries, terms.free_rooms)
-  Statement { entries, free_rooms: account }
+  entries
 }
 
 pub fn Statement.billed(self) -> Money { @entries.sum(entry => entry.charge.amount) }

@@ -271,6 +271,37 @@ test "a shared room is one room slept in, and leaves its other booking empty" {
     == "orchestra 140, disputed 125"
 }
 
+const triples: List<Str> = [
+  "A,triple,Ann Lee,3/1,3/2",
+  "A,triple,Bo Kim,3/1,3/2",
+  "A,triple,Cy Fox,3/1,3/2",
+  "B,triple,Di Orr,3/1,3/2",
+  "B,triple,Ed Roy,3/1,3/2",
+  "B,triple,Flo Day,3/1,3/2",
+]
+
+const three_twins: List<Str> = [
+  "3/1,101,twin,Ann Lee & Bo Kim,room,120",
+  "3/1,102,twin,Di Orr & Cy Fox,room,120",
+  "3/1,103,twin,Ed Roy & Flo Day,room,120",
+]
+
+test "two triples become three twins at the same cost" {
+  expect report.text(statement_of(triples, three_twins)) == """
+    The orchestra owes  360.00
+    Players owe           0.00
+    To dispute            0.00
+    The bill's total    360.00
+
+    Room swaps
+    Date        Room  Guest             Lines  Change
+    2027-03-01  101   Ann Lee & Bo Kim  2      twin for booking A (triple, Ann Lee & Bo Kim & Cy Fox), at a price that another room balances
+    2027-03-01  102   Di Orr & Cy Fox   3      twin for booking A (triple, Ann Lee & Bo Kim & Cy Fox) and booking B (triple, Di Orr & Ed Roy & Flo Day), at a price that another room balances
+    2027-03-01  103   Ed Roy & Flo Day  4      twin for booking B (triple, Di Orr & Ed Roy & Flo Day), at a price that another room balances
+
+    """
+}
+
 table Room | beds: Int | rate: Money {
   single   | 1         | 100
   twin     | 2         | 140

@@ -330,24 +330,34 @@ fn Model.charge(edit self, room_type: Str, guests: [Player], amount: Money) {
   @bill.push("3/1,{100 + @bill.size},{room_type},{guests.join("&")},room,{amount}")
 }
 
-// Spreads the players over rooms of any type, whose prices are in tens and add up to the total.
-fn Model.regroup(edit self, take players: List<Player>, room_count: Int, total: Money) {
-  @rng.shuffle(edit players)
-  var rooms = List.filled_by(room_count, at => List.filled(1, players[at]))
-  for player in players[room_count..] { rooms[@rng.below(room_count)].push(player) }
-  var prices = List.filled(room_count, Money.units(0))
-  for _ in 0..total.units / 1000 { prices[@rng.below(room_count)] += 10 }
+// Books this many rooms of any type, and returns the players of each and their total rate.
+fn Model.book_several(edit self, count: Int) -> (List<List<Player>>, Money) {
+  rooms = List.filled_by(count, _ => Room.all[@rng.below(3)])
+  (rooms.map(room => @book(room)), rooms.sum(room => room.rate))
+}
+
+// Spreads the players over rooms of any type, whose prices are in tens and add up to the total. A
+// booking's first player joins the last one of the booking before, so that it's all one move.
+fn Model.regroup(edit self, bookings: [List<Player>], total: Money, max_rooms: Int) {
+  var parties = List<List<Player>>()
+  for players in bookings {
+    for bed, player in players {
+      if bed > 0 or parties.is_empty() { parties.push([]) }
+      parties[parties.size - 1].push(player)
+    }
+  }
+
+  @rng.shuffle(edit parties)
+  var rooms = List.filled_by(min(parties.size, max_rooms), at => copy parties[at])
+  if rooms.size == bookings.size { _ = rooms.pop() }
+  for party in parties[rooms.size..] { rooms[@rng.below(rooms.size)].extend(party) }
+  var prices = List.filled(rooms.size, Money.units(0))
+  for _ in 0..total.units / 1000 { prices[@rng.below(rooms.size)] += 10 }
   for at, guests in rooms {
     @charge(["single", "twin", "triple", "suite", "loft", ""][@rng.below(6)], guests, prices[at])
   }
 
   @orchestra += total
-}
-
-// Books two or three rooms, and returns all their players and their total rate.
-fn Model.book_several(edit self) -> (List<Player>, Money) {
-  rooms = List.filled_by(2 + @rng.below(2), _ => Room.all[@rng.below(3)])
-  (rooms.flat_map(room => @book(room)), rooms.sum(room => room.rate))
 }
 
 type Story =
@@ -357,6 +367,7 @@ type Story =
   | splits(is_triple: Bool)
   | shares_at_booked_cost
   | shares_for_less
+  | regroups
 
 // The odd cents keep an overcharge or an upgrade from being balanced by chance.
 test "a move that adds no cost is the orchestra's, whatever else happens that night" (
@@ -384,16 +395,21 @@ test "a move that adds no cost is the orchestra's, whatever else happens that ni
       }
       :splits(is_triple) => {
         room: Room = if is_triple { :triple } else { :twin }
-        model.regroup(model.book(room), 2 + model.rng.below(room.beds - 1), room.rate)
+        model.regroup([model.book(room)], room.rate, max_rooms: 2 + model.rng.below(2))
       }
       :shares_at_booked_cost => {
-        (players, rate) = model.book_several()
-        model.regroup(players, 1, rate)
+        (bookings, rate) = model.book_several(2 + model.rng.below(2))
+        model.regroup(bookings, rate, max_rooms: 1)
       }
       :shares_for_less => {
         room = Room.all[model.rng.below(3)]
-        model.charge(room.name, model.book_several().0, room.rate)
+        (bookings, _) = model.book_several(2 + model.rng.below(2))
+        model.charge(room.name, bookings.flat_map(players => players), room.rate)
         model.orchestra += room.rate
+      }
+      :regroups => {
+        (bookings, rate) = model.book_several(2 + model.rng.below(3))
+        model.regroup(bookings, rate, max_rooms: 2 + model.rng.below(4))
       }
     }
   }

@@ -59,11 +59,6 @@ pub fn Entry.new(
   }
 }
 
-// The bookings that the charge stands for, by itself or with the other rooms of its regrouping.
-pub fn Entry.bookings(self) -> List<Booking> {
-  if @booking is some(booking) { [booking] } else { @regrouping?.bookings else [] }
-}
-
 pub fn Entry.waive(edit self) {
   @finding = :waived
   @disputed += @orchestra

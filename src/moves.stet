@@ -134,7 +134,11 @@ fn knock_on(starts: [Int], one: [Entry], other: [Entry]) -> Set<Text> {
   })
 }
 
-fn labels(entry: Entry) -> List<Text> { entry.bookings().map(booking => booking.room) }
+fn labels(entry: Entry) -> List<Text> {
+  if entry.booking is some(booking) { return [booking.room] }
+  one = entry.regrouping else return []
+  one.bookings.map(booking => booking.room)
+}
 
 fn uses_any(one: Regrouping, booking_labels: Set<Text>) -> Bool {
   one.bookings.any(booking => booking_labels.has(booking.room))

@@ -302,6 +302,27 @@ test "two triples become three twins at the same cost" {
     """
 }
 
+test "a regrouping isn't followed at another cost, or with a player left unnamed" {
+  last = each(
+    "3/1,103,twin,Ed Roy & Flo Day,room,119.99",
+    "3/1,103,twin,Ed Roy & Flo Day,room,120.01",
+    "3/1,103,twin,Ed Roy,room,120",
+  )
+  findings = statement_of(triples, three_twins[..2] + [last]).entries.map(entry => entry.finding)
+  expect findings.has(:unbooked) and not findings.has(:balanced)
+}
+
+test "a regrouping counts for its rooms or its bookings, whichever are fewer, at an even price" {
+  one_per_one = `"free_rooms": {"one_per": 1}`
+  expect outcome(triples, three_twins, one_per_one) == "orchestra 180, disputed 180"
+
+  list = ann_and_bo + ["B,twin,Cy,3/1,3/2", "B,twin,Di,3/1,3/2", "C,twin,Ed,3/1,3/2"]
+  rows = ["3/1,101,suite,Ann & Bo & Cy,room,249.99", "3/1,102,triple,Di & Ed,room,170.01"]
+  expect outcome(list, rows) == "orchestra 420"
+  expect outcome(list, rows, one_per_one) == "orchestra 210, disputed 210"
+  expect outcome(list, rows, `"free_rooms": {"one_per": 2}`) == "orchestra 420"
+}
+
 table Room | beds: Int | rate: Money {
   single   | 1         | 100
   twin     | 2         | 140

@@ -57,6 +57,7 @@ fn regrouping_of(take rooms: List<Charge>, take bookings: List<Booking>) -> Froz
   is_allowed = match (bookings.size, rooms.size) {
     (1, 2..) => cost <= rate    // A split.
     (2.., 1) => names_everyone  // A shared room.
+    (2.., 2..) => names_everyone and cost == rate
     else => false
   }
 

@@ -126,7 +126,7 @@ fn identify(entry: Entry) -> List<Text> {
 
 fn describe(entry: Entry) -> Text {
   room_type = if entry.charge.room_type.is_empty() { "room" } else { entry.charge.room_type }
-  booked = entry.bookings().map(booking => describe_booking(booking)).join(" and ")
+  booked = describe_bookings(entry)
   match entry.finding {
     :as_listed => booked
     :swap => "{room_type} in place of {booked}"
@@ -144,6 +144,16 @@ fn describe(entry: Entry) -> Text {
     :group => "the orchestra's own charge"
     :reversed => "reversed by the hotel"
   }
+}
+
+// A room in a regrouping is shown with the bookings of the players whom it names.
+fn describe_bookings(entry: Entry) -> Text {
+  if entry.booking is some(booking) { return describe_booking(booking) }
+  regrouping = entry.regrouping else return "no booking"
+  regrouping.bookings
+    .filter(booking => booking.players.any(player => entry.charge.players.has(player)))
+    .map(booking => describe_booking(booking))
+    .join(" and ")
 }
 
 fn describe_booking(booking: Booking) -> Text {

@@ -323,6 +323,24 @@ test "a regrouping counts for its rooms or its bookings, whichever are fewer, at
   expect outcome(list, rows, `"free_rooms": {"one_per": 2}`) == "orchestra 420"
 }
 
+const six_in_twins: List<Str> = ann_and_bo + [
+  "B,twin,Cy,3/1,3/2", "B,twin,Di,3/1,3/2", "C,twin,Ed,3/1,3/2", "C,twin,Flo,3/1,3/2",
+  "D,single,Gus,3/1,3/2",
+]
+
+const overcharge = "3/1,104,single,Gus,room,115"
+
+test "a move that keeps the number of rooms and the cost isn't spoiled by the rest of the night" {
+  rows = [
+    "3/1,101,suite,Ann & Bo & Cy & Ed,room,220",
+    "3/1,102,single,Di,room,100",
+    "3/1,103,single,Flo,room,100",
+  ]
+  expect outcome(six_in_twins[..6], rows) == "orchestra 420"
+  expect outcome(six_in_twins, rows + [overcharge]) == "orchestra 520, disputed 15"
+  expect outcome(six_in_twins, rows) == "orchestra 420"
+}
+
 table Room | beds: Int | rate: Money {
   single   | 1         | 100
   twin     | 2         | 140

@@ -388,10 +388,12 @@ fn Model.regroup(edit self, bookings: [List<Player>], total: Money, max_rooms: I
 
   @rng.shuffle(edit parties)
   var rooms = List.filled_by(min(parties.size, max_rooms), at => copy parties[at])
-  if rooms.size == bookings.size { _ = rooms.pop() }
   for party in parties[rooms.size..] { rooms[@rng.below(rooms.size)].extend(party) }
-  var prices = List.filled(rooms.size, Money.units(0))
-  for _ in 0..total.units / 1000 { prices[@rng.below(rooms.size)] += 10 }
+
+  // Among as many rooms as were booked, one at 0 would be a free room and not part of the price.
+  least: Money = if rooms.size == bookings.size { 10 } else { 0 }
+  var prices = List.filled(rooms.size, least)
+  for _ in 0..(total - prices.sum()).units / 1000 { prices[@rng.below(rooms.size)] += 10 }
   for at, guests in rooms {
     @charge(["single", "twin", "triple", "suite", "loft", ""][@rng.below(6)], guests, prices[at])
   }

@@ -32,13 +32,20 @@ data Reading { followed: List<Frozen<Regrouping>>, entries: List<Entry> }
 // Returns an entry for each charge, in the same order.
 pub fn Tonight.settle(self) -> List<Entry> {
   found = regrouping.find(@bookings, @charges)
-  var reading = @mend(@follow([]), found)
+  resized = found.filter(one => one.extra_rooms() != 0)
+  var reading = @mend(@follow([]), resized)
 
   // A room too many may have kept a fee from a booking that a shared room left empty. So the other
   // moves are weighed again, once those into more rooms have given their bookings back.
   spread = reading.followed.filter(one => one.extra_rooms() > 0)
   if 0 < spread.size < reading.followed.size {
-    reading = @mend(@follow(spread), found.filter(one => not spread.has(one)))
+    reading = @mend(@follow(spread), resized.filter(one => not spread.has(one)))
+  }
+
+  // Moves into as many rooms come last, since they're ordinary trades unless something is still
+  // wrong.
+  if resized.size < found.size and reading.entries.any(entry => is_short(entry)) {
+    reading = @mend(reading, found.filter(one => not reading.followed.has(one)))
   }
 
   reading.entries
@@ -85,7 +92,11 @@ fn is_wronged(entry: Entry, trial: Entry) -> Bool {
 
 // The room is part of a move that changes no cost, and yet the orchestra doesn't pay for it all.
 fn loses_even_move(entry: Entry, trial: Entry) -> Bool {
-  entry.orchestra != entry.charge.amount and trial.regrouping is some(one) and one.is_even()
+  is_short(entry) and trial.regrouping is some(one) and one.is_even()
+}
+
+fn is_short(entry: Entry) -> Bool {
+  entry.charge.kind == :room and entry.orchestra != entry.charge.amount
 }
 
 // Leaves out the regroupings whose bookings another charge needs. A room that could fall back on

@@ -341,6 +341,25 @@ test "a move that keeps the number of rooms and the cost isn't spoiled by the re
   expect outcome(six_in_twins, rows) == "orchestra 420"
 }
 
+test "nor does such a move make an upgrade of someone else's trade" {
+  list = ann_and_bo + ["B,single,Cy,3/1,3/2", "C,single,Di,3/1,3/2", "D,triple,Ed,3/1,3/2"]
+  regrouped: List<Str> = ["3/1,101,triple,Bo & Cy,room,140", "3/1,102,twin,Ann,room,100"]
+  traded: List<Str> = ["3/1,103,triple,Di,room,180", "3/1,104,single,Ed,room,100"]
+  gus = "3/1,105,single,Gus,room,115"
+  expect outcome(
+    list + ["E,single,Gus,3/1,3/2"],
+    each(regrouped + traded, traded + regrouped) + [gus],
+  ) == "orchestra 620, disputed 15"
+}
+
+test "an ordinary trade is reported as one, and a free room in it pays for nothing" {
+  rows = ["3/1,101,twin,Ann & Cy,room,140", "3/1,102,twin,Bo & Di,room,140"]
+  findings = statement_of(six_in_twins, rows + [overcharge]).entries.map(entry => entry.finding)
+  expect findings == [:swap, :swap, :as_listed]
+  expect outcome(six_in_twins, ["3/1,101,twin,Ann & Cy,room,280", "3/1,102,twin,Bo & Di,room,0"])
+    == "orchestra 140, disputed 140"
+}
+
 table Room | beds: Int | rate: Money {
   single   | 1         | 100
   twin     | 2         | 140

@@ -1,4 +1,4 @@
-// Finds the moves in which rooms and bookings can't be paired one to one, by the bill's names.
+// Finds the moves that the bill's names show, in which rooms don't each stand for one booking.
 import graph { Graph }
 import ./bill { Charge }
 import ./money { Money }
@@ -35,7 +35,7 @@ pub fn find(bookings: [Booking], charges: [Charge]) -> List<Frozen<Regrouping>> 
   linked = Graph.from_edges(bookings.size + rooms.size, links) else panic("a link joins two nodes")
   linked.connected_components().to_lists().filter_map(nodes => {
     count = nodes.count(node => node < bookings.size)
-    if count == 0 or nodes.size == count * 2 { return none }
+    if count == 0 or nodes.size < 3 { return none }
     regrouping_of(
       nodes[count..].map(node => rooms[node - bookings.size]),
       nodes[..count].map(node => bookings[node]),
@@ -61,6 +61,8 @@ fn regrouping_of(take rooms: List<Charge>, take bookings: List<Booking>) -> Froz
     else => false
   }
 
-  if not is_allowed { return none }
+  // In an ordinary trade, a room that's billed at nothing is a free room and not a saving.
+  has_free_room = rooms.size == bookings.size and rooms.any(room => room.amount == 0)
+  if not is_allowed or has_free_room { return none }
   Frozen.of(Regrouping { rooms, bookings })
 }

@@ -36,6 +36,7 @@ pub spec fn is_same_or_waived(before: Entry, after: Entry) -> Bool {
       and after.finding == :waived
       and after.charge == before.charge
       and after.booking == before.booking
+      and after.regrouping == before.regrouping
       and after.shares == before.shares
       and after.orchestra == 0)
 }

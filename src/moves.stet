@@ -29,9 +29,9 @@ pub data Tonight {
 // The night with some regroupings followed. There's an entry for each charge, in the same order.
 data Reading { followed: List<Frozen<Regrouping>>, entries: List<Entry> }
 
-// Returns an entry for each charge, in the same order.
-pub fn Tonight.settle(self) -> List<Entry> {
+pub fn Tonight.regroupings_to_follow(self) -> List<Frozen<Regrouping>> {
   found = regrouping.find(@bookings, @charges)
+  if found.is_empty() { return [] }
   resized = found.filter(one => one.extra_rooms() != 0)
   var reading = @mend(@follow([]), resized)
 
@@ -48,7 +48,7 @@ pub fn Tonight.settle(self) -> List<Entry> {
     reading = @mend(reading, found.filter(one => not reading.followed.has(one)))
   }
 
-  reading.entries
+  reading.followed
 }
 
 // Also follows those of the candidates that a room calls for, and that no other charge prevents.
@@ -74,14 +74,8 @@ fn Tonight.mend(self, take before: Reading, candidates: [Frozen<Regrouping>]) ->
   }
 }
 
-// Pairs the other charges again. Where it's a tie, a room keeps the booking that it had.
 fn Tonight.follow(self, take followed: List<Frozen<Regrouping>>) -> Reading {
-  pairs = if followed.is_empty() {
-    copy @one_to_one
-  } else {
-    pairing.pair(@bookings, @charges, @one_to_one, @terms, followed)
-  }
-
+  pairs = pairing.pair_around(followed, @bookings, @charges, @one_to_one, @terms)
   Reading { followed, entries: night.settle(pairs, @list, @presence, @terms) }
 }
 

@@ -23,7 +23,9 @@ type Night {
 pub fn settle(pairs: [Pair], list: RoomingList, presence: Presence, terms: Terms) -> List<Entry> {
   claim result.size == pairs.size
   claim every at in 0..pairs.size {
-    result[at].charge == pairs[at].charge and result[at].booking == pairs[at].booking
+    result[at].charge == pairs[at].charge
+      and result[at].booking == pairs[at].booking
+      and result[at].regrouping == pairs[at].regrouping
   }
 
   claim rules.no_room_is_both(result)
@@ -62,6 +64,12 @@ pub fn settle(pairs: [Pair], list: RoomingList, presence: Presence, terms: Terms
 }
 
 fn Night.settle(self, pair: Pair, presence: Presence, terms: Terms) -> Entry {
+  claim result.charge == pair.charge
+    and result.booking == pair.booking
+    and result.regrouping == pair.regrouping
+  claim rules.accepts_booked_price(result) and rules.keeps_to_terms(result, terms)
+  claim if result.finding == :unused { pair.charge.kind == :unused }
+  claim if rules.is_accepted_fee(result) { not @occupied.has(pair.charge.room) }
   claim if rules.is_slept_in(result)
       and pair.booking is not none
       and (rules.surplus(pair) == 0 or @cost_neutral.has(pair.charge.room)) {

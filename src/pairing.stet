@@ -6,10 +6,16 @@ import ./bill { Charge }
 import ./money { Money }
 import ./regrouping { Regrouping }
 import ./rooming { Booking, Player }
+import ./rules
 import ./terms { Terms }
 
 // A room that's part of a regrouping has no booking of its own.
-pub data Pair { charge: Charge, booking: Booking?, regrouping: Frozen<Regrouping>? }
+pub type Pair {
+  pub readonly charge: Charge,
+  pub readonly booking: Booking?,
+  pub readonly regrouping: Frozen<Regrouping>?,
+}
+  claim if @regrouping is some(one) { one.rooms.has(@charge) }
 
 pub spec fn has_distinct_bookings(pairs: [Pair]) -> Bool {
   every later in 0..pairs.size {
@@ -17,6 +23,15 @@ pub spec fn has_distinct_bookings(pairs: [Pair]) -> Bool {
       if pairs[earlier].booking is some(first) and pairs[later].booking is some(second) {
         first.room != second.room
       }
+    }
+  }
+}
+
+// A regrouping's bookings aren't any charge's own, and aren't in another regrouping.
+pub spec fn keeps_regroupings_apart(pairs: [Pair]) -> Bool {
+  every first in pairs {
+    every second in pairs {
+      if first.regrouping is some(one) { rules.is_apart(one, second.booking, second.regrouping) }
     }
   }
 }
@@ -77,16 +92,11 @@ pub fn pair(
   claim result.size == charges.size
   claim every at in 0..charges.size { result[at].charge == charges[at] }
   claim has_distinct_bookings(result)
+  claim keeps_regroupings_apart(result)
 
-  var taken = Set<Text>(), regrouped = Map<Text, Frozen<Regrouping>>()
-  for one in regroupings {
-    for room in one.rooms { regrouped[room.room] = one }
-    for booking in one.bookings {
-      if not taken.add(booking.room) { panic("no booking is in two regroupings") }
-    }
-  }
-
-  bookings = booked.filter(booking => not taken.has(booking.room))
+  set_aside = regrouping.by_booking(regroupings)
+  regrouped = regrouping.by_room(regroupings)
+  bookings = booked.filter(booking => not set_aside.has(booking.room))
   listed = Set.of(booked.flat_map(booking => booking.players))
   var room_counts = Map<Player, Int>(), occupied = Set<Text>()
   for charge in charges.filter(charge => charge.is_occupied_room()) {
@@ -103,7 +113,7 @@ pub fn pair(
   for charge in charges {
     standing = match charge.kind {
       _ if charge.is_reversed => Standing.excluded
-      :room if regrouped.has(charge.room) => :excluded
+      :room if regrouped.has(charge) => :excluded
       :room => room_standing(charge, listed, room_counts)
       :unused => fee_standing(charge, occupied, room_counts)
       :free | :extra | :group => :excluded
@@ -115,17 +125,18 @@ pub fn pair(
     }
   }
 
-  var pairs = charges.map(charge => Pair {
-    charge,
-    booking: none,
-    regrouping: if charge.is_occupied_room() { regrouped.get(charge.room) } else { none },
-  })
+  var pairs =
+    charges.map(charge => Pair { charge, booking: none, regrouping: regrouped.get(charge) })
 
+  var taken = Set<Text>()
   for row, assigned in graph.min_cost_assignment(charges.size, bookings.size, costs) {
     invariant pairs.size == charges.size
     invariant every at in 0..charges.size { pairs[at].charge == charges[at] }
+    invariant every done in pairs { done.regrouping == regrouped.get(done.charge) }
     invariant every done in pairs {
-      if done.booking is some(booking) { taken.has(booking.room) }
+      if done.booking is some(booking) {
+        taken.has(booking.room) and not set_aside.has(booking.room)
+      }
     }
 
     invariant has_distinct_bookings(pairs)
@@ -137,6 +148,18 @@ pub fn pair(
   }
 
   pairs
+}
+
+// Pairs a night again with some regroupings set aside. In a tie, a room keeps the booking it had.
+pub fn pair_around(
+  regroupings: [Frozen<Regrouping>],
+  bookings: [Booking],
+  charges: [Charge],
+  one_to_one: [Pair],
+  terms: Terms,
+) -> List<Pair> {
+  if regroupings.is_empty() { return copy one_to_one }
+  pair(bookings, charges, one_to_one, terms, regroupings)
 }
 
 fn room_standing(charge: Charge, listed: Set<Player>, room_counts: Map<Player, Int>) -> Standing {

@@ -7,6 +7,9 @@ import ./rooming { Booking, Player }
 // Rooms that together stand for some of a night's bookings. They name only those bookings' players,
 // and no other room does. The bookings are in the list's order.
 pub type Regrouping { pub readonly rooms: List<Charge>, pub readonly bookings: List<Booking> }
+  // Only a shared room can cost more than was booked, since its players pay for the upgrade.
+  claim @rooms.size == 1
+    or @rooms.sum(room => room.amount) <= @bookings.sum(booking => booking.rate)
 
 pub fn Regrouping.cost(self) -> Money { @rooms.sum(room => room.amount) }
 
@@ -65,4 +68,42 @@ fn regrouping_of(take rooms: List<Charge>, take bookings: List<Booking>) -> Froz
   has_free_room = rooms.size == bookings.size and rooms.any(room => room.amount == 0)
   if not is_allowed or has_free_room { return none }
   Frozen.of(Regrouping { rooms, bookings })
+}
+
+// By the labels of their bookings.
+pub fn by_booking(regroupings: [Frozen<Regrouping>]) -> Map<Text, Frozen<Regrouping>> {
+  claim every one in regroupings {
+    every booking in one.bookings { result.get(booking.room) == one }
+  }
+
+  var owners = Map<Text, Frozen<Regrouping>>()
+  for at, one in regroupings {
+    invariant every done in regroupings[..at] {
+      every booking in done.bookings { owners.get(booking.room) == done }
+    }
+
+    for next, booking in one.bookings {
+      invariant every done in regroupings[..at] {
+        every earlier in done.bookings { owners.get(earlier.room) == done }
+      }
+
+      invariant every earlier in one.bookings[..next] { owners.get(earlier.room) == one }
+
+      if owners.has(booking.room) { panic("no booking is in two regroupings") }
+      owners[booking.room] = one
+    }
+  }
+
+  owners
+}
+
+pub fn by_room(regroupings: [Frozen<Regrouping>]) -> Map<Charge, Frozen<Regrouping>> {
+  claim every room, one in result { regroupings.has(one) and one.rooms.has(room) }
+
+  var owners = Map<Charge, Frozen<Regrouping>>()
+  for one in regroupings {
+    for room in one.rooms { owners[room] = one }
+  }
+
+  owners
 }

@@ -2,6 +2,8 @@
 // run.
 import ./entry { Entry, total_of }
 import ./pairing { Pair }
+import ./regrouping { Regrouping }
+import ./rooming { Booking }
 import ./terms { Terms }
 
 pub spec fn is_slept_in(entry: Entry) -> Bool {
@@ -36,15 +38,44 @@ pub spec fn no_booking_is_shared(entries: [Entry]) -> Bool {
   }
 }
 
+// Nor does a booking that's in a regrouping stand for any charge but that regrouping's rooms.
+pub spec fn no_regrouped_booking_is_shared(entries: [Entry]) -> Bool {
+  every first in entries {
+    every second in entries {
+      if first.charge.night == second.charge.night and first.regrouping is some(one) {
+        one.rooms.has(first.charge) and is_apart(one, second.booking, second.regrouping)
+      }
+    }
+  }
+}
+
+pub spec fn is_apart(
+  one: Frozen<Regrouping>,
+  booking: Booking?,
+  regrouping: Frozen<Regrouping>?,
+) -> Bool {
+  every own in one.bookings {
+    (if booking is some(other) { other.room != own.room })
+      and if regrouping is some(another) and another != one {
+        every other in another.bookings { other.room != own.room }
+      }
+  }
+}
+
 pub spec fn is_all_the_orchestras(entry: Entry) -> Bool {
   entry.orchestra == entry.charge.amount and entry.shares.is_empty() and entry.disputed == 0
 }
 
-// Whoever slept in it, a room that costs what its booking does is the orchestra's.
+// Whoever slept in it, a room that costs what its booking does is the orchestra's. So are the rooms
+// of a regrouping that cost what its bookings do.
 pub spec fn accepts_booked_price(entry: Entry) -> Bool {
-  if is_slept_in(entry) and entry.booking is some(booking) and entry.charge.amount == booking.rate {
-    is_all_the_orchestras(entry)
-  }
+  if is_slept_in(entry) and costs_what_was_booked(entry) { is_all_the_orchestras(entry) }
+}
+
+spec fn costs_what_was_booked(entry: Entry) -> Bool {
+  if entry.booking is some(booking) { return entry.charge.amount == booking.rate }
+  one = entry.regrouping else return false
+  one.rooms.sum(room => room.amount) == one.bookings.sum(booking => booking.rate)
 }
 
 // How much more a room costs than its booking. A free room doesn't count.
@@ -78,6 +109,8 @@ pub spec fn keeps_to_terms(entry: Entry, terms: Terms) -> Bool {
         and charge.amount - entry.disputed
           <= max(booking.rate, terms.rates.get(charge.room_type) else 0)
         and (charge.amount > booking.rate or entry.shares.is_empty()))
+    (:room, none) if entry.regrouping is some(one) and not charge.is_reversed =>
+      regrouped_room_keeps_to_terms(entry, one, terms)
     (:room, none) => entry.orchestra == 0
       and if terms.rates.get(charge.room_type) is some(rate) { total_of(entry.shares) <= rate }
 
@@ -88,5 +121,21 @@ pub spec fn keeps_to_terms(entry: Entry, terms: Terms) -> Bool {
     (:unused, none) => entry.shares.is_empty() and entry.orchestra == 0
     (:extra, _) => entry.orchestra == 0
     (:free | :group, _) => entry.shares.is_empty()
+  }
+}
+
+// A shared room is held to the sum of its bookings, as any other room is to its one. Several rooms
+// cost players nothing, and the orchestra no more than it booked.
+spec fn regrouped_room_keeps_to_terms(entry: Entry, one: Frozen<Regrouping>, terms: Terms) -> Bool {
+  charge = entry.charge
+  booked = one.bookings.sum(booking => booking.rate)
+  if one.rooms.size == 1 {
+    entry.orchestra <= booked
+      and charge.amount - entry.disputed <= max(booked, terms.rates.get(charge.room_type) else 0)
+      and (charge.amount > booked or entry.shares.is_empty())
+  } else {
+    entry.shares.is_empty()
+      and entry.orchestra <= charge.amount
+      and one.rooms.sum(room => room.amount) <= booked
   }
 }

@@ -5,6 +5,7 @@ import ./fees
 import ./free_rooms { Account }
 import ./money { Money }
 import ./moves { Tonight }
+import ./night
 import ./pairing { Pair }
 import ./presence { Presence }
 import ./rooming { Player, RoomingList }
@@ -19,6 +20,7 @@ pub fn reconcile(terms: Terms, list: RoomingList, lines: [Line]) -> Statement {
   claim if succeeds { result.billed() == lines.sum(line => line.amount) }
   claim if succeeds { rules.no_room_is_both(result.entries) }
   claim if succeeds { rules.no_booking_is_shared(result.entries) }
+  claim if succeeds { rules.no_regrouped_booking_is_shared(result.entries) }
   claim if succeeds {
     every entry in result.entries { rules.accepts_booked_price(entry) }
   }
@@ -57,10 +59,11 @@ fn settle_stay(
 ) -> List<Entry> {
   claim result.sum(entry => entry.charge.amount) == charges.sum(charge => charge.amount)
   claim rules.no_room_is_both(result) and rules.no_booking_is_shared(result)
+  claim rules.no_regrouped_booking_is_shared(result)
   claim every entry in result { rules.accepts_booked_price(entry) }
   claim every entry in result { rules.keeps_to_terms(entry, terms) }
 
-  var entries = List<Entry>(), pairs = List<Pair>()
+  var entries = List<Entry>(), one_to_one = List<Pair>()
   nights = charges.group_by(charge => charge.night)
   proof sum_by_groups(charges, charge => charge.night, nights, charge => charge.amount.units)
   for at, group in nights.entry_list() {
@@ -72,6 +75,7 @@ fn settle_stay(
     }
 
     invariant rules.no_room_is_both(entries) and rules.no_booking_is_shared(entries)
+    invariant rules.no_regrouped_booking_is_shared(entries)
     invariant every entry in entries { rules.accepts_booked_price(entry) }
     invariant every entry in entries { rules.keeps_to_terms(entry, terms) }
     invariant every entry in entries {
@@ -83,18 +87,19 @@ fn settle_stay(
     prove every entry in entries { entry.charge.night != date }
     prove every charge in tonight { charge.night == date }
     bookings = list.bookings_on(date)
-    pairs = pairing.pair(bookings, tonight, earlier_pairs: pairs, terms: terms)
-    entries.append(
-      Tonight {
-        bookings,
-        charges: tonight,
-        one_to_one: pairs,
-        waived,
-        list,
-        presence,
-        terms,
-      }.settle()
-    )
+    one_to_one = pairing.pair(bookings, tonight, earlier_pairs: one_to_one, terms: terms)
+    followed = Tonight {
+      bookings,
+      charges: tonight,
+      one_to_one,
+      waived,
+      list,
+      presence,
+      terms,
+    }.regroupings_to_follow()
+
+    pairs = pairing.pair_around(followed, bookings, tonight, one_to_one, terms)
+    entries.append(night.settle(pairs, list, presence, terms))
   }
 
   fees.waive_free_nights(edit entries, list.room_nights(), terms.unused.free_nights)

@@ -32,6 +32,21 @@ test "a split that costs more is a room too many" {
     == "orchestra 70.01, disputed 70"
 }
 
+test "a player who's billed twice hasn't split up" {
+  rows = ["3/1,101,twin,Ann Lee,room,70", "3/1,102,single,Ann Lee,room,70"]
+  expect report.text(statement_of(ann_and_bo, rows)) == """
+    The orchestra owes   70.00
+    Players owe           0.00
+    To dispute           70.00
+    The bill's total    140.00
+
+    Charges to dispute
+    Date        Room  Guest    Lines  Billed  Disputed  Why
+    2027-03-01  102   Ann Lee  3       70.00     70.00  no booking is left for this room
+
+    """
+}
+
 test "a split that costs less holds each room to its type's rate, if it has one" {
   bo = "3/1,102,single,Bo Kim,room,20"
   expect outcome(ann_and_bo, ["3/1,101,single,Ann Lee,room,120", bo]) == "orchestra 140"
@@ -483,4 +498,32 @@ test "a move that adds no cost is the orchestra's, whatever else happens that ni
   result = statement_of(model.list.map(row => row[..]), model.bill.map(row => row[..]))
   expect (result.orchestra(), result.players(), result.disputed())
     == (model.orchestra, model.owed, model.disputed)
+}
+
+// Moves at any price, with fees and unnamed rooms that compete for their bookings.
+test "however the players regroup, no booking is paid for twice" (seed: u64) {
+  var model = Model { rng: random.new(seed) }
+  (bookings, booked) = model.book_several(2 + model.rng.below(4))
+  var waiting = bookings.flat_map(players => players), total: Money = 0
+  while not waiting.is_empty() {
+    guests = waiting.split_off(max(waiting.size - 1 - model.rng.below(4), 0))
+    room = Room.all[model.rng.below(3)]
+    price = [room.rate, room.rate, 70, 40][model.rng.below(4)]
+    model.charge(room.name, if model.rng.below(8) == 0 { [] } else { guests }, price)
+    total += price
+    if model.rng.below(3) == 0 {
+      model.bill.push("3/1,,,{[guests[0][..], ""][model.rng.below(2)]},unused,100")
+      total += 100
+    }
+  }
+
+  terms = "\"unused\": \{\"fee_percent\": 100, \"free_nights\": {model.rng.below(2)}}"
+  result = statement_of(model.list.map(row => row[..]), model.bill.map(row => row[..]), terms)
+  expect result.orchestra() + result.players().values().sum() + result.disputed() == total
+  expect 0 <= result.orchestra() <= booked
+  for entry in result.entries {
+    expect entry.disputed >= 0
+    regrouping = entry.regrouping else continue
+    expect result.entries.all(other => regrouping.bookings.all(booking => booking != other.booking))
+  }
 }

@@ -37,3 +37,38 @@ reconcile_tour() {
 
 reconcile_tour 90
 reconcile_tour 900
+
+# Every night, a third of the players split their twins, a third share one in place of two singles,
+# and the rest turn pairs of triples into three twins. Each six players cost 420, 420 and 360.
+reconcile_moves() {
+  players=$1
+  echo '{"rates": {"single": 100, "twin": 140, "triple": 180}}' > terms.json
+  awk -v players="$players" 'BEGIN {
+    split("twin single triple", types); split("2 1 3", beds)
+    print "room,type,name,arrive,depart"
+    for (p = 0; p < players; p++) {
+      kind = int(p / 6) % 3 + 1
+      printf "%d,%s,Last%d,2027-03-01,2027-03-29\n", p - p % beds[kind], types[kind], p
+    }
+  }' > list.csv
+
+  awk -v players="$players" 'BEGIN {
+    print "date,room,type,guest,charge,amount"
+    for (day = 1; day <= 28; day++) {
+      for (p = 0; p < players; p++) {
+        kind = int(p / 6) % 3 + 1
+        if (kind == 1) printf "2027-03-%02d,%d,single,Last%d,room,70\n", day, 1000 + p, p
+        else printf "2027-03-%02d,%d,twin,Last%d,room,%d\n", day, 1000 + p - p % 2, p, kind == 2 ? 70 : 60
+      }
+    }
+  }' > bill.csv
+
+  total=$((players / 18 * 1200 * 28)).00
+  printf '%s\n' "The orchestra owes $total" "Players owe 0.00" "To dispute 0.00" \
+    "The bill's total $total" > expected
+  "$PROGRAM" list.csv bill.csv terms.json > report
+  head -4 report | tr -d , | tr -s ' ' | diff expected -
+}
+
+reconcile_moves 90
+reconcile_moves 900

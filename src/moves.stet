@@ -18,9 +18,8 @@ import ./terms { Terms }
 pub data Tonight {
   bookings: [Booking],
   charges: [Charge],
-  one_to_one: [Pair],  // The charges as they're paired with no regrouping.
-  // The first lines of the fees that are known to fall on free unused nights.
-  waived: read Set<Int>,
+  one_to_one: [Pair],     // The charges as they're paired with no regrouping.
+  waived: read Set<Int>,  // The first lines of the fees that are known to be waived.
   list: read RoomingList,
   presence: read Presence,
   terms: read Terms,
@@ -42,8 +41,7 @@ pub fn Tonight.regroupings_to_follow(self) -> List<Frozen<Regrouping>> {
     reading = @mend(@follow(spread), resized.filter(one => not spread.has(one)))
   }
 
-  // Moves into as many rooms come last, since they're ordinary trades unless something is still
-  // wrong.
+  // Moves into as many rooms come last, since they're ordinary trades unless a room is still short.
   if resized.size < found.size and reading.entries.any(entry => is_short(entry)) {
     reading = @mend(reading, found.filter(one => not reading.followed.has(one)))
   }
@@ -84,11 +82,12 @@ fn is_wronged(entry: Entry, trial: Entry) -> Bool {
   entry.finding is :unbooked | :upgrade or loses_even_move(entry, trial)
 }
 
-// The room is part of a move that changes no cost, and yet the orchestra doesn't pay for it all.
+// The room is short, though it's part of a move that changes no cost.
 fn loses_even_move(entry: Entry, trial: Entry) -> Bool {
   is_short(entry) and trial.regrouping is some(one) and one.is_even()
 }
 
+// The orchestra doesn't pay for all of this room.
 fn is_short(entry: Entry) -> Bool {
   entry.charge.kind == :room and entry.orchestra != entry.charge.amount
 }

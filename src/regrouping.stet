@@ -78,10 +78,6 @@ pub fn by_booking(regroupings: [Frozen<Regrouping>]) -> Map<Text, Frozen<Regroup
 
   var owners = Map<Text, Frozen<Regrouping>>()
   for at, one in regroupings {
-    invariant every done in regroupings[..at] {
-      every booking in done.bookings { owners.get(booking.room) == done }
-    }
-
     for next, booking in one.bookings {
       invariant every done in regroupings[..at] {
         every earlier in done.bookings { owners.get(earlier.room) == done }

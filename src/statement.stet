@@ -50,6 +50,7 @@ fn may_hold_back_a_move(fee: Entry, presence: Presence) -> Bool {
     and booking.players.any(player => presence.is_named(player, booking.night))
 }
 
+// Takes the first lines of any fees that are already known to be waived.
 fn settle_stay(
   charges: [Charge],
   waived: Set<Int>,
@@ -99,7 +100,11 @@ fn settle_stay(
     }.regroupings_to_follow()
 
     pairs = pairing.pair_around(followed, bookings, tonight, one_to_one, terms)
-    entries.append(night.settle(pairs, list, presence, terms))
+    settled = night.settle(pairs, list, presence, terms)
+
+    // This step keeps the proof of the total quick.
+    prove settled.sum(entry => entry.charge.amount) == tonight.sum(charge => charge.amount)
+    entries.append(settled)
   }
 
   fees.waive_free_nights(edit entries, list.room_nights(), terms.unused.free_nights)

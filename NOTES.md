@@ -1,19 +1,22 @@
 # Notes
 
 ## Open questions
-SPEC.md leaves these open. Each says what the program does today.
+SPEC.md and TICKET.md leave these open. Each says what the program does today.
 
 - **Who asked for an upgrade?** A bill doesn't say. The players in the room pay the difference between the agreed rates, even if the hotel moved them unasked.
 - **Who pays when roommates split up and their rooms cost more than was booked?** Nobody agreed to the extra room, and the bill can't show whose idea it was, so it's disputed.
 - **Which nights are the free ones?** The cheapest, both for free rooms and for unused bookings that carry no fee. That's the reading that a hotel can't argue with.
 - **Is a room in the name of a player who has left their own extension?** Not if a shared room that has lost a roommate is otherwise unaccounted for that night, and is theirs or of the same type. Hotels keep a room under one name, so the orchestra pays.
+- **What if a move changes no cost, but no room of it is unbooked or an upgrade?** If any of it would be disputed, as when two singles share an unpriced room at 200, it's followed anyway, since rule 2 comes first. The same goes for a move into as many rooms as were booked.
+- **What if a split's extra room takes a no-show's booking?** Then no room lacks a booking, so it stays an ordinary swap, and the hotel's fee for that no-show is disputed.
+- **Can one move pay for another?** No. A move is the rooms and bookings that names link, so a split that costs 20 more isn't balanced by another that costs 20 less.
 
 ## Rules that must always hold
 1. What the orchestra owes, what the players owe and what's disputed add up to the bill, to the cent.
-2. A room swap that changes no cost is never disputed.
-3. A room night is never accepted as both slept in and unused.
+2. A room swap that changes no cost is never disputed. A move that the bill's names show, and that changes no cost, is neither disputed nor charged to a player, whatever the number of rooms, unless an accepted fee or another room needs one of its bookings.
+3. A room night or a booking is never accepted as both slept in and unused.
 4. No booking is paid for twice.
-5. Nobody pays more for a room than an agreed rate, unless a swap saves as much on other rooms, or more for an unused booking than the agreed fee.
+5. Nobody pays more for a room than an agreed rate, unless a swap or a move saves as much on other rooms or bookings, or more for an unused booking than the agreed fee.
 6. The orchestra doesn't pay for a player's upgrade, private night or extras, and a player doesn't pay for a room as the orchestra booked it.
 
 ## Other rules
@@ -31,10 +34,18 @@ SPEC.md leaves these open. Each says what the program does today.
 ### Rooms
 - A player in a type of room that the orchestra had booked, and that's otherwise unaccounted for, has swapped and not upgraded. If the hotel charges a fee for that booking, it's an upgrade.
 - Another type of room at exactly the booked rate is accepted. At any other price it's held to its own agreed rate, or to the booked rate if the terms don't price it.
-- A higher price is balanced by lower ones only if they cancel to the cent, across the whole night or between two rooms, and the bill shows a move in one of them.
+- Among rooms that are paired one to one, a higher price is balanced by lower ones only if they cancel to the cent, across the whole night or between two rooms, and the bill shows a move in one of them.
 - Roommates share an upgrade evenly. If the bill names only one, the listed roommates count too, unless it names them in another room. Odd cents go to those named first.
 - A private extension has to be joined to the player's listed stay by an unbroken run of billed nights, or it's disputed. The players whom the bill names pay for it, up to the agreed rate, and for one room a night.
 - Only booked rooms that were slept in earn free rooms. Free rooms that weren't given come off the orchestra's total and are disputed. A credit beyond the terms is kept.
+
+### Splits, shared rooms and other regroupings
+- A move is also followed if one of its rooms has taken a booking, and so left someone else's room without one or an upgrade.
+- Another room needs a booking if it would have none without it. It also does if it had swapped into that booking and would cost its players or be disputed on another, but that doesn't stop a move that changes no cost from being paid.
+- A fee holds back a move only if the orchestra pays some of it, and no other empty booking fits it as well. A fee that falls on a free unused night doesn't, and is disputed.
+- Once a move is followed, its prices don't balance any other room's.
+- A move into as many rooms as were booked isn't followed if one is billed at 0, since that's a free room and not a saving.
+- Each room of a move is reported with the bookings of the players whom it names, in the list's order. Several rooms are `balanced`, and one shared room is a `swap` or an `upgrade`.
 
 ### Unused bookings
 - A fee needs a booking that was empty that night. If it names a player who's billed in a room, that has to be the player's own booking.

@@ -52,6 +52,26 @@ joined by `&`, `+` or `;`. `type` and `guest` may be blank. A credit is negative
 - `unused` lets 2 room nights go unused for nothing, and the rest cost 50% of their rate. Without
   it, every such fee is disputed.
 
+## Which moves are followed
+Players may trade beds and rooms, even if the bill names only one occupant of each. Three more kinds
+of move are followed, night by night, where a room would otherwise have no booking or be an upgrade,
+or where a move that changes no cost would otherwise be disputed:
+
+| Move | What the bill has to name | Who pays |
+|-|-|-|
+| A split | One booking's roommates, in several rooms. | The orchestra, if together they cost exactly the booking's rate. If they cost less, it pays each up to its type's agreed rate, if there is one. If they cost more, the extra room is disputed. |
+| A shared room | All the players of several bookings, in one room. | The bookings count as one, at the sum of their rates, under the usual rules for overcharges and upgrades. |
+| Any other regrouping | All the players of several bookings, in several rooms. | The orchestra, if the rooms cost exactly what the bookings do. Otherwise the move isn't followed. |
+
+The rooms may name only the players of those bookings, and none of them twice. A move isn't followed
+if a fee is accepted for one of its bookings, or another room needs one.
+
+**If the bill names only one of those who share a room, it can't show that the other came, so that
+stays an upgrade.** Ask the hotel for every occupant's name.
+
+For free rooms and free unused nights, a move counts for its rooms or its bookings, whichever are
+fewer. Those share evenly what the orchestra pays, and any other bookings count as empty.
+
 [NOTES.md](NOTES.md) has the finer rules.
 
 ## What's proved, and what isn't
@@ -60,20 +80,27 @@ Proved, for every bill that gets a report (see [src/rules.stet](src/rules.stet) 
 
 - The orchestra's, the players' and the disputed amounts add up to the bill's lines, to the cent.
 - A room that's paired with a booking and charged at its rate is the orchestra's in full, whoever
-  slept in it. So are all of a night's paired rooms, if the bill shows a move that changed their
-  prices but not their total (leaving aside rooms billed at 0). Free rooms that the hotel failed to
-  give are worked out afterwards, and disputed separately.
+  slept in it. So are all of a night's rooms that are paired one to one, if the bill shows a move
+  that changed their prices but not their total (leaving aside rooms billed at 0). Free rooms that
+  the hotel failed to give are worked out afterwards, and disputed separately.
+- Once a split, a shared room or another regrouping is followed, its rooms are the orchestra's in
+  full if they cost what its bookings do. If it has several rooms, they cost no more than its
+  bookings, and players pay nothing towards them.
 - No unused booking fee is accepted for a room number that's billed as slept in that night.
 - Apart from swaps in which prices balance, the orchestra pays no more for a room than its booking's
   rate, and players pay nothing towards a room that costs no more than that. Together they pay no
-  more than the booked rate or the agreed rate for the room's type, whichever is higher.
+  more than the booked rate or the agreed rate for the room's type, whichever is higher. A shared
+  room's booked rate is the sum of its bookings'.
 - The orchestra pays no more than the agreed fee for an unused booking, and nothing for an extra, or
-  for a room or a fee that's paired with no booking.
+  for a room or a fee that stands for no booking.
 
-Checked on every run: no booking is paired with two charges, so none is both slept in and unused.
+Checked on every run: no booking stands for two charges, unless they're rooms of the same move. So
+none is paid for twice, or is both slept in and unused.
 
 Only tested: reading the files, matching names, finding the right booking for each charge (and so
-that a swapped room gets one at all), which swaps count as balanced on a night with other
-differences, which players share a cost, private extensions, free rooms, free unused nights, and the
-printed report. The tests include generated tours with shuffled beds, compared with a model that
-knows what really happened, and a four-week stay for 900 players.
+that a swapped room gets one at all), finding splits, shared rooms and other regroupings and
+deciding which to follow, holding a cheaper split's rooms to their rates, which swaps count as
+balanced on a night with other differences, which players share a cost, private extensions, free
+rooms, free unused nights, and the printed report. The tests include generated tours with shuffled
+beds and generated nights with every kind of move, compared with models that know what really
+happened, and four-week stays for 900 players.

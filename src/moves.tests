@@ -3,7 +3,8 @@ import random
 import ./money { Money }
 import ./report
 import ./rooming { Player }
-import ./samples { outcome, statement_of }
+import ./samples { bill_of, outcome, sheet, statement_of }
+import ./statement
 
 const ann_and_bo: List<Str> = ["A,twin,Ann Lee,3/1,3/2", "A,twin,Bo Kim,3/1,3/2"]
 const even_split: List<Str> = ["3/1,101,single,Ann Lee,room,70", "3/1,102,single,Bo Kim,room,70"]
@@ -373,6 +374,83 @@ test "an ordinary trade is reported as one, and a free room in it pays for nothi
   expect findings == [:swap, :swap, :as_listed]
   expect outcome(six_in_twins, ["3/1,101,twin,Ann & Cy,room,280", "3/1,102,twin,Bo & Di,room,0"])
     == "orchestra 140, disputed 140"
+}
+
+const cys_fee = "3/1,,single,Cy Fox,unused,50"
+
+test "a split that costs more than its booking may take an empty one" {
+  rows = ["3/1,101,twin,Ann Lee,room,140", "3/1,102,single,Bo Kim,room,100", cys_fee]
+  expect report.text(statement_of(with_cy, rows, half)) == """
+    The orchestra owes  240.00
+    Players owe           0.00
+    To dispute           50.00
+    The bill's total    290.00
+
+    Charges to dispute
+    Date        Room  Guest   Lines  Billed  Disputed  Why
+    2027-03-01        Cy Fox  4       50.00     50.00  unused fee with no empty booking left for it
+
+    Room swaps
+    Date        Room  Guest   Lines  Change
+    2027-03-01  102   Bo Kim  3      single in place of booking C (single, Cy Fox)
+
+    """
+}
+
+test "so may a split with a room at 0, since that may be a free room" {
+  rows = ["3/1,101,twin,Ann Lee,room,140", "3/1,102,single,Bo Kim,room,0"]
+  expect report.text(statement_of(with_cy, rows, half + `, "free_rooms": {"one_per": 1}`)) == """
+    The orchestra owes  140.00
+    Players owe           0.00
+    To dispute            0.00
+    The bill's total    140.00
+
+    Room swaps
+    Date        Room  Guest   Lines  Change
+    2027-03-01  102   Bo Kim  3      single in place of booking C (single, Cy Fox)
+
+    """
+}
+
+test "so may a split whose booking another room has traded into" {
+  agreed = terms.parse(`{"rates": {"single": 100, "twin": 140, "double": 120}}`)
+  list = rooming.parse(
+    sheet("room,type,name,arrive,depart", with_cy + ["D,double,Di Orr,3/1,3/2"]),
+    agreed,
+  )
+  rows = [
+    "3/1,101,single,Ann Lee,room,60",
+    "3/1,102,double,Bo Kim,room,60",
+    "3/1,103,twin,Cy Fox,room,140",
+  ]
+  expect report.text(statement.reconcile(agreed, list, bill_of(list, rows))) == """
+    The orchestra owes  260.00
+    Players owe           0.00
+    To dispute            0.00
+    The bill's total    260.00
+
+    Room swaps
+    Date        Room  Guest    Lines  Change
+    2027-03-01  101   Ann Lee  2      single in place of booking C (single, Cy Fox)
+    2027-03-01  102   Bo Kim   3      double in place of booking D (double, Di Orr)
+    2027-03-01  103   Cy Fox   4      twin in place of booking A (twin, Ann Lee & Bo Kim)
+
+    """
+}
+
+const with_cy_and_di: List<Str> = with_cy + ["D,single,Di Orr,3/1,3/2"]
+const anns_fee = "3/1,,twin,Ann Lee,unused,70"
+
+test "so may a split whose booking has an accepted fee" {
+  result = statement_of(with_cy_and_di, even_split + [anns_fee], half)
+  expect result.entries.map(entry => entry.finding) == [:swap, :swap, :unused]
+  expect result.orchestra() == 210
+}
+
+test "roommates who take two singles have traded with two who share their twin" {
+  entries = statement_of(with_cy_and_di, even_split + ["3/1,103,twin,Cy & Di,room,140"]).entries
+  expect entries.map(entry => entry.finding) == [:swap, :swap, :swap]
+  expect entries[2].booking?.room == "A"
 }
 
 table Room | beds: Int | rate: Money {

@@ -28,43 +28,55 @@ pub data Tonight {
 // The night with some regroupings followed. There's an entry for each charge, in the same order.
 data Reading { followed: List<Frozen<Regrouping>>, entries: List<Entry> }
 
+// The regroupings that no other charge prevents, and the night's entries if they were all followed.
+// With no such regroupings, there are no entries.
+data Trial { unopposed: List<Frozen<Regrouping>>, entries: List<Entry> }
+
 pub fn Tonight.regroupings_to_follow(self) -> List<Frozen<Regrouping>> {
   found = regrouping.find(@bookings, @charges)
   if found.is_empty() { return [] }
   resized = found.filter(one => one.extra_rooms() != 0)
-  var reading = @mend(@follow([]), resized)
+  var reading = @follow([])
+  reading = @mend(reading, @try_out(reading, resized))
 
   // A room too many may have kept a fee from a booking that a shared room left empty. So the other
   // moves are weighed again, once those into more rooms have given their bookings back.
   spread = reading.followed.filter(one => one.extra_rooms() > 0)
   if 0 < spread.size < reading.followed.size {
-    reading = @mend(@follow(spread), resized.filter(one => not spread.has(one)))
+    reading = @follow(spread)
+    reading = @mend(reading, @try_out(reading, resized))
   }
 
   // Moves into as many rooms come last, since they're ordinary trades unless a room is still short.
   if resized.size < found.size and reading.entries.any(entry => is_short(entry)) {
-    reading = @mend(reading, found.filter(one => not reading.followed.has(one)))
+    reading = @mend(reading, @try_out(reading, found))
   }
 
   reading.followed
 }
 
-// Also follows those of the candidates that a room calls for, and that no other charge prevents.
-fn Tonight.mend(self, take before: Reading, candidates: [Frozen<Regrouping>]) -> Reading {
-  var open = copy candidates, trial = List<Entry>()
-  loop {
-    if open.is_empty() { return before }
-    trial = @follow(copy before.followed + copy open).entries
-    unopposed = @without_needed(open, before.entries, trial)
-    if unopposed.size == open.size { break }
+// Weighs those of the candidates that aren't followed yet.
+fn Tonight.try_out(self, before: Reading, candidates: [Frozen<Regrouping>]) -> Trial {
+  var open = candidates.filter(one => not before.followed.has(one))
+  while not open.is_empty() {
+    entries = @follow(copy before.followed + copy open).entries
+    unopposed = @without_needed(open, before.entries, entries)
+    if unopposed.size == open.size { return Trial { unopposed, entries } }
     open = unopposed
   }
 
+  Trial { unopposed: [], entries: [] }
+}
+
+// Also follows those of the trial's regroupings that a room calls for.
+fn Tonight.mend(self, take before: Reading, trial: Trial) -> Reading {
+  after = trial.entries
+
   // Following one move can show up another, such as one whose higher price it seemed to balance.
-  var reading = before
+  var reading = before, open = copy trial.unopposed
   loop {
-    wronged = positions(trial).filter(at => is_wronged(reading.entries[at], trial[at]))
-    wanted = knock_on(wronged, trial, reading.entries)
+    wronged = positions(after).filter(at => is_wronged(reading.entries[at], after[at]))
+    wanted = knock_on(wronged, after, reading.entries)
     more = open.filter(one => uses_any(one, wanted))
     if more.is_empty() { return reading }
     open.retain(one => not uses_any(one, wanted))

@@ -88,9 +88,9 @@ test "a split's saving doesn't excuse an overcharge" {
     == "orchestra 240, disputed 70"
 }
 
-test "a split that finds an empty booking is an ordinary swap, whatever else is disputed" {
+test "a split is followed though there's an empty booking, whatever else is disputed" {
   entries = statement_of(with_cy, even_split + ["3/1,103,twin,Zed,room,140"]).entries
-  expect entries.map(entry => entry.finding) == [:swap, :swap, :stranger]
+  expect entries.map(entry => entry.finding) == [:balanced, :balanced, :stranger]
 }
 
 test "a trade that looks like a split stays a trade, though a double charge wants a booking" {
@@ -196,6 +196,7 @@ test "a room that doesn't name all who share it, or names a stranger, stays an u
 fn upgraded(orchestra: Int) -> Text { "orchestra {orchestra}, Ann Lee 20, Bo Kim 20" }
 
 const half = `"unused": {"fee_percent": 50}`
+const one_free = `"unused": {"fee_percent": 50, "free_nights": 1}`
 const bos_fee = "3/1,,single,Bo Kim,unused,50"
 
 test "a shared room stays an upgrade if a fee is accepted for one of its bookings" {
@@ -227,7 +228,6 @@ test "a fee that's disputed, or that another empty booking explains, makes no di
 }
 
 test "nor does a fee that falls on a free unused night" {
-  one_free = `"unused": {"fee_percent": 50, "free_nights": 1}`
   expect outcome(singles, [shared_twin, bos_fee], one_free) == "orchestra 140, disputed 50"
 
   // The empty booking still uses up the free night, so the next fee is due.
@@ -378,7 +378,124 @@ test "an ordinary trade is reported as one, and a free room in it pays for nothi
 
 const cys_fee = "3/1,,single,Cy Fox,unused,50"
 
-test "a split that costs more than its booking may take an empty one" {
+test "a split leaves a no-show's booking to its fee" {
+  expect report.text(statement_of(with_cy, even_split + [cys_fee], half)) == """
+    The orchestra owes  190.00
+    Players owe           0.00
+    To dispute            0.00
+    The bill's total    190.00
+
+    Room swaps
+    Date        Room  Guest    Lines  Change
+    2027-03-01  101   Ann Lee  2      single for booking A (twin, Ann Lee & Bo Kim), at a price that another room balances
+    2027-03-01  102   Bo Kim   3      single for booking A (twin, Ann Lee & Bo Kim), at a price that another room balances
+
+    """
+}
+
+test "a split doesn't charge a player who has left for the room that's kept in their name" {
+  list = [
+    "A,twin,Ann Lee,3/2,3/3",
+    "A,twin,Bo Kim,3/2,3/3",
+    "C,twin,Cy Fox,3/1,3/2",
+    "C,twin,Di Orr,3/1,3/3",
+  ]
+  rows = [
+    "3/1,103,twin,Cy Fox,room,140",
+    "3/2,103,twin,Cy Fox,room,140",
+    "3/2,101,single,Ann Lee,room,70",
+    "3/2,102,single,Bo Kim,room,70",
+  ]
+  expect report.text(statement_of(list, rows, half)) == """
+    The orchestra owes  420.00
+    Players owe           0.00
+    To dispute            0.00
+    The bill's total    420.00
+
+    Room swaps
+    Date        Room  Guest    Lines  Change
+    2027-03-02  101   Ann Lee  4      single for booking A (twin, Ann Lee & Bo Kim), at a price that another room balances
+    2027-03-02  102   Bo Kim   5      single for booking A (twin, Ann Lee & Bo Kim), at a price that another room balances
+
+    """
+}
+
+test "two triples in three twins leave a no-show's booking to its fee" {
+  list = triples + ["C,twin,Gus Ito,3/1,3/2", "C,twin,Hal Poe,3/1,3/2"]
+  rows = [
+    three_twins[0],
+    "3/1,102,twin,Cy Fox & Di Orr,room,120",
+    three_twins[2],
+    "3/1,,twin,Gus Ito,unused,70",
+  ]
+  expect report.text(statement_of(list, rows, half)) == """
+    The orchestra owes  430.00
+    Players owe           0.00
+    To dispute            0.00
+    The bill's total    430.00
+
+    Room swaps
+    Date        Room  Guest             Lines  Change
+    2027-03-01  101   Ann Lee & Bo Kim  2      twin for booking A (triple, Ann Lee & Bo Kim & Cy Fox), at a price that another room balances
+    2027-03-01  102   Cy Fox & Di Orr   3      twin for booking A (triple, Ann Lee & Bo Kim & Cy Fox) and booking B (triple, Di Orr & Ed Roy & Flo Day), at a price that another room balances
+    2027-03-01  103   Ed Roy & Flo Day  4      twin for booking B (triple, Di Orr & Ed Roy & Flo Day), at a price that another room balances
+
+    """
+}
+
+test "a cheaper split leaves a booking empty, and that uses up a free unused night" {
+  rows = [
+    "3/1,101,single,Ann Lee,room,60",
+    "3/1,102,single,Bo Kim,room,60",
+    "3/1,,single,Di Orr,unused,50",
+  ]
+  expect report.text(statement_of(with_cy_and_di, rows, one_free)) == """
+    The orchestra owes  170.00
+    Players owe           0.00
+    To dispute            0.00
+    The bill's total    170.00
+
+    Room swaps
+    Date        Room  Guest    Lines  Change
+    2027-03-01  101   Ann Lee  2      single for booking A (twin, Ann Lee & Bo Kim), at a price that another room balances
+    2027-03-01  102   Bo Kim   3      single for booking A (twin, Ann Lee & Bo Kim), at a price that another room balances
+
+    """
+}
+
+test "a fee that's disputed or waived doesn't keep a split in other players' bookings" {
+  result = statement_of(with_cy_and_di, even_split + [anns_fee], each("", one_free))
+  expect result.entries.map(entry => entry.finding) == [:balanced, :balanced, :slept_in]
+}
+
+test "a trade with a shared room doesn't keep a split in a no-show's booking" {
+  list = singles + [
+    "C,single,Cy Fox,3/1,3/2",
+    "D,triple,Di,3/1,3/2",
+    "D,triple,Ed,3/1,3/2",
+    "D,triple,Flo,3/1,3/2",
+  ]
+  rows = [
+    "3/1,101,single,Di,room,60",
+    "3/1,102,single,Ed,room,60",
+    "3/1,103,single,Flo,room,60",
+    "3/1,104,triple,Ann & Bo,room,180",
+    cys_fee,
+  ]
+  expect outcome(list, rows, half) == "orchestra 410"
+}
+
+test "a trade holds back only its own split" {
+  list = with_cy_and_di + ["E,triple,Ed,3/1,3/2", "E,triple,Flo,3/1,3/2", "F,suite,Gus,3/1,3/2"]
+  rows = even_split + [
+    "3/1,103,twin,Cy,room,140", "3/1,104,triple,Ed,room,90", "3/1,105,suite,Flo,room,90",
+    "3/1,,suite,Gus,unused,125",
+  ]
+  expect statement_of(list, rows, half).entries.map(entry => entry.finding)
+    == [:swap, :swap, :swap, :balanced, :balanced, :unused]
+}
+
+test "a split that costs more than its booking may still take an empty one" {
   rows = ["3/1,101,twin,Ann Lee,room,140", "3/1,102,single,Bo Kim,room,100", cys_fee]
   expect report.text(statement_of(with_cy, rows, half)) == """
     The orchestra owes  240.00

@@ -722,3 +722,96 @@ test "however the players regroup, no booking is paid for twice" (seed: u64) {
     expect result.entries.all(other => regrouping.bookings.all(booking => booking != other.booking))
   }
 }
+
+// What happens to one booking on the night of the 2nd.
+type Neighbor = stays | overcharged | upgrades | goes_unbilled | no_show | loses_a_roommate
+
+// The players of one or two bookings, who take more rooms that night at the booked cost.
+data Spread { is_triple: Bool, has_two_bookings: Bool }
+
+// A stay with two bills. One has the spreads, and the other has their players as listed.
+type TwoBills {
+  rng: random.Rng,
+  list: List<Text> = [],
+  common: List<Text> = [],
+  spread: List<Text> = [],
+  as_listed: List<Text> = [],
+}
+
+// Returns the players. The first may leave on the morning of the 2nd.
+fn TwoBills.book(edit self, room: Room, first_leaves: Bool = false) -> List<Player> {
+  label = "L{@list.size}"
+  players = List.filled_by(room.beds, bed => "{label}x{bed}")
+  for bed, player in players {
+    dates = if not first_leaves { "3/2,3/3" } else if bed == 0 { "3/1,3/2" } else { "3/1,3/3" }
+    @list.push("{label},{room.name},{player},{dates}")
+  }
+
+  players
+}
+
+// The room has its first guest's name for a number.
+fn room_row(day: Int, room_type: Str, guests: [Player], amount: Money) -> Text {
+  "3/{day},{guests[0]},{room_type},{guests.join("&")},room,{amount}"
+}
+
+fn TwoBills.add_neighbor(edit self, room: Room, neighbor: Neighbor) {
+  guest = copy @book(room, first_leaves: neighbor == :loses_a_roommate)[..1]
+  @common.append(match neighbor {
+    :stays => [room_row(2, room.name, guest, room.rate)]
+    :overcharged => [room_row(2, room.name, guest, room.rate + 30)]
+    :upgrades => [room_row(2, "suite", guest, 250)]
+    :goes_unbilled => []
+    :no_show => ["3/2,,{room.name},{guest[0]},unused,{room.rate.div(2, :down)}"]
+    :loses_a_roommate => [1, 2].map(day => room_row(day, room.name, guest, room.rate))
+  })
+}
+
+// Everyone has a room alone, except that two players share one to join two bookings in one move.
+fn TwoBills.add_spread(edit self, spread: Spread) {
+  room: Room = if spread.is_triple { :triple } else { :twin }
+  var parties = List<List<Player>>(), total: Money = 0
+  for _ in 0..if spread.has_two_bookings { 2 } else { 1 } {
+    players = @book(room)
+    @as_listed.push(room_row(2, room.name, players, room.rate))
+    total += room.rate
+    for bed, player in players {
+      if bed > 0 or parties.is_empty() { parties.push([]) }
+      parties[parties.size - 1].push(player)
+    }
+  }
+
+  var prices = List.filled(parties.size, Money.units(1000))
+  for _ in 0..(total - prices.sum()).units / 1000 { prices[@rng.below(parties.size)] += 10 }
+  for at, guests in parties {
+    room_type = ["single", "twin", "triple", "suite", "loft", ""][@rng.below(6)]
+    @spread.push(room_row(2, room_type, guests, prices[at]))
+  }
+}
+
+fn TwoBills.amounts(
+  edit self,
+  take rows: List<Text>,
+  agreed: Str,
+) -> (Money, Map<Player, Money>, Money) {
+  rows.extend(@common)
+  @rng.shuffle(edit rows)
+  result = statement_of(@list.map(row => row[..]), rows.map(row => row[..]), agreed)
+  (result.orchestra(), result.players(), result.disputed())
+}
+
+test "spreading out at the booked cost leaves every amount as if the players had slept as listed" (
+  first: Spread,
+  more: List<Spread>,
+  neighbors: List<(Room, Neighbor)>,
+  seed: u64,
+) {
+  var stay = TwoBills { rng: random.new(seed) }
+  stay.add_spread(first)
+  for (room, neighbor) in neighbors.first_items(12) { stay.add_neighbor(room, neighbor) }
+  for spread in more.first_items(3) { stay.add_spread(spread) }
+  stay.rng.shuffle(edit stay.list)
+  unused = "\"unused\": \{\"fee_percent\": 50, \"free_nights\": {stay.rng.below(4)}}"
+  agreed = "{unused}, \"free_rooms\": \{\"one_per\": {1 + stay.rng.below(8)}}"
+  expect stay.amounts(stay.spread, agreed) == stay.amounts(stay.as_listed, agreed)
+}

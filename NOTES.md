@@ -8,7 +8,9 @@ SPEC.md and TICKET.md leave these open. Each says what the program does today.
 - **Which nights are the free ones?** The cheapest, both for free rooms and for unused bookings that carry no fee. That's the reading that a hotel can't argue with.
 - **Is a room in the name of a player who has left their own extension?** Not if a shared room that has lost a roommate is otherwise unaccounted for that night, and is theirs or of the same type. Hotels keep a room under one name, so the orchestra pays.
 - **What if a move changes no cost, but no room of it is unbooked or an upgrade?** If any of it would be disputed, as when two singles share an unpriced room at 200, it's followed anyway, since rule 2 comes first. The same goes for a move into as many rooms as were booked.
-- **What if a split's extra room takes a no-show's booking?** Then no room lacks a booking, so it stays an ordinary swap, and the hotel's fee for that no-show is disputed.
+- **Has a shared room traded into a split's booking?** Yes, as when roommates take two singles whose players share their twin. That stays an ordinary trade, unless following both moves changes what's paid for one of their rooms, or for a charge whose booking they took.
+- **What if one room trades into a split's booking, and the split's extra room takes a third one?** The trade holds the split back, so that booking's fee can still be disputed, or its room charged to a player who has left.
+- **With several splits in a night, whose booking is needed?** They're weighed together, on the bill as it is. So all may be followed, though a trade or a fee would have held one back if it were the only one.
 - **Can one move pay for another?** No. A move is the rooms and bookings that names link, so a split that costs 20 more isn't balanced by another that costs 20 less.
 
 ## Rules that must always hold
@@ -18,6 +20,7 @@ SPEC.md and TICKET.md leave these open. Each says what the program does today.
 4. No booking is paid for twice.
 5. Nobody pays more for a room than an agreed rate, unless a swap or a move saves as much on other rooms or bookings, or more for an unused booking than the agreed fee.
 6. The orchestra doesn't pay for a player's upgrade, private night or extras, and a player doesn't pay for a room as the orchestra booked it.
+7. A split that costs exactly its booking leaves what the orchestra owes, what each player owes and what's disputed as if its players had slept as listed, unless one of its rooms is billed at 0, or an accepted fee or another room needs its booking.
 
 ## Other rules
 
@@ -40,7 +43,7 @@ SPEC.md and TICKET.md leave these open. Each says what the program does today.
 - Only booked rooms that were slept in earn free rooms. Free rooms that weren't given come off the orchestra's total and are disputed. A credit beyond the terms is kept.
 
 ### Splits, shared rooms and other regroupings
-- A move is also followed if one of its rooms has taken a booking, and so left someone else's room without one or an upgrade.
+- A shared room, or a move with a room at 0, is also followed if one of its rooms has taken a booking, and so left someone else's room without one or an upgrade.
 - Another room needs a booking if it would have none without it. It also does if it had swapped into that booking and would cost its players or be disputed on another, but that doesn't stop a move that changes no cost from being paid.
 - A fee holds back a move only if the orchestra pays some of it, and no other empty booking fits it as well. A fee that falls on a free unused night doesn't, and is disputed.
 - Once a move is followed, its prices don't balance any other room's.

@@ -1,5 +1,6 @@
 // Decides which of a night's regroupings to follow. Pairing one to one comes first, so that
-// ordinary trades stay as they are, and a regrouping only mends what that leaves wrong.
+// ordinary trades stay as they are. A spread is then followed unless another charge needs its
+// bookings, and any other regrouping only mends what's still wrong.
 //
 // A room too many doesn't always show where the move was, since it may take another player's
 // booking and leave that player without. So the night is paired again around the regroupings, as a
@@ -36,14 +37,24 @@ pub fn Tonight.regroupings_to_follow(self) -> List<Frozen<Regrouping>> {
   found = regrouping.find(@bookings, @charges)
   if found.is_empty() { return [] }
   resized = found.filter(one => one.extra_rooms() != 0)
-  var reading = @follow([])
-  reading = @mend(reading, @try_out(reading, resized))
+
+  // Once some spreads have given back the bookings that they took, the rest is weighed afresh.
+  var reading = @follow([]), trial = @try_out(reading, resized)
+  loop {
+    spreads = spreads_to_follow(reading.entries, trial)
+    if spreads.is_empty() { break }
+    reading = @follow(reading.followed + spreads)
+    trial = @try_out(reading, resized)
+  }
+
+  spread_count = reading.followed.size
+  reading = @mend(reading, trial)
 
   // A room too many may have kept a fee from a booking that a shared room left empty. So the other
   // moves are weighed again, once those into more rooms have given their bookings back.
-  spread = reading.followed.filter(one => one.extra_rooms() > 0)
-  if 0 < spread.size < reading.followed.size {
-    reading = @follow(spread)
+  larger = reading.followed.filter(one => one.extra_rooms() > 0)
+  if spread_count < larger.size < reading.followed.size {
+    reading = @follow(larger)
     reading = @mend(reading, @try_out(reading, resized))
   }
 
@@ -66,6 +77,23 @@ fn Tonight.try_out(self, before: Reading, candidates: [Frozen<Regrouping>]) -> T
   }
 
   Trial { unopposed: [], entries: [] }
+}
+
+// Players who moved into fewer rooms may have traded into a spread's booking. Such spreads wait for
+// the others, and stay trades unless that changes what's paid for some charge.
+fn spreads_to_follow(before: [Entry], trial: Trial) -> List<Frozen<Regrouping>> {
+  spreads = trial.unopposed.filter(one => one.is_spread())
+  if spreads.is_empty() { return [] }
+  after = trial.entries
+  merged =
+    positions(after).filter(at => after[at].regrouping is some(one) and one.extra_rooms() < 0)
+  traded = Set.of(merged.flat_map(at => labels(before[at])))
+  untraded = spreads.filter(one => not uses_any(one, traded))
+  if not untraded.is_empty() { return untraded }
+
+  changed = positions(after).filter(at => after[at].orchestra != before[at].orchestra)
+  wanted = knock_on(changed, after, before)
+  spreads.filter(one => uses_any(one, wanted))
 }
 
 // Also follows those of the trial's regroupings that a room calls for.

@@ -19,6 +19,11 @@ pub fn Regrouping.extra_rooms(self) -> Int { @rooms.size - @bookings.size }
 
 pub fn Regrouping.is_even(self) -> Bool { @cost() == @rate() }
 
+// A spread is a move into more rooms. None may be billed at 0, since that may be a free room.
+pub fn Regrouping.is_spread(self) -> Bool {
+  @extra_rooms() > 0 and @rooms.all(room => room.amount != 0)
+}
+
 // Takes one night's bookings and charges. No room or booking is in two of the results.
 pub fn find(bookings: [Booking], charges: [Charge]) -> List<Frozen<Regrouping>> {
   rooms = charges.filter(charge => charge.is_occupied_room())

@@ -495,6 +495,15 @@ test "a trade holds back only its own split" {
     == [:swap, :swap, :swap, :balanced, :balanced, :unused]
 }
 
+test "a split doesn't change which room of a double charge is disputed" {
+  list = ["A,twin,Ann,3/2,3/3", "A,twin,Bo,3/2,3/3", "C,single,Cy,3/1,3/4"]
+  split: List<Str> = ["3/2,101,single,Ann,room,70", "3/2,102,single,Bo,room,70"]
+  own = [1, 2, 3].map(day => "3/{day},103,single,Cy,room,100")
+  doubled = [2, 3].map(day => "3/{day},104,single,Cy,room,90")
+  rows = each(own + doubled, doubled + own)
+  expect outcome(list, split + rows.map(row => row[..])) == "orchestra 440, disputed 180"
+}
+
 test "a split that costs more than its booking may still take an empty one" {
   rows = ["3/1,101,twin,Ann Lee,room,140", "3/1,102,single,Bo Kim,room,100", cys_fee]
   expect report.text(statement_of(with_cy, rows, half)) == """

@@ -776,6 +776,15 @@ fn TwoBills.add_neighbor(edit self, room: Room, neighbor: Neighbor) {
   })
 }
 
+// A player keeps a suite for three nights, and from the 2nd is billed for a cheaper one too. Only
+// the night before shows which of the two is theirs.
+fn TwoBills.add_double_charge(edit self) {
+  label = "L{@list.size}"
+  @list.push("{label},suite,{label}x0,3/1,3/4")
+  for day in 1..=3 { @common.push(room_row(day, "suite", ["{label}x0"], 250)) }
+  for day in 2..=3 { @common.push("3/{day},{label}y,suite,{label}x0,room,240") }
+}
+
 // Everyone has a room alone, except that two players share one to join two bookings in one move.
 fn TwoBills.add_spread(edit self, spread: Spread) {
   room: Room = if spread.is_triple { :triple } else { :twin }
@@ -818,6 +827,7 @@ test "spreading out at the booked cost leaves every amount as if the players had
   var stay = TwoBills { rng: random.new(seed) }
   stay.add_spread(first)
   for (room, neighbor) in neighbors.first_items(12) { stay.add_neighbor(room, neighbor) }
+  for _ in 0..stay.rng.below(3) { stay.add_double_charge() }
   for spread in more.first_items(3) { stay.add_spread(spread) }
   stay.rng.shuffle(edit stay.list)
   unused = "\"unused\": \{\"fee_percent\": 50, \"free_nights\": {stay.rng.below(4)}}"

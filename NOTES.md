@@ -11,6 +11,7 @@ SPEC.md and TICKET.md leave these open. Each says what the program does today.
 - **Has a shared room traded into a split's booking?** Yes, as when roommates take two singles whose players share their twin. That stays an ordinary trade, unless following both moves changes what's paid for one of their rooms, or for a charge whose booking they took.
 - **What if one room trades into a split's booking, and the split's extra room takes a third one?** The trade holds the split back, so that booking's fee can still be disputed, or its room charged to a player who has left.
 - **With several splits in a night, whose booking is needed?** They're weighed together, on the bill as it is. So all may be followed, though a trade or a fee would have held one back if it were the only one.
+- **What if two pairings fit equally well, and the night before doesn't decide?** One is taken arbitrarily, as when a player is billed for two rooms from the first night. The order of the rows can change which, and so can a split, so rule 7 holds only up to that choice.
 - **Can one move pay for another?** No. A move is the rooms and bookings that names link, so a split that costs 20 more isn't balanced by another that costs 20 less.
 
 ## Rules that must always hold

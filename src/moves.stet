@@ -20,6 +20,7 @@ pub data Tonight {
   bookings: [Booking],
   charges: [Charge],
   one_to_one: [Pair],     // The charges as they're paired with no regrouping.
+  last_night: [Pair],     // The pairs that settle ties.
   waived: read Set<Int>,  // The first lines of the fees that are known to be waived.
   list: read RoomingList,
   presence: read Presence,
@@ -113,7 +114,7 @@ fn Tonight.mend(self, take before: Reading, trial: Trial) -> Reading {
 }
 
 fn Tonight.follow(self, take followed: List<Frozen<Regrouping>>) -> Reading {
-  pairs = pairing.pair_around(followed, @bookings, @charges, @one_to_one, @terms)
+  pairs = pairing.pair_around(followed, @bookings, @charges, @one_to_one, @last_night, @terms)
   Reading { followed, entries: night.settle(pairs, @list, @presence, @terms) }
 }
 

@@ -151,15 +151,19 @@ pub fn pair(
 }
 
 // Pairs a night again with some regroupings set aside. In a tie, a room keeps the booking it had.
+// Around a spread that's last night's, if any, since the extra room may have pushed it out tonight.
 pub fn pair_around(
   regroupings: [Frozen<Regrouping>],
   bookings: [Booking],
   charges: [Charge],
   one_to_one: [Pair],
+  last_night: [Pair],
   terms: Terms,
 ) -> List<Pair> {
   if regroupings.is_empty() { return copy one_to_one }
-  pair(bookings, charges, one_to_one, terms, regroupings)
+  var earlier_pairs = copy one_to_one
+  if regroupings.any(one => one.is_spread()) { earlier_pairs.extend(last_night) }
+  pair(bookings, charges, earlier_pairs, terms, regroupings)
 }
 
 fn room_standing(charge: Charge, listed: Set<Player>, room_counts: Map<Player, Int>) -> Standing {

@@ -64,7 +64,7 @@ fn settle_stay(
   claim every entry in result { rules.accepts_booked_price(entry) }
   claim every entry in result { rules.keeps_to_terms(entry, terms) }
 
-  var entries = List<Entry>(), one_to_one = List<Pair>()
+  var entries = List<Entry>(), last_night = List<Pair>()
   nights = charges.group_by(charge => charge.night)
   proof sum_by_groups(charges, charge => charge.night, nights, charge => charge.amount.units)
   for at, group in nights.entry_list() {
@@ -88,23 +88,27 @@ fn settle_stay(
     prove every entry in entries { entry.charge.night != date }
     prove every charge in tonight { charge.night == date }
     bookings = list.bookings_on(date)
-    one_to_one = pairing.pair(bookings, tonight, earlier_pairs: one_to_one, terms: terms)
+    one_to_one = pairing.pair(bookings, tonight, earlier_pairs: last_night, terms: terms)
     followed = Tonight {
       bookings,
       charges: tonight,
       one_to_one,
+      last_night,
       waived,
       list,
       presence,
       terms,
     }.regroupings_to_follow()
 
-    pairs = pairing.pair_around(followed, bookings, tonight, one_to_one, terms)
+    pairs = pairing.pair_around(followed, bookings, tonight, one_to_one, last_night, terms)
     settled = night.settle(pairs, list, presence, terms)
 
     // This step keeps the proof of the total quick.
     prove settled.sum(entry => entry.charge.amount) == tonight.sum(charge => charge.amount)
     entries.append(settled)
+
+    // A room that a spread's extra room seemed to push out has to keep its booking tomorrow too.
+    last_night = if followed.any(one => one.is_spread()) { pairs } else { one_to_one }
   }
 
   fees.waive_free_nights(edit entries, list.room_nights(), terms.unused.free_nights)

@@ -38,6 +38,14 @@ reconcile_tour() {
 reconcile_tour 90
 reconcile_tour 900
 
+expect_orchestra_owes_all() {
+  total=$1.00
+  printf '%s\n' "The orchestra owes $total" "Players owe 0.00" "To dispute 0.00" \
+    "The bill's total $total" > expected
+  "$PROGRAM" list.csv bill.csv terms.json > report
+  head -4 report | tr -d , | tr -s ' ' | diff expected -
+}
+
 # Every night, a third of the players split their twins, a third share one in place of two singles,
 # and the rest turn pairs of triples into three twins. Each six players cost 420, 420 and 360.
 reconcile_moves() {
@@ -63,12 +71,39 @@ reconcile_moves() {
     }
   }' > bill.csv
 
-  total=$((players / 18 * 1200 * 28)).00
-  printf '%s\n' "The orchestra owes $total" "Players owe 0.00" "To dispute 0.00" \
-    "The bill's total $total" > expected
-  "$PROGRAM" list.csv bill.csv terms.json > report
-  head -4 report | tr -d , | tr -s ' ' | diff expected -
+  expect_orchestra_owes_all $((players / 18 * 1200 * 28))
 }
 
 reconcile_moves 90
 reconcile_moves 900
+
+# Of every five players, two split their twin, one never comes and is charged for, and one leaves a
+# twin after the first night, which stays in that name. They cost 140, 50 and 140.
+reconcile_splits() {
+  players=$1
+  echo '{"rates": {"single": 100, "twin": 140}, "unused": {"fee_percent": 50}}' > terms.json
+  awk -v players="$players" 'BEGIN {
+    split("0 0 2 3 3", rooms)
+    print "room,type,name,arrive,depart"
+    for (p = 0; p < players; p++) {
+      printf "%d,%s,Last%d,2027-03-01,2027-03-%02d\n",
+        p - p % 5 + rooms[p % 5 + 1], p % 5 == 2 ? "single" : "twin", p, p % 5 == 3 ? 2 : 29
+    }
+  }' > list.csv
+
+  awk -v players="$players" 'BEGIN {
+    print "date,room,type,guest,charge,amount"
+    for (day = 1; day <= 28; day++) {
+      for (p = 0; p < players; p++) {
+        if (p % 5 < 2) printf "2027-03-%02d,%d,single,Last%d,room,70\n", day, 1000 + p, p
+        if (p % 5 == 2) printf "2027-03-%02d,,single,Last%d,unused,50\n", day, p
+        if (p % 5 == 3) printf "2027-03-%02d,%d,twin,Last%d,room,140\n", day, 1000 + p, p
+      }
+    }
+  }' > bill.csv
+
+  expect_orchestra_owes_all $((players / 5 * 330 * 28))
+}
+
+reconcile_splits 90
+reconcile_splits 900

@@ -1,10 +1,10 @@
 # Notes
 
 ## Open questions
-SPEC.md and TICKET.md leave these open. Each says what the program does today.
+SPEC.md and the tickets leave these open. Each says what the program does today.
 
 - **Who asked for an upgrade?** A bill doesn't say. The players in the room pay the difference between the agreed rates, even if the hotel moved them unasked.
-- **Who pays when roommates split up and their rooms cost more than was booked?** Nobody agreed to the extra room, and the bill can't show whose idea it was, so it's disputed.
+- **Who pays when roommates split up and their rooms cost more than was booked?** Nobody agreed to the extra room, and the bill can't show whose idea it was, so it's disputed, unless it can take an empty booking.
 - **Which nights are the free ones?** The cheapest, both for free rooms and for unused bookings that carry no fee. That's the reading that a hotel can't argue with.
 - **Is a room in the name of a player who has left their own extension?** Not if a shared room that has lost a roommate is otherwise unaccounted for that night, and is theirs or of the same type. Hotels keep a room under one name, so the orchestra pays.
 - **What if a move changes no cost, but no room of it is unbooked or an upgrade?** If any of it would be disputed, as when two singles share an unpriced room at 200, it's followed anyway, since rule 2 comes first. The same goes for a move into as many rooms as were booked.
@@ -44,7 +44,7 @@ SPEC.md and TICKET.md leave these open. Each says what the program does today.
 - Only booked rooms that were slept in earn free rooms. Free rooms that weren't given come off the orchestra's total and are disputed. A credit beyond the terms is kept.
 
 ### Splits, shared rooms and other regroupings
-- A shared room, or a move with a room at 0, is also followed if one of its rooms has taken a booking, and so left someone else's room without one or an upgrade.
+- A move that README.md follows only where a room would have no booking or be an upgrade is also followed if one of its rooms has taken a booking, and so left someone else's room without one or an upgrade.
 - Another room needs a booking if it would have none without it. It also does if it had swapped into that booking and would cost its players or be disputed on another, but that doesn't stop a move that changes no cost from being paid.
 - A fee holds back a move only if the orchestra pays some of it, and no other empty booking fits it as well. A fee that falls on a free unused night doesn't, and is disputed.
 - Once a move is followed, its prices don't balance any other room's.

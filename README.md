@@ -54,17 +54,23 @@ joined by `&`, `+` or `;`. `type` and `guest` may be blank. A credit is negative
 
 ## Which moves are followed
 Players may trade beds and rooms, even if the bill names only one occupant of each. Three more kinds
-of move are followed, night by night, where a room would otherwise have no booking or be an upgrade,
-or where a move that changes no cost would otherwise be disputed:
+of move are followed, night by night:
 
 | Move | What the bill has to name | Who pays |
 |-|-|-|
-| A split | One booking's roommates, in several rooms. | The orchestra, if together they cost exactly the booking's rate. If they cost less, it pays each up to its type's agreed rate, if there is one. If they cost more, the extra room is disputed. |
+| A split | One booking's roommates, in several rooms. | The orchestra, if together they cost exactly the booking's rate. If they cost less, it pays each up to its type's agreed rate, if there is one. If they cost more, the extra room may take an empty booking, or else is disputed. |
 | A shared room | All the players of several bookings, in one room. | The bookings count as one, at the sum of their rates, under the usual rules for overcharges and upgrades. |
 | Any other regrouping | All the players of several bookings, in several rooms. | The orchestra, if the rooms cost exactly what the bookings do. Otherwise the move isn't followed. |
 
 The rooms may name only the players of those bookings, and none of them twice. A move isn't followed
-if a fee is accepted for one of its bookings, or another room needs one.
+if a fee is accepted for one of its bookings, or another room needs one, such as a room that has
+traded into it.
+
+Otherwise a split that costs no more than its booking, or a regrouping into more rooms at exactly
+the booked cost, is followed even if its extra room could take another booking. That booking stays
+free for its own room or fee, or else counts as empty. The remaining moves, and any with a room
+billed at 0, which may be a free room, are followed only where a room would otherwise have no
+booking or be an upgrade, or where a move that changes no cost would otherwise be disputed.
 
 **If the bill names only one of those who share a room, it can't show that the other came, so that
 stays an upgrade.** Ask the hotel for every occupant's name.
@@ -103,4 +109,5 @@ deciding which to follow, holding a cheaper split's rooms to their rates, which 
 balanced on a night with other differences, which players share a cost, private extensions, free
 rooms, free unused nights, and the printed report. The tests include generated tours with shuffled
 beds and generated nights with every kind of move, compared with models that know what really
-happened, and four-week stays for 900 players.
+happened, and four-week stays for 900 players. That a split at the booked cost changes nothing that
+anyone owes is also only tested, by comparing generated stays with the same stays as listed.

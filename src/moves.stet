@@ -14,6 +14,7 @@ import ./presence { Presence }
 import ./regrouping { Regrouping }
 import ./rooming { Booking, RoomingList }
 import ./terms { Terms }
+import ./parties
 
 // One night's bookings and charges, and what else it takes to settle them.
 pub data Tonight {
@@ -35,7 +36,7 @@ data Reading { followed: List<Frozen<Regrouping>>, entries: List<Entry> }
 data Trial { unopposed: List<Frozen<Regrouping>>, entries: List<Entry> }
 
 pub fn Tonight.regroupings_to_follow(self) -> List<Frozen<Regrouping>> {
-  found = regrouping.find(@bookings, @charges)
+  found = regrouping.find(parties.find(@bookings, @charges))
   if found.is_empty() { return [] }
   resized = found.filter(one => one.extra_rooms() != 0)
 

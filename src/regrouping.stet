@@ -1,8 +1,8 @@
 // Finds the moves that the bill's names show, in which rooms don't each stand for one booking.
-import graph { Graph }
 import ./bill { Charge }
 import ./money { Money }
-import ./rooming { Booking, Player }
+import ./parties { Party }
+import ./rooming { Booking }
 
 // Rooms that together stand for some of a night's bookings. They name only those bookings' players,
 // and no other room does. The bookings are in the list's order.
@@ -24,36 +24,15 @@ pub fn Regrouping.is_spread(self) -> Bool {
   @extra_rooms() > 0 and @rooms.all(room => room.amount != 0)
 }
 
-// Takes one night's bookings and charges. No room or booking is in two of the results.
-pub fn find(bookings: [Booking], charges: [Charge]) -> List<Frozen<Regrouping>> {
-  rooms = charges.filter(charge => charge.is_occupied_room())
-  var booking_of = Map<Player, Int>()
-  for at, booking in bookings {
-    for player in booking.players { booking_of[player] = at }
-  }
-
-  // The nodes are the bookings and then the rooms, and each name links a room to a booking.
-  var links = List<(Int, Int)>()
-  for at, room in rooms {
-    for player in room.players {
-      if booking_of.get(player) is some(booking) { links.push((booking, bookings.size + at)) }
-    }
-  }
-
-  linked = Graph.from_edges(bookings.size + rooms.size, links) else panic("a link joins two nodes")
-  linked.connected_components().to_lists().filter_map(nodes => {
-    count = nodes.count(node => node < bookings.size)
-    if count == 0 or nodes.size < 3 { return none }
-    regrouping_of(
-      nodes[count..].map(node => rooms[node - bookings.size]),
-      nodes[..count].map(node => bookings[node]),
-    )
-  })
+// Takes one night's parties. No room or booking is in two of the results.
+pub fn find(parties: [Party]) -> List<Frozen<Regrouping>> {
+  parties.filter_map(party => regrouping_of(party))
 }
 
-fn regrouping_of(take rooms: List<Charge>, take bookings: List<Booking>) -> Frozen<Regrouping>? {
-  listed = Set.of(bookings.flat_map(booking => booking.players))
-  named = rooms.flat_map(room => room.players)
+fn regrouping_of(party: Party) -> Frozen<Regrouping>? {
+  (rooms, bookings) = (party.rooms, party.bookings)
+  if rooms.size + bookings.size < 3 { return none }
+  (listed, named) = (party.listed(), party.named())
   if rooms.any(room => room.has_stranger) or not named.all(player => listed.has(player)) {
     return none
   }

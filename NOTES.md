@@ -43,6 +43,11 @@ SPEC.md and the tickets leave these open. Each says what the program does today.
 - A private extension has to be joined to the player's listed stay by an unbroken run of billed nights, or it's disputed. The players whom the bill names pay for it, up to the agreed rate, and for one room a night.
 - Only booked rooms that were slept in earn free rooms. Free rooms that weren't given come off the orchestra's total and are disputed. A credit beyond the terms is kept.
 
+### Trades
+- Players have traded if their rooms are at the agreed rates, name nobody else on the list and none of them twice, and match their bookings one to one in price. Those rooms and bookings then stand for nothing else, even if a fee names one of the players.
+- If either of two groups could have been in a trade, the one whose rooms sleep as many players as were booked was. After that it's the one with no fee in a player's name, the one that isn't a shared room, and the one that wasn't an upgrade the night before.
+- If the bill doesn't show where some player slept, a trade isn't taken as sure when another room at the same price could be the traded one, or a fee names one of its players. Its rooms are then paired like any others.
+
 ### Splits, shared rooms and other regroupings
 - A move that README.md follows only where a room would have no booking or be an upgrade is also followed if one of its rooms has taken a booking, and so left someone else's room without one or an upgrade.
 - Another room needs a booking if it would have none without it. It also does if it had swapped into that booking and would cost its players or be disputed on another, but that doesn't stop a move that changes no cost from being paid.

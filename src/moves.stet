@@ -14,12 +14,15 @@ import ./presence { Presence }
 import ./regrouping { Regrouping }
 import ./rooming { Booking, RoomingList }
 import ./terms { Terms }
-import ./parties
+import ./trades { Trades }
+import ./parties { Party }
 
 // One night's bookings and charges, and what else it takes to settle them.
 pub data Tonight {
   bookings: [Booking],
   charges: [Charge],
+  parties: [Party],
+  trades: read Trades,
   one_to_one: [Pair],     // The charges as they're paired with no regrouping.
   last_night: [Pair],     // The pairs that settle ties.
   waived: read Set<Int>,  // The first lines of the fees that are known to be waived.
@@ -36,7 +39,7 @@ data Reading { followed: List<Frozen<Regrouping>>, entries: List<Entry> }
 data Trial { unopposed: List<Frozen<Regrouping>>, entries: List<Entry> }
 
 pub fn Tonight.regroupings_to_follow(self) -> List<Frozen<Regrouping>> {
-  found = regrouping.find(parties.find(@bookings, @charges))
+  found = regrouping.find(@parties.filter(party => not @trades.has(party)))
   if found.is_empty() { return [] }
   resized = found.filter(one => one.extra_rooms() != 0)
 
@@ -115,7 +118,8 @@ fn Tonight.mend(self, take before: Reading, trial: Trial) -> Reading {
 }
 
 fn Tonight.follow(self, take followed: List<Frozen<Regrouping>>) -> Reading {
-  pairs = pairing.pair_around(followed, @bookings, @charges, @one_to_one, @last_night, @terms)
+  pairs =
+    pairing.pair_around(followed, @bookings, @charges, @one_to_one, @last_night, @terms, @trades)
   Reading { followed, entries: night.settle(pairs, @list, @presence, @terms) }
 }
 

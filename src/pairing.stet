@@ -8,6 +8,7 @@ import ./regrouping { Regrouping }
 import ./rooming { Booking, Player }
 import ./rules
 import ./terms { Terms }
+import ./trades { Trades }
 
 // A room that's part of a regrouping has no booking of its own.
 pub type Pair {
@@ -81,12 +82,13 @@ table score(standing: Standing, evidence: Evidence) -> u32 {
 const top_score: u32 = 1_000_003
 
 // Takes one night's bookings and charges, and returns a pair for each charge, in the same order.
-// The regroupings' rooms and bookings are set aside.
+// The trades' rooms and bookings are kept to each other, and the regroupings' are set aside.
 pub fn pair(
   booked: [Booking],
   charges: [Charge],
   earlier_pairs: [Pair],
   terms: Terms,
+  trades: Trades = Trades {},
   regroupings: [Frozen<Regrouping>] = [],
 ) -> List<Pair> {
   claim result.size == charges.size
@@ -121,7 +123,13 @@ pub fn pair(
 
     for booking in bookings {
       is_continued = labels_before.get(charge.room) == booking.room
-      costs.push(top_score - score_pair(charge, standing, booking, is_continued, terms))
+      fit = if trades.allows(charge, booking) {
+        score_pair(charge, standing, booking, is_continued, terms)
+      } else {
+        0
+      }
+
+      costs.push(top_score - fit)
     }
   }
 
@@ -150,6 +158,23 @@ pub fn pair(
   pairs
 }
 
+// Takes a night as it's paired with no regard to trades, and pairs it again if that splits one up.
+pub fn keep_trades(
+  trades: Trades,
+  bookings: [Booking],
+  charges: [Charge],
+  take pairs: List<Pair>,
+  last_night: [Pair],
+  terms: Terms,
+) -> List<Pair> {
+  are_kept = pairs.all(one => match one.booking {
+    some(booking) => trades.allows(one.charge, booking)
+    none => not trades.has_room(one.charge)
+  })
+
+  if are_kept { pairs } else { pair(bookings, charges, last_night, terms, trades) }
+}
+
 // Pairs a night again with some regroupings set aside. In a tie, a room keeps the booking it had.
 // Around a spread that's last night's, if any, since the extra room may have pushed it out tonight.
 pub fn pair_around(
@@ -159,11 +184,12 @@ pub fn pair_around(
   one_to_one: [Pair],
   last_night: [Pair],
   terms: Terms,
+  trades: Trades,
 ) -> List<Pair> {
   if regroupings.is_empty() { return copy one_to_one }
   var earlier_pairs = copy one_to_one
   if regroupings.any(one => one.is_spread()) { earlier_pairs.extend(last_night) }
-  pair(bookings, charges, earlier_pairs, terms, regroupings)
+  pair(bookings, charges, earlier_pairs, terms, trades, regroupings)
 }
 
 fn room_standing(charge: Charge, listed: Set<Player>, room_counts: Map<Player, Int>) -> Standing {

@@ -11,6 +11,8 @@ import ./presence { Presence }
 import ./rooming { Player, RoomingList }
 import ./rules
 import ./terms { Terms }
+import ./parties
+import ./trades
 
 // The entries are in order of their dates.
 pub data Statement { entries: List<Entry>, free_rooms: Account }
@@ -88,10 +90,15 @@ fn settle_stay(
     prove every entry in entries { entry.charge.night != date }
     prove every charge in tonight { charge.night == date }
     bookings = list.bookings_on(date)
-    one_to_one = pairing.pair(bookings, tonight, earlier_pairs: last_night, terms: terms)
+    linked = parties.find(bookings, tonight)
+    by_score = pairing.pair(bookings, tonight, earlier_pairs: last_night, terms: terms)
+    traded = trades.find(linked, by_score, terms)
+    one_to_one = pairing.keep_trades(traded, bookings, tonight, by_score, last_night, terms)
     followed = Tonight {
       bookings,
       charges: tonight,
+      parties: linked,
+      trades: traded,
       one_to_one,
       last_night,
       waived,
@@ -100,7 +107,7 @@ fn settle_stay(
       terms,
     }.regroupings_to_follow()
 
-    pairs = pairing.pair_around(followed, bookings, tonight, one_to_one, last_night, terms)
+    pairs = pairing.pair_around(followed, bookings, tonight, one_to_one, last_night, terms, traded)
     settled = night.settle(pairs, list, presence, terms)
 
     // This step keeps the proof of the total quick.

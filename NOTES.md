@@ -8,7 +8,7 @@ SPEC.md and the tickets leave these open. Each says what the program does today.
 - **Which nights are the free ones?** The cheapest, both for free rooms and for unused bookings that carry no fee. That's the reading that a hotel can't argue with.
 - **Is a room in the name of a player who has left their own extension?** Not if a shared room that has lost a roommate is otherwise unaccounted for that night, and is theirs or of the same type. Hotels keep a room under one name, so the orchestra pays.
 - **What if a move changes no cost, but no room of it is unbooked or an upgrade?** If any of it would be disputed, as when two singles share an unpriced room at 200, it's followed anyway, since rule 2 comes first. The same goes for a move into as many rooms as were booked.
-- **Has a shared room traded into a split's booking?** Yes, as when roommates take two singles whose players share their twin. That stays an ordinary trade, unless following both moves changes what's paid for one of their rooms, or for a charge whose booking they took.
+- **Has a shared room traded into a split's booking?** Yes, as when roommates take two singles whose players share their twin. That stays an ordinary trade, unless the orchestra would pay more of one of their rooms, or of a charge whose booking they took, if both moves were followed.
 - **What if one room trades into a split's booking, and the split's extra room takes a third one?** The trade holds the split back, so that booking's fee can still be disputed, or its room charged to a player who has left.
 - **With several splits in a night, whose booking is needed?** They're weighed together, on the bill as it is. So all may be followed, though a trade or a fee would have held one back if it were the only one.
 - **What if two pairings fit equally well, and the night before doesn't decide?** One is taken arbitrarily, as when a player is billed for two rooms from the first night. The order of the rows can change which, and so can a split, so rule 7 holds only up to that choice.

@@ -63,6 +63,12 @@ pub fn Tonight.regroupings_to_follow(self) -> List<Frozen<Regrouping>> {
     reading = @mend(reading, @try_out(reading, resized))
   }
 
+  // A trial of several moves can blame the wrong one for a room that it leaves out, since a traded
+  // room has any booking of its type. So those with a room that's still short get a trial apart.
+  short = Set.of(reading.entries.filter(entry => is_short(entry)).map(entry => entry.charge.room))
+  wanting = resized.filter(one => one.rooms.any(room => short.has(room.room)))
+  if wanting.size < resized.size { reading = @mend(reading, @try_out(reading, wanting)) }
+
   // Moves into as many rooms come last, since they're ordinary trades unless a room is still short.
   if resized.size < found.size and reading.entries.any(entry => is_short(entry)) {
     reading = @mend(reading, @try_out(reading, found))
@@ -85,7 +91,7 @@ fn Tonight.try_out(self, before: Reading, candidates: [Frozen<Regrouping>]) -> T
 }
 
 // Players who moved into fewer rooms may have traded into a spread's booking. Such spreads wait for
-// the others, and stay trades unless that changes what's paid for some charge.
+// the others, and stay trades unless the orchestra would then pay more of some charge.
 fn spreads_to_follow(before: [Entry], trial: Trial) -> List<Frozen<Regrouping>> {
   spreads = trial.unopposed.filter(one => one.is_spread())
   if spreads.is_empty() { return [] }
@@ -96,7 +102,7 @@ fn spreads_to_follow(before: [Entry], trial: Trial) -> List<Frozen<Regrouping>> 
   untraded = spreads.filter(one => not uses_any(one, traded))
   if not untraded.is_empty() { return untraded }
 
-  changed = positions(after).filter(at => after[at].orchestra != before[at].orchestra)
+  changed = positions(after).filter(at => after[at].orchestra > before[at].orchestra)
   wanted = knock_on(changed, after, before)
   spreads.filter(one => uses_any(one, wanted))
 }

@@ -69,3 +69,18 @@ test "a fee is believed if a player whom the bill doesn't name leaves the trade 
   rows = traded + ["3/1,,single,Di,unused,50"]
   expect outcome(six[..5], in_each_order(rows), half) == "orchestra 390"
 }
+
+// A room with no name could be anyone's, so these trades aren't sure, and are left to the pairing.
+const gus = "G,single,Gus,3/1,3/2"
+const unnamed_single = "3/1,105,single,,room,100"
+
+test "a trade that isn't sure doesn't hold back someone else's shared room" {
+  rows = in_each_order(traded + ["3/1,104,suite,Ed & Flo,room,250", unnamed_single])
+  expect outcome(six + [gus], rows) == "orchestra 640, Ed 25, Flo 25"
+}
+
+test "nor is it taken for a split and a shared room's upgrade" {
+  list = ["A,suite,Ann,3/1,3/2", "A,suite,Bo,3/1,3/2", gus] + cy_and_di
+  rows = in_each_order(two_singles + ["3/1,103,suite,Cy & Di,room,250", unnamed_single])
+  expect outcome(list, rows) == "orchestra 550"
+}

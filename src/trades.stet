@@ -142,21 +142,27 @@ fn shape_of(price: Money, players: Int, likeness: Likeness) -> Shape {
 }
 
 // Leaves out movers until the excesses of the rest cancel. Trying every subset would take too long,
-// so each time it's the first of those that bring the total nearest to nothing.
+// so each time it's the first of those whose excess fits best within the total.
 fn balanced(movers: [Mover]) -> List<Mover> {
   var kept = movers.filter(mover => not mover.excess.is_empty())
   loop {
     drop_unanswered(edit kept)
     total = total_excess(kept)
     if total.all((_, count) => count == 0) { break }
-    at = kept.find_min_by(mover => {
-      mover.excess.map((shape, count) => (total[shape] - count).abs() - total[shape].abs()).sum()
-    }) else panic("an excess is some mover's")
-
+    at = kept.find_min_by(mover => overshoot(mover, total)) else panic("an excess is some mover's")
     _ = kept.remove(at)
   }
 
   movers.filter(mover => mover.excess.is_empty()) + kept
+}
+
+// How much of the mover's excess isn't part of the total's.
+fn overshoot(mover: Mover, total: Map<Shape, Int>) -> Int {
+  mover.excess
+    .map((shape, count) => {
+      (count - count.clamp(min(total[shape], 0), max(total[shape], 0))).abs()
+    })
+    .sum()
 }
 
 // Leaves out those with a room that no other mover gave up, or a booking that no other took.

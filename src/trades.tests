@@ -1,3 +1,6 @@
+import random
+import ./money { Money }
+import ./rooming { Player }
 import ./samples { outcome, statement_of }
 
 const ann_and_bo: List<Str> = ["A,twin,Ann,3/1,3/2", "A,twin,Bo,3/1,3/2"]
@@ -83,4 +86,136 @@ test "nor is it taken for a split and a shared room's upgrade" {
   list = ["A,suite,Ann,3/1,3/2", "A,suite,Bo,3/1,3/2", gus] + cy_and_di
   rows = in_each_order(two_singles + ["3/1,103,suite,Cy & Di,room,250", unnamed_single])
   expect outcome(list, rows) == "orchestra 550"
+}
+
+table Room | beds: Int | rate: Money {
+  single   | 1         | 100
+  twin     | 2         | 140
+  triple   | 3         | 180
+}
+
+// What happens to other players that night. None could be mistaken for a part of the swap.
+type Neighbor =
+  | stays
+  | overcharged
+  | undercharged
+  | is_given_free
+  | upgrades
+  | no_show
+  | has_a_false_fee
+  | is_billed_twice
+  | shares_a_suite
+  | shares_a_twin
+  | is_alone_in_a_twin
+  | splits_evenly
+
+// One night's list, and the lines of its bill that aren't the swap's.
+type Night { list: List<Text> = [], others: List<Text> = [] }
+
+// Returns the players.
+fn Night.book(edit self, room: Room) -> List<Player> {
+  label = "L{@list.size}"
+  players = List.filled_by(room.beds, bed => "{label}x{bed}")
+  for player in players { @list.push("{label},{room.name},{player},3/1,3/2") }
+  players
+}
+
+// The room has its first guest's name for a number.
+fn room_row(room_type: Str, guests: [Player], amount: Money) -> Text {
+  "3/1,{guests[0]},{room_type},{guests.join("&")},room,{amount}"
+}
+
+// Fills the rooms' beds with the players, in order.
+fn rows_for(rooms: [Room], take players: List<Player>) -> List<Text> {
+  rooms.reversed().map(room => {
+    room_row(room.name, players.split_off(players.size - room.beds), room.rate)
+  })
+}
+
+fn Night.add_neighbor(edit self, room: Room, neighbor: Neighbor) {
+  guests = match neighbor {
+    :shares_a_suite | :shares_a_twin => @book(:single) + @book(:single)
+    :is_alone_in_a_twin => @book(:single)
+    :splits_evenly => @book(:twin)
+    else => @book(room)
+  }
+
+  own_room = room_row(room.name, guests, room.rate)
+  fee = "3/1,,{room.name},{guests[0]},unused,{room.rate.div(2, :down)}"
+  @others.append(match neighbor {
+    :stays => [own_room]
+    :overcharged => [room_row(room.name, guests, room.rate + 7)]
+    :undercharged => [room_row(room.name, guests, room.rate - 9)]
+    :is_given_free => [room_row(room.name, guests, 0)]
+    :upgrades | :shares_a_suite => [room_row("suite", guests, 250)]
+    :no_show => [fee]
+    :has_a_false_fee => [own_room, fee]
+    :is_billed_twice => [own_room, own_room]
+    :shares_a_twin | :is_alone_in_a_twin => [room_row("twin", guests, 140)]
+    :splits_evenly => guests.map(guest => room_row("single", [guest], 70))
+  })
+}
+
+fn Night.amounts(self, take rows: List<Text>, seed: u64) -> (Money, Map<Player, Money>, Money) {
+  var rng = random.new(seed)
+  unused = "\"unused\": \{\"fee_percent\": 50, \"free_nights\": {rng.below(3)}}"
+  agreed = "{unused}, \"free_rooms\": \{\"one_per\": {1 + rng.below(12)}}"
+  rows.extend(@others)
+  rng.shuffle(edit rows)
+  result = statement_of(@list.map(row => row[..]), rows.map(row => row[..]), agreed)
+  (result.orchestra(), result.players(), result.disputed())
+}
+
+// A shuffle seldom has two roommates trade with two singles, so a few such trades are added.
+fn expect_same_amounts(shuffled: [Room], neighbors: [(Room, Neighbor)], seed: u64) {
+  var night = Night {}, rng = random.new(seed), rooms = copy shuffled.first_items(12)
+  var listed = rooms.flat_map(room => night.book(room)), moved = copy listed
+  rng.shuffle(edit moved)
+  for _ in 0..rng.below(3) {
+    rooms.extend([:twin, :single, :single])
+    four = night.book(:twin) + night.book(:single) + night.book(:single)
+    listed.extend(four)
+    moved.append(four.reversed())
+  }
+
+  // Those who take a twin could have traded into a split's booking, and which of them did can be an
+  // exact tie with no swap at all. So a night has one or the other.
+  has_splits = rng.below(2) == 0
+  for (room, neighbor) in neighbors.first_items(12) {
+    clashes = if has_splits {
+      neighbor is :shares_a_twin | :is_alone_in_a_twin
+    } else {
+      neighbor == :splits_evenly
+    }
+
+    if not clashes { night.add_neighbor(room, neighbor) }
+  }
+
+  rng.shuffle(edit night.list)
+  expect night.amounts(rows_for(rooms, moved), seed) == night.amounts(rows_for(rooms, listed), seed)
+}
+
+test "a swap that changes no cost leaves every amount as if its players had slept as listed" (
+  shuffled: List<Room>,
+  neighbors: List<(Room, Neighbor)>,
+  seed: u64,
+) {
+  expect_same_amounts(shuffled, neighbors, seed)
+}
+
+test "two shared twins aren't kept in a swap in place of a party that has gained two twins" {
+  shuffled: List<Room> = [
+    :single,
+    :single,
+    :single,
+    :triple,
+    :single,
+    :single,
+    :single,
+    :twin,
+    :single,
+    :twin,
+    :single,
+  ]
+  expect_same_amounts(shuffled, [(:triple, :shares_a_twin), (:triple, :shares_a_twin)], 10)
 }

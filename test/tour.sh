@@ -107,3 +107,36 @@ reconcile_splits() {
 
 reconcile_splits 90
 reconcile_splits 900
+
+# Of every six players, two trade their twin for the singles of two others, and two give up their
+# singles to share a suite. The orchestra pays 540 for them, and the last two owe 25 each.
+reconcile_trades() {
+  players=$1
+  echo '{"rates": {"single": 100, "twin": 140, "suite": 250}}' > terms.json
+  awk -v players="$players" 'BEGIN {
+    print "room,type,name,arrive,depart"
+    for (p = 0; p < players; p++) {
+      printf "%d,%s,Last%d,2027-03-01,2027-03-29\n", p - (p % 6 == 1), p % 6 < 2 ? "twin" : "single", p
+    }
+  }' > list.csv
+
+  awk -v players="$players" 'BEGIN {
+    print "date,room,type,guest,charge,amount"
+    for (day = 1; day <= 28; day++) {
+      for (p = players - 1; p >= 0; p--) {
+        if (p % 6 < 2) printf "2027-03-%02d,%d,single,Last%d,room,100\n", day, 1000 + p, p
+        if (p % 6 == 2) printf "2027-03-%02d,%d,twin,Last%d & Last%d,room,140\n", day, 1000 + p, p, p + 1
+        if (p % 6 == 4) printf "2027-03-%02d,%d,suite,Last%d & Last%d,room,250\n", day, 1000 + p, p, p + 1
+      }
+    }
+  }' > bill.csv
+
+  sixes=$((players / 6 * 28))
+  printf '%s\n' "The orchestra owes $((sixes * 540)).00" "Players owe $((sixes * 50)).00" \
+    "To dispute 0.00" "The bill's total $((sixes * 590)).00" > expected
+  "$PROGRAM" list.csv bill.csv terms.json > report
+  head -4 report | tr -d , | tr -s ' ' | diff expected -
+}
+
+reconcile_trades 90
+reconcile_trades 900

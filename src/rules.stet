@@ -125,7 +125,8 @@ pub spec fn keeps_to_terms(entry: Entry, terms: Terms) -> Bool {
 }
 
 // A shared room is held to the sum of its bookings, as any other room is to its one. Several rooms
-// cost players nothing, and the orchestra no more than it booked.
+// cost players nothing, and the orchestra no more than it booked. If they cost less than that, it
+// pays for each up to its type's rate, if there is one.
 spec fn regrouped_room_keeps_to_terms(entry: Entry, one: Frozen<Regrouping>, terms: Terms) -> Bool {
   charge = entry.charge
   booked = one.bookings.sum(booking => booking.rate)
@@ -137,5 +138,8 @@ spec fn regrouped_room_keeps_to_terms(entry: Entry, one: Frozen<Regrouping>, ter
     entry.shares.is_empty()
       and entry.orchestra <= charge.amount
       and one.rooms.sum(room => room.amount) <= booked
+      and if one.rooms.sum(room => room.amount) < booked {
+        entry.orchestra == min(charge.amount, terms.rates.get(charge.room_type) else charge.amount)
+      }
   }
 }

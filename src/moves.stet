@@ -38,7 +38,13 @@ data Reading { followed: List<Frozen<Regrouping>>, entries: List<Entry> }
 // With no such regroupings, there are no entries.
 data Trial { unopposed: List<Frozen<Regrouping>>, entries: List<Entry> }
 
+spec fn are_from(chosen: [Frozen<Regrouping>], all: [Frozen<Regrouping>]) -> Bool {
+  every one in chosen { all.has(one) }
+}
+
 pub fn Tonight.regroupings_to_follow(self) -> List<Frozen<Regrouping>> {
+  claim regrouping.are_among(result, @parties)
+
   found = regrouping.find(@parties.filter(party => not @trades.has(party)))
   if found.is_empty() { return [] }
   resized = found.filter(one => one.extra_rooms() != 0)
@@ -46,6 +52,8 @@ pub fn Tonight.regroupings_to_follow(self) -> List<Frozen<Regrouping>> {
   // Once some spreads have given back the bookings that they took, the rest is weighed afresh.
   var reading = @follow([]), trial = @try_out(reading, resized)
   loop {
+    invariant are_from(reading.followed, found) and are_from(trial.unopposed, found)
+
     spreads = spreads_to_follow(reading.entries, trial)
     if spreads.is_empty() { break }
     reading = @follow(reading.followed + spreads)
@@ -79,8 +87,12 @@ pub fn Tonight.regroupings_to_follow(self) -> List<Frozen<Regrouping>> {
 
 // Weighs those of the candidates that aren't followed yet.
 fn Tonight.try_out(self, before: Reading, candidates: [Frozen<Regrouping>]) -> Trial {
+  claim are_from(result.unopposed, candidates)
+
   var open = candidates.filter(one => not before.followed.has(one))
   while not open.is_empty() {
+    invariant are_from(open, candidates)
+
     entries = @follow(copy before.followed + copy open).entries
     unopposed = @without_needed(open, before.entries, entries)
     if unopposed.size == open.size { return Trial { unopposed, entries } }
@@ -93,6 +105,8 @@ fn Tonight.try_out(self, before: Reading, candidates: [Frozen<Regrouping>]) -> T
 // Players who moved into fewer rooms may have traded into a spread's booking. Such spreads wait for
 // the others, and stay trades unless the orchestra would then pay more of some charge.
 fn spreads_to_follow(before: [Entry], trial: Trial) -> List<Frozen<Regrouping>> {
+  claim are_from(result, trial.unopposed)
+
   spreads = trial.unopposed.filter(one => one.is_spread())
   if spreads.is_empty() { return [] }
   after = trial.entries
@@ -109,11 +123,18 @@ fn spreads_to_follow(before: [Entry], trial: Trial) -> List<Frozen<Regrouping>> 
 
 // Also follows those of the trial's regroupings that a room calls for.
 fn Tonight.mend(self, take before: Reading, trial: Trial) -> Reading {
+  claim every one in result.followed { (old before).followed.has(one) or trial.unopposed.has(one) }
+
   after = trial.entries
 
   // Following one move can show up another, such as one whose higher price it seemed to balance.
   var reading = before, open = copy trial.unopposed
   loop {
+    invariant are_from(open, trial.unopposed)
+    invariant every one in reading.followed {
+      (old before).followed.has(one) or trial.unopposed.has(one)
+    }
+
     wronged = positions(after).filter(at => is_wronged(reading.entries[at], after[at]))
     wanted = knock_on(wronged, after, reading.entries)
     more = open.filter(one => uses_any(one, wanted))
@@ -124,6 +145,8 @@ fn Tonight.mend(self, take before: Reading, trial: Trial) -> Reading {
 }
 
 fn Tonight.follow(self, take followed: List<Frozen<Regrouping>>) -> Reading {
+  claim result.followed == old followed
+
   pairs =
     pairing.pair_around(followed, @bookings, @charges, @one_to_one, @last_night, @terms, @trades)
   Reading { followed, entries: night.settle(pairs, @list, @presence, @terms) }
@@ -152,6 +175,8 @@ fn Tonight.without_needed(
   before: [Entry],
   trial: [Entry],
 ) -> List<Frozen<Regrouping>> {
+  claim are_from(result, regroupings)
+
   others = positions(trial).filter(at => trial[at].regrouping is none)
   needed = knock_on(others.filter(at => @is_ousted(before[at], trial[at])), before, trial)
   traded = knock_on(others.filter(at => loses_trade(before[at], trial[at])), before, trial)

@@ -37,6 +37,12 @@ pub spec fn keeps_regroupings_apart(pairs: [Pair]) -> Bool {
   }
 }
 
+pub spec fn are_apart(regroupings: [Frozen<Regrouping>]) -> Bool {
+  every one in regroupings {
+    every other in regroupings { rules.is_apart(one, none, other) }
+  }
+}
+
 // What a charge and a booking have in common.
 type Evidence = name_and_type | name_and_price | type_only | name_only | nothing
 
@@ -93,69 +99,98 @@ pub fn pair(
 ) -> List<Pair> {
   claim result.size == charges.size
   claim every at in 0..charges.size { result[at].charge == charges[at] }
-  claim has_distinct_bookings(result)
-  claim keeps_regroupings_apart(result)
+  claim if booked.all_distinct(booking => booking.room) { has_distinct_bookings(result) }
+  claim if are_apart(regroupings) { keeps_regroupings_apart(result) }
 
-  set_aside = regrouping.by_booking(regroupings)
-  regrouped = regrouping.by_room(regroupings)
-  bookings = booked.filter(booking => not set_aside.has(booking.room))
-  listed = Set.of(booked.flat_map(booking => booking.players))
-  var room_counts = Map<Player, Int>(), occupied = Set<Text>()
-  for charge in charges.filter(charge => charge.is_occupied_room()) {
-    occupied.add(charge.room)
-    for player in charge.players { room_counts.increment(player) }
+  by_room = regrouping.by_room(regroupings)
+  regrouped = charges.map(charge => by_room.get(charge))
+  bookings = outside(booked, regrouped)
+  standings = standings_of(charges, regrouped, booked)
+  costs = costs_of(charges, standings, bookings, earlier_pairs, terms, trades)
+
+  // A booking has a place for one charge only, so it can't stand for two, whatever is proposed.
+  var holders = List.filled_by(bookings.size, _ => no_row)
+  for row, proposed in graph.min_cost_assignment(charges.size, bookings.size, costs) {
+    column = proposed else continue
+    if costs[row * bookings.size + column] != top_score { holders[column] = row }
   }
 
+  List.filled_by(charges.size, row => Pair {
+    charge: charges[row],
+    booking: holders.find(row).map(column => bookings[column]),
+    regrouping: regrouped[row],
+  })
+}
+
+const no_row: Int? = none
+
+// The bookings that aren't in any of these regroupings.
+fn outside(booked: [Booking], regrouped: [Frozen<Regrouping>?]) -> List<Booking> {
+  claim if booked.all_distinct(booking => booking.room) {
+    result.all_distinct(booking => booking.room)
+  }
+
+  claim every booking in result {
+    every found in regrouped {
+      if found is some(one) {
+        every own in one.bookings { own.room != booking.room }
+      }
+    }
+  }
+
+  var set_aside = Set<Text>()
+  for found in regrouped {
+    if found is some(one) { set_aside.extend(one.bookings.map(booking => booking.room)) }
+  }
+
+  booked.filter(booking => not set_aside.has(booking.room))
+}
+
+fn standings_of(
+  charges: [Charge],
+  regrouped: [Frozen<Regrouping>?],
+  booked: [Booking],
+) -> List<Standing> {
+  listed = Set.of(booked.flat_map(booking => booking.players))
+  rooms = charges.filter(charge => charge.is_occupied_room())
+  occupied = Set.of(rooms.map(room => room.room))
+  var room_counts = Map<Player, Int>()
+  for player in rooms.flat_map(room => room.players) { room_counts.increment(player) }
+
+  List.filled_by(charges.size, row => match charges[row].kind {
+    _ if charges[row].is_reversed => Standing.excluded
+    :room if regrouped[row] is not none => :excluded
+    :room => room_standing(charges[row], listed, room_counts)
+    :unused => fee_standing(charges[row], occupied, room_counts)
+    :free | :extra | :group => :excluded
+  })
+}
+
+// There's a row for each charge, and a column for each booking.
+fn costs_of(
+  charges: [Charge],
+  standings: [Standing],
+  bookings: [Booking],
+  earlier_pairs: [Pair],
+  terms: Terms,
+  trades: Trades,
+) -> List<u32> {
   var labels_before = Map<Text, Text>()
   for earlier in earlier_pairs.filter(earlier => earlier.charge.is_occupied_room()) {
     if earlier.booking is some(booking) { labels_before[earlier.charge.room] = booking.room }
   }
 
   var costs = List<u32>()
-  for charge in charges {
-    standing = match charge.kind {
-      _ if charge.is_reversed => Standing.excluded
-      :room if regrouped.has(charge) => :excluded
-      :room => room_standing(charge, listed, room_counts)
-      :unused => fee_standing(charge, occupied, room_counts)
-      :free | :extra | :group => :excluded
-    }
-
+  for row, charge in charges {
+    label_before = labels_before.get(charge.room)
     for booking in bookings {
-      is_continued = labels_before.get(charge.room) == booking.room
-      fit = if trades.allows(charge, booking) {
-        score_pair(charge, standing, booking, is_continued, terms)
-      } else {
-        0
-      }
-
-      costs.push(top_score - fit)
+      standing = if trades.allows(charge, booking) { standings[row] } else { :excluded }
+      is_continued = label_before == booking.room
+      costs.push(top_score - score_pair(charge, standing, booking, is_continued, terms))
     }
   }
 
-  var pairs =
-    charges.map(charge => Pair { charge, booking: none, regrouping: regrouped.get(charge) })
-
-  var taken = Set<Text>()
-  for row, assigned in graph.min_cost_assignment(charges.size, bookings.size, costs) {
-    invariant pairs.size == charges.size
-    invariant every at in 0..charges.size { pairs[at].charge == charges[at] }
-    invariant every done in pairs { done.regrouping == regrouped.get(done.charge) }
-    invariant every done in pairs {
-      if done.booking is some(booking) {
-        taken.has(booking.room) and not set_aside.has(booking.room)
-      }
-    }
-
-    invariant has_distinct_bookings(pairs)
-
-    column = assigned else continue
-    if costs[row * bookings.size + column] == top_score { continue }
-    if not taken.add(bookings[column].room) { panic("an assignment uses each booking once") }
-    pairs[row].booking = bookings[column]
-  }
-
-  pairs
+  costs
 }
 
 // Takes a night as it's paired with no regard to trades, and pairs it again if that splits one up.

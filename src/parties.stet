@@ -11,13 +11,42 @@ pub fn Party.named(self) -> List<Player> { @rooms.flat_map(room => room.players)
 
 pub fn Party.listed(self) -> Set<Player> { Set.of(@bookings.flat_map(booking => booking.players)) }
 
+// No booking is in two of the parties.
+pub spec fn are_apart(parties: [Party]) -> Bool {
+  every first in parties {
+    every second in parties {
+      first == second or every booking in first.bookings { not second.bookings.has(booking) }
+    }
+  }
+}
+
 // Takes one night's bookings and charges.
 pub fn find(bookings: [Booking], charges: [Charge]) -> List<Party> {
+  claim every party in result {
+    every booking in party.bookings { bookings.has(booking) }
+  }
+
+  claim if bookings.all_distinct(booking => booking.room) { are_apart(result) }
+
   rooms = charges.filter(charge => charge.is_occupied_room())
   linked = links(bookings, rooms).connected_components()
   var parties = List.filled(linked.count, Party {})
-  for at, booking in bookings { parties[linked.labels[at]].bookings.push(booking) }
-  for at, room in rooms { parties[linked.labels[bookings.size + at]].rooms.push(room) }
+  for at, room in rooms {
+    invariant every party in parties { party.bookings.is_empty() }
+
+    parties[linked.labels[bookings.size + at]].rooms.push(room)
+  }
+
+  for at, booking in bookings {
+    invariant every label, party in parties {
+      every own in party.bookings {
+        any done in 0..at { bookings[done] == own and linked.labels[done] == label }
+      }
+    }
+
+    parties[linked.labels[at]].bookings.push(booking)
+  }
+
   parties
 }
 

@@ -24,12 +24,22 @@ pub fn Regrouping.is_spread(self) -> Bool {
   @extra_rooms() > 0 and @rooms.all(room => room.amount != 0)
 }
 
-// Takes one night's parties. No room or booking is in two of the results.
+// Each of the regroupings is one of the parties.
+pub spec fn are_among(regroupings: [Frozen<Regrouping>], parties: [Party]) -> Bool {
+  every one in regroupings {
+    any party in parties { one.rooms == party.rooms and one.bookings == party.bookings }
+  }
+}
+
 pub fn find(parties: [Party]) -> List<Frozen<Regrouping>> {
+  claim are_among(result, parties)
+
   parties.filter_map(party => regrouping_of(party))
 }
 
 fn regrouping_of(party: Party) -> Frozen<Regrouping>? {
+  claim if result is some(one) { one.rooms == party.rooms and one.bookings == party.bookings }
+
   (rooms, bookings) = (party.rooms, party.bookings)
   if rooms.size + bookings.size < 3 { return none }
   (listed, named) = (party.listed(), party.named())
@@ -52,29 +62,6 @@ fn regrouping_of(party: Party) -> Frozen<Regrouping>? {
   has_free_room = rooms.size == bookings.size and rooms.any(room => room.amount == 0)
   if not is_allowed or has_free_room { return none }
   Frozen.of(Regrouping { rooms, bookings })
-}
-
-// By the labels of their bookings.
-pub fn by_booking(regroupings: [Frozen<Regrouping>]) -> Map<Text, Frozen<Regrouping>> {
-  claim every one in regroupings {
-    every booking in one.bookings { result.get(booking.room) == one }
-  }
-
-  var owners = Map<Text, Frozen<Regrouping>>()
-  for at, one in regroupings {
-    for next, booking in one.bookings {
-      invariant every done in regroupings[..at] {
-        every earlier in done.bookings { owners.get(earlier.room) == done }
-      }
-
-      invariant every earlier in one.bookings[..next] { owners.get(earlier.room) == one }
-
-      if owners.has(booking.room) { panic("no booking is in two regroupings") }
-      owners[booking.room] = one
-    }
-  }
-
-  owners
 }
 
 pub fn by_room(regroupings: [Frozen<Regrouping>]) -> Map<Charge, Frozen<Regrouping>> {

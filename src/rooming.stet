@@ -77,11 +77,29 @@ fn check_compatible(stay: Stay, earlier: Stay) {
 pub fn RoomingList.players(self) -> List<Player> { Set.of(@stays.map(stay => stay.player)).keys() }
 
 pub fn RoomingList.bookings_on(self, night: Date) -> List<Booking> {
-  @stays.group_by(stay => stay.room).filter_map((_, stays) => booking_on(night, stays))
+  claim result.all_distinct(booking => booking.room)
+
+  var bookings = List<Booking>()
+  rooms = @stays.group_by(stay => stay.room).entry_list()
+  for at, room in rooms {
+    invariant every booking in bookings {
+      any done in 0..at { rooms[done].key == booking.room }
+    }
+
+    invariant bookings.all_distinct(booking => booking.room)
+
+    if booking_on(night, room.value) is some(booking) { bookings.push(booking) }
+  }
+
+  bookings
 }
 
 // Takes all the stays in one room.
 fn booking_on(night: Date, stays: [Stay]) -> Booking? {
+  claim if result is some(booking) {
+    any stay in stays { stay.room == booking.room }
+  }
+
   tonight = stays.filter(stay => stay.covers(night))
   first = try tonight.first()
   players = tonight.map(stay => stay.player)

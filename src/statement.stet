@@ -107,6 +107,7 @@ fn settle_stay(
       terms,
     }.regroupings_to_follow()
 
+    prove pairing.are_apart(followed)
     pairs = pairing.pair_around(followed, bookings, tonight, one_to_one, last_night, terms, traded)
     settled = night.settle(pairs, list, presence, terms)
 

@@ -5,6 +5,8 @@
 // A room too many doesn't always show where the move was, since it may take another player's
 // booking and leave that player without. So the night is paired again around the regroupings, as a
 // trial, and the two pairings are compared.
+part proofs/moves
+
 import graph
 import ./bill { Charge }
 import ./entry { Entry }
@@ -18,7 +20,7 @@ import ./trades { Trades }
 import ./parties { Party }
 
 // One night's bookings and charges, and what else it takes to settle them.
-pub data Tonight {
+data Tonight {
   bookings: [Booking],
   charges: [Charge],
   parties: [Party],
@@ -42,7 +44,55 @@ spec fn are_from(chosen: [Frozen<Regrouping>], all: [Frozen<Regrouping>]) -> Boo
   every one in chosen { all.has(one) }
 }
 
-pub fn Tonight.regroupings_to_follow(self) -> List<Frozen<Regrouping>> {
+// Takes one night's bookings and charges, and returns a pair for each charge, in the same order. It
+// leaves the pairs that settle tomorrow's ties in `last_night`.
+pub fn pair_night(
+  bookings: [Booking],
+  charges: [Charge],
+  edit last_night: List<Pair>,
+  waived: Set<Int>,
+  list: RoomingList,
+  presence: Presence,
+  terms: Terms,
+) -> List<Pair> {
+  proved require bookings.all_distinct(booking => booking.room)
+  claim result.size == charges.size
+  claim every at in 0..charges.size { result[at].charge == charges[at] }
+  claim pairing.has_distinct_bookings(result) and pairing.keeps_regroupings_apart(result)
+  claim pairing.leaves_no_room_out(result, charges, bookings)
+  claim every pair in result {
+    (if pair.booking is some(booking) { bookings.has(booking) })
+      and if pair.regrouping is some(one) {
+        every booking in one.bookings { bookings.has(booking) }
+      }
+  }
+
+  linked = parties.find(bookings, charges)
+  by_score = pairing.pair(bookings, charges, last_night, terms)
+  traded = trades.find(linked, by_score, terms)
+  one_to_one = pairing.keep_trades(traded, bookings, charges, by_score, last_night, terms)
+  followed = Tonight {
+    bookings,
+    charges,
+    parties: linked,
+    trades: traded,
+    one_to_one,
+    last_night,
+    waived,
+    list,
+    presence,
+    terms,
+  }.regroupings_to_follow()
+
+  proof parties_are_apart(followed, linked, bookings)
+  pairs = pairing.pair_around(followed, bookings, charges, one_to_one, last_night, terms, traded)
+
+  // A room that a spread's extra room seemed to push out has to keep its booking tomorrow too.
+  last_night = if followed.any(one => one.is_spread()) { pairs } else { one_to_one }
+  pairs
+}
+
+fn Tonight.regroupings_to_follow(self) -> List<Frozen<Regrouping>> {
   claim regrouping.are_among(result, @parties)
 
   found = regrouping.find(@parties.filter(party => not @trades.has(party)))

@@ -1,6 +1,8 @@
 // Decides which booking each charge on the bill stands for. Room numbers change at the front desk,
 // players swap beds, and a bill may name only one occupant. So every possible pair is scored, and
 // each night gets the pairing with the highest total.
+part proofs/pairing
+
 import graph
 import ./bill { Charge }
 import ./money { Money }
@@ -40,6 +42,25 @@ pub spec fn keeps_regroupings_apart(pairs: [Pair]) -> Bool {
 pub spec fn are_apart(regroupings: [Frozen<Regrouping>]) -> Bool {
   every one in regroupings {
     every other in regroupings { rules.is_apart(one, none, other) }
+  }
+}
+
+// A room with a booked player is only left out if other rooms have all the bookings.
+pub spec fn leaves_no_room_out(pairs: [Pair], charges: [Charge], booked: [Booking]) -> Bool {
+  every room in pairs {
+    if room.booking is none
+        and room.regrouping is none
+        and rules.has_a_booked_player(room.charge, charges, booked) {
+      are_all_slept_in(booked, pairs)
+    }
+  }
+}
+
+pub spec fn are_all_slept_in(booked: [Booking], pairs: [Pair]) -> Bool {
+  every booking in booked {
+    any room in pairs {
+      rules.is_occupied(room.charge) and rules.stands_for(room.booking, room.regrouping, booking)
+    }
   }
 }
 
@@ -101,28 +122,103 @@ pub fn pair(
   claim every at in 0..charges.size { result[at].charge == charges[at] }
   claim if booked.all_distinct(booking => booking.room) { has_distinct_bookings(result) }
   claim if are_apart(regroupings) { keeps_regroupings_apart(result) }
+  claim every one in result {
+    (if one.booking is some(booking) { booked.has(booking) })
+      and if one.regrouping is some(found) { regroupings.has(found) }
+  }
+
+  claim leaves_no_room_out(result, charges, booked)
 
   by_room = regrouping.by_room(regroupings)
-  regrouped = charges.map(charge => by_room.get(charge))
+  regrouped =
+    charges.map(charge => if charge.is_occupied_room() { by_room.get(charge) } else { none })
   bookings = outside(booked, regrouped)
   standings = standings_of(charges, regrouped, booked)
   costs = costs_of(charges, standings, bookings, earlier_pairs, terms, trades)
-
-  // A booking has a place for one charge only, so it can't stand for two, whatever is proposed.
-  var holders = List.filled_by(bookings.size, _ => no_row)
-  for row, proposed in graph.min_cost_assignment(charges.size, bookings.size, costs) {
-    column = proposed else continue
-    if costs[row * bookings.size + column] != top_score { holders[column] = row }
-  }
-
-  List.filled_by(charges.size, row => Pair {
+  var holders = best_holders(costs, charges.size, bookings.size)
+  house_the_present(edit holders, charges, standings)
+  pairs = List.filled_by(charges.size, row => Pair {
     charge: charges[row],
-    booking: holders.find(row).map(column => bookings[column]),
+    booking: booking_of(row, holders, bookings),
     regrouping: regrouped[row],
   })
+
+  prove every row in 0..charges.size {
+    pairs[row].charge == charges[row] and pairs[row].regrouping == regrouped[row]
+  }
+
+  prove every row in 0..charges.size {
+    (pairs[row].booking is none) == not holders.has(row)
+      and if pairs[row].booking is some(booking) {
+        any column in 0..bookings.size { holders[column] == row and bookings[column] == booking }
+      }
+  }
+
+  prove every column, holder in holders {
+    if holder is some(row) { pairs[row].booking == bookings[column] }
+  }
+
+  prove every row in 0..charges.size {
+    if regrouped[row] is some(one) { regroupings.has(one) and rules.is_occupied(charges[row]) }
+  }
+
+  proof held_bookings_are_distinct(pairs, holders, bookings)
+  proof all_are_held(pairs, holders, bookings, regrouped, booked)
+  pairs
 }
 
-const no_row: Int? = none
+fn booking_of(row: Int, holders: [Int?], bookings: [Booking]) -> Booking? {
+  holders.find(row).map(column => bookings[column])
+}
+
+// For each booking, the row of its charge. A charge has one booking at most.
+spec fn are_holders(holders: [Int?], rows: Int) -> Bool {
+  every column, holder in holders {
+    if holder is some(row) {
+      0 <= row < rows
+        and every other in 0..holders.size { other == column or holders[other] != row }
+    }
+  }
+}
+
+// A booking has a place for one charge only, so it can't stand for two, whatever is proposed.
+fn best_holders(costs: [u32], rows: Int, columns: Int) -> List<Int?> {
+  claim result.size == columns and are_holders(result, rows)
+
+  var holders = List<Int?>()
+  holders.grow_to(columns, none)
+  for row, proposed in graph.min_cost_assignment(rows, columns, costs) {
+    invariant holders.size == columns and are_holders(holders, row)
+
+    column = proposed else continue
+    if costs[row * columns + column] != top_score { holders[column] = row }
+  }
+
+  holders
+}
+
+// A player who's present gets any booking that no room has. The scores already see to that, but
+// nothing proves that the assignment is the best one, or that a change to the scores keeps it so.
+fn house_the_present(edit holders: List<Int?>, charges: [Charge], standings: [Standing]) {
+  proved require are_holders(holders, charges.size) and standings.size == charges.size
+  claim holders.size == (old holders).size and are_holders(holders, charges.size)
+  claim (every row, charge in charges {
+    not rules.is_occupied(charge) or standings[row] != :present or holders.has(row)
+  }) or every holder in holders { holder is some(row) and rules.is_occupied(charges[row]) }
+
+  for row, standing in standings {
+    invariant holders.size == (old holders).size and are_holders(holders, charges.size)
+    invariant every done in 0..row {
+      not rules.is_occupied(charges[done]) or standings[done] != :present or holders.has(done)
+    }
+
+    if standing != :present or holders.has(row) { continue }
+    column = holders.find_where(
+      holder => not (holder is some(at) and charges[at].is_occupied_room())
+    ) else return
+    holders[column] = row
+  }
+}
 
 // The bookings that aren't in any of these regroupings.
 fn outside(booked: [Booking], regrouped: [Frozen<Regrouping>?]) -> List<Booking> {
@@ -130,13 +226,8 @@ fn outside(booked: [Booking], regrouped: [Frozen<Regrouping>?]) -> List<Booking>
     result.all_distinct(booking => booking.room)
   }
 
-  claim every booking in result {
-    every found in regrouped {
-      if found is some(one) {
-        every own in one.bookings { own.room != booking.room }
-      }
-    }
-  }
+  claim every booking in result { booked.has(booking) and not is_set_aside(booking, regrouped) }
+  claim every booking in booked { result.has(booking) or is_set_aside(booking, regrouped) }
 
   var set_aside = Set<Text>()
   for found in regrouped {
@@ -146,17 +237,29 @@ fn outside(booked: [Booking], regrouped: [Frozen<Regrouping>?]) -> List<Booking>
   booked.filter(booking => not set_aside.has(booking.room))
 }
 
+spec fn is_set_aside(booking: Booking, regrouped: [Frozen<Regrouping>?]) -> Bool {
+  any found in regrouped {
+    found is some(one) and any own in one.bookings { own.room == booking.room }
+  }
+}
+
 fn standings_of(
   charges: [Charge],
   regrouped: [Frozen<Regrouping>?],
   booked: [Booking],
 ) -> List<Standing> {
+  proved require regrouped.size == charges.size
+  claim result.size == charges.size
+  claim every row, charge in charges {
+    if regrouped[row] is none and rules.has_a_booked_player(charge, charges, booked) {
+      result[row] == :present
+    }
+  }
+
   listed = Set.of(booked.flat_map(booking => booking.players))
   rooms = charges.filter(charge => charge.is_occupied_room())
   occupied = Set.of(rooms.map(room => room.room))
-  var room_counts = Map<Player, Int>()
-  for player in rooms.flat_map(room => room.players) { room_counts.increment(player) }
-
+  room_counts = times_named(charges)
   List.filled_by(charges.size, row => match charges[row].kind {
     _ if charges[row].is_reversed => Standing.excluded
     :room if regrouped[row] is not none => :excluded
@@ -164,6 +267,22 @@ fn standings_of(
     :unused => fee_standing(charges[row], occupied, room_counts)
     :free | :extra | :group => :excluded
   })
+}
+
+fn times_named(charges: [Charge]) -> Map<Player, Int> {
+  claim every player: Player {
+    (result.get(player) else 0) == rules.named_in_rooms(charges).count_of(player)
+  }
+
+  named = charges.filter(charge => charge.is_occupied_room()).flat_map(room => room.players)
+  var counts = Map<Player, Int>()
+  for at, player in named {
+    invariant every other: Player { (counts.get(other) else 0) == named[..at].count_of(other) }
+
+    counts.increment(player)
+  }
+
+  counts
 }
 
 // There's a row for each charge, and a column for each booking.
@@ -228,8 +347,14 @@ pub fn pair_around(
 }
 
 fn room_standing(charge: Charge, listed: Set<Player>, room_counts: Map<Player, Int>) -> Standing {
-  if charge.guests.is_empty() { return :unnamed }
-  if charge.players.is_empty() { return :excluded }
+  claim if any player in charge.players { listed.has(player) and room_counts.get(player) == 1 } {
+    result == :present
+  }
+
+  if charge.players.is_empty() {
+    return if charge.guests.is_empty() { :unnamed } else { :excluded }
+  }
+
   on_list = charge.players.filter(player => listed.has(player))
   if on_list.is_empty() { return :off_list }
   if on_list.any(player => room_counts.get(player) == 1) { :present } else { :repeated }

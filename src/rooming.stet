@@ -76,8 +76,25 @@ fn check_compatible(stay: Stay, earlier: Stay) {
 
 pub fn RoomingList.players(self) -> List<Player> { Set.of(@stays.map(stay => stay.player)).keys() }
 
+spec fn is_booked_for(booking: Booking, stay: Stay) -> Bool {
+  booking.room == stay.room and booking.room_type == stay.room_type and booking.rate == stay.rate
+}
+
 pub fn RoomingList.bookings_on(self, night: Date) -> List<Booking> {
   claim result.all_distinct(booking => booking.room)
+  claim every booking in result {
+    any stay in @stays {
+      is_booked_for(booking, stay) and stay.arrive <= night < stay.depart
+    }
+  }
+
+  claim every stay in @stays {
+    if stay.arrive <= night < stay.depart {
+      any booking in result {
+        booking.room == stay.room and booking.players.has(stay.player)
+      }
+    }
+  }
 
   var bookings = List<Booking>()
   rooms = @stays.group_by(stay => stay.room).entry_list()
@@ -87,6 +104,21 @@ pub fn RoomingList.bookings_on(self, night: Date) -> List<Booking> {
     }
 
     invariant bookings.all_distinct(booking => booking.room)
+    invariant every booking in bookings {
+      any stay in @stays {
+        is_booked_for(booking, stay) and stay.arrive <= night < stay.depart
+      }
+    }
+
+    invariant every done in 0..at {
+      every stay in rooms[done].value {
+        if stay.arrive <= night < stay.depart {
+          any booking in bookings {
+            booking.room == stay.room and booking.players.has(stay.player)
+          }
+        }
+      }
+    }
 
     if booking_on(night, room.value) is some(booking) { bookings.push(booking) }
   }
@@ -97,7 +129,15 @@ pub fn RoomingList.bookings_on(self, night: Date) -> List<Booking> {
 // Takes all the stays in one room.
 fn booking_on(night: Date, stays: [Stay]) -> Booking? {
   claim if result is some(booking) {
-    any stay in stays { stay.room == booking.room }
+    any stay in stays {
+      is_booked_for(booking, stay) and stay.arrive <= night < stay.depart
+    }
+  }
+
+  claim every stay in stays {
+    if stay.arrive <= night < stay.depart {
+      result is some(booking) and booking.players.has(stay.player)
+    }
   }
 
   tonight = stays.filter(stay => stay.covers(night))

@@ -1,14 +1,14 @@
 // The rules that every statement is proved to keep. They're worded apart from the code, and never
 // run.
+import time { Date }
+import ./bill { Charge }
 import ./entry { Entry, total_of }
 import ./pairing { Pair }
 import ./regrouping { Regrouping }
-import ./rooming { Booking }
+import ./rooming { Booking, Player, RoomingList }
 import ./terms { Terms }
 
-pub spec fn is_slept_in(entry: Entry) -> Bool {
-  entry.charge.kind == :room and not entry.charge.is_reversed
-}
+pub spec fn is_slept_in(entry: Entry) -> Bool { is_occupied(entry.charge) }
 
 pub spec fn is_accepted_fee(entry: Entry) -> Bool {
   entry.charge.kind == :unused and (entry.orchestra != 0 or not entry.shares.is_empty())
@@ -59,6 +59,75 @@ pub spec fn is_apart(
       and if regrouping is some(another) and another != one {
         every other in another.bookings { other.room != own.room }
       }
+  }
+}
+
+pub spec fn stands_for(own: Booking?, regrouping: Frozen<Regrouping>?, booking: Booking) -> Bool {
+  own == booking
+    or (regrouping is some(one) and any other in one.bookings { other.room == booking.room })
+}
+
+// Whatever a charge stands for was booked for its night.
+pub spec fn stands_for_whats_booked(entry: Entry, list: RoomingList) -> Bool {
+  if list.bookings_on(entry.charge.night) returns bookings {
+    (if entry.booking is some(booking) { bookings.has(booking) })
+      and if entry.regrouping is some(one) {
+        every booking in one.bookings { bookings.has(booking) }
+      }
+  }
+}
+
+pub spec fn is_occupied(charge: Charge) -> Bool { charge.kind == :room and not charge.is_reversed }
+
+pub spec fn on_night(charges: [Charge], night: Date) -> [Charge] {
+  charges.filter(charge => charge.night == night)
+}
+
+pub spec fn named_in_rooms(night: [Charge]) -> [Player] {
+  night.filter(charge => is_occupied(charge)).flat_map(charge => charge.players)
+}
+
+// The room names a player who's booked that night, and whom the night's rooms name only once.
+pub spec fn has_a_booked_player(room: Charge, night: [Charge], bookings: [Booking]) -> Bool {
+  named = named_in_rooms(night)
+  is_occupied(room) and any player in room.players {
+    named.count_of(player) == 1 and any booking in bookings { booking.players.has(player) }
+  }
+}
+
+pub spec fn rooms_on(entries: [Entry], night: Date) -> [Entry] {
+  entries.filter(entry => is_slept_in(entry) and entry.charge.night == night)
+}
+
+// However the players swapped, such a room is only left without a booking if the night's other
+// rooms have them all.
+pub spec fn leaves_no_room_out(rooms: [Entry], night: [Charge], bookings: [Booking]) -> Bool {
+  every room in rooms {
+    if room.booking is none
+        and room.regrouping is none
+        and has_a_booked_player(room.charge, night, bookings) {
+      every booking in bookings {
+        any other in rooms { stands_for(other.booking, other.regrouping, booking) }
+      }
+    }
+  }
+}
+
+// The rules for one night's rooms that were slept in, given all its charges and its bookings.
+pub spec fn keeps_night_rules(rooms: [Entry], night: [Charge], bookings: [Booking]) -> Bool {
+  opaque
+  leaves_no_room_out(rooms, night, bookings)
+}
+
+pub spec fn keeps_each_nights_rules(
+  entries: [Entry],
+  charges: [Charge],
+  list: RoomingList,
+) -> Bool {
+  every night: Date {
+    if list.bookings_on(night) returns bookings {
+      keeps_night_rules(rooms_on(entries, night), on_night(charges, night), bookings)
+    }
   }
 }
 

@@ -1,18 +1,19 @@
 // Reconciles a whole bill, and adds up who owes what.
+part proofs/statement
+
+import time { Date }
 import ./bill { Charge, Line }
 import ./entry { Entry }
 import ./fees
 import ./free_rooms { Account }
 import ./money { Money }
-import ./moves { Tonight }
+import ./moves
 import ./night
 import ./pairing { Pair }
 import ./presence { Presence }
-import ./rooming { Player, RoomingList }
+import ./rooming { Booking, Player, RoomingList }
 import ./rules
 import ./terms { Terms }
-import ./parties
-import ./trades
 
 // The entries are in order of their dates.
 pub data Statement { entries: List<Entry>, free_rooms: Account }
@@ -31,7 +32,15 @@ pub fn reconcile(terms: Terms, list: RoomingList, lines: [Line]) -> Statement {
     every entry in result.entries { rules.keeps_to_terms(entry, terms) }
   }
 
-  charges = bill.gather(lines).sorted_by(charge => charge.night)
+  claim if succeeds {
+    every entry in result.entries { rules.stands_for_whats_booked(entry, list) }
+  }
+
+  claim if succeeds and charges_in(lines) returns charges {
+    rules.keeps_each_nights_rules(result.entries, charges, list)
+  }
+
+  charges = charges_in(lines)
   presence = Presence(charges)
   var entries = settle_stay(charges, Set(), list, presence, terms)
 
@@ -45,6 +54,10 @@ pub fn reconcile(terms: Terms, list: RoomingList, lines: [Line]) -> Statement {
 
   account = free_rooms.account(entries, terms.free_rooms)
   Statement { entries, free_rooms: account }
+}
+
+fn charges_in(lines: [Line]) -> List<Charge> {
+  bill.gather(lines).sorted_by(charge => charge.night)
 }
 
 fn may_hold_back_a_move(fee: Entry, presence: Presence) -> Bool {
@@ -65,6 +78,8 @@ fn settle_stay(
   claim rules.no_regrouped_booking_is_shared(result)
   claim every entry in result { rules.accepts_booked_price(entry) }
   claim every entry in result { rules.keeps_to_terms(entry, terms) }
+  claim every entry in result { rules.stands_for_whats_booked(entry, list) }
+  claim rules.keeps_each_nights_rules(result, charges, list)
 
   var entries = List<Entry>(), last_night = List<Pair>()
   nights = charges.group_by(charge => charge.night)
@@ -81,45 +96,59 @@ fn settle_stay(
     invariant rules.no_regrouped_booking_is_shared(entries)
     invariant every entry in entries { rules.accepts_booked_price(entry) }
     invariant every entry in entries { rules.keeps_to_terms(entry, terms) }
+    invariant every entry in entries { rules.stands_for_whats_booked(entry, list) }
+    invariant rules.keeps_each_nights_rules(entries, charges, list)
     invariant every entry in entries {
       if entry.finding == :unused { entry.charge.kind == :unused }
     }
 
     date = group.key
-    tonight = group.value
     prove every entry in entries { entry.charge.night != date }
-    prove every charge in tonight { charge.night == date }
-    bookings = list.bookings_on(date)
-    linked = parties.find(bookings, tonight)
-    by_score = pairing.pair(bookings, tonight, earlier_pairs: last_night, terms: terms)
-    traded = trades.find(linked, by_score, terms)
-    one_to_one = pairing.keep_trades(traded, bookings, tonight, by_score, last_night, terms)
-    followed = Tonight {
-      bookings,
-      charges: tonight,
-      parties: linked,
-      trades: traded,
-      one_to_one,
-      last_night,
-      waived,
-      list,
-      presence,
-      terms,
-    }.regroupings_to_follow()
-
-    prove pairing.are_apart(followed)
-    pairs = pairing.pair_around(followed, bookings, tonight, one_to_one, last_night, terms, traded)
-    settled = night.settle(pairs, list, presence, terms)
-
-    // This step keeps the proof of the total quick.
-    prove settled.sum(entry => entry.charge.amount) == tonight.sum(charge => charge.amount)
+    prove group.value == rules.on_night(charges, date)
+    settled = settle_night(date, group.value, edit last_night, waived, list, presence, terms)
+    proof adding_a_night(entries, settled, date, charges, list)
     entries.append(settled)
-
-    // A room that a spread's extra room seemed to push out has to keep its booking tomorrow too.
-    last_night = if followed.any(one => one.is_spread()) { pairs } else { one_to_one }
   }
 
+  spec unwaived = entries
   fees.waive_free_nights(edit entries, list.room_nights(), terms.unused.free_nights)
+  proof waiving_leaves_rooms(unwaived, entries)
+  entries
+}
+
+// Leaves the pairs that settle tomorrow's ties in `last_night`.
+fn settle_night(
+  date: Date,
+  charges: [Charge],
+  edit last_night: List<Pair>,
+  waived: Set<Int>,
+  list: RoomingList,
+  presence: Presence,
+  terms: Terms,
+) -> List<Entry> {
+  proved require every charge in charges { charge.night == date }
+  claim result.sum(entry => entry.charge.amount) == charges.sum(charge => charge.amount)
+  claim every entry in result { entry.charge.night == date }
+  claim rules.no_room_is_both(result) and rules.no_booking_is_shared(result)
+  claim rules.no_regrouped_booking_is_shared(result)
+  claim every entry in result {
+    rules.accepts_booked_price(entry) and rules.keeps_to_terms(entry, terms)
+  }
+
+  claim every entry in result { rules.stands_for_whats_booked(entry, list) }
+  claim every entry in result {
+    if entry.finding == :unused { entry.charge.kind == :unused }
+  }
+
+  claim if list.bookings_on(date) returns booked {
+    rules.keeps_night_rules(rules.rooms_on(result, date), charges, booked)
+  }
+
+  bookings = list.bookings_on(date)
+  pairs = moves.pair_night(bookings, charges, edit last_night, waived, list, presence, terms)
+  entries = night.settle(pairs, list, presence, terms)
+  proof same_amounts(entries, charges)
+  proof no_room_is_left_out(pairs, entries, charges, bookings, date)
   entries
 }
 

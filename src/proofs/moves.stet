@@ -1,0 +1,15 @@
+// Lemmas for the claims of moves.pair_night.
+part of moves
+
+proof fn parties_are_apart(followed: [Frozen<Regrouping>], linked: [Party], bookings: [Booking]) {
+  require regrouping.are_among(followed, linked), parties.are_apart(linked)
+  require bookings.all_distinct(booking => booking.room)
+  require every party in linked {
+    every booking in party.bookings { bookings.has(booking) }
+  }
+
+  claim pairing.are_apart(followed)
+  claim every one in followed {
+    every booking in one.bookings { bookings.has(booking) }
+  }
+}

@@ -1,0 +1,68 @@
+// Lemmas that carry the rules from a night's pairs to the whole statement.
+part of statement
+
+proof fn same_amounts(entries: [Entry], charges: [Charge]) {
+  require entries.size == charges.size,
+    every at in 0..charges.size { entries[at].charge == charges[at] }
+  claim entries.sum(entry => entry.charge.amount) == charges.sum(charge => charge.amount)
+}
+
+spec fn are_settled(pairs: [Pair], entries: [Entry], date: Date) -> Bool {
+  entries.size == pairs.size and every at in 0..pairs.size {
+    entries[at].charge == pairs[at].charge
+      and entries[at].booking == pairs[at].booking
+      and entries[at].regrouping == pairs[at].regrouping
+      and entries[at].charge.night == date
+  }
+}
+
+proof fn no_room_is_left_out(
+  pairs: [Pair],
+  entries: [Entry],
+  charges: [Charge],
+  bookings: [Booking],
+  date: Date,
+) {
+  require are_settled(pairs, entries, date), pairing.leaves_no_room_out(pairs, charges, bookings)
+  claim rules.leaves_no_room_out(rules.rooms_on(entries, date), charges, bookings)
+}
+
+proof fn adding_a_night(
+  earlier: [Entry],
+  added: [Entry],
+  date: Date,
+  charges: [Charge],
+  list: RoomingList,
+) {
+  require every entry in earlier { entry.charge.night != date }
+  require every entry in added { entry.charge.night == date }
+  require rules.keeps_each_nights_rules(earlier, charges, list)
+  require if list.bookings_on(date) returns bookings {
+    rules.keeps_night_rules(rules.rooms_on(added, date), rules.on_night(charges, date), bookings)
+  }
+
+  claim rules.keeps_each_nights_rules(earlier + added, charges, list)
+
+  prove every day: Date {
+    identical(
+      rules.rooms_on(earlier + added, day),
+      rules.rooms_on(if day == date { added } else { earlier }, day),
+    )
+  } by {
+    filter_join(earlier, added, entry => rules.is_slept_in(entry) and entry.charge.night == day)
+    filter_none(
+      if day == date { earlier } else { added },
+      entry => rules.is_slept_in(entry) and entry.charge.night == day,
+    )
+  }
+}
+
+proof fn waiving_leaves_rooms(before: [Entry], after: [Entry]) {
+  require before.size == after.size
+  require every at in 0..before.size {
+    after[at] == before[at]
+      or (not rules.is_slept_in(before[at]) and not rules.is_slept_in(after[at]))
+  }
+
+  claim every day: Date { rules.rooms_on(after, day) == rules.rooms_on(before, day) }
+}

@@ -72,7 +72,7 @@ fn Night.settle(self, pair: Pair, presence: Presence, terms: Terms) -> Entry {
   claim if rules.is_accepted_fee(result) { not @occupied.has(pair.charge.room) }
   claim if rules.is_slept_in(result)
       and pair.booking is not none
-      and (rules.surplus(pair) == 0 or @cost_neutral.has(pair.charge.room)) {
+      and (rules.surplus(pair.charge, pair.booking) == 0 or @cost_neutral.has(pair.charge.room)) {
     rules.is_all_the_orchestras(result)
   }
 

@@ -116,7 +116,7 @@ pub spec fn leaves_no_room_out(rooms: [Entry], night: [Charge], bookings: [Booki
 // The rules for one night's rooms that were slept in, given all its charges and its bookings.
 pub spec fn keeps_night_rules(rooms: [Entry], night: [Charge], bookings: [Booking]) -> Bool {
   opaque
-  leaves_no_room_out(rooms, night, bookings)
+  leaves_no_room_out(rooms, night, bookings) and accepts_even_swap(rooms)
 }
 
 pub spec fn keeps_each_nights_rules(
@@ -148,25 +148,35 @@ spec fn costs_what_was_booked(entry: Entry) -> Bool {
 }
 
 // How much more a room costs than its booking. A free room doesn't count.
-pub spec fn surplus(pair: Pair) -> Int {
-  booking = pair.booking else return 0
-  charge = pair.charge
-  if charge.kind != :room or charge.is_reversed or charge.amount == 0 { return 0 }
-  charge.amount.units - booking.rate.units
+pub spec fn surplus(charge: Charge, booking: Booking?) -> Int {
+  own = booking else return 0
+  if not is_occupied(charge) or charge.amount == 0 { return 0 }
+  charge.amount.units - own.rate.units
 }
 
-pub spec fn shows_a_move(pair: Pair) -> Bool {
-  booking = pair.booking else return false
-  (pair.charge.room_type != "" and pair.charge.room_type != booking.room_type)
-    or any player in pair.charge.players {
-      not booking.players.has(player) and not booking.absent_roommates.has(player)
-    }
+pub spec fn shows_a_move(charge: Charge, booking: Booking?) -> Bool {
+  own = booking else return false
+  (charge.room_type != "" and charge.room_type != own.room_type) or any player in charge.players {
+    not own.players.has(player) and not own.absent_roommates.has(player)
+  }
 }
 
 // A move changed some of the night's prices, but not their total.
 pub spec fn is_even_swap(night: [Pair]) -> Bool {
-  night.sum(pair => surplus(pair)) == 0
-    and any pair in night { surplus(pair) != 0 and shows_a_move(pair) }
+  night.sum(pair => surplus(pair.charge, pair.booking)) == 0 and any pair in night {
+    surplus(pair.charge, pair.booking) != 0 and shows_a_move(pair.charge, pair.booking)
+  }
+}
+
+// After such a move, all the night's rooms that have a booking are the orchestra's.
+pub spec fn accepts_even_swap(rooms: [Entry]) -> Bool {
+  if rooms.sum(room => surplus(room.charge, room.booking)) == 0 and any room in rooms {
+    surplus(room.charge, room.booking) != 0 and shows_a_move(room.charge, room.booking)
+  } {
+    every room in rooms {
+      if room.booking is not none { is_all_the_orchestras(room) }
+    }
+  }
 }
 
 // The most that the orchestra and the players can be asked to pay for each kind of charge.

@@ -149,6 +149,7 @@ fn settle_night(
   entries = night.settle(pairs, list, presence, terms)
   proof same_amounts(entries, charges)
   proof no_room_is_left_out(pairs, entries, charges, bookings, date)
+  proof even_swap_is_accepted(pairs, entries, date)
   entries
 }
 

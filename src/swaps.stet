@@ -12,16 +12,18 @@ data Change { room: Text, difference: Money, is_moved: Bool }
 pub fn cost_neutral_rooms(pairs: [Pair]) -> Set<Text> {
   claim if rules.is_even_swap(pairs) {
     every pair in pairs {
-      if rules.surplus(pair) != 0 { result.has(pair.charge.room) }
+      if rules.surplus(pair.charge, pair.booking) != 0 { result.has(pair.charge.room) }
     }
   }
 
   changes = pairs.filter_map(pair => change_in(pair))
-  prove changes.sum(change => change.difference.units) == pairs.sum(pair => rules.surplus(pair))
+  prove changes.sum(change => change.difference.units)
+    == pairs.sum(pair => rules.surplus(pair.charge, pair.booking))
   prove every pair in pairs {
-    if rules.surplus(pair) != 0 {
+    if rules.surplus(pair.charge, pair.booking) != 0 {
       any change in changes {
-        change.room == pair.charge.room and (change.is_moved or not rules.shows_a_move(pair))
+        change.room == pair.charge.room
+          and (change.is_moved or not rules.shows_a_move(pair.charge, pair.booking))
       }
     }
   }
@@ -44,11 +46,11 @@ pub fn cost_neutral_rooms(pairs: [Pair]) -> Set<Text> {
 }
 
 fn change_in(pair: Pair) -> Change? {
-  claim (result is none) == (rules.surplus(pair) == 0)
+  claim (result is none) == (rules.surplus(pair.charge, pair.booking) == 0)
   claim if result is some(change) {
     change.room == pair.charge.room
-      and change.difference.units == rules.surplus(pair)
-      and change.is_moved == rules.shows_a_move(pair)
+      and change.difference.units == rules.surplus(pair.charge, pair.booking)
+      and change.is_moved == rules.shows_a_move(pair.charge, pair.booking)
   }
 
   charge = pair.charge

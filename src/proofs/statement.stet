@@ -66,3 +66,21 @@ proof fn waiving_leaves_rooms(before: [Entry], after: [Entry]) {
 
   claim every day: Date { rules.rooms_on(after, day) == rules.rooms_on(before, day) }
 }
+
+proof fn even_swap_is_accepted(pairs: [Pair], entries: [Entry], date: Date) {
+  require are_settled(pairs, entries, date)
+  require if rules.is_even_swap(pairs) {
+    every entry in entries {
+      if rules.is_slept_in(entry) and entry.booking is not none {
+        rules.is_all_the_orchestras(entry)
+      }
+    }
+  }
+
+  claim rules.accepts_even_swap(rules.rooms_on(entries, date))
+
+  prove entries.sum(entry => rules.surplus(entry.charge, entry.booking))
+    == pairs.sum(pair => rules.surplus(pair.charge, pair.booking))
+  prove rules.rooms_on(entries, date).sum(entry => rules.surplus(entry.charge, entry.booking))
+    == entries.sum(entry => rules.surplus(entry.charge, entry.booking))
+}

@@ -18,6 +18,7 @@ import ./rooming { Booking, RoomingList }
 import ./terms { Terms }
 import ./trades { Trades }
 import ./parties { Party }
+import ./rules
 
 // One night's bookings and charges, and what else it takes to settle them.
 data Tonight {
@@ -67,8 +68,16 @@ pub fn pair_night(
       }
   }
 
-  linked = parties.find(bookings, charges)
+  claim if rules.has_the_booked_rooms(charges, bookings) { pairing.costs_as_booked(result) }
+
   by_score = pairing.pair(bookings, charges, last_night, terms)
+  proof booked_rooms_fill_the_bookings(by_score, charges, bookings)
+  if fills_the_bookings(by_score, charges, bookings) {
+    last_night = by_score
+    return by_score
+  }
+
+  linked = parties.find(bookings, charges)
   traded = trades.find(linked, by_score, terms)
   one_to_one = pairing.keep_trades(traded, bookings, charges, by_score, last_night, terms)
   followed = Tonight {
@@ -90,6 +99,27 @@ pub fn pair_night(
   // A room that a spread's extra room seemed to push out has to keep its booking tomorrow too.
   last_night = if followed.any(one => one.is_spread()) { pairs } else { one_to_one }
   pairs
+}
+
+// The bill has just the rooms that were booked, so at most the players have traded them.
+fn fills_the_bookings(pairs: [Pair], charges: [Charge], bookings: [Booking]) -> Bool {
+  claim if rules.has_the_booked_rooms(charges, bookings) and pairing.costs_as_booked(pairs) {
+    result
+  }
+
+  billed = charges
+    .filter(charge => charge.is_occupied_room())
+    .map(room => (room.room_type, room.amount.units))
+  booked = bookings.map(booking => (booking.room_type, booking.rate.units))
+  prove if rules.has_the_booked_rooms(charges, bookings) { is_permutation(billed, booked) }
+  have_same_items(billed, booked)
+    and pairs.all(pair => pair.booking is not none or not pair.charge.is_occupied_room())
+}
+
+fn have_same_items(one: [(Text, Int)], other: [(Text, Int)]) -> Bool {
+  claim if is_permutation(one, other) { result }
+
+  one.sorted() == other.sorted()
 }
 
 fn Tonight.regroupings_to_follow(self) -> List<Frozen<Regrouping>> {

@@ -64,6 +64,16 @@ pub spec fn are_all_slept_in(booked: [Booking], pairs: [Pair]) -> Bool {
   }
 }
 
+// Every room has a booking, and costs its rate or is part of an even swap.
+pub spec fn costs_as_booked(pairs: [Pair]) -> Bool {
+  every room in pairs {
+    if rules.is_occupied(room.charge) {
+      room.booking is some(booking)
+        and (room.charge.amount == booking.rate or rules.is_even_swap(pairs))
+    }
+  }
+}
+
 // What a charge and a booking have in common.
 type Evidence = name_and_type | name_and_price | type_only | name_only | nothing
 

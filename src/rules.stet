@@ -116,7 +116,9 @@ pub spec fn leaves_no_room_out(rooms: [Entry], night: [Charge], bookings: [Booki
 // The rules for one night's rooms that were slept in, given all its charges and its bookings.
 pub spec fn keeps_night_rules(rooms: [Entry], night: [Charge], bookings: [Booking]) -> Bool {
   opaque
-  leaves_no_room_out(rooms, night, bookings) and accepts_even_swap(rooms)
+  leaves_no_room_out(rooms, night, bookings)
+    and accepts_even_swap(rooms)
+    and accepts_booked_rooms(rooms, night, bookings)
 }
 
 pub spec fn keeps_each_nights_rules(
@@ -176,6 +178,33 @@ pub spec fn accepts_even_swap(rooms: [Entry]) -> Bool {
     every room in rooms {
       if room.booking is not none { is_all_the_orchestras(room) }
     }
+  }
+}
+
+// The night's rooms are those that were booked, type for type and at the same rates, and each names
+// a booked player. This says nothing of who's in which, or of how they're paired.
+pub spec fn has_the_booked_rooms(night: [Charge], bookings: [Booking]) -> Bool {
+  rooms = night.filter(charge => is_occupied(charge))
+  is_permutation(
+    rooms.map(room => (room.room_type, room.amount.units)),
+    bookings.map(booking => (booking.room_type, booking.rate.units)),
+  )
+    and (every room in rooms { has_a_booked_player(room, night, bookings) })
+    and has_a_rate_for_each_type(bookings)
+}
+
+pub spec fn has_a_rate_for_each_type(bookings: [Booking]) -> Bool {
+  every one in bookings {
+    one.room_type != "" and one.rate != 0 and every other in bookings {
+      if other.room_type == one.room_type { other.rate == one.rate }
+    }
+  }
+}
+
+// However the players have traded those rooms and beds, none is disputed or charged to a player.
+pub spec fn accepts_booked_rooms(rooms: [Entry], night: [Charge], bookings: [Booking]) -> Bool {
+  if has_the_booked_rooms(night, bookings) {
+    every room in rooms { is_all_the_orchestras(room) }
   }
 }
 

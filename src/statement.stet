@@ -150,6 +150,13 @@ fn settle_night(
   proof same_amounts(entries, charges)
   proof no_room_is_left_out(pairs, entries, charges, bookings, date)
   proof even_swap_is_accepted(pairs, entries, date)
+  prove if pairing.costs_as_booked(pairs) {
+    every entry in entries {
+      if rules.is_slept_in(entry) { rules.is_all_the_orchestras(entry) }
+    }
+  }
+
+  prove rules.accepts_booked_rooms(rules.rooms_on(entries, date), charges, bookings)
   entries
 }
 

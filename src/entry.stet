@@ -5,6 +5,7 @@ import ./money { Money }
 import ./pairing { Pair }
 import ./regrouping { Regrouping }
 import ./rooming { Booking, Player }
+import ./rules
 
 pub type Finding =
   | as_listed   // The room that the list gave these players.
@@ -70,8 +71,21 @@ pub data UsedNight { night: Date, price: Money }
 
 // A regrouping counts for its rooms or its bookings, whichever are fewer, at an even price.
 pub fn used_nights(entries: [Entry]) -> List<UsedNight> {
+  claim result.size == rules.nights_slept(entries)
+  claim result.sum(room => room.price.units) == entries.sum(entry => rules.paid_for_a_night(entry))
+
   var used = List<UsedNight>(), regrouped = Map<(Date, Text, Int), Money>()
-  for entry in entries {
+  for at, entry in entries {
+    invariant every key: (Date, Text, Int) {
+      regrouped.has(key) == any done in 0..at { is_key_of(entries[done], key) }
+    }
+
+    invariant used.size + regrouped.entry_list().sum(move => move.key.2)
+      == range_list(0, at).sum(done => rules.nights_added(entries, done))
+    invariant used.sum(room => room.price.units)
+        + regrouped.entry_list().sum(move => move.value.units)
+      == entries[..at].sum(done => rules.paid_for_a_night(done))
+
     night = entry.charge.night
     if entry.regrouping is some(one) {
       count = min(one.rooms.size, one.bookings.size)
@@ -81,13 +95,28 @@ pub fn used_nights(entries: [Entry]) -> List<UsedNight> {
     }
   }
 
-  for (night, _, count), paid in regrouped {
+  spec alone = used
+  moves = regrouped.entry_list()
+  for at, move in moves {
+    invariant used.size == alone.size + moves[..at].sum(done => done.key.2)
+    invariant used.sum(room => room.price.units)
+      == alone.sum(room => room.price.units) + moves[..at].sum(done => done.value.units)
+
+    (night, _, count) = move.key
+    paid = move.value
     prices = paid.split_by_weights(List.filled(count, 1))
       else panic("a regrouping has a room and a booking")
     used.append(prices.map(price => UsedNight { night, price }))
   }
 
   used
+}
+
+spec fn is_key_of(entry: Entry, key: (Date, Text, Int)) -> Bool {
+  entry.regrouping is some(one)
+    and entry.charge.night == key.0
+    and one.rooms.first()?.room == key.1
+    and min(one.rooms.size, one.bookings.size) == key.2
 }
 
 // The first players get any odd cents. With no players, there are no shares.

@@ -228,7 +228,8 @@ pub spec fn keeps_to_terms(entry: Entry, terms: Terms) -> Bool {
         <= booking.rate.units * terms.unused.fee_percent.units + 5_000
     (:unused, none) => entry.shares.is_empty() and entry.orchestra == 0
     (:extra, _) => entry.orchestra == 0
-    (:free | :group, _) => entry.shares.is_empty()
+    (:free | :group, _) =>
+      entry.shares.is_empty() and (charge.is_reversed or entry.orchestra == charge.amount)
   }
 }
 
@@ -250,4 +251,37 @@ spec fn regrouped_room_keeps_to_terms(entry: Entry, one: Frozen<Regrouping>, ter
         entry.orchestra == min(charge.amount, terms.rates.get(charge.room_type) else charge.amount)
       }
   }
+}
+
+// How many of the booked room nights were slept in.
+pub spec fn nights_slept(entries: [Entry]) -> Int {
+  range_list(0, entries.size).sum(at => nights_added(entries, at))
+}
+
+// A room with a booking is one. A regrouping is counted once, where its first entry is.
+pub spec fn nights_added(entries: [Entry], at: Int) -> Int {
+  entry = entries.get(at) else return 0
+  one = entry.regrouping else {
+    return if entry.charge.kind == :room and entry.booking is not none { 1 } else { 0 }
+  }
+
+  if any earlier in 0..at { is_same_move(entries[earlier], entry) } { 0 } else { nights_in(one) }
+}
+
+spec fn nights_in(one: Frozen<Regrouping>) -> Int { min(one.rooms.size, one.bookings.size) }
+
+// A night's regroupings are told apart by the numbers of their first rooms.
+spec fn is_same_move(first: Entry, second: Entry) -> Bool {
+  first.regrouping is some(one)
+    and second.regrouping is some(other)
+    and first.charge.night == second.charge.night
+    and one.rooms.first()?.room == other.rooms.first()?.room
+    and nights_in(one) == nights_in(other)
+}
+
+// What the orchestra pays for a room that stands for any of its bookings.
+pub spec fn paid_for_a_night(entry: Entry) -> Int {
+  is_booked =
+    entry.regrouping is not none or (entry.charge.kind == :room and entry.booking is not none)
+  if is_booked { entry.orchestra.units } else { 0 }
 }

@@ -40,6 +40,10 @@ pub fn reconcile(terms: Terms, list: RoomingList, lines: [Line]) -> Statement {
     rules.keeps_each_nights_rules(result.entries, charges, list)
   }
 
+  claim if succeeds {
+    free_rooms.is_account_of(result.free_rooms, result.entries, terms.free_rooms)
+  }
+
   charges = charges_in(lines)
   presence = Presence(charges)
   var entries = settle_stay(charges, Set(), list, presence, terms)
@@ -185,4 +189,11 @@ pub fn Statement.players(self) -> Map<Player, Money> {
 pub proof fn totals_add_up(statement: Statement) {
   claim statement.orchestra() + statement.players().values().sum() + statement.disputed()
     == statement.billed()
+}
+
+// Free rooms move just what the hotel hasn't credited, from the orchestra's total to the disputes.
+pub proof fn free_rooms_move_the_shortfall(statement: Statement) {
+  spec owed = max(statement.free_rooms.billed.units - statement.free_rooms.credited.units, 0)
+  claim statement.orchestra().units == statement.entries.sum(entry => entry.orchestra.units) - owed
+  claim statement.disputed().units == statement.entries.sum(entry => entry.disputed.units) + owed
 }

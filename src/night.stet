@@ -32,7 +32,7 @@ pub fn settle(pairs: [Pair], list: RoomingList, presence: Presence, terms: Terms
   claim every entry in result { rules.accepts_booked_price(entry) }
   claim every entry in result { rules.keeps_to_terms(entry, terms) }
   claim every entry in result {
-    if entry.finding == :unused { entry.charge.kind == :unused }
+    rules.pays_whats_due(entry, terms) and entry.finding != :waived
   }
 
   claim if rules.is_even_swap(pairs) {
@@ -68,7 +68,7 @@ fn Night.settle(self, pair: Pair, presence: Presence, terms: Terms) -> Entry {
     and result.booking == pair.booking
     and result.regrouping == pair.regrouping
   claim rules.accepts_booked_price(result) and rules.keeps_to_terms(result, terms)
-  claim if result.finding == :unused { pair.charge.kind == :unused }
+  claim rules.pays_whats_due(result, terms) and result.finding != :waived
   claim if rules.is_accepted_fee(result) { not @occupied.has(pair.charge.room) }
   claim if rules.is_slept_in(result)
       and pair.booking is not none

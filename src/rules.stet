@@ -285,3 +285,36 @@ pub spec fn paid_for_a_night(entry: Entry) -> Int {
     entry.regrouping is not none or (entry.charge.kind == :room and entry.booking is not none)
   if is_booked { entry.orchestra.units } else { 0 }
 }
+
+// What a fee comes to if it isn't waived: the agreed part of its booking's rate, to the nearest
+// cent, or less if the hotel asks less.
+pub spec fn fee_due(entry: Entry, terms: Terms) -> Int {
+  booking = entry.booking else return 0
+  min(
+    entry.charge.amount.units,
+    (booking.rate.units * terms.unused.fee_percent.units + 5_000) / 10_000,
+  )
+}
+
+// A fee for an empty booking is paid in full, or else waived in full.
+pub spec fn pays_whats_due(entry: Entry, terms: Terms) -> Bool {
+  if entry.finding is :unused | :waived {
+    entry.charge.kind == :unused
+      and entry.orchestra.units == if entry.finding == :waived { 0 } else { fee_due(entry, terms) }
+  }
+}
+
+// The orchestra pays as many fees as there are empty nights beyond the free ones, or all that the
+// hotel charged if that's fewer. Those that it doesn't pay are the cheapest.
+pub spec fn gives_the_free_nights(entries: [Entry], booked_nights: Int, terms: Terms) -> Bool {
+  paid = entries.count(entry => entry.finding == :unused)
+  waived = entries.count(entry => entry.finding == :waived)
+  empty = booked_nights - nights_slept(entries)
+  paid == min(paid + waived, max(empty - terms.unused.free_nights, 0)) and every free in entries {
+    every fee in entries {
+      if free.finding == :waived and fee.finding == :unused {
+        fee_due(free, terms) <= fee_due(fee, terms)
+      }
+    }
+  }
+}

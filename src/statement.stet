@@ -44,6 +44,14 @@ pub fn reconcile(terms: Terms, list: RoomingList, lines: [Line]) -> Statement {
     free_rooms.is_account_of(result.free_rooms, result.entries, terms.free_rooms)
   }
 
+  claim if succeeds {
+    every entry in result.entries { rules.pays_whats_due(entry, terms) }
+  }
+
+  claim if succeeds {
+    rules.gives_the_free_nights(result.entries, list.room_nights(), terms)
+  }
+
   charges = charges_in(lines)
   presence = Presence(charges)
   var entries = settle_stay(charges, Set(), list, presence, terms)
@@ -84,6 +92,8 @@ fn settle_stay(
   claim every entry in result { rules.keeps_to_terms(entry, terms) }
   claim every entry in result { rules.stands_for_whats_booked(entry, list) }
   claim rules.keeps_each_nights_rules(result, charges, list)
+  claim every entry in result { rules.pays_whats_due(entry, terms) }
+  claim rules.gives_the_free_nights(result, list.room_nights(), terms)
 
   var entries = List<Entry>(), last_night = List<Pair>()
   nights = charges.group_by(charge => charge.night)
@@ -103,7 +113,7 @@ fn settle_stay(
     invariant every entry in entries { rules.stands_for_whats_booked(entry, list) }
     invariant rules.keeps_each_nights_rules(entries, charges, list)
     invariant every entry in entries {
-      if entry.finding == :unused { entry.charge.kind == :unused }
+      rules.pays_whats_due(entry, terms) and entry.finding != :waived
     }
 
     date = group.key
@@ -115,7 +125,7 @@ fn settle_stay(
   }
 
   spec unwaived = entries
-  fees.waive_free_nights(edit entries, list.room_nights(), terms.unused.free_nights)
+  fees.waive_free_nights(edit entries, list.room_nights(), terms)
   proof waiving_leaves_rooms(unwaived, entries)
   entries
 }
@@ -141,7 +151,7 @@ fn settle_night(
 
   claim every entry in result { rules.stands_for_whats_booked(entry, list) }
   claim every entry in result {
-    if entry.finding == :unused { entry.charge.kind == :unused }
+    rules.pays_whats_due(entry, terms) and entry.finding != :waived
   }
 
   claim if list.bookings_on(date) returns booked {

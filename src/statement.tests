@@ -102,6 +102,7 @@ test "no bill breaks the rules" (size: u8, seed: u64) {
   result = statement_of(crowd, rows.map(row => row[..]), terms_text)
   expect result.orchestra() + result.players().values().sum() + result.disputed() == total
   expect result.orchestra() >= 0
+  expect result.entries.count(entry => entry.finding == :waived) <= 1
 
   // The list books 100 + 140 for the first night, and 100 + 140 + 250 for the second.
   expect result.orchestra() <= 730

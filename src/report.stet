@@ -9,25 +9,44 @@ import ./rooming { Booking, Player }
 import ./statement { Statement }
 
 pub fn text(statement: Statement) -> Text {
+  claim if total_rows(statement) returns rows and summary(rows) returns totals {
+    result.starts_with(totals)
+  }
+
   entries = statement.entries
-  owed = statement.players()
   sections = [
-    summary(statement, owed),
-    players(entries, owed),
+    players(entries, statement.players()),
     disputes(entries, statement.free_rooms),
     swaps(entries),
   ]
-  sections.filter(section => not section.is_empty()).join("\n")
+  summary(total_rows(statement))
+    + sections.filter(section => not section.is_empty()).map(section => "\n{section}").join("")
 }
 
-fn summary(statement: Statement, owed: Map<Player, Money>) -> Text {
-  rows: List<List<Text>> = [
+fn summary(rows: [List<Text>]) -> Text { unicode.format_table(rows, [:left, :right]) }
+
+fn total_rows(statement: Statement) -> List<List<Text>> {
+  // Each total is printed beside its own label, and the first three add up to the bill.
+  spec orchestra = statement.orchestra()
+  spec owed = statement.players().values().sum()
+  spec disputed = statement.disputed()
+  claim result.size == 4
+    and is_total(result[0], "The orchestra owes", orchestra)
+    and is_total(result[1], "Players owe", owed)
+    and is_total(result[2], "To dispute", disputed)
+    and is_total(result[3], "The bill's total", statement.billed())
+    and orchestra + owed + disputed == statement.billed()
+
+  [
     ["The orchestra owes", shown(statement.orchestra())],
-    ["Players owe", shown(owed.values().sum())],
+    ["Players owe", shown(statement.players().values().sum())],
     ["To dispute", shown(statement.disputed())],
     ["The bill's total", shown(statement.billed())],
   ]
-  unicode.format_table(rows, [:left, :right])
+}
+
+spec fn is_total(row: [Text], label: Str, amount: Money) -> Bool {
+  row.size == 2 and row[0] == label and row[1] == amount.text().with_commas()
 }
 
 fn players(entries: [Entry], owed: Map<Player, Money>) -> Text {
@@ -83,43 +102,113 @@ fn swaps(entries: [Entry]) -> Text {
   section("Room swaps", ["Date", "Room", "Guest", "Lines", "Change"], [], rows)
 }
 
-// Every charge, night by night, with a row for each party to it. The amounts add up to the bill.
 pub fn spreadsheet(statement: Statement) -> Text {
+  claim if spreadsheet_rows(statement) returns rows { result == as_csv(rows) }
+
+  as_csv(spreadsheet_rows(statement))
+}
+
+fn as_csv(rows: [List<Text>]) -> Text {
   var sheet = csv.Writer.for_people(',', line_ending: :lf)
   sheet.write_row([
     "date", "room", "guest", "lines", "finding", "party", "player", "amount", "note",
   ])
-  for entry in statement.entries {
-    // A charge of nothing gets a row too, so that every line of the bill appears.
-    if entry.orchestra != 0 or entry.charge.amount == 0 {
-      sheet.write_row(spreadsheet_row(entry, "orchestra", "", entry.orchestra, describe(entry)))
-    }
+  for row in rows { sheet.write_row(row) }
+  sheet.take_text()
+}
 
-    for share in entry.shares {
-      sheet.write_row(spreadsheet_row(entry, "player", share.player, share.amount, describe(entry)))
-    }
+// The cents that a row's cell for the amount reads as.
+spec fn cents_in(row: [Text]) -> Int {
+  cell = row.get(7) else return 0
+  if Money.read(cell) is some(amount) { amount.units } else { 0 }
+}
 
-    if entry.disputed != 0 {
-      sheet.write_row(spreadsheet_row(entry, "disputed", "", entry.disputed, dispute_reason(entry)))
-    }
+spec fn cents_for(party: Str, rows: [List<Text>]) -> Int {
+  rows.sum(row => if row.get(5) is some(cell) and cell == party { cents_in(row) } else { 0 })
+}
+
+// Every charge, night by night, with a row for each party to it.
+fn spreadsheet_rows(statement: Statement) -> List<List<Text>> {
+  // The amounts add up to the bill, and each party's to its total.
+  claim result.sum(row => cents_in(row)) == statement.billed().units
+  claim cents_for("orchestra", result) == statement.orchestra().units
+  claim cents_for("player", result) == statement.players().values().sum().units
+  claim cents_for("disputed", result) == statement.disputed().units
+
+  var rows = List<List<Text>>()
+  for at, entry in statement.entries {
+    invariant rows.sum(row => cents_in(row))
+      == statement.entries[..at].sum(done => done.charge.amount.units)
+    invariant cents_for("orchestra", rows)
+      == statement.entries[..at].sum(done => done.orchestra.units)
+    invariant cents_for("player", rows)
+      == statement.entries[..at].sum(done => done.shares.sum(share => share.amount.units))
+    invariant cents_for("disputed", rows)
+      == statement.entries[..at].sum(done => done.disputed.units)
+
+    rows.append(rows_for(entry))
   }
 
   shortfall = statement.free_rooms.shortfall()
   if shortfall != 0 {
     reason = shortfall_reason(statement.free_rooms)
-    sheet.write_row(["", "", "", "", "free", "orchestra", "", (-shortfall).text(), reason])
-    sheet.write_row(["", "", "", "", "free", "disputed", "", shortfall.text(), reason])
+    rows.push(spreadsheet_row(["", "", "", "", "free"], "orchestra", "", -shortfall, reason))
+    rows.push(spreadsheet_row(["", "", "", "", "free"], "disputed", "", shortfall, reason))
   }
 
-  sheet.take_text()
+  rows
 }
 
-fn spreadsheet_row(entry: Entry, party: Str, player: Str, amount: Money, note: Str) -> List<Text> {
-  identify(entry) + [Text(entry.finding.name), party, player, amount.text(), note]
+fn rows_for(entry: Entry) -> List<List<Text>> {
+  claim result.sum(row => cents_in(row)) == entry.charge.amount.units
+  claim cents_for("orchestra", result) == entry.orchestra.units
+  claim cents_for("player", result) == entry.shares.sum(share => share.amount.units)
+  claim cents_for("disputed", result) == entry.disputed.units
+
+  var rows = List<List<Text>>()
+  charge = identify(entry) + [Text(entry.finding.name)]
+
+  // A charge of nothing gets a row too, so that every line of the bill appears.
+  if entry.orchestra != 0 or entry.charge.amount == 0 {
+    rows.push(spreadsheet_row(charge, "orchestra", "", entry.orchestra, describe(entry)))
+  }
+
+  for at, share in entry.shares {
+    spec shared = entry.shares[..at].sum(done => done.amount.units)
+
+    invariant rows.sum(row => cents_in(row)) == entry.orchestra.units + shared
+    invariant cents_for("orchestra", rows) == entry.orchestra.units
+    invariant cents_for("player", rows) == shared and cents_for("disputed", rows) == 0
+
+    rows.push(spreadsheet_row(charge, "player", share.player, share.amount, describe(entry)))
+  }
+
+  if entry.disputed != 0 {
+    rows.push(spreadsheet_row(charge, "disputed", "", entry.disputed, dispute_reason(entry)))
+  }
+
+  rows
+}
+
+fn spreadsheet_row(
+  charge: [Text],
+  party: Str,
+  player: Str,
+  amount: Money,
+  note: Str,
+) -> List<Text> {
+  proved require charge.size == 5
+  claim result.size == 9 and result[5] == party and cents_in(result) == amount.units
+
+  cell = amount.text()
+  prove Money.read(cell) == amount
+  copy charge + [Text(party), player, cell, note]
 }
 
 // The cells that let the hotel find a charge on its bill.
 fn identify(entry: Entry) -> List<Text> {
+  claim result.size == 4
+
   charge = entry.charge
   ["{charge.night}", charge.room, charge.guests.join(" & "), charge.lines.map(n => "{n}").join(" ")]
 }

@@ -1,6 +1,8 @@
 // Inputs that the tests of several modules share.
+import random
 import time { Date }
 import ./bill { Line }
+import ./money { Money }
 import ./names { Roster }
 import ./rooming { RoomingList }
 import ./statement { Statement }
@@ -42,4 +44,31 @@ pub fn outcome(list_rows: [Str], bill_rows: [Str], more_terms: Str = "") -> Text
 
 pub fn sheet(headings: Str, rows: [Str]) -> Text {
   "{headings}\n{rows.join("\n")}\n".replace("3/", "2027-03-0")
+}
+
+const crowd: List<Str> = [
+  "A,twin,Ann,3/1,3/2",
+  "A,twin,Bo,3/1,3/3",
+  "B,single,Cy,3/1,3/3",
+  "C,suite,Di,3/2,3/3",
+]
+
+const terms_text = `"unused": {"fee_percent": 50, "free_nights": 1}, "free_rooms": {"one_per": 3}`
+
+// Any bill at all, from a few values so that they often collide. Also returns its lines' total.
+pub fn any_statement(size: u8, seed: u64) -> (Statement, Money) {
+  var rng = random.new(seed), rows = List<Text>(), total: Money = 0
+  for _ in 0..size % 24 {
+    kind = ["room", "room", "room", "unused", "unused", "extra"][rng.below(6)]
+    room = if kind == "room" { 1 + rng.below(4) } else { rng.below(5) }
+    room_type = ["single", "twin", "suite", "loft", ""][rng.below(5)]
+    guest = ["Ann", "Bo", "Cy", "Di", "Ann & Cy", "Zed", ""][rng.below(7)]
+    amount = Money.units([0, 5000, 7001, 10000, 14000, 18000, 25000][rng.below(7)])
+    rows.push(
+      "3/{1 + rng.below(3)},{if room == 0 { "" } else { "{room}" }},{room_type},{guest},{kind},{amount}"
+    )
+    total += amount
+  }
+
+  (statement_of(crowd, rows.map(row => row[..]), terms_text), total)
 }

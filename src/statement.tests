@@ -1,9 +1,7 @@
 // Whole tours, checked against what really happened and against the rules in NOTES.md.
 import random
 import ./money { Money }
-import ./samples { statement_of }
-
-const terms_text = `"unused": {"fee_percent": 50, "free_nights": 1}, "free_rooms": {"one_per": 3}`
+import ./samples { any_statement, statement_of }
 
 fn reconciled(list_rows: [Text], bill_rows: [Text], more_terms: Str) -> Statement {
   statement_of(list_rows.map(row => row[..]), bill_rows.map(row => row[..]), more_terms)
@@ -77,29 +75,8 @@ test "a tour is divided as its stories say" (tour: List<(RoomType, Story)>, seed
   expect (result.orchestra(), result.players(), result.disputed()) == (orchestra, owed, disputed)
 }
 
-const crowd: List<Str> = [
-  "A,twin,Ann,3/1,3/2",
-  "A,twin,Bo,3/1,3/3",
-  "B,single,Cy,3/1,3/3",
-  "C,suite,Di,3/2,3/3",
-]
-
-// Any bill at all, from a few values so that they often collide.
 test "no bill breaks the rules" (size: u8, seed: u64) {
-  var rng = random.new(seed), rows = List<Text>(), total: Money = 0
-  for _ in 0..size % 24 {
-    kind = ["room", "room", "room", "unused", "unused", "extra"][rng.below(6)]
-    room = if kind == "room" { 1 + rng.below(4) } else { rng.below(5) }
-    room_type = ["single", "twin", "suite", "loft", ""][rng.below(5)]
-    guest = ["Ann", "Bo", "Cy", "Di", "Ann & Cy", "Zed", ""][rng.below(7)]
-    amount = Money.units([0, 5000, 7001, 10000, 14000, 18000, 25000][rng.below(7)])
-    rows.push(
-      "3/{1 + rng.below(3)},{if room == 0 { "" } else { "{room}" }},{room_type},{guest},{kind},{amount}"
-    )
-    total += amount
-  }
-
-  result = statement_of(crowd, rows.map(row => row[..]), terms_text)
+  (result, total) = any_statement(size, seed)
   expect result.orchestra() + result.players().values().sum() + result.disputed() == total
   expect result.orchestra() >= 0
   expect result.entries.count(entry => entry.finding == :waived) <= 1

@@ -1,4 +1,6 @@
 // Settles the charges of one night.
+part proofs/night
+
 import ./entry { Entry }
 import ./extensions { Extension }
 import ./extras
@@ -13,9 +15,8 @@ import ./terms { Terms }
 
 // What the night as a whole says about each of its charges.
 type Night {
-  occupied: Set<Text>,      // The numbers of the rooms that were slept in.
-  named: Set<Player>,       // The players whom the bill names in a room.
-  cost_neutral: Set<Text>,  // The rooms in swaps that changed no cost.
+  occupied: Set<Text>,  // The numbers of the rooms that were slept in.
+  named: Set<Player>,   // The players whom the bill names in a room.
   extensions: Map<Text, Extension>,
 }
 
@@ -43,15 +44,19 @@ pub fn settle(pairs: [Pair], list: RoomingList, presence: Presence, terms: Terms
     }
   }
 
+  claim result.sum(entry => rules.paid_above_booking(entry)) <= 0
+
   occupied = pairs.filter(pair => pair.charge.is_occupied_room())
   night = Night {
     occupied: Set.of(occupied.map(pair => pair.charge.room)),
     named: Set.of(occupied.flat_map(pair => pair.charge.players)),
-    cost_neutral: swaps.cost_neutral_rooms(pairs),
     extensions: extensions.find(pairs, list, presence),
   }
 
-  entries = pairs.map(pair => night.settle(pair, presence, terms))
+  cost_neutral = swaps.cost_neutral_rooms(pairs)
+  entries =
+    List.filled_by(pairs.size, at => night.settle(pairs[at], cost_neutral[at], presence, terms))
+  proof balanced_rooms_cost_nothing(pairs, cost_neutral, entries)
   prove every at in 0..pairs.size {
     if rules.is_even_swap(pairs)
         and rules.is_slept_in(entries[at])
@@ -63,7 +68,13 @@ pub fn settle(pairs: [Pair], list: RoomingList, presence: Presence, terms: Terms
   entries
 }
 
-fn Night.settle(self, pair: Pair, presence: Presence, terms: Terms) -> Entry {
+fn Night.settle(
+  self,
+  pair: Pair,
+  is_cost_neutral: Bool,
+  presence: Presence,
+  terms: Terms,
+) -> Entry {
   claim result.charge == pair.charge
     and result.booking == pair.booking
     and result.regrouping == pair.regrouping
@@ -72,13 +83,18 @@ fn Night.settle(self, pair: Pair, presence: Presence, terms: Terms) -> Entry {
   claim if rules.is_accepted_fee(result) { not @occupied.has(pair.charge.room) }
   claim if rules.is_slept_in(result)
       and pair.booking is not none
-      and (rules.surplus(pair.charge, pair.booking) == 0 or @cost_neutral.has(pair.charge.room)) {
+      and (rules.surplus(pair.charge, pair.booking) == 0 or is_cost_neutral) {
     rules.is_all_the_orchestras(result)
+  }
+
+  claim if not is_cost_neutral { rules.paid_above_booking(result) <= 0 }
+  claim if is_cost_neutral and rules.surplus(pair.charge, pair.booking) != 0 {
+    rules.paid_above_booking(result) == rules.surplus(pair.charge, pair.booking)
   }
 
   if pair.charge.is_reversed { return Entry(pair, :reversed) }
   match pair.charge.kind {
-    :room => @settle_room(pair, terms)
+    :room => @settle_room(pair, is_cost_neutral, terms)
     :unused => fees.settle(pair, @occupied, @named, terms)
     :free => Entry(pair, :free, orchestra: pair.charge.amount)
     :extra => extras.settle(pair, presence)
@@ -86,13 +102,13 @@ fn Night.settle(self, pair: Pair, presence: Presence, terms: Terms) -> Entry {
   }
 }
 
-fn Night.settle_room(self, pair: Pair, terms: Terms) -> Entry {
+fn Night.settle_room(self, pair: Pair, is_cost_neutral: Bool, terms: Terms) -> Entry {
   booking = pair.booking else {
     if pair.regrouping is some(one) { return rooms.settle_regrouped(pair, one, terms) }
     extension = @extensions.get(pair.charge.room) else return rooms.settle_unbooked(pair)
     return extensions.settle(pair, extension, terms)
   }
 
-  if @cost_neutral.has(pair.charge.room) { return Entry(pair, :balanced, pair.charge.amount) }
+  if is_cost_neutral { return Entry(pair, :balanced, pair.charge.amount) }
   rooms.settle_booked(pair, booking, rooms.occupants(pair, @named), terms)
 }

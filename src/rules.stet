@@ -118,6 +118,7 @@ pub spec fn keeps_night_rules(rooms: [Entry], night: [Charge], bookings: [Bookin
   opaque
   leaves_no_room_out(rooms, night, bookings)
     and accepts_even_swap(rooms)
+    and costs_no_more_than_booked(rooms)
     and accepts_booked_rooms(rooms, night, bookings)
 }
 
@@ -179,6 +180,19 @@ pub spec fn accepts_even_swap(rooms: [Entry]) -> Bool {
       if room.booking is not none { is_all_the_orchestras(room) }
     }
   }
+}
+
+pub spec fn paid_above_booking(entry: Entry) -> Int {
+  if is_slept_in(entry) and entry.booking is some(booking) {
+    entry.orchestra.units - booking.rate.units
+  } else {
+    0
+  }
+}
+
+// Whichever prices are said to balance, the rooms cost the orchestra no more than their bookings.
+pub spec fn costs_no_more_than_booked(rooms: [Entry]) -> Bool {
+  rooms.sum(room => paid_above_booking(room)) <= 0
 }
 
 // The night's rooms are those that were booked, type for type and at the same rates, and each names

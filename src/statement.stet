@@ -164,6 +164,8 @@ fn settle_night(
   proof same_amounts(entries, charges)
   proof no_room_is_left_out(pairs, entries, charges, bookings, date)
   proof even_swap_is_accepted(pairs, entries, date)
+  prove rules.rooms_on(entries, date).sum(room => rules.paid_above_booking(room))
+    == entries.sum(entry => rules.paid_above_booking(entry))
   prove if pairing.costs_as_booked(pairs) {
     every entry in entries {
       if rules.is_slept_in(entry) { rules.is_all_the_orchestras(entry) }

@@ -1,68 +1,86 @@
 // Finds the rooms whose prices differ from their bookings only because players changed places, as
 // when two twins become a triple and a single, or a hotel lets each player's rate follow them.
+part proofs/swaps
+
 import ./money { Money }
 import ./pairing { Pair }
 import ./rooms
 import ./rules
 
-// A room that's charged at more or less than its booking's rate.
-data Change { room: Text, difference: Money, is_moved: Bool }
+// How much more or less a room is charged than its booking's rate. It's 0 for any other charge.
+data Change { difference: Money = 0, is_moved: Bool = false }
 
-// Takes one night's pairs, and returns the numbers of the rooms whose differences cancel exactly.
-pub fn cost_neutral_rooms(pairs: [Pair]) -> Set<Text> {
+// Takes one night's pairs, and says of each whether it's a room whose difference others cancel.
+pub fn cost_neutral_rooms(pairs: [Pair]) -> List<Bool> {
+  claim result.size == pairs.size and marked_surplus(pairs, result) == 0
+  claim every at, pair in pairs {
+    if result[at] { rules.surplus(pair.charge, pair.booking) != 0 }
+  }
+
   claim if rules.is_even_swap(pairs) {
-    every pair in pairs {
-      if rules.surplus(pair.charge, pair.booking) != 0 { result.has(pair.charge.room) }
+    every at, pair in pairs {
+      if rules.surplus(pair.charge, pair.booking) != 0 { result[at] }
     }
   }
 
-  changes = pairs.filter_map(pair => change_in(pair))
+  changes = pairs.map(pair => change_in(pair))
   prove changes.sum(change => change.difference.units)
     == pairs.sum(pair => rules.surplus(pair.charge, pair.booking))
-  prove every pair in pairs {
-    if rules.surplus(pair.charge, pair.booking) != 0 {
-      any change in changes {
-        change.room == pair.charge.room
-          and (change.is_moved or not rules.shows_a_move(pair.charge, pair.booking))
-      }
-    }
-  }
-
-  if changes.any(change => change.is_moved) and changes.sum(change => change.difference) == 0 {
-    return Set.of(changes.map(change => change.room))
+  if changes.any(change => change.difference != 0 and change.is_moved)
+      and changes.sum(change => change.difference) == 0 {
+    all = changes.map(change => change.difference != 0)
+    proof all_marked(pairs, all)
+    return all
   }
 
   // Something else happened that night too, so look for two rooms at a time. A moved room has the
   // first call on a saving, since any other room that costs more is likelier to be overcharged.
-  var neutral = Set<Text>(), savings = changes.filter(change => change.difference < 0)
-  rises = changes.filter(change => change.difference > 0)
-  for rise in rises.sorted_by(change => not change.is_moved) {
-    at = savings.find_where(saving => cancels(saving, rise)) else continue
-    neutral.add(rise.room)
-    neutral.add(savings.remove(at).room)
+  var neutral = List.filled(pairs.size, false)
+  places = List.filled_by(pairs.size, at => at)
+  savings = places.filter(at => changes[at].difference < 0)
+  rises = places.filter(at => changes[at].difference > 0).sorted_by(at => not changes[at].is_moved)
+  for done, rise in rises {
+    invariant neutral.size == pairs.size and marked_surplus(pairs, neutral) == 0
+    invariant every at in 0..pairs.size {
+      if neutral[at] { changes[at].difference != 0 }
+    }
+
+    invariant every later in done..rises.size { not neutral[rises[later]] }
+
+    saving = savings.first_where(at => not neutral[at] and cancels(changes[at], changes[rise]))
+      else continue
+    proof marking_one(pairs, neutral, rise)
+    neutral[rise] = true
+    proof marking_one(pairs, neutral, saving)
+    neutral[saving] = true
   }
 
   neutral
 }
 
-fn change_in(pair: Pair) -> Change? {
-  claim (result is none) == (rules.surplus(pair.charge, pair.booking) == 0)
-  claim if result is some(change) {
-    change.room == pair.charge.room
-      and change.difference.units == rules.surplus(pair.charge, pair.booking)
-      and change.is_moved == rules.shows_a_move(pair.charge, pair.booking)
+// How much more the marked rooms cost than their bookings.
+pub spec fn marked_surplus(pairs: [Pair], marks: [Bool]) -> Int {
+  range_list(0, pairs.size).sum(at => surplus_if_marked(pairs, marks, at))
+}
+
+pub spec fn surplus_if_marked(pairs: [Pair], marks: [Bool], at: Int) -> Int {
+  if pairs.get(at) is some(pair) and marks.get(at) == true {
+    rules.surplus(pair.charge, pair.booking)
+  } else {
+    0
   }
+}
+
+fn change_in(pair: Pair) -> Change {
+  claim result.difference.units == rules.surplus(pair.charge, pair.booking)
+  claim result.difference == 0 or result.is_moved == rules.shows_a_move(pair.charge, pair.booking)
 
   charge = pair.charge
-  booking = try pair.booking
+  booking = pair.booking else return Change {}
 
   // A room that's billed at nothing is one of the free rooms, and not a saving from a swap.
-  if not charge.is_occupied_room() or charge.amount == 0 or charge.amount == booking.rate {
-    return none
-  }
-
-  difference = charge.amount - booking.rate
-  Change { room: charge.room, difference, is_moved: rooms.is_moved(charge, booking) }
+  if not charge.is_occupied_room() or charge.amount == 0 { return Change {} }
+  Change { difference: charge.amount - booking.rate, is_moved: rooms.is_moved(charge, booking) }
 }
 
 fn cancels(saving: Change, rise: Change) -> Bool {

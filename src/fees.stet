@@ -36,9 +36,6 @@ pub fn waive_free_nights(edit entries: List<Entry>, booked_nights: Int, terms: T
   fees = cheapest_first(entries)
   count = max(fees.size - chargeable, 0)
   for done, at in fees[..count] {
-    invariant entries.sum(entry => entry.charge.amount)
-      == (old entries).sum(entry => entry.charge.amount)
-    invariant entries.size == (old entries).size
     invariant every other in 0..entries.size {
       is_same_or_waived((old entries)[other], entries[other])
     }

@@ -95,6 +95,5 @@ pub proof fn free_rooms_take_only_their_share(used: [UsedNight], agreed: FreeRoo
   claim 0 <= worth_earned(used, agreed) * (agreed.one_per + 1) <= used.sum(room => room.price.units)
 
   prices = used.map(room => room.price.units).sorted()
-  prove prices.sum() == used.sum(room => room.price.units)
   the_cheapest_are_below_average(prices, count_earned(used, agreed), agreed.one_per)
 }

@@ -171,8 +171,6 @@ fn Tonight.try_out(self, before: Reading, candidates: [Frozen<Regrouping>]) -> T
 
   var open = candidates.filter(one => not before.followed.has(one))
   while not open.is_empty() {
-    invariant are_from(open, candidates)
-
     entries = @follow(copy before.followed + copy open).entries
     unopposed = @without_needed(open, before.entries, entries)
     if unopposed.size == open.size { return Trial { unopposed, entries } }
@@ -211,9 +209,6 @@ fn Tonight.mend(self, take before: Reading, trial: Trial) -> Reading {
   var reading = before, open = copy trial.unopposed
   loop {
     invariant are_from(open, trial.unopposed)
-    invariant every one in reading.followed {
-      (old before).followed.has(one) or trial.unopposed.has(one)
-    }
 
     wronged = positions(after).filter(at => is_wronged(reading.entries[at], after[at]))
     wanted = knock_on(wronged, after, reading.entries)

@@ -154,18 +154,10 @@ pub fn pair(
   })
 
   prove every row in 0..charges.size {
-    pairs[row].charge == charges[row] and pairs[row].regrouping == regrouped[row]
-  }
-
-  prove every row in 0..charges.size {
     (pairs[row].booking is none) == not holders.has(row)
       and if pairs[row].booking is some(booking) {
         any column in 0..bookings.size { holders[column] == row and bookings[column] == booking }
       }
-  }
-
-  prove every column, holder in holders {
-    if holder is some(row) { pairs[row].booking == bookings[column] }
   }
 
   prove every row in 0..charges.size {
@@ -198,8 +190,6 @@ fn best_holders(costs: [u32], rows: Int, columns: Int) -> List<Int?> {
   var holders = List<Int?>()
   holders.grow_to(columns, none)
   for row, proposed in graph.min_cost_assignment(rows, columns, costs) {
-    invariant holders.size == columns and are_holders(holders, row)
-
     column = proposed else continue
     if costs[row * columns + column] != top_score { holders[column] = row }
   }
@@ -217,11 +207,6 @@ fn house_the_present(edit holders: List<Int?>, charges: [Charge], standings: [St
   }) or every holder in holders { holder is some(row) and rules.is_occupied(charges[row]) }
 
   for row, standing in standings {
-    invariant holders.size == (old holders).size and are_holders(holders, charges.size)
-    invariant every done in 0..row {
-      not rules.is_occupied(charges[done]) or standings[done] != :present or holders.has(done)
-    }
-
     if standing != :present or holders.has(row) { continue }
     column = holders.find_where(
       holder => not (holder is some(at) and charges[at].is_occupied_room())

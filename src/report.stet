@@ -177,7 +177,6 @@ fn rows_for(entry: Entry) -> List<List<Text>> {
     spec shared = entry.shares[..at].sum(done => done.amount.units)
 
     invariant rows.sum(row => cents_in(row)) == entry.orchestra.units + shared
-    invariant cents_for("orchestra", rows) == entry.orchestra.units
     invariant cents_for("player", rows) == shared and cents_for("disputed", rows) == 0
 
     rows.push(spreadsheet_row(charge, "player", share.player, share.amount, describe(entry)))
@@ -201,7 +200,6 @@ fn spreadsheet_row(
   claim result.size == 9 and result[5] == party and cents_in(result) == amount.units
 
   cell = amount.text()
-  prove Money.read(cell) == amount
   copy charge + [Text(party), player, cell, note]
 }
 

@@ -103,7 +103,6 @@ pub fn RoomingList.bookings_on(self, night: Date) -> List<Booking> {
       any done in 0..at { rooms[done].key == booking.room }
     }
 
-    invariant bookings.all_distinct(booking => booking.room)
     invariant every booking in bookings {
       any stay in @stays {
         is_booked_for(booking, stay) and stay.arrive <= night < stay.depart

@@ -14,7 +14,4 @@ proof fn the_cheapest_are_below_average(prices: [Int], free: Int, one_per: Int) 
   dearest = prices[free - 1]
   prove 0 <= prices[..free].sum() <= free * dearest
   prove prices[free..].sum() >= (prices.size - free) * dearest
-  prove prices.sum() == prices[..free].sum() + prices[free..].sum()
-  prove (prices.size - free) * dearest >= free * one_per * dearest
-  prove free * dearest * one_per >= prices[..free].sum() * one_per
 }

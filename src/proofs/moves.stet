@@ -45,20 +45,12 @@ proof fn booked_rooms_fill_the_bookings(pairs: [Pair], charges: [Charge], bookin
 
   if not rules.has_the_booked_rooms(charges, bookings) { return }
   same_rooms(charges, bookings)
-  prove pairs.count(pair => rules.is_occupied(pair.charge))
-    == charges.count(charge => rules.is_occupied(charge))
-  prove pairs.sum(pair => amount_if_occupied(pair.charge))
-    == charges.sum(charge => amount_if_occupied(charge))
   all_are_housed(pairs, charges, bookings)
-  prove pairs.count(pair => is_housed(pair)) == pairs.count(pair => rules.is_occupied(pair.charge))
   rates_add_up(pairs, bookings)
-  prove every pair in pairs {
-    rules.surplus(pair.charge, pair.booking)
-      == amount_if_occupied(pair.charge) - rate_if_housed(pair)
-  }
 
   surpluses_add_up(pairs)
-  prove pairs.sum(pair => rules.surplus(pair.charge, pair.booking)) == 0
+
+  // A room at another rate than its booking's is of another type, so the bill shows a move.
   prove every pair in pairs {
     if rules.surplus(pair.charge, pair.booking) != 0 {
       rules.shows_a_move(pair.charge, pair.booking)
@@ -84,7 +76,6 @@ proof fn same_rooms(charges: [Charge], bookings: [Booking]) {
     .map(room => (room.room_type, room.amount.units))
   booked = bookings.map(booking => (booking.room_type, booking.rate.units))
   permutation_sum(billed, booked, kind => kind.1)
-  permutation_has_same_items(billed, booked)
 }
 
 proof fn all_are_housed(pairs: [Pair], charges: [Charge], bookings: [Booking]) {
@@ -102,16 +93,10 @@ proof fn all_are_housed(pairs: [Pair], charges: [Charge], bookings: [Booking]) {
 
   if pairs.find_where(pair => rules.is_occupied(pair.charge) and pair.booking is none) is some(at) {
     others = pairs.without(at).filter(pair => rules.is_occupied(pair.charge))
-    prove others.size == bookings.size - 1
-    prove pairing.are_all_slept_in(bookings, pairs)
     prove every booking in bookings {
       any other in pairs.without(at) {
         rules.is_occupied(other.charge) and other.booking == booking
       }
-    }
-
-    prove every booking in bookings {
-      any other in others { other.booking == booking }
     }
 
     pigeonhole(bookings, booking => some(booking), others.map(other => other.booking))

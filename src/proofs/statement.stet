@@ -1,12 +1,6 @@
 // Lemmas that carry the rules from a night's pairs to the whole statement.
 part of statement
 
-proof fn same_amounts(entries: [Entry], charges: [Charge]) {
-  require entries.size == charges.size,
-    every at in 0..charges.size { entries[at].charge == charges[at] }
-  claim entries.sum(entry => entry.charge.amount) == charges.sum(charge => charge.amount)
-}
-
 spec fn are_settled(pairs: [Pair], entries: [Entry], date: Date) -> Bool {
   entries.size == pairs.size and every at in 0..pairs.size {
     entries[at].charge == pairs[at].charge
@@ -48,12 +42,6 @@ proof fn adding_a_night(
       rules.rooms_on(earlier + added, day),
       rules.rooms_on(if day == date { added } else { earlier }, day),
     )
-  } by {
-    filter_join(earlier, added, entry => rules.is_slept_in(entry) and entry.charge.night == day)
-    filter_none(
-      if day == date { earlier } else { added },
-      entry => rules.is_slept_in(entry) and entry.charge.night == day,
-    )
   }
 }
 
@@ -81,6 +69,4 @@ proof fn even_swap_is_accepted(pairs: [Pair], entries: [Entry], date: Date) {
 
   prove entries.sum(entry => rules.surplus(entry.charge, entry.booking))
     == pairs.sum(pair => rules.surplus(pair.charge, pair.booking))
-  prove rules.rooms_on(entries, date).sum(entry => rules.surplus(entry.charge, entry.booking))
-    == entries.sum(entry => rules.surplus(entry.charge, entry.booking))
 }

@@ -60,3 +60,11 @@ test "when the names can't decide, a room keeps the booking that it had" {
   expect entries.map(entry => "{entry.charge.room}{entry.booking?.room else ""}")
     == ["101A", "102B", "102B", "101A"]
 }
+
+test "a player who's present gets a booking that the assignment left empty, or gave to a fee" {
+  rows = ["3/1,,single,,unused,50", "3/1,101,twin,Ann,room,140", "3/1,102,twin,Cy,room,140"]
+  charges = bill.gather(bill_of(list_of(stays), rows))
+  var holders: List<Int?> = [2, each(none, some(0))]
+  house_the_present(edit holders, charges, [:fee, :present, :present])
+  expect holders == [2, 1]
+}

@@ -226,7 +226,7 @@ pub spec fn accepts_booked_rooms(rooms: [Entry], night: [Charge], bookings: [Boo
 pub spec fn keeps_to_terms(entry: Entry, terms: Terms) -> Bool {
   charge = entry.charge
   match (charge.kind, entry.booking) {
-    (:room, some(booking)) => entry.finding == :balanced
+    (:room, some(booking)) => (entry.finding == :balanced and is_all_the_orchestras(entry))
       or (entry.orchestra <= booking.rate
         and charge.amount - entry.disputed
           <= max(booking.rate, terms.rates.get(charge.room_type) else 0)

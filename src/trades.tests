@@ -1,7 +1,7 @@
 import random
 import ./money { Money }
 import ./rooming { Player }
-import ./samples { outcome, statement_of }
+import ./samples { bill_of, list_of, march, outcome, plain_terms, statement_of }
 
 const ann_and_bo: List<Str> = ["A,twin,Ann,3/1,3/2", "A,twin,Bo,3/1,3/2"]
 const cy_and_di: List<Str> = ["C,single,Cy,3/1,3/2", "D,single,Di,3/1,3/2"]
@@ -71,6 +71,37 @@ test "a shared room, which can stand by itself, leaves the twin to a trade that 
 test "a fee is believed if a player whom the bill doesn't name leaves the trade in doubt" {
   rows = traded + ["3/1,,single,Di,unused,50"]
   expect outcome(six[..5], in_each_order(rows), half) == "orchestra 390"
+}
+
+// The numbers of the rooms that are found to be traded.
+fn traded_rooms(list_rows: [Str], bill_rows: [Str]) -> Text {
+  list = list_of(list_rows)
+  (bookings, charges) = (list.bookings_on(march(1)), bill.gather(bill_of(list, bill_rows)))
+  pairs = pairing.pair(bookings, charges, [], plain_terms())
+  find(parties.find(bookings, charges), pairs, plain_terms()).rooms.keys().sorted().join(" ")
+}
+
+test "traded rooms needn't sleep as many players as they were booked for" {
+  rows = ["3/1,101,suite,Ann & Bo,room,250", "3/1,102,twin,Cy,room,140"]
+  expect traded_rooms(ann_and_bo + ["C,suite,Cy,3/1,3/2"], rows) == "101 102"
+}
+
+test "a player who's billed twice hasn't traded" {
+  rows = [two_singles[0], "3/1,102,single,Ann,room,100", traded[2]]
+  expect traded_rooms(six[..4], rows) == ""
+}
+
+test "a stranger's room can't be the traded one, so it leaves no doubt" {
+  expect traded_rooms(six, traded + ["3/1,104,single,Zed,room,100"]) == "101 102 103"
+  expect traded_rooms(six, traded + ["3/1,104,single,,room,100"]) == ""
+}
+
+test "a traded room can only have a traded booking at its own price" {
+  list = list_of(six[..5])
+  twin = bill.gather(bill_of(list, traded))[2]
+  trades = Trades { rooms: Set.of([twin.room]), bookings: Set.of([Text("A"), "C", "D"]) }
+  expect list.bookings_on(march(1)).map(booking => trades.allows(twin, booking))
+    == [true, false, false, false]
 }
 
 // A room with no name could be anyone's, so these trades aren't sure, and are left to the pairing.

@@ -72,10 +72,12 @@ pub data UsedNight { night: Date, price: Money }
 // A regrouping counts for its rooms or its bookings, whichever are fewer, at an even price.
 pub fn used_nights(entries: [Entry]) -> List<UsedNight> {
   claim result.size == rules.nights_slept(entries)
+  claim nights_of_their_own(entries).is_prefix_of(result)
   claim result.sum(room => room.price.units) == entries.sum(entry => rules.paid_for_a_night(entry))
 
   var used = List<UsedNight>(), regrouped = Map<(Date, Text, Int), Money>()
   for at, entry in entries {
+    invariant used == nights_of_their_own(entries[..at])
     invariant every key: (Date, Text, Int) {
       regrouped.has(key) == any done in 0..at { is_key_of(entries[done], key) }
     }
@@ -98,6 +100,7 @@ pub fn used_nights(entries: [Entry]) -> List<UsedNight> {
   spec alone = used
   moves = regrouped.entry_list()
   for at, move in moves {
+    invariant alone.is_prefix_of(used)
     invariant used.size == alone.size + moves[..at].sum(done => done.key.2)
     invariant used.sum(room => room.price.units)
       == alone.sum(room => room.price.units) + moves[..at].sum(done => done.value.units)
@@ -110,6 +113,15 @@ pub fn used_nights(entries: [Entry]) -> List<UsedNight> {
   }
 
   used
+}
+
+// Those of the rooms that are paired one to one.
+spec fn nights_of_their_own(entries: [Entry]) -> [UsedNight] {
+  entries
+    .filter(
+      entry => entry.regrouping is none and entry.charge.kind == :room and entry.booking is not none
+    )
+    .map(entry => UsedNight { night: entry.charge.night, price: entry.orchestra })
 }
 
 spec fn is_key_of(entry: Entry, key: (Date, Text, Int)) -> Bool {

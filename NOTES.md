@@ -12,6 +12,8 @@ SPEC.md and the tickets leave these open. Each says what the program does today.
 - **What if one room trades into a split's booking, and the split's extra room takes a third one?** The trade holds the split back, so that booking's fee can still be disputed, or its room charged to a player who has left.
 - **With several splits in a night, whose booking is needed?** They're weighed together, on the bill as it is. So all may be followed, though a trade or a fee would have held one back if it were the only one.
 - **What if two pairings fit equally well, and the night before doesn't decide?** One is taken arbitrarily, as when a player is billed for two rooms from the first night. The order of the rows can change which, and so can a split, so rule 7 holds only up to that choice.
+- **Who traded, if two groups could have?** If Ann leaves a suite for a single, and Bo and Cy each leave a single for a suite, the bill can't show which of them upgraded. "Trades" below says what decides, and after that it's arbitrary. So a swap can still move an upgrade to another player, most of all when the bill names one occupant of each room.
+- **Is a fee believed if it names a player who has traded?** Not if the bill shows where everyone slept, since the trade then fills that booking. The fee is disputed, though another booking may have been empty.
 - **Can one move pay for another?** No. A move is the rooms and bookings that names link, so a split that costs 20 more isn't balanced by another that costs 20 less.
 
 ## Rules that must always hold
@@ -22,6 +24,7 @@ SPEC.md and the tickets leave these open. Each says what the program does today.
 5. Nobody pays more for a room than an agreed rate, unless a swap or a move saves as much on other rooms or bookings, or more for an unused booking than the agreed fee.
 6. The orchestra doesn't pay for a player's upgrade, private night or extras, and a player doesn't pay for a room as the orchestra booked it.
 7. A split that costs exactly its booking leaves what the orchestra owes, what each player owes and what's disputed as if its players had slept as listed, unless one of its rooms is billed at 0, or an accepted fee or another room needs its booking.
+8. A swap that changes no cost leaves what the orchestra owes, what each player owes and what's disputed as if its players had slept as listed, unless the bill leaves it open who traded.
 
 ## Other rules
 
@@ -46,6 +49,7 @@ SPEC.md and the tickets leave these open. Each says what the program does today.
 ### Trades
 - Players have traded if their rooms are at the agreed rates, name nobody else on the list and none of them twice, and match their bookings one to one in price. Those rooms and bookings then stand for nothing else, even if a fee names one of the players.
 - If either of two groups could have been in a trade, the one whose rooms sleep as many players as were booked was. After that it's the one with no fee in a player's name, the one that isn't a shared room, and the one that wasn't an upgrade the night before.
+- The search for trades doesn't try every combination of groups, so among many other moves it can miss one. Its rooms are then paired like any others.
 - If the bill doesn't show where some player slept, a trade isn't taken as sure when another room at the same price could be the traded one, or a fee names one of its players. Its rooms are then paired like any others.
 
 ### Splits, shared rooms and other regroupings

@@ -53,8 +53,12 @@ joined by `&`, `+` or `;`. `type` and `guest` may be blank. A credit is negative
   it, every such fee is disputed.
 
 ## Which moves are followed
-Players may trade beds and rooms, even if the bill names only one occupant of each. Three more kinds
-of move are followed, night by night:
+Players may trade beds and rooms, even if the bill names only one occupant of each. Where the names
+show who traded with whom, those rooms keep to those bookings, so that the trade doesn't change what
+anyone else owes. If the bill would look the same had someone else traded, the wrong players can
+still be charged for an upgrade.
+
+Three more kinds of move are followed, night by night:
 
 | Move | What the bill has to name | Who pays |
 |-|-|-|
@@ -81,33 +85,69 @@ fewer. Those share evenly what the orchestra pays, and any other bookings count 
 [NOTES.md](NOTES.md) has the finer rules.
 
 ## What's proved, and what isn't
-Proved, for every bill that gets a report (see [src/rules.stet](src/rules.stet) and the claims of
-`statement.reconcile` and `night.settle`):
+These are proved for every bill that gets a report. The claims are on `statement.reconcile` and in
+[src/report.stet](src/report.stet), and most are worded in [src/rules.stet](src/rules.stet). They
+start from the list's stays and the bill's charges, once names have been matched and each room
+night's lines gathered.
+
+**Totals**
 
 - The orchestra's, the players' and the disputed amounts add up to the bill's lines, to the cent.
+- The report begins with those totals, each beside its label. The CSV's amounts add up to the bill,
+  and each party's rows to its total. Both proofs stop at the cells, before they're laid out.
+
+**Swaps and moves**
+
+- If a night's rooms are those that were booked, type for type and at their rates, they're all the
+  orchestra's, however the players have traded them. Each has to name a player who's booked that
+  night and is named in no other room, and no rate may be 0.
+- On any night, a room that names such a player gets a booking or is part of a move, unless other
+  rooms that were slept in have all of that night's bookings.
 - A room that's paired with a booking and charged at its rate is the orchestra's in full, whoever
   slept in it. So are all of a night's rooms that are paired one to one, if the bill shows a move
-  that changed their prices but not their total (leaving aside rooms billed at 0). Free rooms that
-  the hotel failed to give are worked out afterwards, and disputed separately.
+  that changed their prices but not their total (leaving aside rooms billed at 0).
 - Once a split, a shared room or another regrouping is followed, its rooms are the orchestra's in
   full if they cost what its bookings do. If it has several rooms, they cost no more than its
-  bookings, and players pay nothing towards them.
+  bookings, and players pay nothing towards them. If those cost less, the orchestra pays each up to
+  its type's rate.
+
+Free rooms that the hotel failed to give are worked out after all of these, and disputed separately.
+
+**Bookings and prices**
+
+- Whatever a charge stands for is on the list for that night, and no booking stands for two charges,
+  unless they're rooms of the same move. So none is paid for twice, or is both slept in and unused.
 - No unused booking fee is accepted for a room number that's billed as slept in that night.
 - Apart from swaps in which prices balance, the orchestra pays no more for a room than its booking's
   rate, and players pay nothing towards a room that costs no more than that. Together they pay no
   more than the booked rate or the agreed rate for the room's type, whichever is higher. A shared
   room's booked rate is the sum of its bookings'.
+- Rooms whose prices balance cost players nothing. Even with those, a night's rooms that are paired
+  one to one cost the orchestra no more in all than their bookings.
 - The orchestra pays no more than the agreed fee for an unused booking, and nothing for an extra, or
   for a room or a fee that stands for no booking.
 
-Checked on every run: no booking stands for two charges, unless they're rooms of the same move. So
-none is paid for twice, or is both slept in and unused.
+**Free rooms and free unused nights**
 
-Only tested: reading the files, matching names, finding the right booking for each charge (and so
-that a swapped room gets one at all), finding splits, shared rooms and other regroupings and
-deciding which to follow, holding a cheaper split's rooms to their rates, which swaps count as
-balanced on a night with other differences, which players share a cost, private extensions, free
-rooms, free unused nights, and the printed report. The tests include generated tours with shuffled
-beds and generated nights with every kind of move, compared with models that know what really
-happened, and four-week stays for 900 players. That a split at the booked cost changes nothing that
-anyone owes is also only tested, by comparing generated stays with the same stays as listed.
+- Of the booked room nights that were slept in, one is free for every `one_per` that are paid for,
+  over the stay or night by night, and those are the cheapest. Just what they cost beyond the
+  hotel's credit moves from the orchestra's total to the disputes. For a split, a shared room or
+  another regrouping, the number of nights and their total price are proved, but the date and price
+  of each are only tested.
+- A fee that's found to be for an empty booking is either paid, up to the agreed amount, or waived
+  in full. As many are paid as there are empty nights beyond the free ones, or all if the hotel
+  charged for fewer, and those that are waived are the cheapest. Counting the list's room nights is
+  only tested.
+
+Only tested: reading the files, matching names, gathering lines into charges (apart from their
+total), which booking each room or fee gets, finding trades, splits, shared rooms and other
+regroupings and deciding which to follow, which swaps count as balanced on a night with other
+differences, how much of an upgrade players pay and which of them share a cost, private extensions,
+the report's other sections, and laying out and printing both outputs. The tests include generated
+tours with shuffled beds and generated nights with every kind of move, compared with models that
+know what really happened, outputs that are read back and added up, and four-week stays for 900
+players.
+
+That a swap or a split at the booked cost changes nothing that anyone else owes is also only tested,
+by comparing generated stays with the same stays as listed. For swaps, those bills name every
+occupant.

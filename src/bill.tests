@@ -55,3 +55,8 @@ test "a line that would take a guess is refused" {
 
   expect refusal.starts_with("line 2: {message}")
 }
+
+test "a credit takes back its own player's line, however it spells the name" {
+  rows = ["3/1,101,twin,Bo,room,140", "3/1,101,twin,Ann,room,140", "3/1,101,twin,LEE/ANN,room,-140"]
+  expect only_charge(rows).players == ["Bo Lee"]
+}

@@ -59,3 +59,8 @@ test "a stranger's room and a room too many are disputed" {
 test "a booking doesn't cover another night" {
   expect outcome(single, ["3/4,101,single,Ann,room,100"]) == "disputed 100"
 }
+
+test "a roommate whose name is spelled in two ways is still only one of them" {
+  rows = ["3/1,101,suite,Ann,room,230", "3/1,101,,ANN,room,20"]
+  expect outcome(twin, rows) == "orchestra 140, Ann 55, Bo 55"
+}

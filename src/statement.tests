@@ -1,7 +1,7 @@
 // Whole tours, checked against what really happened and against the rules in NOTES.md.
 import random
 import ./money { Money }
-import ./samples { any_statement, statement_of }
+import ./samples { any_statement, outcome, statement_of }
 
 fn reconciled(list_rows: [Text], bill_rows: [Text], more_terms: Str) -> Statement {
   statement_of(list_rows.map(row => row[..]), bill_rows.map(row => row[..]), more_terms)
@@ -92,4 +92,30 @@ test "no bill breaks the rules" (size: u8, seed: u64) {
       expect other.charge.room != entry.charge.room and other.booking != entry.booking
     }
   }
+}
+
+// Each name is spelled in a way that's drawn afresh.
+fn spelled(guests: [Str], edit rng: random.Rng) -> Text {
+  guests.map(guest => [Text(guest), guest.upper_ascii(), "Dr {guest}"][rng.below(3)]).join("&")
+}
+
+// Several lines fall on each room night, and some of them are credited.
+test "how each line spells its names changes nothing that anyone owes" (seed: u64) {
+  list = ["A,twin,Ann,3/1,3/2", "A,twin,Bo,3/1,3/2", "B,single,Cy,3/1,3/3"]
+  parties: List<List<Str>> = [["Ann"], ["Bo"], ["Cy"], ["Ann", "Bo"], ["Cy", "Zed"], ["Zed"], []]
+  var rng = random.new(seed), plain = List<Text>(), varied = List<Text>()
+  for _ in 0..1 + rng.below(8) {
+    start = "3/{1 + rng.below(2)},{1 + rng.below(2)},{["twin", "suite", ""][rng.below(3)]}"
+    guests = parties[rng.below(parties.size)]
+    kind = ["room", "room", "room", "unused", "extra"][rng.below(5)]
+    amount = [20, 125, 230][rng.below(3)]
+    for sign in ["", "", "-"][..1 + rng.below(3)] {
+      plain.push("{start},{guests.join("&")},{kind},{sign}{amount}")
+      varied.push("{start},{spelled(guests, edit rng)},{kind},{sign}{amount}")
+    }
+  }
+
+  half = `"unused": {"fee_percent": 50}`
+  expect outcome(list, varied.map(row => row[..]), half)
+    == outcome(list, plain.map(row => row[..]), half)
 }

@@ -143,11 +143,15 @@ fn merge(lines: [Line]) -> Charge {
 fn standing_lines(lines: [Line]) -> List<Line> {
   var standing = lines.filter(line => line.amount >= 0)
   for credit in lines.filter(line => line.amount < 0) {
-    at = standing.find_where(line => line.amount == -credit.amount and line.guests == credit.guests)
+    at = standing.find_where(line => line.amount == -credit.amount and names_the_same(line, credit))
       else standing.find_where(line => line.amount == -credit.amount)
       else continue
     _ = standing.remove(at)
   }
 
   standing
+}
+
+fn names_the_same(one: Line, other: Line) -> Bool {
+  one.players.sorted() == other.players.sorted() and one.has_stranger == other.has_stranger
 }

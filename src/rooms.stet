@@ -12,7 +12,8 @@ import ./terms { Terms }
 pub fn occupants(pair: Pair, named_tonight: Set<Player>) -> List<Player> {
   charge = pair.charge
   booking = pair.booking else return charge.players
-  if charge.guests.size > 1 or not has_listed_players(charge, booking) { return charge.players }
+  names_several = charge.players.size > 1 or charge.has_stranger
+  if names_several or not has_listed_players(charge, booking) { return charge.players }
   named = charge.players.filter(player => booking.players.has(player))
   named + booking.players.filter(player => not named_tonight.has(player))
 }

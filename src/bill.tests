@@ -60,3 +60,30 @@ test "a credit takes back its own player's line, however it spells the name" {
   rows = ["3/1,101,twin,Bo,room,140", "3/1,101,twin,Ann,room,140", "3/1,101,twin,LEE/ANN,room,-140"]
   expect only_charge(rows).players == ["Bo Lee"]
 }
+
+test "one credit may take back a room and its tax, though the new line has the same amount" {
+  wrong: List<Str> = ["3/1,101,suite,Ann,room,130", "3/1,101,suite,Ann,room,10"]
+  credit = "3/1,101,{each("suite,Ann", ",Ann", ",")},room,-140"
+  charge = only_charge(wrong + [credit, "3/1,101,twin,Bo,room,140"])
+  expect charge.players == ["Bo Lee"] and charge.room_type == "twin"
+}
+
+test "several credits may take back one line" {
+  charge = only_charge([
+    "3/1,101,twin,Bo,room,140",
+    "3/1,101,suite,Ann,room,250",
+    "3/1,101,suite,Ann,room,-25",
+    "3/1,101,suite,Ann,room,-225",
+  ])
+  expect charge.players == ["Bo Lee"] and charge.room_type == "twin"
+}
+
+test "a credit doesn't take back a line of another type just because the amounts are equal" {
+  charge = only_charge([
+    "3/1,101,single,Ann,room,100",
+    "3/1,101,twin,Ann,room,40",
+    "3/1,101,single,Ann,room,40",
+    "3/1,101,single,Ann,room,-40",
+  ])
+  expect charge.room_type == "twin"
+}

@@ -1,3 +1,4 @@
+import random
 import ./input { Invalid }
 import ./samples { bill_of, list_of }
 
@@ -86,4 +87,40 @@ test "a credit doesn't take back a line of another type just because the amounts
     "3/1,101,single,Ann,room,-40",
   ])
   expect charge.room_type == "twin"
+}
+
+// Returns one to three amounts, in tens, that add up to the total.
+fn parts_of(total: Int, edit rng: random.Rng) -> List<Int> {
+  var parts = List.filled(1 + rng.below(3), 10)
+  for _ in 0..(total - parts.sum()) / 10 { parts[rng.below(parts.size)] += 10 }
+  parts
+}
+
+// A label is a line's type and guest.
+fn rows_for(label: Str, amounts: [Int]) -> List<Text> {
+  amounts.map(amount => "3/1,101,{label},room,{amount}")
+}
+
+test "a posting that's credited in full leaves the charge as if it had never been made" (
+  seed: u64,
+) {
+  var rng = random.new(seed)
+  right = rows_for("twin,Bo", parts_of(140, edit rng))
+  label = ["suite,Ann", "twin,Ann", "suite,Bo", "suite,Zed"][rng.below(4)]
+  total = [100, 140, 250][rng.below(3)]
+  wrong = rows_for(label, parts_of(total, edit rng))
+  credited = parts_of(total, edit rng).map(amount => -amount)
+  credits = rows_for(label, credited)
+  rows = match rng.below(5) {
+    0 => right + wrong + credits
+    1 => wrong + right + credits
+    2 => wrong + credits + right
+    3 => right + credits + wrong
+    // A credit needn't say what it's for if there's nothing else yet.
+    else => wrong + rows_for(",", credited) + right
+  }
+
+  charge = only_charge(rows.map(row => row[..]))
+  expect (charge.room_type, charge.guests, charge.amount) == ("twin", ["Bo"], 140)
+  expect charge.players == ["Bo Lee"] and not charge.has_stranger
 }

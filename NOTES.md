@@ -36,6 +36,7 @@ SPEC.md and the tickets leave these open. Each says what the program does today.
 ### Corrections
 - A credit for a room or a fee needs the night and room of what it corrects, or for a fee with no room, the player. One that's larger than those charges is refused as a mistake in the input.
 - A room that's credited in full counts as not slept in, and not as a free room.
+- Lines that are credited in full don't say who was in the room. One credit may take back several lines in a row, and several credits one line. A credit is for earlier lines with its own name and type if there are any, and one that gives neither is for the first that it fits.
 - If a room night's lines give several types, the last one that wasn't reversed counts.
 
 ### Rooms

@@ -3,6 +3,7 @@
 import csv
 import time { Date }
 import unicode
+import ./corrections
 import ./input { invalid }
 import ./money { Amount, Money }
 import ./names { Roster }
@@ -124,7 +125,7 @@ fn merge(lines: [Line]) -> Charge {
     )
   }
 
-  standing = if first.kind.is_nightly() { standing_lines(lines) } else { copy lines }
+  standing = if first.kind.is_nightly() { corrections.standing_lines(lines) } else { copy lines }
   Charge {
     lines: lines.map(line => line.number),
     kind: first.kind,
@@ -137,21 +138,4 @@ fn merge(lines: [Line]) -> Charge {
     amount,
     is_reversed: amount == 0 and lines.all(line => line.amount != 0),
   }
-}
-
-// The postings that no credit takes back in full. Only these say who was in the room.
-fn standing_lines(lines: [Line]) -> List<Line> {
-  var standing = lines.filter(line => line.amount >= 0)
-  for credit in lines.filter(line => line.amount < 0) {
-    at = standing.find_where(line => line.amount == -credit.amount and names_the_same(line, credit))
-      else standing.find_where(line => line.amount == -credit.amount)
-      else continue
-    _ = standing.remove(at)
-  }
-
-  standing
-}
-
-fn names_the_same(one: Line, other: Line) -> Bool {
-  one.players.sorted() == other.players.sorted() and one.has_stranger == other.has_stranger
 }

@@ -124,3 +124,15 @@ test "a posting that's credited in full leaves the charge as if it had never bee
   expect (charge.room_type, charge.guests, charge.amount) == ("twin", ["Bo"], 140)
   expect charge.players == ["Bo Lee"] and not charge.has_stranger
 }
+
+test "a credit that only lowers a price takes nobody out of the room" {
+  halves: List<Str> = ["3/1,101,suite,Ann,room,125", "3/1,101,suite,Bo,room,100"]
+  credit = each("3/1,101,suite,Ann,room,-100", "3/1,101,,,room,-150")
+  expect only_charge(halves + [credit]).players == ["Ann Lee", "Bo Lee"]
+}
+
+test "a credit with the wrong name or type still takes back the line that it fits" {
+  credit = "3/1,101,{each("twin,Ann", "twin,Bo", ",Correction")},room,-250"
+  charge = only_charge(["3/1,101,twin,Bo,room,140", "3/1,101,suite,Ann,room,250", credit])
+  expect charge.players == ["Bo Lee"] and charge.room_type == "twin"
+}

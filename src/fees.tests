@@ -72,3 +72,15 @@ test "an empty booking that wasn't charged for uses up a free night, whichever n
   expect outcome(list, rows, with_free_nights(1)) == "orchestra 150"
   expect outcome(list, rows, with_free_nights(2)) == "orchestra 100, disputed 50"
 }
+
+const twin_and_suite: List<Str> = ["A,twin,Ann,3/1,3/2", "A,twin,Bo,3/1,3/2", "B,suite,Cy,3/1,3/2"]
+
+test "a fee for a roommate whom the bill doesn't name isn't paid for another type of booking" {
+  rows = ["3/1,101,twin,Ann,room,140", "3/1,,{each("twin", "")},Bo,unused,70"]
+  expect outcome(twin_and_suite, rows, half) == "orchestra 140, disputed 70"
+}
+
+test "nor is a fee that's charged to each roommate" {
+  rows = ["3/1,,twin,Ann,unused,70", "3/1,,twin,Bo,unused,70"]
+  expect outcome(twin_and_suite, rows, half) == "orchestra 70, disputed 70"
+}

@@ -1,3 +1,4 @@
+import random
 import ./samples { outcome, statement_of }
 
 const half = `"unused": {"fee_percent": 50}`
@@ -83,4 +84,46 @@ test "a fee for a roommate whom the bill doesn't name isn't paid for another typ
 test "nor is a fee that's charged to each roommate" {
   rows = ["3/1,,twin,Ann,unused,70", "3/1,,twin,Bo,unused,70"]
   expect outcome(twin_and_suite, rows, half) == "orchestra 70, disputed 70"
+}
+
+table Room | beds: Int | rate: Int {
+  single   | 1         | 100
+  twin     | 2         | 140
+  triple   | 3         | 180
+}
+
+// The hotel charges up to two fees for each booking, whether or not it was slept in. Rooms and
+// fees each name any one of the booking's players, and a fee may leave out its type or its name.
+test "fees are paid for no more bookings of a type than were empty, and for all that were due" (
+  bookings: List<(Room, Bool)>,
+  seed: u64,
+) {
+  var rng = random.new(seed), list = List<Text>(), bill = List<Text>()
+  var fee_types = Map<Int, Room>(), empty = List<Room>(), due = List<Room>()
+  for label, (room, is_slept_in) in bookings.first_items(12) {
+    for bed in 0..room.beds { list.push("L{label},{room.name},P{label}x{bed},3/1,3/2") }
+    fee_count = rng.below(3)
+    if is_slept_in {
+      bill.push("3/1,{label},{room.name},P{label}x{rng.below(room.beds)},room,{room.rate}")
+    } else {
+      empty.push(room)
+      if fee_count > 0 { due.push(room) }
+    }
+
+    for _ in 0..fee_count {
+      guest = "P{label}x{rng.below(room.beds)}"
+      details = ["{room.name},{guest}", ",{guest}", "{room.name},"][rng.below(3)]
+      bill.push("3/1,F{bill.size},{details},unused,{room.rate / 2}")
+      fee_types[bill.size + 1] = room
+    }
+  }
+
+  result = statement_of(list.map(row => row[..]), bill.map(row => row[..]), half)
+  paid = result.entries
+    .filter(entry => entry.charge.kind == :unused and entry.orchestra != 0)
+    .map(fee => fee_types[fee.charge.lines[0]])
+  for room in Room.all {
+    expect due.count(one => one == room) <= paid.count(one => one == room)
+    expect paid.count(one => one == room) <= empty.count(one => one == room)
+  }
 }

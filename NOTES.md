@@ -63,6 +63,7 @@ SPEC.md and the tickets leave these open. Each says what the program does today.
 
 ### Unused bookings
 - A fee needs a booking that was empty that night. If it names a player who's billed in a room, that has to be the player's own booking.
+- A fee for one type of room isn't paid for an empty booking of another, unless it names one of that booking's players. If the terms don't price its type, it's for the type that its player had booked. One with no type may also be for any booking whose agreed fee it equals.
 - Fees with the same room number and night are one fee, so leave out the number of a hotel's catch-all account.
 - Empty bookings that the hotel didn't charge for use up the free nights first. So the bill should cover the whole stay.
 - A fee is rounded to the nearest cent, and half a cent goes up.

@@ -127,3 +127,11 @@ test "fees are paid for no more bookings of a type than were empty, and for all 
     expect paid.count(one => one == room) <= empty.count(one => one == room)
   }
 }
+
+test "a fee that doesn't say what it's for may be for any empty booking" {
+  rows = [
+    "3/1,101,twin,Ann,room,140",
+    "3/1,,{each("no show", "")},{each("Orchestra", "")},unused,250",
+  ]
+  expect outcome(twin_and_suite, rows, half) == "orchestra 265, disputed 125"
+}

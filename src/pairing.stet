@@ -144,7 +144,7 @@ pub fn pair(
     charges.map(charge => if charge.is_occupied_room() { by_room.get(charge) } else { none })
   bookings = outside(booked, regrouped)
   standings = standings_of(charges, regrouped, booked)
-  costs = costs_of(charges, standings, bookings, earlier_pairs, terms, trades)
+  costs = costs_of(charges, standings, bookings, booked, earlier_pairs, terms, trades)
   var holders = best_holders(costs, charges.size, bookings.size)
   house_the_present(edit holders, charges, standings)
   pairs = List.filled_by(charges.size, row => Pair {
@@ -280,11 +280,13 @@ fn times_named(charges: [Charge]) -> Map<Player, Int> {
   counts
 }
 
-// There's a row for each charge, and a column for each booking.
+// There's a row for each charge, and a column for each of `bookings`. `booked` also has those that
+// are set aside.
 fn costs_of(
   charges: [Charge],
   standings: [Standing],
   bookings: [Booking],
+  booked: [Booking],
   earlier_pairs: [Pair],
   terms: Terms,
   trades: Trades,
@@ -297,14 +299,32 @@ fn costs_of(
   var costs = List<u32>()
   for row, charge in charges {
     label_before = labels_before.get(charge.room)
+    fee_type = type_of_fee(charge, booked, terms)
     for booking in bookings {
-      standing = if trades.allows(charge, booking) { standings[row] } else { :excluded }
+      is_allowed = trades.allows(charge, booking)
+        and not (fee_type is some(meant) and is_for_another_type(charge, meant, booking, terms))
+      standing = if is_allowed { standings[row] } else { :excluded }
       is_continued = label_before == booking.room
       costs.push(top_score - score_pair(charge, standing, booking, is_continued, terms))
     }
   }
 
   costs
+}
+
+// The type of room that a fee says it's for, or else that was booked for a player whom it names.
+fn type_of_fee(charge: Charge, booked: [Booking], terms: Terms) -> Text? {
+  if charge.kind != :unused { return none }
+  if terms.rates.has(charge.room_type) { return charge.room_type }
+  own = try booked.first_where(booking => charge.players.any(player => booking.players.has(player)))
+  own.room_type
+}
+
+// A fee can't have such a booking even if it's empty, or any false fee would find one to be paid
+// for.
+fn is_for_another_type(fee: Charge, fee_type: Str, booking: Booking, terms: Terms) -> Bool {
+  fee_type != booking.room_type
+    and evidence_for(fee, booking, booking.players, terms.unused_fee(booking.rate)) == :nothing
 }
 
 // Takes a night as it's paired with no regard to trades, and pairs it again if that splits one up.

@@ -93,3 +93,25 @@ test "an overcharge in a traded room doesn't become the other player's upgrade" 
   expect outcome(list, ["3/1,101,single,Ann,room,140", "3/1,102,twin,Bo,room,140"])
     == "orchestra 240, disputed 40"
 }
+
+test "a swap among three rooms isn't spoiled by someone else's overcharge" {
+  list = two_twins + ["C,twin,Ed,3/1,3/2", "C,twin,Flo,3/1,3/2", "D,single,Gus,3/1,3/2"]
+  rows = [
+    "3/1,101,{each("family", "suite")},Ann,room,220",
+    "3/1,102,single,Ed,room,100",
+    "3/1,103,single,Flo,room,100",
+    "3/1,104,single,Gus,room,105",
+  ]
+  expect outcome(list, rows) == "orchestra 520, disputed 5"
+}
+
+test "an overcharge in a room whose players traded beds doesn't take another swap's saving" {
+  list = two_twins + [
+    "C,twin,Ed,3/1,3/2", "C,twin,Flo,3/1,3/2", "D,twin,Hal,3/1,3/2", "D,twin,Ida,3/1,3/2",
+    "E,single,Gus,3/1,3/2",
+  ]
+  traded: List<Str> = ["3/1,103,twin,Ed & Hal,room,180", "3/1,104,twin,Flo & Ida,room,140"]
+  expect outcome(list[..8], traded + regrouped) == "orchestra 560, disputed 40"
+  expect outcome(list, traded + regrouped + ["3/1,105,suite,Gus,room,250"])
+    == "orchestra 660, Gus 150, disputed 40"
+}

@@ -115,3 +115,40 @@ test "an overcharge in a room whose players traded beds doesn't take another swa
   expect outcome(list, traded + regrouped + ["3/1,105,suite,Gus,room,250"])
     == "orchestra 660, Gus 150, disputed 40"
 }
+
+// Some twins become larger rooms, and each extra bed leaves one more player in a single. The bill
+// names one occupant of each room. Other twins trade beds, and some of those are overcharged.
+test "a swap that changes types but not the cost leaves just the overcharges in dispute" (
+  seed: u64,
+) {
+  var rng = random.new(seed), rooms = List<(Text, Int, Int)>(), overcharged = 0
+  for _ in 0..1 + rng.below(3) {
+    extra_beds = 1 + rng.below(3)
+    rooms.push(
+      (["triple", "family", "suite"][extra_beds - 1], 2 + extra_beds, 140 + 40 * extra_beds)
+    )
+    for _ in 0..extra_beds { rooms.push(("single", 1, 100)) }
+  }
+
+  for _ in 0..rng.below(5) {
+    excess = [0, 5, 40, 80][rng.below(4)]
+    rooms.push(("twin", 2, 140 + excess))
+    overcharged += excess
+  }
+
+  var players = List.filled_by(2 * rooms.size, at => "P{at}"), list = List<Text>()
+  for at, player in players { list.push("L{at / 2},twin,{player},3/1,3/2") }
+
+  var bill = List<Text>()
+  rng.shuffle(edit players)
+  for number, (room_type, beds, amount) in rooms {
+    guest = players.split_off(players.size - beds)[0]
+    bill.push("3/1,{number},{room_type},{guest},room,{amount}")
+  }
+
+  rng.shuffle(edit bill)
+  result = statement_of(list.map(row => row[..]), bill.map(row => row[..]))
+  expect result.players().is_empty()
+  expect (result.orchestra().units, result.disputed().units)
+    == (14_000 * rooms.size, 100 * overcharged)
+}

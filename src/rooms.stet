@@ -22,9 +22,12 @@ fn has_listed_players(charge: Charge, booking: Booking) -> Bool {
   charge.players.all(player => booking.players.has(player) or booking.absent_roommates.has(player))
 }
 
+pub fn has_other_type(charge: Charge, booking: Booking) -> Bool {
+  not charge.room_type.is_empty() and charge.room_type != booking.room_type
+}
+
 pub fn is_moved(charge: Charge, booking: Booking) -> Bool {
-  has_other_type = not charge.room_type.is_empty() and charge.room_type != booking.room_type
-  has_other_type or not has_listed_players(charge, booking)
+  has_other_type(charge, booking) or not has_listed_players(charge, booking)
 }
 
 pub fn settle_booked(pair: Pair, booking: Booking, occupants: [Player], terms: Terms) -> Entry {

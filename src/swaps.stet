@@ -8,7 +8,7 @@ import ./rooms
 import ./rules
 
 // How much more or less a room is charged than its booking's rate. It's 0 for any other charge.
-data Change { difference: Money = 0, is_moved: Bool = false }
+data Change { difference: Money = 0, is_moved: Bool = false, has_other_type: Bool = false }
 
 // Takes one night's pairs, and says of each whether it's a room whose difference others cancel.
 pub fn cost_neutral_rooms(pairs: [Pair]) -> List<Bool> {
@@ -33,12 +33,16 @@ pub fn cost_neutral_rooms(pairs: [Pair]) -> List<Bool> {
     return all
   }
 
-  // Something else happened that night too, so look for two rooms at a time. A moved room has the
-  // first call on a saving, since any other room that costs more is likelier to be overcharged.
-  var neutral = List.filled(pairs.size, false)
+  // Something else happened that night too. A room of the booked type that costs more or less is
+  // likelier to be wrongly billed, so the rooms of other types may still cancel among themselves.
+  var neutral = balanced_types(changes)
+
+  // For the rest, look for two rooms at a time. The plainest moves have the first call on a saving.
   places = List.filled_by(pairs.size, at => at)
   savings = places.filter(at => changes[at].difference < 0)
-  rises = places.filter(at => changes[at].difference > 0).sorted_by(at => not changes[at].is_moved)
+  rises = places
+    .filter(at => changes[at].difference > 0 and not neutral[at])
+    .sorted_by(at => (not changes[at].has_other_type, not changes[at].is_moved))
   for done, rise in rises {
     invariant neutral.size == pairs.size and marked_surplus(pairs, neutral) == 0
     invariant every at in 0..pairs.size {
@@ -56,6 +60,18 @@ pub fn cost_neutral_rooms(pairs: [Pair]) -> List<Bool> {
   }
 
   neutral
+}
+
+// Marks all the rooms whose type changed their price if those differences cancel, and else none.
+fn balanced_types(changes: [Change]) -> List<Bool> {
+  claim result.size == changes.size
+  claim every at, change in changes { not result[at] or change.difference != 0 }
+  claim range_list(0, changes.size)
+      .sum(at => if result[at] { changes[at].difference.units } else { 0 })
+    == 0
+
+  total = changes.filter(change => change.has_other_type).sum(change => change.difference)
+  changes.map(change => total == 0 and change.has_other_type and change.difference != 0)
 }
 
 // How much more the marked rooms cost than their bookings.
@@ -80,7 +96,11 @@ fn change_in(pair: Pair) -> Change {
 
   // A room that's billed at nothing is one of the free rooms, and not a saving from a swap.
   if not charge.is_occupied_room() or charge.amount == 0 { return Change {} }
-  Change { difference: charge.amount - booking.rate, is_moved: rooms.is_moved(charge, booking) }
+  Change {
+    difference: charge.amount - booking.rate,
+    is_moved: rooms.is_moved(charge, booking),
+    has_other_type: rooms.has_other_type(charge, booking),
+  }
 }
 
 fn cancels(saving: Change, rise: Change) -> Bool {

@@ -27,3 +27,10 @@ test "the list's own spelling beats a reordering" { expect candidates("WEI LI") 
 test "someone else with a player's surname is a stranger" {
   expect candidates(each("Peter Müller", "P. Müller", "M. Müller", "A. M.", "Mr", "-")).is_empty()
 }
+
+test "an e only stands for an umlaut that the other name has" {
+  both: List<Player> = ["Yu Wang", "Yue Wang"]
+  expect Roster(both).candidates("WANG/YU") == ["Yu Wang"]
+  expect Roster(both).candidates("WANG/YUE") == ["Yue Wang"]
+  expect Roster(both[..1]).candidates("Yue Wang").is_empty()
+}

@@ -29,7 +29,8 @@ SPEC.md and the tickets leave these open. Each says what the program does today.
 ## Other rules
 
 ### Names
-- A name on the bill matches whatever its case, accents, titles or word order, and may use initials or only a surname. Misspellings don't match.
+- A name on the bill matches whatever its case, accents or word order, and may use initials or only a surname. It may spell out ä, ö, ü, ø and å, as in MUELLER. Misspellings don't match, and nor does MINJUN for Min-jun.
+- Mr, Mrs, Ms, Miss, Mx, Dr and Prof are ignored. Any other title, such as Herr, only matches beside the full name.
 - A name that could be two players is refused as a mistake in the input. Two players with the same name need different spellings on the list.
 - A room or an extra that names only people who aren't on the list is disputed. So a deputy has to be added to the list.
 

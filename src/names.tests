@@ -19,6 +19,10 @@ test "a player is found however the hotel writes the name" {
 
 test "an apostrophe is ignored" { expect candidates("ONEIL/SEAN") == ["Sean O'Neil"] }
 
+test "a word processor's hyphen is one too" {
+  expect Roster([Player("Ann Lee\u{2010}Fox")]).candidates("LEE FOX/ANN").size == 1
+}
+
 test "an initial tells two players apart, and a shared surname doesn't" {
   expect candidates("Kim, S.") == ["Sora Kim"]
   expect candidates("Kim") == ["Jun Kim", "Sora Kim"]

@@ -57,3 +57,10 @@ test "it is an extension if the one who stayed on has a room of their own" {
 test "the next player to have a room isn't a roommate" {
   expect outcome(single + ["A,single,Bo,3/4,3/5"], ["3/4,101,single,Ann,room,100"]) == "Ann 100"
 }
+
+test "a night isn't joined to the stay by someone who had the room after the player left" {
+  list = single + ["B,single,Bo,3/4,3/5"]
+  late = "3/5,101,single,Ann,room,100"
+  expect outcome(list, ["3/4,101,single,Bo,room,100", late]) == "orchestra 100, disputed 100"
+  expect outcome(list, ["3/4,101,single,Zed,room,100", late]) == "disputed 200"
+}

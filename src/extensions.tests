@@ -1,4 +1,4 @@
-import ./samples { outcome }
+import ./samples { outcome, statement_of }
 
 const single: List<Str> = ["A,single,Ann,3/3,3/4"]
 const twin: List<Str> = ["A,twin,Ann,3/3,3/4", "A,twin,Bo,3/3,3/4"]
@@ -63,4 +63,33 @@ test "a night isn't joined to the stay by someone who had the room after the pla
   late = "3/5,101,single,Ann,room,100"
   expect outcome(list, ["3/4,101,single,Bo,room,100", late]) == "orchestra 100, disputed 100"
   expect outcome(list, ["3/4,101,single,Zed,room,100", late]) == "disputed 200"
+}
+
+// Whose name the bill has on a room for one night, and whether Ann may have slept there.
+table Holder | guest: Str? | may_have_ann: Bool {
+  ann        | "Ann"       | true
+  roommate   | "Bo"        | true
+  colleague  | "Cy"        | true
+  no_name    | ""          | true
+  deputy     | "Di"        | false
+  stranger   | "Zed"       | false
+  not_billed | none        | false
+}
+
+// Ann and Cy may have traded beds. Di is only there while Ann isn't.
+test "a player pays for a night only if they may have been there on every night between" {
+  list = [
+    "A,twin,Ann,3/5,3/6", "A,twin,Bo,3/5,3/6", "B,twin,Cy,3/5,3/6", "C,twin,Di,3/3,3/5",
+    "C,twin,Di,3/6,3/8",
+  ]
+  days = each([4, 3, 2], [6, 7, 8])
+  between = [each(Holder.all), each(Holder.all)]
+  var rows: List<Text> = ["3/{days[2]},101,twin,Ann,room,140"]
+  for at, holder in between {
+    if holder.guest is some(guest) { rows.push("3/{days[at]},101,twin,{guest},room,140") }
+  }
+
+  entries = statement_of(list, rows.map(row => row[..])).entries
+  night = entries.first_where(entry => entry.charge.lines == [2]) else panic("it's on the bill")
+  expect night.disputed == if between.all(holder => holder.may_have_ann) { 0 } else { 140 }
 }

@@ -32,10 +32,14 @@ pub fn find(pairs: [Pair], list: RoomingList, presence: Presence) -> Map<Text, E
 fn extended_stay(player: Player, charge: Charge, list: RoomingList, presence: Presence) -> Stay? {
   stays = list.stays.filter(stay => stay.player == player)
   if stays.any(stay => stay.covers(charge.night)) { return none }
-  stays.first_where(stay => if charge.night < stay.arrive {
-    presence.is_billed_throughout(player, charge.room, charge.night, stay.arrive)
-  } else {
-    presence.is_billed_throughout(player, charge.room, stay.depart, charge.night)
+  stays.first_where(stay => {
+    (first, end) = if charge.night < stay.arrive {
+      (charge.night, stay.arrive)
+    } else {
+      (stay.depart, charge.night)
+    }
+
+    presence.is_billed_throughout(player, list.companions(stay), charge.room, first, end)
   })
 }
 

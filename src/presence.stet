@@ -5,14 +5,20 @@ import ./rooming { Player }
 
 pub type Presence {
   named: Set<(DayNumber, Player)> = Set(),
-  rooms: Map<(DayNumber, Text), List<Player>> = Map(),
+  rooms: Map<(DayNumber, Text), Guests> = Map(),
 }
+
+data Guests { players: List<Player>, is_unnamed: Bool }
 
 pub fn Presence.new(charges: [Charge]) -> Presence {
   var presence = Presence {}
   for charge in charges.filter(charge => charge.is_occupied_room()) {
     day = charge.night.day_number()
-    presence.rooms[(day, charge.room)] = charge.players
+    presence.rooms[(day, charge.room)] = Guests {
+      players: charge.players,
+      is_unnamed: charge.guests.is_empty(),
+    }
+
     for player in charge.players { presence.named.add((day, player)) }
   }
 
@@ -23,16 +29,21 @@ pub fn Presence.is_named(self, player: Player, night: Date) -> Bool {
   @named.has((night.day_number(), player))
 }
 
-// A night counts if the bill has the player's name, or has the room under a roommate's.
+// A night counts if the bill has the player's name, or has the room under a companion's or none.
 pub fn Presence.is_billed_throughout(
   self,
   player: Player,
+  companions: Set<Player>,
   room: Str,
   first: Date,
   end: Date,
 ) -> Bool {
   for day in first.day_number()..end.day_number() {
-    if not @named.has((day, player)) and not @rooms.has((day, room)) { return false }
+    if @named.has((day, player)) { continue }
+    guests = @rooms.get((day, room)) else return false
+    if not guests.is_unnamed and not guests.players.any(guest => companions.has(guest)) {
+      return false
+    }
   }
 
   true
@@ -41,7 +52,7 @@ pub fn Presence.is_billed_throughout(
 // The players in whose names the room is billed that night, or else on the night before, since a
 // charge may be posted on the morning that they leave.
 pub fn Presence.holders(self, room: Str, date: Date) -> List<Player> {
-  if @rooms.get((date.day_number(), room)) is some(players) { return players }
+  if @rooms.get((date.day_number(), room)) is some(guests) { return guests.players }
   day_before = date.plus_days(-1) else return []
-  @rooms.get((day_before.day_number(), room)) else []
+  @rooms.get((day_before.day_number(), room))?.players else []
 }

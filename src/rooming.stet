@@ -76,6 +76,11 @@ fn check_compatible(stay: Stay, earlier: Stay) {
 
 pub fn RoomingList.players(self) -> List<Player> { Set.of(@stays.map(stay => stay.player)).keys() }
 
+// The players who are in the hotel during that stay, any of whom may have shared its player's room.
+pub fn RoomingList.companions(self, stay: Stay) -> Set<Player> {
+  Set.of(@stays.filter(other => other.overlaps(stay)).map(other => other.player))
+}
+
 spec fn is_booked_for(booking: Booking, stay: Stay) -> Bool {
   booking.room == stay.room and booking.room_type == stay.room_type and booking.rate == stay.rate
 }

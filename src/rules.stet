@@ -225,7 +225,7 @@ pub spec fn accepts_booked_rooms(rooms: [Entry], night: [Charge], bookings: [Boo
 // The most that the orchestra and the players can be asked to pay for each kind of charge.
 pub spec fn keeps_to_terms(entry: Entry, terms: Terms) -> Bool {
   charge = entry.charge
-  match (charge.kind, entry.booking) {
+  stays_within_its_charge(entry) and match (charge.kind, entry.booking) {
     (:room, some(booking)) => (entry.finding == :balanced and is_all_the_orchestras(entry))
       or (entry.orchestra <= booking.rate
         and charge.amount - entry.disputed
@@ -244,6 +244,13 @@ pub spec fn keeps_to_terms(entry: Entry, terms: Terms) -> Bool {
     (:extra, _) => entry.orchestra == 0
     (:free | :group, _) =>
       entry.shares.is_empty() and (charge.is_reversed or entry.orchestra == charge.amount)
+  }
+}
+
+// Unless it's a credit, no part of a charge is negative. So nobody pays more than the hotel asked.
+spec fn stays_within_its_charge(entry: Entry) -> Bool {
+  if entry.charge.amount >= 0 {
+    entry.orchestra >= 0 and total_of(entry.shares) >= 0 and entry.disputed >= 0
   }
 }
 

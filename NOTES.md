@@ -15,6 +15,13 @@ SPEC.md and the tickets leave these open. Each says what the program does today.
 - **Who traded, if two groups could have?** If Ann leaves a suite for a single, and Bo and Cy each leave a single for a suite, the bill can't show which of them upgraded. "Trades" below says what decides, and after that it's arbitrary. So a swap can still move an upgrade to another player, most of all when the bill names one occupant of each room.
 - **Is a fee believed if it names a player who has traded?** Not if the bill shows where everyone slept, since the trade then fills that booking. The fee is disputed, though another booking may have been empty.
 - **Can one move pay for another?** No. A move is the rooms and bookings that names link, so a split that costs 20 more isn't balanced by another that costs 20 less.
+- **Is a swap that changes room types accepted if the bill hardly shows it?** Not always, though SPEC.md says that it's never disputed. If two twins become a triple and a single, a bill with no names has both rooms disputed, and one with no types and one name in each has the triple's extra 40 disputed. With one name in each, the swap is also read as an upgrade if someone else's single is empty with no fee, or if it spans three rooms on a night with another upgrade. Accepting these would accept overcharges and upgrades that look the same.
+- **Can someone else's saving pay for an upgrade or an overcharge?** Yes, if they cancel to the cent and the bill shows a move. A twin that's discounted by 40 pays for another player's move from a single to a twin, since a swap could look the same.
+- **Is a second room in a player's name a double charge?** Not if a booking of its type is otherwise empty, since a hotel may put a colleague's room under that name. The orchestra pays for both, even if that booking's players are named elsewhere, and they may then owe an upgrade. The other reading is to dispute every second room.
+- **What if a player is billed for two upgraded rooms and an unused fee?** The fee is paid and both rooms are disputed. The other reading is to accept one room and dispute the fee.
+- **Is a fee believed if it names a roommate whom no room names?** Yes, if a booking of that type was empty, since the players may have swapped. So a false fee can be paid in place of one that the hotel didn't charge.
+- **Who pays for extras and private nights in a room that's kept in the name of a player who has left?** That player, since the bill names them, though an upgrade of that room goes to the roommate who stayed. The other reading is to charge the roommate for all three.
+- **Was a room slept in if it's credited in full and also has a line at 0?** Yes, as a free room, since a hotel corrects one that way. If the line is only a tax of 0, the room wrongly counts as a free one that was given, and a fee for it is disputed.
 
 ## Rules that must always hold
 1. What the orchestra owes, what the players owe and what's disputed add up to the bill, to the cent.
@@ -36,7 +43,7 @@ SPEC.md and the tickets leave these open. Each says what the program does today.
 
 ### Corrections
 - A credit for a room or a fee needs the night and room of what it corrects, or for a fee with no room, the player. One that's larger than those charges is refused as a mistake in the input.
-- A room that's credited in full counts as not slept in, and not as a free room.
+- A room that's credited in full counts as not slept in, and not as a free room, unless it also has a line at 0.
 - Lines that are credited in full don't say who was in the room. One credit may take back several lines in a row, and several credits one line. A credit is for earlier lines with its own name and type if there are any, and one that gives neither is for the first that it fits.
 - If a room night's lines give several types, the last one that wasn't reversed counts.
 

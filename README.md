@@ -56,7 +56,8 @@ joined by `&`, `+` or `;`. `type` and `guest` may be blank. A credit is negative
 Players may trade beds and rooms, even if the bill names only one occupant of each. Where the names
 show who traded with whom, those rooms keep to those bookings, so that the trade doesn't change what
 anyone else owes. If the bill would look the same had someone else traded, the wrong players can
-still be charged for an upgrade.
+still be charged for an upgrade. A swap into other types of room, such as two twins for a triple and
+a single, can be missed unless the bill gives the types and names every occupant.
 
 Three more kinds of move are followed, night by night:
 
@@ -93,6 +94,8 @@ night's lines gathered.
 **Totals**
 
 - The orchestra's, the players' and the disputed amounts add up to the bill's lines, to the cent.
+- The orchestra and the players together never pay more of a charge than the hotel asked (leaving
+  aside credits).
 - The report begins with those totals, each beside its label. The CSV's amounts add up to the bill,
   and each party's rows to its total. Both proofs stop at the cells, before they're laid out.
 
@@ -142,11 +145,12 @@ Free rooms that the hotel failed to give are worked out after all of these, and 
 Only tested: reading the files, matching names, gathering lines into charges (apart from their
 total), which booking each room or fee gets, finding trades, splits, shared rooms and other
 regroupings and deciding which to follow, which swaps count as balanced on a night with other
-differences, how much of an upgrade players pay and which of them share a cost, private extensions,
+differences, that a room at another price than was booked is paid up to the limits above, how much
+of an upgrade players pay and which of them share a cost, private extensions, who pays for an extra,
 the report's other sections, and laying out and printing both outputs. The tests include generated
-tours with shuffled beds and generated nights with every kind of move, compared with models that
-know what really happened, outputs that are read back and added up, and four-week stays for 900
-players.
+tours with shuffled beds, generated nights with every kind of move, and generated fees, corrections
+and spellings, compared with models that know what really happened, outputs that are read back and
+added up, and four-week stays for 900 players.
 
 That a swap or a split at the booked cost changes nothing that anyone else owes is also only tested,
 by comparing generated stays with the same stays as listed. For swaps, those bills name every

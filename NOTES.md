@@ -1,27 +1,7 @@
 # Notes
 
 ## Open questions
-SPEC.md and the tickets leave these open. Each says what the program does today.
-
-- **Who asked for an upgrade?** A bill doesn't say. The players in the room pay the difference between the agreed rates, even if the hotel moved them unasked.
-- **Who pays when roommates split up and their rooms cost more than was booked?** Nobody agreed to the extra room, and the bill can't show whose idea it was, so it's disputed, unless it can take an empty booking.
-- **Which nights are the free ones?** The cheapest, both for free rooms and for unused bookings that carry no fee. That's the reading that a hotel can't argue with.
-- **Is a room in the name of a player who has left their own extension?** Not if a shared room that has lost a roommate is otherwise unaccounted for that night, and is theirs or of the same type. Hotels keep a room under one name, so the orchestra pays.
-- **What if a move changes no cost, but no room of it is unbooked or an upgrade?** If any of it would be disputed, as when two singles share an unpriced room at 200, it's followed anyway, since rule 2 comes first. The same goes for a move into as many rooms as were booked.
-- **Has a shared room traded into a split's booking?** Yes, as when roommates take two singles whose players share their twin. That stays an ordinary trade, unless the orchestra would pay more of one of their rooms, or of a charge whose booking they took, if both moves were followed.
-- **What if one room trades into a split's booking, and the split's extra room takes a third one?** The trade holds the split back, so that booking's fee can still be disputed, or its room charged to a player who has left.
-- **With several splits in a night, whose booking is needed?** They're weighed together, on the bill as it is. So all may be followed, though a trade or a fee would have held one back if it were the only one.
-- **What if two pairings fit equally well, and the night before doesn't decide?** One is taken arbitrarily, as when a player is billed for two rooms from the first night. The order of the rows can change which, and so can a split, so rule 7 holds only up to that choice.
-- **Who traded, if two groups could have?** If Ann leaves a suite for a single, and Bo and Cy each leave a single for a suite, the bill can't show which of them upgraded. "Trades" below says what decides, and after that it's arbitrary. So a swap can still move an upgrade to another player, most of all when the bill names one occupant of each room.
-- **Is a fee believed if it names a player who has traded?** Not if the bill shows where everyone slept, since the trade then fills that booking. The fee is disputed, though another booking may have been empty.
-- **Can one move pay for another?** No. A move is the rooms and bookings that names link, so a split that costs 20 more isn't balanced by another that costs 20 less.
-- **Is a swap that changes room types accepted if the bill hardly shows it?** Not always, though SPEC.md says that it's never disputed. If two twins become a triple and a single, a bill with no names has both rooms disputed, and one with no types and one name in each has the triple's extra 40 disputed. With one name in each, the swap is also read as an upgrade if someone else's single is empty with no fee, or if it spans three rooms on a night with another upgrade. Accepting these would accept overcharges and upgrades that look the same.
-- **Can someone else's saving pay for an upgrade or an overcharge?** Yes, if they cancel to the cent and the bill shows a move. A twin that's discounted by 40 pays for another player's move from a single to a twin, since a swap could look the same.
-- **Is a second room in a player's name a double charge?** Not if a booking of its type is otherwise empty, since a hotel may put a colleague's room under that name. The orchestra pays for both, even if that booking's players are named elsewhere, and they may then owe an upgrade. The other reading is to dispute every second room.
-- **What if a player is billed for two upgraded rooms and an unused fee?** The fee is paid and both rooms are disputed. The other reading is to accept one room and dispute the fee.
-- **Is a fee believed if it names a roommate whom no room names?** Yes, if a booking of that type was empty, since the players may have swapped. So a false fee can be paid in place of one that the hotel didn't charge.
-- **Who pays for extras and private nights in a room that's kept in the name of a player who has left?** That player, since the bill names them, though an upgrade of that room goes to the roommate who stayed. The other reading is to charge the roommate for all three.
-- **Was a room slept in if it's credited in full and also has a line at 0?** Yes, as a free room, since a hotel corrects one that way. If the line is only a tax of 0, the room wrongly counts as a free one that was given, and a fee for it is disputed.
+None.
 
 ## Rules that must always hold
 1. What the orchestra owes, what the players owe and what's disputed add up to the bill, to the cent.
@@ -32,8 +12,30 @@ SPEC.md and the tickets leave these open. Each says what the program does today.
 6. The orchestra doesn't pay for a player's upgrade, private night or extras, and a player doesn't pay for a room as the orchestra booked it.
 7. A split that costs exactly its booking leaves what the orchestra owes, what each player owes and what's disputed as if its players had slept as listed, unless one of its rooms is billed at 0, or an accepted fee or another room needs its booking.
 8. A swap that changes no cost leaves what the orchestra owes, what each player owes and what's disputed as if its players had slept as listed, unless the bill leaves it open who traded.
+9. A split never costs the orchestra more than the bookings that it uses.
+10. Nobody pays towards a room of the type that was booked for them because a roommate moved out.
 
 ## Other rules
+
+### Settled by the owner
+README.md gives the limits that follow from these.
+
+- The players in a room pay for its upgrade, even if the hotel moved them unasked.
+- The cheapest nights are the free ones, both for free rooms and for unused bookings that carry no fee.
+- A room in the name of a player who has left is the orchestra's, if a shared room that has lost a roommate is otherwise unaccounted for that night, and is theirs or of the same type.
+- A move that changes no cost is followed if any of it would otherwise be disputed, as when two singles share an unpriced room at 200. That includes a move into as many rooms as were booked.
+- Roommates who take two singles whose players share their twin have made an ordinary trade, unless the orchestra would pay more of one of their rooms, or of a charge whose booking they took, if both moves were followed.
+- A room that trades into a split's booking holds the split back, even if the split's extra room takes a third booking.
+- A night's splits are weighed together, on the bill as it is. So all may be followed, though a trade or a fee would have held one back if it were the only one.
+- If two pairings fit equally well and no rule here decides, one is taken arbitrarily, and the report doesn't flag it. The order of the rows can change which, and so can a split, so rule 7 holds only up to that choice. The same goes for who traded, if two groups could have.
+- A fee that names a player who has traded is disputed if the bill shows where everyone slept, since the trade then fills that booking.
+- One move can't pay for another, so a split that costs 20 more isn't balanced by one that costs 20 less.
+- A swap that changes room types isn't always accepted if the bill hardly shows it, since overcharges and upgrades look the same. That's an exception to rule 2.
+- Someone else's saving pays for an upgrade or an overcharge, if they cancel to the cent and the bill shows a move.
+- A second room in a player's name is paid if a booking of its type is otherwise empty, since a hotel may put a colleague's room under that name.
+- If a player is billed for two upgraded rooms and an unused fee, the fee is paid and both rooms are disputed.
+- A fee that names a roommate whom no room names is paid if a booking of that type was empty.
+- A room that's credited in full and also has a line at 0 was slept in, as a free room.
 
 ### Names
 - A name on the bill matches whatever its case, accents or word order, and may use initials or only a surname. It may spell out ä, ö, ü, ø and å, as in MUELLER. Misspellings don't match, and nor does MINJUN for Min-jun.
@@ -68,6 +70,11 @@ SPEC.md and the tickets leave these open. Each says what the program does today.
 - Once a move is followed, its prices don't balance any other room's.
 - A move into as many rooms as were booked isn't followed if one is billed at 0, since that's a free room and not a saving.
 - Each room of a move is reported with the bookings of the players whom it names, in the list's order. Several rooms are `balanced`, and one shared room is a `swap` or an `upgrade`.
+
+### Splits that cost more than their booking
+- Such a split is an upgrade if all its rooms have priced types, and at most one has the booked type. It's followed where one of its rooms would otherwise have no booking. If none has the booked type, it's also followed where a fee would otherwise lose its booking.
+- Each room is held to its type's agreed rate. The orchestra pays up to the booked rate: first towards a room of the booked type, and then towards the others in proportion to their held prices, with odd cents to the earlier lines. The players whom each room names share the rest of it evenly.
+- For free rooms, the split is one night at what the orchestra pays.
 
 ### Unused bookings
 - A fee needs a booking that was empty that night. If it names a player who's billed in a room, that has to be the player's own booking.

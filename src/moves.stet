@@ -1,6 +1,7 @@
 // Decides which of a night's regroupings to follow. Pairing one to one comes first, so that
 // ordinary trades stay as they are. A spread is then followed unless another charge needs its
-// bookings, and any other regrouping only mends what's still wrong.
+// bookings, and any other regrouping only mends what's still wrong. Splits that cost more than was
+// booked come last, since players pay for them.
 //
 // A room too many doesn't always show where the move was, since it may take another player's
 // booking and leave that player without. So the night is paired again around the regroupings, as a
@@ -125,14 +126,60 @@ fn have_same_items(one: [(Text, Int)], other: [(Text, Int)]) -> Bool {
 fn Tonight.regroupings_to_follow(self) -> List<Frozen<Regrouping>> {
   claim regrouping.are_among(result, @parties)
 
-  found = regrouping.find(@parties.filter(party => not @trades.has(party)))
+  found = regrouping.find(@parties.filter(party => not @trades.has(party)), @terms)
   if found.is_empty() { return [] }
+  dearer = found.filter(one => one.is_dearer_split())
+  others = found.filter(one => not one.is_dearer_split())
+
+  // A dearer split gives back the booking that its extra room took, so the rest is weighed afresh.
+  var splits = List<Frozen<Regrouping>>()
+  loop {
+    invariant are_from(splits, found)
+
+    reading = @weigh(others, @follow(copy splits))
+
+    // A split that keeps a room of the booked type has the first call on an empty booking.
+    var more =
+      @dearer_splits_to_follow(reading, dearer.filter(one => not one.keeps_a_booked_type()))
+    if more.is_empty() and dearer.any(one => one.keeps_a_booked_type()) {
+      more = @dearer_splits_to_follow(reading, dearer)
+    }
+
+    if more.is_empty() { return reading.followed }
+    splits.append(more)
+  }
+}
+
+// Those with a room that has no booking, or that has left someone else's room without one.
+fn Tonight.dearer_splits_to_follow(
+  self,
+  before: Reading,
+  candidates: [Frozen<Regrouping>],
+) -> List<Frozen<Regrouping>> {
+  claim are_from(result, candidates)
+
+  trial = @try_out(before, candidates)
+  after = trial.entries
+  left_out = positions(after).filter(at => is_left_out(before.entries[at]))
+  wanted = knock_on(left_out, after, before.entries)
+  trial.unopposed.filter(one => uses_any(one, wanted))
+}
+
+fn is_left_out(entry: Entry) -> Bool {
+  entry.charge.is_occupied_room() and entry.booking is none and entry.regrouping is none
+}
+
+// Also follows some of the regroupings that were found, none of which is a dearer split.
+fn Tonight.weigh(self, found: [Frozen<Regrouping>], take start: Reading) -> Reading {
+  claim are_from(result.followed, (old start).followed + found)
+
   resized = found.filter(one => one.extra_rooms() != 0)
 
   // Once some spreads have given back the bookings that they took, the rest is weighed afresh.
-  var reading = @follow([]), trial = @try_out(reading, resized)
+  var reading = start, trial = @try_out(reading, resized)
   loop {
-    invariant are_from(reading.followed, found) and are_from(trial.unopposed, found)
+    invariant are_from(reading.followed, (old start).followed + found)
+    invariant are_from(trial.unopposed, found)
 
     spreads = spreads_to_follow(reading.entries, trial)
     if spreads.is_empty() { break }
@@ -162,7 +209,7 @@ fn Tonight.regroupings_to_follow(self) -> List<Frozen<Regrouping>> {
     reading = @mend(reading, @try_out(reading, found))
   }
 
-  reading.followed
+  reading
 }
 
 // Weighs those of the candidates that aren't followed yet.

@@ -24,13 +24,12 @@ test "a split that costs nothing is the orchestra's" {
     """
 }
 
-test "a split that costs more is a room too many" {
+test "a split that costs more is an upgrade" {
   rows = ["3/1,101,twin,Ann Lee,room,140", "3/1,102,single,Bo Kim,room,100"]
-  expect outcome(ann_and_bo, rows) == "orchestra 140, disputed 100"
-  expect statement_of(ann_and_bo, rows).entries.map(entry => entry.finding)
-    == [:as_listed, :unbooked]
+  expect outcome(ann_and_bo, rows) == "orchestra 140, Bo Kim 100"
+  expect statement_of(ann_and_bo, rows).entries.map(entry => entry.finding) == [:upgrade, :upgrade]
   expect outcome(ann_and_bo, ["3/1,101,twin,Ann Lee,room,70.01", even_split[1]])
-    == "orchestra 70.01, disputed 70"
+    == "orchestra 140, Bo Kim 0.01"
 }
 
 test "a player who's billed twice hasn't split up" {

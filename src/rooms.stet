@@ -5,6 +5,7 @@ import ./money { Money }
 import ./pairing { Pair }
 import ./regrouping { Regrouping }
 import ./rooming { Booking, Player }
+import ./splits
 import ./terms { Terms }
 
 // Who slept in the room. If the bill names just one of the listed roommates, the others are taken
@@ -58,6 +59,10 @@ pub fn settle_regrouped(pair: Pair, regrouping: Regrouping, terms: Terms) -> Ent
   charge = pair.charge
   if regrouping.rooms.size == 1 {
     return settle_at(regrouping.rate(), pair, :swap, charge.players, terms)
+  }
+
+  if regrouping.is_dearer_split() {
+    return splits.settle(pair, regrouping.rooms, regrouping.bookings[0], terms)
   }
 
   if regrouping.is_even() { return Entry(pair, :balanced, charge.amount) }

@@ -50,7 +50,7 @@ test "an empty booking at a higher rate doesn't hide an overcharge" {
 }
 
 test "a stranger's room and a room too many are disputed" {
-  rows = ["3/1,101,twin,Ann,room,140", "3/1,102,single,Bo,room,100", "3/1,103,twin,Zed,room,140"]
+  rows = ["3/1,101,twin,Ann,room,140", "3/1,102,loft,Bo,room,100", "3/1,103,twin,Zed,room,140"]
   expect outcome(twin, rows) == "orchestra 140, disputed 240"
   expect statement_of(twin, rows).entries.map(entry => entry.finding)
     == [:as_listed, :unbooked, :stranger]

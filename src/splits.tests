@@ -1,0 +1,129 @@
+// Splits that cost more than their booking.
+import ./report
+import ./samples { outcome, statement_of }
+
+const twin: List<Str> = ["A,twin,Ann,3/1,3/2", "A,twin,Bo,3/1,3/2"]
+const triple: List<Str> = ["A,triple,Ann,3/1,3/2", "A,triple,Bo,3/1,3/2", "A,triple,Cy,3/1,3/2"]
+const two_singles: List<Str> = ["3/1,101,single,Ann,room,100", "3/1,102,single,Bo,room,100"]
+const twin_and_single: List<Str> = ["3/1,101,twin,Ann,room,140", two_singles[1]]
+
+test "roommates who take two singles share what they cost beyond the twin" {
+  expect outcome(twin, two_singles) == "orchestra 140, Ann 30, Bo 30"
+}
+
+test "each room is held to its rate, and the orchestra pays in proportion to those prices" {
+  rows = ["3/1,101,twin,Ann & Bo,room,140", "3/1,102,single,Cy,room,115"]
+  expect report.text(statement_of(triple, rows)) == """
+    The orchestra owes  180.00
+    Players owe          60.00
+    To dispute           15.00
+    The bill's total    255.00
+
+    What each player owes (the others owe nothing)
+    Player   Owes  Date        Room  Amount  For
+    Ann     17.50
+                   2027-03-01  101    17.50  upgrade to twin from booking A (triple, Ann & Bo & Cy)
+    Bo      17.50
+                   2027-03-01  101    17.50  upgrade to twin from booking A (triple, Ann & Bo & Cy)
+    Cy      25.00
+                   2027-03-01  102    25.00  upgrade to single from booking A (triple, Ann & Bo & Cy)
+
+    Charges to dispute
+    Date        Room  Guest  Lines  Billed  Disputed  Why
+    2027-03-01  102   Cy     3      115.00     15.00  the agreed rate is 100.00
+
+    """
+}
+
+test "the roommate who moves out pays, and the one who keeps the twin doesn't" {
+  expect report.text(statement_of(twin, twin_and_single)) == """
+    The orchestra owes  140.00
+    Players owe         100.00
+    To dispute            0.00
+    The bill's total    240.00
+
+    What each player owes (the others owe nothing)
+    Player    Owes  Date        Room  Amount  For
+    Bo      100.00
+                    2027-03-01  102   100.00  upgrade to single from booking A (twin, Ann & Bo)
+
+    """
+}
+
+test "what the room of the booked type leaves of its rate goes to the others" {
+  expect outcome(twin, [two_singles[1], "3/1,101,twin,Ann,room,110"]) == "orchestra 140, Bo 70"
+  expect outcome(twin, [two_singles[1], "3/1,101,twin,Ann,room,150"])
+    == "orchestra 140, Bo 100, disputed 10"
+}
+
+test "players owe nothing if only an overcharge made the split dearer" {
+  expect outcome(twin, ["3/1,101,single,Ann,room,130", "3/1,102,single,Bo,room,30"])
+    == "orchestra 130, disputed 30"
+}
+
+test "an odd cent goes to the earlier line, unless that room costs nothing" {
+  (single, suite) = ("3/1,101,single,Ann,room,100", "3/1,102,suite,Bo,room,250")
+  expect outcome(triple, [single, suite]) == "orchestra 180, Ann 48.57, Bo 121.43"
+  expect outcome(triple, [suite, single]) == "orchestra 180, Bo 121.42, Ann 48.58"
+  expect outcome(triple, ["3/1,103,single,Cy,room,0", suite, single])
+    == "orchestra 180, Bo 121.42, Ann 48.58"
+}
+
+test "a split with an unpriced room, or two of the booked type, has a room too many" {
+  expect outcome(twin, [twin_and_single[0], "3/1,102,{each("loft", "")},Bo,room,100"])
+    == "orchestra 140, disputed 100"
+  list = twin.map(row => row.replace("3/2", "3/3"))
+  rows = [twin_and_single[0], "3/2,101,twin,Ann,room,140", "3/2,102,twin,Bo,room,140"]
+  result = statement_of(list.map(row => row[..]), rows)
+  expect result.entries.map(entry => entry.finding) == [:as_listed, :as_listed, :unbooked]
+}
+
+const with_cy: List<Str> = twin + ["C,single,Cy,3/1,3/2"]
+
+test "the extra room takes an empty booking if there is one" {
+  expect outcome(with_cy, two_singles) == "orchestra 200"
+  expect outcome(with_cy, twin_and_single) == "orchestra 240"
+}
+
+test "but not one that another room needs" {
+  expect outcome(with_cy, two_singles + ["3/1,103,suite,Cy,room,250"])
+    == "orchestra 240, Ann 30, Bo 30, Cy 150"
+  list = twin + ["C,twin,Cy,2027-02-28,3/2", "C,twin,Di,2027-02-28,3/1"]
+  expect outcome(list, two_singles + ["3/1,103,twin,Di,room,140"]) == "orchestra 280, Ann 30, Bo 30"
+}
+
+test "roommates who trade with two singles owe nothing" {
+  list = with_cy + ["D,single,Di,3/1,3/2"]
+  expect outcome(list, two_singles + ["3/1,103,twin,Cy & Di,room,140"]) == "orchestra 340"
+}
+
+test "a split isn't followed if another room has traded into its booking" {
+  expect outcome(with_cy, two_singles + ["3/1,103,twin,Cy,room,140"])
+    == "orchestra 240, disputed 100"
+}
+
+test "if either of two splits could have an empty booking, it's the one that kept its twin" {
+  list = with_cy + ["D,twin,Di,3/1,3/2", "D,twin,Ed,3/1,3/2"]
+  others: List<Str> = ["3/1,103,single,Di,room,100", "3/1,104,single,Ed,room,100"]
+  expect outcome(list, each(twin_and_single + others, others + twin_and_single))
+    == "orchestra 380, Di 30, Ed 30"
+}
+
+test "a cheaper split gets back the booking that a dearer one's room had taken" {
+  list = triple + ["D,twin,Di,3/1,3/2", "D,twin,Ed,3/1,3/2"]
+  rows = [
+    "3/1,101,twin,Ann & Bo,room,140",
+    "3/1,102,single,Cy,room,100",
+    "3/1,103,single,Di,room,70",
+    "3/1,104,single,Ed,room,70",
+  ]
+  expect outcome(list, rows) == "orchestra 320, Ann 17.5, Bo 17.5, Cy 25"
+}
+
+test "for free rooms, the split is one night at what the orchestra pays" {
+  list = twin + ["C,suite,Cy,3/1,3/2"]
+  rows = two_singles + ["3/1,103,suite,Cy,room,250"]
+  expect outcome(list, rows, `"free_rooms": {"one_per": 1}`)
+    == "orchestra 250, Ann 30, Bo 30, disputed 140"
+  expect outcome(list, rows, `"free_rooms": {"one_per": 2}`) == "orchestra 390, Ann 30, Bo 30"
+}

@@ -150,7 +150,8 @@ fn Tonight.regroupings_to_follow(self) -> List<Frozen<Regrouping>> {
   }
 }
 
-// Those with a room that has no booking, or that has left someone else's room without one.
+// Those with a room that has no booking, or that has left someone else's room without one. If no
+// room has the booked type, it's enough to have taken a fee's booking.
 fn Tonight.dearer_splits_to_follow(
   self,
   before: Reading,
@@ -161,8 +162,12 @@ fn Tonight.dearer_splits_to_follow(
   trial = @try_out(before, candidates)
   after = trial.entries
   left_out = positions(after).filter(at => is_left_out(before.entries[at]))
-  wanted = knock_on(left_out, after, before.entries)
-  trial.unopposed.filter(one => uses_any(one, wanted))
+  fees = positions(after).filter(at => @is_fee_worse_off(before.entries[at], than: after[at]))
+  for_rooms = knock_on(left_out, after, before.entries)
+  for_fees = knock_on(fees, after, before.entries)
+  trial.unopposed.filter(one => {
+    uses_any(one, for_rooms) or (uses_any(one, for_fees) and not one.keeps_a_booked_type())
+  })
 }
 
 fn is_left_out(entry: Entry) -> Bool {
@@ -309,11 +314,17 @@ fn Tonight.without_needed(
 
 // A room is left with no booking, or an accepted fee with none that fits it as well.
 fn Tonight.is_ousted(self, before: Entry, trial: Entry) -> Bool {
-  had = before.booking else return false
-  if before.charge.kind == :room { return trial.booking is none }
+  if before.charge.kind == :room { return before.booking is not none and trial.booking is none }
   if before.orchestra == 0 or @waived.has(before.charge.lines[0]) { return false }
-  has = trial.booking else return true
-  pairing.fee_fit(before.charge, has, @terms) < pairing.fee_fit(before.charge, had, @terms)
+  @is_fee_worse_off(trial, than: before)
+}
+
+// Takes one charge's entries in two pairings.
+fn Tonight.is_fee_worse_off(self, entry: Entry, than: Entry) -> Bool {
+  if entry.charge.kind != :unused { return false }
+  had = than.booking else return false
+  has = entry.booking else return true
+  pairing.fee_fit(entry.charge, has, @terms) < pairing.fee_fit(entry.charge, had, @terms)
 }
 
 // A room that was no upgrade gets another booking, which covers less of it.

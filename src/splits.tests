@@ -1,5 +1,8 @@
 // Splits that cost more than their booking.
+import random
+import ./money { Money }
 import ./report
+import ./rooming { Player }
 import ./samples { outcome, statement_of }
 
 const twin: List<Str> = ["A,twin,Ann,3/1,3/2", "A,twin,Bo,3/1,3/2"]
@@ -126,4 +129,116 @@ test "for free rooms, the split is one night at what the orchestra pays" {
   expect outcome(list, rows, `"free_rooms": {"one_per": 1}`)
     == "orchestra 250, Ann 30, Bo 30, disputed 140"
   expect outcome(list, rows, `"free_rooms": {"one_per": 2}`) == "orchestra 390, Ann 30, Bo 30"
+}
+
+const half = `"unused": {"fee_percent": 50}`
+const cys_fee = "3/1,,single,Cy,unused,50"
+
+test "two singles leave a no-show's booking to its fee" {
+  terms = half + `, "free_rooms": {"one_per": 1}`
+  expect outcome(with_cy, two_singles + [cys_fee], terms) == "orchestra 190, Ann 30, Bo 30"
+}
+
+test "they do so even if the fee isn't due" {
+  terms = each("", `"unused": {"fee_percent": 50, "free_nights": 1}`)
+  expect outcome(with_cy, two_singles + [cys_fee], terms)
+    == "orchestra 140, Ann 30, Bo 30, disputed 50"
+}
+
+test "a fee makes no difference if it keeps its booking, or a room has the booked type" {
+  list = with_cy + ["D,single,Di,3/1,3/2"]
+  expect outcome(list, two_singles + [cys_fee], half) == "orchestra 250"
+  expect outcome(with_cy, twin_and_single + [cys_fee], half) == "orchestra 240, disputed 50"
+}
+
+test "a fee for the split's own booking doesn't make players pay" {
+  expect outcome(with_cy, two_singles + ["3/1,,twin,Ann,unused,70"], half)
+    == "orchestra 200, disputed 70"
+}
+
+table Room | beds: Int | cents: Int {
+  single   | 1         | 10_000
+  twin     | 2         | 14_000
+  triple   | 3         | 18_000
+  suite    | 2         | 25_000
+}
+
+// One night as it really happened: the two files, and the cents that each party should come to.
+type Model {
+  rng: random.Rng,
+  list: List<Text> = [],
+  bill: List<Text> = [],
+  orchestra: Int = 0,
+  owed: Map<Player, Int> = Map(),
+  disputed: Int = 0,
+}
+
+// Returns the players.
+fn Model.book(edit self, room: Room) -> List<Player> {
+  label = "L{@list.size}"
+  players = List.filled_by(room.beds, bed => "{label}x{bed}")
+  for player in players { @list.push("{label},{room.name},{player},3/1,3/2") }
+  players
+}
+
+// Returns the room's held price.
+fn Model.charge(edit self, room: Room, guest: Player, cents: Int) -> Int {
+  @bill.push("3/1,{100 + @bill.size},{room.name},{guest},room,{Money.units(cents)}")
+  @disputed += max(cents - room.cents, 0)
+  min(cents, room.cents)
+}
+
+// Each player takes a room of another type, except that one may keep the booked type.
+fn Model.split(edit self, booked: Room, one_stays: Bool) {
+  players = @book(booked)
+  others = Room.all.filter(room => room != booked)
+  var rooms = players.map(_ => others[@rng.below(3)])
+  if one_stays { rooms[@rng.below(rooms.size)] = booked }
+  if rooms.sum(room => room.cents - 333) <= booked.cents { rooms[0] = :triple }
+
+  var held = List<Int>()
+  for at, room in rooms {
+    held.push(@charge(room, players[at], room.cents + [0, 0, -333, 777][@rng.below(4)]))
+  }
+
+  // The ticket's words, a cent at a time.
+  first = List.filled_by(rooms.size, at => if rooms[at] == booked { held[at] } else { 0 })
+  (left, weight) = (booked.cents - first.sum(), held.sum() - first.sum())
+  var paid = List.filled_by(rooms.size, at => first[at] + left * (held[at] - first[at]) / weight)
+  for at, player in players {
+    if paid.sum() < booked.cents and rooms[at] != booked { paid[at] += 1 }
+    if paid[at] < held[at] { @owed[player] = held[at] - paid[at] }
+  }
+
+  @orchestra += booked.cents
+}
+
+type Story = splits | stays | overcharged | no_show
+
+// No booking is left empty without a fee. Fees hold their own against a split only if it keeps no
+// room of the booked type, so a night has fees or such splits.
+test "dearer splits are divided as the ticket says, whatever else happens that night" (
+  stories: List<(Room, Story)>,
+  has_fees: Bool,
+  seed: u64,
+) {
+  var model = Model { rng: random.new(seed) }
+  for (room, story) in stories.first_items(12) {
+    match story {
+      :splits if room.beds > 1 => model.split(room, not has_fees and model.rng.below(2) == 0)
+      :no_show if has_fees => {
+        model.bill.push("3/1,,{room.name},{model.book(room)[0]},unused,{room.cents / 200}")
+        model.orchestra += room.cents / 2
+      }
+      else => {
+        cents = room.cents + if story == :overcharged { 1 } else { 0 }
+        model.orchestra += model.charge(room, model.book(room)[0], cents)
+      }
+    }
+  }
+
+  model.rng.shuffle(edit model.list)
+  result = statement_of(model.list.map(row => row[..]), model.bill.map(row => row[..]), half)
+  expect (result.orchestra().units, result.disputed().units) == (model.orchestra, model.disputed)
+  expect Map.of_pairs(result.players().map((player, owes) => (player, owes.units))) == model.owed
 }

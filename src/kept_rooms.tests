@@ -1,5 +1,8 @@
 // Rooms that the hotel keeps in the name of a roommate who isn't there.
-import ./samples { outcome }
+import random
+import ./money { Money }
+import ./rooming { Player }
+import ./samples { outcome, statement_of }
 
 const ann_leaves: List<Str> = ["A,twin,Ann,3/1,3/2", "A,twin,Bo,3/1,3/4"]
 
@@ -21,4 +24,42 @@ test "and for those before the other arrives" {
   list = ["A,twin,Ann,3/3,3/4", "A,twin,Bo,3/2,3/4"]
   extras = ["3/2,101,,Ann,extra,12", "3/3,101,,Ann,extra,8"]
   expect outcome_of(list, anns_twin(1, 3), extras) == "orchestra 280, Bo 152, Ann 8"
+}
+
+data Visit { player: Player, arrive: Int, depart: Int }
+
+// Three roommates are all there on the 4th, and come and go as they like. Their room is in the
+// first one's name, for any private nights too, and has an extra on each day and the last morning.
+test "only those who have the room pay for it, whoever's name it's in" (seed: u64) {
+  var rng = random.new(seed)
+  visits = ["Ann", "Bo", "Cy"].map(player => {
+    Visit { player, arrive: 3 + rng.below(2), depart: 5 + rng.below(3) }
+  })
+
+  first_booked = visits.map(visit => visit.arrive).min() else panic("there are three")
+  last_booked = (visits.map(visit => visit.depart).max() else panic("there are three")) - 1
+  (first, last) = (first_booked - rng.below(3), last_booked + rng.below(3))
+  var rows = List<Text>(), owed = Map<Player, Money>()
+  for day in first..=last + 1 {
+    // The players of the nearest booked night have the room.
+    nearest = day.clamp(first_booked, last_booked)
+    there = visits.filter(visit => visit.arrive <= nearest < visit.depart).map(one => one.player)
+    payers: List<Player> = if there.has("Ann") { ["Ann"] } else { there }
+    if day <= last { rows.push("3/{day},101,triple,Ann,room,180") }
+    if day <= last and day != nearest { add_shares(edit owed, 180, payers) }
+
+    rows.push("3/{day},{["101,,Ann", ",,Ann", "101,,"][rng.below(3)]},extra,{2 << day}")
+    add_shares(edit owed, 2 << day, if day == visits[0].depart { ["Ann"] } else { payers })
+  }
+
+  rng.shuffle(edit rows)
+  list = visits.map(visit => "A,triple,{visit.player},3/{visit.arrive},3/{visit.depart}")
+  result = statement_of(list.map(row => row[..]), rows.map(row => row[..]))
+  expect (result.players(), result.disputed()) == (owed, 0)
+}
+
+fn add_shares(edit owed: Map<Player, Money>, amount: Int, payers: [Player]) {
+  for payer in payers {
+    owed.get_or_insert(payer, 0) += Money.units(100 * amount / payers.size)
+  }
 }

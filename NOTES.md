@@ -54,8 +54,13 @@ README.md gives the limits that follow from these.
 - Another type of room at exactly the booked rate is accepted. At any other price it's held to its own agreed rate, or to the booked rate if the terms don't price it.
 - Among rooms that are paired one to one, a higher price is balanced by lower ones only if they cancel to the cent, across the whole night, across all its rooms of another type than was booked, or between two rooms, and the bill shows a move in one of them.
 - Roommates share an upgrade evenly. If the bill names only one, the listed roommates count too, unless it names them in another room. Odd cents go to those named first.
-- A private extension has to be joined to the player's listed stay by an unbroken run of billed nights, or it's disputed. A night counts if the bill names the player, or has that room with no name or in the name of anyone whose listed stay overlaps theirs. The players whom the bill names pay for it, up to the agreed rate, and for one room a night.
+- A private extension has to be joined to the player's listed stay by an unbroken run of billed nights, or it's disputed. A night counts if the bill names the player, or has that room with no name or in the name of anyone whose listed stay overlaps theirs. The players whom the bill names pay for it, unless the room is only kept in their name, up to the agreed rate, and for one room a night.
 - Only booked rooms that were slept in earn free rooms. Free rooms that weren't given come off the orchestra's total and are disputed. A credit beyond the terms is kept.
+
+### Rooms kept in an absent roommate's name
+- If a booked room is billed only in the name of a roommate who has left or hasn't yet arrived, that day's extras in that name go evenly to the roommates who are there. So do private nights in that room and name that run on from such a night or lead up to one, with their extras, and the extras of the morning when the room is given up or leaves that name.
+- Extras dated on the named player's own day of departure stay theirs. So do those that aren't posted to that room, on a day when the player is on the list or is billed for another room.
+- Only roommates on the list count, and one whom the bill names in another room isn't there. With none there, the named player pays.
 
 ### Trades
 - Players have traded if their rooms are at the agreed rates, name nobody else on the list and none of them twice, and match their bookings one to one in price. Those rooms and bookings then stand for nothing else, even if a fee names one of the players.

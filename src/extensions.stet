@@ -1,6 +1,7 @@
 // Private extensions: nights that a player adds before or after the stay that the orchestra booked.
 import ./bill { Charge }
 import ./entry { Entry, share_evenly }
+import ./kept_rooms { KeptRooms }
 import ./money { Rate }
 import ./pairing { Pair }
 import ./presence { Presence }
@@ -11,10 +12,15 @@ pub data Extension { players: List<Player>, booked_rate: Rate }
 
 // Takes one night's pairs, and returns its extensions by room number. A player pays for one room at
 // most, since a second is likelier to be a double charge.
-pub fn find(pairs: [Pair], list: RoomingList, presence: Presence) -> Map<Text, Extension> {
+pub fn find(
+  pairs: [Pair],
+  kept: KeptRooms,
+  list: RoomingList,
+  presence: Presence,
+) -> Map<Text, Extension> {
   var by_room = Map<Text, Extension>(), housed = Set<Player>()
   for pair in pairs.filter(pair => pair.charge.is_occupied_room() and pair.booking is none) {
-    for player in pair.charge.players {
+    for player in kept.sleepers(pair.charge) {
       stay = extended_stay(player, pair.charge, list, presence) else continue
       if not housed.add(player) { continue }
       by_room.get_or_insert(pair.charge.room, Extension {

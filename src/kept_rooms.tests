@@ -63,3 +63,49 @@ fn add_shares(edit owed: Map<Player, Money>, amount: Int, payers: [Player]) {
     owed.get_or_insert(payer, 0) += Money.units(100 * amount / payers.size)
   }
 }
+
+test "an extra in both names is the roommate's, and one in the roommate's name stays so" {
+  extra = "3/3,101,,{each("Ann & Bo", "Bo")},extra,12"
+  expect outcome_of(ann_leaves, anns_twin(1, 3), [extra]) == "orchestra 420, Bo 12"
+}
+
+test "a private night is the roommate's though the bill has a gap since the other left" {
+  expect outcome_of(ann_leaves, anns_twin(3, 4), []) == "orchestra 140, Bo 140"
+}
+
+test "a private night is hers if it's in another room, or the roommate has one of his own" {
+  own: List<Str> = ["3/3,102,single,Ann,room,100", "3/3,{each("102", "")},,Ann,extra,7"]
+  expect outcome_of(ann_leaves, anns_twin(1, 3), own + ["3/3,101,,Ann,extra,12"])
+    == "orchestra 420, Ann 107, Bo 12"
+  expect outcome_of(ann_leaves, anns_twin(1, 4), ["3/4,102,single,Bo,room,100"])
+    == "orchestra 420, Ann 140, Bo 100"
+}
+
+test "the morning after is the roommate's if the room leaves her name, and the next is hers" {
+  next = "3/3,101,twin,{each("Bo", "")},room,140"
+  extras: List<Str> = ["3/3,101,,Ann,extra,12", "3/4,101,,Ann,extra,5"]
+  expect outcome_of(ann_leaves, anns_twin(1, 2), extras + [next]) == "orchestra 420, Bo 12, Ann 5"
+}
+
+test "on the day that she arrives, only the extras of a room that's given up are his" {
+  list = ["A,twin,Ann,3/2,3/3", "A,twin,Bo,3/1,3/3"]
+  extras: List<Str> = ["3/2,101,,Ann,extra,12", "3/2,,,Ann,extra,5"]
+  expect outcome_of(list, anns_twin(1, 1), extras + ["3/2,101,twin,Bo,room,140"])
+    == "orchestra 280, Ann 17"
+  expect outcome_of(list, anns_twin(1, 1), extras + ["3/2,102,twin,Bo,room,140"])
+    == "orchestra 280, Bo 12, Ann 5"
+}
+
+test "a player who has only moved to another booking hasn't left" {
+  list = ann_leaves + ["B,twin,Ann,3/2,3/4", "B,twin,Cy,3/2,3/4"]
+  more = ["3/3,102,twin,Cy,room,140", "3/3,101,,Ann,extra,12"]
+  expect outcome_of(list, anns_twin(3, 3), more) == "orchestra 280, Ann 12"
+}
+
+test "someone who shares an extra with her pays no more or less for her absence" {
+  list = [
+    "A,triple,Ann,3/1,3/2", "A,triple,Bo,3/1,3/4", "A,triple,Cy,3/1,3/4", "B,single,Di,3/3,3/4",
+  ]
+  rows = ["3/3,101,triple,Ann,room,180", "3/3,,,Ann & Di,extra,12.02"]
+  expect outcome(list, rows) == "orchestra 180, Bo 3.01, Cy 3, Di 6.01"
+}

@@ -11,6 +11,7 @@ part proofs/moves
 import graph
 import ./bill { Charge }
 import ./entry { Entry }
+import ./kept_rooms { KeptRooms }
 import ./night
 import ./pairing { Pair }
 import ./presence { Presence }
@@ -46,6 +47,21 @@ spec fn are_from(chosen: [Frozen<Regrouping>], all: [Frozen<Regrouping>]) -> Boo
   every one in chosen { all.has(one) }
 }
 
+pub spec fn are_pairs_of(pairs: [Pair], charges: [Charge], bookings: [Booking]) -> Bool {
+  pairs.size == charges.size
+    and (every at in 0..charges.size { pairs[at].charge == charges[at] })
+    and pairing.has_distinct_bookings(pairs)
+    and pairing.keeps_regroupings_apart(pairs)
+    and pairing.leaves_no_room_out(pairs, charges, bookings)
+    and (every pair in pairs {
+      (if pair.booking is some(booking) { bookings.has(booking) })
+        and if pair.regrouping is some(one) {
+          every booking in one.bookings { bookings.has(booking) }
+        }
+    })
+    and if rules.has_the_booked_rooms(charges, bookings) { pairing.costs_as_booked(pairs) }
+}
+
 // Takes one night's bookings and charges, and returns a pair for each charge, in the same order. It
 // leaves the pairs that settle tomorrow's ties in `last_night`.
 pub fn pair_night(
@@ -58,18 +74,7 @@ pub fn pair_night(
   terms: Terms,
 ) -> List<Pair> {
   proved require bookings.all_distinct(booking => booking.room)
-  claim result.size == charges.size
-  claim every at in 0..charges.size { result[at].charge == charges[at] }
-  claim pairing.has_distinct_bookings(result) and pairing.keeps_regroupings_apart(result)
-  claim pairing.leaves_no_room_out(result, charges, bookings)
-  claim every pair in result {
-    (if pair.booking is some(booking) { bookings.has(booking) })
-      and if pair.regrouping is some(one) {
-        every booking in one.bookings { bookings.has(booking) }
-      }
-  }
-
-  claim if rules.has_the_booked_rooms(charges, bookings) { pairing.costs_as_booked(result) }
+  claim are_pairs_of(result, charges, bookings)
 
   by_score = pairing.pair(bookings, charges, last_night, terms)
   proof booked_rooms_fill_the_bookings(by_score, charges, bookings)
@@ -276,7 +281,9 @@ fn Tonight.follow(self, take followed: List<Frozen<Regrouping>>) -> Reading {
 
   pairs =
     pairing.pair_around(followed, @bookings, @charges, @one_to_one, @last_night, @terms, @trades)
-  Reading { followed, entries: night.settle(pairs, @list, @presence, @terms) }
+
+  // Kept rooms aren't known until every night is paired, and only say which players pay.
+  Reading { followed, entries: night.settle(pairs, KeptRooms(), @list, @presence, @terms) }
 }
 
 // Whether a room calls for a regrouping, given what it would be in the trial.

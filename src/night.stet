@@ -5,6 +5,7 @@ import ./entry { Entry }
 import ./extensions { Extension }
 import ./extras
 import ./fees
+import ./kept_rooms { KeptRooms }
 import ./pairing { Pair }
 import ./presence { Presence }
 import ./rooming { Player, RoomingList }
@@ -18,10 +19,18 @@ type Night {
   occupied: Set<Text>,  // The numbers of the rooms that were slept in.
   named: Set<Player>,   // The players whom the bill names in a room.
   extensions: Map<Text, Extension>,
+  kept: read KeptRooms,
+  list: read RoomingList,
 }
 
 // Returns an entry for each pair, in the same order.
-pub fn settle(pairs: [Pair], list: RoomingList, presence: Presence, terms: Terms) -> List<Entry> {
+pub fn settle(
+  pairs: [Pair],
+  kept: KeptRooms,
+  list: RoomingList,
+  presence: Presence,
+  terms: Terms,
+) -> List<Entry> {
   claim result.size == pairs.size
   claim every at in 0..pairs.size {
     result[at].charge == pairs[at].charge
@@ -50,7 +59,9 @@ pub fn settle(pairs: [Pair], list: RoomingList, presence: Presence, terms: Terms
   night = Night {
     occupied: Set.of(occupied.map(pair => pair.charge.room)),
     named: Set.of(occupied.flat_map(pair => pair.charge.players)),
-    extensions: extensions.find(pairs, list, presence),
+    extensions: extensions.find(pairs, kept, list, presence),
+    kept,
+    list,
   }
 
   cost_neutral = swaps.cost_neutral_rooms(pairs)
@@ -97,7 +108,7 @@ fn Night.settle(
     :room => @settle_room(pair, is_cost_neutral, terms)
     :unused => fees.settle(pair, @occupied, @named, terms)
     :free => Entry(pair, :free, orchestra: pair.charge.amount)
-    :extra => extras.settle(pair, presence)
+    :extra => extras.settle(pair, @kept, @list, presence)
     :group => Entry(pair, :group, orchestra: pair.charge.amount)
   }
 }

@@ -20,6 +20,11 @@ pub type Pair {
 }
   claim if @regrouping is some(one) { one.rooms.has(@charge) }
 
+// It's a room that was slept in, and stands for no booking.
+pub fn Pair.is_left_out(self) -> Bool {
+  @charge.is_occupied_room() and @booking is none and @regrouping is none
+}
+
 pub spec fn has_distinct_bookings(pairs: [Pair]) -> Bool {
   every later in 0..pairs.size {
     every earlier in 0..later {

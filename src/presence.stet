@@ -4,7 +4,7 @@ import ./bill { Charge }
 import ./rooming { Player }
 
 pub type Presence {
-  named: Set<(DayNumber, Player)> = Set(),
+  named: Map<(DayNumber, Player), Int> = Map(),
   rooms: Map<(DayNumber, Text), Guests> = Map(),
 }
 
@@ -19,7 +19,7 @@ pub fn Presence.new(charges: [Charge]) -> Presence {
       is_unnamed: charge.guests.is_empty(),
     }
 
-    for player in charge.players { presence.named.add((day, player)) }
+    for player in charge.players { presence.named.increment((day, player)) }
   }
 
   presence
@@ -27,6 +27,15 @@ pub fn Presence.new(charges: [Charge]) -> Presence {
 
 pub fn Presence.is_named(self, player: Player, night: Date) -> Bool {
   @named.has((night.day_number(), player))
+}
+
+// How many rooms are billed in the player's name that night.
+pub fn Presence.times_named(self, player: Player, night: Date) -> Int {
+  @named.get((night.day_number(), player)) else 0
+}
+
+pub fn Presence.named_in(self, room: Str, night: Date) -> List<Player> {
+  @rooms.get((night.day_number(), room))?.players else []
 }
 
 // A night counts if the bill has the player's name, or has the room under a companion's or none.
@@ -54,5 +63,5 @@ pub fn Presence.is_billed_throughout(
 pub fn Presence.holders(self, room: Str, date: Date) -> List<Player> {
   if @rooms.get((date.day_number(), room)) is some(guests) { return guests.players }
   day_before = date.plus_days(-1) else return []
-  @rooms.get((day_before.day_number(), room))?.players else []
+  @named_in(room, day_before)
 }

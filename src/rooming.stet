@@ -76,6 +76,14 @@ fn check_compatible(stay: Stay, earlier: Stay) {
 
 pub fn RoomingList.players(self) -> List<Player> { Set.of(@stays.map(stay => stay.player)).keys() }
 
+pub fn RoomingList.has(self, player: Player, night: Date) -> Bool {
+  @stays.any(stay => stay.player == player and stay.covers(night))
+}
+
+pub fn RoomingList.departs(self, player: Player, date: Date) -> Bool {
+  @stays.any(stay => stay.player == player and stay.depart == date)
+}
+
 // The players who are in the hotel during that stay, any of whom may have shared its player's room.
 pub fn RoomingList.companions(self, stay: Stay) -> Set<Player> {
   Set.of(@stays.filter(other => other.overlaps(stay)).map(other => other.player))

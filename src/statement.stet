@@ -6,6 +6,7 @@ import ./bill { Charge, Line }
 import ./entry { Entry }
 import ./fees
 import ./free_rooms { Account }
+import ./kept_rooms { KeptRooms }
 import ./money { Money }
 import ./moves
 import ./night
@@ -95,8 +96,11 @@ fn settle_stay(
   claim every entry in result { rules.pays_whats_due(entry, terms) }
   claim rules.gives_the_free_nights(result, list.room_nights(), terms)
 
-  var entries = List<Entry>(), last_night = List<Pair>()
   nights = charges.group_by(charge => charge.night)
+  paired = pair_nights(nights.entry_list(), waived, list, presence, terms)
+  kept = kept_rooms.find(paired, list, presence)
+
+  var entries = List<Entry>()
   proof sum_by_groups(charges, charge => charge.night, nights, charge => charge.amount.units)
   for at, group in nights.entry_list() {
     invariant entries.sum(entry => entry.charge.amount)
@@ -112,7 +116,7 @@ fn settle_stay(
     invariant every entry in entries { rules.stands_for_whats_booked(entry, list) }
 
     date = group.key
-    settled = settle_night(date, group.value, edit last_night, waived, list, presence, terms)
+    settled = settle_night(date, group.value, paired[at], kept, list, presence, terms)
     proof adding_a_night(entries, settled, date, charges, list)
     entries.append(settled)
   }
@@ -123,17 +127,49 @@ fn settle_stay(
   entries
 }
 
-// Leaves the pairs that settle tomorrow's ties in `last_night`.
+fn pair_nights(
+  nights: [MapEntry<Date, List<Charge>>],
+  waived: Set<Int>,
+  list: RoomingList,
+  presence: Presence,
+  terms: Terms,
+) -> List<List<Pair>> {
+  claim result.size == nights.size
+  claim every at in 0..nights.size {
+    is_paired(nights[at].key, nights[at].value, result[at], list)
+  }
+
+  var paired = List<List<Pair>>(), last_night = List<Pair>()
+  for at, group in nights {
+    invariant paired.size == at
+    invariant every done in 0..at {
+      is_paired(nights[done].key, nights[done].value, paired[done], list)
+    }
+
+    bookings = list.bookings_on(group.key)
+    paired.push(
+      moves.pair_night(bookings, group.value, edit last_night, waived, list, presence, terms)
+    )
+  }
+
+  paired
+}
+
+spec fn is_paired(date: Date, charges: [Charge], pairs: [Pair], list: RoomingList) -> Bool {
+  if list.bookings_on(date) returns bookings { moves.are_pairs_of(pairs, charges, bookings) }
+}
+
 fn settle_night(
   date: Date,
   charges: [Charge],
-  edit last_night: List<Pair>,
-  waived: Set<Int>,
+  pairs: [Pair],
+  kept: KeptRooms,
   list: RoomingList,
   presence: Presence,
   terms: Terms,
 ) -> List<Entry> {
   proved require every charge in charges { charge.night == date }
+  proved require is_paired(date, charges, pairs, list)
   claim result.sum(entry => entry.charge.amount) == charges.sum(charge => charge.amount)
   claim every entry in result { entry.charge.night == date }
   claim rules.no_room_is_both(result) and rules.no_booking_is_shared(result)
@@ -151,9 +187,8 @@ fn settle_night(
     rules.keeps_night_rules(rules.rooms_on(result, date), charges, booked)
   }
 
-  bookings = list.bookings_on(date)
-  pairs = moves.pair_night(bookings, charges, edit last_night, waived, list, presence, terms)
-  entries = night.settle(pairs, list, presence, terms)
+  spec bookings = list.bookings_on(date)
+  entries = night.settle(pairs, kept, list, presence, terms)
   proof no_room_is_left_out(pairs, entries, charges, bookings, date)
   proof even_swap_is_accepted(pairs, entries, date)
   prove rules.rooms_on(entries, date).sum(room => rules.paid_above_booking(room))

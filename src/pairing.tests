@@ -68,3 +68,17 @@ test "a player who's present gets a booking that the assignment left empty, or g
   house_the_present(edit holders, charges, [:fee, :present, :present])
   expect holders == [2, 1]
 }
+
+// The line numbers of the charges that are disputed.
+fn disputed_lines(list_rows: [Str], bill_rows: [Str]) -> List<Int> {
+  entries = statement_of(list_rows, bill_rows, `"unused": {"fee_percent": 50}`).entries
+  entries.filter(entry => entry.disputed != 0).map(entry => entry.charge.lines[0])
+}
+
+test "of a double charge, the dearer room is disputed, and at equal prices the later line" {
+  list = ["A,single,Ann,3/1,3/2"]
+  (cheaper, dearer) = ("3/1,101,single,Ann,room,90", "3/1,102,single,Ann,room,100")
+  expect disputed_lines(list, [cheaper, dearer]) == [3]
+  expect disputed_lines(list, [dearer, cheaper]) == [2]
+  expect disputed_lines(list, [dearer, "3/1,101,single,Ann,room,100"]) == [3]
+}

@@ -1,3 +1,4 @@
+import random
 import ./samples { bill_of, list_of, march, plain_terms, statement_of }
 
 const stays: List<Str> = [
@@ -81,4 +82,70 @@ test "of a double charge, the dearer room is disputed, and at equal prices the l
   expect disputed_lines(list, [cheaper, dearer]) == [3]
   expect disputed_lines(list, [dearer, cheaper]) == [2]
   expect disputed_lines(list, [dearer, "3/1,101,single,Ann,room,100"]) == [3]
+}
+
+// What the hotel bills more than once.
+type Doubled = booked_room | upgrade | kept_room | private_night | fee
+
+// A bill line, and the lines with the same subject that compete with it.
+data Posting { row: Text, subject: Int, price: Int }
+
+// Each subject has its own player and one booking, which all its lines fit equally well.
+test "whatever is billed more than once, only the cheapest is paid, or the first of those" (
+  subjects: List<Doubled>,
+  seed: u64,
+) {
+  var rng = random.new(seed), list = List<Text>(), postings = List<Posting>()
+  for subject, doubled in subjects.first_items(6) {
+    has_left = doubled is :kept_room | :private_night
+    room_type = if doubled == :fee {
+      "triple"
+    } else if doubled == :kept_room {
+      "twin"
+    } else {
+      "single"
+    }
+
+    list.push("L{subject},{room_type},P{subject},3/1,3/{if has_left { 2 } else { 3 }}")
+    if doubled == :kept_room { list.push("L{subject},twin,Q{subject},3/1,3/3") }
+    for _ in 0..2 + rng.below(2) {
+      price = (if doubled == :upgrade { 230 } else { 70 }) + 10 * rng.below(3)
+      shown = if doubled == :upgrade { "suite" } else { room_type }
+      kind = if doubled == :fee { "unused" } else { "room" }
+      row = "3/2,{100 + postings.size},{shown},P{subject},{kind},{price}"
+      postings.push(Posting { row, subject, price })
+    }
+  }
+
+  rng.shuffle(edit postings)
+  too_many = List.filled_by(postings.size, at => at).filter(at => {
+    rivals = postings.filter(other => other.subject == postings[at].subject)
+    rivals.sorted_by(other => other.price)[0] != postings[at]
+  })
+
+  expect disputed_lines(list.map(row => row[..]), postings.map(posting => posting.row[..]))
+    == too_many.map(at => at + 2)
+}
+
+test "so it is with rooms or fees that name nobody" {
+  start = each("single,,room", "single,,unused")
+  prices = [each(40, 50), each(40, 50)]
+  rows = [0, 1].map(at => "3/1,{101 + at},{start},{prices[at]}")
+  expect disputed_lines(["A,single,Ann,3/1,3/2"], rows.map(row => row[..]))
+    == [if prices[0] > prices[1] { 2 } else { 3 }]
+}
+
+test "if an empty booking can take one of several second rooms, the dearest is still disputed" {
+  list = ["A,single,Ann,3/1,3/2", "B,single,Bo,3/1,3/2", "C,single,Cy,3/1,3/2"]
+  var left = [("Ann", 90), ("Ann", 100), ("Bo", 95), ("Bo", 98)].map(room => room)
+  rooms = List.filled_by(4, _ => left.remove(each(0..left.size)))
+  rows = rooms.map(((guest, price)) => "3/1,{price},single,{guest},room,{price}")
+  expect statement_of(list, rows.map(row => row[..])).disputed() == 100
+}
+
+test "two rooms that were both paid last night are still told apart by their prices" {
+  list = ["A,single,Ann,3/1,3/3", "B,single,Bo,3/1,3/2"]
+  prices = each([90, 100], [100, 90])
+  rows = [1, 2].flat_map(day => prices.map(price => "3/{day},{price},single,Ann,room,{price}"))
+  expect statement_of(list, rows.map(row => row[..])).disputed() == 100
 }

@@ -11,7 +11,7 @@ import ./terms { Terms }
 pub data Extension { players: List<Player>, booked_rate: Rate }
 
 // Takes one night's pairs, and returns its extensions by room number. A player pays for one room at
-// most, since a second is likelier to be a double charge.
+// most, and that's the cheapest, since a second is likelier to be a double charge.
 pub fn find(
   pairs: [Pair],
   kept: KeptRooms,
@@ -19,7 +19,8 @@ pub fn find(
   presence: Presence,
 ) -> Map<Text, Extension> {
   var by_room = Map<Text, Extension>(), housed = Set<Player>()
-  for pair in pairs.filter(pair => pair.charge.is_occupied_room() and pair.booking is none) {
+  unbooked = pairs.filter(pair => pair.charge.is_occupied_room() and pair.booking is none)
+  for pair in unbooked.sorted_by(pair => pair.charge.amount) {
     for player in kept.sleepers(pair.charge) {
       stay = extended_stay(player, pair.charge, list, presence) else continue
       if not housed.add(player) { continue }

@@ -123,6 +123,15 @@ table score(standing: Standing, evidence: Evidence) -> u32 {
 
 const top_score: u32 = 1_000_003
 
+// How far each pair's score is below the top. There's a row for each charge, and a column for each
+// booking that isn't set aside.
+data Costs { cells: List<u32>, columns: Size }
+
+// Having no booking costs as much as a pair that's forbidden.
+fn Costs.of(self, row: Int, column: u32?) -> Int {
+  if column is some(at) { @cells[row * @columns + at] } else { top_score }
+}
+
 // Takes one night's bookings and charges, and returns a pair for each charge, in the same order.
 // The trades' rooms and bookings are kept to each other, and the regroupings' are set aside.
 pub fn pair(
@@ -150,7 +159,9 @@ pub fn pair(
   bookings = outside(booked, regrouped)
   standings = standings_of(charges, regrouped, booked)
   costs = costs_of(charges, standings, bookings, booked, earlier_pairs, terms, trades)
-  var holders = best_holders(costs, charges.size, bookings.size)
+  var proposed = graph.min_cost_assignment(charges.size, bookings.size, costs.cells)
+  favor_the_cheaper(edit proposed, costs, charges, standings)
+  var holders = holders_of(proposed, costs)
   house_the_present(edit holders, charges, standings)
   pairs = List.filled_by(charges.size, row => Pair {
     charge: charges[row],
@@ -189,17 +200,52 @@ spec fn are_holders(holders: [Int?], rows: Int) -> Bool {
 }
 
 // A booking has a place for one charge only, so it can't stand for two, whatever is proposed.
-fn best_holders(costs: [u32], rows: Int, columns: Int) -> List<Int?> {
-  claim result.size == columns and are_holders(result, rows)
+fn holders_of(proposed: [u32?], costs: Costs) -> List<Int?> {
+  claim result.size == costs.columns and are_holders(result, proposed.size)
 
   var holders = List<Int?>()
-  holders.grow_to(columns, none)
-  for row, proposed in graph.min_cost_assignment(rows, columns, costs) {
-    column = proposed else continue
-    if costs[row * columns + column] != top_score { holders[column] = row }
+  holders.grow_to(costs.columns, none)
+  for row, place in proposed {
+    column = place else continue
+    if costs.of(row, column) != top_score { holders[column] = row }
   }
 
   holders
+}
+
+// Takes each charge's column. Where two charges may be one that was billed twice, and could change
+// places for the same total score, the cheaper gets the better place, or at equal prices the first.
+fn favor_the_cheaper(
+  edit proposed: [u32?],
+  costs: Costs,
+  charges: [Charge],
+  standings: [Standing],
+) {
+  rows = List
+    .filled_by(charges.size, row => row)
+    .filter(row => standings[row] is not :present | :excluded)
+    .sorted_by(row => charges[row].amount)
+  loop {
+    var is_settled = true
+    for rank, dear in rows {
+      for cheap in rows[..rank] {
+        if standings[cheap] != standings[dear] { continue }
+        gain = costs.of(cheap, proposed[cheap]) - costs.of(cheap, proposed[dear])
+        loss = costs.of(dear, proposed[cheap]) - costs.of(dear, proposed[dear])
+        if gain <= 0 or gain != loss { continue }
+
+        // Of two absent players' rooms, the one that's left out is an extension and not a double.
+        if standings[dear] == :off_list and charges[cheap].players != charges[dear].players {
+          continue
+        }
+
+        proposed.swap(cheap, dear)
+        is_settled = false
+      }
+    }
+
+    if is_settled { return }
+  }
 }
 
 // A player who's present gets any booking that no room has. The scores already see to that, but
@@ -285,8 +331,7 @@ fn times_named(charges: [Charge]) -> Map<Player, Int> {
   counts
 }
 
-// There's a row for each charge, and a column for each of `bookings`. `booked` also has those that
-// are set aside.
+// `booked` also has the bookings that are set aside.
 fn costs_of(
   charges: [Charge],
   standings: [Standing],
@@ -295,13 +340,13 @@ fn costs_of(
   earlier_pairs: [Pair],
   terms: Terms,
   trades: Trades,
-) -> List<u32> {
+) -> Costs {
   var labels_before = Map<Text, Text>()
   for earlier in earlier_pairs.filter(earlier => earlier.charge.is_occupied_room()) {
     if earlier.booking is some(booking) { labels_before[earlier.charge.room] = booking.room }
   }
 
-  var costs = List<u32>()
+  var cells = List<u32>()
   for row, charge in charges {
     label_before = labels_before.get(charge.room)
     fee_type = type_of_fee(charge, booked, terms)
@@ -310,11 +355,11 @@ fn costs_of(
         and not (fee_type is some(meant) and is_for_another_type(charge, meant, booking, terms))
       standing = if is_allowed { standings[row] } else { :excluded }
       is_continued = label_before == booking.room
-      costs.push(top_score - score_pair(charge, standing, booking, is_continued, terms))
+      cells.push(top_score - score_pair(charge, standing, booking, is_continued, terms))
     }
   }
 
-  costs
+  Costs { cells, columns: bookings.size }
 }
 
 // The type of room that a fee says it's for, or else that was booked for a player whom it names.

@@ -84,8 +84,16 @@ test "of a double charge, the dearer room is disputed, and at equal prices the l
   expect disputed_lines(list, [dearer, "3/1,101,single,Ann,room,100"]) == [3]
 }
 
-// What the hotel bills more than once.
-type Doubled = booked_room | upgrade | kept_room | private_night | fee
+// What the hotel bills more than once on the 2nd. None is billed as a type that another has booked
+// that night. The kept room is in the name of a player who comes later, and isn't joined to their
+// stay, since a second room would then be their private night.
+table Doubled   | booked: Str | dates: Str | billed: Str | kind: Str | least: Int {
+  booked_room   | "single"    | "3/1,3/3"  | "single"    | "room"    | 70
+  other_type    | "triple"    | "3/1,3/3"  | "loft"      | "room"    | 150
+  kept_room     | "twin"      | "3/4,3/5"  | "twin"      | "room"    | 70
+  private_night | "single"    | "3/1,3/2"  | "single"    | "room"    | 70
+  fee           | "suite"     | "3/1,3/3"  | "suite"     | "unused"  | 70
+}
 
 // A bill line, and the lines with the same subject that compete with it.
 data Posting { row: Text, subject: Int, price: Int }
@@ -97,22 +105,11 @@ test "whatever is billed more than once, only the cheapest is paid, or the first
 ) {
   var rng = random.new(seed), list = List<Text>(), postings = List<Posting>()
   for subject, doubled in subjects.first_items(6) {
-    has_left = doubled is :kept_room | :private_night
-    room_type = if doubled == :fee {
-      "triple"
-    } else if doubled == :kept_room {
-      "twin"
-    } else {
-      "single"
-    }
-
-    list.push("L{subject},{room_type},P{subject},3/1,3/{if has_left { 2 } else { 3 }}")
-    if doubled == :kept_room { list.push("L{subject},twin,Q{subject},3/1,3/3") }
+    list.push("L{subject},{doubled.booked},P{subject},{doubled.dates}")
+    if doubled == :kept_room { list.push("L{subject},twin,Q{subject},3/1,3/5") }
     for _ in 0..2 + rng.below(2) {
-      price = (if doubled == :upgrade { 230 } else { 70 }) + 10 * rng.below(3)
-      shown = if doubled == :upgrade { "suite" } else { room_type }
-      kind = if doubled == :fee { "unused" } else { "room" }
-      row = "3/2,{100 + postings.size},{shown},P{subject},{kind},{price}"
+      price = doubled.least + 10 * rng.below(3)
+      row = "3/2,{100 + postings.size},{doubled.billed},P{subject},{doubled.kind},{price}"
       postings.push(Posting { row, subject, price })
     }
   }

@@ -73,6 +73,7 @@ README.md gives the limits that follow from these.
 - A move that README.md follows only where a room would have no booking or be an upgrade is also followed if one of its rooms has taken a booking, and so left someone else's room without one or an upgrade.
 - Another room needs a booking if it would have none without it. It also does if it had swapped into that booking and would cost its players or be disputed on another, but that doesn't stop a move that changes no cost from being paid.
 - A fee holds back a move only if the orchestra pays some of it, and no other empty booking fits it as well. A fee that falls on a free unused night doesn't, and is disputed.
+- A second room in a player's name never holds back a move that would be followed without it, even if that player is in the move. Nor is a dearer split followed to find it a booking. The room that counts is one that's as listed, or else last night's, the cheaper or the earlier, unless more moves are followed with the other. Players who are all billed as listed haven't moved, whatever other rooms name them.
 - Once a move is followed, its prices don't balance any other room's.
 - A move into as many rooms as were booked isn't followed if one is billed at 0, since that's a free room and not a saving.
 - Each room of a move is reported with the bookings of the players whom it names, in the list's order. Several rooms are `balanced`, and one shared room is a `swap` or an `upgrade`.

@@ -17,6 +17,7 @@ import ./pairing { Pair }
 import ./presence { Presence }
 import ./regrouping { Regrouping }
 import ./rooming { Booking, RoomingList }
+import ./second_rooms
 import ./terms { Terms }
 import ./trades { Trades }
 import ./parties { Party }
@@ -26,15 +27,18 @@ import ./rules
 data Tonight {
   bookings: [Booking],
   charges: [Charge],
-  parties: [Party],
-  trades: read Trades,
-  one_to_one: [Pair],     // The charges as they're paired with no regrouping.
-  last_night: [Pair],     // The pairs that settle ties.
-  waived: read Set<Int>,  // The first lines of the fees that are known to be waived.
+  parties: List<Party>,  // There are none if the bill has just the rooms that were booked.
+  trades: Trades,
+  one_to_one: List<Pair>,  // The charges as they're paired with no regrouping.
+  last_night: [Pair],      // The pairs that settle ties.
+  waived: read Set<Int>,   // The first lines of the fees that are known to be waived.
   list: read RoomingList,
   presence: read Presence,
   terms: read Terms,
 }
+
+// The regroupings to follow, the parties that they were found among, and the trades beside them.
+data Choice { followed: List<Frozen<Regrouping>>, parties: List<Party>, trades: Trades }
 
 // The night with some regroupings followed. There's an entry for each charge, in the same order.
 data Reading { followed: List<Frozen<Regrouping>>, entries: List<Entry> }
@@ -76,17 +80,39 @@ pub fn pair_night(
   proved require bookings.all_distinct(booking => booking.room)
   claim are_pairs_of(result, charges, bookings)
 
-  by_score = pairing.pair(bookings, charges, last_night, terms)
-  proof booked_rooms_fill_the_bookings(by_score, charges, bookings)
-  if fills_the_bookings(by_score, charges, bookings) {
-    last_night = by_score
-    return by_score
+  tonight = Tonight(bookings, charges, last_night, waived, list, presence, terms)
+  choice = tonight.choose()
+  (followed, one_to_one) = (choice.followed, tonight.one_to_one)
+  proof parties_are_apart(followed, choice.parties, bookings)
+  pairs =
+    pairing.pair_around(followed, bookings, charges, one_to_one, last_night, terms, choice.trades)
+
+  // A room that a spread's extra room seemed to push out has to keep its booking tomorrow too.
+  last_night = if followed.any(one => one.is_spread()) { pairs } else { one_to_one }
+  pairs
+}
+
+fn Tonight.new(
+  bookings: [Booking],
+  charges: [Charge],
+  last_night: [Pair],
+  waived: Set<Int>,
+  list: RoomingList,
+  presence: Presence,
+  terms: Terms,
+) -> Tonight {
+  proved require bookings.all_distinct(booking => booking.room)
+
+  var one_to_one = pairing.pair(bookings, charges, last_night, terms)
+  proof booked_rooms_fill_the_bookings(one_to_one, charges, bookings)
+  var linked = List<Party>(), traded = Trades {}
+  if not fills_the_bookings(one_to_one, charges, bookings) {
+    linked = parties.find(bookings, charges)
+    traded = trades.find(linked, one_to_one, terms)
+    one_to_one = pairing.keep_trades(traded, bookings, charges, one_to_one, last_night, terms)
   }
 
-  linked = parties.find(bookings, charges)
-  traded = trades.find(linked, by_score, terms)
-  one_to_one = pairing.keep_trades(traded, bookings, charges, by_score, last_night, terms)
-  followed = Tonight {
+  Tonight {
     bookings,
     charges,
     parties: linked,
@@ -97,14 +123,35 @@ pub fn pair_night(
     list,
     presence,
     terms,
-  }.regroupings_to_follow()
+  }
+}
 
-  proof parties_are_apart(followed, linked, bookings)
-  pairs = pairing.pair_around(followed, bookings, charges, one_to_one, last_night, terms, traded)
+// Moves are first chosen as if nobody had a second room, so that none can hold them back.
+fn Tonight.choose(self) -> Choice {
+  likeliest = second_rooms.leave_out(@charges, @bookings, @last_night)
+  if likeliest.size == @charges.size { return @choose_beside([]) }
+  var best = @with_only(likeliest).choose_beside([])
 
-  // A room that a spread's extra room seemed to push out has to keep its booking tomorrow too.
-  last_night = if followed.any(one => one.is_spread()) { pairs } else { one_to_one }
-  pairs
+  // The bill may not show which room is the second, so the other is tried unless it's in a move.
+  moved = regrouping.by_room(best.followed)
+  unmoved = likeliest.filter(charge => charge.is_occupied_room() and not moved.has(charge))
+  others = second_rooms.leave_out(@charges, @bookings, @last_night, passed_over: unmoved)
+  if others != likeliest {
+    other = @with_only(others).choose_beside([])
+    if other.extent() > best.extent() { best = other }
+  }
+
+  // The second rooms may take empty bookings, and so leave a move that had no need to be followed.
+  Tonight { ..self, parties: best.parties, trades: best.trades }.choose_beside(best.followed)
+}
+
+// How many moves are followed, with dearer splits counting last.
+fn Choice.extent(self) -> (Int, Int) {
+  (@followed.count(one => not one.is_dearer_split()), @followed.size)
+}
+
+fn Tonight.with_only(self, charges: [Charge]) -> Tonight {
+  Tonight(@bookings, charges, @last_night, @waived, @list, @presence, @terms)
 }
 
 // The bill has just the rooms that were booked, so at most the players have traded them.
@@ -128,20 +175,25 @@ fn have_same_items(one: [(Text, Int)], other: [(Text, Int)]) -> Bool {
   one.sorted() == other.sorted()
 }
 
-fn Tonight.regroupings_to_follow(self) -> List<Frozen<Regrouping>> {
-  claim regrouping.are_among(result, @parties)
+// Follows these regroupings, and any others that the night calls for.
+fn Tonight.choose_beside(self, settled: [Frozen<Regrouping>]) -> Choice {
+  Choice { followed: @regroupings_to_follow(settled), parties: @parties, trades: @trades }
+}
+
+fn Tonight.regroupings_to_follow(self, settled: [Frozen<Regrouping>]) -> List<Frozen<Regrouping>> {
+  claim if regrouping.are_among(settled, @parties) { regrouping.are_among(result, @parties) }
 
   found = regrouping.find(@parties.filter(party => not @trades.has(party)), @terms)
-  if found.is_empty() { return [] }
+  if found.size == settled.size { return copy settled }
   dearer = found.filter(one => one.is_dearer_split())
   others = found.filter(one => not one.is_dearer_split())
 
   // A dearer split gives back the booking that its extra room took, so the rest is weighed afresh.
-  var splits = List<Frozen<Regrouping>>()
+  var sure = copy settled
   loop {
-    invariant are_from(splits, found)
+    invariant are_from(sure, settled + found)
 
-    reading = @weigh(others, @follow(copy splits))
+    reading = @weigh(others, sure)
 
     // A split that keeps a room of the booked type has the first call on an empty booking.
     var more =
@@ -151,7 +203,7 @@ fn Tonight.regroupings_to_follow(self) -> List<Frozen<Regrouping>> {
     }
 
     if more.is_empty() { return reading.followed }
-    splits.append(more)
+    sure.append(more)
   }
 }
 
@@ -165,8 +217,9 @@ fn Tonight.dearer_splits_to_follow(
   claim are_from(result, candidates)
 
   trial = @try_out(before, candidates)
+  if trial.unopposed.is_empty() { return [] }
   after = trial.entries
-  left_out = positions(after).filter(at => is_left_out(before.entries[at]))
+  left_out = rooms_left_out(before.entries)
   fees = positions(after).filter(at => @is_fee_worse_off(before.entries[at], than: after[at]))
   for_rooms = knock_on(left_out, after, before.entries)
   for_fees = knock_on(fees, after, before.entries)
@@ -175,21 +228,28 @@ fn Tonight.dearer_splits_to_follow(
   })
 }
 
-fn is_left_out(entry: Entry) -> Bool {
-  entry.charge.is_occupied_room() and entry.booking is none and entry.regrouping is none
+// The positions of the rooms with no booking, apart from the second rooms of players who have one.
+fn rooms_left_out(entries: [Entry]) -> List<Int> {
+  rooms = positions(entries).filter(at => entries[at].charge.is_occupied_room())
+  booked = rooms.filter(at => not labels(entries[at]).is_empty())
+  housed = Set.of(booked.flat_map(at => entries[at].charge.players))
+  rooms.filter(at => {
+    players = entries[at].charge.players
+    labels(entries[at]).is_empty()
+      and (players.is_empty() or players.any(player => not housed.has(player)))
+  })
 }
 
-// Also follows some of the regroupings that were found, none of which is a dearer split.
-fn Tonight.weigh(self, found: [Frozen<Regrouping>], take start: Reading) -> Reading {
-  claim are_from(result.followed, (old start).followed + found)
+// Follows the sure regroupings and some of those that were found, which aren't dearer splits.
+fn Tonight.weigh(self, found: [Frozen<Regrouping>], sure: [Frozen<Regrouping>]) -> Reading {
+  claim are_from(result.followed, sure + found)
 
   resized = found.filter(one => one.extra_rooms() != 0)
 
   // Once some spreads have given back the bookings that they took, the rest is weighed afresh.
-  var reading = start, trial = @try_out(reading, resized)
+  var reading = @follow(copy sure), trial = @try_out(reading, resized)
   loop {
-    invariant are_from(reading.followed, (old start).followed + found)
-    invariant are_from(trial.unopposed, found)
+    invariant are_from(reading.followed, sure + found) and are_from(trial.unopposed, found)
 
     spreads = spreads_to_follow(reading.entries, trial)
     if spreads.is_empty() { break }
@@ -202,7 +262,7 @@ fn Tonight.weigh(self, found: [Frozen<Regrouping>], take start: Reading) -> Read
 
   // A room too many may have kept a fee from a booking that a shared room left empty. So the other
   // moves are weighed again, once those into more rooms have given their bookings back.
-  larger = reading.followed.filter(one => one.extra_rooms() > 0)
+  larger = reading.followed.filter(one => one.extra_rooms() > 0 or sure.has(one))
   if spread_count < larger.size < reading.followed.size {
     reading = @follow(larger)
     reading = @mend(reading, @try_out(reading, resized))

@@ -315,7 +315,8 @@ fn standings_of(
   })
 }
 
-fn times_named(charges: [Charge]) -> Map<Player, Int> {
+// In how many of the night's rooms the bill names each player.
+pub fn times_named(charges: [Charge]) -> Map<Player, Int> {
   claim every player: Player {
     (result.get(player) else 0) == rules.named_in_rooms(charges).count_of(player)
   }

@@ -3,7 +3,7 @@ import random
 import ./money { Money }
 import ./report
 import ./rooming { Player }
-import ./samples { statement_of }
+import ./samples { outcome, statement_of }
 
 const singles: List<Str> = ["A,single,Ann,3/1,3/2", "B,single,Bo,3/1,3/2", "C,single,Cy,3/1,3/2"]
 const anns_two: List<Str> = ["3/1,101,single,Ann,room,100", "3/1,102,single,Ann,room,100"]
@@ -25,6 +25,63 @@ test "a second room doesn't take a booking from two players who share a twin" {
     2027-03-01  103   Bo & Cy  4      twin in place of booking B (single, Bo) and booking C (single, Cy)
 
     """
+}
+
+test "nor does one in the name of a player who shares it" {
+  rows = [anns_two[0], "3/1,102,single,Bo,room,100", shared_twin]
+  expect outcome(singles, rows) == "orchestra 240, disputed 100"
+}
+
+test "a second room is still paid if a booking of its type is empty" {
+  expect outcome(singles + ["D,single,Di,3/1,3/2"], anns_two + [shared_twin]) == "orchestra 340"
+}
+
+test "players who share a room owe nothing if a second room takes the empty booking they had" {
+  list = ["A,twin,Ann,3/1,3/2", "D,twin,Di,3/1,3/2"] + singles[1..]
+  rows = ["3/1,101,twin,Ann,room,140", "3/1,102,twin,Ann,room,140", shared_twin]
+  expect outcome(list, rows) == "orchestra 420"
+}
+
+const twin: List<Str> = ["D,twin,Di,3/1,3/2", "D,twin,Ed,3/1,3/2"]
+const two_singles: List<Str> = ["3/1,104,single,Di,room,100", "3/1,105,single,Ed,room,100"]
+
+test "a dearer split is followed beside a double charge, but not for its sake" {
+  expect outcome(singles[..1] + twin, anns_two + two_singles)
+    == "orchestra 240, Di 30, Ed 30, disputed 100"
+  expect outcome(singles[..2] + twin, anns_two + two_singles) == "orchestra 300, disputed 100"
+}
+
+test "of a splitting player's two rooms, the dearer is disputed unless only it makes a split" {
+  expect outcome(twin, ["3/1,106,twin,Di,room,140"] + two_singles)
+    == "orchestra 140, Di 30, Ed 30, disputed 140"
+  expect outcome(twin, ["3/1,106,loft,Di,room,90"] + two_singles)
+    == "orchestra 140, Di 30, Ed 30, disputed 90"
+}
+
+test "a split keeps the rooms that it had the night before" {
+  list = twin.map(row => row.replace("3/2", "3/3"))
+  rows = ["3/2,106,single,Di,room,90", "3/2,104,single,Di,room,100", "3/2,105,single,Ed,room,100"]
+  expect outcome(list.map(row => row[..]), two_singles + rows)
+    == "orchestra 280, Di 60, Ed 60, disputed 90"
+}
+
+test "players who are all billed as listed haven't moved" {
+  expect outcome(twin, two_singles + ["3/1,106,twin,Di & Ed,room,140"])
+    == "orchestra 140, disputed 200"
+  rows = ["3/1,101,single,Bo,room,100", "3/1,102,single,Cy,room,100", shared_twin]
+  expect outcome(singles, rows) == "orchestra 200, disputed 140"
+}
+
+test "a second room holds back no split even if the bill then has just the booked rooms" {
+  list = ["D,suite,Di,3/1,3/2", "D,suite,Ed,3/1,3/2", "F,suite,Flo,3/1,3/2"] + singles[..2]
+  flos = ["3/1,106,suite,Flo,room,250", "3/1,107,suite,Flo,room,250"]
+  expect outcome(list, two_singles + flos) == "orchestra 450, disputed 250"
+}
+
+test "neither of a player's two rooms holds back a split as a trade" {
+  rows = ["3/1,101,twin,Ann,room,140", "3/1,102,twin,Ann,room,140"]
+  expect outcome(singles[..1] + twin, two_singles + rows)
+    == "orchestra 240, Di 30, Ed 30, Ann 40, disputed 140"
 }
 
 table Room | beds: Int | rate: Money {
@@ -97,6 +154,12 @@ test "a second room in one player's name holds back no move" (stories: List<Stor
 
   room = Room.all[rng.below(4)]
   amount = room.rate + Money.units([0, 0, -1000, 1000][rng.below(4)])
-  night.bill.insert(rng.below(night.bill.size + 1), "3/1,99,{room.name},{player},room,{amount}")
-  expect without.difference(night.moved()).keys() == []
+  added = "3/1,99,{room.name},{player},room,{amount}"
+  night.bill.insert(rng.below(night.bill.size + 1), added)
+  moved = night.moved()
+  if moved.has_all(without) { return }
+
+  // The player's other room may be the second one. Where two moves tie, that can change which wins.
+  night.bill.retain(row => row == added or not row.contains(",{player},room"))
+  expect moved.has_all(night.moved()) and moved.size >= without.size
 }

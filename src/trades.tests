@@ -119,6 +119,12 @@ test "nor is it taken for a split and a shared room's upgrade" {
   expect outcome(list, rows) == "orchestra 550"
 }
 
+test "nor does it push an upgrade into a dearer booking that's empty" {
+  list = six + [gus, "H,twin,Hal,3/1,3/2", "H,twin,Ida,3/1,3/2"]
+  rows = in_each_order(traded + [ed_and_flos_twin, "3/1,105,suite,Gus,room,250"])
+  expect outcome(list, rows) == "orchestra 580, Gus 150"
+}
+
 table Room | beds: Int | rate: Money {
   single   | 1         | 100
   twin     | 2         | 140

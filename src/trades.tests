@@ -256,3 +256,30 @@ test "two shared twins aren't kept in a swap in place of a party that has gained
   ]
   expect_same_amounts(shuffled, [(:triple, :shares_a_twin), (:triple, :shares_a_twin)], 10)
 }
+
+// What other players do around an upgrade. None of them has a suite, booked or billed.
+type Bystander = takes_two_singles | takes_a_twin | stays(Room) | never_comes(Room)
+
+test "the orchestra pays just its own booking for an upgrade, whatever the others do" (
+  bystanders: List<Bystander>,
+  seed: u64,
+) {
+  var night = Night {}, rng = random.new(seed), rows = List<Text>()
+  upgraders = List.filled_by(1 + rng.below(2), _ => night.book(:single)[0])
+  for player in upgraders { rows.push(room_row("suite", [player], 250)) }
+  for bystander in bystanders.first_items(1 + rng.below(8)) {
+    match bystander {
+      :takes_two_singles => rows.append(rows_for([:single, :single], night.book(:twin)))
+      :takes_a_twin => rows.append(rows_for([:twin], night.book(:single) + night.book(:single)))
+      :stays(room) => rows.append(rows_for([room], night.book(room)))
+      :never_comes(room) => _ = night.book(room)
+    }
+  }
+
+  rng.shuffle(edit night.list)
+  rng.shuffle(edit rows)
+  result = statement_of(night.list.map(row => row[..]), rows.map(row => row[..]))
+  for suite in result.entries.filter(entry => entry.charge.room_type == "suite") {
+    expect (suite.orchestra, suite.disputed) == (100, 0)
+  }
+}

@@ -51,6 +51,7 @@ README.md gives the limits that follow from these.
 
 ### Rooms
 - A player in a type of room that the orchestra had booked, and that's otherwise unaccounted for, has swapped and not upgraded. If the hotel charges a fee for that booking, it's an upgrade.
+- An upgrade keeps its player's own booking, rather than give it to someone's extra room and take a dearer one of another type that's empty. The extra room takes the empty one.
 - Another type of room at exactly the booked rate is accepted. At any other price it's held to its own agreed rate, or to the booked rate if the terms don't price it.
 - Among rooms that are paired one to one, a higher price is balanced by lower ones only if they cancel to the cent, across the whole night, across all its rooms of another type than was booked, or between two rooms, and the bill shows a move in one of them.
 - Roommates share an upgrade evenly. If the bill names only one, the listed roommates count too, unless it names them in another room. Odd cents go to those named first.

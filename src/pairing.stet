@@ -132,6 +132,8 @@ fn Costs.of(self, row: Int, column: u32?) -> Int {
   if column is some(at) { @cells[row * @columns + at] } else { top_score }
 }
 
+fn Costs.allows(self, row: Int, column: u32) -> Bool { @of(row, column) != top_score }
+
 // Takes one night's bookings and charges, and returns a pair for each charge, in the same order.
 // The trades' rooms and bookings are kept to each other, and the regroupings' are set aside.
 pub fn pair(
@@ -161,6 +163,7 @@ pub fn pair(
   costs = costs_of(charges, standings, bookings, booked, earlier_pairs, terms, trades)
   var proposed = graph.min_cost_assignment(charges.size, bookings.size, costs.cells)
   favor_the_cheaper(edit proposed, costs, charges, standings)
+  return_upgrades(edit proposed, costs, charges, bookings, standings)
   var holders = holders_of(proposed, costs)
   house_the_present(edit holders, charges, standings)
   pairs = List.filled_by(charges.size, row => Pair {
@@ -207,7 +210,7 @@ fn holders_of(proposed: [u32?], costs: Costs) -> List<Int?> {
   holders.grow_to(costs.columns, none)
   for row, place in proposed {
     column = place else continue
-    if costs.of(row, column) != top_score { holders[column] = row }
+    if costs.allows(row, column) { holders[column] = row }
   }
 
   holders
@@ -246,6 +249,37 @@ fn favor_the_cheaper(
 
     if is_settled { return }
   }
+}
+
+// A room that's one too many for its own booking may take an upgraded player's by its type, and
+// push that player onto a dearer one, of which the orchestra would pay more. The two change places.
+fn return_upgrades(
+  edit proposed: [u32?],
+  costs: Costs,
+  charges: [Charge],
+  bookings: [Booking],
+  standings: [Standing],
+) {
+  for row, room in charges {
+    column = proposed[row] else continue
+    had = bookings[column]
+    if standings[row] != :present or room.amount == had.rate { continue }
+    if evidence_for(room, had, had.players, had.rate) != :nothing { continue }
+
+    taker = proposed.find_where(place => {
+      place is some(own)
+        and names_a_player_of(room, bookings[own])
+        and bookings[own].rate < min(room.amount, had.rate)
+    }) else continue
+
+    own = proposed[taker] else panic("it was found by its booking")
+    if names_a_player_of(charges[taker], bookings[own]) { continue }
+    if costs.allows(row, own) and costs.allows(taker, column) { proposed.swap(row, taker) }
+  }
+}
+
+fn names_a_player_of(charge: Charge, booking: Booking) -> Bool {
+  charge.players.any(player => booking.players.has(player))
 }
 
 // A player who's present gets any booking that no room has. The scores already see to that, but

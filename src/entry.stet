@@ -134,6 +134,7 @@ spec fn is_key_of(entry: Entry, key: (Date, Text, Int)) -> Bool {
 // The first players get any odd cents. With no players, there are no shares.
 pub fn share_evenly(amount: Money, players: [Player]) -> List<Share> {
   claim result.is_empty() or total_of(result) == amount
+  claim every share in result { amount < 0 or share.amount >= 0 }
 
   if amount == 0 { return [] }
   parts = amount.split_by_weights(List.filled(players.size, 1)) else return []

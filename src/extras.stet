@@ -1,12 +1,14 @@
 // Personal purchases, which the terms don't price and the orchestra never pays for.
-import ./entry { Entry, Share, share_evenly }
+import ./entry { Entry, Share, share_evenly, total_of }
 import ./kept_rooms { KeptRooms }
-import ./money { Money }
 import ./pairing { Pair }
 import ./presence { Presence }
-import ./rooming { Player, RoomingList }
+import ./rooming { RoomingList }
+import ./rules
 
 pub fn settle(pair: Pair, kept: KeptRooms, list: RoomingList, presence: Presence) -> Entry {
+  claim result.orchestra == 0 and rules.stays_within_its_charge(result)
+
   charge = pair.charge
   names = if charge.guests.is_empty() {
     presence.holders(charge.room, charge.night)
@@ -15,13 +17,29 @@ pub fn settle(pair: Pair, kept: KeptRooms, list: RoomingList, presence: Presence
   }
 
   if names.is_empty() { return Entry(pair, :stranger) }
-  var owed = Map<Player, Money>()
-  for named in share_evenly(charge.amount, names) {
-    for share in share_evenly(named.amount, kept.payers(named.player, charge, list, presence)) {
-      owed.get_or_insert(share.player, 0) += share.amount
-    }
+
+  // Each name's share goes to those who pay for it, so a player may get parts of several.
+  var shares = List<Share>()
+  by_name = share_evenly(charge.amount, names)
+  for at, named in by_name {
+    invariant if charge.amount >= 0 { 0 <= total_of(shares) <= total_of(by_name[..at]) }
+
+    payers = kept.payers(named.player, charge, list, presence)
+    add_shares(edit shares, share_evenly(named.amount, payers))
   }
 
-  Entry(pair, :extra, shares: owed.entry_list()
-    .map(one => Share { player: one.key, amount: one.value }))
+  Entry(pair, :extra, shares: shares)
+}
+
+fn add_shares(edit shares: List<Share>, more: [Share]) {
+  claim total_of(shares) == total_of(old shares) + total_of(more)
+
+  for at, share in more {
+    invariant total_of(shares) == total_of(old shares) + total_of(more[..at])
+
+    match shares.find_where(other => other.player == share.player) {
+      some(place) => shares[place].amount += share.amount
+      none => shares.push(share)
+    }
+  }
 }

@@ -66,6 +66,13 @@ pub spec fn are_pairs_of(pairs: [Pair], charges: [Charge], bookings: [Booking]) 
     and if rules.has_the_booked_rooms(charges, bookings) { pairing.costs_as_booked(pairs) }
 }
 
+// The parties have only these bookings, and none of them twice.
+spec fn divide(linked: [Party], bookings: [Booking]) -> Bool {
+  parties.are_apart(linked) and every party in linked {
+    every booking in party.bookings { bookings.has(booking) }
+  }
+}
+
 // Takes one night's bookings and charges, and returns a pair for each charge, in the same order. It
 // leaves the pairs that settle tomorrow's ties in `last_night`.
 pub fn pair_night(
@@ -84,6 +91,7 @@ pub fn pair_night(
   choice = tonight.choose()
   (followed, one_to_one) = (choice.followed, tonight.one_to_one)
   proof parties_are_apart(followed, choice.parties, bookings)
+  prove if rules.has_the_booked_rooms(charges, bookings) { followed.is_empty() }
   pairs =
     pairing.pair_around(followed, bookings, charges, one_to_one, last_night, terms, choice.trades)
 
@@ -102,6 +110,10 @@ fn Tonight.new(
   terms: Terms,
 ) -> Tonight {
   proved require bookings.all_distinct(booking => booking.room)
+  claim result.bookings == bookings and result.charges == charges
+  claim are_pairs_of(result.one_to_one, charges, bookings)
+  claim divide(result.parties, bookings)
+  claim if rules.has_the_booked_rooms(charges, bookings) { result.parties.is_empty() }
 
   var one_to_one = pairing.pair(bookings, charges, last_night, terms)
   proof booked_rooms_fill_the_bookings(one_to_one, charges, bookings)
@@ -128,6 +140,10 @@ fn Tonight.new(
 
 // Moves are first chosen as if nobody had a second room, so that none can hold them back.
 fn Tonight.choose(self) -> Choice {
+  proved require @bookings.all_distinct(booking => booking.room) and divide(@parties, @bookings)
+  claim regrouping.are_among(result.followed, result.parties) and divide(result.parties, @bookings)
+  claim if rules.has_the_booked_rooms(@charges, @bookings) { result.parties == @parties }
+
   likeliest = second_rooms.leave_out(@charges, @bookings, @last_night)
   if likeliest.size == @charges.size { return @choose_beside([]) }
   var best = @with_only(likeliest).choose_beside([])
@@ -151,6 +167,8 @@ fn Choice.extent(self) -> (Int, Int) {
 }
 
 fn Tonight.with_only(self, charges: [Charge]) -> Tonight {
+  proved require @bookings.all_distinct(booking => booking.room)
+
   Tonight(@bookings, charges, @last_night, @waived, @list, @presence, @terms)
 }
 
@@ -177,11 +195,14 @@ fn have_same_items(one: [(Text, Int)], other: [(Text, Int)]) -> Bool {
 
 // Follows these regroupings, and any others that the night calls for.
 fn Tonight.choose_beside(self, settled: [Frozen<Regrouping>]) -> Choice {
+  proved require regrouping.are_among(settled, @parties)
+
   Choice { followed: @regroupings_to_follow(settled), parties: @parties, trades: @trades }
 }
 
 fn Tonight.regroupings_to_follow(self, settled: [Frozen<Regrouping>]) -> List<Frozen<Regrouping>> {
-  claim if regrouping.are_among(settled, @parties) { regrouping.are_among(result, @parties) }
+  proved require regrouping.are_among(settled, @parties)
+  claim regrouping.are_among(result, @parties)
 
   found = regrouping.find(@parties.filter(party => not @trades.has(party)), @terms)
   if found.size == settled.size { return copy settled }
@@ -191,7 +212,7 @@ fn Tonight.regroupings_to_follow(self, settled: [Frozen<Regrouping>]) -> List<Fr
   // A dearer split gives back the booking that its extra room took, so the rest is weighed afresh.
   var sure = copy settled
   loop {
-    invariant are_from(sure, settled + found)
+    invariant regrouping.are_among(sure, @parties)
 
     reading = @weigh(others, sure)
 

@@ -3,9 +3,11 @@
 import time { Date }
 import ./bill { Charge }
 import ./entry { Entry, total_of }
+import ./money { Money }
 import ./pairing { Pair }
 import ./regrouping { Regrouping }
 import ./rooming { Booking, Player, RoomingList }
+import ./splits
 import ./terms { Terms }
 
 pub spec fn is_slept_in(entry: Entry) -> Bool { is_occupied(entry.charge) }
@@ -248,15 +250,15 @@ pub spec fn keeps_to_terms(entry: Entry, terms: Terms) -> Bool {
 }
 
 // Unless it's a credit, no part of a charge is negative. So nobody pays more than the hotel asked.
-spec fn stays_within_its_charge(entry: Entry) -> Bool {
+pub spec fn stays_within_its_charge(entry: Entry) -> Bool {
   if entry.charge.amount >= 0 {
     entry.orchestra >= 0 and total_of(entry.shares) >= 0 and entry.disputed >= 0
   }
 }
 
 // A shared room is held to the sum of its bookings, as any other room is to its one. Several rooms
-// cost players nothing, and the orchestra no more than it booked. If they cost less than that, it
-// pays for each up to its type's rate, if there is one.
+// cost players nothing, unless they're a split that costs more than was booked. If they cost less
+// than that, the orchestra pays for each up to its type's rate, if there is one.
 spec fn regrouped_room_keeps_to_terms(entry: Entry, one: Frozen<Regrouping>, terms: Terms) -> Bool {
   charge = entry.charge
   booked = one.bookings.sum(booking => booking.rate)
@@ -264,14 +266,49 @@ spec fn regrouped_room_keeps_to_terms(entry: Entry, one: Frozen<Regrouping>, ter
     entry.orchestra <= booked
       and charge.amount - entry.disputed <= max(booked, terms.rates.get(charge.room_type) else 0)
       and (charge.amount > booked or entry.shares.is_empty())
+  } else if one.rooms.sum(room => room.amount) > booked {
+    one.bookings is [booking] and split_room_keeps_to_terms(entry, one.rooms, booking, terms)
   } else {
     entry.shares.is_empty()
       and entry.orchestra <= charge.amount
-      and one.rooms.sum(room => room.amount) <= booked
       and if one.rooms.sum(room => room.amount) < booked {
         entry.orchestra == min(charge.amount, terms.rates.get(charge.room_type) else charge.amount)
       }
   }
+}
+
+// The orchestra pays the room's part of the booked rate, and the players the rest of its held
+// price. They pay nothing towards a room of the type that was booked for them.
+pub spec fn split_room_keeps_to_terms(
+  entry: Entry,
+  rooms: [Charge],
+  booking: Booking,
+  terms: Terms,
+) -> Bool {
+  charge = entry.charge
+  paid = entry.orchestra.units + total_of(entry.shares).units
+  paid <= held_price(charge, booking, terms)
+    and (charge.players.is_empty() or paid == held_price(charge, booking, terms))
+    and (charge.room_type != booking.room_type or entry.shares.is_empty())
+    and if splits.orchestras_parts(rooms, booking, terms) returns parts {
+      are_parts_of(parts, rooms, booking, terms)
+        and any at, room in rooms { room == charge and parts.get(at) == entry.orchestra }
+    }
+}
+
+// Between them, a split's rooms cost the orchestra their booking's rate, or less if they're held to
+// less.
+pub spec fn are_parts_of(parts: [Money], rooms: [Charge], booking: Booking, terms: Terms) -> Bool {
+  parts.size == rooms.size
+    and parts.sum(part => part.units)
+      == min(booking.rate.units, rooms.sum(room => held_price(room, booking, terms)))
+    and every at, room in rooms { 0 <= parts[at].units <= held_price(room, booking, terms) }
+}
+
+// What a split's room costs, up to the agreed rate for its type.
+pub spec fn held_price(room: Charge, booking: Booking, terms: Terms) -> Int {
+  if room.room_type == booking.room_type { return min(room.amount.units, booking.rate.units) }
+  min(room.amount.units, terms.rates.get(room.room_type)?.units else 0)
 }
 
 // How many of the booked room nights were slept in.

@@ -18,6 +18,10 @@ pub fn leave_out(
 
   var counts = pairing.times_named(charges)
   doubled = charges.filter(charge => is_spare(charge, counts))
+  prove if rules.has_the_booked_rooms(charges, bookings) {
+    every charge in charges { not is_spare(charge, counts) }
+  }
+
   if doubled.is_empty() { return copy charges }
 
   ranked = doubled.sorted_by(
@@ -41,7 +45,7 @@ pub fn leave_out(
 fn is_spare(room: Charge, counts: Map<Player, Int>) -> Bool {
   room.is_occupied_room()
     and not room.players.is_empty()
-    and room.players.all(player => counts[player] > 1)
+    and room.players.all(player => (counts.get(player) else 0) > 1)
 }
 
 // It has its players' booked type, and the bill names none of their roommates in another room.

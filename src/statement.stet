@@ -156,7 +156,8 @@ fn pair_nights(
 }
 
 spec fn is_paired(date: Date, charges: [Charge], pairs: [Pair], list: RoomingList) -> Bool {
-  if list.bookings_on(date) returns bookings { moves.are_pairs_of(pairs, charges, bookings) }
+  list.bookings_on(date) returns _
+    and if list.bookings_on(date) returns bookings { moves.are_pairs_of(pairs, charges, bookings) }
 }
 
 fn settle_night(

@@ -140,3 +140,46 @@ reconcile_trades() {
 
 reconcile_trades 90
 reconcile_trades 900
+
+# Of every seven players, two take singles in place of their twin on odd days, and two give up their
+# doubles to share a triple on even days. One is billed twice, and one leaves a twin after the first
+# night. That stays in her name, even after her roommate's stay, and has an extra of 3.00 a night.
+reconcile_second_rooms() {
+  players=$1
+  echo '{"rates": {"single": 100, "double": 120, "twin": 140, "triple": 180}}' > terms.json
+  awk -v players="$players" 'BEGIN {
+    split("0 0 2 3 4 5 5", rooms); split("twin twin double double double twin twin", types)
+    split("29 29 29 29 29 2 28", departures)
+    print "room,type,name,arrive,depart"
+    for (p = 0; p < players; p++) {
+      k = p % 7 + 1
+      printf "%d,%s,Last%d,2027-03-01,2027-03-%02d\n", p - p % 7 + rooms[k], types[k], p, departures[k]
+    }
+  }' > list.csv
+
+  awk -v players="$players" 'BEGIN {
+    print "date,room,type,guest,charge,amount"
+    for (day = 1; day <= 28; day++) {
+      for (p = 0; p < players; p++) {
+        start = sprintf("2027-03-%02d,%d", day, 1000 + p)
+        if (day % 2 && p % 7 < 2) printf "%s,single,Last%d,room,100\n", start, p
+        if (day % 2 && (p % 7 == 2 || p % 7 == 3)) printf "%s,double,Last%d,room,120\n", start, p
+        if (day % 2 == 0 && p % 7 == 0) printf "%s,twin,Last%d,room,140\n", start, p
+        if (day % 2 == 0 && p % 7 == 2) printf "%s,triple,Last%d & Last%d,room,180\n", start, p, p + 1
+        if (p % 7 == 4) printf "%s,double,Last%d,room,120\n%sb,double,Last%d,room,110\n", start, p, start, p
+        if (p % 7 == 5) printf "%s,twin,Last%d,room,140\n%s,,Last%d,extra,3\n", start, p, start, p
+      }
+    }
+  }' > bill.csv
+
+  sevens=$((players / 7))
+  printf '%s\n' "The orchestra owes $((sevens * (28 * 460 + 27 * 140))).00" \
+    "Players owe $((sevens * (28 * 33 + 140))).00" "To dispute $((sevens * 28 * 120)).00" \
+    "The bill's total $((sevens * 28 * 753)).00" > expected
+  "$PROGRAM" list.csv bill.csv terms.json > report
+  head -4 report | tr -d , | tr -s ' ' | diff expected -
+  [ "$(grep -c '^Last[0-9]* *6\.00$' report)" = "$sevens" ]
+}
+
+reconcile_second_rooms 91
+reconcile_second_rooms 903

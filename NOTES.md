@@ -1,7 +1,12 @@
 # Notes
 
 ## Open questions
-None.
+SPEC.md and the tickets leave these open. Each says what the program does today.
+
+- **Does rule 10 cover roommates who take two rooms of the booked type?** Not fully, since the ticket leaves such splits as they were. If a cheaper booking is empty, one of the rooms is an upgrade from it. That's usually the room that's new that night, but on a first night, or if the old room is overcharged, it may be the one who stayed who pays. The other reading is to dispute the difference.
+- **Has a dearer split's room a booking, if it takes one that someone else's room needs?** No, so the split is followed, as other moves are. The other reading disputes that other room.
+- **And if it takes one that a shared room has given up?** Yes, so neither move is followed: the split costs its players nothing, and the shared room may be an upgrade from just one of its bookings. The other reading is to follow both.
+- **Who pays for extras in a departed player's name, if the one who stayed on wasn't their roommate on the list?** The named player, though the orchestra pays for the room. That someone swapped into it is only a guess.
 
 ## Rules that must always hold
 1. What the orchestra owes, what the players owe and what's disputed add up to the bill, to the cent.
@@ -82,6 +87,8 @@ README.md gives the limits that follow from these.
 ### Splits that cost more than their booking
 - Such a split is an upgrade if all its rooms have priced types, and at most one has the booked type. It's followed where one of its rooms would otherwise have no booking. If none has the booked type, it's also followed where a fee would otherwise lose its booking.
 - Each room is held to its type's agreed rate. The orchestra pays up to the booked rate: first towards a room of the booked type, and then towards the others in proportion to their held prices, with odd cents to the earlier lines. The players whom each room names share the rest of it evenly.
+- All its rooms are reported as `upgrade`, even one that the orchestra pays for in full.
+- A fee can lose its booking even if it isn't due. If either of two splits could have an empty booking, one with a room of the booked type has it.
 - For free rooms, the split is one night at what the orchestra pays.
 
 ### Unused bookings

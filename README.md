@@ -63,13 +63,13 @@ Three more kinds of move are followed, night by night:
 
 | Move | What the bill has to name | Who pays |
 |-|-|-|
-| A split | One booking's roommates, in several rooms. | The orchestra, if together they cost exactly the booking's rate. If they cost less, it pays each up to its type's agreed rate, if there is one. If they cost more, the extra room may take an empty booking, or else is disputed. |
+| A split | One booking's roommates, in several rooms. | The orchestra, if together they cost exactly the booking's rate. If they cost less, it pays each up to its type's agreed rate, if there is one. If they cost more, it's an upgrade, as below. |
 | A shared room | All the players of several bookings, in one room. | The bookings count as one, at the sum of their rates, under the usual rules for overcharges and upgrades. |
 | Any other regrouping | All the players of several bookings, in several rooms. | The orchestra, if the rooms cost exactly what the bookings do. Otherwise the move isn't followed. |
 
-The rooms may name only the players of those bookings, and none of them twice. A move isn't followed
-if a fee is accepted for one of its bookings, or another room needs one, such as a room that has
-traded into it.
+The rooms may name only the players of those bookings. A move isn't followed if a fee is accepted
+for one of its bookings, or another room needs one, such as a room that has traded into it. A second
+room in a player's name doesn't hold a move back.
 
 Otherwise a split that costs no more than its booking, or a regrouping into more rooms at exactly
 the booked cost, is followed even if its extra room could take another booking. That booking stays
@@ -77,13 +77,50 @@ free for its own room or fee, or else counts as empty. The remaining moves, and 
 billed at 0, which may be a free room, are followed only where a room would otherwise have no
 booking or be an upgrade, or where a move that changes no cost would otherwise be disputed.
 
+A split that costs more than its booking has rules of its own. All its rooms need priced types, and
+at most one may have the booked type. It's followed where a room would otherwise have no booking,
+and if none has the booked type, also where a fee would lose its booking. Each room is then held to
+its type's rate. The orchestra pays up to the booked rate, first towards a room of the booked type,
+and the players in each room share the rest. So if two roommates leave a twin at 140 for singles at
+100, they owe 30 each. In any other dearer split, the extra room takes an empty booking, or else is
+disputed.
+
 **If the bill names only one of those who share a room, it can't show that the other came, so that
 stays an upgrade.** Ask the hotel for every occupant's name.
 
 For free rooms and free unused nights, a move counts for its rooms or its bookings, whichever are
 fewer. Those share evenly what the orchestra pays, and any other bookings count as empty.
 
+A hotel may keep a room in the name of a roommate who has left or hasn't yet arrived. Its extras and
+private nights then go to the roommates who are there, apart from extras on the named player's day
+of departure.
+
 [NOTES.md](NOTES.md) has the finer rules.
+
+## Limits
+A bill doesn't show everything, so check these by hand where they matter.
+
+- **Ties aren't flagged.** If either of two groups could have traded, upgraded or split up, the
+  order of the rows can decide who pays. A double charge is the exception: where nothing else
+  decides, the dearer is disputed, and at equal prices the later line.
+- **Players pay for an upgrade even if the hotel chose it.**
+- **A swap into other types of room can be disputed or charged to players** if the bill has no
+  names, no types, or one name for each room.
+- **A second room in a player's name is paid** if a booking of its type is otherwise empty. If a
+  player is billed for two upgraded rooms and a fee, the fee is paid and both rooms are disputed.
+- **A false fee can be paid** if it names a roommate whom no room names, and a booking of that type
+  was empty.
+- **A fair fee can be disputed** if it names a player who has traded, or if a split's extra room has
+  taken its booking. That happens when another room has traded into the split's booking, or a dearer
+  split keeps a room of the booked type. Such a trade can also leave a room charged to a player who
+  has left.
+- **An unrelated discount can pay for an upgrade or an overcharge,** if they cancel to the cent. But
+  one split's saving doesn't count against another's extra cost.
+- **A night's splits are weighed together,** so one may be followed that a trade or a fee would have
+  held back by itself.
+- **A room that's credited in full but has a line at 0,** such as its tax, counts as a free room
+  that was given, and a fee for it is disputed.
+- **The free nights are the cheapest,** both for free rooms and for unused bookings.
 
 ## What's proved, and what isn't
 These are proved for every bill that gets a report. The claims are on `statement.reconcile` and in
@@ -110,9 +147,11 @@ night's lines gathered.
   slept in it. So are all of a night's rooms that are paired one to one, if the bill shows a move
   that changed their prices but not their total (leaving aside rooms billed at 0).
 - Once a split, a shared room or another regrouping is followed, its rooms are the orchestra's in
-  full if they cost what its bookings do. If it has several rooms, they cost no more than its
-  bookings, and players pay nothing towards them. If those cost less, the orchestra pays each up to
-  its type's rate.
+  full if they cost what its bookings do. If it has several rooms that cost less, players pay
+  nothing towards them, and the orchestra pays each up to its type's rate.
+- Only a split may have several rooms that cost more. Once it's followed, each is held to its type's
+  rate, and the orchestra pays each a part. The parts add up to the booked rate, or to the held
+  prices if those are less. Players pay the rest, and nothing towards a room of the booked type.
 
 Free rooms that the hotel failed to give are worked out after all of these, and disputed separately.
 
@@ -121,10 +160,10 @@ Free rooms that the hotel failed to give are worked out after all of these, and 
 - Whatever a charge stands for is on the list for that night, and no booking stands for two charges,
   unless they're rooms of the same move. So none is paid for twice, or is both slept in and unused.
 - No unused booking fee is accepted for a room number that's billed as slept in that night.
-- Apart from swaps in which prices balance, the orchestra pays no more for a room than its booking's
-  rate, and players pay nothing towards a room that costs no more than that. Together they pay no
-  more than the booked rate or the agreed rate for the room's type, whichever is higher. A shared
-  room's booked rate is the sum of its bookings'.
+- Apart from those splits, and swaps in which prices balance, the orchestra pays no more for a room
+  than its booking's rate, and players pay nothing towards a room that costs no more than that.
+  Together they pay no more than the booked rate or the agreed rate for the room's type, whichever
+  is higher. A shared room's booked rate is the sum of its bookings'.
 - Rooms whose prices balance cost players nothing. Even with those, a night's rooms that are paired
   one to one cost the orchestra no more in all than their bookings.
 - The orchestra pays no more than the agreed fee for an unused booking, and nothing for an extra, or
@@ -146,11 +185,13 @@ Only tested: reading the files, matching names, gathering lines into charges (ap
 total), which booking each room or fee gets, finding trades, splits, shared rooms and other
 regroupings and deciding which to follow, which swaps count as balanced on a night with other
 differences, that a room at another price than was booked is paid up to the limits above, how much
-of an upgrade players pay and which of them share a cost, private extensions, who pays for an extra,
-the report's other sections, and laying out and printing both outputs. The tests include generated
-tours with shuffled beds, generated nights with every kind of move, and generated fees, corrections
-and spellings, compared with models that know what really happened, outputs that are read back and
-added up, and four-week stays for 900 players.
+of an upgrade players pay and which of them share a cost, how the booked rate is spread over a
+dearer split's other rooms, which of a double charge is disputed, that a second room holds back no
+move, private extensions, who pays for an extra or for a room in an absent roommate's name, the
+report's other sections, and laying out and printing both outputs. The tests include generated tours
+with shuffled beds, generated nights with every kind of move, and generated fees, corrections,
+double charges and spellings, compared with models that know what really happened, outputs that are
+read back and added up, and four-week stays for 900 players.
 
 That a swap or a split at the booked cost changes nothing that anyone else owes is also only tested,
 by comparing generated stays with the same stays as listed. For swaps, those bills name every

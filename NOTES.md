@@ -88,6 +88,7 @@ README.md gives the limits that follow from these.
 - Such a split is an upgrade if all its rooms have priced types, and at most one has the booked type. It's followed where one of its rooms would otherwise have no booking. If none has the booked type, it's also followed where a fee would otherwise lose its booking.
 - Each room is held to its type's agreed rate. The orchestra pays up to the booked rate: first towards a room of the booked type, and then towards the others in proportion to their held prices, with odd cents to the earlier lines. The players whom each room names share the rest of it evenly.
 - All its rooms are reported as `upgrade`, even one that the orchestra pays for in full.
+- A shared room that has traded into the booking doesn't hold such a split back, if both can be followed. But none is followed on a night whose rooms are just those that were booked, since rule 2 comes first.
 - A fee can lose its booking even if it isn't due. If either of two splits could have an empty booking, one with a room of the booked type has it.
 - For free rooms, the split is one night at what the orchestra pays.
 

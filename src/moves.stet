@@ -223,13 +223,21 @@ fn Tonight.regroupings_to_follow(self, settled: [Frozen<Regrouping>]) -> List<Fr
       more = @dearer_splits_to_follow(reading, dearer)
     }
 
+    // A shared room that has traded into a split's booking may be able to stand by itself.
+    if more.is_empty()
+        and not dearer.is_empty()
+        and others.any(one => not reading.followed.has(one)) {
+      more = @dearer_splits_to_follow(reading, found)
+    }
+
     if more.is_empty() { return reading.followed }
     sure.append(more)
   }
 }
 
-// Those with a room that has no booking, or that has left someone else's room without one. If no
-// room has the booked type, it's enough to have taken a fee's booking.
+// Tries out the candidates, and returns the dearer splits with a room that has no booking, or that
+// has left someone else's room without one. If no room has the booked type, it's enough to have
+// taken a fee's booking.
 fn Tonight.dearer_splits_to_follow(
   self,
   before: Reading,
@@ -245,7 +253,8 @@ fn Tonight.dearer_splits_to_follow(
   for_rooms = knock_on(left_out, after, before.entries)
   for_fees = knock_on(fees, after, before.entries)
   trial.unopposed.filter(one => {
-    uses_any(one, for_rooms) or (uses_any(one, for_fees) and not one.keeps_a_booked_type())
+    one.is_dearer_split()
+      and (uses_any(one, for_rooms) or (uses_any(one, for_fees) and not one.keeps_a_booked_type()))
   })
 }
 

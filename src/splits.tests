@@ -156,6 +156,22 @@ test "a fee for the split's own booking doesn't make players pay" {
     == "orchestra 200, disputed 70"
 }
 
+test "a shared room that has traded into the booking doesn't cost a room or a fee its own" {
+  list = triple + ["D,single,Di,3/1,3/2", "E,single,Ed,3/1,3/2"]
+  rows = two_singles + ["3/1,103,single,Cy,room,100", "3/1,104,triple,Di & Ed,room,180"]
+  expect outcome(list, rows) == "orchestra 360, Ann 40, Bo 40, Cy 40"
+  with_flo = list + ["F,twin,Flo,3/1,3/2"]
+  expect outcome(with_flo, rows + ["3/1,,twin,Flo,unused,70"], half)
+    == "orchestra 430, Ann 40, Bo 40, Cy 40"
+  expect outcome(with_flo, rows) == "orchestra 480"
+}
+
+test "but if the bill has just the rooms that were booked, players pay nothing, whatever the fee" {
+  list = triple + ["D,single,Di,3/1,3/2", "E,single,Ed,3/1,3/2", "F,single,Flo,3/1,3/2"]
+  rows = two_singles + ["3/1,103,single,Cy,room,100", "3/1,104,triple,Di & Ed,room,180"]
+  expect outcome(list, rows + ["3/1,,single,Flo,unused,50"], half) == "orchestra 480, disputed 50"
+}
+
 table Room | beds: Int | cents: Int {
   single   | 1         | 10_000
   twin     | 2         | 14_000

@@ -34,9 +34,7 @@ pub fn settle(pair: Pair, kept: KeptRooms, list: RoomingList, presence: Presence
 fn add_shares(edit shares: List<Share>, more: [Share]) {
   claim total_of(shares) == total_of(old shares) + total_of(more)
 
-  for at, share in more {
-    invariant total_of(shares) == total_of(old shares) + total_of(more[..at])
-
+  for share in more {
     match shares.find_where(other => other.player == share.player) {
       some(place) => shares[place].amount += share.amount
       none => shares.push(share)

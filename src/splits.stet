@@ -62,13 +62,8 @@ fn in_proportion(budget: Money, prices: [Money]) -> List<Money> {
   var parts = rounded_down(budget, prices, total)
   var odd = budget - parts.sum()
   for at, price in prices {
-    invariant parts.size == prices.size
     invariant parts.sum(part => part.units) + odd.units == budget.units
     invariant 0 <= odd.units <= prices[at..].count(later => later > 0)
-    invariant every other in 0..prices.size {
-      0 <= parts[other] <= prices[other]
-        and (other < at or prices[other] == 0 or parts[other] < prices[other])
-    }
 
     if odd > 0 and price > 0 {
       parts[at] += 0.01

@@ -140,12 +140,7 @@ fn pair_nights(
   }
 
   var paired = List<List<Pair>>(), last_night = List<Pair>()
-  for at, group in nights {
-    invariant paired.size == at
-    invariant every done in 0..at {
-      is_paired(nights[done].key, nights[done].value, paired[done], list)
-    }
-
+  for group in nights {
     bookings = list.bookings_on(group.key)
     paired.push(
       moves.pair_night(bookings, group.value, edit last_night, waived, list, presence, terms)

@@ -1,14 +1,13 @@
 # Notes
 
 ## Open questions
-SPEC.md and the tickets leave these open. Each says what the program does today.
+SPEC.md and the tickets leave this open.
 
-- **Does rule 10 cover roommates who take two rooms of the booked type?** Not fully, since the ticket leaves such splits as they were. If a cheaper booking is empty, one of the rooms is an upgrade from it. That's usually the room that's new that night, but on a first night, or if the old room is overcharged, it may be the one who stayed who pays. The other reading is to dispute the difference.
-- **Has a dearer split's room a booking, if it takes one that someone else's room needs?** No, so the split is followed, as other moves are. The other reading disputes that other room.
-- **And if it takes one that a shared room has given up?** Yes, so neither move is followed: the split costs its players nothing, and the shared room may be an upgrade from just one of its bookings. The other reading is to follow both.
-- **Who pays for extras in a departed player's name, if the one who stayed on wasn't their roommate on the list?** The named player, though the orchestra pays for the room. That someone swapped into it is only a guess.
+- **May `accept` pay for a disputed room while a fee in its guest's name is paid too?** Today it may, as when a player is billed for two upgraded rooms and a fee. The room has another number and stands for no booking, so rule 3 is met, and the ticket lists no such refusal. The other reading refuses the row unless the fee is disputed too.
 
 ## Rules that must always hold
+Rules 1 and 3 hold whatever is decided. Rules 2 and 4 to 10 hold for every amount that no decision moves.
+
 1. What the orchestra owes, what the players owe and what's disputed add up to the bill, to the cent.
 2. A room swap that changes no cost is never disputed. A move that the bill's names show, and that changes no cost, is neither disputed nor charged to a player, whatever the number of rooms, unless an accepted fee or another room needs one of its bookings.
 3. A room night or a booking is never accepted as both slept in and unused.
@@ -18,7 +17,9 @@ SPEC.md and the tickets leave these open. Each says what the program does today.
 7. A split that costs exactly its booking leaves what the orchestra owes, what each player owes and what's disputed as if its players had slept as listed, unless one of its rooms is billed at 0, or an accepted fee or another room needs its booking.
 8. A swap that changes no cost leaves what the orchestra owes, what each player owes and what's disputed as if its players had slept as listed, unless the bill leaves it open who traded.
 9. A split never costs the orchestra more than the bookings that it uses.
-10. Nobody pays towards a room of the type that was booked for them because a roommate moved out.
+10. Nobody pays towards a room of the type that was booked for them because a roommate moved out, unless the roommates take two rooms of that type while a cheaper booking is empty.
+11. `pay`, `dispute` and `accept` move only the amounts that they cover, whatever the order of the rows. They change no pairing, free room or free unused night, and with no decisions nothing moves.
+12. They never move the orchestra's part of a room.
 
 ## Other rules
 
@@ -41,12 +42,24 @@ README.md gives the limits that follow from these.
 - If a player is billed for two upgraded rooms and an unused fee, the fee is paid and both rooms are disputed.
 - A fee that names a roommate whom no room names is paid if a booking of that type was empty.
 - A room that's credited in full and also has a line at 0 was slept in, as a free room.
+- If roommates take two rooms of the booked type while a cheaper booking is empty, one of the rooms is an upgrade from it. That's usually the room that's new that night, but on a first night, or if the old room is overcharged, it may be the one who stayed who pays.
+- A dearer split's room has no booking if it takes one that someone else's room needs, so the split is followed.
+- It does have one if it takes a booking that a shared room has given up, so neither move is followed. The split costs its players nothing, and the shared room may be an upgrade from just one of its bookings.
+- Extras in a departed player's name stay theirs if the one who stayed on wasn't their roommate on the list, though the orchestra pays for the room.
+
+### Decisions
+- `player` is the whole name on the list, in any case. Initials and surnames don't do. In both `player` and `guest`, accents count and extra spaces don't.
+- `name` goes by the bill's lines, even those that were credited. The other decisions go by the names that the report shows for a charge, so a `guest` doesn't cover an extra with no name.
+- An amount of 0 is nothing to decide. So two rows may both cover a charge that has no such amount, and an `accept` may cover a false fee of 0. A credit is moved like any other amount.
+- `pay` may name whoever already owes the due, even the orchestra. It's listed as moved.
+- Free rooms that weren't given aren't a charge, so no decision moves them.
+- A row whose `to` is before its `from` is refused as malformed.
 
 ### Names
 - A name on the bill matches whatever its case, accents or word order, and may use initials or only a surname. It may spell out ä, ö, ü, ø and å, as in MUELLER. Misspellings don't match, and nor does MINJUN for Min-jun.
 - Mr, Mrs, Ms, Miss, Mx, Dr and Prof are ignored. Any other title, such as Herr, only matches beside the full name.
-- A name that could be two players is refused as a mistake in the input. Two players with the same name need different spellings on the list.
-- A room or an extra that names only people who aren't on the list is disputed. So a deputy has to be added to the list.
+- A name that could be two players is refused as a mistake in the input, unless a `name` decision settles it. Two players with the same name need different spellings on the list.
+- A room or an extra that names only people who aren't on the list is disputed. So a deputy has to be added to the list, or their charges accepted by a decision.
 
 ### Corrections
 - A credit for a room or a fee needs the night and room of what it corrects, or for a fee with no room, the player. One that's larger than those charges is refused as a mistake in the input.

@@ -4,6 +4,7 @@ import csv
 import time { Date }
 import unicode
 import ./corrections
+import ./decisions { Decisions }
 import ./input { invalid }
 import ./money { Amount, Money }
 import ./names { Roster }
@@ -50,14 +51,18 @@ Row is csv.Csv { room_type as "type" }
 
 const guest_separators = ascii_set(";&+")
 
-pub fn parse(text: Str, roster: Roster) -> List<Line> {
-  input.read_rows<Row>(text).map(((number, row)) => parse_line(number, row, roster))
+pub fn parse(text: Str, roster: Roster, decided: Decisions) -> List<Line> {
+  input.read_rows<Row>(text).map(((number, row)) => parse_line(number, row, roster, decided))
 }
 
-fn parse_line(number: Int, row: Row, roster: Roster) -> Line {
+pub fn parse_kind(number: Int, cell: Str) -> Kind {
   kinds = Kind.all.map(kind => kind.name).join(", ")
-  kind = Kind.from_name(input.normalize(row.charge))
-    else fail invalid(number, "\"{row.charge}\" isn't a kind of charge. Use one of: {kinds}")
+  Kind.from_name(input.normalize(cell))
+    else fail invalid(number, "\"{cell}\" isn't a kind of charge. Use one of: {kinds}")
+}
+
+fn parse_line(number: Int, row: Row, roster: Roster, decided: Decisions) -> Line {
+  kind = parse_kind(number, row.charge)
   amount = money.parse_amount(row.amount)
     else fail invalid(number, "\"{row.amount}\" isn't an amount such as 1400.00 or -25,50")
   room = input.normalize_room(row.room)
@@ -68,6 +73,11 @@ fn parse_line(number: Int, row: Row, roster: Roster) -> Line {
     .filter(guest => not guest.is_empty())
   var players = List<Player>(), has_stranger = false
   for guest in guests {
+    if decided.namings_of(guest, kind, row.date, room) is [naming, ..] {
+      players.push_unique(naming.player)
+      continue
+    }
+
     candidates = roster.candidates(guest)
     if candidates.size > 1 {
       fail invalid(number, "\"{guest}\" could be {candidates.join(" or ")}. Write the name in full")

@@ -1,8 +1,9 @@
-// The command: reads the three files, reconciles them and prints the result.
+// The command: reads the files, reconciles them and prints the result.
 import cli
 import io
 import system
 import ./bill
+import ./decisions { Decisions }
 import ./input { Invalid }
 import ./names { Roster }
 import ./report
@@ -17,21 +18,35 @@ data Options {
   bill: cli.File,   // CSV with the columns date, room, type, guest, charge and amount
   terms: cli.File,  // JSON with the agreed terms
   csv: Bool,        // print every charge and who pays it, as CSV
+  // CSV with the columns decision, from, to, room, charge, guest, player and note
+  decisions: cli.File?,
 }
 
-Options is cli.Cli { list as "LIST", bill as "BILL", terms as "TERMS" }
+Options is cli.Cli {
+  list as "LIST", bill as "BILL", terms as "TERMS", decisions as "--decisions FILE"
+}
+
+// Adds the file's name to any mistake that the work finds.
+fn in_file<T: Owned>(file: cli.File, work: fn() -> T fails Invalid) -> T {
+  work() catch e { fail Invalid { message: "{file.text()}: {e.message}" } }
+}
 
 fn read_file<T: Owned>(file: cli.File, parse: fn(Str) -> T fails Invalid) -> T {
   text = io.read_text(file.path()) catch e { fail Invalid { message: "{e.unquoted()}" } }
-  parse(text) catch e { fail Invalid { message: "{file.text()}: {e.message}" } }
+  in_file(file, () => parse(text))
 }
 
 fn reconcile_files(options: Options) -> Statement {
   agreed = read_file(options.terms, text => terms.parse(text))
   list = read_file(options.list, text => rooming.parse(text, agreed))
-  read_file(options.bill, text => {
-    statement.reconcile(agreed, list, bill.parse(text, Roster(list.players())))
-  })
+  decided = match options.decisions {
+    some(file) => read_file(file, text => decisions.parse(text, list.players()))
+    none => Decisions {}
+  }
+
+  lines = read_file(options.bill, text => bill.parse(text, Roster(list.players()), decided))
+  if options.decisions is some(file) { in_file(file, () => decided.check_names(lines)) }
+  in_file(options.bill, () => statement.reconcile(agreed, list, lines))
 }
 
 fn main() -> u8 {

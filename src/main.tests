@@ -1,5 +1,6 @@
 // These tests run the real main on a simulated machine.
 import server/scenarios { CommandResult, run_command, write_file }
+import ./samples { sheet }
 
 const example_list: [u8] = embed "../example/list.csv"
 const example_bill: [u8] = embed "../example/bill.csv"
@@ -91,4 +92,69 @@ test "--csv has a row for each party to each charge" with scenarios {
 
       """
   })
+}
+
+// The rows are written as in samples.tests.
+fn run_with_decisions(
+  stays: [Str],
+  lines: [Str],
+  rows: [Str],
+  flags: Str = "",
+  more_terms: Str = "",
+) -> CommandResult {
+  rates = `"rates": {"single": 100, "twin": 140, "suite": 250}`
+  fees = `"unused": {"fee_percent": 50}`
+  var result = CommandResult {}
+  scenarios.run(main, autostart: false, () => {
+    write_file("list.csv", sheet("room,type,name,arrive,depart", stays))
+    write_file("bill.csv", sheet("date,room,type,guest,charge,amount", lines))
+    write_file("terms.json", "\{{rates}, {fees}{more_terms}}")
+    write_file("decisions.csv", sheet("decision,from,to,room,charge,guest,player,note", rows))
+    result = run_command("list.csv bill.csv terms.json {flags} --decisions decisions.csv")
+  })
+
+  result
+}
+
+fn printed(output: Str) -> CommandResult { CommandResult { stdout: output } }
+
+test "name decisions settle a misspelling and a name that could be two players" with scenarios {
+  stays = ["1,single,Ji-woo Kim,3/1,3/2", "2,single,Ann Smith,3/1,3/2", "3,single,Bo Smith,3/1,3/2"]
+  lines = [
+    "3/1,101,single,KIM/JIWOO,room,110.00", "3/1,102,single,SMITH,room,100.00",
+    "3/1,103,suite,SMITH,room,250.00", "3/1,101,,KIM/JIWOO,extra,12.50",
+  ]
+  rows = [
+    "name,,,,,Kim/Jiwoo,Ji-woo Kim,",
+    "name,,,102,,SMITH,Ann Smith,",
+    "name,,,103,,SMITH,Bo Smith,",
+  ]
+  expect run_with_decisions(stays, lines, rows) == printed("""
+    The orchestra owes  300.00
+    Players owe         162.50
+    To dispute           10.00
+    The bill's total    472.50
+
+    What each player owes (the others owe nothing)
+    Player        Owes  Date        Room  Amount  For
+    Bo Smith    150.00
+                        2027-03-01  103   150.00  upgrade to suite from booking 3 (single, Bo Smith)
+    Ji-woo Kim   12.50
+                        2027-03-01  101    12.50  extra on line 5
+
+    Charges to dispute
+    Date        Room  Guest      Lines  Billed  Disputed  Why
+    2027-03-01  101   KIM/JIWOO  2      110.00     10.00  the agreed rate is 100.00
+
+    """)
+}
+
+test "a mistake is blamed on the file that has it" with scenarios {
+  stays = ["1,single,Ann,3/1,3/2"]
+  expect run_with_decisions(stays, ["3/1,101,,X,room,100"], ["name,,,,,X,Bo,"])
+    == refusal(`decisions.csv: line 2: "Bo" isn't on the rooming list`)
+  expect run_with_decisions(stays, ["3/1,101,,Ann,room,100"], ["name,,,,,X,Ann,"])
+    == refusal("decisions.csv: line 2: no line of the bill that this row covers has that guest")
+  expect run_with_decisions(stays, ["3/1,101,,X,room,-100"], ["name,,,,,X,Ann,"]).stderr
+    .starts_with("rooming: bill.csv: line 2: more is credited")
 }

@@ -2,6 +2,8 @@
 import random
 import time { Date }
 import ./bill { Line }
+import ./decisions { Decisions }
+import ./input { Invalid }
 import ./money { Money }
 import ./names { Roster }
 import ./rooming { RoomingList }
@@ -21,8 +23,19 @@ pub fn list_of(rows: [Str]) -> RoomingList {
 }
 
 // Each row is date,room,type,guest,charge,amount.
-pub fn bill_of(list: RoomingList, rows: [Str]) -> List<Line> {
-  bill.parse(sheet("date,room,type,guest,charge,amount", rows), Roster(list.players()))
+pub fn bill_of(list: RoomingList, rows: [Str], decided: Decisions = Decisions {}) -> List<Line> {
+  bill.parse(sheet("date,room,type,guest,charge,amount", rows), Roster(list.players()), decided)
+}
+
+// Each row is decision,from,to,room,charge,guest,player,note.
+pub fn decisions_of(list: RoomingList, rows: [Str]) -> Decisions {
+  decisions.parse(sheet("decision,from,to,room,charge,guest,player,note", rows), list.players())
+}
+
+// The message of the mistake that the work finds in its input, or nothing if there's none.
+pub fn refusal_of<T: Owned>(work: fn() -> T fails Invalid) -> Text {
+  _ = work() catch e { return e.message }
+  ""
 }
 
 // `more_terms` is JSON members to go beside the rates.

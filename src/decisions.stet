@@ -3,10 +3,11 @@ import csv
 import time { Date }
 import unicode
 import ./bill { Kind, Line }
+import ./entry { Destination }
 import ./input { invalid }
 import ./rooming { Player }
 
-pub data Decisions { namings: List<Naming> = [] }
+pub data Decisions { namings: List<Naming> = [], rulings: List<Ruling> = [] }
 
 // What a row covers. A part that's none fits anything.
 pub data Scope { from: Date?, to: Date?, room: Text?, kind: Kind?, guest_key: Text? }
@@ -14,7 +15,10 @@ pub data Scope { from: Date?, to: Date?, room: Text?, kind: Kind?, guest_key: Te
 // On the bill lines in its scope, the scope's guest means this player.
 pub data Naming { line: Int, scope: Scope, player: Player }
 
-type Action = name
+// It moves an amount of each charge in its scope.
+pub data Ruling { line: Int, scope: Scope, to: Destination, note: Text }
+
+type Action = name | pay | dispute
 
 data Row {
   decision: Text,
@@ -39,8 +43,14 @@ pub fn parse(text: Str, players: [Player]) -> Decisions {
       else fail invalid(line, "\"{row.decision}\" isn't a decision. Use one of: {actions}")
     scope = parse_scope(line, row)
     player = parse_player(line, row.player, by_key)
+    payer: Destination = if player is some(one) { :player(one) } else { :orchestra }
     match action {
       :name => decisions.namings.push(naming(line, scope, player))
+      :pay => decisions.rulings.push(ruling(line, scope, payer, row.note))
+      :dispute => {
+        if player is not none { fail invalid(line, "\"dispute\" can't have a player") }
+        decisions.rulings.push(ruling(line, scope, :disputed, row.note))
+      }
     }
   }
 
@@ -75,6 +85,15 @@ fn naming(line: Int, scope: Scope, player: Player?) -> Naming {
   (some(_), some(meant)) =
     (scope.guest_key, player) else fail invalid(line, "\"name\" needs a guest and a player")
   Naming { line, scope, player: meant }
+}
+
+fn ruling(line: Int, scope: Scope, to: Destination, note: Str) -> Ruling {
+  if scope.kind is none or scope.kind == :free {
+    fail invalid(line, "this decision needs a charge of room, unused, extra or group")
+  }
+
+  if unless_blank(note) is none { fail invalid(line, "this decision needs a note") }
+  Ruling { line, scope, to, note }
 }
 
 // The form in which a row's names are compared with the bill's and the list's.

@@ -55,6 +55,12 @@ test "a malformed row is refused" {
     ("name,,,,,X,Zoe Roth,", `"Zoe Roth" isn't on the rooming list`),
     ("name,,,,rom,X,Bo Smith,", `"rom" isn't a kind of charge`),
     ("name,3/2,3/1,,,X,Bo Smith,", `"to" can't be before "from"`),
+    ("pay,,,,room,,,", "this decision needs a note"),
+    ("dispute,,,,room,,, ", "this decision needs a note"),
+    ("pay,,,,,,,why", "this decision needs a charge of"),
+    ("dispute,,,,free,,,why", "this decision needs a charge of"),
+    ("dispute,,,,room,,Bo Smith,why", `"dispute" can't have a player`),
+    ("pay,,,,room,,Zed,why", `"Zed" isn't on the rooming list`),
   )
   expect refusal_of(() => decisions_of(smiths(), [row])).starts_with("line 2: {message}")
 }

@@ -28,6 +28,13 @@ pub data Share { player: Player, amount: Money }
 
 pub spec fn total_of(shares: [Share]) -> Money { shares.sum(share => share.amount) }
 
+pub type Source = players | orchestra | disputed
+pub type Destination = player(Player) | orchestra | disputed
+
+// An amount that a decision has moved.
+pub data Transfer { amount: Money, from: Source, to: Destination, note: Text }
+
+// An amount that's among the transfers has left its old place.
 pub type Entry {
   pub readonly charge: Charge,
   pub readonly booking: Booking?,
@@ -36,8 +43,10 @@ pub type Entry {
   pub readonly orchestra: Money,
   pub readonly shares: List<Share>,
   pub readonly disputed: Money,
+  pub readonly transfers: List<Transfer> = [],
 }
-  claim @orchestra + total_of(@shares) + @disputed == @charge.amount
+  claim @orchestra + total_of(@shares) + @disputed + @transfers.sum(moved => moved.amount)
+    == @charge.amount
 
 // Whatever isn't given to the orchestra or to a player is disputed.
 pub fn Entry.new(
@@ -64,6 +73,36 @@ pub fn Entry.waive(edit self) {
   @finding = :waived
   @disputed += @orchestra
   @orchestra = 0
+}
+
+// What a decision may have someone else pay, or dispute. That's never the orchestra's part of a
+// room.
+pub fn Entry.due(self) -> Money {
+  match @charge.kind {
+    :room | :extra => @shares.sum(share => share.amount)
+    :unused | :group => @orchestra
+    :free => 0
+  }
+}
+
+pub fn Entry.transfer_due(edit self, to: Destination, note: Str) {
+  amount = @due()
+  from: Source = match @charge.kind {
+    :room | :extra => {
+      @shares.clear()
+      :players
+    }
+    :unused | :group | :free => {
+      @orchestra -= amount
+      :orchestra
+    }
+  }
+
+  @transfers.push(Transfer { amount, from, to, note })
+}
+
+pub fn Entry.transferred_to(self, destination: Destination) -> Money {
+  @transfers.sum(moved => if moved.to == destination { moved.amount } else { 0 })
 }
 
 // A booked room night that was slept in, and what the orchestra pays for it.

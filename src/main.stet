@@ -10,6 +10,7 @@ import ./report
 import ./rooming
 import ./statement { Statement }
 import ./terms
+import ./transfers
 
 // Reconciles a rooming list with a hotel's bill, and prints what the orchestra owes, what each
 // player owes and which charges to dispute.
@@ -46,7 +47,9 @@ fn reconcile_files(options: Options) -> Statement {
 
   lines = read_file(options.bill, text => bill.parse(text, Roster(list.players()), decided))
   if options.decisions is some(file) { in_file(file, () => decided.check_names(lines)) }
-  in_file(options.bill, () => statement.reconcile(agreed, list, lines))
+  undecided = in_file(options.bill, () => statement.reconcile(agreed, list, lines))
+  file = options.decisions else return undecided
+  in_file(file, () => transfers.apply(undecided, decided.rulings))
 }
 
 fn main() -> u8 {

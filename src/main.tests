@@ -158,3 +158,93 @@ test "a mistake is blamed on the file that has it" with scenarios {
   expect run_with_decisions(stays, ["3/1,101,,X,room,-100"], ["name,,,,,X,Ann,"]).stderr
     .starts_with("rooming: bill.csv: line 2: more is credited")
 }
+
+test "an upgrade that the hotel chose is disputed, after the room's own dispute" with scenarios {
+  stays = ["1,twin,Ann Ash,3/1,3/4", "1,twin,Bo Birch,3/1,3/4"]
+  lines = [
+    "3/1,305,suite,Ann Ash,room,250.00",
+    "3/2,305,suite,Ann Ash,room,260.00",
+    "3/3,305,suite,Ann Ash,room,250.00",
+  ]
+  rows = ["dispute,3/1,3/2,305,room,,,the hotel had no twin left"]
+  expect run_with_decisions(stays, lines, rows) == printed("""
+    The orchestra owes  420.00
+    Players owe         110.00
+    To dispute          230.00
+    The bill's total    760.00
+
+    What each player owes (the others owe nothing)
+    Player     Owes  Date        Room  Amount  For
+    Ann Ash   55.00
+                     2027-03-03  305    55.00  upgrade to suite from booking 1 (twin, Ann Ash & Bo Birch)
+    Bo Birch  55.00
+                     2027-03-03  305    55.00  upgrade to suite from booking 1 (twin, Ann Ash & Bo Birch)
+
+    Charges to dispute
+    Date        Room  Guest    Lines  Billed  Disputed  Why
+    2027-03-01  305   Ann Ash  2      250.00    110.00  the hotel had no twin left
+    2027-03-02  305   Ann Ash  3      260.00     10.00  the agreed rate is 250.00
+    2027-03-02  305   Ann Ash  3      260.00    110.00  the hotel had no twin left
+
+    Decisions
+    Date        Room  Guest    Lines  Amount  From     To        Note
+    2027-03-01  305   Ann Ash  2      110.00  players  disputed  the hotel had no twin left
+    2027-03-02  305   Ann Ash  3      110.00  players  disputed  the hotel had no twin left
+
+    """)
+}
+
+test "dues move to the orchestra and to one player, in the order of their charges" with scenarios {
+  stays = ["1,twin,Ann Ash,3/1,3/2", "1,twin,Bo Birch,3/1,3/2", "2,single,Cy Cole,3/1,3/2"]
+  lines = [
+    "3/1,101,single,ASH/ANN,room,100.00", "3/1,102,single,BIRCH/BO,room,100.00",
+    "3/1,103,single,COLE/CY,room,100.00", "3/1,103,,COLE/CY,extra,18.00",
+    "3/1,101,,ASH/ANN,extra,6.00", "3/2,103,,COLE/CY,extra,24.00",
+  ]
+  rows = [
+    "pay,,,,extra,Cole/Cy,,the conductor's contract",
+    "pay,,,102,room,,Bo Birch,Bo asked for his own room",
+    "pay,,,101,room,,Bo Birch,Bo asked for his own room",
+  ]
+  expect run_with_decisions(stays, lines, rows) == printed("""
+    The orchestra owes  282.00
+    Players owe          66.00
+    To dispute            0.00
+    The bill's total    348.00
+
+    What each player owes (the others owe nothing)
+    Player     Owes  Date        Room  Amount  For
+    Ann Ash    6.00
+                     2027-03-01  101     6.00  extra on line 6
+    Bo Birch  60.00
+                     2027-03-01  101    30.00  Bo asked for his own room
+                     2027-03-01  102    30.00  Bo asked for his own room
+
+    Decisions
+    Date        Room  Guest     Lines  Amount  From     To         Note
+    2027-03-01  101   ASH/ANN   2       30.00  players  Bo Birch   Bo asked for his own room
+    2027-03-01  102   BIRCH/BO  3       30.00  players  Bo Birch   Bo asked for his own room
+    2027-03-01  103   COLE/CY   5       18.00  players  orchestra  the conductor's contract
+    2027-03-02  103   COLE/CY   7       24.00  players  orchestra  the conductor's contract
+
+    """)
+}
+
+test "two rows can't decide the same amount" with scenarios {
+  stays = ["1,twin,Ann Ash,3/1,3/3", "1,twin,Bo Birch,3/1,3/3"]
+  lines = ["3/1,305,suite,Ann Ash,room,250.00", "3/2,305,suite,Ann Ash,room,250.00"]
+  rows = [
+    "pay,,,305,room,,Ann Ash,she asked for it",
+    "dispute,3/2,,,room,Ann Ash,,the hotel had no twin left",
+  ]
+  expect run_with_decisions(stays, lines, rows)
+    == refusal("decisions.csv: line 3: line 2 already decides this amount, from line 3 of the bill")
+}
+
+test "a row is refused once the hotel has corrected its bill" with scenarios {
+  stays = ["1,twin,Ann Ash,3/1,3/2", "1,twin,Bo Birch,3/1,3/2"]
+  lines = ["3/1,305,suite,Ann Ash,room,250.00", "3/1,305,suite,Ann Ash,room,-110.00"]
+  rows = ["dispute,,,305,room,,,the hotel had no twin left"]
+  expect run_with_decisions(stays, lines, rows)
+    == refusal("decisions.csv: line 2: no charge that this row covers has an amount to decide")
+}

@@ -1,7 +1,7 @@
 // The statement as the travel manager reads it.
 import csv
 import unicode { Align }
-import ./entry { Entry }
+import ./entry { Destination, Entry, Transfer }
 import ./free_rooms { Account }
 import ./input
 import ./money { Money }
@@ -18,6 +18,7 @@ pub fn text(statement: Statement) -> Text {
     players(entries, statement.players()),
     disputes(entries, statement.free_rooms),
     swaps(entries),
+    decisions(entries),
   ]
   summary(total_rows(statement))
     + sections.filter(section => not section.is_empty()).map(section => "\n{section}").join("")
@@ -53,14 +54,12 @@ fn players(entries: [Entry], owed: Map<Player, Money>) -> Text {
   var items = Map<Player, List<List<Text>>>()
   for entry in entries {
     for share in entry.shares {
-      items.get_or_insert(share.player, []).push([
-        "",
-        "",
-        "{entry.charge.night}",
-        entry.charge.room,
-        shown(share.amount),
-        describe(entry),
-      ])
+      items.get_or_insert(share.player, []).push(item_row(entry, share.amount, describe(entry)))
+    }
+
+    for moved in entry.transfers {
+      :player(player) = moved.to else continue
+      items.get_or_insert(player, []).push(item_row(entry, moved.amount, moved.note))
     }
   }
 
@@ -78,10 +77,21 @@ fn players(entries: [Entry], owed: Map<Player, Money>) -> Text {
   )
 }
 
+fn item_row(entry: Entry, amount: Money, purpose: Str) -> List<Text> {
+  ["", "", "{entry.charge.night}", entry.charge.room, shown(amount), purpose]
+}
+
 fn disputes(entries: [Entry], account: Account) -> Text {
-  var rows = entries.filter(entry => entry.disputed != 0).map(entry => {
-    identify(entry) + [shown(entry.charge.amount), shown(entry.disputed), dispute_reason(entry)]
-  })
+  var rows = List<List<Text>>()
+  for entry in entries {
+    if entry.disputed != 0 {
+      rows.push(dispute_row(entry, entry.disputed, dispute_reason(entry)))
+    }
+
+    for moved in entry.transfers {
+      if moved.to == :disputed { rows.push(dispute_row(entry, moved.amount, moved.note)) }
+    }
+  }
 
   if account.shortfall() != 0 {
     rows.push(["", "", "", "", "", shown(account.shortfall()), shortfall_reason(account)])
@@ -95,11 +105,34 @@ fn disputes(entries: [Entry], account: Account) -> Text {
   )
 }
 
+fn dispute_row(entry: Entry, amount: Money, reason: Str) -> List<Text> {
+  identify(entry) + [shown(entry.charge.amount), shown(amount), reason]
+}
+
 fn swaps(entries: [Entry]) -> Text {
   rows = entries
     .filter(entry => entry.finding is :swap | :balanced)
     .map(entry => identify(entry) + [describe(entry)])
   section("Room swaps", ["Date", "Room", "Guest", "Lines", "Change"], [], rows)
+}
+
+fn decisions(entries: [Entry]) -> Text {
+  rows = entries.flat_map(entry => entry.transfers.map(moved => {
+    identify(entry) + [shown(moved.amount), moved.from.name, name_of(moved.to), moved.note]
+  }))
+
+  section(
+    "Decisions",
+    ["Date", "Room", "Guest", "Lines", "Amount", "From", "To", "Note"],
+    [:left, :left, :left, :left, :right],
+    rows,
+  )
+}
+
+table name_of(destination: Destination) -> Text {
+  :player(player) => player
+  :orchestra      => "orchestra"
+  :disputed       => "disputed"
 }
 
 pub fn spreadsheet(statement: Statement) -> Text {
@@ -186,7 +219,17 @@ fn rows_for(entry: Entry) -> List<List<Text>> {
     rows.push(spreadsheet_row(charge, "disputed", "", entry.disputed, dispute_reason(entry)))
   }
 
+  for moved in entry.transfers { rows.push(transfer_row(entry, moved)) }
   rows
+}
+
+fn transfer_row(entry: Entry, moved: Transfer) -> List<Text> {
+  charge = identify(entry) + ["decided"]
+  match moved.to {
+    :player(player) => spreadsheet_row(charge, "player", player, moved.amount, moved.note)
+    :orchestra => spreadsheet_row(charge, "orchestra", "", moved.amount, moved.note)
+    :disputed => spreadsheet_row(charge, "disputed", "", moved.amount, moved.note)
+  }
 }
 
 fn spreadsheet_row(

@@ -47,7 +47,10 @@ pub fn statement_of(list_rows: [Str], bill_rows: [Str], more_terms: Str = "") ->
 
 // Who owes what, as in "orchestra 100, Ann 40, disputed 5". Those who owe nothing are left out.
 pub fn outcome(list_rows: [Str], bill_rows: [Str], more_terms: Str = "") -> Text {
-  result = statement_of(list_rows, bill_rows, more_terms)
+  totals_of(statement_of(list_rows, bill_rows, more_terms))
+}
+
+pub fn totals_of(result: Statement) -> Text {
   var owed = Map.of_pairs([(Text("orchestra"), result.orchestra())])
   for player, amount in result.players() { owed[player] = amount }
   owed["disputed"] = result.disputed()

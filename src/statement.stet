@@ -202,11 +202,12 @@ fn settle_night(
 pub fn Statement.billed(self) -> Money { @entries.sum(entry => entry.charge.amount) }
 
 pub fn Statement.orchestra(self) -> Money {
-  @entries.sum(entry => entry.orchestra) - @free_rooms.shortfall()
+  @entries.sum(entry => entry.orchestra + entry.transferred_to(:orchestra))
+    - @free_rooms.shortfall()
 }
 
 pub fn Statement.disputed(self) -> Money {
-  @entries.sum(entry => entry.disputed) + @free_rooms.shortfall()
+  @entries.sum(entry => entry.disputed + entry.transferred_to(:disputed)) + @free_rooms.shortfall()
 }
 
 pub fn Statement.players(self) -> Map<Player, Money> {
@@ -215,6 +216,9 @@ pub fn Statement.players(self) -> Map<Player, Money> {
   var owed = Map<Player, Money>()
   for entry in @entries {
     for share in entry.shares { owed.get_or_insert(share.player, 0) += share.amount }
+    for moved in entry.transfers {
+      if moved.to is :player(player) { owed.get_or_insert(player, 0) += moved.amount }
+    }
   }
 
   owed

@@ -3,7 +3,7 @@ import csv
 import time { Date }
 import unicode
 import ./bill { Kind, Line }
-import ./entry { Destination }
+import ./entry { Destination, Part }
 import ./input { invalid }
 import ./rooming { Player }
 
@@ -15,10 +15,10 @@ pub data Scope { from: Date?, to: Date?, room: Text?, kind: Kind?, guest_key: Te
 // On the bill lines in its scope, the scope's guest means this player.
 pub data Naming { line: Int, scope: Scope, player: Player }
 
-// It moves an amount of each charge in its scope.
-pub data Ruling { line: Int, scope: Scope, to: Destination, note: Text }
+// It moves that part of each charge in its scope.
+pub data Ruling { line: Int, scope: Scope, part: Part, to: Destination, note: Text }
 
-type Action = name | pay | dispute
+type Action = name | pay | dispute | accept
 
 data Row {
   decision: Text,
@@ -46,11 +46,12 @@ pub fn parse(text: Str, players: [Player]) -> Decisions {
     payer: Destination = if player is some(one) { :player(one) } else { :orchestra }
     match action {
       :name => decisions.namings.push(naming(line, scope, player))
-      :pay => decisions.rulings.push(ruling(line, scope, payer, row.note))
+      :pay => decisions.rulings.push(ruling(line, scope, :due, payer, row.note))
       :dispute => {
         if player is not none { fail invalid(line, "\"dispute\" can't have a player") }
-        decisions.rulings.push(ruling(line, scope, :disputed, row.note))
+        decisions.rulings.push(ruling(line, scope, :due, :disputed, row.note))
       }
+      :accept => decisions.rulings.push(ruling(line, scope, :disputed, payer, row.note))
     }
   }
 
@@ -87,13 +88,13 @@ fn naming(line: Int, scope: Scope, player: Player?) -> Naming {
   Naming { line, scope, player: meant }
 }
 
-fn ruling(line: Int, scope: Scope, to: Destination, note: Str) -> Ruling {
+fn ruling(line: Int, scope: Scope, part: Part, to: Destination, note: Str) -> Ruling {
   if scope.kind is none or scope.kind == :free {
     fail invalid(line, "this decision needs a charge of room, unused, extra or group")
   }
 
   if unless_blank(note) is none { fail invalid(line, "this decision needs a note") }
-  Ruling { line, scope, to, note }
+  Ruling { line, scope, part, to, note }
 }
 
 // The form in which a row's names are compared with the bill's and the list's.

@@ -57,6 +57,8 @@ test "a malformed row is refused" {
     ("name,3/2,3/1,,,X,Bo Smith,", `"to" can't be before "from"`),
     ("pay,,,,room,,,", "this decision needs a note"),
     ("dispute,,,,room,,, ", "this decision needs a note"),
+    ("accept,,,,room,,,", "this decision needs a note"),
+    ("accept,,,,free,,,why", "this decision needs a charge of"),
     ("pay,,,,,,,why", "this decision needs a charge of"),
     ("dispute,,,,free,,,why", "this decision needs a charge of"),
     ("dispute,,,,room,,Bo Smith,why", `"dispute" can't have a player`),

@@ -28,6 +28,9 @@ pub data Share { player: Player, amount: Money }
 
 pub spec fn total_of(shares: [Share]) -> Money { shares.sum(share => share.amount) }
 
+// The amounts of a charge that a decision may move, in the order in which they're reported.
+pub type Part = due | disputed
+
 pub type Source = players | orchestra | disputed
 pub type Destination = player(Player) | orchestra | disputed
 
@@ -75,27 +78,28 @@ pub fn Entry.waive(edit self) {
   @orchestra = 0
 }
 
-// What a decision may have someone else pay, or dispute. That's never the orchestra's part of a
-// room.
-pub fn Entry.due(self) -> Money {
-  match @charge.kind {
-    :room | :extra => @shares.sum(share => share.amount)
-    :unused | :group => @orchestra
-    :free => 0
+// The due is never the orchestra's part of a room.
+pub fn Entry.amount_of(self, part: Part) -> Money {
+  match (part, @charge.kind) {
+    (:due, :room | :extra) => @shares.sum(share => share.amount)
+    (:due, :unused | :group) => @orchestra
+    (:due, :free) => 0
+    (:disputed, _) => @disputed
   }
 }
 
-pub fn Entry.transfer_due(edit self, to: Destination, note: Str) {
-  amount = @due()
-  from: Source = match @charge.kind {
-    :room | :extra => {
-      @shares.clear()
-      :players
-    }
-    :unused | :group | :free => {
-      @orchestra -= amount
-      :orchestra
-    }
+pub fn Entry.transfer(edit self, part: Part, to: Destination, note: Str) {
+  amount = @amount_of(part)
+  from: Source = match (part, @charge.kind) {
+    (:due, :room | :extra) => :players
+    (:due, :unused | :group | :free) => :orchestra
+    (:disputed, _) => :disputed
+  }
+
+  match from {
+    :players => @shares.clear()
+    :orchestra => @orchestra -= amount
+    :disputed => @disputed = 0
   }
 
   @transfers.push(Transfer { amount, from, to, note })

@@ -237,8 +237,9 @@ test "two rows can't decide the same amount" with scenarios {
     "pay,,,305,room,,Ann Ash,she asked for it",
     "dispute,3/2,,,room,Ann Ash,,the hotel had no twin left",
   ]
-  expect run_with_decisions(stays, lines, rows)
-    == refusal("decisions.csv: line 3: line 2 already decides this amount, from line 3 of the bill")
+  expect run_with_decisions(stays, lines, rows) == refusal(
+    "decisions.csv: line 3: line 2 already decides that amount of the charge on line 3 of the bill"
+  )
 }
 
 test "a row is refused once the hotel has corrected its bill" with scenarios {
@@ -247,4 +248,91 @@ test "a row is refused once the hotel has corrected its bill" with scenarios {
   rows = ["dispute,,,305,room,,,the hotel had no twin left"]
   expect run_with_decisions(stays, lines, rows)
     == refusal("decisions.csv: line 2: no charge that this row covers has an amount to decide")
+}
+
+test "a fee's due and its disputed part both move, the due first" with scenarios {
+  stays = ["1,single,Ann Ash,3/1,3/2", "2,single,Cy Cole,3/1,3/2"]
+  lines = [
+    "3/1,101,single,Ann Ash,room,100.00",
+    "3/1,,single,Cy Cole,unused,60.00",
+    "3/1,,,,group,300.00",
+    "3/2,,,,group,80.00",
+  ]
+  rows = [
+    "accept,,,,unused,Cy Cole,,not worth a letter",
+    "dispute,,3/1,,group,,,the rehearsal room was cancelled",
+    "pay,,,,unused,Cy Cole,Cy Cole,stayed with friends and told nobody",
+  ]
+  expect run_with_decisions(stays, lines, rows) == printed("""
+    The orchestra owes  190.00
+    Players owe          50.00
+    To dispute          300.00
+    The bill's total    540.00
+
+    What each player owes (the others owe nothing)
+    Player    Owes  Date        Room  Amount  For
+    Cy Cole  50.00
+                    2027-03-01         50.00  stayed with friends and told nobody
+
+    Charges to dispute
+    Date        Room  Guest  Lines  Billed  Disputed  Why
+    2027-03-01               4      300.00    300.00  the rehearsal room was cancelled
+
+    Decisions
+    Date        Room  Guest    Lines  Amount  From       To         Note
+    2027-03-01        Cy Cole  3       50.00  orchestra  Cy Cole    stayed with friends and told nobody
+    2027-03-01        Cy Cole  3       10.00  disputed   orchestra  not worth a letter
+    2027-03-01                 4      300.00  orchestra  disputed   the rehearsal room was cancelled
+
+    """)
+}
+
+test "with --csv, moved amounts follow their charge's other rows" with scenarios {
+  stays = ["1,single,Ann Ash,3/1,3/3", "2,single,Bo Birch,3/1,3/3", "3,single,Cy Cole,3/1,3/2"]
+  lines = [
+    "3/1,305,suite,Ann Ash,room,260.00",
+    "3/1,102,single,Bo Birch,room,100.00",
+    "3/1,103,single,Cy Cole,room,0.00",
+    "3/2,305,suite,Ann Ash,room,250.00",
+    "3/2,102,single,Bo Birch,room,100.00",
+    "3/2,104,single,Zed Young,room,100.00",
+  ]
+  rows = [
+    "accept,,,305,room,,Ann Ash,she asked for the lake side",
+    "accept,,,104,room,,,our lorry driver",
+    "pay,3/1,3/1,305,room,,,her recital night",
+  ]
+  expect run_with_decisions(
+    stays,
+    lines,
+    rows,
+    flags: "--csv",
+    more_terms: `, "free_rooms": {"one_per": 2}`,
+  )
+    == printed("""
+      date,room,guest,lines,finding,party,player,amount,note
+      2027-03-01,305,Ann Ash,2,upgrade,orchestra,,100.00,"upgrade to suite from booking 1 (single, Ann Ash)"
+      2027-03-01,305,Ann Ash,2,decided,orchestra,,150.00,her recital night
+      2027-03-01,305,Ann Ash,2,decided,player,Ann Ash,10.00,she asked for the lake side
+      2027-03-01,102,Bo Birch,3,as_listed,orchestra,,100.00,"booking 2 (single, Bo Birch)"
+      2027-03-01,103,Cy Cole,4,as_listed,orchestra,,0.00,"booking 3 (single, Cy Cole)"
+      2027-03-02,305,Ann Ash,5,upgrade,orchestra,,100.00,"upgrade to suite from booking 1 (single, Ann Ash)"
+      2027-03-02,305,Ann Ash,5,upgrade,player,Ann Ash,150.00,"upgrade to suite from booking 1 (single, Ann Ash)"
+      2027-03-02,102,Bo Birch,6,as_listed,orchestra,,100.00,"booking 2 (single, Bo Birch)"
+      2027-03-02,104,Zed Young,7,decided,orchestra,,100.00,our lorry driver
+
+      """)
+}
+
+test "a fee for a room that was slept in can't be accepted" with scenarios {
+  stays = ["1,single,Ann Ash,3/1,3/2", "2,single,Cy Cole,3/1,3/2"]
+  lines = [
+    "3/1,101,single,Ann Ash,room,100.00",
+    "3/1,101,single,Ann Ash,unused,50.00",
+    "3/1,,single,Cy Cole,unused,60.00",
+  ]
+  rows = ["accept,,,,unused,,,the hotel insists"]
+  expect run_with_decisions(stays, lines, rows) == refusal(
+    "decisions.csv: line 2: the charge on line 3 of the bill can't be accepted, since it's a fee for no empty booking"
+  )
 }

@@ -1,11 +1,11 @@
 // Moves the amounts that the travel manager has decided, once the statement has been worked out
 // without them.
 import ./decisions { Ruling }
-import ./entry { Entry }
+import ./entry { Entry, Part }
 import ./input { invalid }
 import ./statement { Statement }
 
-// Fails if two rows decide the same amount, or if a row decides none.
+// Fails if two rows decide the same amount, if a row decides none, or if one accepts a false fee.
 pub fn apply(take statement: Statement, rulings: [Ruling]) -> Statement {
   if rulings.is_empty() { return statement }
   var entries = List<Entry>(), used = Set<Int>()
@@ -24,22 +24,38 @@ pub fn apply(take statement: Statement, rulings: [Ruling]) -> Statement {
 
 // The rows that cover the entry's charge, and find an amount in it.
 fn rulings_on(entry: Entry, rulings: [Ruling]) -> List<Ruling> {
-  if entry.due() == 0 { return [] }
+  parts = Part.all.filter(part => entry.amount_of(part) != 0)
+  if parts.is_empty() { return [] }
   charge = entry.charge
   keys = charge.guests.map(guest => decisions.key_of(guest))
-  rulings.filter(ruling => ruling.scope.covers(charge.kind, charge.night, charge.room, keys))
+  rulings.filter(ruling => {
+    ruling.scope.covers(charge.kind, charge.night, charge.room, keys) and parts.has(ruling.part)
+  })
 }
 
 // Takes the rows that were found for it.
 fn decide(entry: Entry, found: [Ruling]) -> Entry {
-  if found is [first, second, ..] {
-    fail invalid(
-      second.line,
-      "line {first.line} already decides this amount, from line {entry.charge.lines[0]} of the bill",
-    )
+  var decided = copy entry
+  for part in Part.all {
+    if only_ruling(entry, part, found) is some(ruling) {
+      decided.transfer(part, ruling.to, ruling.note)
+    }
   }
 
-  var decided = copy entry
-  if found is [ruling] { decided.transfer_due(ruling.to, ruling.note) }
   decided
+}
+
+fn only_ruling(entry: Entry, part: Part, found: [Ruling]) -> Ruling? {
+  on_part = found.filter(ruling => ruling.part == part)
+  ruling = try on_part.first()
+  charge = "the charge on line {entry.charge.lines[0]} of the bill"
+  if on_part.get(1) is some(second) {
+    fail invalid(second.line, "line {ruling.line} already decides that amount of {charge}")
+  }
+
+  if part == :disputed and entry.finding is :slept_in | :none_empty {
+    fail invalid(ruling.line, "{charge} can't be accepted, since it's a fee for no empty booking")
+  }
+
+  ruling
 }

@@ -57,3 +57,41 @@ test "a decision changes no free room or free unused night" {
   three_free = `"unused": {"fee_percent": 50, "free_nights": 3}`
   expect decided(fees, ["pay,,,,unused,,Ann,why"], three_free) == "Ann 70, disputed 50"
 }
+
+test "an amount that one row has moved isn't moved again by another" {
+  rows: List<Str> = ["dispute,,,,room,,,why", "accept,,,,room,,Cy,why"]
+  expect decided(["3/1,305,suite,Ann,room,260"], each(copy rows, rows.reversed()))
+    == "orchestra 140, Cy 10, disputed 110"
+  expect decided(["3/1,305,suite,Ann,room,250"], rows) == "line 3: {nothing_found}"
+}
+
+test "a fee for no empty booking can't be accepted, by the orchestra or by a player" {
+  fee = each("3/1,101,,,unused,70", "3/1,,twin,Ann,unused,70", "3/4,,,,unused,70")
+  lines = ["3/1,101,twin,Ann,room,140", fee, "3/2,,single,Cy,unused,60"]
+  expect decided(lines, ["accept,,,,unused,,{each("", "Bo")},why"])
+    .starts_with("line 2: the charge on line 3 of the bill can't be accepted")
+  expect decided(lines, ["accept,3/2,3/2,,unused,,,why"]) == "orchestra 200, disputed 70"
+}
+
+test "nor can one for a room that's itself disputed" {
+  lines = ["3/1,101,single,Zed,room,100", "3/1,101,single,Cy,unused,50"]
+  expect decided(lines, ["accept,,,,room,,,why"]) == "orchestra 100, disputed 50"
+  expect decided(lines, ["accept,,,,unused,,,why"]).contains("can't be accepted")
+}
+
+test "a false fee of 0 doesn't stop the others from being accepted" {
+  lines = ["3/1,101,twin,Ann,room,140", "3/1,101,,,unused,0", "3/1,,single,Cy,unused,60"]
+  expect decided(lines, ["accept,,,,unused,,,why"]) == "orchestra 200"
+}
+
+test "a fee on a free unused night can be accepted, and no other becomes free" {
+  fees = ["3/1,,twin,Ann,unused,70", "3/1,,single,Cy,unused,50"]
+  three_free = `"unused": {"fee_percent": 50, "free_nights": 3}`
+  expect decided(fees, ["accept,,,,unused,,,why"], three_free) == "orchestra 120"
+}
+
+test "free rooms that weren't given can't be accepted" {
+  rooms = ["3/1,101,twin,Ann,room,140", "3/1,102,single,Cy,room,100"]
+  expect decided(rooms, ["accept,,,,room,,,why"], `"free_rooms": {"one_per": 1}`)
+    == "line 2: {nothing_found}"
+}

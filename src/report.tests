@@ -1,5 +1,7 @@
 // These read the output back, as a person or a spreadsheet would.
-import ./samples { any_statement, statement_of }
+import random
+import ./samples { any_statement, crowd, decisions_of, list_of, statement_of }
+import ./transfers
 
 fn amount_of(cell: Str) -> Money {
   Money.read(cell.replace(",", "")) else panic("not an amount")
@@ -47,4 +49,25 @@ test "so do credits, and amounts in the millions" {
     "3/1,,,,group,-20000", "3/1,,,,free,-60", "3/1,,,,free,100",
   ]
   expect_output_adds_up(statement_of(["A,single,Ann,3/1,3/2"], rows), 1_213_592.39)
+}
+
+// Of each kind of charge, all the dues and all the disputed parts may move, unless that's refused.
+test "and so do amounts that decisions have moved" (size: u8, seed: u64) {
+  (undecided, total) = any_statement(size, seed, ["3/2,,,,group,300"])
+  var rng = random.new(seed), statement = copy undecided, rows = List<Text>()
+  for kind in ["room", "unused", "extra", "group"] {
+    player = ["", "Ann", "Di"][rng.below(3)]
+    due = if rng.below(2) == 0 { "pay,,,,{kind},,{player},why" } else { "dispute,,,,{kind},,,why" }
+    for row in [due, "accept,,,,{kind},,{player},why"] {
+      if rng.below(4) == 0 { continue }
+      tried = rows + [row]
+      rulings = decisions_of(list_of(crowd), tried.map(one => one[..])).rulings
+      statement = transfers.apply(undecided, rulings) catch _ { continue }
+      rows = tried
+    }
+  }
+
+  expect_output_adds_up(statement, total + 300)
+  moved = csv.rows(spreadsheet(statement), ',').filter(row => row[4] == "decided")
+  expect column(text(statement), "Decisions", "Amount") == moved.map(row => amount_of(row[7]))
 }

@@ -62,7 +62,7 @@ pub fn sheet(headings: Str, rows: [Str]) -> Text {
   "{headings}\n{rows.join("\n")}\n".replace("3/", "2027-03-0")
 }
 
-const crowd: List<Str> = [
+pub const crowd: List<Str> = [
   "A,twin,Ann,3/1,3/2",
   "A,twin,Bo,3/1,3/3",
   "B,single,Cy,3/1,3/3",
@@ -71,8 +71,9 @@ const crowd: List<Str> = [
 
 const terms_text = `"unused": {"fee_percent": 50, "free_nights": 1}, "free_rooms": {"one_per": 3}`
 
-// Any bill at all, from a few values so that they often collide. Also returns its lines' total.
-pub fn any_statement(size: u8, seed: u64) -> (Statement, Money) {
+// Any bill at all, from a few values so that they often collide. Also returns the total of the
+// lines that it drew.
+pub fn any_statement(size: u8, seed: u64, more_rows: [Str] = []) -> (Statement, Money) {
   var rng = random.new(seed), rows = List<Text>(), total: Money = 0
   for _ in 0..size % 24 {
     kind = ["room", "room", "room", "unused", "unused", "extra"][rng.below(6)]
@@ -86,5 +87,5 @@ pub fn any_statement(size: u8, seed: u64) -> (Statement, Money) {
     total += amount
   }
 
-  (statement_of(crowd, rows.map(row => row[..]), terms_text), total)
+  (statement_of(crowd, rows.map(row => row[..]) + more_rows, terms_text), total)
 }

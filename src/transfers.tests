@@ -1,4 +1,9 @@
-import ./samples { decisions_of, list_of, statement_of, totals_of }
+import csv
+import random
+import ./bill { Charge }
+import ./money { Money }
+import ./report
+import ./samples { any_statement, crowd, decisions_of, list_of, statement_of, totals_of }
 
 const stays: List<Str> = ["A,twin,Ann,3/1,3/3", "A,twin,Bo,3/1,3/3", "B,single,Cy,3/1,3/3"]
 const half = `"unused": {"fee_percent": 50}`
@@ -94,4 +99,113 @@ test "free rooms that weren't given can't be accepted" {
   rooms = ["3/1,101,twin,Ann,room,140", "3/1,102,single,Cy,room,100"]
   expect decided(rooms, ["accept,,,,room,,,why"], `"free_rooms": {"one_per": 1}`)
     == "line 2: {nothing_found}"
+}
+
+// A row of a decisions file. Its charge and note are never blank.
+data Drawn {
+  decision: Text,
+  from: Text,
+  to: Text,
+  room: Text,
+  charge: Text,
+  guest: Text,
+  player: Text,
+  note: Text,
+}
+
+// The row is for this charge, unless a date is off by a day. Its blanks may cover others too.
+fn draw_row(charge: Charge, number: Int, edit rng: random.Rng) -> Drawn {
+  decision = ["pay", "dispute", "accept"][rng.below(3)]
+  dates = ["", "{charge.night}", "{charge.night}", "2027-03-02"]
+  guests = charge.guests.map(guest => guest.upper_ascii()) + [Text("")]
+  Drawn {
+    decision,
+    from: dates[rng.below(4)],
+    to: dates[rng.below(4)],
+    room: if rng.below(3) == 0 { "" } else { charge.room },
+    charge: charge.kind.name,
+    guest: guests[rng.below(guests.size)],
+    player: if decision == "dispute" { "" } else { ["", "Ann", "Di"][rng.below(3)] },
+    note: "note {number}",
+  }
+}
+
+// The model edits the spreadsheet that's printed without decisions, as the travel manager used to.
+// It returns none if the rows have to be refused.
+fn by_hand(sheet: [List<Text>], kinds: Map<Text, Text>, rows: [Drawn]) -> List<List<Text>>? {
+  var edited = List<List<Text>>(), used = Set<Text>()
+  for lines, old_rows in sheet.group_by(cells => copy cells[3]) {
+    kind = kinds.get(lines) else "free"
+    first = old_rows[0]
+    var kept = copy old_rows, moved = List<List<Text>>()
+    owner = if kind == "room" or kind == "extra" { "player" } else { "orchestra" }
+    for party in [owner, "disputed"] {
+      amount = old_rows
+        .filter(cells => cells[5] == party)
+        .sum(cells => Money.read(cells[7]) else panic("not an amount"))
+      deciding = rows.filter(row => {
+        amount != 0
+          and (row.decision == "accept") == (party == "disputed")
+          and fits(row, first, kind)
+      })
+
+      if deciding.size > 1 { return none }
+      [row] = deciding else continue
+      if first[4] == "slept_in" or first[4] == "none_empty" { return none }
+      used.add(row.note)
+      to = if row.decision == "dispute" {
+        "disputed"
+      } else if row.player == "" {
+        "orchestra"
+      } else {
+        "player"
+      }
+
+      kept.retain(cells => cells[5] != party)
+      moved.push(copy first[..4] + [Text("decided"), to, row.player, amount.text(), row.note])
+    }
+
+    edited.append(kept + moved)
+  }
+
+  if used.size == rows.size { edited } else { none }
+}
+
+fn fits(row: Drawn, cells: [Text], kind: Str) -> Bool {
+  row.charge == kind
+    and row.from <= cells[0]
+    and (row.to == "" or cells[0] <= row.to)
+    and (row.room == "" or row.room == cells[1])
+    and (row.guest == "" or cells[2].upper_ascii().split_text(" & ").has(row.guest))
+}
+
+fn sheet_of(statement: Statement) -> List<List<Text>> {
+  csv.rows(report.spreadsheet(statement), ',')
+}
+
+// Returns none if the rows are refused.
+fn with_rows(statement: Statement, rows: [Drawn]) -> Statement? {
+  lines = rows.map(row => {
+    "{row.decision},{row.from},{row.to},{row.room},{row.charge},{row.guest},{row.player},{row.note}"
+  })
+
+  apply(statement, decisions_of(list_of(crowd), lines.map(line => line[..])).rulings) catch _ {
+    none
+  }
+}
+
+// Rows are added one at a time, in any place, and those that are refused are taken out again.
+test "decisions change the spreadsheet as they would by hand, in any order" (size: u8, seed: u64) {
+  others = ["3/2,,,,group,300", "3/3,1,,Cy,group,-80", "3/2,2,,Ann & Bo,extra,-0.03"]
+  (statement, _) = any_statement(size, seed, others)
+  charges = statement.entries.map(entry => copy entry.charge)
+  kinds = Map.of(charges, one => (one.lines.map(line => "{line}").join(" "), Text(one.kind.name)))
+  var rng = random.new(seed), rows = List<Drawn>()
+  for number in 0..12 {
+    var tried = rows + [draw_row(charges[rng.below(charges.size)], number, edit rng)]
+    expected = by_hand(sheet_of(statement), kinds, tried)
+    rng.shuffle(edit tried)
+    expect with_rows(statement, tried).map(result => sheet_of(result)) == expected
+    if expected is not none { rows = tried }
+  }
 }

@@ -183,3 +183,36 @@ reconcile_second_rooms() {
 
 reconcile_second_rooms 91
 reconcile_second_rooms 903
+
+# Every player is misspelled, and has a suite that's overcharged by 10.00 in place of a single. Each
+# gets a row for the name, one to accept all the overcharges, and one for each night's upgrade, which
+# is disputed on odd days and is the first player's on even ones.
+reconcile_decisions() {
+  players=$1
+  echo '{"rates": {"single": 100, "suite": 250}}' > terms.json
+  awk -v players="$players" 'BEGIN {
+    print "room,type,name,arrive,depart" > "list.csv"
+    print "date,room,type,guest,charge,amount" > "bill.csv"
+    print "decision,from,to,room,charge,guest,player,note"
+    for (p = 0; p < players; p++) {
+      printf "%d,single,Last%d,2027-03-01,2027-03-29\n", p, p > "list.csv"
+      printf "name,,,,,Lost%d,Last%d,\naccept,,,%d,room,,,agreed\n", p, p, 1000 + p
+      for (day = 1; day <= 28; day++) {
+        date = sprintf("2027-03-%02d", day)
+        printf "%s,%d,suite,LOST%d,room,260\n", date, 1000 + p, p > "bill.csv"
+        printf "%s,%s,%s,,room,Lost%d,%s,why\n",
+          (day % 2 ? "dispute" : "pay"), date, date, p, (day % 2 ? "" : "Last0")
+      }
+    }
+  }' > decisions.csv
+
+  nights=$((players * 28))
+  printf '%s\n' "The orchestra owes $((nights * 110)).00" "Players owe $((nights * 75)).00" \
+    "To dispute $((nights * 75)).00" "The bill's total $((nights * 260)).00" > expected
+  "$PROGRAM" list.csv bill.csv terms.json --decisions decisions.csv > report
+  head -4 report | tr -d , | tr -s ' ' | diff expected -
+  [ "$(sed -n '/^Decisions$/,$p' report | grep -c '^2027')" = $((nights * 2)) ]
+}
+
+reconcile_decisions 90
+reconcile_decisions 900

@@ -37,6 +37,14 @@ pub type Destination = player(Player) | orchestra | disputed
 // An amount that a decision has moved.
 pub data Transfer { amount: Money, from: Source, to: Destination, note: Text }
 
+pub spec fn cents_moved(transfers: [Transfer], to: Destination) -> Int {
+  transfers.sum(moved => if moved.to == to { moved.amount.units } else { 0 })
+}
+
+pub spec fn cents_moved_to_players(transfers: [Transfer]) -> Int {
+  transfers.sum(moved => if moved.to is :player(_) { moved.amount.units } else { 0 })
+}
+
 // An amount that's among the transfers has left its old place.
 pub type Entry {
   pub readonly charge: Charge,
@@ -106,6 +114,8 @@ pub fn Entry.transfer(edit self, part: Part, to: Destination, note: Str) {
 }
 
 pub fn Entry.transferred_to(self, destination: Destination) -> Money {
+  claim result.units == cents_moved(@transfers, destination)
+
   @transfers.sum(moved => if moved.to == destination { moved.amount } else { 0 })
 }
 

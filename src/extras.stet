@@ -7,7 +7,9 @@ import ./rooming { RoomingList }
 import ./rules
 
 pub fn settle(pair: Pair, kept: KeptRooms, list: RoomingList, presence: Presence) -> Entry {
-  claim result.orchestra == 0 and rules.stays_within_its_charge(result)
+  claim result.orchestra == 0
+    and result.transfers.is_empty()
+    and rules.stays_within_its_charge(result)
 
   charge = pair.charge
   names = if charge.guests.is_empty() {

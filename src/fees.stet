@@ -77,5 +77,6 @@ pub spec fn is_same_or_waived(before: Entry, after: Entry) -> Bool {
       and after.booking == before.booking
       and after.regrouping == before.regrouping
       and after.shares == before.shares
+      and after.transfers == before.transfers
       and after.orchestra == 0)
 }

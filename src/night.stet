@@ -91,7 +91,7 @@ fn Night.settle(
     and result.regrouping == pair.regrouping
   claim rules.accepts_booked_price(result) and rules.keeps_to_terms(result, terms)
   claim rules.pays_whats_due(result, terms) and result.finding != :waived
-  claim if rules.is_accepted_fee(result) { not @occupied.has(pair.charge.room) }
+  claim if rules.is_acceptable_fee(result) { not @occupied.has(pair.charge.room) }
   claim if rules.is_slept_in(result)
       and pair.booking is not none
       and (rules.surplus(pair.charge, pair.booking) == 0 or is_cost_neutral) {

@@ -1,12 +1,12 @@
 // The statement as the travel manager reads it.
 import csv
 import unicode { Align }
-import ./entry { Destination, Entry, Transfer }
+import ./entry { Destination, Entry, Transfer, cents_moved, cents_moved_to_players }
 import ./free_rooms { Account }
 import ./input
 import ./money { Money }
 import ./rooming { Booking, Player }
-import ./statement { Statement }
+import ./statement { Statement, owed_by_players }
 
 pub fn text(statement: Statement) -> Text {
   claim if total_rows(statement) returns rows and summary(rows) returns totals {
@@ -172,12 +172,14 @@ fn spreadsheet_rows(statement: Statement) -> List<List<Text>> {
   for at, entry in statement.entries {
     invariant rows.sum(row => cents_in(row))
       == statement.entries[..at].sum(done => done.charge.amount.units)
-    invariant cents_for("orchestra", rows)
-      == statement.entries[..at].sum(done => done.orchestra.units)
+    invariant cents_for("orchestra", rows) == statement.entries[..at].sum(
+      done => done.orchestra.units + cents_moved(done.transfers, :orchestra)
+    )
     invariant cents_for("player", rows)
-      == statement.entries[..at].sum(done => done.shares.sum(share => share.amount.units))
-    invariant cents_for("disputed", rows)
-      == statement.entries[..at].sum(done => done.disputed.units)
+      == statement.entries[..at].sum(done => owed_by_players(done))
+    invariant cents_for("disputed", rows) == statement.entries[..at].sum(
+      done => done.disputed.units + cents_moved(done.transfers, :disputed)
+    )
 
     rows.append(rows_for(entry))
   }
@@ -194,9 +196,11 @@ fn spreadsheet_rows(statement: Statement) -> List<List<Text>> {
 
 fn rows_for(entry: Entry) -> List<List<Text>> {
   claim result.sum(row => cents_in(row)) == entry.charge.amount.units
-  claim cents_for("orchestra", result) == entry.orchestra.units
-  claim cents_for("player", result) == entry.shares.sum(share => share.amount.units)
-  claim cents_for("disputed", result) == entry.disputed.units
+  claim cents_for("orchestra", result)
+    == entry.orchestra.units + cents_moved(entry.transfers, :orchestra)
+  claim cents_for("player", result) == owed_by_players(entry)
+  claim cents_for("disputed", result)
+    == entry.disputed.units + cents_moved(entry.transfers, :disputed)
 
   var rows = List<List<Text>>()
   charge = identify(entry) + [Text(entry.finding.name)]
@@ -210,6 +214,7 @@ fn rows_for(entry: Entry) -> List<List<Text>> {
     spec shared = entry.shares[..at].sum(done => done.amount.units)
 
     invariant rows.sum(row => cents_in(row)) == entry.orchestra.units + shared
+    invariant cents_for("orchestra", rows) == entry.orchestra.units
     invariant cents_for("player", rows) == shared and cents_for("disputed", rows) == 0
 
     rows.push(spreadsheet_row(charge, "player", share.player, share.amount, describe(entry)))
@@ -219,8 +224,17 @@ fn rows_for(entry: Entry) -> List<List<Text>> {
     rows.push(spreadsheet_row(charge, "disputed", "", entry.disputed, dispute_reason(entry)))
   }
 
-  for moved in entry.transfers { rows.push(transfer_row(entry, moved)) }
-  rows
+  prove cents_for("orchestra", rows) == entry.orchestra.units
+  rows + transfer_rows(entry)
+}
+
+fn transfer_rows(entry: Entry) -> List<List<Text>> {
+  claim result.sum(row => cents_in(row)) == entry.transfers.sum(moved => moved.amount.units)
+  claim cents_for("orchestra", result) == cents_moved(entry.transfers, :orchestra)
+  claim cents_for("player", result) == cents_moved_to_players(entry.transfers)
+  claim cents_for("disputed", result) == cents_moved(entry.transfers, :disputed)
+
+  entry.transfers.map(moved => transfer_row(entry, moved))
 }
 
 fn transfer_row(entry: Entry, moved: Transfer) -> List<Text> {

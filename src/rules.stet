@@ -2,7 +2,8 @@
 // run.
 import time { Date }
 import ./bill { Charge }
-import ./entry { Entry, total_of }
+import ./decisions { Ruling }
+import ./entry { Entry, Part, Transfer, total_of }
 import ./money { Money }
 import ./pairing { Pair }
 import ./regrouping { Regrouping }
@@ -12,15 +13,22 @@ import ./terms { Terms }
 
 pub spec fn is_slept_in(entry: Entry) -> Bool { is_occupied(entry.charge) }
 
+// To be safe, any fee that a decision has touched counts.
 pub spec fn is_accepted_fee(entry: Entry) -> Bool {
-  entry.charge.kind == :unused and (entry.orchestra != 0 or not entry.shares.is_empty())
+  entry.charge.kind == :unused
+    and (entry.orchestra != 0 or not entry.shares.is_empty() or not entry.transfers.is_empty())
 }
 
-// No fee is accepted for a room that the bill has someone sleeping in that night.
+// Someone pays for it, or a decision could have them pay.
+pub spec fn is_acceptable_fee(entry: Entry) -> Bool {
+  is_accepted_fee(entry) or (entry.charge.kind == :unused and entry.finding is :unused | :waived)
+}
+
+// No fee is or can be accepted for a room that the bill has someone sleeping in that night.
 pub spec fn no_room_is_both(entries: [Entry]) -> Bool {
   every fee in entries {
     every room in entries {
-      if is_accepted_fee(fee) and is_slept_in(room) and fee.charge.night == room.charge.night {
+      if is_acceptable_fee(fee) and is_slept_in(room) and fee.charge.night == room.charge.night {
         fee.charge.room != room.charge.room
       }
     }
@@ -227,26 +235,28 @@ pub spec fn accepts_booked_rooms(rooms: [Entry], night: [Charge], bookings: [Boo
 // The most that the orchestra and the players can be asked to pay for each kind of charge.
 pub spec fn keeps_to_terms(entry: Entry, terms: Terms) -> Bool {
   charge = entry.charge
-  stays_within_its_charge(entry) and match (charge.kind, entry.booking) {
-    (:room, some(booking)) => (entry.finding == :balanced and is_all_the_orchestras(entry))
-      or (entry.orchestra <= booking.rate
-        and charge.amount - entry.disputed
-          <= max(booking.rate, terms.rates.get(charge.room_type) else 0)
-        and (charge.amount > booking.rate or entry.shares.is_empty()))
-    (:room, none) if entry.regrouping is some(one) and not charge.is_reversed =>
-      regrouped_room_keeps_to_terms(entry, one, terms)
-    (:room, none) => entry.orchestra == 0
-      and if terms.rates.get(charge.room_type) is some(rate) { total_of(entry.shares) <= rate }
+  entry.transfers.is_empty()
+    and stays_within_its_charge(entry)
+    and match (charge.kind, entry.booking) {
+      (:room, some(booking)) => (entry.finding == :balanced and is_all_the_orchestras(entry))
+        or (entry.orchestra <= booking.rate
+          and charge.amount - entry.disputed
+            <= max(booking.rate, terms.rates.get(charge.room_type) else 0)
+          and (charge.amount > booking.rate or entry.shares.is_empty()))
+      (:room, none) if entry.regrouping is some(one) and not charge.is_reversed =>
+        regrouped_room_keeps_to_terms(entry, one, terms)
+      (:room, none) => entry.orchestra == 0
+        and if terms.rates.get(charge.room_type) is some(rate) { total_of(entry.shares) <= rate }
 
-    // The fee is rounded to the nearest cent, and the percentage is in hundredths.
-    (:unused, some(booking)) => entry.shares.is_empty()
-      and entry.orchestra.units * 10_000
-        <= booking.rate.units * terms.unused.fee_percent.units + 5_000
-    (:unused, none) => entry.shares.is_empty() and entry.orchestra == 0
-    (:extra, _) => entry.orchestra == 0
-    (:free | :group, _) =>
-      entry.shares.is_empty() and (charge.is_reversed or entry.orchestra == charge.amount)
-  }
+      // The fee is rounded to the nearest cent, and the percentage is in hundredths.
+      (:unused, some(booking)) => entry.shares.is_empty()
+        and entry.orchestra.units * 10_000
+          <= booking.rate.units * terms.unused.fee_percent.units + 5_000
+      (:unused, none) => not is_acceptable_fee(entry)
+      (:extra, _) => entry.orchestra == 0
+      (:free | :group, _) =>
+        entry.shares.is_empty() and (charge.is_reversed or entry.orchestra == charge.amount)
+    }
 }
 
 // Unless it's a credit, no part of a charge is negative. So nobody pays more than the hotel asked.
@@ -375,4 +385,75 @@ pub spec fn gives_the_free_nights(entries: [Entry], booked_nights: Int, terms: T
       }
     }
   }
+}
+
+pub spec fn covers(ruling: Ruling, charge: Charge) -> Bool {
+  scope = ruling.scope
+  (if scope.from is some(first) { first <= charge.night })
+    and (if scope.to is some(last) { charge.night <= last })
+    and (if scope.room is some(room) { room == charge.room })
+    and (if scope.kind is some(kind) { kind == charge.kind })
+    and if scope.guest_key is some(key) {
+      any guest in charge.guests { decisions.key_of(guest) == key }
+    }
+}
+
+// In cents. The due is what players owe for a room or an extra, or what the orchestra owes for a
+// fee or a group charge.
+pub spec fn cents_of(entry: Entry, part: Part) -> Int {
+  if part == :disputed { return entry.disputed.units }
+  if entry.charge.kind is :room | :extra { return entry.shares.sum(share => share.amount.units) }
+  if entry.charge.kind is :unused | :group { entry.orchestra.units } else { 0 }
+}
+
+pub spec fn decides(ruling: Ruling, entry: Entry) -> Bool {
+  covers(ruling, entry.charge) and cents_of(entry, ruling.part) != 0
+}
+
+pub spec fn is_decided(entry: Entry, part: Part, rulings: [Ruling]) -> Bool {
+  any ruling in rulings { ruling.part == part and decides(ruling, entry) }
+}
+
+spec fn carries_out(moved: Transfer, ruling: Ruling, before: Entry) -> Bool {
+  moved.amount.units == cents_of(before, ruling.part)
+    and moved.to == ruling.to
+    and moved.note == ruling.note
+    and moved.from
+      == if ruling.part == :disputed {
+        :disputed
+      } else if before.charge.kind is :room | :extra {
+        :players
+      } else {
+        :orchestra
+      }
+}
+
+// Each amount that a row decides has left its place for where that row says, the due first, and
+// nothing else has changed. This doesn't depend on the order of the rows.
+pub spec fn moves_whats_decided(before: Entry, after: Entry, rulings: [Ruling]) -> Bool {
+  dues = if is_decided(before, :due, rulings) { 1 } else { 0 }
+  disputes = if is_decided(before, :disputed, rulings) { 1 } else { 0 }
+  is_the_players = before.charge.kind is :room | :extra
+  is_paired_alike(before, after)
+    and (if dues == 1 and is_the_players {
+      after.shares.is_empty()
+    } else {
+      after.shares == before.shares
+    })
+    and after.orchestra == (if dues == 1 and not is_the_players { 0 } else { before.orchestra })
+    and after.disputed == (if disputes == 1 { 0 } else { before.disputed })
+    and after.transfers.size == dues + disputes
+    and every ruling in rulings {
+      if decides(ruling, before) {
+        after.transfers.get(if ruling.part == :due { 0 } else { dues }) is some(moved)
+          and carries_out(moved, ruling, before)
+      }
+    }
+}
+
+pub spec fn is_paired_alike(before: Entry, after: Entry) -> Bool {
+  after.charge == before.charge
+    and after.booking == before.booking
+    and after.regrouping == before.regrouping
+    and after.finding == before.finding
 }

@@ -3,7 +3,7 @@ part proofs/statement
 
 import time { Date }
 import ./bill { Charge, Line }
-import ./entry { Entry }
+import ./entry { Entry, cents_moved, cents_moved_to_players }
 import ./fees
 import ./free_rooms { Account }
 import ./kept_rooms { KeptRooms }
@@ -211,7 +211,7 @@ pub fn Statement.disputed(self) -> Money {
 }
 
 pub fn Statement.players(self) -> Map<Player, Money> {
-  claim result.values().sum() == @entries.sum(entry => entry.shares.sum(share => share.amount))
+  claim result.values().sum().units == @entries.sum(entry => owed_by_players(entry))
 
   var owed = Map<Player, Money>()
   for entry in @entries {
@@ -224,6 +224,10 @@ pub fn Statement.players(self) -> Map<Player, Money> {
   owed
 }
 
+pub spec fn owed_by_players(entry: Entry) -> Int {
+  entry.shares.sum(share => share.amount.units) + cents_moved_to_players(entry.transfers)
+}
+
 // What the orchestra owes, what the players owe and what's disputed add up to the bill.
 pub proof fn totals_add_up(statement: Statement) {
   claim statement.orchestra() + statement.players().values().sum() + statement.disputed()
@@ -233,6 +237,12 @@ pub proof fn totals_add_up(statement: Statement) {
 // Free rooms move just what the hotel hasn't credited, from the orchestra's total to the disputes.
 pub proof fn free_rooms_move_the_shortfall(statement: Statement) {
   spec owed = max(statement.free_rooms.billed.units - statement.free_rooms.credited.units, 0)
-  claim statement.orchestra().units == statement.entries.sum(entry => entry.orchestra.units) - owed
-  claim statement.disputed().units == statement.entries.sum(entry => entry.disputed.units) + owed
+  claim statement.orchestra().units
+    == statement.entries.sum(
+      entry => entry.orchestra.units + cents_moved(entry.transfers, :orchestra)
+    ) - owed
+  claim statement.disputed().units
+    == statement.entries.sum(
+      entry => entry.disputed.units + cents_moved(entry.transfers, :disputed)
+    ) + owed
 }

@@ -3,13 +3,45 @@
 import ./decisions { Ruling }
 import ./entry { Entry, Part }
 import ./input { invalid }
+import ./rules
 import ./statement { Statement }
 
 // Fails if two rows decide the same amount, if a row decides none, or if one accepts a false fee.
 pub fn apply(take statement: Statement, rulings: [Ruling]) -> Statement {
+  proved require every entry in statement.entries { entry.transfers.is_empty() }
+  proved require rules.no_room_is_both(statement.entries)
+  spec before = (old statement).entries
+  claim if succeeds {
+    result.entries.size == before.size and every at, entry in before {
+      rules.moves_whats_decided(entry, result.entries[at], rulings)
+    }
+  }
+
+  claim if rulings.is_empty() { succeeds and result.entries == before }
+  claim if succeeds { result.free_rooms == (old statement).free_rooms }
+  claim if succeeds { result.billed() == (old statement).billed() }
+
+  // Whatever the rows say, these harms can't come of them.
+  claim if succeeds { rules.no_room_is_both(result.entries) }
+  claim if succeeds {
+    every at, entry in before {
+      (entry.charge.kind != :room or result.entries[at].orchestra == entry.orchestra)
+        and (rules.is_acceptable_fee(entry) or not rules.is_accepted_fee(result.entries[at]))
+    }
+  }
+
   if rulings.is_empty() { return statement }
   var entries = List<Entry>(), used = Set<Int>()
-  for entry in statement.entries {
+  for at, entry in statement.entries {
+    invariant entries.size == at
+    invariant entries.sum(done => done.charge.amount)
+      == statement.entries[..at].sum(done => done.charge.amount)
+    invariant every done in 0..at {
+      rules.moves_whats_decided(statement.entries[done], entries[done], rulings)
+        and (rules.is_acceptable_fee(statement.entries[done])
+          or not rules.is_acceptable_fee(entries[done]))
+    }
+
     found = rulings_on(entry, rulings)
     for ruling in found { used.add(ruling.line) }
     entries.push(decide(entry, found))
@@ -24,6 +56,9 @@ pub fn apply(take statement: Statement, rulings: [Ruling]) -> Statement {
 
 // The rows that cover the entry's charge, and find an amount in it.
 fn rulings_on(entry: Entry, rulings: [Ruling]) -> List<Ruling> {
+  claim every ruling in result { rulings.has(ruling) and rules.decides(ruling, entry) }
+  claim every ruling in rulings { result.has(ruling) or not rules.decides(ruling, entry) }
+
   parts = Part.all.filter(part => entry.amount_of(part) != 0)
   if parts.is_empty() { return [] }
   charge = entry.charge
@@ -35,6 +70,11 @@ fn rulings_on(entry: Entry, rulings: [Ruling]) -> List<Ruling> {
 
 // Takes the rows that were found for it.
 fn decide(entry: Entry, found: [Ruling]) -> Entry {
+  proved require entry.transfers.is_empty()
+    and every ruling in found { rules.decides(ruling, entry) }
+  claim if succeeds { rules.moves_whats_decided(entry, result, found) }
+  claim if succeeds and rules.is_acceptable_fee(result) { rules.is_acceptable_fee(entry) }
+
   var decided = copy entry
   for part in Part.all {
     if only_ruling(entry, part, found) is some(ruling) {
@@ -53,9 +93,28 @@ fn only_ruling(entry: Entry, part: Part, found: [Ruling]) -> Ruling? {
     fail invalid(second.line, "line {ruling.line} already decides that amount of {charge}")
   }
 
-  if part == :disputed and entry.finding is :slept_in | :none_empty {
+  if part == :disputed and is_false_fee(entry) {
     fail invalid(ruling.line, "{charge} can't be accepted, since it's a fee for no empty booking")
   }
 
   ruling
+}
+
+// Its room or its guest was staying, or no empty booking was left for it.
+fn is_false_fee(entry: Entry) -> Bool {
+  entry.charge.kind == :unused and entry.finding is not :unused | :waived
+}
+
+// What `apply` claims leaves just one answer, however the rows are ordered.
+pub proof fn the_order_of_rows_is_ignored(
+  before: Entry,
+  rulings: [Ruling],
+  reordered: [Ruling],
+  one: Entry,
+  other: Entry,
+) {
+  require is_permutation(rulings, reordered)
+  require rules.moves_whats_decided(before, one, rulings)
+  require rules.moves_whats_decided(before, other, reordered)
+  claim one == other
 }

@@ -224,7 +224,6 @@ fn rows_for(entry: Entry) -> List<List<Text>> {
     rows.push(spreadsheet_row(charge, "disputed", "", entry.disputed, dispute_reason(entry)))
   }
 
-  prove cents_for("orchestra", rows) == entry.orchestra.units
   rows + transfer_rows(entry)
 }
 

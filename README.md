@@ -97,44 +97,125 @@ of departure.
 
 [NOTES.md](NOTES.md) has the finer rules.
 
+## Decisions
+The first report is never the last word. Keep what you decide in a fourth file, and give it again
+with each reissued bill:
+
+    tmp/main example/list.csv example/bill.csv example/terms.json --decisions example/decisions.csv
+
+It's a CSV like the others:
+
+    decision,from,to,room,charge,guest,player,note
+    dispute,,2027-03-01,305,room,,,the hotel had no single left
+    accept,,,204,room,,Femi Ade,asked for the lake side
+    pay,,,,extra,ROTH/DANA,,copies of the parts
+
+The report ([example/decided.txt](example/decided.txt)) then has each of those amounts in its new
+place, with its note, and ends with a list of them. With `--csv`, they have the finding `decided`.
+
+    The orchestra owes    822.50
+    Players owe           305.00
+    To dispute            300.00
+    The bill's total    1,427.50
+    …
+    Decisions
+    Date        Room  Guest       Lines  Amount  From      To         Note
+    2027-03-01  305   NOVAK/EMIL  4      150.00  players   disputed   the hotel had no single left
+    2027-03-02  204   ADE/FEMI    10      15.00  disputed  Femi Ade   asked for the lake side
+    2027-03-02  202   ROTH/DANA   11      12.50  players   orchestra  copies of the parts
+
+A row covers the charges that fit all of `from` and `to` (both included), `room` (the bill's),
+`charge` and `guest` (one of the charge's names as the bill spells it, in any case). A blank fits
+anything. `player` is a name as on the list. A charge's *due* is what players owe for a room or an
+extra, or what the orchestra owes for an unused fee or a group charge.
+
+| Decision | What it does | What it needs |
+|-|-|-|
+| `name` | On the bill lines covered, `guest` means `player`, as in `name,,,,,KIM/JIWOO,Ji-woo Kim,`. It also settles a name that could be two players. The output keeps the bill's spelling. | `guest` and `player` |
+| `pay` | The whole due moves to `player`, or to the orchestra if that's blank. | `charge` and `note` |
+| `dispute` | The whole due is disputed. | `charge` and `note`, and no `player` |
+| `accept` | The disputed part moves to `player`, or to the orchestra if that's blank. | `charge` and `note` |
+
+The last three move the amounts as they're worked out without them, so the order of the rows doesn't
+matter, and one charge may have both its due and its disputed part moved. Their `charge` can't be
+`free`. They change no pairing, free room or free unused night, and never move the orchestra's part
+of a room. The rules above on who pays for what hold for every amount that they don't move.
+
+These are refused as mistakes in the input, with the line:
+
+- A malformed row, an unknown decision, or a player who isn't on the list.
+- A row that finds no name or amount to decide, as after the hotel has corrected its bill.
+- Two rows that decide the same amount, or the same name on one bill line.
+- An `accept` that covers a fee that's disputed because its room or guest was staying, or because no
+  empty booking was left.
+
 ## Limits
-A bill doesn't show everything, so check these by hand where they matter.
+A bill doesn't show everything, so check these by hand where they matter. Each says what a decision
+can put right. It can only move a whole due or a whole disputed part, and to one payer.
 
 - **Ties aren't flagged.** If either of two groups could have traded, upgraded or split up, the
   order of the rows can decide who pays. A double charge is the exception: where nothing else
-  decides, the dearer is disputed, and at equal prices the later line.
-- **Players pay for an upgrade even if the hotel chose it.**
+  decides, the dearer is disputed, and at equal prices the later line. `pay` gives an upgrade to the
+  right player, but nothing disputes a room that the orchestra pays for.
+- **Players pay for an upgrade even if the hotel chose it.** `dispute` or `pay` puts that right.
 - **A swap into other types of room can be disputed or charged to players** if the bill has no
-  names, no types, or one name for each room.
-- **A second room in a player's name is paid** if a booking of its type is otherwise empty. If a
-  player is billed for two upgraded rooms and a fee, the fee is paid and both rooms are disputed.
+  names, no types, or one name for each room. `accept` and `pay` put that right.
+- **Roommates who take two rooms of the booked type can be charged for an upgrade,** if a cheaper
+  booking is empty. On a first night, or if the old room is overcharged, it may be the one who stayed
+  who pays. `pay` or `dispute` moves the upgrade, but the orchestra still pays for both bookings.
+- **A dearer split is followed if its room takes a booking that someone else's room needs,** so its
+  players pay the difference, and that other room isn't disputed. `pay` or `dispute` moves what the
+  players owe, but not what the orchestra pays for the other room.
+- **If a dearer split's room takes a booking that a shared room gave up, neither move is followed.**
+  The split costs its players nothing, and the sharers may pay for an upgrade. `pay` moves that
+  upgrade, but nothing charges the split's own rooms to its players.
+- **A departed player pays for extras in their name** if the one who stayed on wasn't their roommate
+  on the list. `pay` puts that right.
+- **A second room in a player's name is paid** if a booking of its type is otherwise empty. No
+  decision disputes it, though `name` can give it to the colleague who had it.
+- **If a player is billed for two upgraded rooms and a fee,** the fee is paid and both rooms are
+  disputed. `dispute` the fee and `accept` one room, whose price then goes to one payer.
 - **A false fee can be paid** if it names a roommate whom no room names, and a booking of that type
-  was empty.
+  was empty. `dispute` puts that right.
 - **A fair fee can be disputed** if it names a player who has traded, or if a split's extra room has
   taken its booking. That happens when another room has traded into the split's booking, or a dearer
-  split keeps a room of the booked type. Such a trade can also leave a room charged to a player who
-  has left.
-- **An unrelated discount can pay for an upgrade or an overcharge,** if they cancel to the cent. But
-  one split's saving doesn't count against another's extra cost.
+  split keeps a room of the booked type. No decision accepts that fee. Such a trade can also leave a
+  room charged to a player who has left, which `pay` puts right.
+- **An unrelated discount can pay for an upgrade or an overcharge,** if they cancel to the cent, and
+  no decision undoes that. But one split's saving doesn't count against another's extra cost, which
+  `pay` can give to the orchestra.
 - **A night's splits are weighed together,** so one may be followed that a trade or a fee would have
-  held back by itself.
+  held back by itself. Decisions can move what its players owe, but not change the pairing.
 - **A room that's credited in full but has a line at 0,** such as its tax, counts as a free room
-  that was given, and a fee for it is disputed.
-- **The free nights are the cheapest,** both for free rooms and for unused bookings.
+  that was given, and a fee for it is disputed. No decision changes either.
+- **The free nights are the cheapest,** both for free rooms and for unused bookings. No decision
+  changes which they are, though `accept` pays a fee that falls on one.
 
 ## What's proved, and what isn't
-These are proved for every bill that gets a report. The claims are on `statement.reconcile` and in
-[src/report.stet](src/report.stet), and most are worded in [src/rules.stet](src/rules.stet). They
-start from the list's stays and the bill's charges, once names have been matched and each room
-night's lines gathered.
+These are proved for every bill that gets a report. The claims are on `statement.reconcile` and
+`transfers.apply` and in [src/report.stet](src/report.stet), and most are worded in
+[src/rules.stet](src/rules.stet). They start from the list's stays, the decisions' rows and the
+bill's charges, once names have been matched and each room night's lines gathered. The first two
+groups hold whatever is decided. The rest are about the amounts before `pay`, `dispute` and `accept`
+move any.
 
 **Totals**
 
 - The orchestra's, the players' and the disputed amounts add up to the bill's lines, to the cent.
-- The orchestra and the players together never pay more of a charge than the hotel asked (leaving
-  aside credits).
 - The report begins with those totals, each beside its label. The CSV's amounts add up to the bill,
   and each party's rows to its total. Both proofs stop at the cells, before they're laid out.
+
+**Decisions**
+
+- Each due or disputed part that a row covers, if it isn't 0, leaves its place and goes whole to
+  where the row says, with its note. No other amount moves, so with no rows none does. Comparing a
+  `guest`'s spelling is only tested.
+- If two orders of the same rows both get a report, each charge is divided the same way in both.
+  Which rows are refused is only tested, apart from the fees below.
+- Every charge keeps its booking and its finding, the free rooms stay as they were, and the
+  orchestra keeps its part of every room.
+- No decision gets a fee accepted for a room number that's billed as slept in that night, or for no
+  booking. So its booking is one that no room stands for.
 
 **Swaps and moves**
 
@@ -157,6 +238,8 @@ Free rooms that the hotel failed to give are worked out after all of these, and 
 
 **Bookings and prices**
 
+- The orchestra and the players together never pay more of a charge than the hotel asked (leaving
+  aside credits).
 - Whatever a charge stands for is on the list for that night, and no booking stands for two charges,
   unless they're rooms of the same move. So none is paid for twice, or is both slept in and unused.
 - No unused booking fee is accepted for a room number that's billed as slept in that night.
@@ -181,17 +264,17 @@ Free rooms that the hotel failed to give are worked out after all of these, and 
   charged for fewer, and those that are waived are the cheapest. Counting the list's room nights is
   only tested.
 
-Only tested: reading the files, matching names, gathering lines into charges (apart from their
-total), which booking each room or fee gets, finding trades, splits, shared rooms and other
-regroupings and deciding which to follow, which swaps count as balanced on a night with other
-differences, that a room at another price than was booked is paid up to the limits above, how much
-of an upgrade players pay and which of them share a cost, how the booked rate is spread over a
+Only tested: reading the files, matching names and `name` decisions, gathering lines into charges
+(apart from their total), which booking each room or fee gets, finding trades, splits, shared rooms
+and other regroupings and deciding which to follow, which swaps count as balanced on a night with
+other differences, that a room at another price than was booked is paid up to the limits above, how
+much of an upgrade players pay and which of them share a cost, how the booked rate is spread over a
 dearer split's other rooms, which of a double charge is disputed, that a second room holds back no
 move, private extensions, who pays for an extra or for a room in an absent roommate's name, the
 report's other sections, and laying out and printing both outputs. The tests include generated tours
 with shuffled beds, generated nights with every kind of move, and generated fees, corrections,
-double charges and spellings, compared with models that know what really happened, outputs that are
-read back and added up, and four-week stays for 900 players.
+double charges, spellings and decisions, compared with models that know what really happened,
+outputs that are read back and added up, and four-week stays for 900 players.
 
 That a swap or a split at the booked cost changes nothing that anyone else owes is also only tested,
 by comparing generated stays with the same stays as listed. For swaps, those bills name every

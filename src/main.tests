@@ -6,6 +6,8 @@ const example_list: [u8] = embed "../example/list.csv"
 const example_bill: [u8] = embed "../example/bill.csv"
 const example_terms: [u8] = embed "../example/terms.json"
 const example_report: [u8] = embed "../example/report.txt"
+const example_decisions: [u8] = embed "../example/decisions.csv"
+const example_decided: [u8] = embed "../example/decided.txt"
 
 const headings = "date,room,type,guest,charge,amount\n"
 
@@ -27,6 +29,17 @@ fn refusal(message: Str) -> CommandResult {
 test "the example gives its report" with scenarios {
   with_example(() => {
     expect reconcile() == CommandResult { stdout: example_report.utf8_lossy() }
+  })
+}
+
+test "the example's decisions give theirs, and a file with no rows changes nothing" with scenarios {
+  with_example(() => {
+    command = "list.csv bill.csv terms.json --decisions decisions.csv"
+    expect run_command(command) == refusal("decisions.csv: no such file or folder")
+    write_file("decisions.csv", example_decisions)
+    expect run_command(command) == printed(example_decided.utf8_lossy())
+    write_file("decisions.csv", "decision,from,to,room,charge,guest,player,note\n")
+    expect run_command(command) == printed(example_report.utf8_lossy())
   })
 }
 

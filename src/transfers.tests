@@ -10,9 +10,9 @@ const half = `"unused": {"fee_percent": 50}`
 const nothing_found = "no charge that this row covers has an amount to decide"
 
 // Who owes what after the decisions, or else why they're refused.
-fn decided(lines: [Str], rows: [Str], more_terms: Str = half) -> Text {
-  statement = statement_of(stays, lines, more_terms)
-  rulings = decisions_of(list_of(stays), rows).rulings
+fn decided(lines: [Str], rows: [Str], more_terms: Str = half, list: [Str] = stays) -> Text {
+  statement = statement_of(list, lines, more_terms)
+  rulings = decisions_of(list_of(list), rows).rulings
   totals_of(apply(statement, rulings)) catch e { e.message }
 }
 
@@ -99,6 +99,38 @@ test "free rooms that weren't given can't be accepted" {
   rooms = ["3/1,101,twin,Ann,room,140", "3/1,102,single,Cy,room,100"]
   expect decided(rooms, ["accept,,,,room,,,why"], `"free_rooms": {"one_per": 1}`)
     == "line 2: {nothing_found}"
+}
+
+// These are among README.md's limits. Each has the answer without decisions, and then with them.
+test "a decision puts right an upgrade for roommates in two rooms of the booked type" {
+  lines = ["3/1,101,twin,Ann,room,140", "3/1,102,twin,Bo,room,140"]
+  expect decided(lines, []) == "orchestra 240, Bo 40"
+  expect decided(lines, ["dispute,,,102,room,,,why"]) == "orchestra 240, disputed 40"
+}
+
+test "and what sharers pay when a split has taken one of their bookings" {
+  list = stays + ["C,single,Di,3/1,3/2"]
+  lines = [
+    "3/1,101,twin,Ann,room,140",
+    "3/1,102,single,Bo,room,100",
+    "3/1,103,twin,Cy & Di,room,140",
+  ]
+  expect decided(lines, [], list: list) == "orchestra 340, Cy 20, Di 20"
+  expect decided(lines, ["pay,,,103,room,,Bo,why"], list: list) == "orchestra 340, Bo 40"
+}
+
+test "and an extra in a departed player's name, after a swap" {
+  list = ["A,twin,Ann,3/1,3/2", "A,twin,Bo,3/1,3/4", "B,twin,Cy,3/1,3/4", "B,twin,Di,3/1,3/4"]
+  lines = ["3/3,101,twin,Ann,room,140", "3/3,102,twin,Bo & Di,room,140", "3/3,101,,Ann,extra,9"]
+  expect decided(lines, [], list: list) == "orchestra 280, Ann 9"
+  expect decided(lines, ["pay,3/3,,,extra,Ann,Cy,why"], list: list) == "orchestra 280, Cy 9"
+}
+
+test "and a fee that's paid in place of one of two upgraded rooms" {
+  lines = ["3/1,305,suite,Cy,room,250", "3/1,306,suite,Cy,room,250", "3/1,,single,Cy,unused,50"]
+  expect decided(lines, []) == "orchestra 50, disputed 500"
+  expect decided(lines, ["dispute,,,,unused,,,why", "accept,,,305,room,,,why"])
+    == "orchestra 250, disputed 300"
 }
 
 // A row of a decisions file. Its charge and note are never blank.

@@ -1,12 +1,13 @@
 # Notes
 
 ## Open questions
-SPEC.md and the tickets leave this open.
+SPEC.md and the tickets leave these open.
 
-- **May `accept` pay for a disputed room while a fee in its guest's name is paid too?** Today it may, as when a player is billed for two upgraded rooms and a fee. The room has another number and stands for no booking, so rule 3 is met, and the ticket lists no such refusal. The other reading refuses the row unless the fee is disputed too.
+- **May `--write-off` pay a small fee for no empty booking?** Today it may not, though its ticket makes no such exception, since rule 3 comes first. The fees that stay disputed are just those that `accept` refuses: their room or guest was staying, or no empty booking was left. That includes a second fee for one empty booking, and a fee on a night with no bookings. The other reading writes off those that can't be for a booking that was slept in.
+- **May it pay for a disputed room while a fee in its guest's name is paid too?** Today it may, if the room's whole price is small. The room has another number and stands for no booking, so rule 3 is met. The other reading leaves that to `accept`, since nobody has decided that amount.
 
 ## Rules that must always hold
-Rules 1 and 3 hold whatever is decided. Rules 2 and 4 to 10 hold for every amount that no decision moves.
+Rules 1 and 3 hold whatever is decided or written off. Rules 2 and 4 to 10 hold for every amount that no decision moves and that isn't written off.
 
 1. What the orchestra owes, what the players owe and what's disputed add up to the bill, to the cent.
 2. A room swap that changes no cost is never disputed. A move that the bill's names show, and that changes no cost, is neither disputed nor charged to a player, whatever the number of rooms, unless an accepted fee or another room needs one of its bookings.
@@ -20,6 +21,8 @@ Rules 1 and 3 hold whatever is decided. Rules 2 and 4 to 10 hold for every amoun
 10. Nobody pays towards a room of the type that was booked for them because a roommate moved out, unless the roommates take two rooms of that type while a cheaper booking is empty.
 11. `pay`, `dispute` and `accept` move only the amounts that they cover, whatever the order of the rows. They change no pairing, free room or free unused night, and with no decisions nothing moves.
 12. They never move the orchestra's part of a room.
+13. `--write-off` takes a charge's disputed part whole or not at all, and never one above its amount, one that a decision has moved, or free rooms that weren't given. Without it, nothing is written off.
+14. It raises the orchestra's total, and lowers the disputes, by just the sum in its section's title. It changes nothing that a player owes, and no pairing, free room or free unused night.
 
 ## Other rules
 
@@ -46,6 +49,7 @@ README.md gives the limits that follow from these.
 - A dearer split's room has no booking if it takes one that someone else's room needs, so the split is followed.
 - It does have one if it takes a booking that a shared room has given up, so neither move is followed. The split costs its players nothing, and the shared room may be an upgrade from just one of its bookings.
 - Extras in a departed player's name stay theirs if the one who stayed on wasn't their roommate on the list, though the orchestra pays for the room.
+- `accept` may pay for a disputed room while a fee in its guest's name is paid too, since the travel manager has decided that amount.
 
 ### Decisions
 - `player` is the whole name on the list, in any case. Initials and surnames don't do. In both `player` and `guest`, accents count and extra spaces don't.
@@ -54,6 +58,10 @@ README.md gives the limits that follow from these.
 - `pay` may name whoever already owes the due, even the orchestra. It's listed as moved.
 - Free rooms that weren't given aren't a charge, so no decision moves them.
 - A row whose `to` is before its `from` is refused as malformed.
+
+### Write-offs
+- A small fee that falls on a free unused night is written off, and no other night becomes free.
+- Each line of an extra is a charge of its own. So a stranger's small extra is written off even if another line credits it, and that credit stays disputed.
 
 ### Names
 - A name on the bill matches whatever its case, accents or word order, and may use initials or only a surname. It may spell out ä, ö, ü, ø and å, as in MUELLER. Misspellings don't match, and nor does MINJUN for Min-jun.

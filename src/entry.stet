@@ -45,7 +45,7 @@ pub spec fn cents_moved_to_players(transfers: [Transfer]) -> Int {
   transfers.sum(moved => if moved.to is :player(_) { moved.amount.units } else { 0 })
 }
 
-// An amount that's among the transfers has left its old place.
+// An amount that's written off, or is among the transfers, has left its old place.
 pub type Entry {
   pub readonly charge: Charge,
   pub readonly booking: Booking?,
@@ -54,9 +54,14 @@ pub type Entry {
   pub readonly orchestra: Money,
   pub readonly shares: List<Share>,
   pub readonly disputed: Money,
+  pub readonly written_off: Money = 0,  // The orchestra pays this too, rather than dispute it.
   pub readonly transfers: List<Transfer> = [],
 }
-  claim @orchestra + total_of(@shares) + @disputed + @transfers.sum(moved => moved.amount)
+  claim @orchestra
+      + total_of(@shares)
+      + @disputed
+      + @written_off
+      + @transfers.sum(moved => moved.amount)
     == @charge.amount
 
 // Whatever isn't given to the orchestra or to a player is disputed.
@@ -84,6 +89,16 @@ pub fn Entry.waive(edit self) {
   @finding = :waived
   @disputed += @orchestra
   @orchestra = 0
+}
+
+pub fn Entry.write_off(edit self) {
+  @written_off += @disputed
+  @disputed = 0
+}
+
+// Its room or its guest was staying, or no empty booking was left for it.
+pub fn Entry.is_false_fee(self) -> Bool {
+  @charge.kind == :unused and @finding is not :unused | :waived
 }
 
 // The due is never the orchestra's part of a room.

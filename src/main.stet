@@ -5,12 +5,14 @@ import system
 import ./bill
 import ./decisions { Decisions }
 import ./input { Invalid }
+import ./money { Money }
 import ./names { Roster }
 import ./report
 import ./rooming
 import ./statement { Statement }
 import ./terms
 import ./transfers
+import ./write_offs
 
 // Reconciles a rooming list with a hotel's bill, and prints what the orchestra owes, what each
 // player owes and which charges to dispute.
@@ -21,10 +23,22 @@ data Options {
   csv: Bool,        // print every charge and who pays it, as CSV
   // CSV with the columns decision, from, to, room, charge, guest, player and note
   decisions: cli.File?,
+  // have the orchestra pay each disputed amount of at most AMOUNT
+  write_off: Text?,
 }
 
 Options is cli.Cli {
-  list as "LIST", bill as "BILL", terms as "TERMS", decisions as "--decisions FILE"
+  list as "LIST",
+  bill as "BILL",
+  terms as "TERMS",
+  decisions as "--decisions FILE",
+  write_off as "--write-off AMOUNT"
+}
+
+fn write_off_limit(options: Options) -> Money {
+  text = options.write_off else return 0
+  if money.parse_amount(text) is some(limit) and limit >= 0 { return limit }
+  fail Invalid { message: "--write-off needs an amount of 0 or more, such as 5 or 2.50" }
 }
 
 // Adds the file's name to any mistake that the work finds.
@@ -38,6 +52,7 @@ fn read_file<T: Owned>(file: cli.File, parse: fn(Str) -> T fails Invalid) -> T {
 }
 
 fn reconcile_files(options: Options) -> Statement {
+  limit = write_off_limit(options)
   agreed = read_file(options.terms, text => terms.parse(text))
   list = read_file(options.list, text => rooming.parse(text, agreed))
   decided = match options.decisions {
@@ -47,9 +62,12 @@ fn reconcile_files(options: Options) -> Statement {
 
   lines = read_file(options.bill, text => bill.parse(text, Roster(list.players()), decided))
   if options.decisions is some(file) { in_file(file, () => decided.check_names(lines)) }
-  undecided = in_file(options.bill, () => statement.reconcile(agreed, list, lines))
-  file = options.decisions else return undecided
-  in_file(file, () => transfers.apply(undecided, decided.rulings))
+  var reconciled = in_file(options.bill, () => statement.reconcile(agreed, list, lines))
+  if options.decisions is some(file) {
+    reconciled = in_file(file, () => transfers.apply(reconciled, decided.rulings))
+  }
+
+  write_offs.apply(reconciled, limit)
 }
 
 fn main() -> u8 {

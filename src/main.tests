@@ -108,6 +108,28 @@ test "--csv has a row for each party to each charge" with scenarios {
 }
 
 // The rows are written as in samples.tests.
+fn run_with_files(
+  stays: [Str],
+  lines: [Str],
+  rows: [Str],
+  flags: Str,
+  more_terms: Str,
+) -> CommandResult {
+  rates = `"rates": {"single": 100, "twin": 140, "suite": 250}`
+  var result = CommandResult {}
+  scenarios.run(main, autostart: false, () => {
+    write_file("list.csv", sheet("room,type,name,arrive,depart", stays))
+    write_file("bill.csv", sheet("date,room,type,guest,charge,amount", lines))
+    write_file("terms.json", "\{{rates}{more_terms}}")
+    write_file("decisions.csv", sheet("decision,from,to,room,charge,guest,player,note", rows))
+    result = run_command("list.csv bill.csv terms.json {flags}")
+  })
+
+  result
+}
+
+const half_fees = `, "unused": {"fee_percent": 50}`
+
 fn run_with_decisions(
   stays: [Str],
   lines: [Str],
@@ -115,18 +137,7 @@ fn run_with_decisions(
   flags: Str = "",
   more_terms: Str = "",
 ) -> CommandResult {
-  rates = `"rates": {"single": 100, "twin": 140, "suite": 250}`
-  fees = `"unused": {"fee_percent": 50}`
-  var result = CommandResult {}
-  scenarios.run(main, autostart: false, () => {
-    write_file("list.csv", sheet("room,type,name,arrive,depart", stays))
-    write_file("bill.csv", sheet("date,room,type,guest,charge,amount", lines))
-    write_file("terms.json", "\{{rates}, {fees}{more_terms}}")
-    write_file("decisions.csv", sheet("decision,from,to,room,charge,guest,player,note", rows))
-    result = run_command("list.csv bill.csv terms.json {flags} --decisions decisions.csv")
-  })
-
-  result
+  run_with_files(stays, lines, rows, "{flags} --decisions decisions.csv", half_fees + more_terms)
 }
 
 fn printed(output: Str) -> CommandResult { CommandResult { stdout: output } }
@@ -348,4 +359,185 @@ test "a fee for a room that was slept in can't be accepted" with scenarios {
   expect run_with_decisions(stays, lines, rows) == refusal(
     "decisions.csv: line 2: the charge on line 3 of the bill can't be accepted, since it's a fee for no empty booking"
   )
+}
+
+const quartet: List<Str> = [
+  "A,single,Ana Kim,3/1,3/2",
+  "B,single,Ben Ott,3/1,3/2",
+  "C,twin,Cy Lee,3/1,3/2",
+  "C,twin,Di Dunn,3/1,3/2",
+]
+
+fn run_quartet(lines: [Str], flags: Str, more_terms: Str = "") -> CommandResult {
+  run_with_files(quartet, lines, [], flags, more_terms)
+}
+
+test "disputes up to the amount are written off, and one a cent above it isn't" with scenarios {
+  lines = [
+    "3/1,101,single,KIM/ANA,room,100.40",
+    "3/1,102,single,OTT/BEN,room,105.00",
+    "3/1,103,twin,LEE/CY,room,145.01",
+  ]
+  expect run_quartet(lines, "--write-off 5") == printed("""
+    The orchestra owes  345.40
+    Players owe           0.00
+    To dispute            5.01
+    The bill's total    350.41
+
+    Charges to dispute
+    Date        Room  Guest   Lines  Billed  Disputed  Why
+    2027-03-01  103   LEE/CY  4      145.01      5.01  the agreed rate is 140.00
+
+    Written off (5.40 in all)
+    Date        Room  Guest    Lines  Billed  Amount  Why
+    2027-03-01  101   KIM/ANA  2      100.40    0.40  the agreed rate is 100.00
+    2027-03-01  102   OTT/BEN  3      105.00    5.00  the agreed rate is 100.00
+
+    """)
+  expect run_quartet(lines, "--write-off 0") == run_quartet(lines, "")
+  expect run_quartet(lines, "--write-off 5,00") == run_quartet(lines, "--write-off 5")
+}
+
+const small_disputes: List<Str> = [
+  "3/1,301,suite,KIM/ANA,room,252.00",
+  "3/1,102,single,OTT/BEN,unused,51.25",
+  "3/1,103,twin,LEE/CY & DUNN/DI,room,140.00",
+  "3/1,410,,WEISS/UTE,extra,2.50",
+  "3/1,103,,LEE/CY,extra,1.80",
+]
+
+test "rooms, fees and extras are written off, and players owe the same" with scenarios {
+  expect run_quartet(small_disputes, "--write-off 2.50", half_fees) == printed("""
+    The orchestra owes  295.75
+    Players owe         151.80
+    To dispute            0.00
+    The bill's total    447.55
+
+    What each player owes (the others owe nothing)
+    Player     Owes  Date        Room  Amount  For
+    Ana Kim  150.00
+                     2027-03-01  301   150.00  upgrade to suite from booking A (single, Ana Kim)
+    Cy Lee     1.80
+                     2027-03-01  103     1.80  extra on line 6
+
+    Written off (5.75 in all)
+    Date        Room  Guest      Lines  Billed  Amount  Why
+    2027-03-01  301   KIM/ANA    2      252.00    2.00  the agreed rate is 250.00
+    2027-03-01  102   OTT/BEN    3       51.25    1.25  the agreed fee is 50.00
+    2027-03-01  410   WEISS/UTE  5        2.50    2.50  it isn't for anyone on the rooming list
+
+    """)
+}
+
+test "with --csv, a row that's written off keeps its place and its note" with scenarios {
+  rows = ["dispute,,,301,room,,,the hotel had no single left"]
+  expect run_with_decisions(quartet, small_disputes, rows, "--write-off 2.50 --csv") == printed("""
+    date,room,guest,lines,finding,party,player,amount,note
+    2027-03-01,301,KIM/ANA,2,upgrade,orchestra,,100.00,"upgrade to suite from booking A (single, Ana Kim)"
+    2027-03-01,301,KIM/ANA,2,written_off,orchestra,,2.00,the agreed rate is 250.00
+    2027-03-01,301,KIM/ANA,2,decided,disputed,,150.00,the hotel had no single left
+    2027-03-01,102,OTT/BEN,3,unused,orchestra,,50.00,"fee for unused booking B (single, Ben Ott)"
+    2027-03-01,102,OTT/BEN,3,written_off,orchestra,,1.25,the agreed fee is 50.00
+    2027-03-01,103,LEE/CY & DUNN/DI,4,as_listed,orchestra,,140.00,"booking C (twin, Cy Lee & Di Dunn)"
+    2027-03-01,410,WEISS/UTE,5,written_off,orchestra,,2.50,it isn't for anyone on the rooming list
+    2027-03-01,103,LEE/CY,6,extra,player,Cy Lee,1.80,extra on line 6
+
+    """)
+}
+
+test "an amount that a decision moves isn't written off" with scenarios {
+  lines = [
+    "3/1,101,single,KIM/ANA,room,103.00",
+    "3/1,102,single,LEE/CY,room,100.00",
+    "3/1,103,twin,OTT/BEN & DUNN/DI,room,141.00",
+    "3/1,101,,KIM/ANA,extra,2.00",
+  ]
+  rows = [
+    "accept,,,101,room,,Ana Kim,asked for a balcony",
+    "dispute,,,101,extra,,,the water was free",
+  ]
+  expect run_with_decisions(quartet, lines, rows, "--write-off 5") == printed("""
+    The orchestra owes  341.00
+    Players owe           3.00
+    To dispute            2.00
+    The bill's total    346.00
+
+    What each player owes (the others owe nothing)
+    Player   Owes  Date        Room  Amount  For
+    Ana Kim  3.00
+                   2027-03-01  101     3.00  asked for a balcony
+
+    Charges to dispute
+    Date        Room  Guest    Lines  Billed  Disputed  Why
+    2027-03-01  101   KIM/ANA  5        2.00      2.00  the water was free
+
+    Written off (1.00 in all)
+    Date        Room  Guest              Lines  Billed  Amount  Why
+    2027-03-01  103   OTT/BEN & DUNN/DI  4      141.00    1.00  the agreed rate is 140.00
+
+    Room swaps
+    Date        Room  Guest              Lines  Change
+    2027-03-01  102   LEE/CY             3      single in place of booking B (single, Ben Ott)
+    2027-03-01  103   OTT/BEN & DUNN/DI  4      twin in place of booking C (twin, Cy Lee & Di Dunn)
+
+    Decisions
+    Date        Room  Guest    Lines  Amount  From      To        Note
+    2027-03-01  101   KIM/ANA  2        3.00  disputed  Ana Kim   asked for a balcony
+    2027-03-01  101   KIM/ANA  5        2.00  players   disputed  the water was free
+
+    """)
+}
+
+test "nor is a credit, or free rooms that weren't given" with scenarios {
+  lines = [
+    "3/1,101,single,KIM/ANA,room,101.00",
+    "3/1,102,single,OTT/BEN,room,101.00",
+    "3/1,103,twin,LEE/CY,room,140.00",
+    "3/1,,,,free,-97.00",
+    "3/1,410,,WEISS/UTE,extra,-2.00",
+  ]
+  expect run_quartet(lines, "--write-off 5", `, "free_rooms": {"one_per": 2}`) == printed("""
+    The orchestra owes  242.00
+    Players owe           0.00
+    To dispute            1.00
+    The bill's total    243.00
+
+    Charges to dispute
+    Date        Room  Guest      Lines  Billed  Disputed  Why
+    2027-03-01  410   WEISS/UTE  6       -2.00     -2.00  it isn't for anyone on the rooming list
+                                                    3.00  1 free room night earned, billed at 100.00 with 97.00 credited
+
+    Written off (2.00 in all)
+    Date        Room  Guest    Lines  Billed  Amount  Why
+    2027-03-01  101   KIM/ANA  2      101.00    1.00  the agreed rate is 100.00
+    2027-03-01  102   OTT/BEN  3      101.00    1.00  the agreed rate is 100.00
+
+    """)
+}
+
+test "nor are small lines that add up to more" with scenarios {
+  lines = [
+    "3/1,101,single,KIM/ANA,room,100.00",
+    "3/1,101,single,KIM/ANA,room,3.00",
+    "3/1,101,single,KIM/ANA,room,3.00",
+    "3/1,102,single,OTT/BEN,room,100.00",
+    "3/1,103,twin,LEE/CY,room,140.00",
+  ]
+  expect run_quartet(lines, "--write-off 5") == printed("""
+    The orchestra owes  340.00
+    Players owe           0.00
+    To dispute            6.00
+    The bill's total    346.00
+
+    Charges to dispute
+    Date        Room  Guest    Lines  Billed  Disputed  Why
+    2027-03-01  101   KIM/ANA  2 3 4  106.00      6.00  the agreed rate is 100.00
+
+    """)
+}
+
+test "--write-off refuses what's negative or isn't an amount" with scenarios {
+  amount = each("2.505", "-5", "-0.01", "1,400", "1e3", "five", "", "10000000000.01")
+  expect run_quartet(small_disputes, "--write-off={amount}")
+    == refusal("--write-off needs an amount of 0 or more, such as 5 or 2.50")
 }

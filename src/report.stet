@@ -17,6 +17,7 @@ pub fn text(statement: Statement) -> Text {
   sections = [
     players(entries, statement.players()),
     disputes(entries, statement.free_rooms),
+    write_offs(entries, statement.written_off()),
     swaps(entries),
     decisions(entries),
   ]
@@ -97,9 +98,20 @@ fn disputes(entries: [Entry], account: Account) -> Text {
     rows.push(["", "", "", "", "", shown(account.shortfall()), shortfall_reason(account)])
   }
 
+  dispute_section("Charges to dispute", "Disputed", rows)
+}
+
+fn write_offs(entries: [Entry], total: Money) -> Text {
+  rows = entries
+    .filter(entry => entry.written_off != 0)
+    .map(entry => dispute_row(entry, entry.written_off, dispute_reason(entry)))
+  dispute_section("Written off ({shown(total)} in all)", "Amount", rows)
+}
+
+fn dispute_section(title: Str, amount_heading: Str, rows: [List<Text>]) -> Text {
   section(
-    "Charges to dispute",
-    ["Date", "Room", "Guest", "Lines", "Billed", "Disputed", "Why"],
+    title,
+    ["Date", "Room", "Guest", "Lines", "Billed", amount_heading, "Why"],
     [:left, :left, :left, :left, :right, :right],
     rows,
   )
@@ -173,7 +185,9 @@ fn spreadsheet_rows(statement: Statement) -> List<List<Text>> {
     invariant rows.sum(row => cents_in(row))
       == statement.entries[..at].sum(done => done.charge.amount.units)
     invariant cents_for("orchestra", rows) == statement.entries[..at].sum(
-      done => done.orchestra.units + cents_moved(done.transfers, :orchestra)
+      done => done.orchestra.units
+        + done.written_off.units
+        + cents_moved(done.transfers, :orchestra)
     )
     invariant cents_for("player", rows)
       == statement.entries[..at].sum(done => owed_by_players(done))
@@ -197,7 +211,7 @@ fn spreadsheet_rows(statement: Statement) -> List<List<Text>> {
 fn rows_for(entry: Entry) -> List<List<Text>> {
   claim result.sum(row => cents_in(row)) == entry.charge.amount.units
   claim cents_for("orchestra", result)
-    == entry.orchestra.units + cents_moved(entry.transfers, :orchestra)
+    == entry.orchestra.units + entry.written_off.units + cents_moved(entry.transfers, :orchestra)
   claim cents_for("player", result) == owed_by_players(entry)
   claim cents_for("disputed", result)
     == entry.disputed.units + cents_moved(entry.transfers, :disputed)
@@ -222,6 +236,11 @@ fn rows_for(entry: Entry) -> List<List<Text>> {
 
   if entry.disputed != 0 {
     rows.push(spreadsheet_row(charge, "disputed", "", entry.disputed, dispute_reason(entry)))
+  }
+
+  if entry.written_off != 0 {
+    small = identify(entry) + ["written_off"]
+    rows.push(spreadsheet_row(small, "orchestra", "", entry.written_off, dispute_reason(entry)))
   }
 
   rows + transfer_rows(entry)
@@ -304,7 +323,7 @@ fn describe_booking(booking: Booking) -> Text {
 }
 
 fn dispute_reason(entry: Entry) -> Text {
-  agreed = shown(entry.charge.amount - entry.disputed)
+  agreed = shown(entry.charge.amount - entry.disputed - entry.written_off)
   match entry.finding {
     :as_listed | :swap | :balanced | :upgrade | :extension => "the agreed rate is {agreed}"
     :unused => "the agreed fee is {agreed}"

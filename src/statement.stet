@@ -202,13 +202,15 @@ fn settle_night(
 pub fn Statement.billed(self) -> Money { @entries.sum(entry => entry.charge.amount) }
 
 pub fn Statement.orchestra(self) -> Money {
-  @entries.sum(entry => entry.orchestra + entry.transferred_to(:orchestra))
+  @entries.sum(entry => entry.orchestra + entry.written_off + entry.transferred_to(:orchestra))
     - @free_rooms.shortfall()
 }
 
 pub fn Statement.disputed(self) -> Money {
   @entries.sum(entry => entry.disputed + entry.transferred_to(:disputed)) + @free_rooms.shortfall()
 }
+
+pub fn Statement.written_off(self) -> Money { @entries.sum(entry => entry.written_off) }
 
 pub fn Statement.players(self) -> Map<Player, Money> {
   claim result.values().sum().units == @entries.sum(entry => owed_by_players(entry))
@@ -239,7 +241,9 @@ pub proof fn free_rooms_move_the_shortfall(statement: Statement) {
   spec owed = max(statement.free_rooms.billed.units - statement.free_rooms.credited.units, 0)
   claim statement.orchestra().units
     == statement.entries.sum(
-      entry => entry.orchestra.units + cents_moved(entry.transfers, :orchestra)
+      entry => entry.orchestra.units
+        + entry.written_off.units
+        + cents_moved(entry.transfers, :orchestra)
     ) - owed
   claim statement.disputed().units
     == statement.entries.sum(

@@ -93,16 +93,11 @@ fn only_ruling(entry: Entry, part: Part, found: [Ruling]) -> Ruling? {
     fail invalid(second.line, "line {ruling.line} already decides that amount of {charge}")
   }
 
-  if part == :disputed and is_false_fee(entry) {
+  if part == :disputed and entry.is_false_fee() {
     fail invalid(ruling.line, "{charge} can't be accepted, since it's a fee for no empty booking")
   }
 
   ruling
-}
-
-// Its room or its guest was staying, or no empty booking was left for it.
-fn is_false_fee(entry: Entry) -> Bool {
-  entry.charge.kind == :unused and entry.finding is not :unused | :waived
 }
 
 // What `apply` claims leaves just one answer, however the rows are ordered.

@@ -1,0 +1,46 @@
+import ./samples { statement_of, totals_of }
+
+const stays: List<Str> = ["A,twin,Ann,3/1,3/2", "A,twin,Bo,3/1,3/2", "B,single,Cy,3/1,3/2"]
+const half = `"unused": {"fee_percent": 50}`
+
+// Who owes what once the small disputes are written off.
+fn owed(lines: [Str], limit: Money, more_terms: Str = half) -> Text {
+  totals_of(apply(statement_of(stays, lines, more_terms), limit))
+}
+
+test "a small fee for a room, a guest or a booking that was slept in stays disputed" {
+  fee = each("101,,", ",twin,Ann", ",twin,Bo", ",twin,")
+  lines = ["3/1,101,twin,Ann,room,141", "3/1,102,single,Cy,room,100", "3/1,{fee},unused,3"]
+  expect owed(lines, 5) == "orchestra 241, disputed 3"
+}
+
+test "so does one on a night with no bookings, or for a room that's itself written off" {
+  expect owed(["3/4,,,,unused,3"], 5) == "disputed 3"
+  expect owed(["3/1,101,single,Zed,room,4", "3/1,101,single,Cy,unused,3"], 5)
+    == "orchestra 4, disputed 3"
+}
+
+test "a fee for an empty booking is written off, even if the terms allow none" {
+  expect owed(["3/1,,single,Cy,unused,3"], 5, "") == "orchestra 3"
+}
+
+test "so is one on a free unused night, and no other becomes free" {
+  fees = ["3/1,,twin,Ann,unused,70", "3/1,,single,Cy,unused,50"]
+  one_free = `"unused": {"fee_percent": 50, "free_nights": 1}`
+  expect owed(fees, 49.99, one_free) == "orchestra 70, disputed 50"
+  expect owed(fees, 70, one_free) == "orchestra 120"
+}
+
+test "a room that's written off earns no free room" {
+  lines = ["3/1,102,single,Cy,room,100", "3/1,103,single,Zed,room,4"]
+  expect owed(lines, 5, `"free_rooms": {"one_per": 1}`) == "orchestra 104"
+}
+
+test "a room with no booking is written off beside a paid fee in its guest's name" {
+  lines = ["3/1,305,suite,Cy,room,250", "3/1,306,suite,Cy,room,260", "3/1,,single,Cy,unused,50"]
+  expect owed(lines, 250) == "orchestra 300, disputed 260"
+}
+
+test "an extra is written off apart from the line that credits it" {
+  expect owed(["3/1,,,Zed,extra,3", "3/1,,,Zed,extra,-3"], 5) == "orchestra 3, disputed -3"
+}

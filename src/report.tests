@@ -1,7 +1,6 @@
 // These read the output back, as a person or a spreadsheet would.
-import random
-import ./samples { any_statement, crowd, decisions_of, list_of, statement_of }
-import ./transfers
+import ./samples { any_decided_statement, any_limit, any_statement, statement_of }
+import ./write_offs
 
 fn amount_of(cell: Str) -> Money {
   Money.read(cell.replace(",", "")) else panic("not an amount")
@@ -51,23 +50,36 @@ test "so do credits, and amounts in the millions" {
   expect_output_adds_up(statement_of(["A,single,Ann,3/1,3/2"], rows), 1_213_592.39)
 }
 
-// Of each kind of charge, all the dues and all the disputed parts may move, unless that's refused.
 test "and so do amounts that decisions have moved" (size: u8, seed: u64) {
-  (undecided, total) = any_statement(size, seed, ["3/2,,,,group,300"])
-  var rng = random.new(seed), statement = copy undecided, rows = List<Text>()
-  for kind in ["room", "unused", "extra", "group"] {
-    player = ["", "Ann", "Di"][rng.below(3)]
-    due = if rng.below(2) == 0 { "pay,,,,{kind},,{player},why" } else { "dispute,,,,{kind},,,why" }
-    for row in [due, "accept,,,,{kind},,{player},why"] {
-      if rng.below(4) == 0 { continue }
-      tried = rows + [row]
-      rulings = decisions_of(list_of(crowd), tried.map(one => one[..])).rulings
-      statement = transfers.apply(undecided, rulings) catch _ { continue }
-      rows = tried
-    }
-  }
-
-  expect_output_adds_up(statement, total + 300)
+  (statement, total) = any_decided_statement(size, seed)
+  expect_output_adds_up(statement, total)
   moved = csv.rows(spreadsheet(statement), ',').filter(row => row[4] == "decided")
   expect column(text(statement), "Decisions", "Amount") == moved.map(row => amount_of(row[7]))
+}
+
+// The rows under the section's headings, without their padding.
+fn rows_of(report: Str, title: Str) -> List<Text> {
+  section = report.split_text("\n\n").first_where(part => part.starts_with(title)) else return []
+  section.lines()[2..].map(line => line.words().list().join(" "))
+}
+
+test "write-offs move rows and their sum out of the disputes" (size: u8, seed: u64) {
+  (statement, total) = any_decided_statement(size, seed)
+  written = write_offs.apply(statement, any_limit(statement, seed))
+  expect_output_adds_up(written, total)
+
+  before = text(statement)
+  after = text(written)
+  sum = column(after, "Written off", "Amount").sum()
+  expect after.contains("\nWritten off ({shown(sum)} in all)\n") == (sum != 0)
+  expect written.orchestra() == statement.orchestra() + sum
+  expect written.disputed() == statement.disputed() - sum
+
+  disputed = rows_of(before, "Charges to dispute")
+  small = rows_of(after, "Written off")
+  expect small == disputed.filter(row => small.has(row))
+  expect rows_of(after, "Charges to dispute") == disputed.filter(row => not small.has(row))
+  for title in ["What each player owes", "Room swaps", "Decisions"] {
+    expect rows_of(after, title) == rows_of(before, title)
+  }
 }

@@ -9,6 +9,7 @@ import ./names { Roster }
 import ./rooming { RoomingList }
 import ./statement { Statement }
 import ./terms { Terms }
+import ./transfers
 
 pub const rates = `"rates": {"single": 100, "twin": 140, "triple": 180, "suite": 250}`
 
@@ -88,4 +89,34 @@ pub fn any_statement(size: u8, seed: u64, more_rows: [Str] = []) -> (Statement, 
   }
 
   (statement_of(crowd, rows.map(row => row[..]) + more_rows, terms_text), total)
+}
+
+// Of each kind of charge, all the dues and all the disputed parts may move, unless that's refused.
+// Also returns the bill's total.
+pub fn any_decided_statement(size: u8, seed: u64) -> (Statement, Money) {
+  (undecided, total) = any_statement(size, seed, ["3/2,,,,group,300"])
+  var rng = random.new(seed), statement = copy undecided, rows = List<Text>()
+  for kind in ["room", "unused", "extra", "group"] {
+    player = ["", "Ann", "Di"][rng.below(3)]
+    due = if rng.below(2) == 0 { "pay,,,,{kind},,{player},why" } else { "dispute,,,,{kind},,,why" }
+    for row in [due, "accept,,,,{kind},,{player},why"] {
+      if rng.below(4) == 0 { continue }
+      tried = rows + [row]
+      rulings = decisions_of(list_of(crowd), tried.map(one => one[..])).rulings
+      statement = transfers.apply(undecided, rulings) catch _ { continue }
+      rows = tried
+    }
+  }
+
+  (statement, total + 300)
+}
+
+// An amount for --write-off. It's one of the disputed amounts, a cent less, or more than them all.
+pub fn any_limit(statement: Statement, seed: u64) -> Money {
+  var rng = random.new(seed), limits: List<Money> = [10_000]
+  for entry in statement.entries {
+    if entry.disputed > 0 { limits.extend([entry.disputed, entry.disputed - 0.01]) }
+  }
+
+  limits[rng.below(limits.size)]
 }

@@ -216,3 +216,32 @@ reconcile_decisions() {
 
 reconcile_decisions 90
 reconcile_decisions 900
+
+# Every room is overcharged, by 0.40, 5.00 or 5.01 in turn, and also has a false fee of 1.00.
+reconcile_write_offs() {
+  players=$1
+  echo '{"rates": {"single": 100}, "unused": {"fee_percent": 50}}' > terms.json
+  awk -v players="$players" 'BEGIN {
+    split("100.40 105.00 105.01", prices)
+    print "room,type,name,arrive,depart" > "list.csv"
+    print "date,room,type,guest,charge,amount"
+    for (p = 0; p < players; p++) {
+      printf "%d,single,Last%d,2027-03-01,2027-03-29\n", p, p > "list.csv"
+      for (day = 1; day <= 28; day++) {
+        start = sprintf("2027-03-%02d,%d,single,Last%d", day, 1000 + p, p)
+        printf "%s,room,%s\n%s,unused,1\n", start, prices[p % 3 + 1], start
+      }
+    }
+  }' > bill.csv
+
+  # Each 300 room nights cost 30,000 at the agreed rate, with 540 written off and 801 disputed.
+  lots=$((players * 28 / 300))
+  printf '%s\n' "The orchestra owes $((lots * 30540)).00" "Players owe 0.00" \
+    "To dispute $((lots * 801)).00" "The bill's total $((lots * 31341)).00" > expected
+  "$PROGRAM" list.csv bill.csv terms.json --write-off 5 > report
+  head -4 report | tr -d , | tr -s ' ' | diff expected -
+  [ "$(grep '^Written off' report | tr -d ,)" = "Written off ($((lots * 540)).00 in all)" ]
+  [ "$(sed -n '/^Written off/,$p' report | grep -c '^2027')" = $((lots * 200)) ]
+}
+
+reconcile_write_offs 900

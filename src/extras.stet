@@ -8,6 +8,7 @@ import ./rules
 
 pub fn settle(pair: Pair, kept: KeptRooms, list: RoomingList, presence: Presence) -> Entry {
   claim result.orchestra == 0
+    and result.written_off == 0
     and result.transfers.is_empty()
     and rules.stays_within_its_charge(result)
 

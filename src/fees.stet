@@ -77,6 +77,7 @@ pub spec fn is_same_or_waived(before: Entry, after: Entry) -> Bool {
       and after.booking == before.booking
       and after.regrouping == before.regrouping
       and after.shares == before.shares
+      and after.written_off == before.written_off
       and after.transfers == before.transfers
       and after.orchestra == 0)
 }

@@ -16,10 +16,13 @@ pub spec fn is_slept_in(entry: Entry) -> Bool { is_occupied(entry.charge) }
 // To be safe, any fee that a decision has touched counts.
 pub spec fn is_accepted_fee(entry: Entry) -> Bool {
   entry.charge.kind == :unused
-    and (entry.orchestra != 0 or not entry.shares.is_empty() or not entry.transfers.is_empty())
+    and (entry.orchestra != 0
+      or entry.written_off != 0
+      or not entry.shares.is_empty()
+      or not entry.transfers.is_empty())
 }
 
-// Someone pays for it, or a decision could have them pay.
+// Someone pays for it, or a decision or a write-off could have them pay.
 pub spec fn is_acceptable_fee(entry: Entry) -> Bool {
   is_accepted_fee(entry) or (entry.charge.kind == :unused and entry.finding is :unused | :waived)
 }
@@ -236,6 +239,7 @@ pub spec fn accepts_booked_rooms(rooms: [Entry], night: [Charge], bookings: [Boo
 pub spec fn keeps_to_terms(entry: Entry, terms: Terms) -> Bool {
   charge = entry.charge
   entry.transfers.is_empty()
+    and entry.written_off == 0
     and stays_within_its_charge(entry)
     and match (charge.kind, entry.booking) {
       (:room, some(booking)) => (entry.finding == :balanced and is_all_the_orchestras(entry))
@@ -442,12 +446,29 @@ pub spec fn moves_whats_decided(before: Entry, after: Entry, rulings: [Ruling]) 
     })
     and after.orchestra == (if dues == 1 and not is_the_players { 0 } else { before.orchestra })
     and after.disputed == (if disputes == 1 { 0 } else { before.disputed })
+    and after.written_off == before.written_off
     and after.transfers.size == dues + disputes
     and every ruling in rulings {
       if decides(ruling, before) {
         after.transfers.get(if ruling.part == :due { 0 } else { dues }) is some(moved)
           and carries_out(moved, ruling, before)
       }
+    }
+}
+
+// A small disputed part is written off whole, unless it's a fee for no empty booking. Nothing else
+// changes, including what players owe and what decisions have moved.
+pub spec fn writes_off_whats_small(before: Entry, after: Entry, limit: Money) -> Bool {
+  is_small = before.disputed > 0 and before.disputed <= limit
+  is_payable = before.charge.kind != :unused or before.finding is :unused | :waived
+  is_paired_alike(before, after)
+    and after.orchestra == before.orchestra
+    and after.shares == before.shares
+    and after.transfers == before.transfers
+    and if is_small and is_payable {
+      after.written_off == before.disputed and after.disputed == 0
+    } else {
+      after.written_off == 0 and after.disputed == before.disputed
     }
 }
 

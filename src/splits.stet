@@ -14,7 +14,7 @@ pub fn settle(pair: Pair, rooms: [Charge], booking: Booking, terms: Terms) -> En
     and result.booking == pair.booking
     and result.regrouping == pair.regrouping
   claim result.finding == :upgrade and rules.stays_within_its_charge(result)
-  claim result.transfers.is_empty()
+  claim result.written_off == 0 and result.transfers.is_empty()
   claim rules.split_room_keeps_to_terms(result, rooms, booking, terms)
 
   charge = pair.charge

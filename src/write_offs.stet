@@ -1,11 +1,32 @@
 // Has the orchestra pay the disputes that aren't worth a letter, once the decisions have moved
 // theirs.
 import ./money { Money }
+import ./rules
 import ./statement { Statement }
 
 // A false fee stays disputed however small it is, or a night could be paid for as both slept in and
 // unused.
 pub fn apply(take statement: Statement, limit: Money) -> Statement {
+  proved require every entry in statement.entries { entry.written_off == 0 }
+  proved require rules.no_room_is_both(statement.entries)
+  spec before = old statement
+  claim result.entries.size == before.entries.size and every at, entry in before.entries {
+    rules.writes_off_whats_small(entry, result.entries[at], limit)
+  }
+
+  claim if limit == 0 { result.entries == before.entries }
+  claim result.free_rooms == before.free_rooms
+  claim result.billed() == before.billed()
+  claim result.orchestra() == before.orchestra() + result.written_off()
+  claim result.disputed() == before.disputed() - result.written_off()
+
+  // Whatever the limit, these harms can't come of it.
+  claim every entry in result.entries { entry.written_off == 0 or 0 < entry.written_off <= limit }
+  claim rules.no_room_is_both(result.entries)
+  claim every at, entry in before.entries {
+    rules.is_acceptable_fee(entry) or not rules.is_accepted_fee(result.entries[at])
+  }
+
   for edit entry in statement.entries {
     if 0 < entry.disputed <= limit and not entry.is_false_fee() { entry.write_off() }
   }

@@ -28,7 +28,8 @@ to two decimals and no thousands separators.
 same `room`, which is any label and needn't be the hotel's number.
 
 **The bill** has the columns `date,room,type,guest,charge,amount`. `guest` may name several people,
-joined by `&`, `+` or `;`. `type` and `guest` may be blank. A credit is negative. `charge` is one of:
+joined by `&`, `+` or `;`. `type` and `guest` may be blank. A credit is negative. `charge` is one
+of:
 
 | Charge | What it is | Who pays |
 |-|-|-|
@@ -149,6 +150,39 @@ These are refused as mistakes in the input, with the line:
 - An `accept` that covers a fee that's disputed because its room or guest was staying, or because no
   empty booking was left.
 
+## Write-offs
+Some disputes aren't worth a letter. With `--write-off AMOUNT`, the orchestra pays each charge's
+disputed part if it's above 0 and at most AMOUNT. That goes by the charge, with its lines added up,
+and it's written off whole or not at all.
+
+    tmp/main example/list.csv example/bill.csv example/terms.json --write-off 20
+
+If anything was written off, the report lists it between the disputes and the swaps. With `--csv`,
+each such row keeps its place and its note, with the finding `written_off` and the party
+`orchestra`.
+
+    The orchestra owes    825.00
+    Players owe           452.50
+    To dispute            150.00
+    The bill's total    1,427.50
+    …
+    Written off (15.00 in all)
+    Date        Room  Guest     Lines  Billed  Amount  Why
+    2027-03-02  204   ADE/FEMI  10     115.00   15.00  the agreed rate is 100.00
+
+These are never written off, however small:
+
+- An amount that a decision moves, even by `dispute`. Decisions come first.
+- Free rooms that weren't given.
+- A fee that's disputed because its room or guest was staying, or because no empty booking was left.
+  `accept` refuses those too, so that no night is paid for as both slept in and unused.
+
+A write-off changes no pairing, free room or free unused night, and nothing that a player owes. The
+rules above on rates and on who pays for what don't hold for an amount that's written off.
+
+AMOUNT is written as on the bill, and 0 writes off nothing. One that's negative or isn't an amount
+is a mistake in the input.
+
 ## Limits
 A bill doesn't show everything, so check these by hand where they matter. Each says what a decision
 can put right. It can only move a whole due or a whole disputed part, and to one payer.
@@ -161,8 +195,9 @@ can put right. It can only move a whole due or a whole disputed part, and to one
 - **A swap into other types of room can be disputed or charged to players** if the bill has no
   names, no types, or one name for each room. `accept` and `pay` put that right.
 - **Roommates who take two rooms of the booked type can be charged for an upgrade,** if a cheaper
-  booking is empty. On a first night, or if the old room is overcharged, it may be the one who stayed
-  who pays. `pay` or `dispute` moves the upgrade, but the orchestra still pays for both bookings.
+  booking is empty. On a first night, or if the old room is overcharged, it may be the one who
+  stayed who pays. `pay` or `dispute` moves the upgrade, but the orchestra still pays for both
+  bookings.
 - **A dearer split is followed if its room takes a booking that someone else's room needs,** so its
   players pay the difference, and that other room isn't disputed. `pay` or `dispute` moves what the
   players owe, but not what the orchestra pays for the other room.
@@ -192,12 +227,12 @@ can put right. It can only move a whole due or a whole disputed part, and to one
   changes which they are, though `accept` pays a fee that falls on one.
 
 ## What's proved, and what isn't
-These are proved for every bill that gets a report. The claims are on `statement.reconcile` and
-`transfers.apply` and in [src/report.stet](src/report.stet), and most are worded in
-[src/rules.stet](src/rules.stet). They start from the list's stays, the decisions' rows and the
-bill's charges, once names have been matched and each room night's lines gathered. The first two
-groups hold whatever is decided. The rest are about the amounts before `pay`, `dispute` and `accept`
-move any.
+These are proved for every bill that gets a report. The claims are on `statement.reconcile`,
+`transfers.apply` and `write_offs.apply` and in [src/report.stet](src/report.stet), and most are
+worded in [src/rules.stet](src/rules.stet). They start from the list's stays, the decisions' rows
+and the bill's charges, once names have been matched and each room night's lines gathered. The
+totals hold whatever is decided or written off, and the next two groups say what each of those steps
+does. The rest are about the amounts before any is moved or written off.
 
 **Totals**
 
@@ -216,6 +251,17 @@ move any.
   orchestra keeps its part of every room.
 - No decision gets a fee accepted for a room number that's billed as slept in that night, or for no
   booking. So its booking is one that no room stands for.
+
+**Write-offs**
+
+- Each disputed part that's left after the decisions is written off whole if it's above 0 and at
+  most AMOUNT, unless it's a fee that was found to be for no empty booking. Nothing else is, so with
+  0 nothing changes. Reading AMOUNT is only tested.
+- The orchestra's total rises, and the disputes fall, by just the sum that's written off. That the
+  section's title and rows show it is only tested.
+- Every charge keeps its booking, what each player owes for it and what decisions have moved, and
+  the free rooms and free unused nights stay as they were.
+- No fee is written off for a room number that's billed as slept in that night, or for no booking.
 
 **Swaps and moves**
 
@@ -273,8 +319,8 @@ dearer split's other rooms, which of a double charge is disputed, that a second 
 move, private extensions, who pays for an extra or for a room in an absent roommate's name, the
 report's other sections, and laying out and printing both outputs. The tests include generated tours
 with shuffled beds, generated nights with every kind of move, and generated fees, corrections,
-double charges, spellings and decisions, compared with models that know what really happened,
-outputs that are read back and added up, and four-week stays for 900 players.
+double charges, spellings, decisions and write-offs, compared with models that know what really
+happened, outputs that are read back and added up, and four-week stays for 900 players.
 
 That a swap or a split at the booked cost changes nothing that anyone else owes is also only tested,
 by comparing generated stays with the same stays as listed. For swaps, those bills name every

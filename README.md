@@ -227,36 +227,45 @@ can put right. It can only move a whole due or a whole disputed part, and to one
   changes which they are, though `accept` pays a fee that falls on one.
 
 ## What's proved, and what isn't
-These are proved for every bill that gets a report. The claims are on `statement.reconcile`,
-`transfers.apply` and `write_offs.apply` and in [src/report.stet](src/report.stet), and most are
-worded in [src/rules.stet](src/rules.stet). They start from the list's stays, the decisions' rows
-and the bill's charges, once names have been matched and each room night's lines gathered. The
-totals hold whatever is decided or written off, and the next two groups say what each of those steps
-does. The rest are about the amounts before any is moved or written off.
+The rules below are proved for every bill that gets a report. They all share three gaps:
+
+- **Which booking a room or a fee stands for is mostly only tested.** The proofs say who pays once
+  that's chosen, and not that the choice is right. After a wrong one, the orchestra may pay for a
+  double charge, an upgrade or a private night, or a player for a booked room. See the limits above,
+  and [REVIEWS.md](REVIEWS.md).
+- **"Slept in" goes by room numbers and bookings, and not by guests' names.** So it isn't proved that
+  a guest's room and an unused fee in their name are never both paid. A decision or a write-off can
+  pay for such a room.
+- **Reading the files, and laying out and printing the answer, are only tested.** So are matching
+  names and gathering a room night's lines into one charge, though it's proved to lose no cent.
+
+The totals hold whatever is decided or written off. The rules from "Swaps and moves" on are about the
+amounts before any decision or write-off. The claims are on `statement.reconcile`, `transfers.apply`
+and `write_offs.apply` and in [src/report.stet](src/report.stet), and most are worded in
+[src/rules.stet](src/rules.stet).
 
 **Totals**
 
 - The orchestra's, the players' and the disputed amounts add up to the bill's lines, to the cent.
 - The report begins with those totals, each beside its label. The CSV's amounts add up to the bill,
-  and each party's rows to its total. Both proofs stop at the cells, before they're laid out.
+  and each party's rows to its total.
 
 **Decisions**
 
-- Each due or disputed part that a row covers, if it isn't 0, leaves its place and goes whole to
-  where the row says, with its note. No other amount moves, so with no rows none does. Comparing a
-  `guest`'s spelling is only tested.
+- `pay`, `dispute` and `accept` move each amount that they cover, whole and with their note, to where
+  they say. No other amount moves. Comparing a `guest`'s spelling is only tested.
 - If two orders of the same rows both get a report, each charge is divided the same way in both.
   Which rows are refused is only tested, apart from the fees below.
 - Every charge keeps its booking and its finding, the free rooms stay as they were, and the
   orchestra keeps its part of every room.
 - No decision gets a fee accepted for a room number that's billed as slept in that night, or for no
-  booking. So its booking is one that no room stands for.
+  booking, or for one that a room stands for.
 
 **Write-offs**
 
-- Each disputed part that's left after the decisions is written off whole if it's above 0 and at
-  most AMOUNT, unless it's a fee that was found to be for no empty booking. Nothing else is, so with
-  0 nothing changes. Reading AMOUNT is only tested.
+- A charge's disputed part is written off whole if it's above 0 and at most AMOUNT, unless a decision
+  has moved it, or it's a fee that was found to be for no empty booking. Nothing else is written off.
+  Reading AMOUNT is only tested.
 - The orchestra's total rises, and the disputes fall, by just the sum that's written off. That the
   section's title and rows show it is only tested.
 - Every charge keeps its booking, what each player owes for it and what decisions have moved, and
@@ -269,7 +278,7 @@ does. The rest are about the amounts before any is moved or written off.
   orchestra's, however the players have traded them. Each has to name a player who's booked that
   night and is named in no other room, and no rate may be 0.
 - On any night, a room that names such a player gets a booking or is part of a move, unless other
-  rooms that were slept in have all of that night's bookings.
+  rooms that were slept in have taken all of that night's bookings, even the player's own.
 - A room that's paired with a booking and charged at its rate is the orchestra's in full, whoever
   slept in it. So are all of a night's rooms that are paired one to one, if the bill shows a move
   that changed their prices but not their total (leaving aside rooms billed at 0).
@@ -287,14 +296,17 @@ Free rooms that the hotel failed to give are worked out after all of these, and 
 - The orchestra and the players together never pay more of a charge than the hotel asked (leaving
   aside credits).
 - Whatever a charge stands for is on the list for that night, and no booking stands for two charges,
-  unless they're rooms of the same move. So none is paid for twice, or is both slept in and unused.
+  unless they're rooms of the same move. So no booking is counted twice, or as both slept in and
+  unused.
 - No unused booking fee is accepted for a room number that's billed as slept in that night.
-- Apart from those splits, and swaps in which prices balance, the orchestra pays no more for a room
-  than its booking's rate, and players pay nothing towards a room that costs no more than that.
-  Together they pay no more than the booked rate or the agreed rate for the room's type, whichever
-  is higher. A shared room's booked rate is the sum of its bookings'.
-- Rooms whose prices balance cost players nothing. Even with those, a night's rooms that are paired
-  one to one cost the orchestra no more in all than their bookings.
+- For a room with a booking of its own, the orchestra pays no more than the booked rate, and players
+  pay nothing unless it costs more than that. Together they pay no more than the booked rate or the
+  agreed rate for the room's type, whichever is higher. The same goes for a shared room, whose booked
+  rate is the sum of its bookings'.
+- The exception is a swap whose prices balance, where the orchestra pays for each room in full. Even
+  then, a night's rooms that have bookings of their own cost it no more in all than those bookings.
+- Players pay no more for a private night than its type's agreed rate. If the bill gives no type, or
+  the terms don't price it, the limit is only tested.
 - The orchestra pays no more than the agreed fee for an unused booking, and nothing for an extra, or
   for a room or a fee that stands for no booking.
 
@@ -310,17 +322,24 @@ Free rooms that the hotel failed to give are worked out after all of these, and 
   charged for fewer, and those that are waived are the cheapest. Counting the list's room nights is
   only tested.
 
-Only tested: reading the files, matching names and `name` decisions, gathering lines into charges
-(apart from their total), which booking each room or fee gets, finding trades, splits, shared rooms
-and other regroupings and deciding which to follow, which swaps count as balanced on a night with
-other differences, that a room at another price than was booked is paid up to the limits above, how
-much of an upgrade players pay and which of them share a cost, how the booked rate is spread over a
-dearer split's other rooms, which of a double charge is disputed, that a second room holds back no
-move, private extensions, who pays for an extra or for a room in an absent roommate's name, the
-report's other sections, and laying out and printing both outputs. The tests include generated tours
-with shuffled beds, generated nights with every kind of move, and generated fees, corrections,
-double charges, spellings, decisions and write-offs, compared with models that know what really
-happened, outputs that are read back and added up, and four-week stays for 900 players.
+**Also only tested**
+
+- `name` decisions, and which lines a credit takes back.
+- Finding trades, splits, shared rooms and other regroupings, and choosing which to follow.
+- Which swaps count as balanced on a night with other differences.
+- Which of a double charge is disputed, and that a second room holds back no move.
+- That a room at another price than was booked is paid up to the limits above, and no more of it is
+  disputed. That includes how much of an upgrade players pay.
+- How the booked rate is spread over a dearer split's other rooms.
+- Which nights are private extensions.
+- Which players pay, whether for an upgrade, a private night, an extra or a room that's kept in an
+  absent roommate's name.
+- Everything in the report after the totals.
+
+The tests generate tours with shuffled beds, nights with every kind of move, and fees, corrections,
+double charges, spellings, decisions and write-offs, and compare the answers with models that know
+what really happened. They also read the outputs back and add them up, and run four-week stays for
+900 players.
 
 That a swap or a split at the booked cost changes nothing that anyone else owes is also only tested,
 by comparing generated stays with the same stays as listed. For swaps, those bills name every

@@ -541,3 +541,16 @@ test "--write-off refuses what's negative or isn't an amount" with scenarios {
   expect run_quartet(small_disputes, "--write-off={amount}")
     == refusal("--write-off needs an amount of 0 or more, such as 5 or 2.50")
 }
+
+test "a false fee can't be accepted along with a fair one under its number" with scenarios {
+  stays = ["1,single,Emil Novak,3/1,3/2", "2,single,Femi Ade,3/1,3/2"]
+  lines = [
+    "3/1,202,single,Emil Novak,room,100",
+    "3/1,999,single,Emil Novak,unused,50",
+    "3/1,999,single,Femi Ade,unused,50",
+  ]
+  rows = ["accept,,,999,unused,,,agreed with the front desk"]
+  expect run_with_decisions(stays, lines, rows) == refusal(
+    "decisions.csv: line 2: the charge on line 3 of the bill can't be accepted, since it's a fee for no empty booking"
+  )
+}

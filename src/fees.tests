@@ -1,5 +1,7 @@
 import random
-import ./samples { outcome, statement_of }
+import ./money { Money }
+import ./samples { outcome, statement_of, totals_of }
+import ./write_offs
 
 const half = `"unused": {"fee_percent": 50}`
 const singles: List<Str> = ["A,single,Ann,3/1,3/2", "B,single,Bo,3/1,3/2"]
@@ -134,4 +136,48 @@ test "a fee that doesn't say what it's for may be for any empty booking" {
     "3/1,,{each("no show", "")},{each("Orchestra", "")},unused,250",
   ]
   expect outcome(twin_and_suite, rows, half) == "orchestra 265, disputed 125"
+}
+
+// Whom a booking's fees name on the 2nd. A player who has left has no booking that night.
+type Guest = no_show | stays | upgrades | stays_on_privately | stranger_who_stays
+
+// The totals as they are, and with everything written off that may be.
+fn totals_of_rows(list: [Text], bill: [Text], more_terms: Str) -> (Text, Text) {
+  result = statement_of(list.map(row => row[..]), bill.map(row => row[..]), more_terms)
+  (totals_of(result), totals_of(write_offs.apply(result, 10_000)))
+}
+
+// A booking has a fee at any price, in one line or in its roommates' parts. A line may be credited
+// in part or in full.
+test "fees under a catch-all number are paid as if each booking's had a number of its own" (
+  bookings: List<(Room, Guest)>,
+  seed: u64,
+) {
+  var rng = random.new(seed), list = List<Text>(), rows = List<Text>()
+  for label, (room, guest) in bookings.first_items(8) {
+    players = List.filled_by(room.beds, bed => "P{label}x{bed}")
+    dates = if guest == :stays_on_privately { "3/1,3/2" } else { "3/2,3/3" }
+    for player in players { list.push("L{label},{room.name},{player},{dates}") }
+
+    sleeper = if guest == :stranger_who_stays { "Zed{label}" } else { players[0] }
+    billed = if guest == :upgrades { "suite" } else { room.name }
+    if guest != :no_show { rows.push("3/2,{label},{billed},{sleeper},room,{room.rate}") }
+    named = if guest is :no_show | :stays { players } else { [sleeper] }
+    for name in named.first_items(1 + rng.below(3)) {
+      start = "3/2,F{label},{[room.name, ""][rng.below(2)]},{name},unused"
+      cents = [room.rate * 50, room.rate * 25, 6_001 + label][rng.below(3)]
+      rows.push("{start},{Money.units(cents)}")
+      if rng.below(4) == 0 {
+        rows.push("{start},{Money.units([-cents, -3][rng.below(2)])}")
+      }
+    }
+  }
+
+  var shared = copy rows
+  for label in 0..8 {
+    shared = shared.map(row => row.replace(",F{label},", ",999,"))
+  }
+
+  agreed = with_free_nights(rng.below(2))
+  expect totals_of_rows(list, shared, agreed) == totals_of_rows(list, rows, agreed)
 }

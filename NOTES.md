@@ -7,7 +7,7 @@ SPEC.md and the tickets leave these open.
 - **May it pay for a disputed room while a fee in its guest's name is paid too?** Today it may, if the room's whole price is small. The room has another number and stands for no booking, so rule 3 is met. The other reading leaves that to `accept`, since nobody has decided that amount.
 
 ## Rules that must always hold
-Rules 1 and 3 hold whatever is decided or written off. Rules 2 and 4 to 10 hold for every amount that no decision moves and that isn't written off.
+Rules 1, 3 and 15 hold whatever is decided or written off. Rules 2 and 4 to 10 hold for every amount that no decision moves and that isn't written off.
 
 1. What the orchestra owes, what the players owe and what's disputed add up to the bill, to the cent.
 2. A room swap that changes no cost is never disputed. A move that the bill's names show, and that changes no cost, is neither disputed nor charged to a player, whatever the number of rooms, unless an accepted fee or another room needs one of its bookings.
@@ -23,6 +23,7 @@ Rules 1 and 3 hold whatever is decided or written off. Rules 2 and 4 to 10 hold 
 12. They never move the orchestra's part of a room.
 13. `--write-off` takes a charge's disputed part whole or not at all, and never one above its amount, one that a decision has moved, or free rooms that weren't given. Without it, nothing is written off.
 14. It raises the orchestra's total, and lowers the disputes, by just the sum in its section's title. It changes nothing that a player owes, and no pairing, free room or free unused night.
+15. A fee in the name of a guest who's billed as staying gets paid no more easily because it shares its number with other fees.
 
 ## Other rules
 
@@ -116,7 +117,9 @@ README.md gives the limits that follow from these.
 ### Unused bookings
 - A fee needs a booking that was empty that night. If it names a player who's billed in a room, that has to be the player's own booking.
 - A fee for one type of room isn't paid for an empty booking of another, unless it names one of that booking's players. If the terms don't price its type, it's for the type that its player had booked. One with no type may also be for any booking whose agreed fee it equals.
-- Fees with the same room number and night are one fee, so leave out the number of a hotel's catch-all account.
+- Fee lines with the same room number and night are one fee for each booking whose players they name. A line that names players of several bookings isn't part of any one's fee. A line that names no player joins the first fee that isn't credited in full.
+- Under such a number, someone with no booking that night has a fee of their own if they're billed as staying, even if they aren't on the list. Otherwise a player who has left or hasn't arrived counts with their roommates' booking, and those with no such booking share one fee.
+- A credit under such a number goes with the lines that it takes back. One that only lowers a price comes off its player's fee, or else the first. What's more than that fee comes off the others in turn.
 - Empty bookings that the hotel didn't charge for use up the free nights first. So the bill should cover the whole stay.
 - A fee is rounded to the nearest cent, and half a cent goes up.
 

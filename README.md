@@ -34,7 +34,7 @@ of:
 | Charge | What it is | Who pays |
 |-|-|-|
 | `room` | One night in one room. Lines for the same room and night, such as halves, tax, supplements and corrections, are added up. | The orchestra, up to the booked rate. Players pay for upgrades and private nights. |
-| `unused` | The fee for one empty booking on one night. | The orchestra, up to the agreed fee. |
+| `unused` | The fee for one empty booking on one night. Lines under one room number are added up for each booking whose players they name, so the hotel may use a catch-all number. | The orchestra, up to the agreed fee. |
 | `free` | A credit for free rooms. They may also be billed as a `room` at 0. | It's the orchestra's credit. |
 | `extra` | Something personal, such as the minibar. | The player. |
 | `group` | The orchestra's own, such as a rehearsal room or a deposit. | The orchestra, as billed. |

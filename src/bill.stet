@@ -3,12 +3,13 @@
 import csv
 import time { Date }
 import unicode
+import ./catch_all { Owners }
 import ./corrections
 import ./decisions { Decisions }
 import ./input { invalid }
 import ./money { Amount, Money }
 import ./names { Roster }
-import ./rooming { Player }
+import ./rooming { Player, RoomingList }
 
 pub type Kind =
   | room    // A night in a room, or part of its price.
@@ -91,7 +92,8 @@ fn parse_line(number: Int, row: Row, roster: Roster, decided: Decisions) -> Line
   Line { number, kind, night: row.date, room, room_type, guests, players, has_stranger, amount }
 }
 
-pub fn gather(lines: [Line]) -> List<Charge> {
+// The charges are in the order of their first lines.
+pub fn gather(lines: [Line], list: RoomingList) -> List<Charge> {
   claim if succeeds {
     result.sum(charge => charge.amount) == lines.sum(line => line.amount)
   }
@@ -108,10 +110,37 @@ pub fn gather(lines: [Line]) -> List<Charge> {
     invariant charges.sum(charge => charge.amount)
       == groups.values()[..at].sum(done => done.sum(line => line.amount))
 
-    charges.push(merge(group))
+    charges.push(merge(group, standing_lines(group)))
   }
 
-  charges
+  // Only the rooms show who was staying, so the fees that share a number are divided afterwards.
+  owners = Owners(list, charges)
+  var divided = List<Charge>()
+  for at, group in groups.values() {
+    if group.size > 1 and group[0].kind == :unused and not group[0].room.is_empty() {
+      divided.append(fees_in(group, owners))
+    } else {
+      divided.push(charges[at])
+    }
+  }
+
+  divided.sorted_by(charge => charge.lines[0])
+}
+
+fn standing_lines(lines: [Line]) -> List<Line> {
+  if lines[0].kind.is_nightly() { corrections.apply(lines).standing } else { copy lines }
+}
+
+fn fees_in(lines: [Line], owners: Owners) -> List<Charge> {
+  corrected = corrections.apply(lines)
+  standing = Set.of(corrected.standing.map(line => line.number))
+  var fees = List<Charge>()
+  for fee in catch_all.divide(lines, corrected, owners) {
+    in_order = fee.sorted_by(line => line.number)
+    fees.push(merge(in_order, in_order.filter(line => standing.has(line.number))))
+  }
+
+  fees
 }
 
 // Lines of the same kind and night are one charge if they have the same subject.
@@ -123,7 +152,7 @@ fn subject_of(line: Line) -> Subject {
   if line.players.is_empty() { :line(line.number) } else { :players(line.players.sorted()) }
 }
 
-fn merge(lines: [Line]) -> Charge {
+fn merge(lines: [Line], standing: [Line]) -> Charge {
   claim if succeeds { result.amount == lines.sum(line => line.amount) }
 
   first = lines[0]
@@ -135,7 +164,6 @@ fn merge(lines: [Line]) -> Charge {
     )
   }
 
-  standing = if first.kind.is_nightly() { corrections.standing_lines(lines) } else { copy lines }
   Charge {
     lines: lines.map(line => line.number),
     kind: first.kind,

@@ -3,7 +3,8 @@ import ./input { Invalid }
 import ./samples { bill_of, list_of }
 
 fn charges(rows: [Str]) -> List<Charge> {
-  gather(bill_of(list_of(["1,twin,Ann Lee,3/1,3/3", "1,twin,Bo Lee,3/1,3/3"]), rows))
+  list = list_of(["1,twin,Ann Lee,3/1,3/3", "1,twin,Bo Lee,3/1,3/3"])
+  gather(bill_of(list, rows), list)
 }
 
 fn only_charge(rows: [Str]) -> Charge {

@@ -3,11 +3,17 @@
 import ./bill { Line }
 import ./money { Money }
 
-// The postings that no credits take back in full. Only these say who was in the room.
-pub fn standing_lines(lines: [Line]) -> List<Line> {
+pub data Corrected {
+  // The postings that no credits take back in full. Only these say who was in the room.
+  standing: List<Line>,
+  discounts: List<Line>,        // The credits that only lower a price.
+  cancelled: List<List<Line>>,  // Each has some postings, and the credits that take them back.
+}
+
+pub fn apply(lines: [Line]) -> Corrected {
   // This also holds the credits that have taken nothing back yet, since a later one may do the
   // rest.
-  var open = lines.filter(line => line.amount >= 0)
+  var open = lines.filter(line => line.amount >= 0), cancelled = List<List<Line>>()
   for credit in lines.filter(line => line.amount < 0) {
     taken = taken_back(credit, open.filter(line => line.amount != 0)) else {
       open.push(credit)
@@ -15,9 +21,14 @@ pub fn standing_lines(lines: [Line]) -> List<Line> {
     }
 
     open.retain(line => not taken.any(other => other.number == line.number))
+    cancelled.push(taken + [credit])
   }
 
-  open.filter(line => line.amount >= 0)
+  Corrected {
+    standing: open.filter(line => line.amount >= 0),
+    discounts: open.filter(line => line.amount < 0),
+    cancelled,
+  }
 }
 
 // The lines that the credit cancels. There are none if it only lowers a price.

@@ -31,6 +31,13 @@ pub fn Roster.candidates(self, written: Str) -> List<Player> {
   []
 }
 
+// It's the same for a guest's name whatever its case, accents, titles or word order.
+pub fn loose_key(written: Str) -> Text {
+  Name(written).words.map(word => word.plain).sorted().join(" ")
+}
+
+expect loose_key("MÜLLER/ANNA") == loose_key("Dr Anna Muller")
+
 fn Name.new(written: Str) -> Name {
   key = unicode.name_key(written)
   composed = unicode.nfc(key)

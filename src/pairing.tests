@@ -12,7 +12,8 @@ const stays: List<Str> = [
 // The label of each charge's booking, or - if it has none.
 fn paired(list_rows: [Str], bill_rows: [Str]) -> Text {
   list = list_of(list_rows)
-  pairs = pair(list.bookings_on(march(1)), bill.gather(bill_of(list, bill_rows)), [], plain_terms())
+  charges = bill.gather(bill_of(list, bill_rows), list)
+  pairs = pair(list.bookings_on(march(1)), charges, [], plain_terms())
   pairs.map(pair => Text(pair.booking?.room else "-")).join(" ")
 }
 
@@ -64,7 +65,7 @@ test "when the names can't decide, a room keeps the booking that it had" {
 
 test "a player who's present gets a booking that the assignment left empty, or gave to a fee" {
   rows = ["3/1,,single,,unused,50", "3/1,101,twin,Ann,room,140", "3/1,102,twin,Cy,room,140"]
-  charges = bill.gather(bill_of(list_of(stays), rows))
+  charges = bill.gather(bill_of(list_of(stays), rows), list_of(stays))
   var holders: List<Int?> = [2, each(none, some(0))]
   house_the_present(edit holders, charges, [:fee, :present, :present])
   expect holders == [2, 1]

@@ -10,7 +10,7 @@ test "names link rooms and bookings, and whatever they don't link stands alone" 
     "3/1,103,single,Ann,room,100",
     "3/1,104,single,Cy,unused,50",
   ]
-  found = find(list.bookings_on(march(1)), bill.gather(bill_of(list, rows)))
+  found = find(list.bookings_on(march(1)), bill.gather(bill_of(list, rows), list))
   expect found.map(party => party.bookings.map(booking => booking.room).join(" "))
     == ["A D", "C", ""]
   expect found.map(party => party.rooms.map(room => room.room).join(" ")) == ["102 103", "", "101"]

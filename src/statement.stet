@@ -37,7 +37,7 @@ pub fn reconcile(terms: Terms, list: RoomingList, lines: [Line]) -> Statement {
     every entry in result.entries { rules.stands_for_whats_booked(entry, list) }
   }
 
-  claim if succeeds and charges_in(lines) returns charges {
+  claim if succeeds and charges_in(lines, list) returns charges {
     rules.keeps_each_nights_rules(result.entries, charges, list)
   }
 
@@ -53,7 +53,7 @@ pub fn reconcile(terms: Terms, list: RoomingList, lines: [Line]) -> Statement {
     rules.gives_the_free_nights(result.entries, list.room_nights(), terms)
   }
 
-  charges = charges_in(lines)
+  charges = charges_in(lines, list)
   presence = Presence(charges)
   var entries = settle_stay(charges, Set(), list, presence, terms)
 
@@ -69,8 +69,8 @@ pub fn reconcile(terms: Terms, list: RoomingList, lines: [Line]) -> Statement {
   Statement { entries, free_rooms: account }
 }
 
-fn charges_in(lines: [Line]) -> List<Charge> {
-  bill.gather(lines).sorted_by(charge => charge.night)
+fn charges_in(lines: [Line], list: RoomingList) -> List<Charge> {
+  bill.gather(lines, list).sorted_by(charge => charge.night)
 }
 
 fn may_hold_back_a_move(fee: Entry, presence: Presence) -> Bool {

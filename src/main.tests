@@ -554,3 +554,32 @@ test "a false fee can't be accepted along with a fair one under its number" with
     "decisions.csv: line 2: the charge on line 3 of the bill can't be accepted, since it's a fee for no empty booking"
   )
 }
+
+test "neither a false fee nor one that's posted twice is written off" with scenarios {
+  stays = [
+    "1,single,Emil Novak,3/1,3/2",
+    "2,single,Femi Ade,3/1,3/2",
+    "3,single,Carl Berg,3/1,3/2",
+    "4,single,Dana Roth,3/1,3/2",
+  ]
+  lines = [
+    "3/1,202,single,Emil Novak,room,100",
+    "3/1,999,single,Emil Novak,unused,50",
+    "3/1,999,single,Femi Ade,unused,50",
+    "3/1,999,single,Carl Berg,unused,50",
+    "3/1,,single,Dana Roth,unused,50",
+    "3/1,,single,Dana Roth,unused,50",
+  ]
+  expect run_with_files(stays, lines, [], "--write-off 100", half_fees) == printed("""
+    The orchestra owes  250.00
+    Players owe           0.00
+    To dispute          100.00
+    The bill's total    350.00
+
+    Charges to dispute
+    Date        Room  Guest       Lines  Billed  Disputed  Why
+    2027-03-01  999   Emil Novak  3       50.00     50.00  unused fee for a room or guest billed as staying
+    2027-03-01        Dana Roth   6 7    100.00     50.00  the agreed fee is 50.00
+
+    """)
+}

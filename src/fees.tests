@@ -1,6 +1,7 @@
 import random
 import ./money { Money }
-import ./samples { outcome, statement_of, totals_of }
+import ./samples { decisions_of, list_of, outcome, refusal_of, statement_of, totals_of }
+import ./transfers
 import ./write_offs
 
 const half = `"unused": {"fee_percent": 50}`
@@ -180,4 +181,26 @@ test "fees under a catch-all number are paid as if each booking's had a number o
 
   agreed = with_free_nights(rng.below(2))
   expect totals_of_rows(list, shared, agreed) == totals_of_rows(list, rows, agreed)
+}
+
+// An empty twin's fee is 70. It's posted in any lines, some of which are credited, and may fall on
+// a free night.
+test "a fee's disputed part can be paid unless it's posted twice" (seed: u64) {
+  var rng = random.new(seed), rows = List<Text>(), standing = List<Money>()
+  number = ["", "999"][rng.below(2)]
+  for _ in 0..1 + rng.below(4) {
+    guest = if number.is_empty() { "Ann" } else { ["Ann", "Bo", ""][rng.below(3)] }
+    start = "3/1,{number},twin,{guest},unused"
+    amount = Money.units([3500, 6999, 7000, 7001][rng.below(4)])
+    rows.push("{start},{amount}")
+    if rng.below(4) == 0 { rows.push("{start},{-amount}") } else { standing.push(amount) }
+  }
+
+  list = twin_and_suite[..2]
+  result = statement_of(list, rows.map(row => row[..]), with_free_nights(rng.below(2)))
+  if result.disputed() == 0 { return }
+  is_twice = standing.any(amount => amount >= 70 and standing.count(other => other == amount) > 1)
+  expect write_offs.apply(result, 10_000).disputed() == if is_twice { result.disputed() } else { 0 }
+  accept = decisions_of(list_of(list), ["accept,,,,unused,,,why"]).rulings
+  expect refusal_of(() => transfers.apply(result, accept)).contains("can't be accepted") == is_twice
 }

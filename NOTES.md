@@ -121,6 +121,7 @@ README.md gives the limits that follow from these.
 - Under such a number, someone with no booking that night has a fee of their own if they're billed as staying, even if they aren't on the list. Otherwise a player who has left or hasn't arrived counts with their roommates' booking, and those with no such booking share one fee.
 - A credit under such a number goes with the lines that it takes back. One that only lowers a price comes off its player's fee, or else the first. What's more than that fee comes off the others in turn.
 - Empty bookings that the hotel didn't charge for use up the free nights first. So the bill should cover the whole stay.
+- A fee is posted twice whatever names its two equal lines have, and even if a credit lowers their price or it falls on a free unused night. Lines of 0 don't count. If the terms allow no fee, any other two equal lines do.
 - A fee is rounded to the nearest cent, and half a cent goes up.
 
 ### Extras

@@ -149,6 +149,8 @@ These are refused as mistakes in the input, with the line:
 - Two rows that decide the same amount, or the same name on one bill line.
 - An `accept` that covers a fee that's disputed because its room or guest was staying, or because no
   empty booking was left.
+- An `accept` that covers a fee that's posted twice. That's one with two equal lines, not credited,
+  that each reach the agreed fee.
 
 ## Write-offs
 Some disputes aren't worth a letter. With `--write-off AMOUNT`, the orchestra pays each charge's
@@ -176,6 +178,7 @@ These are never written off, however small:
 - Free rooms that weren't given.
 - A fee that's disputed because its room or guest was staying, or because no empty booking was left.
   `accept` refuses those too, so that no night is paid for as both slept in and unused.
+- A fee that's posted twice, which `accept` also refuses.
 
 A write-off changes no pairing, free room or free unused night, and nothing that a player owes. The
 rules above on rates and on who pays for what don't hold for an amount that's written off.

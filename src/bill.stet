@@ -42,6 +42,7 @@ pub data Charge {
   players: List<Player>,
   has_stranger: Bool,
   amount: Money,
+  repeated: Money,  // The most that two equal lines each charge if neither is credited, or else 0.
   is_reversed: Bool,  // Credits cancel it, so it's as if it had never been posted.
 }
 
@@ -174,6 +175,16 @@ fn merge(lines: [Line], standing: [Line]) -> Charge {
     players: Set.of(standing.flat_map(line => line.players)).keys(),
     has_stranger: standing.any(line => line.has_stranger),
     amount,
+    repeated: largest_repeated(standing),
     is_reversed: amount == 0 and lines.all(line => line.amount != 0),
   }
+}
+
+fn largest_repeated(lines: [Line]) -> Money {
+  var seen = Set<Money>(), largest: Money = 0
+  for line in lines {
+    if not seen.add(line.amount) { largest = max(largest, line.amount) }
+  }
+
+  largest
 }

@@ -56,6 +56,7 @@ pub type Entry {
   pub readonly disputed: Money,
   pub readonly written_off: Money = 0,  // The orchestra pays this too, rather than dispute it.
   pub readonly transfers: List<Transfer> = [],
+  pub readonly is_posted_twice: Bool,  // Two equal lines of this fee each reach the agreed one.
 }
   claim @orchestra
       + total_of(@shares)
@@ -70,6 +71,7 @@ pub fn Entry.new(
   finding: Finding,
   orchestra: Money = 0,
   take shares: List<Share> = [],
+  is_posted_twice: Bool = false,
 ) -> Entry {
   var disputed = pair.charge.amount - orchestra
   for share in shares { disputed -= share.amount }
@@ -82,6 +84,7 @@ pub fn Entry.new(
     orchestra,
     shares,
     disputed,
+    is_posted_twice,
   }
 }
 

@@ -16,7 +16,9 @@ pub fn settle(pair: Pair, occupied: Set<Text>, named: Set<Player>, terms: Terms)
     return Entry(pair, if is_in_house { :slept_in } else { :none_empty })
   }
 
-  Entry(pair, :unused, orchestra: min(charge.amount, terms.unused_fee(booking.rate)))
+  agreed = terms.unused_fee(booking.rate)
+  is_posted_twice = charge.repeated > 0 and charge.repeated >= agreed
+  Entry(pair, :unused, orchestra: min(charge.amount, agreed), is_posted_twice: is_posted_twice)
 }
 
 // Disputes the fees that fall within the allowance of free unused nights. Empty bookings that the
@@ -79,5 +81,6 @@ pub spec fn is_same_or_waived(before: Entry, after: Entry) -> Bool {
       and after.shares == before.shares
       and after.written_off == before.written_off
       and after.transfers == before.transfers
+      and after.is_posted_twice == before.is_posted_twice
       and after.orchestra == 0)
 }

@@ -166,7 +166,10 @@ test "fees under a catch-all number are paid as if each booking's had a number o
     named = if guest is :no_show | :stays { players } else { [sleeper] }
     for name in named.first_items(1 + rng.below(3)) {
       start = "3/2,F{label},{[room.name, ""][rng.below(2)]},{name},unused"
-      cents = [room.rate * 50, room.rate * 25, 6_001 + label][rng.below(3)]
+
+      // A credit doesn't tell strangers apart, so no two of them have the same price.
+      prices = [6_001 + label, room.rate * 50, room.rate * 25]
+      cents = prices[if guest == :stranger_who_stays { 0 } else { rng.below(3) }]
       rows.push("{start},{Money.units(cents)}")
       if rng.below(4) == 0 {
         rows.push("{start},{Money.units([-cents, -3][rng.below(2)])}")

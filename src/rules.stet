@@ -358,21 +358,30 @@ pub spec fn paid_for_a_night(entry: Entry) -> Int {
   if is_booked { entry.orchestra.units } else { 0 }
 }
 
-// What a fee comes to if it isn't waived: the agreed part of its booking's rate, to the nearest
-// cent, or less if the hotel asks less.
-pub spec fn fee_due(entry: Entry, terms: Terms) -> Int {
-  booking = entry.booking else return 0
-  min(
-    entry.charge.amount.units,
-    (booking.rate.units * terms.unused.fee_percent.units + 5_000) / 10_000,
-  )
+// The agreed part of the booking's rate, to the nearest cent.
+spec fn agreed_fee(booking: Booking, terms: Terms) -> Int {
+  (booking.rate.units * terms.unused.fee_percent.units + 5_000) / 10_000
 }
 
-// A fee for an empty booking is paid in full, or else waived in full.
+// What a fee comes to if it isn't waived: the agreed fee, or less if the hotel asks less.
+pub spec fn fee_due(entry: Entry, terms: Terms) -> Int {
+  booking = entry.booking else return 0
+  min(entry.charge.amount.units, agreed_fee(booking, terms))
+}
+
+// Two equal lines that aren't credited each reach the agreed fee for its booking.
+pub spec fn is_posted_twice(entry: Entry, terms: Terms) -> Bool {
+  booking = entry.booking else return false
+  entry.charge.repeated > 0 and entry.charge.repeated.units >= agreed_fee(booking, terms)
+}
+
+// A fee for an empty booking is paid in full, or else waived in full, and is marked if it's posted
+// twice.
 pub spec fn pays_whats_due(entry: Entry, terms: Terms) -> Bool {
   if entry.finding is :unused | :waived {
     entry.charge.kind == :unused
       and entry.orchestra.units == if entry.finding == :waived { 0 } else { fee_due(entry, terms) }
+      and entry.is_posted_twice == is_posted_twice(entry, terms)
   }
 }
 
@@ -456,8 +465,8 @@ pub spec fn moves_whats_decided(before: Entry, after: Entry, rulings: [Ruling]) 
     }
 }
 
-// A small disputed part is written off whole, unless it's a fee for no empty booking. Nothing else
-// changes, including what players owe and what decisions have moved.
+// A small disputed part is written off whole, unless it's a fee for no empty booking or one that's
+// posted twice. Nothing else changes, including what players owe and what decisions have moved.
 pub spec fn writes_off_whats_small(before: Entry, after: Entry, limit: Money) -> Bool {
   is_small = before.disputed > 0 and before.disputed <= limit
   is_payable = before.charge.kind != :unused or before.finding is :unused | :waived
@@ -465,7 +474,7 @@ pub spec fn writes_off_whats_small(before: Entry, after: Entry, limit: Money) ->
     and after.orchestra == before.orchestra
     and after.shares == before.shares
     and after.transfers == before.transfers
-    and if is_small and is_payable {
+    and if is_small and is_payable and not before.is_posted_twice {
       after.written_off == before.disputed and after.disputed == 0
     } else {
       after.written_off == 0 and after.disputed == before.disputed
@@ -477,4 +486,5 @@ pub spec fn is_paired_alike(before: Entry, after: Entry) -> Bool {
     and after.booking == before.booking
     and after.regrouping == before.regrouping
     and after.finding == before.finding
+    and after.is_posted_twice == before.is_posted_twice
 }

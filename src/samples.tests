@@ -72,10 +72,9 @@ pub const crowd: List<Str> = [
 
 const terms_text = `"unused": {"fee_percent": 50, "free_nights": 1}, "free_rooms": {"one_per": 3}`
 
-// Any bill at all, from a few values so that they often collide. Also returns the total of the
-// lines that it drew.
-pub fn any_statement(size: u8, seed: u64, more_rows: [Str] = []) -> (Statement, Money) {
-  var rng = random.new(seed), rows = List<Text>(), total: Money = 0
+// The rows of any bill at all and their amounts, from a few values so that they often collide.
+pub fn any_rows(size: u8, seed: u64) -> (List<Text>, List<Money>) {
+  var rng = random.new(seed), rows = List<Text>(), amounts = List<Money>()
   for _ in 0..size % 24 {
     kind = ["room", "room", "room", "unused", "unused", "extra"][rng.below(6)]
     room = if kind == "room" { 1 + rng.below(4) } else { rng.below(5) }
@@ -85,10 +84,29 @@ pub fn any_statement(size: u8, seed: u64, more_rows: [Str] = []) -> (Statement, 
     rows.push(
       "3/{1 + rng.below(3)},{if room == 0 { "" } else { "{room}" }},{room_type},{guest},{kind},{amount}"
     )
-    total += amount
+    amounts.push(amount)
   }
 
-  (statement_of(crowd, rows.map(row => row[..]) + more_rows, terms_text), total)
+  (rows, amounts)
+}
+
+// Also returns the total of the lines that it drew.
+pub fn any_statement(size: u8, seed: u64, more_rows: [Str] = []) -> (Statement, Money) {
+  (rows, amounts) = any_rows(size, seed)
+  (statement_of(crowd, rows.map(row => row[..]) + more_rows, terms_text), amounts.sum())
+}
+
+// The fees of that statement that are posted twice, by their cells for the lines. None is credited.
+pub fn fees_posted_twice(size: u8, seed: u64) -> Set<Text> {
+  (_, amounts) = any_rows(size, seed)
+  fees = any_statement(size, seed).0.entries.filter(fee => {
+    booking = fee.booking else return false
+    posted = fee.charge.lines.map(line => amounts[line - 2])
+    fee.charge.kind == :unused
+      and posted.any(one => one * 2 >= booking.rate and posted.count(other => other == one) > 1)
+  })
+
+  Set.of(fees.map(fee => fee.charge.lines.map(line => "{line}").join(" ")))
 }
 
 // Of each kind of charge, all the dues and all the disputed parts may move, unless that's refused.

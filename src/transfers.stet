@@ -6,7 +6,8 @@ import ./input { invalid }
 import ./rules
 import ./statement { Statement }
 
-// Fails if two rows decide the same amount, if a row decides none, or if one accepts a false fee.
+// Fails if two rows decide the same amount, if a row decides none, or if one accepts a fee that's
+// false or posted twice.
 pub fn apply(take statement: Statement, rulings: [Ruling]) -> Statement {
   proved require every entry in statement.entries { entry.transfers.is_empty() }
   proved require rules.no_room_is_both(statement.entries)
@@ -27,6 +28,7 @@ pub fn apply(take statement: Statement, rulings: [Ruling]) -> Statement {
     every at, entry in before {
       (entry.charge.kind != :room or result.entries[at].orchestra == entry.orchestra)
         and (rules.is_acceptable_fee(entry) or not rules.is_accepted_fee(result.entries[at]))
+        and (not entry.is_posted_twice or result.entries[at].disputed == entry.disputed)
     }
   }
 
@@ -40,6 +42,8 @@ pub fn apply(take statement: Statement, rulings: [Ruling]) -> Statement {
       rules.moves_whats_decided(statement.entries[done], entries[done], rulings)
         and (rules.is_acceptable_fee(statement.entries[done])
           or not rules.is_acceptable_fee(entries[done]))
+        and (not statement.entries[done].is_posted_twice
+          or entries[done].disputed == statement.entries[done].disputed)
     }
 
     found = rulings_on(entry, rulings)
@@ -74,6 +78,7 @@ fn decide(entry: Entry, found: [Ruling]) -> Entry {
     and every ruling in found { rules.decides(ruling, entry) }
   claim if succeeds { rules.moves_whats_decided(entry, result, found) }
   claim if succeeds and rules.is_acceptable_fee(result) { rules.is_acceptable_fee(entry) }
+  claim if succeeds and entry.is_posted_twice { result.disputed == entry.disputed }
 
   var decided = copy entry
   for part in Part.all {
@@ -95,6 +100,10 @@ fn only_ruling(entry: Entry, part: Part, found: [Ruling]) -> Ruling? {
 
   if part == :disputed and entry.is_false_fee() {
     fail invalid(ruling.line, "{charge} can't be accepted, since it's a fee for no empty booking")
+  }
+
+  if part == :disputed and entry.is_posted_twice {
+    fail invalid(ruling.line, "{charge} can't be accepted, since it's a fee that's posted twice")
   }
 
   ruling

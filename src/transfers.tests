@@ -3,7 +3,9 @@ import random
 import ./bill { Charge }
 import ./money { Money }
 import ./report
-import ./samples { any_statement, crowd, decisions_of, list_of, statement_of, totals_of }
+import ./samples {
+  any_statement, crowd, decisions_of, fees_posted_twice, list_of, statement_of, totals_of,
+}
 
 const stays: List<Str> = ["A,twin,Ann,3/1,3/3", "A,twin,Bo,3/1,3/3", "B,single,Cy,3/1,3/3"]
 const half = `"unused": {"fee_percent": 50}`
@@ -164,7 +166,12 @@ fn draw_row(charge: Charge, number: Int, edit rng: random.Rng) -> Drawn {
 
 // The model edits the spreadsheet that's printed without decisions, as the travel manager used to.
 // It returns none if the rows have to be refused.
-fn by_hand(sheet: [List<Text>], kinds: Map<Text, Text>, rows: [Drawn]) -> List<List<Text>>? {
+fn by_hand(
+  sheet: [List<Text>],
+  kinds: Map<Text, Text>,
+  posted_twice: Set<Text>,
+  rows: [Drawn],
+) -> List<List<Text>>? {
   var edited = List<List<Text>>(), used = Set<Text>()
   for lines, old_rows in sheet.group_by(cells => copy cells[3]) {
     kind = kinds.get(lines) else "free"
@@ -184,6 +191,7 @@ fn by_hand(sheet: [List<Text>], kinds: Map<Text, Text>, rows: [Drawn]) -> List<L
       if deciding.size > 1 { return none }
       [row] = deciding else continue
       if first[4] == "slept_in" or first[4] == "none_empty" { return none }
+      if party == "disputed" and posted_twice.has(lines) { return none }
       used.add(row.note)
       to = if row.decision == "dispute" {
         "disputed"
@@ -232,10 +240,11 @@ test "decisions change the spreadsheet as they would by hand, in any order" (siz
   (statement, _) = any_statement(size, seed, others)
   charges = statement.entries.map(entry => copy entry.charge)
   kinds = Map.of(charges, one => (one.lines.map(line => "{line}").join(" "), Text(one.kind.name)))
+  twice = fees_posted_twice(size, seed)
   var rng = random.new(seed), rows = List<Drawn>()
   for number in 0..12 {
     var tried = rows + [draw_row(charges[rng.below(charges.size)], number, edit rng)]
-    expected = by_hand(sheet_of(statement), kinds, tried)
+    expected = by_hand(sheet_of(statement), kinds, twice, tried)
     rng.shuffle(edit tried)
     expect with_rows(statement, tried).map(result => sheet_of(result)) == expected
     if expected is not none { rows = tried }

@@ -5,7 +5,7 @@ import ./rules
 import ./statement { Statement }
 
 // A false fee stays disputed however small it is, or a night could be paid for as both slept in and
-// unused.
+// unused. So does one that's posted twice.
 pub fn apply(take statement: Statement, limit: Money) -> Statement {
   proved require every entry in statement.entries { entry.written_off == 0 }
   proved require rules.no_room_is_both(statement.entries)
@@ -28,7 +28,8 @@ pub fn apply(take statement: Statement, limit: Money) -> Statement {
   }
 
   for edit entry in statement.entries {
-    if 0 < entry.disputed <= limit and not entry.is_false_fee() { entry.write_off() }
+    if entry.is_false_fee() or entry.is_posted_twice { continue }
+    if 0 < entry.disputed <= limit { entry.write_off() }
   }
 
   statement

@@ -1,6 +1,8 @@
 import csv
 import ./report
-import ./samples { any_decided_statement, any_limit, any_statement, statement_of, totals_of }
+import ./samples {
+  any_decided_statement, any_limit, any_statement, fees_posted_twice, statement_of, totals_of,
+}
 
 const stays: List<Str> = ["A,twin,Ann,3/1,3/2", "A,twin,Bo,3/1,3/2", "B,single,Cy,3/1,3/2"]
 const half = `"unused": {"fee_percent": 50}`
@@ -52,10 +54,10 @@ fn sheet_of(statement: Statement) -> List<List<Text>> {
 }
 
 // The model edits a row of the spreadsheet that's printed without the option.
-fn by_hand(cells: [Text], limit: Money) -> List<Text> {
+fn by_hand(cells: [Text], limit: Money, posted_twice: Set<Text>) -> List<Text> {
   var edited = copy cells
   kept: List<Str> = ["decided", "free", "slept_in", "none_empty"]
-  if cells[5] != "disputed" or kept.has(cells[4]) { return edited }
+  if cells[5] != "disputed" or kept.has(cells[4]) or posted_twice.has(cells[3]) { return edited }
   amount = Money.read(cells[7]) else panic("not an amount")
   if amount <= 0 or amount > limit { return edited }
   edited[4] = "written_off"
@@ -66,8 +68,10 @@ fn by_hand(cells: [Text], limit: Money) -> List<Text> {
 test "write-offs change the spreadsheet as they would by hand" (size: u8, seed: u64) {
   (undecided, _) = any_statement(size, seed, ["3/2,,,Zed,extra,-2"])
   (decided, _) = any_decided_statement(size, seed)
+  twice = fees_posted_twice(size, seed)
   for statement in [undecided, decided] {
     limit = any_limit(statement, seed)
-    expect sheet_of(apply(statement, limit)) == sheet_of(statement).map(row => by_hand(row, limit))
+    expect sheet_of(apply(statement, limit))
+      == sheet_of(statement).map(row => by_hand(row, limit, twice))
   }
 }

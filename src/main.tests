@@ -583,3 +583,36 @@ test "neither a false fee nor one that's posted twice is written off" with scena
 
     """)
 }
+
+test "a player who has left owes nothing, though her roommate has a row for each night"
+    with scenarios {
+  stays = [
+    "1,twin,Anna Müller,3/1,3/2",
+    "1,twin,Bea Costa,3/1,3/2",
+    "1,twin,Bea Costa,3/2,3/3",
+    "1,twin,Bea Costa,3/3,3/4",
+  ]
+  lines = [
+    "3/1,201,twin,Anna Müller,room,140",
+    "3/2,201,twin,Anna Müller,room,140",
+    "3/3,201,twin,Anna Müller,room,140",
+    "3/2,,twin,Bea Costa,unused,70",
+    "3/3,201,,Anna Müller,extra,12",
+  ]
+  expect run_with_files(stays, lines, [], "", half_fees) == printed("""
+    The orchestra owes  420.00
+    Players owe          12.00
+    To dispute           70.00
+    The bill's total    502.00
+
+    What each player owes (the others owe nothing)
+    Player      Owes  Date        Room  Amount  For
+    Bea Costa  12.00
+                      2027-03-03  201    12.00  extra on line 6
+
+    Charges to dispute
+    Date        Room  Guest      Lines  Billed  Disputed  Why
+    2027-03-02        Bea Costa  5       70.00     70.00  unused fee with no empty booking left for it
+
+    """)
+}

@@ -1,5 +1,7 @@
+import random
 import ./input { Invalid }
-import ./samples { list_of, march, plain_terms }
+import ./report
+import ./samples { any_rows, list_of, march, plain_terms, statement_of }
 
 fn rooms_on(list: RoomingList, day: Int) -> List<Text> {
   list.bookings_on(march(day)).map(booking => "{booking.room} {booking.players.join("+")}")
@@ -54,4 +56,34 @@ test "the room nights are the bookings of every night" (stays: List<(Bool, Day, 
 
   list = list_of(rows.map(row => row[..]))
   expect list.room_nights() == march(1).through(march(9)).sum(night => list.bookings_on(night).size)
+}
+
+fn spreadsheet_of(list: [Text], bill: [Text]) -> Text {
+  terms = `"unused": {"fee_percent": 50, "free_nights": 1}, "free_rooms": {"one_per": 3}`
+  report.spreadsheet(statement_of(list.map(row => row[..]), bill.map(row => row[..]), terms))
+}
+
+// One of a stay's rows has its place on the list, and the others come later, in any order.
+test "dividing stays into several rows changes nothing, whatever the bill" (size: u8, seed: u64) {
+  var rng = random.new(seed), whole = List<Text>(), divided = List<Text>(), later = List<Text>()
+  for player in ["Ann", "Bo", "Cy", "Di"] {
+    start = "{["A,twin", "A,twin", "B,twin", "C,single"][rng.below(4)]},{player}"
+    arrive = 1 + rng.below(3)
+    depart = arrive + 1 + rng.below(4 - arrive)
+    whole.push("{start},3/{arrive},3/{depart}")
+
+    var rows = List<Text>(), from = arrive
+    for day in arrive + 1..=depart {
+      if day < depart and rng.below(4) == 0 { continue }
+      rows.push("{start},3/{from},3/{day}")
+      from = day
+    }
+
+    divided.push(rows.remove(rng.below(rows.size)))
+    later.append(rows)
+  }
+
+  rng.shuffle(edit later)
+  (bill, _) = any_rows(size, seed)
+  expect spreadsheet_of(divided + later, bill) == spreadsheet_of(whole, bill)
 }

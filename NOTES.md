@@ -7,7 +7,7 @@ SPEC.md and the tickets leave these open.
 - **May it pay for a disputed room while a fee in its guest's name is paid too?** Today it may, if the room's whole price is small. The room has another number and stands for no booking, so rule 3 is met. The other reading leaves that to `accept`, since nobody has decided that amount.
 
 ## Rules that must always hold
-Rules 1, 3 and 15 hold whatever is decided or written off. Rules 2 and 4 to 10 hold for every amount that no decision moves and that isn't written off.
+Rules 1, 3, 15 and 16 hold whatever is decided or written off. Rules 2 and 4 to 10 hold for every amount that no decision moves and that isn't written off.
 
 1. What the orchestra owes, what the players owe and what's disputed add up to the bill, to the cent.
 2. A room swap that changes no cost is never disputed. A move that the bill's names show, and that changes no cost, is neither disputed nor charged to a player, whatever the number of rooms, unless an accepted fee or another room needs one of its bookings.
@@ -24,6 +24,7 @@ Rules 1, 3 and 15 hold whatever is decided or written off. Rules 2 and 4 to 10 h
 13. `--write-off` takes a charge's disputed part whole or not at all, and never one above its amount, one that a decision has moved, or free rooms that weren't given. Without it, nothing is written off.
 14. It raises the orchestra's total, and lowers the disputes, by just the sum in its section's title. It changes nothing that a player owes, and no pairing, free room or free unused night.
 15. A fee in the name of a guest who's billed as staying gets paid no more easily because it shares its number with other fees.
+16. Dividing a player's stay in one room into several rows changes no amount.
 
 ## Other rules
 

@@ -25,7 +25,8 @@ look like 2027-03-01, and a night has the date of its evening. Amounts are in on
 to two decimals and no thousands separators.
 
 **The list** has a row for each player's stay: `room,type,name,arrive,depart`. Roommates have the
-same `room`, which is any label and needn't be the hotel's number.
+same `room`, which is any label and needn't be the hotel's number. A player's rows that follow
+on, with the same `room` and `type`, count as one row.
 
 **The bill** has the columns `date,room,type,guest,charge,amount`. `guest` may name several people,
 joined by `&`, `+` or `;`. `type` and `guest` may be blank. A credit is negative. `charge` is one

@@ -9,8 +9,8 @@ import ./terms { Terms }
 // A player's name, as the list first spells it.
 pub type Player = Text
 
-// One row of the list. Players share a room by having the same label in `room`, which needn't be
-// the hotel's room number.
+// One row of the list, or several that follow on. Players share a room by having the same label in
+// `room`, which needn't be the hotel's room number.
 pub data Stay {
   line: Int,
   room: Text,
@@ -60,7 +60,30 @@ pub fn parse(text: Str, terms: Terms) -> RoomingList {
     stays.push(stay)
   }
 
-  RoomingList { stays }
+  RoomingList { stays: joined(stays) }
+}
+
+// A player's rows that follow on, with the same label and type, are one stay. It has the place of
+// the one that's listed first.
+fn joined(rows: [Stay]) -> List<Stay> {
+  var stays = List<Stay>()
+  for row in rows.sorted_by(row => (row.player[..], row.arrive)) {
+    if edit stays.last() is some(stay) and row.follows_on(stay) {
+      stay.depart = row.depart
+      stay.line = min(stay.line, row.line)
+    } else {
+      stays.push(row)
+    }
+  }
+
+  stays.sorted_by(stay => stay.line)
+}
+
+fn Stay.follows_on(self, earlier: Stay) -> Bool {
+  @player == earlier.player
+    and @room == earlier.room
+    and @room_type == earlier.room_type
+    and @arrive == earlier.depart
 }
 
 fn check_compatible(stay: Stay, earlier: Stay) {

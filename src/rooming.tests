@@ -20,6 +20,12 @@ test "a player who changes rooms is one player" {
   expect list.players() == ["Ann Lee"]
 }
 
+test "rows are separate stays after a gap, or with another label or type" {
+  next =
+    each("1,twin,Ann,3/3,3/4", "2,twin,Ann,3/2,3/3", "1,suite,Ann,3/2,3/3", "1,twin,Bo,3/2,3/3")
+  expect list_of(["1,twin,Ann,3/1,3/2", next]).stays.size == 2
+}
+
 test "a spreadsheet's export is read as it comes" {
   text = "\u{feff}Name;Section;Room;Type;Arrive;Depart\r\n;;;;;\r\n"
     + "Ann ;Viola;007;Single;2027-03-01;2027-03-02\r\n"

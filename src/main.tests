@@ -616,3 +616,67 @@ test "a player who has left owes nothing, though her roommate has a row for each
 
     """)
 }
+
+test "beside an upgrade, a double charge is disputed and a fair fee is paid" with scenarios {
+  stays = [
+    "1,single,Emil Novak,3/1,3/2",
+    "2,single,Femi Ade,3/1,3/2",
+    "3,twin,Anna Müller,3/1,3/2",
+    "3,twin,Bea Costa,3/1,3/2",
+  ]
+  lines = [
+    "3/1,201,twin,Emil Novak,room,140",
+    "3/1,202,single,Femi Ade,room,100",
+    "3/1,203,single,Femi Ade,room,100",
+    "3/1,,twin,Anna Müller & Bea Costa,unused,70",
+  ]
+  expect run_with_files(stays, lines, [], "", half_fees) == printed("""
+    The orchestra owes  270.00
+    Players owe          40.00
+    To dispute          100.00
+    The bill's total    410.00
+
+    What each player owes (the others owe nothing)
+    Player       Owes  Date        Room  Amount  For
+    Emil Novak  40.00
+                       2027-03-01  201    40.00  upgrade to twin from booking 1 (single, Emil Novak)
+
+    Charges to dispute
+    Date        Room  Guest     Lines  Billed  Disputed  Why
+    2027-03-01  203   Femi Ade  4      100.00    100.00  no booking is left for this room
+
+    """)
+}
+
+test "nor does it take the booking of a room that's kept in an absent player's name"
+    with scenarios {
+  stays = [
+    "1,single,Emil Novak,3/2,3/3",
+    "2,single,Femi Ade,3/2,3/3",
+    "3,twin,Anna Müller,3/1,3/2",
+    "3,twin,Bea Costa,3/1,3/3",
+  ]
+  lines = [
+    "3/1,204,twin,Anna Müller,room,140",
+    "3/2,201,twin,Emil Novak,room,140",
+    "3/2,202,single,Femi Ade,room,100",
+    "3/2,203,single,Femi Ade,room,100",
+    "3/2,204,twin,Anna Müller,room,140",
+  ]
+  expect run_with_files(stays, lines, [], "", half_fees) == printed("""
+    The orchestra owes  480.00
+    Players owe          40.00
+    To dispute          100.00
+    The bill's total    620.00
+
+    What each player owes (the others owe nothing)
+    Player       Owes  Date        Room  Amount  For
+    Emil Novak  40.00
+                       2027-03-02  201    40.00  upgrade to twin from booking 1 (single, Emil Novak)
+
+    Charges to dispute
+    Date        Room  Guest     Lines  Billed  Disputed  Why
+    2027-03-02  203   Femi Ade  5      100.00    100.00  no booking is left for this room
+
+    """)
+}

@@ -4,6 +4,7 @@ import ./money { Money }
 import ./report
 import ./rooming { Player }
 import ./samples { outcome, statement_of }
+import ./statement { Statement }
 
 const singles: List<Str> = ["A,single,Ann,3/1,3/2", "B,single,Bo,3/1,3/2", "C,single,Cy,3/1,3/2"]
 const anns_two: List<Str> = ["3/1,101,single,Ann,room,100", "3/1,102,single,Ann,room,100"]
@@ -176,4 +177,63 @@ test "a second room in one player's name holds back no move" (stories: List<Stor
   is_as_listed = room == :single and night.bill.any(row => row.ends_with(",{player},room,249.00"))
   night.bill.retain(row => row == added or not row.contains(",{player},room"))
   expect moved.has_all(night.moved()) and (is_as_listed or moved.size >= without.size)
+}
+
+// What else may happen that night, where one room could push another off its booking.
+type Neighbor =
+  | story(Story)
+  | takes_another_type(Room, Room)
+  | goes_unbilled(Room)
+  | has_a_false_fee(Room, Room)
+  | loses_a_roommate
+
+fn Night.add_neighbor(edit self, neighbor: Neighbor) {
+  match neighbor {
+    :story(story) => @add(story)
+    :takes_another_type(booked, billed) => @charge(billed, @book(booked)[..1], billed.rate)
+    :goes_unbilled(room) => _ = @book(room)
+    :has_a_false_fee(booked, billed) => {
+      players = @book(booked)
+      @charge(billed, players, billed.rate)
+      @bill.push("3/1,,{booked.name},{players[0]},unused,50")
+    }
+    :loses_a_roommate => {
+      label = "L{@list.size}"
+      @list.extend([
+        "{label},twin,{label}x0,2027-02-28,3/1",
+        "{label},twin,{label}x1,2027-02-28,3/2",
+      ])
+      @bill.push("3/1,{100 + @bill.size},twin,{label}x0,room,140")
+    }
+  }
+}
+
+fn Night.reconciled(self) -> Statement {
+  terms = `"unused": {"fee_percent": 50}`
+  statement_of(@list.map(row => row[..]), @bill.map(row => row[..]), terms)
+}
+
+// The second room is one of the night's rooms again, on the last line and with another number.
+test "a second room is paid just if a booking of its type is empty, and changes nothing else" (
+  neighbors: List<Neighbor>,
+  seed: u64,
+) {
+  var rng = random.new(seed), night = Night {}
+  for neighbor in neighbors.first_items(1 + rng.below(8)) { night.add_neighbor(neighbor) }
+  rng.shuffle(edit night.bill)
+  without = night.reconciled().entries
+  rooms = without.filter(one => one.charge.kind == :room and night.named.has(one.charge.players[0]))
+  room = (rng.choice(rooms) else return).charge
+  night.bill.push("3/1,99,{room.room_type},{room.guests.join("&")},room,{room.amount}")
+  entries = night.reconciled().entries
+
+  bookings = samples.list_of(night.list.map(row => row[..])).bookings_on(samples.march(1))
+  is_one_empty = bookings.any(booking => {
+    booking.room_type == room.room_type and without.all(one => {
+      one.booking != booking and not (one.regrouping is some(move) and move.bookings.has(booking))
+    })
+  })
+
+  expect entries[..without.size] == without
+  expect entries[without.size].disputed == if is_one_empty { 0 } else { room.amount }
 }

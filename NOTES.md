@@ -44,7 +44,6 @@ README.md gives the limits that follow from these.
 - A swap that changes room types isn't always accepted if the bill hardly shows it, since overcharges and upgrades look the same. That's an exception to rule 2.
 - Someone else's saving pays for an upgrade or an overcharge, if they cancel to the cent and the bill shows a move.
 - A second room in a player's name is paid if a booking of its type is otherwise empty, since a hotel may put a colleague's room under that name.
-- If a player is billed for two upgraded rooms and an unused fee, the fee is paid and both rooms are disputed.
 - A fee that names a roommate whom no room names is paid if a booking of that type was empty.
 - A room that's credited in full and also has a line at 0 was slept in, as a free room.
 - If roommates take two rooms of the booked type while a cheaper booking is empty, one of the rooms is an upgrade from it. That's usually the room that's new that night, but on a first night, or if the old room is overcharged, it may be the one who stayed who pays.
@@ -87,6 +86,11 @@ README.md gives the limits that follow from these.
 - If a room, a private night or a fee is billed twice, and neither the names, the types nor the night before decide, the dearer is disputed, and at equal prices the later line.
 - Only booked rooms that were slept in earn free rooms. Free rooms that weren't given come off the orchestra's total and are disputed. A credit beyond the terms is kept.
 
+### Second rooms
+- The rest of a night is paired as it is without a player's second room, even if that player is in a move. Only a fee under that room's number differs, since it's disputed (rule 3).
+- A booking isn't empty for a second room if a fee or a move has it, or a room has swapped into it. If there are too few empty ones, last night's rooms have them first, and then the cheaper.
+- The room that counts is one that's as listed, or else one that gets a booking if the whole bill is paired, last night's, the cheaper or the earlier, unless more moves are followed with the other. Players who are all billed as listed haven't moved, whatever other rooms name them.
+
 ### Rooms kept in an absent roommate's name
 - If a booked room is billed only in the name of a roommate who has left or hasn't yet arrived, that day's extras in that name go evenly to the roommates who are there. So do private nights in that room and name that run on from such a night or lead up to one, with their extras, and the extras of the morning when the room is given up or leaves that name.
 - Extras dated on the named player's own day of departure stay theirs. So do those that aren't posted to that room, on a day when the player is on the list or is billed for another room.
@@ -102,7 +106,6 @@ README.md gives the limits that follow from these.
 - A move that README.md follows only where a room would have no booking or be an upgrade is also followed if one of its rooms has taken a booking, and so left someone else's room without one or an upgrade.
 - Another room needs a booking if it would have none without it. It also does if it had swapped into that booking and would cost its players or be disputed on another, but that doesn't stop a move that changes no cost from being paid.
 - A fee holds back a move only if the orchestra pays some of it, and no other empty booking fits it as well. A fee that falls on a free unused night doesn't, and is disputed.
-- A second room in a player's name never holds back a move that would be followed without it, even if that player is in the move. Nor is a dearer split followed to find it a booking. The room that counts is one that's as listed, or else last night's, the cheaper or the earlier, unless more moves are followed with the other. Players who are all billed as listed haven't moved, whatever other rooms name them.
 - Once a move is followed, its prices don't balance any other room's.
 - A move into as many rooms as were booked isn't followed if one is billed at 0, since that's a free room and not a saving.
 - Each room of a move is reported with the bookings of the players whom it names, in the list's order. Several rooms are `balanced`, and one shared room is a `swap` or an `upgrade`.

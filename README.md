@@ -70,8 +70,7 @@ Three more kinds of move are followed, night by night:
 | Any other regrouping | All the players of several bookings, in several rooms. | The orchestra, if the rooms cost exactly what the bookings do. Otherwise the move isn't followed. |
 
 The rooms may name only the players of those bookings. A move isn't followed if a fee is accepted
-for one of its bookings, or another room needs one, such as a room that has traded into it. A second
-room in a player's name doesn't hold a move back.
+for one of its bookings, or another room needs one, such as a room that has traded into it.
 
 Otherwise a split that costs no more than its booking, or a regrouping into more rooms at exactly
 the booked cost, is followed even if its extra room could take another booking. That booking stays
@@ -92,6 +91,9 @@ stays an upgrade.** Ask the hotel for every occupant's name.
 
 For free rooms and free unused nights, a move counts for its rooms or its bookings, whichever are
 fewer. Those share evenly what the orchestra pays, and any other bookings count as empty.
+
+A second room in a player's name is paid only if a booking of its type would be empty without that
+room. Otherwise it's disputed. Either way, the rest of the night is paired as it is without it.
 
 A hotel may keep a room in the name of a roommate who has left or hasn't yet arrived. Its extras and
 private nights then go to the roommates who are there, apart from extras on the named player's day
@@ -212,8 +214,6 @@ can put right. It can only move a whole due or a whole disputed part, and to one
   on the list. `pay` puts that right.
 - **A second room in a player's name is paid** if a booking of its type is otherwise empty. No
   decision disputes it, though `name` can give it to the colleague who had it.
-- **If a player is billed for two upgraded rooms and a fee,** the fee is paid and both rooms are
-  disputed. `dispute` the fee and `accept` one room, whose price then goes to one payer.
 - **A false fee can be paid** if it names a roommate whom no room names, and a booking of that type
   was empty. `dispute` puts that right.
 - **A fair fee can be disputed** if it names a player who has traded, or if a split's extra room has
@@ -331,7 +331,7 @@ Free rooms that the hotel failed to give are worked out after all of these, and 
 - `name` decisions, and which lines a credit takes back.
 - Finding trades, splits, shared rooms and other regroupings, and choosing which to follow.
 - Which swaps count as balanced on a night with other differences.
-- Which of a double charge is disputed, and that a second room holds back no move.
+- Which of a double charge is disputed, and that a second room changes nothing else.
 - That a room at another price than was booked is paid up to the limits above, and no more of it is
   disputed. That includes how much of an upgrade players pay.
 - How the booked rate is spread over a dearer split's other rooms.

@@ -17,7 +17,6 @@ import ./pairing { Pair }
 import ./presence { Presence }
 import ./regrouping { Regrouping }
 import ./rooming { Booking, RoomingList }
-import ./second_rooms
 import ./terms { Terms }
 import ./trades { Trades }
 import ./parties { Party }
@@ -37,8 +36,11 @@ data Tonight {
   terms: read Terms,
 }
 
-// The regroupings to follow, the parties that they were found among, and the trades beside them.
-data Choice { followed: List<Frozen<Regrouping>>, parties: List<Party>, trades: Trades }
+pub data Paired {
+  pairs: List<Pair>,  // There's one for each charge, in the same order.
+  followed: List<Frozen<Regrouping>>,
+  ties: List<Pair>,  // The pairs that settle tomorrow's ties.
+}
 
 // The night with some regroupings followed. There's an entry for each charge, in the same order.
 data Reading { followed: List<Frozen<Regrouping>>, entries: List<Entry> }
@@ -66,6 +68,13 @@ pub spec fn are_pairs_of(pairs: [Pair], charges: [Charge], bookings: [Booking]) 
     and if rules.has_the_booked_rooms(charges, bookings) { pairing.costs_as_booked(pairs) }
 }
 
+// The regroupings have only these bookings, and none of them twice.
+pub spec fn are_moves_among(followed: [Frozen<Regrouping>], bookings: [Booking]) -> Bool {
+  pairing.are_apart(followed) and every one in followed {
+    every booking in one.bookings { bookings.has(booking) }
+  }
+}
+
 // The parties have only these bookings, and none of them twice.
 spec fn divide(linked: [Party], bookings: [Booking]) -> Bool {
   parties.are_apart(linked) and every party in linked {
@@ -73,31 +82,35 @@ spec fn divide(linked: [Party], bookings: [Booking]) -> Bool {
   }
 }
 
-// Takes one night's bookings and charges, and returns a pair for each charge, in the same order. It
-// leaves the pairs that settle tomorrow's ties in `last_night`.
+// Takes one night's bookings and charges.
 pub fn pair_night(
   bookings: [Booking],
   charges: [Charge],
-  edit last_night: List<Pair>,
+  last_night: [Pair],
   waived: Set<Int>,
   list: RoomingList,
   presence: Presence,
   terms: Terms,
-) -> List<Pair> {
+) -> Paired {
   proved require bookings.all_distinct(booking => booking.room)
-  claim are_pairs_of(result, charges, bookings)
+  claim are_pairs_of(result.pairs, charges, bookings)
+  claim are_moves_among(result.followed, bookings)
 
   tonight = Tonight(bookings, charges, last_night, waived, list, presence, terms)
-  choice = tonight.choose()
-  (followed, one_to_one) = (choice.followed, tonight.one_to_one)
-  proof parties_are_apart(followed, choice.parties, bookings)
+  (followed, one_to_one) = (tonight.regroupings_to_follow(), tonight.one_to_one)
+  proof parties_are_apart(followed, tonight.parties, bookings)
   prove if rules.has_the_booked_rooms(charges, bookings) { followed.is_empty() }
   pairs =
-    pairing.pair_around(followed, bookings, charges, one_to_one, last_night, terms, choice.trades)
+    pairing.pair_around(followed, bookings, charges, one_to_one, last_night, terms, tonight.trades)
 
   // A room that a spread's extra room seemed to push out has to keep its booking tomorrow too.
-  last_night = if followed.any(one => one.is_spread()) { pairs } else { one_to_one }
-  pairs
+  ties = if followed.any(one => one.is_spread()) { pairs } else { one_to_one }
+  Paired { pairs, followed, ties }
+}
+
+// How many moves are followed, with dearer splits counting last.
+pub fn Paired.extent(self) -> (Int, Int) {
+  (@followed.count(one => not one.is_dearer_split()), @followed.size)
 }
 
 fn Tonight.new(
@@ -138,40 +151,6 @@ fn Tonight.new(
   }
 }
 
-// Moves are first chosen as if nobody had a second room, so that none can hold them back.
-fn Tonight.choose(self) -> Choice {
-  proved require @bookings.all_distinct(booking => booking.room) and divide(@parties, @bookings)
-  claim regrouping.are_among(result.followed, result.parties) and divide(result.parties, @bookings)
-  claim if rules.has_the_booked_rooms(@charges, @bookings) { result.parties == @parties }
-
-  likeliest = second_rooms.leave_out(@charges, @bookings, @last_night)
-  if likeliest.size == @charges.size { return @choose_beside([]) }
-  var best = @with_only(likeliest).choose_beside([])
-
-  // The bill may not show which room is the second, so the other is tried unless it's in a move.
-  moved = regrouping.by_room(best.followed)
-  unmoved = likeliest.filter(charge => charge.is_occupied_room() and not moved.has(charge))
-  others = second_rooms.leave_out(@charges, @bookings, @last_night, passed_over: unmoved)
-  if others != likeliest {
-    other = @with_only(others).choose_beside([])
-    if other.extent() > best.extent() { best = other }
-  }
-
-  // The second rooms may take empty bookings, and so leave a move that had no need to be followed.
-  Tonight { ..self, parties: best.parties, trades: best.trades }.choose_beside(best.followed)
-}
-
-// How many moves are followed, with dearer splits counting last.
-fn Choice.extent(self) -> (Int, Int) {
-  (@followed.count(one => not one.is_dearer_split()), @followed.size)
-}
-
-fn Tonight.with_only(self, charges: [Charge]) -> Tonight {
-  proved require @bookings.all_distinct(booking => booking.room)
-
-  Tonight(@bookings, charges, @last_night, @waived, @list, @presence, @terms)
-}
-
 // The bill has just the rooms that were booked, so at most the players have traded them.
 fn fills_the_bookings(pairs: [Pair], charges: [Charge], bookings: [Booking]) -> Bool {
   claim if rules.has_the_booked_rooms(charges, bookings) and pairing.costs_as_booked(pairs) {
@@ -193,24 +172,16 @@ fn have_same_items(one: [(Text, Int)], other: [(Text, Int)]) -> Bool {
   one.sorted() == other.sorted()
 }
 
-// Follows these regroupings, and any others that the night calls for.
-fn Tonight.choose_beside(self, settled: [Frozen<Regrouping>]) -> Choice {
-  proved require regrouping.are_among(settled, @parties)
-
-  Choice { followed: @regroupings_to_follow(settled), parties: @parties, trades: @trades }
-}
-
-fn Tonight.regroupings_to_follow(self, settled: [Frozen<Regrouping>]) -> List<Frozen<Regrouping>> {
-  proved require regrouping.are_among(settled, @parties)
+fn Tonight.regroupings_to_follow(self) -> List<Frozen<Regrouping>> {
   claim regrouping.are_among(result, @parties)
 
   found = regrouping.find(@parties.filter(party => not @trades.has(party)), @terms)
-  if found.size == settled.size { return copy settled }
+  if found.is_empty() { return [] }
   dearer = found.filter(one => one.is_dearer_split())
   others = found.filter(one => not one.is_dearer_split())
 
   // A dearer split gives back the booking that its extra room took, so the rest is weighed afresh.
-  var sure = copy settled
+  var sure = List<Frozen<Regrouping>>()
   loop {
     invariant regrouping.are_among(sure, @parties)
 
@@ -258,15 +229,10 @@ fn Tonight.dearer_splits_to_follow(
   })
 }
 
-// The positions of the rooms with no booking, apart from the second rooms of players who have one.
+// The positions of the rooms with no booking.
 fn rooms_left_out(entries: [Entry]) -> List<Int> {
-  rooms = positions(entries).filter(at => entries[at].charge.is_occupied_room())
-  booked = rooms.filter(at => not labels(entries[at]).is_empty())
-  housed = Set.of(booked.flat_map(at => entries[at].charge.players))
-  rooms.filter(at => {
-    players = entries[at].charge.players
-    labels(entries[at]).is_empty()
-      and (players.is_empty() or players.any(player => not housed.has(player)))
+  positions(entries).filter(at => {
+    entries[at].charge.is_occupied_room() and labels(entries[at]).is_empty()
   })
 }
 

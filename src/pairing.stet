@@ -25,6 +25,13 @@ pub fn Pair.is_left_out(self) -> Bool {
   @charge.is_occupied_room() and @booking is none and @regrouping is none
 }
 
+// The labels of the bookings that it stands for.
+pub fn Pair.labels(self) -> List<Text> {
+  if @booking is some(booking) { return [booking.room] }
+  one = @regrouping else return []
+  one.bookings.map(booking => booking.room)
+}
+
 pub spec fn has_distinct_bookings(pairs: [Pair]) -> Bool {
   every later in 0..pairs.size {
     every earlier in 0..later {
@@ -77,6 +84,24 @@ pub spec fn costs_as_booked(pairs: [Pair]) -> Bool {
         and (room.charge.amount == booking.rate or rules.is_even_swap(pairs))
     }
   }
+}
+
+// There's a pair for each charge, in the same order, which stands for what was booked or regrouped.
+pub spec fn is_pairing_of(
+  pairs: [Pair],
+  booked: [Booking],
+  charges: [Charge],
+  regroupings: [Frozen<Regrouping>],
+) -> Bool {
+  pairs.size == charges.size
+    and (every at in 0..charges.size { pairs[at].charge == charges[at] })
+    and (if booked.all_distinct(booking => booking.room) { has_distinct_bookings(pairs) })
+    and (if are_apart(regroupings) { keeps_regroupings_apart(pairs) })
+    and (every one in pairs {
+      (if one.booking is some(booking) { booked.has(booking) })
+        and if one.regrouping is some(found) { regroupings.has(found) }
+    })
+    and leaves_no_room_out(pairs, charges, booked)
 }
 
 // What a charge and a booking have in common.
@@ -144,27 +169,49 @@ pub fn pair(
   trades: Trades = Trades {},
   regroupings: [Frozen<Regrouping>] = [],
 ) -> List<Pair> {
-  claim result.size == charges.size
-  claim every at in 0..charges.size { result[at].charge == charges[at] }
-  claim if booked.all_distinct(booking => booking.room) { has_distinct_bookings(result) }
-  claim if are_apart(regroupings) { keeps_regroupings_apart(result) }
-  claim every one in result {
-    (if one.booking is some(booking) { booked.has(booking) })
-      and if one.regrouping is some(found) { regroupings.has(found) }
-  }
+  claim is_pairing_of(result, booked, charges, regroupings)
 
-  claim leaves_no_room_out(result, charges, booked)
+  pair_by(booked, charges, regroupings, (bookings, standings) => {
+    costs = costs_of(charges, standings, bookings, booked, earlier_pairs, terms, trades)
+    var proposed = graph.min_cost_assignment(charges.size, bookings.size, costs.cells)
+    favor_the_cheaper(edit proposed, costs, charges, standings)
+    return_upgrades(edit proposed, costs, charges, bookings, standings)
+    List.filled_by(charges.size, row => {
+      if proposed[row] is some(column) and costs.allows(row, column) { Int(column) } else { none }
+    })
+  })
+}
+
+// The same, where the bookings are already chosen. `labels` has them by each charge's lines.
+pub fn pair_as(
+  labels: Map<List<Int>, Text>,
+  booked: [Booking],
+  charges: [Charge],
+  regroupings: [Frozen<Regrouping>],
+) -> List<Pair> {
+  claim is_pairing_of(result, booked, charges, regroupings)
+
+  pair_by(booked, charges, regroupings, (bookings, _) => charges.map(charge => {
+    label = try labels.get(charge.lines)
+    bookings.find_where(booking => booking.room == label)
+  }))
+}
+
+// `propose` gets the bookings that aren't set aside, and returns the position of each charge's.
+fn pair_by(
+  booked: [Booking],
+  charges: [Charge],
+  regroupings: [Frozen<Regrouping>],
+  propose: fn([Booking], [Standing]) -> List<Int?>,
+) -> List<Pair> {
+  claim is_pairing_of(result, booked, charges, regroupings)
 
   by_room = regrouping.by_room(regroupings)
   regrouped =
     charges.map(charge => if charge.is_occupied_room() { by_room.get(charge) } else { none })
   bookings = outside(booked, regrouped)
   standings = standings_of(charges, regrouped, booked)
-  costs = costs_of(charges, standings, bookings, booked, earlier_pairs, terms, trades)
-  var proposed = graph.min_cost_assignment(charges.size, bookings.size, costs.cells)
-  favor_the_cheaper(edit proposed, costs, charges, standings)
-  return_upgrades(edit proposed, costs, charges, bookings, standings)
-  var holders = holders_of(proposed, costs)
+  var holders = holders_of(propose(bookings, standings), charges.size, bookings.size)
   house_the_present(edit holders, charges, standings)
   pairs = List.filled_by(charges.size, row => Pair {
     charge: charges[row],
@@ -203,14 +250,13 @@ spec fn are_holders(holders: [Int?], rows: Int) -> Bool {
 }
 
 // A booking has a place for one charge only, so it can't stand for two, whatever is proposed.
-fn holders_of(proposed: [u32?], costs: Costs) -> List<Int?> {
-  claim result.size == costs.columns and are_holders(result, proposed.size)
+fn holders_of(proposed: [Int?], rows: Size, columns: Size) -> List<Int?> {
+  claim result.size == columns and are_holders(result, rows)
 
   var holders = List<Int?>()
-  holders.grow_to(costs.columns, none)
-  for row, place in proposed {
-    column = place else continue
-    if costs.allows(row, column) { holders[column] = row }
+  holders.grow_to(columns, none)
+  for row in 0..rows {
+    if proposed[row] is some(column) { holders[column] = row }
   }
 
   holders
@@ -278,7 +324,7 @@ fn return_upgrades(
   }
 }
 
-fn names_a_player_of(charge: Charge, booking: Booking) -> Bool {
+pub fn names_a_player_of(charge: Charge, booking: Booking) -> Bool {
   charge.players.any(player => booking.players.has(player))
 }
 
@@ -497,18 +543,19 @@ fn evidence_for(charge: Charge, booking: Booking, names: [Player], price: Money)
     charge.players.any(player => names.has(player))
   }
 
-  // The price stands in for the type if the bill gives none.
-  has_price = charge.amount == price
-  has_type = if charge.room_type.is_empty() {
-    has_price
-  } else {
-    charge.room_type == booking.room_type
-  }
-
-  match (has_name, has_type) {
+  match (has_name, has_type(charge, booking, price)) {
     (true, true) => :name_and_type
     (false, true) => :type_only
-    (true, false) => if has_price { :name_and_price } else { :name_only }
+    (true, false) => if charge.amount == price { :name_and_price } else { :name_only }
     (false, false) => :nothing
+  }
+}
+
+// The price stands in for the type if the bill gives none.
+pub fn has_type(charge: Charge, booking: Booking, price: Money) -> Bool {
+  if charge.room_type.is_empty() {
+    charge.amount == price
+  } else {
+    charge.room_type == booking.room_type
   }
 }

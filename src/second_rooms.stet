@@ -1,45 +1,65 @@
 // Finds the rooms too many, where players are billed for several in a night. They may be double
-// charges, so they have no say in which moves are followed.
+// charges, so they have no say in how the rest of the night is paired.
 import ./bill { Charge }
 import ./pairing { Pair }
 import ./rooming { Booking, Player }
-import ./rules
 
-// Takes one night's charges, and leaves out rooms for as long as other rooms name all their
+// Takes the pairs of a whole night, and picks out rooms for as long as other rooms name all their
 // players. The first to go are those that the list doesn't bear out, then any like those in
-// `passed_over`, those that are new tonight, the dearer and the later.
-pub fn leave_out(
-  charges: [Charge],
+// `passed_over`, those with no booking, those that are new tonight, the dearer and the later.
+pub fn find(
+  pairs: [Pair],
   bookings: [Booking],
   last_night: [Pair],
   passed_over: [Charge] = [],
 ) -> List<Charge> {
-  claim if rules.has_the_booked_rooms(charges, bookings) { result == charges }
-
-  var counts = pairing.times_named(charges)
-  doubled = charges.filter(charge => is_spare(charge, counts))
-  prove if rules.has_the_booked_rooms(charges, bookings) {
-    every charge in charges { not is_spare(charge, counts) }
-  }
-
-  if doubled.is_empty() { return copy charges }
-
+  var counts = pairing.times_named(pairs.map(pair => pair.charge))
+  doubled = pairs.filter(pair => is_spare(pair.charge, counts))
   ranked = doubled.sorted_by(
-    room => (
-      not is_as_listed(room, bookings, counts),
-      passed_over.any(other => is_like(room, other)),
-      not last_night.any(pair => continues(room, pair)),
-      room.amount,
+    pair => (
+      not is_as_listed(pair.charge, bookings, counts),
+      passed_over.any(other => is_like(pair.charge, other)),
+      pair.is_left_out(),
+      not continues(pair.charge, last_night),
+      pair.charge.amount,
     )
   )
-  var seconds = Set<Charge>()
-  for room in reverse ranked {
-    if not is_spare(room, counts) { continue }
-    seconds.add(room)
-    for player in room.players { counts[player] -= 1 }
+  var seconds = List<Charge>()
+  for pair in reverse ranked {
+    if not is_spare(pair.charge, counts) { continue }
+    seconds.push(pair.charge)
+    for player in pair.charge.players { counts[player] -= 1 }
   }
 
-  charges.filter(charge => not seconds.has(charge))
+  seconds.sorted_by(room => room.lines[0])
+}
+
+// Gives the second rooms any bookings of their types that the other pairs leave empty, and returns
+// the labels by each room's lines. Last night's rooms come first, and then the cheaper.
+pub fn house(
+  seconds: [Charge],
+  others: [Pair],
+  bookings: [Booking],
+  last_night: [Pair],
+) -> Map<List<Int>, Text> {
+  taken = Set.of(others.flat_map(pair => pair.labels()))
+  listed = Set.of(bookings.flat_map(booking => booking.players))
+  var empty = bookings.filter(booking => not taken.has(booking.room))
+  var labels = Map<List<Int>, Text>()
+  for room in seconds.sorted_by(room => (not continues(room, last_night), room.amount)) {
+    // A name that's off the list can only stand for a booking that has lost a roommate.
+    is_listed = room.players.any(player => listed.has(player))
+    fitting = empty.filter(booking => {
+      pairing.has_type(room, booking, booking.rate)
+        and (is_listed or not booking.absent_roommates.is_empty())
+    })
+
+    booking = fitting.min_by(booking => not pairing.names_a_player_of(room, booking)) else continue
+    labels[room.lines] = booking.room
+    empty.retain(other => other.room != booking.room)
+  }
+
+  labels
 }
 
 fn is_spare(room: Charge, counts: Map<Player, Int>) -> Bool {
@@ -48,11 +68,16 @@ fn is_spare(room: Charge, counts: Map<Player, Int>) -> Bool {
     and room.players.all(player => (counts.get(player) else 0) > 1)
 }
 
-// It has its players' booked type, and the bill names none of their roommates in another room.
+// It has its players' booked type, and the bill names none of their roommates in another room. They
+// may be absent, since a room can be kept in their name.
 fn is_as_listed(room: Charge, bookings: [Booking], counts: Map<Player, Int>) -> Bool {
   bookings.any(booking => {
     booking.room_type == room.room_type
-      and room.players.all(player => booking.players.has(player))
+      and (room.players.all(player => booking.players.has(player))
+        or room.players.all(
+          player => booking.absent_roommates.has(player)
+            and not bookings.any(own => own.players.has(player))
+        ))
       and booking.players.all(player => room.players.has(player) or not counts.has(player))
   })
 }
@@ -63,9 +88,11 @@ fn is_like(room: Charge, other: Charge) -> Bool {
     and room.amount == other.amount
 }
 
-fn continues(room: Charge, earlier: Pair) -> Bool {
-  earlier.charge.room == room.room
-    and earlier.charge.players == room.players
-    and earlier.charge.is_occupied_room()
-    and not earlier.is_left_out()
+fn continues(room: Charge, last_night: [Pair]) -> Bool {
+  last_night.any(earlier => {
+    earlier.charge.room == room.room
+      and earlier.charge.players == room.players
+      and earlier.charge.is_occupied_room()
+      and not earlier.is_left_out()
+  })
 }

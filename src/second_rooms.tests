@@ -37,10 +37,10 @@ test "a second room is still paid if a booking of its type is empty" {
   expect outcome(singles + ["D,single,Di,3/1,3/2"], anns_two + [shared_twin]) == "orchestra 340"
 }
 
-test "players who share a room owe nothing if a second room takes the empty booking they had" {
+test "but not if players who share a room have swapped into that booking" {
   list = ["A,twin,Ann,3/1,3/2", "D,twin,Di,3/1,3/2"] + singles[1..]
   rows = ["3/1,101,twin,Ann,room,140", "3/1,102,twin,Ann,room,140", shared_twin]
-  expect outcome(list, rows) == "orchestra 420"
+  expect outcome(list, rows) == "orchestra 280, disputed 140"
 }
 
 const twin: List<Str> = ["D,twin,Di,3/1,3/2", "D,twin,Ed,3/1,3/2"]
@@ -79,10 +79,38 @@ test "a second room holds back no split even if the bill then has just the booke
   expect outcome(list, two_singles + flos) == "orchestra 450, disputed 250"
 }
 
-test "neither of a player's two rooms holds back a split as a trade" {
+test "a second room doesn't undo the trade that holds back a split" {
   rows = ["3/1,101,twin,Ann,room,140", "3/1,102,twin,Ann,room,140"]
-  expect outcome(singles[..1] + twin, two_singles + rows)
-    == "orchestra 240, Di 30, Ed 30, Ann 40, disputed 140"
+  expect outcome(singles[..1] + twin, two_singles + rows[..1]) == "orchestra 240, disputed 100"
+  expect outcome(singles[..1] + twin, two_singles + rows) == "orchestra 240, disputed 240"
+}
+
+const half = `"unused": {"fee_percent": 50}`
+
+test "of two upgraded rooms one is paid, and a fee in that name isn't" {
+  rows = ["3/1,305,suite,Ann,room,250", "3/1,306,suite,Ann,room,250", "3/1,,single,Ann,unused,50"]
+  expect outcome(singles[..1], rows, half) == "orchestra 100, Ann 150, disputed 300"
+}
+
+test "a booking that has a fee isn't empty for a second room, unless the fee has its number" {
+  expect outcome(singles[..2], anns_two + ["3/1,,,Bo,unused,60"], half)
+    == "orchestra 150, disputed 110"
+  expect outcome(singles[..2], anns_two + ["3/1,102,single,Bo,unused,50"], half)
+    == "orchestra 200, disputed 50"
+}
+
+test "the room that a player has traded into counts, though the other is cheaper" {
+  list = singles[..1] + ["B,suite,Bo,3/1,3/2"]
+  rows = ["3/1,101,loft,Ann,room,90", "3/1,102,suite,Ann,room,250", "3/1,103,single,Bo,room,100"]
+  expect outcome(list, rows) == "orchestra 350, disputed 90"
+  split: List<Str> = ["3/1,104,single,Di,room,70", "3/1,105,single,Ed,room,70"]
+  expect outcome(list + twin, rows + split) == "orchestra 490, disputed 90"
+}
+
+test "so does a kept room, beside its player's private night and a split" {
+  list = twin + ["A,twin,Ann,2027-02-28,3/1", "A,twin,Bo,2027-02-28,3/2"]
+  rows = ["3/1,101,twin,Ann,room,140", "3/1,102,single,Ann,room,100"]
+  expect outcome(list, rows + two_singles) == "orchestra 280, Ann 100, Di 30, Ed 30"
 }
 
 test "the room as listed is the one that counts, even if two moves are then just a trade" {
@@ -151,9 +179,7 @@ fn Night.add(edit self, story: Story) {
 
 // The bookings that are in a split, a shared room or another regrouping.
 fn Night.moved(self) -> Set<Text> {
-  terms = `"unused": {"fee_percent": 50}`
-  entries = statement_of(@list.map(row => row[..]), @bill.map(row => row[..]), terms).entries
-  moves = entries.filter_map(entry => entry.regrouping)
+  moves = @reconciled().entries.filter_map(entry => entry.regrouping)
   Set.of(moves.flat_map(one => one.bookings.map(booking => booking.room)))
 }
 
@@ -209,8 +235,7 @@ fn Night.add_neighbor(edit self, neighbor: Neighbor) {
 }
 
 fn Night.reconciled(self) -> Statement {
-  terms = `"unused": {"fee_percent": 50}`
-  statement_of(@list.map(row => row[..]), @bill.map(row => row[..]), terms)
+  statement_of(@list.map(row => row[..]), @bill.map(row => row[..]), half)
 }
 
 // The second room is one of the night's rooms again, on the last line and with another number.

@@ -3,6 +3,7 @@ part proofs/statement
 
 import time { Date }
 import ./bill { Charge, Line }
+import ./doubtful_rooms
 import ./entry { Entry, cents_moved, cents_moved_to_players }
 import ./fees
 import ./free_rooms { Account }
@@ -143,7 +144,15 @@ fn pair_nights(
   for group in nights {
     bookings = list.bookings_on(group.key)
     paired.push(
-      moves.pair_night(bookings, group.value, edit last_night, waived, list, presence, terms)
+      doubtful_rooms.pair_night(
+        bookings,
+        group.value,
+        edit last_night,
+        waived,
+        list,
+        presence,
+        terms,
+      )
     )
   }
 

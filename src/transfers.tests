@@ -128,13 +128,6 @@ test "and an extra in a departed player's name, after a swap" {
   expect decided(lines, ["pay,3/3,,,extra,Ann,Cy,why"], list: list) == "orchestra 280, Cy 9"
 }
 
-test "and a fee that's paid in place of one of two upgraded rooms" {
-  lines = ["3/1,305,suite,Cy,room,250", "3/1,306,suite,Cy,room,250", "3/1,,single,Cy,unused,50"]
-  expect decided(lines, []) == "orchestra 50, disputed 500"
-  expect decided(lines, ["dispute,,,,unused,,,why", "accept,,,305,room,,,why"])
-    == "orchestra 250, disputed 300"
-}
-
 // A row of a decisions file. Its charge and note are never blank.
 data Drawn {
   decision: Text,

@@ -41,8 +41,9 @@ test "a room that's written off earns no free room" {
 }
 
 test "a room with no booking is written off beside a paid fee in its guest's name" {
-  lines = ["3/1,305,suite,Cy,room,250", "3/1,306,suite,Cy,room,260", "3/1,,single,Cy,unused,50"]
-  expect owed(lines, 250) == "orchestra 300, disputed 260"
+  lines = ["3/1,102,single,Sy,room,100", "3/1,,single,Sy,unused,50"]
+  expect owed(lines, 99) == "orchestra 50, disputed 100"
+  expect owed(lines, 100) == "orchestra 150"
 }
 
 test "an extra is written off apart from the line that credits it" {

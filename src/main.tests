@@ -680,3 +680,29 @@ test "nor does it take the booking of a room that's kept in an absent player's n
 
     """)
 }
+
+test "a private night is the player's, though her roommate has moved to a single" with scenarios {
+  stays = ["1,twin,Anna Müller,3/1,3/2", "1,twin,Bea Costa,3/1,3/3", "2,single,Emil Novak,3/2,3/3"]
+  lines = [
+    "3/1,201,twin,Anna Müller & Bea Costa,room,140",
+    "3/2,201,twin,Anna Müller,room,140",
+    "3/2,202,single,Bea Costa,room,100",
+    "3/2,,single,Emil Novak,unused,50",
+  ]
+  expect run_with_files(stays, lines, [], "", half_fees) == printed("""
+    The orchestra owes  290.00
+    Players owe         140.00
+    To dispute            0.00
+    The bill's total    430.00
+
+    What each player owes (the others owe nothing)
+    Player         Owes  Date        Room  Amount  For
+    Anna Müller  140.00
+                         2027-03-02  201   140.00  private night (twin)
+
+    Room swaps
+    Date        Room  Guest      Lines  Change
+    2027-03-02  202   Bea Costa  4      single in place of booking 1 (twin, Bea Costa)
+
+    """)
+}

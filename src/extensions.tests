@@ -1,3 +1,5 @@
+import random
+import ./money { Money }
 import ./samples { outcome, statement_of }
 
 const single: List<Str> = ["A,single,Ann,3/3,3/4"]
@@ -92,4 +94,71 @@ test "a player pays for a night only if they may have been there on every night 
   entries = statement_of(list, rows.map(row => row[..])).entries
   night = entries.first_where(entry => entry.charge.lines == [2]) else panic("it's on the bill")
   expect night.disputed == if between.all(holder => holder.may_have_ann) { 0 } else { 140 }
+}
+
+table Room | rate: Money {
+  single   | 100
+  twin     | 140
+  suite    | 250
+}
+
+// What becomes of a booking or two on the 2nd. Each leaves them with a room or a fee.
+type Story =
+  | stays(Room)
+  | no_show(Room)
+  | shares_a_twin
+  | has_a_kept_room
+  | roommate_takes(Room)  // The other roommate isn't on the list that night.
+  | has_no_booking(Room)  // Nor is this player.
+
+// The players who aren't on the list have left that morning, or arrive the next day.
+test "private nights change nothing else, if every booking has a room or a paid fee without them" (
+  stories: List<Story>,
+  seed: u64,
+) {
+  var rng = random.new(seed), list = List<Text>(), bill = List<Text>(), private = List<Text>()
+  for at, story in stories.first_items(1 + rng.below(8)) {
+    away = ["3/1,3/2", "3/3,3/4"][rng.below(2)]
+    if story is :has_a_kept_room | :roommate_takes(_) {
+      list.extend(["L{at},twin,P{at},3/1,3/4", "L{at},twin,Q{at},{away}"])
+    }
+
+    match story {
+      :stays(room) | :no_show(room) => list.push("L{at},{room.name},P{at},3/2,3/3")
+      :shares_a_twin => list.extend(["L{at},single,P{at},3/2,3/3", "M{at},single,Q{at},3/2,3/3"])
+      :has_no_booking(room) => list.push("L{at},{room.name},Q{at},{away}")
+      :has_a_kept_room | :roommate_takes(_) => {}
+    }
+
+    match story {
+      :stays(room) | :roommate_takes(room) =>
+        bill.push("3/2,{at},{room.name},P{at},room,{room.rate}")
+      :no_show(room) => bill.push("3/2,,{room.name},P{at},unused,{room.rate.div(2, :down)}")
+      :shares_a_twin => bill.push("3/2,{at},twin,P{at} & Q{at},room,140")
+      :has_a_kept_room => bill.push("3/2,{at},twin,Q{at},room,140")
+      :has_no_booking(_) => {}
+    }
+
+    if story is :roommate_takes(_) | :has_no_booking(_) {
+      room = Room.all[rng.below(3)]
+      private.push("3/2,X{at},{room.name},Q{at},room,{room.rate}")
+    }
+  }
+
+  half = `"unused": {"fee_percent": 50}`
+  stays = list.map(row => row[..])
+  without = statement_of(stays, bill.map(row => row[..]), half).entries
+
+  // The bill can also be read so that a booking has neither, as when two sharers take a twin's.
+  booked = samples.list_of(stays).bookings_on(samples.march(2)).size
+  if without.sum(
+    entry => entry.regrouping?.bookings.size else if entry.booking is none { 0 } else { 1 }
+  ) < booked {
+    return
+  }
+
+  all = bill + private
+  entries = statement_of(stays, all.map(row => row[..]), half).entries
+  expect entries[..without.size] == without
+  expect entries[without.size..].all(entry => entry.finding == :extension and entry.disputed == 0)
 }

@@ -83,11 +83,13 @@ README.md gives the limits that follow from these.
 - Among rooms that are paired one to one, a higher price is balanced by lower ones only if they cancel to the cent, across the whole night, across all its rooms of another type than was booked, or between two rooms, and the bill shows a move in one of them.
 - Roommates share an upgrade evenly. If the bill names only one, the listed roommates count too, unless it names them in another room. Odd cents go to those named first.
 - A private extension has to be joined to the player's listed stay by an unbroken run of billed nights, or it's disputed. A night counts if the bill names the player, or has that room with no name or in the name of anyone whose listed stay overlaps theirs. The players whom the bill names pay for it, unless the room is only kept in their name, up to the agreed rate, and for one room a night.
+- A night before a player's stay is private on the same terms as a departed player's. A fee doesn't count as paid for this if it falls on a free unused night, or has that player's name or that room's number.
+- A split's extra room doesn't account for a booking whose players no room names, if a room that's kept in an absent player's name would have it (rule 6).
 - If a room, a private night or a fee is billed twice, and neither the names, the types nor the night before decide, the dearer is disputed, and at equal prices the later line.
 - Only booked rooms that were slept in earn free rooms. Free rooms that weren't given come off the orchestra's total and are disputed. A credit beyond the terms is kept.
 
 ### Second rooms
-- The rest of a night is paired as it is without a player's second room, even if that player is in a move. Only a fee under that room's number differs, since it's disputed (rule 3).
+- The rest of a night is paired as it is without a player's second room, even if that player is in a move. But a fee under that room's number is disputed (rule 3), and if the room fills the last empty booking, an absent player's night may be private.
 - A booking isn't empty for a second room if a fee or a move has it, or a room has swapped into it. If there are too few empty ones, last night's rooms have them first, and then the cheaper.
 - The room that counts is one that's as listed, or else one that gets a booking if the whole bill is paired, last night's, the cheaper or the earlier, unless more moves are followed with the other. Players who are all billed as listed haven't moved, whatever other rooms name them.
 

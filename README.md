@@ -93,11 +93,13 @@ For free rooms and free unused nights, a move counts for its rooms or its bookin
 fewer. Those share evenly what the orchestra pays, and any other bookings count as empty.
 
 A second room in a player's name is paid only if a booking of its type would be empty without that
-room. Otherwise it's disputed. Either way, the rest of the night is paired as it is without it.
+room. Otherwise it's disputed, and the rest of the night is as it is without it.
 
 A hotel may keep a room in the name of a roommate who has left or hasn't yet arrived. Its extras and
 private nights then go to the roommates who are there, apart from extras on the named player's day
-of departure.
+of departure. But such a room is that player's private night if, without it, their shared booking
+has a room and every other booking has a room or a paid fee. The rest of the night is then as it is
+without it.
 
 [NOTES.md](NOTES.md) has the finer rules.
 

@@ -1,5 +1,7 @@
-// Pairs a night without its second rooms first. In one pairing with the rest, such a room could
-// take a booking by pushing its room onto another, and so oust a fee or a kept room.
+// Pairs a night without its second rooms and private nights first. In one pairing with the rest,
+// such a room could take a booking by pushing its room onto another, and so oust a fee or a kept
+// room.
+import ./absentees
 import ./bill { Charge }
 import ./moves { Paired }
 import ./pairing { Pair }
@@ -34,18 +36,10 @@ pub fn pair_night(
   claim moves.are_pairs_of(result, charges, bookings)
 
   setting = Setting { bookings, last_night, waived, list, presence, terms }
-  (seconds, paired) = setting.without_second_rooms(charges)
-  if seconds.is_empty() {
-    last_night = paired.ties
-    return paired.pairs
-  }
-
-  var labels = second_rooms.house(seconds, paired.pairs, bookings, last_night)
-  for pair in paired.pairs {
-    if pair.booking is some(booking) { labels[pair.charge.lines] = booking.room }
-  }
-
-  pairs = pairing.pair_as(labels, bookings, charges, paired.followed)
+  (seconds, counted) = setting.without_second_rooms(charges)
+  housed = second_rooms.house(seconds, counted.pairs, bookings, last_night)
+  paired = setting.without_private_nights(counted, housed.values()) else counted
+  pairs = setting.with_the_rest(charges, seconds, paired)
   last_night = paired.ties + pairs.filter(pair => seconds.has(pair.charge))
   pairs
 }
@@ -67,12 +61,45 @@ fn Setting.without_second_rooms(self, charges: [Charge]) -> (List<Charge>, Paire
   if other.extent() > best.extent() { (others, other) } else { (likeliest, best) }
 }
 
+// Leaves out as many absent players' rooms as it can, if every booking is then accounted for. The
+// bookings in `housed` already are, by second rooms.
+fn Setting.without_private_nights(self, whole: Paired, housed: [Text]) -> Paired? {
+  charges = whole.pairs.map(pair => pair.charge)
+  open = @bookings.filter(booking => not housed.has(booking.room))
+  var private = absentees.rooms_in(charges, @bookings)
+  while not private.is_empty() {
+    trial = @pair(without(private, charges))
+    needed = try absentees.needed(private, whole.pairs, trial.pairs, open, @waived, @terms)
+    if needed.is_empty() { return trial }
+    private.retain(room => not needed.has(room))
+  }
+
+  none
+}
+
+// Pairs the charges that were left out too. Of those, only a second room may get a booking.
+fn Setting.with_the_rest(self, charges: [Charge], seconds: [Charge], paired: Paired) -> List<Pair> {
+  if paired.pairs.size == charges.size { return paired.pairs }
+  var labels = second_rooms.house(seconds, paired.pairs, @bookings, @last_night)
+  for pair in paired.pairs {
+    if pair.booking is some(booking) { labels[pair.charge.lines] = booking.room }
+  }
+
+  pairing.pair_as(labels, @bookings, charges, paired.followed)
+}
+
 fn Setting.pair(self, charges: [Charge]) -> Paired {
   moves.pair_night(@bookings, charges, @last_night, @waived, @list, @presence, @terms)
 }
 
-// A fee under the number of one of the rooms is left out with it, since that room was slept in.
+// The rooms were slept in all the same. So the charges under their numbers are left out with them,
+// and so are the fees that name a player who's billed only there.
 fn without(rooms: [Charge], charges: [Charge]) -> List<Charge> {
   numbers = Set.of(rooms.map(room => room.room))
-  charges.filter(charge => not numbers.has(charge.room))
+  rest = charges.filter(charge => not numbers.has(charge.room))
+  counts = pairing.times_named(rest)
+  gone = Set.of(rooms.flat_map(room => room.players).filter(player => not counts.has(player)))
+  rest.filter(
+    charge => charge.kind != :unused or not charge.players.any(player => gone.has(player))
+  )
 }

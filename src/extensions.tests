@@ -96,6 +96,37 @@ test "a player pays for a night only if they may have been there on every night 
   expect night.disputed == if between.all(holder => holder.may_have_ann) { 0 } else { 140 }
 }
 
+const bo_has_moved: List<Str> = [
+  "3/4,101,twin,Ann,room,140", "3/4,102,single,Bo,room,100", "3/4,,single,Cy,unused,50",
+]
+
+const with_cy: List<Str> = bo_stays_on + ["B,single,Cy,3/4,3/5"]
+const half = `"unused": {"fee_percent": 50}`
+
+test "the room is still taken to be kept if another booking has neither a room nor a paid fee" {
+  expect outcome(with_cy, bo_has_moved, half) == "orchestra 150, Ann 140"
+  expect outcome(with_cy, bo_has_moved[..2], half) == "orchestra 240"
+  unpaid = each("", `"unused": {"fee_percent": 50, "free_nights": 2}`)
+  expect outcome(with_cy, bo_has_moved, unpaid) == "orchestra 240, disputed 50"
+}
+
+test "a second room may be what another booking has" {
+  list = with_cy + ["C,suite,Di,3/4,3/5", "D,suite,Ed,3/4,3/5"]
+  suites: List<Str> = ["3/4,103,suite,Di,room,250", "3/4,104,suite,Di,room,250"]
+  expect outcome(list, bo_has_moved + suites, half) == "orchestra 650, Ann 140"
+}
+
+test "a fee in the private night's name or number isn't paid, and accounts for no booking" {
+  fee = each("3/4,,single,Ann,unused,50", "3/4,101,single,Cy,unused,50")
+  expect outcome(with_cy, bo_has_moved[..2] + [fee], half) == "orchestra 240, disputed 50"
+}
+
+test "of two such nights, only the one that an empty booking needs is the orchestra's" {
+  list = with_cy + ["C,twin,Di,3/3,3/4", "C,twin,Ed,3/3,3/5", "D,suite,Flo,3/4,3/5"]
+  rows = bo_has_moved + ["3/4,103,twin,Di,room,140", "3/4,104,suite,Ed,room,250"]
+  expect outcome(list, rows, half) == "orchestra 540, Ann 140"
+}
+
 table Room | rate: Money {
   single   | 100
   twin     | 140
@@ -145,7 +176,6 @@ test "private nights change nothing else, if every booking has a room or a paid 
     }
   }
 
-  half = `"unused": {"fee_percent": 50}`
   stays = list.map(row => row[..])
   without = statement_of(stays, bill.map(row => row[..]), half).entries
 

@@ -58,9 +58,18 @@ pub fn reconcile(terms: Terms, list: RoomingList, lines: [Line]) -> Statement {
   presence = Presence(charges)
   var entries = settle_stay(charges, Set(), list, presence, terms)
 
-  // Only the whole stay shows which fees are waived, and those mustn't hold back a move.
-  waived =
-    entries.filter(entry => entry.finding == :waived and may_hold_back_a_move(entry, presence))
+  // Only the whole stay shows which fees are waived, and those mustn't hold back a move, or make a
+  // night private.
+  private = Set.of(
+    entries
+      .filter(entry => entry.finding is :extension | :unbooked)
+      .map(entry => entry.charge.night)
+  )
+  waived = entries.filter(entry => {
+    entry.finding == :waived
+      and (may_hold_back_a_move(entry, presence) or private.has(entry.charge.night))
+  })
+
   if not waived.is_empty() {
     entries =
       settle_stay(charges, Set.of(waived.map(fee => fee.charge.lines[0])), list, presence, terms)

@@ -1,0 +1,87 @@
+// A room in the name of players who aren't on the list tonight is a private night, or else a booked
+// room that's kept in their name. It's private if the night is accounted for without it.
+import graph
+import ./bill { Charge }
+import ./pairing { Pair }
+import ./rooming { Booking }
+import ./terms { Terms }
+
+// Takes one night's charges and bookings.
+pub fn rooms_in(charges: [Charge], bookings: [Booking]) -> List<Charge> {
+  listed = Set.of(bookings.flat_map(booking => booking.players))
+  charges.filter(room => {
+    room.is_occupied_room()
+      and not room.players.is_empty()
+      and not room.players.any(player => listed.has(player))
+  })
+}
+
+// Takes the night as it's paired with such rooms and without them. Returns the ones that it needs
+// most. That's empty if they're all private, and none if none of them would account for the night.
+pub fn needed(
+  rooms: [Charge],
+  whole: [Pair],
+  without: [Pair],
+  bookings: [Booking],
+  waived: Set<Int>,
+  terms: Terms,
+) -> List<Charge>? {
+  slept_in = labels_of(without.filter(pair => pair.charge.kind == :room))
+  paid_for = labels_of(without.filter(pair => is_paid_fee(pair, waived, terms)))
+  roomless = bookings.filter(booking => not slept_in.has(booking.room))
+  unaccounted = roomless.map(booking => booking.room).filter(label => not paid_for.has(label))
+
+  // First come the rooms that are the only sign of where a booking's players slept.
+  counts = pairing.times_named(whole.map(pair => pair.charge))
+  kept = filling(unaccounted + taken_by_splits(whole, without), whole, without).filter(pair => {
+    rooms.has(pair.charge)
+      and pair.booking is some(own)
+      and not own.players.any(player => counts.has(player))
+  })
+
+  if not kept.is_empty() { return kept.map(pair => pair.charge) }
+
+  // A player's shared booking needs a room, even if it has a fee.
+  absent = Set.of(roomless.flat_map(booking => booking.absent_roommates))
+  sharing = rooms.filter(room => room.players.any(player => absent.has(player)))
+  if not sharing.is_empty() or unaccounted.is_empty() { return sharing }
+
+  others = filling(unaccounted, whole, without).filter(pair => rooms.has(pair.charge))
+  if others.is_empty() { none } else { others.map(pair => pair.charge) }
+}
+
+fn labels_of(pairs: [Pair]) -> Set<Text> { Set.of(pairs.flat_map(pair => pair.labels())) }
+
+fn is_paid_fee(pair: Pair, waived: Set<Int>, terms: Terms) -> Bool {
+  fee = pair.charge
+  booking = pair.booking else return false
+  fee.kind == :unused
+    and min(fee.amount, terms.unused_fee(booking.rate)) > 0
+    and not waived.has(fee.lines[0])
+}
+
+// A split's extra room takes any booking that's left to it, which doesn't account for that booking.
+fn taken_by_splits(whole: [Pair], without: [Pair]) -> List<Text> {
+  splits = whole.filter(pair => pair.regrouping is some(one) and one.extra_rooms() > 0)
+  numbers = Set.of(splits.map(pair => pair.charge.room))
+  labels_of(
+    without.filter(pair => pair.charge.is_occupied_room() and numbers.has(pair.charge.room))
+  )
+    .difference(labels_of(splits))
+    .keys()
+}
+
+// The pairs of the whole night that have these bookings, or those that such a charge has given up,
+// and so on.
+fn filling(labels: [Text], whole: [Pair], without: [Pair]) -> List<Pair> {
+  had = Map.of(without, pair => (pair.charge.lines, pair.labels()))
+  var given_up = Map<Text, List<Text>>()
+  for pair in whole {
+    for label in pair.labels() {
+      given_up.get_or_insert(label, []).extend(had.get(pair.charge.lines) else [])
+    }
+  }
+
+  reached = graph.reachable(labels, label => given_up.get(label) else [])
+  whole.filter(pair => pair.booking is some(booking) and reached.has(booking.room))
+}

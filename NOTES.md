@@ -91,7 +91,7 @@ README.md gives the limits that follow from these.
 ### Second rooms
 - The rest of a night is paired as it is without a player's second room, even if that player is in a move. But a fee under that room's number is disputed (rule 3), and if the room fills the last empty booking, an absent player's night may be private.
 - A booking isn't empty for a second room if a fee or a move has it, or a room has swapped into it. If there are too few empty ones, last night's rooms have them first, and then the cheaper.
-- The room that counts is one that's as listed, or else one that gets a booking if the whole bill is paired, last night's, the cheaper or the earlier, unless more moves are followed with the other. Players who are all billed as listed haven't moved, whatever other rooms name them.
+- The room that counts is one that's as listed, or else the one with which more moves are followed, one that gets a booking if all the rooms are paired, last night's, the cheaper or the earlier. Players who are all billed as listed haven't moved, whatever other rooms name them.
 
 ### Rooms kept in an absent roommate's name
 - If a booked room is billed only in the name of a roommate who has left or hasn't yet arrived, that day's extras in that name go evenly to the roommates who are there. So do private nights in that room and name that run on from such a night or lead up to one, with their extras, and the extras of the morning when the room is given up or leaves that name.

@@ -9,7 +9,6 @@ import ./presence { Presence }
 import ./rooming { Booking, RoomingList }
 import ./second_rooms
 import ./terms { Terms }
-import ./regrouping
 
 // What it takes to pair any of one night's charges.
 data Setting {
@@ -46,19 +45,25 @@ pub fn pair_night(
 
 // Returns the second rooms, and the night as it's paired without them.
 fn Setting.without_second_rooms(self, charges: [Charge]) -> (List<Charge>, Paired) {
-  whole = @pair(charges)
-  likeliest = second_rooms.find(whole.pairs, @bookings, @last_night)
-  if likeliest.is_empty() { return ([], whole) }
-  counted = without(likeliest, charges)
-  best = @pair(counted)
+  var seconds = second_rooms.find(charges, @bookings, @last_night)
+  if seconds.is_empty() { return ([], @pair(charges)) }
+  var best = @pair(without(seconds, charges))
 
   // The bill may not show which room is the second, so the other is tried unless it's in a move.
-  moved = regrouping.by_room(best.followed)
-  unmoved = counted.filter(charge => charge.is_occupied_room() and not moved.has(charge))
-  others = second_rooms.find(whole.pairs, @bookings, @last_night, passed_over: unmoved)
-  if others == likeliest { return (likeliest, best) }
-  other = @pair(without(others, charges))
-  if other.extent() > best.extent() { (others, other) } else { (likeliest, best) }
+  unmoved = best.pairs.filter(pair => pair.charge.is_occupied_room() and pair.regrouping is none)
+  others = second_rooms.find(charges, @bookings, @last_night, passed_over: unmoved)
+  if others != seconds {
+    other = @pair(without(others, charges))
+    if other.extent() > best.extent() { (seconds, best) = (others, other) }
+  }
+
+  // If no move decides, it's a room that gets no booking when they're all paired.
+  whole = pairing.pair(@bookings, charges, @last_night, @terms, regroupings: best.followed)
+  left_out = whole.filter(pair => pair.is_left_out())
+  unfitting = second_rooms.find(charges, @bookings, @last_night, passed_over: left_out)
+  if unfitting == seconds { return (seconds, best) }
+  fitting = @pair(without(unfitting, charges))
+  if fitting.extent() >= best.extent() { (unfitting, fitting) } else { (seconds, best) }
 }
 
 // Leaves out as many absent players' rooms as it can, if every booking is then accounted for. The

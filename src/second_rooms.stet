@@ -4,31 +4,30 @@ import ./bill { Charge }
 import ./pairing { Pair }
 import ./rooming { Booking, Player }
 
-// Takes the pairs of a whole night, and picks out rooms for as long as other rooms name all their
-// players. The first to go are those that the list doesn't bear out, then any like those in
-// `passed_over`, those with no booking, those that are new tonight, the dearer and the later.
+// Takes one night's charges, and picks out rooms for as long as other rooms name all their players.
+// The first to go are those that the list doesn't bear out, then any like those in `passed_over`,
+// those that are new tonight, the dearer and the later.
 pub fn find(
-  pairs: [Pair],
+  charges: [Charge],
   bookings: [Booking],
   last_night: [Pair],
-  passed_over: [Charge] = [],
+  passed_over: [Pair] = [],
 ) -> List<Charge> {
-  var counts = pairing.times_named(pairs.map(pair => pair.charge))
-  doubled = pairs.filter(pair => is_spare(pair.charge, counts))
+  var counts = pairing.times_named(charges)
+  doubled = charges.filter(charge => is_spare(charge, counts))
   ranked = doubled.sorted_by(
-    pair => (
-      not is_as_listed(pair.charge, bookings, counts),
-      passed_over.any(other => is_like(pair.charge, other)),
-      pair.is_left_out(),
-      not continues(pair.charge, last_night),
-      pair.charge.amount,
+    room => (
+      not is_as_listed(room, bookings, counts),
+      passed_over.any(other => is_like(room, other.charge)),
+      not continues(room, last_night),
+      room.amount,
     )
   )
   var seconds = List<Charge>()
-  for pair in reverse ranked {
-    if not is_spare(pair.charge, counts) { continue }
-    seconds.push(pair.charge)
-    for player in pair.charge.players { counts[player] -= 1 }
+  for room in reverse ranked {
+    if not is_spare(room, counts) { continue }
+    seconds.push(room)
+    for player in room.players { counts[player] -= 1 }
   }
 
   seconds.sorted_by(room => room.lines[0])

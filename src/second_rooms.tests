@@ -59,6 +59,21 @@ test "of a splitting player's two rooms, the dearer is disputed unless only it m
     == "orchestra 140, Di 30, Ed 30, disputed 90"
 }
 
+test "the room that makes an even split counts, though the other would get a booking" {
+  list = singles + twin + ["F,twin,Flo,3/1,3/2", "F,twin,Gus,3/1,3/2"]
+  rows = [
+    "3/1,101,single,Di,room,70",
+    "3/1,102,single,Ed,room,70",
+    shared_twin,
+    "3/1,104,single,Flo,room,70",
+    "3/1,105,single,Gus,room,70",
+    "3/1,106,suite,Ann,room,250",
+  ]
+  expect outcome(list, rows) == "orchestra 520, Ann 150"
+  expect outcome(list, rows + ["3/1,107,twin,Flo,room,150"])
+    == "orchestra 520, Ann 150, disputed 150"
+}
+
 test "a split keeps the rooms that it had the night before" {
   list = twin.map(row => row.replace("3/2", "3/3"))
   rows = ["3/2,106,single,Di,room,90", "3/2,104,single,Di,room,100", "3/2,105,single,Ed,room,100"]
@@ -183,13 +198,17 @@ fn Night.moved(self) -> Set<Text> {
   Set.of(moves.flat_map(one => one.bookings.map(booking => booking.room)))
 }
 
+fn Night.move_count(self) -> Int {
+  Set.of(@reconciled().entries.filter_map(entry => entry.regrouping?.rooms[0].room)).size
+}
+
 // The second room is of any type and price, anywhere on the bill, and may name one of the movers.
 test "a second room in one player's name holds back no move" (stories: List<Story>, seed: u64) {
   var rng = random.new(seed), night = Night {}
   for story in stories.first_items(1 + rng.below(5)) { night.add(story) }
   player = copy (rng.choice(night.named) else return)
   rng.shuffle(edit night.bill)
-  without = night.moved()
+  (without, count) = (night.moved(), night.move_count())
 
   room = Room.all[rng.below(4)]
   amount = room.rate + Money.units([0, 0, -1000, 1000][rng.below(4)])
@@ -201,8 +220,9 @@ test "a second room in one player's name holds back no move" (stories: List<Stor
   // The player's other room may be the second one. Where two moves tie, that can change which wins.
   // It surely is if it's an upgrade beside the booked single, and without it moves may be a trade.
   is_as_listed = room == :single and night.bill.any(row => row.ends_with(",{player},room,249.00"))
+  has_as_many = night.move_count() >= count
   night.bill.retain(row => row == added or not row.contains(",{player},room"))
-  expect moved.has_all(night.moved()) and (is_as_listed or moved.size >= without.size)
+  expect moved.has_all(night.moved()) and (is_as_listed or has_as_many)
 }
 
 // What else may happen that night, where one room could push another off its booking.

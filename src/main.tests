@@ -706,3 +706,25 @@ test "a private night is the player's, though her roommate has moved to a single
 
     """)
 }
+
+test "a room with no name or type keeps its booking, at any price" with scenarios {
+  stays = ["1,single,Emil Novak,3/1,3/5"]
+  lines = [
+    "3/1,201,single,Emil Novak,room,100",
+    "3/2,201,single,Emil Novak,room,100",
+    "3/3,201,,,room,101",
+    "3/4,201,,,room,0",
+  ]
+  expect run_with_files(stays, lines, [], "", half_fees + `, "free_rooms": {"one_per": 2}`)
+    == printed("""
+      The orchestra owes  300.00
+      Players owe           0.00
+      To dispute            1.00
+      The bill's total    301.00
+
+      Charges to dispute
+      Date        Room  Guest  Lines  Billed  Disputed  Why
+      2027-03-03  201          4      101.00      1.00  the agreed rate is 100.00
+
+      """)
+}

@@ -89,7 +89,7 @@ README.md gives the limits that follow from these.
 - Only booked rooms that were slept in earn free rooms. Free rooms that weren't given come off the orchestra's total and are disputed. A credit beyond the terms is kept.
 
 ### Second rooms
-- The rest of a night is paired as it is without a player's second room, even if that player is in a move. But a fee under that room's number is disputed (rule 3), and if the room fills the last empty booking, an absent player's night may be private.
+- The rest of a night is paired as it is without a player's second room, even if that player is in a move. But a fee under that room's number is disputed (rule 3), and a second room that's paid accounts for its booking, which can make an absent player's night private.
 - A booking isn't empty for a second room if a fee or a move has it, or a room has swapped into it. If there are too few empty ones, last night's rooms have them first, and then the cheaper.
 - The room that counts is one that's as listed, or else the one with which more moves are followed, one that gets a booking if all the rooms are paired, last night's, the cheaper or the earlier. Players who are all billed as listed haven't moved, whatever other rooms name them.
 

@@ -273,16 +273,19 @@ test "a second room is paid just if a booking of its type is empty, and changes 
   entries = night.reconciled().entries
 
   bookings = samples.list_of(night.list.map(row => row[..])).bookings_on(samples.march(1))
-  empty = bookings.filter(booking => {
-    without.all(one => {
+  is_one_empty = bookings.any(booking => {
+    booking.room_type == room.room_type and without.all(one => {
       one.booking != booking and not (one.regrouping is some(move) and move.bookings.has(booking))
     })
   })
 
-  is_one_empty = empty.any(booking => booking.room_type == room.room_type)
   expect entries[without.size].disputed == if is_one_empty { 0 } else { room.amount }
 
-  // Once the last empty booking has a room, an absent player's night may be private.
-  if is_one_empty and empty.size == 1 and entries.any(one => one.finding == :extension) { return }
+  // Once that booking has a room, an absent player's night may be private.
+  if is_one_empty and entries.any(one => one.finding == :extension) { return }
+  expect entries[..without.size].map(one => one.booking) == without.map(one => one.booking)
+
+  // If it's paid below its booking's rate, the saving may pay for an upgrade, like any other.
+  if entries[without.size].finding == :balanced { return }
   expect entries[..without.size] == without
 }

@@ -88,6 +88,10 @@ README.md gives the limits that follow from these.
 - If a room, a private night or a fee is billed twice, and neither the names, the types nor the night before decide, the dearer is disputed, and at equal prices the later line.
 - Only booked rooms that were slept in earn free rooms. Free rooms that weren't given come off the orchestra's total and are disputed. A credit beyond the terms is kept.
 
+### Rooms with no name or type
+- The booking that such a room's number had is the one with the same label on the list. A number that had only a fee, or was part of a split or another move, had none.
+- Another room has that booking if it would have none without it, or has it where the bill names one of the booking's players in a room. A room that has merely swapped into it, a second room and a private night give way.
+
 ### Second rooms
 - The rest of a night is paired as it is without a player's second room, even if that player is in a move. But a fee under that room's number is disputed (rule 3), and a second room that's paid accounts for its booking, which can make an absent player's night private.
 - A booking isn't empty for a second room if a fee or a move has it, or a room has swapped into it. If there are too few empty ones, last night's rooms have them first, and then the cheaper.

@@ -95,6 +95,9 @@ fewer. Those share evenly what the orchestra pays, and any other bookings count 
 A second room in a player's name is paid only if a booking of its type would be empty without that
 room. Otherwise it's disputed, and the rest of the night is as it is without it.
 
+A room with no name or type takes the booking that its number had the night before, if no other room
+has it. It's then treated as if it gave that booking's type.
+
 A hotel may keep a room in the name of a roommate who has left or hasn't yet arrived. Its extras and
 private nights then go to the roommates who are there, apart from extras on the named player's day
 of departure. But such a room is that player's private night if, without it, their shared booking
@@ -202,6 +205,10 @@ can put right. It can only move a whole due or a whole disputed part, and to one
 - **Players pay for an upgrade even if the hotel chose it.** `dispute` or `pay` puts that right.
 - **A swap into other types of room can be disputed or charged to players** if the bill has no
   names, no types, or one name for each room. `accept` and `pay` put that right.
+- **A room with no name or type can be disputed in full** if its number had no booking the night
+  before, as on a first night or after a change of rooms, or if another room has that booking. It
+  then usually needs an empty booking at exactly its price, so one at 0 doesn't count as a free room
+  that was given. `accept` pays for it, but no decision changes the free rooms.
 - **Roommates who take two rooms of the booked type can be charged for an upgrade,** if a cheaper
   booking is empty. On a first night, or if the old room is overcharged, it may be the one who
   stayed who pays. `pay` or `dispute` moves the upgrade, but the orchestra still pays for both

@@ -1,7 +1,7 @@
 // A room in the name of players who aren't on the list tonight is a private night, or else a booked
 // room that's kept in their name. It's private if the night is accounted for without it.
-import graph
 import ./bill { Charge }
+import ./knock_on { labels_of }
 import ./pairing { Pair }
 import ./rooming { Booking }
 import ./terms { Terms }
@@ -33,11 +33,12 @@ pub fn needed(
 
   // First come the rooms that are the only sign of where a booking's players slept.
   counts = pairing.times_named(whole.map(pair => pair.charge))
-  kept = filling(unaccounted + taken_by_splits(whole, without), whole, without).filter(pair => {
-    rooms.has(pair.charge)
-      and pair.booking is some(own)
-      and not own.players.any(player => counts.has(player))
-  })
+  kept = knock_on.takers(unaccounted + taken_by_splits(whole, without), whole, without)
+    .filter(pair => {
+      rooms.has(pair.charge)
+        and pair.booking is some(own)
+        and not own.players.any(player => counts.has(player))
+    })
 
   if not kept.is_empty() { return kept.map(pair => pair.charge) }
 
@@ -46,11 +47,9 @@ pub fn needed(
   sharing = rooms.filter(room => room.players.any(player => absent.has(player)))
   if not sharing.is_empty() or unaccounted.is_empty() { return sharing }
 
-  others = filling(unaccounted, whole, without).filter(pair => rooms.has(pair.charge))
+  others = knock_on.takers(unaccounted, whole, without).filter(pair => rooms.has(pair.charge))
   if others.is_empty() { none } else { others.map(pair => pair.charge) }
 }
-
-fn labels_of(pairs: [Pair]) -> Set<Text> { Set.of(pairs.flat_map(pair => pair.labels())) }
 
 fn is_paid_fee(pair: Pair, waived: Set<Int>, terms: Terms) -> Bool {
   fee = pair.charge
@@ -69,19 +68,4 @@ fn taken_by_splits(whole: [Pair], without: [Pair]) -> List<Text> {
   )
     .difference(labels_of(splits))
     .keys()
-}
-
-// The pairs of the whole night that have these bookings, or those that such a charge has given up,
-// and so on.
-fn filling(labels: [Text], whole: [Pair], without: [Pair]) -> List<Pair> {
-  had = Map.of(without, pair => (pair.charge.lines, pair.labels()))
-  var given_up = Map<Text, List<Text>>()
-  for pair in whole {
-    for label in pair.labels() {
-      given_up.get_or_insert(label, []).extend(had.get(pair.charge.lines) else [])
-    }
-  }
-
-  reached = graph.reachable(labels, label => given_up.get(label) else [])
-  whole.filter(pair => pair.booking is some(booking) and reached.has(booking.room))
 }

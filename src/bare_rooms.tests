@@ -1,7 +1,57 @@
 // Rooms with no name or type.
 import random
 import ./money { Money }
-import ./samples { outcome }
+import ./samples { outcome, statement_of }
+
+const ann: List<Str> = ["A,single,Ann,3/1,3/4"]
+const first_night: List<Str> = ["3/1,101,single,Ann,room,100"]
+const at_90 = "3/2,101,,,room,90"
+
+test "it needs its number's booking of the very night before, and that booking tonight" {
+  expect outcome(ann, first_night + [at_90]) == "orchestra 190"
+  other = each("3/2,102,,,room,90", "3/3,101,,,room,90")
+  expect outcome(ann, first_night + [other]) == "orchestra 100, disputed 90"
+  list = ["A,single,Ann,3/1,3/2", "B,single,Bo,3/2,3/3"]
+  expect outcome(list, first_night + [at_90]) == "orchestra 100, disputed 90"
+}
+
+test "it doesn't take the booking from its player's new room, even if another is empty" {
+  rows = first_night + [at_90, "3/2,102,single,Ann,room,100"]
+  expect outcome(ann + ["B,single,Bo,3/2,3/3"], rows) == "orchestra 200, disputed 90"
+}
+
+test "nor from a shared room, or a room that would have none" {
+  rows = first_night + [at_90, "3/2,102,twin,Ann & Bo,room,140"]
+  expect outcome(ann + ["B,single,Bo,3/2,3/3"], rows) == "orchestra 240, disputed 90"
+  expect outcome(ann, first_night + [at_90, "3/2,102,single,,room,100"])
+    == "orchestra 200, disputed 90"
+}
+
+test "it's then paired by its price, as before" {
+  rows = first_night + ["3/2,101,,,room,140", "3/2,102,single,{each("Ann", "")},room,100"]
+  expect outcome(ann + ["B,twin,Bo,3/2,3/3"], rows) == "orchestra 340"
+}
+
+test "it does take it if its player has swapped into another" {
+  rows = first_night + [at_90, "3/2,102,twin,Ann,room,140"]
+  expect outcome(ann + ["B,twin,Bo,3/2,3/3"], rows) == "orchestra 330"
+}
+
+test "a second room, a private night or a dearer split doesn't take it" {
+  rows = first_night + [at_90, "3/2,102,single,Bo,room,100"]
+  expect outcome(ann + ["B,single,Bo,3/2,3/3"], rows + ["3/2,103,single,Bo,room,100"])
+    == "orchestra 290, disputed 100"
+  twin: List<Str> = ["B,twin,Bo,3/2,3/3", "B,twin,Cy,3/2,3/3"]
+  expect outcome(ann + twin, rows + ["3/2,103,single,Cy,room,100"]) == "orchestra 330, Bo 30, Cy 30"
+  expect outcome(ann + ["A,single,Bo,3/1,3/2"], rows) == "orchestra 190, Bo 100"
+}
+
+test "a split that costs nothing changes nothing, though its rooms could take the booking" {
+  list = ann + ["B,twin,Bo,3/2,3/3", "B,twin,Cy,3/2,3/3", "C,single,Di,3/2,3/3"]
+  split: List<Str> = ["3/2,102,single,Bo,room,70", "3/2,103,single,Cy,room,70"]
+  expect outcome(list, first_night + [at_90, "3/2,104,twin,Di,room,140"] + split)
+    == "orchestra 430, Di 40"
+}
 
 table Room | rate: Money {
   single   | 100
@@ -12,8 +62,10 @@ table Room | rate: Money {
 // What happens to a booking on each of three nights.
 type Story = goes_bare | has_a_false_fee | stays | takes(Room) | no_show | splits
 
-fn outcome_of(list: [Text], bill: [Text], more_terms: Str) -> Text {
-  outcome(list.map(row => row[..]), bill.map(row => row[..]), more_terms)
+// Which of two players has swapped into an empty booking can be a tie, so theirs is one total.
+fn totals(list: [Text], bill: [Text], more_terms: Str) -> (Money, Money, Money) {
+  result = statement_of(list.map(row => row[..]), bill.map(row => row[..]), more_terms)
+  (result.orchestra(), result.players().values().sum(), result.disputed())
 }
 
 // After the first night, some rooms lose their names and types, and may be at any price.
@@ -22,7 +74,11 @@ test "a room that keeps its number is paid as if it still gave its type" (
   seed: u64,
 ) {
   var rng = random.new(seed), list = List<Text>(), typed = List<Text>(), bare = List<Text>()
+  has_splits = rng.below(2) == 0
   for at, (booked, story) in bookings.first_items(1 + rng.below(6)) {
+    // A split and a swap into its booking can fill a bare room's, so a tour has one or the other.
+    if story == :splits and not has_splits { continue }
+    if story is :takes(_) and has_splits { continue }
     room: Room = if story == :splits { :twin } else { booked }
     list.push("L{at},{room.name},P{at},3/1,3/4")
     if story == :splits { list.push("L{at},twin,Q{at},3/1,3/4") }
@@ -56,5 +112,5 @@ test "a room that keeps its number is paid as if it still gave its type" (
 
   unused = "\"unused\": \{\"fee_percent\": 50, \"free_nights\": {rng.below(2)}}"
   agreed = "{unused}, \"free_rooms\": \{\"one_per\": {1 + rng.below(4)}}"
-  expect outcome_of(list, bare, agreed) == outcome_of(list, typed, agreed)
+  expect totals(list, bare, agreed) == totals(list, typed, agreed)
 }

@@ -44,9 +44,15 @@ pub data Charge {
   amount: Money,
   repeated: Money,  // The most that two equal lines each charge if neither is credited, or else 0.
   is_reversed: Bool,  // Credits cancel it, so it's as if it had never been posted.
+  keeps: Text? = none,  // While a bare room is paired, the label of the booking that it had.
 }
 
 pub fn Charge.is_occupied_room(self) -> Bool { @kind == :room and not @is_reversed }
+
+// The bill gives it neither a name nor a type.
+pub fn Charge.is_bare_room(self) -> Bool {
+  @is_occupied_room() and @guests.is_empty() and @room_type.is_empty()
+}
 
 data Row { date: Date, room: Text, room_type: Text, guest: Text, charge: Text, amount: Text }
 Row is csv.Csv { room_type as "type" }

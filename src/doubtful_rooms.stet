@@ -1,7 +1,8 @@
-// Pairs a night without its second rooms and private nights first. In one pairing with the rest,
-// such a room could take a booking by pushing its room onto another, and so oust a fee or a kept
-// room.
+// Pairs a night whose bill has second rooms, private nights or rooms with no name or type. In one
+// pairing with the rest, such a room could take a booking by pushing its room onto another, and so
+// oust a fee or a kept room. So the night is also paired without them, to see what they may have.
 import ./absentees
+import ./bare_rooms
 import ./bill { Charge }
 import ./moves { Paired }
 import ./pairing { Pair }
@@ -13,18 +14,21 @@ import ./terms { Terms }
 // What it takes to pair any of one night's charges.
 data Setting {
   bookings: [Booking],
-  last_night: [Pair],     // The pairs that settle ties.
-  waived: read Set<Int>,  // The first lines of the fees that are known to be waived.
+  wanted: Map<Text, Booking>,  // The bookings that bare rooms had last night, by their numbers.
+  last_night: [Pair],          // The pairs that settle ties.
+  waived: read Set<Int>,       // The first lines of the fees that are known to be waived.
   list: read RoomingList,
   presence: read Presence,
   terms: read Terms,
 }
 
-// Takes one night's bookings and charges, and returns a pair for each charge, in the same order. It
-// leaves the pairs that settle tomorrow's ties in `last_night`.
+// Takes one night's bookings and charges, and returns a pair for each charge, in the same order.
+// `latest` is what it returned for the bill's previous date. It leaves the pairs that settle
+// tomorrow's ties in `last_night`.
 pub fn pair_night(
   bookings: [Booking],
   charges: [Charge],
+  latest: [Pair],
   edit last_night: List<Pair>,
   waived: Set<Int>,
   list: RoomingList,
@@ -34,10 +38,12 @@ pub fn pair_night(
   proved require bookings.all_distinct(booking => booking.room)
   claim moves.are_pairs_of(result, charges, bookings)
 
-  setting = Setting { bookings, last_night, waived, list, presence, terms }
+  wanted = bare_rooms.find(charges, bookings, latest)
+  setting = Setting { bookings, wanted, last_night, waived, list, presence, terms }
   (seconds, counted) = setting.without_second_rooms(charges)
   housed = second_rooms.house(seconds, counted.pairs, bookings, last_night)
-  paired = setting.without_private_nights(counted, housed.values()) else counted
+  paired =
+    setting.without_private_nights(without(seconds, charges), counted, housed.values()) else counted
   pairs = setting.with_the_rest(charges, seconds, paired)
   last_night = paired.ties + pairs.filter(pair => seconds.has(pair.charge))
   pairs
@@ -68,8 +74,12 @@ fn Setting.without_second_rooms(self, charges: [Charge]) -> (List<Charge>, Paire
 
 // Leaves out as many absent players' rooms as it can, if every booking is then accounted for. The
 // bookings in `housed` already are, by second rooms.
-fn Setting.without_private_nights(self, whole: Paired, housed: [Text]) -> Paired? {
-  charges = whole.pairs.map(pair => pair.charge)
+fn Setting.without_private_nights(
+  self,
+  charges: [Charge],
+  whole: Paired,
+  housed: [Text],
+) -> Paired? {
   open = @bookings.filter(booking => not housed.has(booking.room))
   var private = absentees.rooms_in(charges, @bookings)
   while not private.is_empty() {
@@ -82,9 +92,10 @@ fn Setting.without_private_nights(self, whole: Paired, housed: [Text]) -> Paired
   none
 }
 
-// Pairs the charges that were left out too. Of those, only a second room may get a booking.
+// Returns a pair for each charge as it's billed. Of those that were left out, only a second room
+// may get a booking.
 fn Setting.with_the_rest(self, charges: [Charge], seconds: [Charge], paired: Paired) -> List<Pair> {
-  if paired.pairs.size == charges.size { return paired.pairs }
+  if paired.pairs.size == charges.size and @wanted.is_empty() { return paired.pairs }
   var labels = second_rooms.house(seconds, paired.pairs, @bookings, @last_night)
   for pair in paired.pairs {
     if pair.booking is some(booking) { labels[pair.charge.lines] = booking.room }
@@ -93,7 +104,21 @@ fn Setting.with_the_rest(self, charges: [Charge], seconds: [Charge], paired: Pai
   pairing.pair_as(labels, @bookings, charges, paired.followed)
 }
 
+// A bare room that can't keep its booking is paired like any room with no name.
 fn Setting.pair(self, charges: [Charge]) -> Paired {
+  if @wanted.is_empty() { return @follow_moves(charges) }
+  bare = charges.filter(charge => charge.is_bare_room() and @wanted.has(charge.room))
+  others = @follow_moves(without(bare, charges)).pairs
+  var wanted = bare_rooms.not_taken(@wanted, others)
+  loop {
+    paired = @follow_moves(bare_rooms.filled_in(charges, wanted))
+    numbers = bare_rooms.giving_way(paired.pairs, others, @bookings)
+    if numbers.is_empty() { return paired }
+    for number in numbers { _ = wanted.swap_remove(number) }
+  }
+}
+
+fn Setting.follow_moves(self, charges: [Charge]) -> Paired {
   moves.pair_night(@bookings, charges, @last_night, @waived, @list, @presence, @terms)
 }
 

@@ -433,6 +433,7 @@ fn costs_of(
     fee_type = type_of_fee(charge, booked, terms)
     for booking in bookings {
       is_allowed = trades.allows(charge, booking)
+        and (charge.keeps is none or charge.keeps == booking.room)
         and not (fee_type is some(meant) and is_for_another_type(charge, meant, booking, terms))
       standing = if is_allowed { standings[row] } else { :excluded }
       is_continued = label_before == booking.room

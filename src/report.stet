@@ -287,7 +287,7 @@ fn identify(entry: Entry) -> List<Text> {
 }
 
 fn describe(entry: Entry) -> Text {
-  room_type = if entry.charge.room_type.is_empty() { "room" } else { entry.charge.room_type }
+  room_type = type_of_room(entry)
   booked = describe_bookings(entry)
   match entry.finding {
     :as_listed => booked
@@ -306,6 +306,11 @@ fn describe(entry: Entry) -> Text {
     :group => "the orchestra's own charge"
     :reversed => "reversed by the hotel"
   }
+}
+
+fn type_of_room(entry: Entry) -> Text {
+  if entry.charge.is_bare_room() and entry.booking is some(booking) { return booking.room_type }
+  if entry.charge.room_type.is_empty() { "room" } else { entry.charge.room_type }
 }
 
 // A room in a regrouping is shown with the bookings of the players whom it names.

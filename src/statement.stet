@@ -152,17 +152,18 @@ fn pair_nights(
   var paired = List<List<Pair>>(), last_night = List<Pair>()
   for group in nights {
     bookings = list.bookings_on(group.key)
-    paired.push(
-      doubtful_rooms.pair_night(
-        bookings,
-        group.value,
-        edit last_night,
-        waived,
-        list,
-        presence,
-        terms,
-      )
+    latest = if paired.last() is some(pairs) { pairs[..] } else { [] }
+    pairs = doubtful_rooms.pair_night(
+      bookings,
+      group.value,
+      latest,
+      edit last_night,
+      waived,
+      list,
+      presence,
+      terms,
     )
+    paired.push(pairs)
   }
 
   paired

@@ -1,0 +1,59 @@
+// A room with no name or type keeps the booking that its number had the night before.
+import ./absentees
+import ./bill { Charge }
+import ./knock_on { labels_of }
+import ./pairing { Pair }
+import ./rooming { Booking }
+
+// Takes the pairs of the latest night before tonight's charges, and returns tonight's booking for
+// each such room, by its number.
+pub fn find(charges: [Charge], bookings: [Booking], latest: [Pair]) -> Map<Text, Booking> {
+  var wanted = Map<Text, Booking>()
+  for room in charges {
+    if not room.is_bare_room() { continue }
+    earlier = latest.first_where(
+      pair => pair.charge.room == room.room and pair.charge.is_occupied_room()
+    ) else continue
+    had = earlier.booking else continue
+    if had.night.plus_days(1) != room.night { continue }
+    if bookings.first_where(booking => booking.room == had.room) is some(booking) {
+      wanted[room.room] = booking
+    }
+  }
+
+  wanted
+}
+
+// Takes the night as it's paired without those rooms. Leaves out the bookings that another room has
+// there, if the bill names one of their players, and so shows that they've moved.
+pub fn not_taken(wanted: Map<Text, Booking>, without: [Pair]) -> Map<Text, Booking> {
+  rooms = without.filter(pair => pair.charge.is_occupied_room())
+  (taken, named) = (labels_of(rooms), Set.of(rooms.flat_map(pair => pair.charge.players)))
+  var open = copy wanted
+  open.retain((_, booking) => {
+    not (taken.has(booking.room) and booking.players.any(player => named.has(player)))
+  })
+
+  open
+}
+
+// The charges as they're paired, with those rooms' bookings and types filled in.
+pub fn filled_in(charges: [Charge], wanted: Map<Text, Booking>) -> List<Charge> {
+  charges.map(charge => {
+    if charge.is_bare_room() and wanted.get(charge.room) is some(booking) {
+      Charge { ..charge, room_type: booking.room_type, keeps: booking.room }
+    } else {
+      copy charge
+    }
+  })
+}
+
+// The numbers of those rooms that didn't get their bookings, or that leave another room with none.
+// An absent player's room doesn't count, since it's then a private night.
+pub fn giving_way(whole: [Pair], without: [Pair], bookings: [Booking]) -> List<Text> {
+  left_out = whole.filter(pair => pair.is_left_out()).map(pair => pair.charge)
+  ousted = Set.of(left_out).difference(Set.of(absentees.rooms_in(left_out, bookings)))
+  labels = labels_of(without.filter(pair => ousted.has(pair.charge))).keys()
+  takers = knock_on.takers(labels, whole, without).map(pair => pair.charge)
+  (left_out + takers).filter(room => room.keeps is not none).map(room => room.room)
+}

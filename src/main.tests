@@ -728,3 +728,29 @@ test "a room with no name or type keeps its booking, at any price" with scenario
 
       """)
 }
+
+test "an extra that the hotel took back isn't written off" with scenarios {
+  stays = ["1,single,Emil Novak,3/1,3/2"]
+  lines = [
+    "3/1,201,single,Emil Novak,room,100",
+    "3/1,900,,SMITH/JO,extra,3",
+    "3/1,900,,LEE/SAM,extra,4",
+    "3/2,900,,SMITH/JO,extra,-3",
+  ]
+  expect run_with_files(stays, lines, [], "--write-off 5", half_fees) == printed("""
+    The orchestra owes  104.00
+    Players owe           0.00
+    To dispute            0.00
+    The bill's total    104.00
+
+    Charges to dispute
+    Date        Room  Guest     Lines  Billed  Disputed  Why
+    2027-03-01  900   SMITH/JO  3        3.00      3.00  it isn't for anyone on the rooming list
+    2027-03-02  900   SMITH/JO  5       -3.00     -3.00  it isn't for anyone on the rooming list
+
+    Written off (4.00 in all)
+    Date        Room  Guest    Lines  Billed  Amount  Why
+    2027-03-01  900   LEE/SAM  4        4.00    4.00  it isn't for anyone on the rooming list
+
+    """)
+}

@@ -1,4 +1,5 @@
 import csv
+import random
 import ./report
 import ./samples {
   any_decided_statement, any_limit, any_statement, fees_posted_twice, statement_of, totals_of,
@@ -48,6 +49,39 @@ test "a room with no booking is written off beside a paid fee in its guest's nam
 
 test "an extra is written off apart from the line that credits it" {
   expect owed(["3/1,,,Zed,extra,3", "3/1,,,Zed,extra,-3"], 5) == "orchestra 3, disputed -3"
+}
+
+// A line of an extra, whose guest is one of three strangers or nobody.
+data Extra { room: Int, guest: Int, amount: Int }
+
+const spellings: List<List<Str>> = [
+  ["SMITH/JO", "Jo Smith", "Dr Jo Smith"],
+  ["SMITH/SAM"],
+  ["Zoë Lee", "LEE/ZOE"],
+  [""],
+]
+
+test "an extra is written off unless its room and name have a credit, on any date" (seed: u64) {
+  var rng = random.new(seed), rows = List<Text>()
+  extras = List.filled_by(1 + rng.below(8), _ => {
+    Extra { room: rng.below(3), guest: rng.below(4), amount: [3, 4, 9, -3, -1][rng.below(5)] }
+  })
+
+  for extra in extras {
+    room = ["", "900", "901"][extra.room]
+    name = spellings[extra.guest][rng.below(spellings[extra.guest].size)]
+    rows.push("3/{1 + rng.below(3)},{room},,{name},extra,{extra.amount}")
+  }
+
+  small = extras.filter(extra => {
+    0 < extra.amount <= 5
+      and not extras.any(
+        one => one.amount < 0 and (one.room, one.guest) == (extra.room, extra.guest)
+      )
+  })
+
+  result = apply(statement_of(stays, rows.map(row => row[..])), 5)
+  expect result.orchestra().units == 100 * small.sum(extra => extra.amount)
 }
 
 fn sheet_of(statement: Statement) -> List<List<Text>> {

@@ -62,7 +62,7 @@ README.md gives the limits that follow from these.
 
 ### Write-offs
 - A small fee that falls on a free unused night is written off, and no other night becomes free.
-- Each line of an extra is a charge of its own. So a stranger's small extra is written off even if another line credits it, and that credit stays disputed.
+- A disputed credit of any size holds back every extra with its room and name. The name may differ in case, accents, titles and word order, and a blank room or name matches only a blank. A credit counts if `dispute` has moved it, and not if `accept` has.
 
 ### Names
 - A name on the bill matches whatever its case, accents or word order, and may use initials or only a surname. It may spell out ä, ö, ü, ø and å, as in MUELLER. Misspellings don't match, and nor does MINJUN for Min-jun.

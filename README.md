@@ -187,6 +187,8 @@ These are never written off, however small:
 - A fee that's disputed because its room or guest was staying, or because no empty booking was left.
   `accept` refuses those too, so that no night is paid for as both slept in and unused.
 - A fee that's posted twice, which `accept` also refuses.
+- An extra, if a credit for an extra with the same room and name is disputed, on any date. Both stay
+  among the disputes.
 
 A write-off changes no pairing, free room or free unused night, and nothing that a player owes. The
 rules above on rates and on who pays for what don't hold for an amount that's written off.

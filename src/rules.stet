@@ -10,6 +10,7 @@ import ./regrouping { Regrouping }
 import ./rooming { Booking, Player, RoomingList }
 import ./splits
 import ./terms { Terms }
+import ./write_offs
 
 pub spec fn is_slept_in(entry: Entry) -> Bool { is_occupied(entry.charge) }
 
@@ -465,20 +466,39 @@ pub spec fn moves_whats_decided(before: Entry, after: Entry, rulings: [Ruling]) 
     }
 }
 
-// A small disputed part is written off whole, unless it's a fee for no empty booking or one that's
-// posted twice. Nothing else changes, including what players owe and what decisions have moved.
-pub spec fn writes_off_whats_small(before: Entry, after: Entry, limit: Money) -> Bool {
+// It's an extra, and a credit for one with the same room and name is disputed, on any date.
+pub spec fn is_credited(extra: Charge, entries: [Entry]) -> Bool {
+  extra.kind == :extra and any credit in entries {
+    credit.charge.kind == :extra
+      and (credit.disputed < 0
+        or any moved in credit.transfers { moved.to == :disputed and moved.amount < 0 })
+      and write_offs.account_of(credit.charge) == write_offs.account_of(extra)
+  }
+}
+
+// A small disputed part is written off whole, unless it's a fee for no empty booking, one that's
+// posted twice or a credited extra. Nothing else changes, including what players owe and what
+// decisions have moved.
+pub spec fn writes_off_whats_small(
+  before: Entry,
+  after: Entry,
+  limit: Money,
+  all: [Entry],
+) -> Bool {
   is_small = before.disputed > 0 and before.disputed <= limit
   is_payable = before.charge.kind != :unused or before.finding is :unused | :waived
   is_paired_alike(before, after)
     and after.orchestra == before.orchestra
     and after.shares == before.shares
     and after.transfers == before.transfers
-    and if is_small and is_payable and not before.is_posted_twice {
-      after.written_off == before.disputed and after.disputed == 0
-    } else {
-      after.written_off == 0 and after.disputed == before.disputed
-    }
+    and if is_small
+        and is_payable
+        and not before.is_posted_twice
+        and not is_credited(before.charge, all) {
+          after.written_off == before.disputed and after.disputed == 0
+        } else {
+          after.written_off == 0 and after.disputed == before.disputed
+        }
 }
 
 pub spec fn is_paired_alike(before: Entry, after: Entry) -> Bool {

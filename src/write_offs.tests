@@ -1,6 +1,7 @@
 import csv
 import random
 import ./report
+import ./transfers
 import ./samples {
   any_decided_statement, any_limit, any_statement, fees_posted_twice, statement_of, totals_of,
 }
@@ -47,8 +48,20 @@ test "a room with no booking is written off beside a paid fee in its guest's nam
   expect owed(lines, 100) == "orchestra 150"
 }
 
-test "an extra is written off apart from the line that credits it" {
-  expect owed(["3/1,,,Zed,extra,3", "3/1,,,Zed,extra,-3"], 5) == "orchestra 3, disputed -3"
+fn owed_after(lines: [Str], decision: Str) -> Text {
+  rulings = samples.decisions_of(samples.list_of(stays), [decision]).rulings
+  totals_of(apply(transfers.apply(statement_of(stays, lines), rulings), 5))
+}
+
+test "a credit holds an extra back only if it's disputed once the decisions are made" {
+  lines = ["3/1,,,Zed,extra,3", "3/2,,,Zed,extra,-2"]
+  expect owed(lines, 5) == "disputed 1"
+  expect owed_after(lines, "accept,3/2,,,extra,,,why") == "orchestra 1"
+
+  // With no name, the credit is Cy's while he has the room.
+  nameless = ["3/1,102,single,Cy,room,100", "3/1,102,,,extra,-2", "3/4,102,,,extra,3"]
+  expect owed(nameless, 5) == "orchestra 103, Cy -2"
+  expect owed_after(nameless, "dispute,,,,extra,,,why") == "orchestra 100, disputed 1"
 }
 
 // A line of an extra, whose guest is one of three strangers or nobody.
@@ -89,10 +102,10 @@ fn sheet_of(statement: Statement) -> List<List<Text>> {
 }
 
 // The model edits a row of the spreadsheet that's printed without the option.
-fn by_hand(cells: [Text], limit: Money, posted_twice: Set<Text>) -> List<Text> {
+fn by_hand(cells: [Text], limit: Money, held_back: Set<Text>) -> List<Text> {
   var edited = copy cells
   kept: List<Str> = ["decided", "free", "slept_in", "none_empty"]
-  if cells[5] != "disputed" or kept.has(cells[4]) or posted_twice.has(cells[3]) { return edited }
+  if cells[5] != "disputed" or kept.has(cells[4]) or held_back.has(cells[3]) { return edited }
   amount = Money.read(cells[7]) else panic("not an amount")
   if amount <= 0 or amount > limit { return edited }
   edited[4] = "written_off"
@@ -103,10 +116,16 @@ fn by_hand(cells: [Text], limit: Money, posted_twice: Set<Text>) -> List<Text> {
 test "write-offs change the spreadsheet as they would by hand" (size: u8, seed: u64) {
   (undecided, _) = any_statement(size, seed, ["3/2,,,Zed,extra,-2"])
   (decided, _) = any_decided_statement(size, seed)
-  twice = fees_posted_twice(size, seed)
   for statement in [undecided, decided] {
+    sheet = sheet_of(statement)
+    extras = statement.entries
+      .filter(entry => entry.charge.kind == :extra)
+      .map(entry => "{entry.charge.lines[0]}")
+    disputed = sheet.filter(row => row[5] == "disputed" and extras.has(row[3]))
+    credits = disputed.filter(row => row[7].starts_with("-"))
+    credited = disputed.filter(row => credits.any(credit => credit[1..3] == row[1..3]))
+    held_back = fees_posted_twice(size, seed).union(Set.of(credited.map(row => row[3])))
     limit = any_limit(statement, seed)
-    expect sheet_of(apply(statement, limit))
-      == sheet_of(statement).map(row => by_hand(row, limit, twice))
+    expect sheet_of(apply(statement, limit)) == sheet.map(row => by_hand(row, limit, held_back))
   }
 }

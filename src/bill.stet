@@ -117,6 +117,10 @@ pub fn gather(lines: [Line], list: RoomingList) -> List<Charge> {
     invariant charges.sum(charge => charge.amount)
       == groups.values()[..at].sum(done => done.sum(line => line.amount))
 
+    invariant charges.size == at and every done in 0..at {
+      charges[done].amount == groups.values()[done].sum(line => line.amount)
+    }
+
     charges.push(merge(group, standing_lines(group)))
   }
 
@@ -124,6 +128,8 @@ pub fn gather(lines: [Line], list: RoomingList) -> List<Charge> {
   owners = Owners(list, charges)
   var divided = List<Charge>()
   for at, group in groups.values() {
+    invariant divided.sum(charge => charge.amount) == charges[..at].sum(charge => charge.amount)
+
     if group.size > 1 and group[0].kind == :unused and not group[0].room.is_empty() {
       divided.append(fees_in(group, owners))
     } else {
@@ -139,10 +145,17 @@ fn standing_lines(lines: [Line]) -> List<Line> {
 }
 
 fn fees_in(lines: [Line], owners: Owners) -> List<Charge> {
+  claim if succeeds {
+    result.sum(fee => fee.amount) == lines.sum(line => line.amount)
+  }
+
   corrected = corrections.apply(lines)
   standing = Set.of(corrected.standing.map(line => line.number))
+  divided = catch_all.divide(lines, corrected, owners)
   var fees = List<Charge>()
-  for fee in catch_all.divide(lines, corrected, owners) {
+  for at, fee in divided {
+    invariant fees.sum(done => done.amount.units) == catch_all.total_of(divided[..at])
+
     in_order = fee.sorted_by(line => line.number)
     fees.push(merge(in_order, in_order.filter(line => standing.has(line.number))))
   }
@@ -187,8 +200,19 @@ fn merge(lines: [Line], standing: [Line]) -> Charge {
 }
 
 fn largest_repeated(lines: [Line]) -> Money {
+  claim every later, line in lines {
+    every other in lines[..later] { other.amount != line.amount or line.amount <= result }
+  }
+
+  claim result == 0 or lines.count(line => line.amount == result) >= 2
+
   var seen = Set<Money>(), largest: Money = 0
-  for line in lines {
+  for at, line in lines {
+    invariant largest == 0 or lines[..at].count(done => done.amount == largest) >= 2
+    invariant every amount: Money {
+      seen.has(amount) == (lines[..at].count(done => done.amount == amount) >= 1)
+    }
+
     if not seen.add(line.amount) { largest = max(largest, line.amount) }
   }
 

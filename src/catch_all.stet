@@ -54,11 +54,18 @@ pub fn divide(lines: [Line], corrected: Corrected, owners: Owners) -> List<List<
   (places, count) = places_of(lines, corrected, owners)
   var fees = List.filled(count, List<Line>())
   discounts = Set.of(corrected.discounts.map(line => line.number))
-  for line in lines {
+  for at, line in lines {
+    invariant total_of(fees)
+      == lines[..at].sum(done => if discounts.has(done.number) { 0 } else { done.amount.units })
+
     if not discounts.has(line.number) { fees[places[line.number]].push(line) }
   }
 
-  for line in lines {
+  for at, line in lines {
+    invariant total_of(fees)
+        + lines[at..].sum(left => if discounts.has(left.number) { left.amount.units } else { 0 })
+      == lines.sum(one => one.amount.units)
+
     if discounts.has(line.number) { take_off(edit fees, line, places[line.number]) }
   }
 

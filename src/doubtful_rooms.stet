@@ -7,12 +7,13 @@ import ./bill { Charge }
 import ./moves { Paired }
 import ./pairing { Pair }
 import ./presence { Presence }
-import ./rooming { Booking, RoomingList }
+import ./rooming { Booking, Player, RoomingList }
+import ./rules
 import ./second_rooms
 import ./terms { Terms }
 
 // What it takes to pair any of one night's charges.
-data Setting {
+type Setting {
   bookings: [Booking],
   wanted: Map<Text, Booking>,  // The bookings that bare rooms had last night, by their numbers.
   last_night: [Pair],          // The pairs that settle ties.
@@ -21,6 +22,7 @@ data Setting {
   presence: read Presence,
   terms: read Terms,
 }
+  claim @bookings.all_distinct(booking => booking.room)
 
 // Takes one night's bookings and charges, and returns a pair for each charge, in the same order.
 // `latest` is what it returned for the bill's previous date. It leaves the pairs that settle
@@ -40,6 +42,12 @@ pub fn pair_night(
 
   wanted = bare_rooms.find(charges, bookings, latest)
   setting = Setting { bookings, wanted, last_night, waived, list, presence, terms }
+  if not has_doubtful_rooms(charges, bookings) {
+    plain = setting.follow_moves(charges)
+    last_night = plain.ties
+    return plain.pairs
+  }
+
   (seconds, counted) = setting.without_second_rooms(charges)
   housed = second_rooms.house(seconds, counted.pairs, bookings, last_night)
   paired =
@@ -49,8 +57,29 @@ pub fn pair_night(
   pairs
 }
 
+// Some room names no booked player whom the bill names only there.
+fn has_doubtful_rooms(charges: [Charge], bookings: [Booking]) -> Bool {
+  claim if rules.has_the_booked_rooms(charges, bookings) { not result }
+
+  listed = Set.of(bookings.flat_map(booking => booking.players))
+  counts = pairing.times_named(charges)
+  prove every room in charges {
+    if rules.has_a_booked_player(room, charges, bookings) { is_sure(room, listed, counts) }
+  }
+
+  charges.any(room => room.is_occupied_room() and not is_sure(room, listed, counts))
+}
+
+fn is_sure(room: Charge, listed: Set<Player>, counts: Map<Player, Int>) -> Bool {
+  claim if any player in room.players { listed.has(player) and counts.get(player) == 1 } { result }
+
+  room.players.any(player => listed.has(player) and counts.get(player) == 1)
+}
+
 // Returns the second rooms, and the night as it's paired without them.
 fn Setting.without_second_rooms(self, charges: [Charge]) -> (List<Charge>, Paired) {
+  claim moves.are_moves_among(result.1.followed, @bookings)
+
   var seconds = second_rooms.find(charges, @bookings, @last_night)
   if seconds.is_empty() { return ([], @pair(charges)) }
   var best = @pair(without(seconds, charges))
@@ -80,6 +109,8 @@ fn Setting.without_private_nights(
   whole: Paired,
   housed: [Text],
 ) -> Paired? {
+  claim if result is some(paired) { moves.are_moves_among(paired.followed, @bookings) }
+
   open = @bookings.filter(booking => not housed.has(booking.room))
   var private = absentees.rooms_in(charges, @bookings)
   while not private.is_empty() {
@@ -95,7 +126,8 @@ fn Setting.without_private_nights(
 // Returns a pair for each charge as it's billed. Of those that were left out, only a second room
 // may get a booking.
 fn Setting.with_the_rest(self, charges: [Charge], seconds: [Charge], paired: Paired) -> List<Pair> {
-  if paired.pairs.size == charges.size and @wanted.is_empty() { return paired.pairs }
+  claim pairing.is_pairing_of(result, @bookings, charges, paired.followed)
+
   var labels = second_rooms.house(seconds, paired.pairs, @bookings, @last_night)
   for pair in paired.pairs {
     if pair.booking is some(booking) { labels[pair.charge.lines] = booking.room }
@@ -106,6 +138,8 @@ fn Setting.with_the_rest(self, charges: [Charge], seconds: [Charge], paired: Pai
 
 // A bare room that can't keep its booking is paired like any room with no name.
 fn Setting.pair(self, charges: [Charge]) -> Paired {
+  claim moves.are_moves_among(result.followed, @bookings)
+
   if @wanted.is_empty() { return @follow_moves(charges) }
   bare = charges.filter(charge => charge.is_bare_room() and @wanted.has(charge.room))
   others = @follow_moves(without(bare, charges)).pairs

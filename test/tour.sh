@@ -245,3 +245,56 @@ reconcile_write_offs() {
 }
 
 reconcile_write_offs 900
+
+# Of every eight players, one upgrades to a triple, one is billed twice, and two never come. One stays
+# on privately while her roommate takes a single, one has no name or type after the first night, and
+# one more never comes. The list has a row for each night, and all fees are under 999, with a false
+# one. A stranger has an extra of 3.00 each night, and a credit for one of them.
+reconcile_doubtful_rooms() {
+  players=$1
+  echo '{"rates": {"single": 100, "double": 120, "twin": 140, "triple": 180},
+    "unused": {"fee_percent": 50}}' > terms.json
+  awk -v players="$players" 'BEGIN {
+    split("0 1 2 2 4 4 6 7", rooms)
+    split("double double triple triple twin twin single single", types)
+    print "room,type,name,arrive,depart"
+    for (day = 1; day <= 28; day++) {
+      for (p = 0; p < players; p++) {
+        k = p % 8 + 1
+        if (k == 5 && day > 1) continue
+        printf "%d,%s,Last%d,2027-03-%02d,2027-03-%02d\n", p - p % 8 + rooms[k], types[k], p, day, day + 1
+      }
+    }
+  }' > list.csv
+
+  awk -v players="$players" 'BEGIN {
+    print "date,room,type,guest,charge,amount"
+    for (day = 1; day <= 28; day++) {
+      date = sprintf("2027-03-%02d", day)
+      for (p = 0; p < players; p++) {
+        start = sprintf("%s,%d", date, 1000 + p)
+        if (p % 8 == 0) printf "%s,triple,Last%d,room,180\n%s,999,double,Last%d,unused,60\n", start, p, date, p
+        if (p % 8 == 1) printf "%s,double,Last%d,room,120\n%sb,double,Last%d,room,120\n", start, p, start, p
+        if (p % 8 == 2 || p % 8 == 3) printf "%s,999,triple,Last%d,unused,45\n", date, p
+        if (p % 8 == 4) printf "%s,twin,Last%d,room,140\n", start, p
+        if (p % 8 == 5 && day > 1) printf "%s,single,Last%d,room,100\n", start, p
+        if (p % 8 == 6) printf "%s,%s,room,99\n", start, day == 1 ? "single,Last" p : ","
+        if (p % 8 == 7) printf "%s,999,single,Last%d,unused,50\n", date, p
+      }
+      printf "%s,900,,Stranger,extra,3\n", date
+    }
+    print "2027-03-29,900,,Stranger,extra,-3"
+  }' > bill.csv
+
+  eights=$((players / 8))
+  orchestra=$((eights * (28 * 479 + 140 + 27 * 100)))
+  owed=$((eights * (28 * 60 + 27 * 140)))
+  disputed=$((eights * 28 * 180 + 81))
+  printf '%s\n' "The orchestra owes $orchestra.00" "Players owe $owed.00" "To dispute $disputed.00" \
+    "The bill's total $((orchestra + owed + disputed)).00" > expected
+  "$PROGRAM" list.csv bill.csv terms.json --write-off 60 > report
+  head -4 report | tr -d , | tr -s ' ' | diff expected -
+}
+
+reconcile_doubtful_rooms 96
+reconcile_doubtful_rooms 904

@@ -114,9 +114,6 @@ pub fn gather(lines: [Line], list: RoomingList) -> List<Charge> {
   )
   var charges = List<Charge>()
   for at, group in groups.values() {
-    invariant charges.sum(charge => charge.amount)
-      == groups.values()[..at].sum(done => done.sum(line => line.amount))
-
     invariant charges.size == at and every done in 0..at {
       charges[done].amount == groups.values()[done].sum(line => line.amount)
     }

@@ -3,8 +3,8 @@
 ## Open questions
 SPEC.md and the tickets leave these open.
 
-- **May `--write-off` pay a small fee for no empty booking?** Today it may not, though its ticket makes no such exception, since rule 3 comes first. The fees that stay disputed are just those that `accept` refuses: their room or guest was staying, or no empty booking was left. That includes a second fee for one empty booking, and a fee on a night with no bookings. The other reading writes off those that can't be for a booking that was slept in.
-- **May it pay for a disputed room while a fee in its guest's name is paid too?** Today it may, if the room's whole price is small. The room has another number and stands for no booking, so rule 3 is met. The other reading leaves that to `accept`, since nobody has decided that amount.
+- **Should a player who's billed for two upgraded rooms and a fee have one room paid?** Today one is, and the fee and the other room are disputed, since the rest of a night is as without a second room. The owner had settled that the fee is paid and both rooms are disputed, but the later ticket on extra rooms makes no such exception.
+- **Is an absent player's room private if only a split's extra room would have its booking?** Today it isn't, where no room names that booking's players, since rule 6 comes first. Read to the letter, that ticket would charge the absent player, and let the split cost its players nothing.
 
 ## Rules that must always hold
 Rules 1, 3, 15 and 16 hold whatever is decided or written off. Rules 2 and 4 to 10 hold for every amount that no decision moves and that isn't written off.
@@ -51,6 +51,8 @@ README.md gives the limits that follow from these.
 - It does have one if it takes a booking that a shared room has given up, so neither move is followed. The split costs its players nothing, and the shared room may be an upgrade from just one of its bookings.
 - Extras in a departed player's name stay theirs if the one who stayed on wasn't their roommate on the list, though the orchestra pays for the room.
 - `accept` may pay for a disputed room while a fee in its guest's name is paid too, since the travel manager has decided that amount.
+- `--write-off` never pays a fee for no empty booking, however small. That includes a second fee for one empty booking, and a fee on a night with no bookings.
+- `--write-off` may pay for a disputed room while a fee in its guest's name is paid too, if the room's whole price is small. The room has another number and stands for no booking, so rule 3 is met.
 
 ### Decisions
 - `player` is the whole name on the list, in any case. Initials and surnames don't do. In both `player` and `guest`, accents count and extra spaces don't.
@@ -84,7 +86,7 @@ README.md gives the limits that follow from these.
 - Roommates share an upgrade evenly. If the bill names only one, the listed roommates count too, unless it names them in another room. Odd cents go to those named first.
 - A private extension has to be joined to the player's listed stay by an unbroken run of billed nights, or it's disputed. A night counts if the bill names the player, or has that room with no name or in the name of anyone whose listed stay overlaps theirs. The players whom the bill names pay for it, unless the room is only kept in their name, up to the agreed rate, and for one room a night.
 - A night before a player's stay is private on the same terms as a departed player's. A fee doesn't count as paid for this if it falls on a free unused night, or has that player's name or that room's number.
-- A split's extra room doesn't account for a booking whose players no room names, if a room that's kept in an absent player's name would have it (rule 6).
+- If either of two absent players' rooms could be the private one, a room that's the only sign of where a booking's players slept is the orchestra's.
 - If a room, a private night or a fee is billed twice, and neither the names, the types nor the night before decide, the dearer is disputed, and at equal prices the later line.
 - Only booked rooms that were slept in earn free rooms. Free rooms that weren't given come off the orchestra's total and are disputed. A credit beyond the terms is kept.
 

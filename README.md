@@ -225,6 +225,10 @@ can put right. It can only move a whole due or a whole disputed part, and to one
   on the list. `pay` puts that right.
 - **A second room in a player's name is paid** if a booking of its type is otherwise empty. No
   decision disputes it, though `name` can give it to the colleague who had it.
+- **A kept room can be charged to the absent player** if someone else has moved into its type of
+  room, and a fee is paid for the booking that they left. `pay` and `dispute` put that right.
+- **A write-off can pay for a disputed room beside a fee in its guest's name,** as when both are
+  misspelled, if AMOUNT covers the room's whole price. `name` puts that right.
 - **A false fee can be paid** if it names a roommate whom no room names, and a booking of that type
   was empty. `dispute` puts that right.
 - **A fair fee can be disputed** if it names a player who has traded, or if a split's extra room has
@@ -252,7 +256,8 @@ The rules below are proved for every bill that gets a report. They all share thr
   a guest's room and an unused fee in their name are never both paid. A decision or a write-off can
   pay for such a room.
 - **Reading the files, and laying out and printing the answer, are only tested.** So are matching
-  names and gathering a room night's lines into one charge, though it's proved to lose no cent.
+  names, joining a player's rows, and gathering the bill's lines into charges, though that's proved
+  to lose no cent.
 
 The totals hold whatever is decided or written off. The rules from "Swaps and moves" on are about the
 amounts before any decision or write-off. The claims are on `statement.reconcile`, `transfers.apply`
@@ -274,13 +279,15 @@ and `write_offs.apply` and in [src/report.stet](src/report.stet), and most are w
 - Every charge keeps its booking and its finding, the free rooms stay as they were, and the
   orchestra keeps its part of every room.
 - No decision gets a fee accepted for a room number that's billed as slept in that night, or for no
-  booking, or for one that a room stands for.
+  booking, or for one that a room stands for. None moves the disputed part of a fee that's posted
+  twice. Which lines make up a fee, and which of them are credited, is only tested.
 
 **Write-offs**
 
 - A charge's disputed part is written off whole if it's above 0 and at most AMOUNT, unless a decision
-  has moved it, or it's a fee that was found to be for no empty booking. Nothing else is written off.
-  Reading AMOUNT is only tested.
+  has moved it, it's a fee that was found to be for no empty booking or to be posted twice, or it's
+  an extra with a disputed credit for the same room and name. Nothing else is written off. Reading
+  AMOUNT, and comparing those rooms and names, are only tested.
 - The orchestra's total rises, and the disputes fall, by just the sum that's written off. That the
   section's title and rows show it is only tested.
 - Every charge keeps its booking, what each player owes for it and what decisions have moved, and
@@ -340,9 +347,13 @@ Free rooms that the hotel failed to give are worked out after all of these, and 
 **Also only tested**
 
 - `name` decisions, and which lines a credit takes back.
+- That a fee is paid no more easily for sharing its number, and that dividing a stay into rows
+  changes nothing.
+- Which booking a room with no name or type keeps.
 - Finding trades, splits, shared rooms and other regroupings, and choosing which to follow.
 - Which swaps count as balanced on a night with other differences.
-- Which of a double charge is disputed, and that a second room changes nothing else.
+- Which of a double charge is disputed, when a second room is paid, and that a disputed one
+  changes nothing else.
 - That a room at another price than was booked is paid up to the limits above, and no more of it is
   disputed. That includes how much of an upgrade players pay.
 - How the booked rate is spread over a dearer split's other rooms.

@@ -1,4 +1,6 @@
 # Reviews
+Bugs 1, 2, 4 and 5 have since been fixed. So have two of the gaps: fees that share a number or are
+posted twice, and a write-off of an extra that the hotel took back. The rest is as it was found.
 
 ## 2027-01-09, after `--write-off`
 Three bugs were found. The totals added up to the bill in each, but the wrong party paid.

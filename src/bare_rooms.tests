@@ -64,7 +64,7 @@ type Story = goes_bare | has_a_false_fee | stays | takes(Room) | no_show | split
 
 // Which of two players has swapped into an empty booking can be a tie, so theirs is one total.
 fn totals(list: [Text], bill: [Text], more_terms: Str) -> (Money, Money, Money) {
-  result = statement_of(list.map(row => row[..]), bill.map(row => row[..]), more_terms)
+  result = statement_of(list, bill, more_terms)
   (result.orchestra(), result.players().values().sum(), result.disputed())
 }
 

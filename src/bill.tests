@@ -121,7 +121,7 @@ test "a posting that's credited in full leaves the charge as if it had never bee
     else => wrong + rows_for(",", credited) + right
   }
 
-  charge = only_charge(rows.map(row => row[..]))
+  charge = only_charge(rows)
   expect (charge.room_type, charge.guests, charge.amount) == ("twin", ["Bo"], 140)
   expect charge.players == ["Bo Lee"] and not charge.has_stranger
 }

@@ -10,7 +10,7 @@ const stays: List<Str> = [
 // Takes each line's guest and amount. Returns each fee's guests, line numbers and amount.
 fn fees(lines: [(Str, Int)]) -> List<Text> {
   rows = lines.map(((guest, amount)) => "3/2,999,,{guest},unused,{amount}")
-  statement_of(stays, rows.map(row => row[..]), half).entries.map(fee => {
+  statement_of(stays, rows, half).entries.map(fee => {
     "{fee.charge.guests.join("&")} {fee.charge.lines} {fee.charge.amount.units / 100}"
   })
 }

@@ -81,7 +81,7 @@ test "a row that finds no name is refused" {
 test "two rows can't decide the same name on one line, even if they agree" {
   rows: List<Text> = ["name,,,,,X,Bo Smith,", "name,,,102,,x,{each("Ann", "Bo")} Smith,"]
   expect refusal_of(() => {
-    named_lines(["3/1,101,,X,room,1", "3/1,102,,X,room,1"], rows.map(row => row[..]))
+    named_lines(["3/1,101,,X,room,1", "3/1,102,,X,room,1"], rows)
   }) == `line 3: line 2 already decides "X" on line 3 of the bill`
 }
 
@@ -105,7 +105,7 @@ test "lines are read as if the bill had named the players who were decided" (see
     }
   }
 
-  decided = named_lines(wrong.map(row => row[..]), rows.keys().map(row => row[..]))
+  decided = named_lines(wrong, rows.keys())
   expect decided.map(line => Line { ..line, guests: [] })
-    == bill_of(smiths(), right.map(row => row[..])).map(line => Line { ..line, guests: [] })
+    == bill_of(smiths(), right).map(line => Line { ..line, guests: [] })
 }

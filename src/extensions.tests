@@ -7,7 +7,7 @@ const twin: List<Str> = ["A,twin,Ann,3/3,3/4", "A,twin,Bo,3/3,3/4"]
 
 test "a player pays for nights before and after the listed stay, in any order on the bill" {
   rows = [5, 1, 3, 2, 4].map(day => "3/{day},101,single,Ann,room,100")
-  expect outcome(single, rows.map(row => row[..])) == "orchestra 100, Ann 400"
+  expect outcome(single, rows) == "orchestra 100, Ann 400"
 }
 
 test "a night that isn't joined to the stay is disputed" {
@@ -91,7 +91,7 @@ test "a player pays for a night only if they may have been there on every night 
     if holder.guest is some(guest) { rows.push("3/{days[at]},101,twin,{guest},room,140") }
   }
 
-  entries = statement_of(list, rows.map(row => row[..])).entries
+  entries = statement_of(list, rows).entries
   night = entries.first_where(entry => entry.charge.lines == [2]) else panic("it's on the bill")
   expect night.disputed == if between.all(holder => holder.may_have_ann) { 0 } else { 140 }
 }
@@ -176,19 +176,17 @@ test "private nights change nothing else, if every booking has a room or a paid 
     }
   }
 
-  stays = list.map(row => row[..])
-  without = statement_of(stays, bill.map(row => row[..]), half).entries
+  without = statement_of(list, bill, half).entries
 
   // The bill can also be read so that a booking has neither, as when two sharers take a twin's.
-  booked = samples.list_of(stays).bookings_on(samples.march(2)).size
+  booked = samples.list_of(list).bookings_on(samples.march(2)).size
   if without.sum(
     entry => entry.regrouping?.bookings.size else if entry.booking is none { 0 } else { 1 }
   ) < booked {
     return
   }
 
-  all = bill + private
-  entries = statement_of(stays, all.map(row => row[..]), half).entries
+  entries = statement_of(list, bill + private, half).entries
   expect entries[..without.size] == without
   expect entries[without.size..].all(entry => entry.finding == :extension and entry.disputed == 0)
 }

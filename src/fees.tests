@@ -121,7 +121,7 @@ test "fees are paid for no more bookings of a type than were empty, and for all 
     }
   }
 
-  result = statement_of(list.map(row => row[..]), bill.map(row => row[..]), half)
+  result = statement_of(list, bill, half)
   paid = result.entries
     .filter(entry => entry.charge.kind == :unused and entry.orchestra != 0)
     .map(fee => fee_types[fee.charge.lines[0]])
@@ -144,7 +144,7 @@ type Guest = no_show | stays | upgrades | stays_on_privately | stranger_who_stay
 
 // The totals as they are, and with everything written off that may be.
 fn totals_of_rows(list: [Text], bill: [Text], more_terms: Str) -> (Text, Text) {
-  result = statement_of(list.map(row => row[..]), bill.map(row => row[..]), more_terms)
+  result = statement_of(list, bill, more_terms)
   (totals_of(result), totals_of(write_offs.apply(result, 10_000)))
 }
 
@@ -200,7 +200,7 @@ test "a fee's disputed part can be paid unless it's posted twice" (seed: u64) {
   }
 
   list = twin_and_suite[..2]
-  result = statement_of(list, rows.map(row => row[..]), with_free_nights(rng.below(2)))
+  result = statement_of(list, rows, with_free_nights(rng.below(2)))
   if result.disputed() == 0 { return }
   is_twice = standing.any(amount => amount >= 70 and standing.count(other => other == amount) > 1)
   expect write_offs.apply(result, 10_000).disputed() == if is_twice { result.disputed() } else { 0 }

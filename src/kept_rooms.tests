@@ -11,19 +11,15 @@ fn anns_twin(first: Int, last: Int) -> List<Text> {
   List.filled_by(last - first + 1, at => "3/{first + at},101,twin,Ann,room,140")
 }
 
-fn outcome_of(list: [Str], rooms: [Text], more: [Str]) -> Text {
-  outcome(list, rooms.map(row => row[..]) + copy more)
-}
-
 test "the roommate who stays pays for extras and private nights after the other has left" {
-  extras = ["3/2,101,,Ann,extra,8", "3/3,101,,Ann,extra,12", "3/5,101,,Ann,extra,5"]
-  expect outcome_of(ann_leaves, anns_twin(1, 4), extras) == "orchestra 420, Ann 8, Bo 157"
+  extras: List<Text> = ["3/2,101,,Ann,extra,8", "3/3,101,,Ann,extra,12", "3/5,101,,Ann,extra,5"]
+  expect outcome(ann_leaves, anns_twin(1, 4) + extras) == "orchestra 420, Ann 8, Bo 157"
 }
 
 test "and for those before the other arrives" {
   list = ["A,twin,Ann,3/3,3/4", "A,twin,Bo,3/2,3/4"]
-  extras = ["3/2,101,,Ann,extra,12", "3/3,101,,Ann,extra,8"]
-  expect outcome_of(list, anns_twin(1, 3), extras) == "orchestra 280, Bo 152, Ann 8"
+  extras: List<Text> = ["3/2,101,,Ann,extra,12", "3/3,101,,Ann,extra,8"]
+  expect outcome(list, anns_twin(1, 3) + extras) == "orchestra 280, Bo 152, Ann 8"
 }
 
 data Visit { player: Player, arrive: Int, depart: Int }
@@ -54,7 +50,7 @@ test "only those who have the room pay for it, whoever's name it's in" (seed: u6
 
   rng.shuffle(edit rows)
   list = visits.map(visit => "A,triple,{visit.player},3/{visit.arrive},3/{visit.depart}")
-  result = statement_of(list.map(row => row[..]), rows.map(row => row[..]))
+  result = statement_of(list, rows)
   expect (result.players(), result.disputed()) == (owed, 0)
 }
 
@@ -66,40 +62,40 @@ fn add_shares(edit owed: Map<Player, Money>, amount: Int, payers: [Player]) {
 
 test "an extra in both names is the roommate's, and one in the roommate's name stays so" {
   extra = "3/3,101,,{each("Ann & Bo", "Bo")},extra,12"
-  expect outcome_of(ann_leaves, anns_twin(1, 3), [extra]) == "orchestra 420, Bo 12"
+  expect outcome(ann_leaves, anns_twin(1, 3) + [extra]) == "orchestra 420, Bo 12"
 }
 
 test "a private night is the roommate's though the bill has a gap since the other left" {
-  expect outcome_of(ann_leaves, anns_twin(3, 4), []) == "orchestra 140, Bo 140"
+  expect outcome(ann_leaves, anns_twin(3, 4)) == "orchestra 140, Bo 140"
 }
 
 test "a private night is hers if it's in another room, or the roommate has one of his own" {
-  own: List<Str> = ["3/3,102,single,Ann,room,100", "3/3,{each("102", "")},,Ann,extra,7"]
-  expect outcome_of(ann_leaves, anns_twin(1, 3), own + ["3/3,101,,Ann,extra,12"])
+  own: List<Text> = ["3/3,102,single,Ann,room,100", "3/3,{each("102", "")},,Ann,extra,7"]
+  expect outcome(ann_leaves, anns_twin(1, 3) + own + ["3/3,101,,Ann,extra,12"])
     == "orchestra 420, Ann 107, Bo 12"
-  expect outcome_of(ann_leaves, anns_twin(1, 4), ["3/4,102,single,Bo,room,100"])
+  expect outcome(ann_leaves, anns_twin(1, 4) + ["3/4,102,single,Bo,room,100"])
     == "orchestra 420, Ann 140, Bo 100"
 }
 
 test "the morning after is the roommate's if the room leaves her name, and the next is hers" {
   next = "3/3,101,twin,{each("Bo", "")},room,140"
-  extras: List<Str> = ["3/3,101,,Ann,extra,12", "3/4,101,,Ann,extra,5"]
-  expect outcome_of(ann_leaves, anns_twin(1, 2), extras + [next]) == "orchestra 420, Bo 12, Ann 5"
+  extras: List<Text> = ["3/3,101,,Ann,extra,12", "3/4,101,,Ann,extra,5"]
+  expect outcome(ann_leaves, anns_twin(1, 2) + extras + [next]) == "orchestra 420, Bo 12, Ann 5"
 }
 
 test "on the day that she arrives, only the extras of a room that's given up are his" {
   list = ["A,twin,Ann,3/2,3/3", "A,twin,Bo,3/1,3/3"]
-  extras: List<Str> = ["3/2,101,,Ann,extra,12", "3/2,,,Ann,extra,5"]
-  expect outcome_of(list, anns_twin(1, 1), extras + ["3/2,101,twin,Bo,room,140"])
+  extras: List<Text> = ["3/2,101,,Ann,extra,12", "3/2,,,Ann,extra,5"]
+  expect outcome(list, anns_twin(1, 1) + extras + ["3/2,101,twin,Bo,room,140"])
     == "orchestra 280, Ann 17"
-  expect outcome_of(list, anns_twin(1, 1), extras + ["3/2,102,twin,Bo,room,140"])
+  expect outcome(list, anns_twin(1, 1) + extras + ["3/2,102,twin,Bo,room,140"])
     == "orchestra 280, Bo 12, Ann 5"
 }
 
 test "a player who has only moved to another booking hasn't left" {
   list = ann_leaves + ["B,twin,Ann,3/2,3/4", "B,twin,Cy,3/2,3/4"]
-  more = ["3/3,102,twin,Cy,room,140", "3/3,101,,Ann,extra,12"]
-  expect outcome_of(list, anns_twin(3, 3), more) == "orchestra 280, Ann 12"
+  more: List<Text> = ["3/3,102,twin,Cy,room,140", "3/3,101,,Ann,extra,12"]
+  expect outcome(list, anns_twin(3, 3) + more) == "orchestra 280, Ann 12"
 }
 
 test "someone who shares an extra with her pays no more or less for her absence" {

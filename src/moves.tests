@@ -500,7 +500,7 @@ test "a split doesn't change which room of a double charge is disputed" {
   own = [1, 2, 3].map(day => "3/{day},103,single,Cy,room,100")
   doubled = [2, 3].map(day => "3/{day},104,single,Cy,room,90")
   rows = each(own + doubled, doubled + own)
-  expect outcome(list, split + rows.map(row => row[..])) == "orchestra 440, disputed 180"
+  expect outcome(list, split + rows) == "orchestra 440, disputed 180"
 }
 
 test "a split that costs more than its booking may still take an empty one" {
@@ -698,7 +698,7 @@ test "a move that adds no cost is the orchestra's, whatever else happens that ni
   }
 
   model.rng.shuffle(edit model.bill)
-  result = statement_of(model.list.map(row => row[..]), model.bill.map(row => row[..]))
+  result = statement_of(model.list, model.bill)
   expect (result.orchestra(), result.players(), result.disputed())
     == (model.orchestra, model.owed, model.disputed)
 }
@@ -721,7 +721,7 @@ test "however the players regroup, no booking is paid for twice" (seed: u64) {
   }
 
   terms = "\"unused\": \{\"fee_percent\": 100, \"free_nights\": {model.rng.below(2)}}"
-  result = statement_of(model.list.map(row => row[..]), model.bill.map(row => row[..]), terms)
+  result = statement_of(model.list, model.bill, terms)
   expect result.orchestra() + result.players().values().sum() + result.disputed() == total
   expect 0 <= result.orchestra() <= booked
   for entry in result.entries {
@@ -813,7 +813,7 @@ fn TwoBills.amounts(
 ) -> (Money, Map<Player, Money>, Money) {
   rows.extend(@common)
   @rng.shuffle(edit rows)
-  result = statement_of(@list.map(row => row[..]), rows.map(row => row[..]), agreed)
+  result = statement_of(@list, rows, agreed)
   (result.orchestra(), result.players(), result.disputed())
 }
 

@@ -58,7 +58,7 @@ test "when the names can't decide, a room keeps the booking that it had" {
     "3/1,101,twin,Ann,room,140",
     "3/1,102,twin,Cy,room,140",
   ]
-  entries = statement_of(list.map(row => row[..]), rows.map(row => row[..])).entries
+  entries = statement_of(list, rows).entries
   expect entries.map(entry => "{entry.charge.room}{entry.booking?.room else ""}")
     == ["101A", "102B", "102B", "101A"]
 }
@@ -121,7 +121,7 @@ test "whatever is billed more than once, only the cheapest is paid, or the first
     rivals.sorted_by(other => other.price)[0] != postings[at]
   })
 
-  expect disputed_lines(list.map(row => row[..]), postings.map(posting => posting.row[..]))
+  expect disputed_lines(list, postings.map(posting => posting.row[..]))
     == too_many.map(at => at + 2)
 }
 
@@ -129,7 +129,7 @@ test "so it is with rooms or fees that name nobody" {
   start = each("single,,room", "single,,unused")
   prices = [each(40, 50), each(40, 50)]
   rows = [0, 1].map(at => "3/1,{101 + at},{start},{prices[at]}")
-  expect disputed_lines(["A,single,Ann,3/1,3/2"], rows.map(row => row[..]))
+  expect disputed_lines(["A,single,Ann,3/1,3/2"], rows)
     == [if prices[0] > prices[1] { 2 } else { 3 }]
 }
 
@@ -138,12 +138,12 @@ test "if an empty booking can take one of several second rooms, the dearest is s
   var left = [("Ann", 90), ("Ann", 100), ("Bo", 95), ("Bo", 98)].map(room => room)
   rooms = List.filled_by(4, _ => left.remove(each(0..left.size)))
   rows = rooms.map(((guest, price)) => "3/1,{price},single,{guest},room,{price}")
-  expect statement_of(list, rows.map(row => row[..])).disputed() == 100
+  expect statement_of(list, rows).disputed() == 100
 }
 
 test "two rooms that were both paid last night are still told apart by their prices" {
   list = ["A,single,Ann,3/1,3/3", "B,single,Bo,3/1,3/2"]
   prices = each([90, 100], [100, 90])
   rows = [1, 2].flat_map(day => prices.map(price => "3/{day},{price},single,Ann,room,{price}"))
-  expect statement_of(list, rows.map(row => row[..])).disputed() == 100
+  expect statement_of(list, rows).disputed() == 100
 }

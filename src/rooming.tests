@@ -60,13 +60,13 @@ test "the room nights are the bookings of every night" (stays: List<(Bool, Day, 
     rows.push("{room},twin,P{player},3/{arrive},3/{arrive + nights}")
   }
 
-  list = list_of(rows.map(row => row[..]))
+  list = list_of(rows)
   expect list.room_nights() == march(1).through(march(9)).sum(night => list.bookings_on(night).size)
 }
 
 fn spreadsheet_of(list: [Text], bill: [Text]) -> Text {
   terms = `"unused": {"fee_percent": 50, "free_nights": 1}, "free_rooms": {"one_per": 3}`
-  report.spreadsheet(statement_of(list.map(row => row[..]), bill.map(row => row[..]), terms))
+  report.spreadsheet(statement_of(list, bill, terms))
 }
 
 // One of a stay's rows has its place on the list, and the others come later, in any order.

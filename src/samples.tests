@@ -93,7 +93,7 @@ pub fn any_rows(size: u8, seed: u64) -> (List<Text>, List<Money>) {
 // Also returns the total of the lines that it drew.
 pub fn any_statement(size: u8, seed: u64, more_rows: [Str] = []) -> (Statement, Money) {
   (rows, amounts) = any_rows(size, seed)
-  (statement_of(crowd, rows.map(row => row[..]) + more_rows, terms_text), amounts.sum())
+  (statement_of(crowd, rows + more_rows, terms_text), amounts.sum())
 }
 
 // The fees of that statement that are posted twice, by their cells for the lines. None is credited.
@@ -120,7 +120,7 @@ pub fn any_decided_statement(size: u8, seed: u64) -> (Statement, Money) {
     for row in [due, "accept,,,,{kind},,{player},why"] {
       if rng.below(4) == 0 { continue }
       tried = rows + [row]
-      rulings = decisions_of(list_of(crowd), tried.map(one => one[..])).rulings
+      rulings = decisions_of(list_of(crowd), tried).rulings
       statement = transfers.apply(undecided, rulings) catch _ { continue }
       rows = tried
     }

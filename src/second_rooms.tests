@@ -77,8 +77,7 @@ test "the room that makes an even split counts, though the other would get a boo
 test "a split keeps the rooms that it had the night before" {
   list = twin.map(row => row.replace("3/2", "3/3"))
   rows = ["3/2,106,single,Di,room,90", "3/2,104,single,Di,room,100", "3/2,105,single,Ed,room,100"]
-  expect outcome(list.map(row => row[..]), two_singles + rows)
-    == "orchestra 280, Di 60, Ed 60, disputed 90"
+  expect outcome(list, two_singles + rows) == "orchestra 280, Di 60, Ed 60, disputed 90"
 }
 
 test "players who are all billed as listed haven't moved" {
@@ -254,9 +253,7 @@ fn Night.add_neighbor(edit self, neighbor: Neighbor) {
   }
 }
 
-fn Night.reconciled(self) -> Statement {
-  statement_of(@list.map(row => row[..]), @bill.map(row => row[..]), half)
-}
+fn Night.reconciled(self) -> Statement { statement_of(@list, @bill, half) }
 
 // The second room is one of the night's rooms again, on the last line and with another number.
 test "a second room is paid just if a booking of its type is empty, and changes nothing else" (
@@ -272,7 +269,7 @@ test "a second room is paid just if a booking of its type is empty, and changes 
   night.bill.push("3/1,99,{room.room_type},{room.guests.join("&")},room,{room.amount}")
   entries = night.reconciled().entries
 
-  bookings = samples.list_of(night.list.map(row => row[..])).bookings_on(samples.march(1))
+  bookings = samples.list_of(night.list).bookings_on(samples.march(1))
   is_one_empty = bookings.any(booking => {
     booking.room_type == room.room_type and without.all(one => {
       one.booking != booking and not (one.regrouping is some(move) and move.bookings.has(booking))

@@ -77,7 +77,7 @@ test "a split with an unpriced room, or two of the booked type, has a room too m
     == "orchestra 140, disputed 100"
   list = twin.map(row => row.replace("3/2", "3/3"))
   rows = [twin_and_single[0], "3/2,101,twin,Ann,room,140", "3/2,102,twin,Bo,room,140"]
-  result = statement_of(list.map(row => row[..]), rows)
+  result = statement_of(list, rows)
   expect result.entries.map(entry => entry.finding) == [:as_listed, :as_listed, :unbooked]
 }
 
@@ -254,7 +254,7 @@ test "dearer splits are divided as the ticket says, whatever else happens that n
   }
 
   model.rng.shuffle(edit model.list)
-  result = statement_of(model.list.map(row => row[..]), model.bill.map(row => row[..]), half)
+  result = statement_of(model.list, model.bill, half)
   expect (result.orchestra().units, result.disputed().units) == (model.orchestra, model.disputed)
   expect Map.of_pairs(result.players().map((player, owes) => (player, owes.units))) == model.owed
 }

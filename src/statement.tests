@@ -3,10 +3,6 @@ import random
 import ./money { Money }
 import ./samples { any_statement, outcome, statement_of }
 
-fn reconciled(list_rows: [Text], bill_rows: [Text], more_terms: Str) -> Statement {
-  statement_of(list_rows.map(row => row[..]), bill_rows.map(row => row[..]), more_terms)
-}
-
 table RoomType | beds: Int | rate: Money {
   single       | 1         | 100
   twin         | 2         | 140
@@ -71,7 +67,7 @@ test "a tour is divided as its stories say" (tour: List<(RoomType, Story)>, seed
   }
 
   rng.shuffle(edit bill)
-  result = reconciled(list, bill, `"unused": {"fee_percent": 50}`)
+  result = statement_of(list, bill, `"unused": {"fee_percent": 50}`)
   expect (result.orchestra(), result.players(), result.disputed()) == (orchestra, owed, disputed)
 }
 
@@ -116,6 +112,5 @@ test "how each line spells its names changes nothing that anyone owes" (seed: u6
   }
 
   half = `"unused": {"fee_percent": 50}`
-  expect outcome(list, varied.map(row => row[..]), half)
-    == outcome(list, plain.map(row => row[..]), half)
+  expect outcome(list, varied, half) == outcome(list, plain, half)
 }

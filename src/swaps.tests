@@ -84,8 +84,7 @@ test "however the players trade beds, the orchestra pays what it booked" (
   }
 
   rng.shuffle(edit bill)
-  expect outcome(list.map(row => row[..]), bill.map(row => row[..]))
-    == "orchestra {booked.sum(room => room.rate)}"
+  expect outcome(list, bill) == "orchestra {booked.sum(room => room.rate)}"
 }
 
 test "an overcharge in a traded room doesn't become the other player's upgrade" {
@@ -147,7 +146,7 @@ test "a swap that changes types but not the cost leaves just the overcharges in 
   }
 
   rng.shuffle(edit bill)
-  result = statement_of(list.map(row => row[..]), bill.map(row => row[..]))
+  result = statement_of(list, bill)
   expect result.players().is_empty()
   expect (result.orchestra().units, result.disputed().units)
     == (14_000 * rooms.size, 100 * overcharged)

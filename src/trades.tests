@@ -199,7 +199,7 @@ fn Night.amounts(self, take rows: List<Text>, seed: u64) -> (Money, Map<Player, 
   agreed = "{unused}, \"free_rooms\": \{\"one_per\": {1 + rng.below(12)}}"
   rows.extend(@others)
   rng.shuffle(edit rows)
-  result = statement_of(@list.map(row => row[..]), rows.map(row => row[..]), agreed)
+  result = statement_of(@list, rows, agreed)
   (result.orchestra(), result.players(), result.disputed())
 }
 
@@ -278,7 +278,7 @@ test "the orchestra pays just its own booking for an upgrade, whatever the other
 
   rng.shuffle(edit night.list)
   rng.shuffle(edit rows)
-  result = statement_of(night.list.map(row => row[..]), rows.map(row => row[..]))
+  result = statement_of(night.list, rows)
   for suite in result.entries.filter(entry => entry.charge.room_type == "suite") {
     expect (suite.orchestra, suite.disputed) == (100, 0)
   }

@@ -222,9 +222,7 @@ fn with_rows(statement: Statement, rows: [Drawn]) -> Statement? {
     "{row.decision},{row.from},{row.to},{row.room},{row.charge},{row.guest},{row.player},{row.note}"
   })
 
-  apply(statement, decisions_of(list_of(crowd), lines.map(line => line[..])).rulings) catch _ {
-    none
-  }
+  apply(statement, decisions_of(list_of(crowd), lines).rulings) catch _ { none }
 }
 
 // Rows are added one at a time, in any place, and those that are refused are taken out again.

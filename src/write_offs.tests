@@ -93,7 +93,7 @@ test "an extra is written off unless its room and name have a credit, on any dat
       )
   })
 
-  result = apply(statement_of(stays, rows.map(row => row[..])), 5)
+  result = apply(statement_of(stays, rows), 5)
   expect result.orchestra().units == 100 * small.sum(extra => extra.amount)
 }
 

@@ -1,7 +1,7 @@
 // Rooms with no name or type.
 import random
 import ./money { Money }
-import ./samples { outcome, statement_of }
+import ./samples { outcome, statement_of, with_allowances }
 
 const ann: List<Str> = ["A,single,Ann,3/1,3/4"]
 const first_night: List<Str> = ["3/1,101,single,Ann,room,100"]
@@ -110,7 +110,6 @@ test "a room that keeps its number is paid as if it still gave its type" (
     }
   }
 
-  unused = "\"unused\": \{\"fee_percent\": 50, \"free_nights\": {rng.below(2)}}"
-  agreed = "{unused}, \"free_rooms\": \{\"one_per\": {1 + rng.below(4)}}"
+  agreed = with_allowances(free_nights: rng.below(2), one_per: 1 + rng.below(4))
   expect totals(list, bare, agreed) == totals(list, typed, agreed)
 }

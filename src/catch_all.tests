@@ -1,6 +1,4 @@
-import ./samples { outcome, statement_of }
-
-const half = `"unused": {"fee_percent": 50}`
+import ./samples { half_fees, outcome, statement_of }
 
 const stays: List<Str> = [
   "A,single,Ann,3/2,3/3", "B,single,Bo,3/2,3/3", "C,twin,Cy,3/2,3/3", "C,twin,Di,3/2,3/3",
@@ -10,7 +8,7 @@ const stays: List<Str> = [
 // Takes each line's guest and amount. Returns each fee's guests, line numbers and amount.
 fn fees(lines: [(Str, Int)]) -> List<Text> {
   rows = lines.map(((guest, amount)) => "3/2,999,,{guest},unused,{amount}")
-  statement_of(stays, rows, half).entries.map(fee => {
+  statement_of(stays, rows, half_fees).entries.map(fee => {
     "{fee.charge.guests.join("&")} {fee.charge.lines} {fee.charge.amount.units / 100}"
   })
 }
@@ -42,10 +40,11 @@ test "one that only lowers a price lowers its player's fee or else the first, an
 
 test "fees keep their places among the night's other charges" {
   rows = ["3/2,999,,Ann,unused,50", "3/2,101,,Cy,room,140", "3/2,999,,Bo,unused,50"]
-  expect statement_of(stays, rows, half).entries.map(entry => entry.charge.lines[0]) == [2, 3, 4]
+  expect statement_of(stays, rows, half_fees).entries.map(entry => entry.charge.lines[0])
+    == [2, 3, 4]
 }
 
 test "no fee is paid under the number of a room that was slept in" {
   rows = ["3/2,101,,Cy,room,140", "3/2,101,,Ann,unused,50", "3/2,101,,Bo,unused,50"]
-  expect outcome(stays, rows, half) == "orchestra 140, disputed 100"
+  expect outcome(stays, rows, half_fees) == "orchestra 140, disputed 100"
 }

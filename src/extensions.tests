@@ -1,6 +1,6 @@
 import random
 import ./money { Money }
-import ./samples { outcome, statement_of }
+import ./samples { half_fees, outcome, statement_of, with_free_nights }
 
 const single: List<Str> = ["A,single,Ann,3/3,3/4"]
 const twin: List<Str> = ["A,twin,Ann,3/3,3/4", "A,twin,Bo,3/3,3/4"]
@@ -101,30 +101,29 @@ const bo_has_moved: List<Str> = [
 ]
 
 const with_cy: List<Str> = bo_stays_on + ["B,single,Cy,3/4,3/5"]
-const half = `"unused": {"fee_percent": 50}`
 
 test "the room is still taken to be kept if another booking has neither a room nor a paid fee" {
-  expect outcome(with_cy, bo_has_moved, half) == "orchestra 150, Ann 140"
-  expect outcome(with_cy, bo_has_moved[..2], half) == "orchestra 240"
-  unpaid = each("", `"unused": {"fee_percent": 50, "free_nights": 2}`)
+  expect outcome(with_cy, bo_has_moved, half_fees) == "orchestra 150, Ann 140"
+  expect outcome(with_cy, bo_has_moved[..2], half_fees) == "orchestra 240"
+  unpaid = each("", with_free_nights(2))
   expect outcome(with_cy, bo_has_moved, unpaid) == "orchestra 240, disputed 50"
 }
 
 test "a second room may be what another booking has" {
   list = with_cy + ["C,suite,Di,3/4,3/5", "D,suite,Ed,3/4,3/5"]
   suites: List<Str> = ["3/4,103,suite,Di,room,250", "3/4,104,suite,Di,room,250"]
-  expect outcome(list, bo_has_moved + suites, half) == "orchestra 650, Ann 140"
+  expect outcome(list, bo_has_moved + suites, half_fees) == "orchestra 650, Ann 140"
 }
 
 test "a fee in the private night's name or number isn't paid, and accounts for no booking" {
   fee = each("3/4,,single,Ann,unused,50", "3/4,101,single,Cy,unused,50")
-  expect outcome(with_cy, bo_has_moved[..2] + [fee], half) == "orchestra 240, disputed 50"
+  expect outcome(with_cy, bo_has_moved[..2] + [fee], half_fees) == "orchestra 240, disputed 50"
 }
 
 test "of two such nights, only the one that an empty booking needs is the orchestra's" {
   list = with_cy + ["C,twin,Di,3/3,3/4", "C,twin,Ed,3/3,3/5", "D,suite,Flo,3/4,3/5"]
   rows = bo_has_moved + ["3/4,103,twin,Di,room,140", "3/4,104,suite,Ed,room,250"]
-  expect outcome(list, rows, half) == "orchestra 540, Ann 140"
+  expect outcome(list, rows, half_fees) == "orchestra 540, Ann 140"
 }
 
 table Room | rate: Money {
@@ -176,7 +175,7 @@ test "private nights change nothing else, if every booking has a room or a paid 
     }
   }
 
-  without = statement_of(list, bill, half).entries
+  without = statement_of(list, bill, half_fees).entries
 
   // The bill can also be read so that a booking has neither, as when two sharers take a twin's.
   booked = samples.list_of(list).bookings_on(samples.march(2)).size
@@ -186,7 +185,7 @@ test "private nights change nothing else, if every booking has a room or a paid 
     return
   }
 
-  entries = statement_of(list, bill + private, half).entries
+  entries = statement_of(list, bill + private, half_fees).entries
   expect entries[..without.size] == without
   expect entries[without.size..].all(entry => entry.finding == :extension and entry.disputed == 0)
 }

@@ -1,67 +1,64 @@
 import random
 import ./money { Money }
-import ./samples { decisions_of, list_of, outcome, refusal_of, statement_of, totals_of }
+import ./samples {
+  decisions_of, half_fees, list_of, outcome, refusal_of, statement_of, totals_of, with_free_nights,
+}
 import ./transfers
 import ./write_offs
 
-const half = `"unused": {"fee_percent": 50}`
 const singles: List<Str> = ["A,single,Ann,3/1,3/2", "B,single,Bo,3/1,3/2"]
 const single_and_twin: List<Str> = ["A,single,Ann,3/1,3/2", "B,twin,Bo,3/1,3/2"]
 const ann_stays = "3/1,101,single,Ann,room,100"
 
 test "an empty booking costs the agreed fee and no more" {
-  expect outcome(singles, ["3/1,,single,Bo,unused,50"], half) == "orchestra 50"
-  expect outcome(singles, ["3/1,,single,Bo,unused,100"], half) == "orchestra 50, disputed 50"
+  expect outcome(singles, ["3/1,,single,Bo,unused,50"], half_fees) == "orchestra 50"
+  expect outcome(singles, ["3/1,,single,Bo,unused,100"], half_fees) == "orchestra 50, disputed 50"
   expect outcome(singles, ["3/1,,single,Bo,unused,50"]) == "disputed 50"
 }
 
 test "each empty booking has one fee at most" {
   fee = "3/1,,,Orchestra,unused,50"
-  expect outcome(singles, [fee, fee, fee], half) == "orchestra 100, disputed 50"
+  expect outcome(singles, [fee, fee, fee], half_fees) == "orchestra 100, disputed 50"
   named = "3/1,,single,Bo,unused,50"
-  expect outcome(singles, [named, named], half) == "orchestra 50, disputed 50"
+  expect outcome(singles, [named, named], half_fees) == "orchestra 50, disputed 50"
 }
 
 test "a fee for a room or a player that's billed as staying is disputed, though another is empty" {
   fee = each("3/1,101,single,,unused,50", "3/1,0101,single,Bo,unused,50", "3/1,,,Ann,unused,50")
-  expect outcome(singles, [fee, ann_stays], half) == "orchestra 100, disputed 50"
-  expect statement_of(singles, [fee, ann_stays], half).entries[0].finding == :slept_in
+  expect outcome(singles, [fee, ann_stays], half_fees) == "orchestra 100, disputed 50"
+  expect statement_of(singles, [fee, ann_stays], half_fees).entries[0].finding == :slept_in
 }
 
 test "a fee for the room that a player was upgraded from is disputed" {
   rows = ["3/1,305,suite,Ann,room,250", "3/1,101,single,Ann,unused,50"]
-  expect outcome(singles, rows, half) == "orchestra 100, Ann 150, disputed 50"
+  expect outcome(singles, rows, half_fees) == "orchestra 100, Ann 150, disputed 50"
 }
 
 test "a room isn't unused because one roommate is missing" {
   twin = ["A,twin,Ann,3/1,3/2", "A,twin,Bo,3/1,3/2"]
-  expect outcome(twin, ["3/1,101,twin,Ann,room,140", "3/1,,twin,Bo,unused,70"], half)
+  expect outcome(twin, ["3/1,101,twin,Ann,room,140", "3/1,,twin,Bo,unused,70"], half_fees)
     == "orchestra 140, disputed 70"
 }
 
 test "a player who moves in with another leaves a booking that is empty" {
   rows = ["3/1,102,twin,Ann,room,140", "3/1,101,single,Ann,unused,50"]
-  expect outcome(single_and_twin, rows, half) == "orchestra 190"
+  expect outcome(single_and_twin, rows, half_fees) == "orchestra 190"
 }
 
 test "an upgrade doesn't take a booking that the hotel says was empty" {
   fee = each("3/1,,twin,Bo,unused,70", "3/1,,,,unused,70")
-  expect outcome(single_and_twin, ["3/1,102,twin,Ann,room,140", fee], half)
+  expect outcome(single_and_twin, ["3/1,102,twin,Ann,room,140", fee], half_fees)
     == "orchestra 170, Ann 40"
 }
 
 test "a double charge doesn't take one either" {
   rows = [ann_stays, "3/1,102,single,Ann,room,100", "3/1,,single,,unused,50"]
-  expect outcome(singles, rows, half) == "orchestra 150, disputed 100"
+  expect outcome(singles, rows, half_fees) == "orchestra 150, disputed 100"
 }
 
 test "a room night that's reversed can be charged as unused" {
   rows = [ann_stays, "3/1,101,single,Ann,room,-100", "3/1,101,single,Ann,unused,50"]
-  expect outcome(singles, rows, half) == "orchestra 50"
-}
-
-fn with_free_nights(count: Int) -> Text {
-  "\"unused\": \{\"fee_percent\": 50, \"free_nights\": {count}}"
+  expect outcome(singles, rows, half_fees) == "orchestra 50"
 }
 
 test "the cheapest unused nights are the free ones" {
@@ -81,12 +78,12 @@ const twin_and_suite: List<Str> = ["A,twin,Ann,3/1,3/2", "A,twin,Bo,3/1,3/2", "B
 
 test "a fee for a roommate whom the bill doesn't name isn't paid for another type of booking" {
   rows = ["3/1,101,twin,Ann,room,140", "3/1,,{each("twin", "")},Bo,unused,70"]
-  expect outcome(twin_and_suite, rows, half) == "orchestra 140, disputed 70"
+  expect outcome(twin_and_suite, rows, half_fees) == "orchestra 140, disputed 70"
 }
 
 test "nor is a fee that's charged to each roommate" {
   rows = ["3/1,,twin,Ann,unused,70", "3/1,,twin,Bo,unused,70"]
-  expect outcome(twin_and_suite, rows, half) == "orchestra 70, disputed 70"
+  expect outcome(twin_and_suite, rows, half_fees) == "orchestra 70, disputed 70"
 }
 
 table Room | beds: Int | rate: Int {
@@ -121,7 +118,7 @@ test "fees are paid for no more bookings of a type than were empty, and for all 
     }
   }
 
-  result = statement_of(list, bill, half)
+  result = statement_of(list, bill, half_fees)
   paid = result.entries
     .filter(entry => entry.charge.kind == :unused and entry.orchestra != 0)
     .map(fee => fee_types[fee.charge.lines[0]])
@@ -136,7 +133,7 @@ test "a fee that doesn't say what it's for may be for any empty booking" {
     "3/1,101,twin,Ann,room,140",
     "3/1,,{each("no show", "")},{each("Orchestra", "")},unused,250",
   ]
-  expect outcome(twin_and_suite, rows, half) == "orchestra 265, disputed 125"
+  expect outcome(twin_and_suite, rows, half_fees) == "orchestra 265, disputed 125"
 }
 
 // Whom a booking's fees name on the 2nd. A player who has left has no booking that night.

@@ -1,6 +1,6 @@
 // These tests run the real main on a simulated machine.
 import server/scenarios { CommandResult, run_command, write_file }
-import ./samples { sheet }
+import ./samples { half_fees, sheet, terms_with }
 
 const example_list: [u8] = embed "../example/list.csv"
 const example_bill: [u8] = embed "../example/bill.csv"
@@ -120,7 +120,7 @@ fn run_with_files(
   scenarios.run(main, autostart: false, () => {
     write_file("list.csv", sheet("room,type,name,arrive,depart", stays))
     write_file("bill.csv", sheet("date,room,type,guest,charge,amount", lines))
-    write_file("terms.json", "\{{rates}{more_terms}}")
+    write_file("terms.json", terms_with(more_terms, rates))
     write_file("decisions.csv", sheet("decision,from,to,room,charge,guest,player,note", rows))
     result = run_command("list.csv bill.csv terms.json {flags}")
   })
@@ -128,16 +128,14 @@ fn run_with_files(
   result
 }
 
-const half_fees = `, "unused": {"fee_percent": 50}`
-
 fn run_with_decisions(
   stays: [Str],
   lines: [Str],
   rows: [Str],
   flags: Str = "",
-  more_terms: Str = "",
+  more_terms: Str = half_fees,
 ) -> CommandResult {
-  run_with_files(stays, lines, rows, "{flags} --decisions decisions.csv", half_fees + more_terms)
+  run_with_files(stays, lines, rows, "{flags} --decisions decisions.csv", more_terms)
 }
 
 fn printed(output: Str) -> CommandResult { CommandResult { stdout: output } }
@@ -331,7 +329,7 @@ test "with --csv, moved amounts follow their charge's other rows" with scenarios
     lines,
     rows,
     flags: "--csv",
-    more_terms: `, "free_rooms": {"one_per": 2}`,
+    more_terms: half_fees + `, "free_rooms": {"one_per": 2}`,
   )
     == printed("""
       date,room,guest,lines,finding,party,player,amount,note
@@ -496,7 +494,7 @@ test "nor is a credit, or free rooms that weren't given" with scenarios {
     "3/1,,,,free,-97.00",
     "3/1,410,,WEISS/UTE,extra,-2.00",
   ]
-  expect run_quartet(lines, "--write-off 5", `, "free_rooms": {"one_per": 2}`) == printed("""
+  expect run_quartet(lines, "--write-off 5", `"free_rooms": {"one_per": 2}`) == printed("""
     The orchestra owes  242.00
     Players owe           0.00
     To dispute            1.00

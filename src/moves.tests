@@ -3,7 +3,9 @@ import random
 import ./money { Money }
 import ./report
 import ./rooming { Player }
-import ./samples { bill_of, outcome, sheet, statement_of }
+import ./samples {
+  bill_of, half_fees, outcome, sheet, statement_of, with_allowances, with_free_nights,
+}
 import ./statement
 
 const ann_and_bo: List<Str> = ["A,twin,Ann Lee,3/1,3/2", "A,twin,Bo Kim,3/1,3/2"]
@@ -137,8 +139,7 @@ test "a split counts once on each night, at the price of all its rooms" {
 test "a split counts as one room towards free unused nights" {
   list = ann_and_bo + ["C,single,Cy Fox,3/2,3/4"]
   rows = even_split + ["3/2,,single,Cy Fox,unused,50", "3/3,,single,Cy Fox,unused,50"]
-  expect outcome(list, rows, `"unused": {"fee_percent": 50, "free_nights": 1}`)
-    == "orchestra 190, disputed 50"
+  expect outcome(list, rows, with_free_nights(1)) == "orchestra 190, disputed 50"
 }
 
 const singles: List<Str> = ["A,single,Ann Lee,3/1,3/2", "B,single,Bo Kim,3/1,3/2"]
@@ -194,12 +195,10 @@ test "a room that doesn't name all who share it, or names a stranger, stays an u
 
 fn upgraded(orchestra: Int) -> Text { "orchestra {orchestra}, Ann Lee 20, Bo Kim 20" }
 
-const half = `"unused": {"fee_percent": 50}`
-const one_free = `"unused": {"fee_percent": 50, "free_nights": 1}`
 const bos_fee = "3/1,,single,Bo Kim,unused,50"
 
 test "a shared room stays an upgrade if a fee is accepted for one of its bookings" {
-  expect report.text(statement_of(singles, [shared_twin, bos_fee], half)) == """
+  expect report.text(statement_of(singles, [shared_twin, bos_fee], half_fees)) == """
     The orchestra owes  150.00
     Players owe          40.00
     To dispute            0.00
@@ -214,28 +213,33 @@ test "a shared room stays an upgrade if a fee is accepted for one of its booking
 
     """
   list = singles + ["C,suite,Cy Fox,3/1,3/2"]
-  expect outcome(list, [shared_twin, "3/1,,single,,unused,50"], half) == upgraded(150)
+  expect outcome(list, [shared_twin, "3/1,,single,,unused,50"], half_fees) == upgraded(150)
 }
 
 test "a fee that's disputed, or that another empty booking explains, makes no difference" {
   expect outcome(singles, [shared_twin, bos_fee]) == "orchestra 140, disputed 50"
-  expect outcome(singles, [shared_twin, "3/1,101,single,,unused,50"], half)
+  expect outcome(singles, [shared_twin, "3/1,101,single,,unused,50"], half_fees)
     == "orchestra 140, disputed 50"
   cy: List<Str> = ["C,single,Cy Fox,3/1,3/2"]
-  expect outcome(each(singles + cy, cy + singles), [shared_twin, "3/1,,single,,unused,50"], half)
-    == "orchestra 190"
+  expect outcome(
+    each(singles + cy, cy + singles),
+    [shared_twin, "3/1,,single,,unused,50"],
+    half_fees,
+  ) == "orchestra 190"
 }
 
 test "nor does a fee that falls on a free unused night" {
-  expect outcome(singles, [shared_twin, bos_fee], one_free) == "orchestra 140, disputed 50"
+  expect outcome(singles, [shared_twin, bos_fee], with_free_nights(1))
+    == "orchestra 140, disputed 50"
 
   // The empty booking still uses up the free night, so the next fee is due.
   rows = [shared_twin, bos_fee, "3/2,,suite,Cy Fox,unused,125"]
-  expect outcome(singles + ["C,suite,Cy Fox,3/2,3/3"], rows, one_free)
+  expect outcome(singles + ["C,suite,Cy Fox,3/2,3/3"], rows, with_free_nights(1))
     == "orchestra 265, disputed 50"
 
   // An empty booking that wasn't charged for takes the free night, so this fee is accepted.
-  expect outcome(singles + ["C,suite,Cy Fox,3/2,3/3"], rows[..2], one_free) == upgraded(150)
+  expect outcome(singles + ["C,suite,Cy Fox,3/2,3/3"], rows[..2], with_free_nights(1))
+    == upgraded(150)
 }
 
 test "a shared room stays an upgrade if another room needs one of its bookings" {
@@ -245,7 +249,7 @@ test "a shared room stays an upgrade if another room needs one of its bookings" 
 test "a fee holds back only its own move, even if a split had taken its booking" {
   list = singles + ["C,triple,Cy,3/1,3/2", "C,triple,Di,3/1,3/2", "C,triple,Ed,3/1,3/2"]
   rows = [shared_twin, bos_fee, "3/1,102,,Cy,room,60", "3/1,103,,Di,room,60", "3/1,104,,Ed,room,60"]
-  expect outcome(list, rows, half) == upgraded(330)
+  expect outcome(list, rows, half_fees) == upgraded(330)
 }
 
 test "a shared room is followed though a split seemed to balance its price" {
@@ -281,9 +285,8 @@ test "a shared room is one room slept in, and leaves its other booking empty" {
   expect outcome(list, rows, `"free_rooms": {"one_per": 1}`) == "orchestra 250, disputed 140"
   expect outcome(list, rows, `"free_rooms": {"one_per": 2}`) == "orchestra 390"
   fee = [shared_twin, "3/1,,suite,Cy Fox,unused,125"]
-  expect outcome(list, fee, `"unused": {"fee_percent": 50, "free_nights": 1}`) == "orchestra 265"
-  expect outcome(list, fee, `"unused": {"fee_percent": 50, "free_nights": 2}`)
-    == "orchestra 140, disputed 125"
+  expect outcome(list, fee, with_free_nights(1)) == "orchestra 265"
+  expect outcome(list, fee, with_free_nights(2)) == "orchestra 140, disputed 125"
 }
 
 const triples: List<Str> = [
@@ -378,7 +381,7 @@ test "an ordinary trade is reported as one, and a free room in it pays for nothi
 const cys_fee = "3/1,,single,Cy Fox,unused,50"
 
 test "a split leaves a no-show's booking to its fee" {
-  expect report.text(statement_of(with_cy, even_split + [cys_fee], half)) == """
+  expect report.text(statement_of(with_cy, even_split + [cys_fee], half_fees)) == """
     The orchestra owes  190.00
     Players owe           0.00
     To dispute            0.00
@@ -405,7 +408,7 @@ test "a split doesn't charge a player who has left for the room that's kept in t
     "3/2,101,single,Ann Lee,room,70",
     "3/2,102,single,Bo Kim,room,70",
   ]
-  expect report.text(statement_of(list, rows, half)) == """
+  expect report.text(statement_of(list, rows, half_fees)) == """
     The orchestra owes  420.00
     Players owe           0.00
     To dispute            0.00
@@ -427,7 +430,7 @@ test "two triples in three twins leave a no-show's booking to its fee" {
     three_twins[2],
     "3/1,,twin,Gus Ito,unused,70",
   ]
-  expect report.text(statement_of(list, rows, half)) == """
+  expect report.text(statement_of(list, rows, half_fees)) == """
     The orchestra owes  430.00
     Players owe           0.00
     To dispute            0.00
@@ -448,7 +451,7 @@ test "a cheaper split leaves a booking empty, and that uses up a free unused nig
     "3/1,102,single,Bo Kim,room,60",
     "3/1,,single,Di Orr,unused,50",
   ]
-  expect report.text(statement_of(with_cy_and_di, rows, one_free)) == """
+  expect report.text(statement_of(with_cy_and_di, rows, with_free_nights(1))) == """
     The orchestra owes  170.00
     Players owe           0.00
     To dispute            0.00
@@ -463,7 +466,7 @@ test "a cheaper split leaves a booking empty, and that uses up a free unused nig
 }
 
 test "a fee that's disputed or waived doesn't keep a split in other players' bookings" {
-  result = statement_of(with_cy_and_di, even_split + [anns_fee], each("", one_free))
+  result = statement_of(with_cy_and_di, even_split + [anns_fee], each("", with_free_nights(1)))
   expect result.entries.map(entry => entry.finding) == [:balanced, :balanced, :slept_in]
 }
 
@@ -481,7 +484,7 @@ test "a trade with a shared room doesn't keep a split in a no-show's booking" {
     "3/1,104,triple,Ann & Bo,room,180",
     cys_fee,
   ]
-  expect outcome(list, rows, half) == "orchestra 410"
+  expect outcome(list, rows, half_fees) == "orchestra 410"
 }
 
 test "a trade holds back only its own split" {
@@ -490,7 +493,7 @@ test "a trade holds back only its own split" {
     "3/1,103,twin,Cy,room,140", "3/1,104,triple,Ed,room,90", "3/1,105,suite,Flo,room,90",
     "3/1,,suite,Gus,unused,125",
   ]
-  expect statement_of(list, rows, half).entries.map(entry => entry.finding)
+  expect statement_of(list, rows, half_fees).entries.map(entry => entry.finding)
     == [:swap, :swap, :swap, :balanced, :balanced, :unused]
 }
 
@@ -505,7 +508,7 @@ test "a split doesn't change which room of a double charge is disputed" {
 
 test "a split that costs more than its booking may still take an empty one" {
   rows = ["3/1,101,twin,Ann Lee,room,140", "3/1,102,single,Bo Kim,room,100", cys_fee]
-  expect report.text(statement_of(with_cy, rows, half)) == """
+  expect report.text(statement_of(with_cy, rows, half_fees)) == """
     The orchestra owes  240.00
     Players owe           0.00
     To dispute           50.00
@@ -524,17 +527,18 @@ test "a split that costs more than its booking may still take an empty one" {
 
 test "so may a split with a room at 0, since that may be a free room" {
   rows = ["3/1,101,twin,Ann Lee,room,140", "3/1,102,single,Bo Kim,room,0"]
-  expect report.text(statement_of(with_cy, rows, half + `, "free_rooms": {"one_per": 1}`)) == """
-    The orchestra owes  140.00
-    Players owe           0.00
-    To dispute            0.00
-    The bill's total    140.00
+  expect report.text(statement_of(with_cy, rows, half_fees + `, "free_rooms": {"one_per": 1}`))
+    == """
+      The orchestra owes  140.00
+      Players owe           0.00
+      To dispute            0.00
+      The bill's total    140.00
 
-    Room swaps
-    Date        Room  Guest   Lines  Change
-    2027-03-01  102   Bo Kim  3      single in place of booking C (single, Cy Fox)
+      Room swaps
+      Date        Room  Guest   Lines  Change
+      2027-03-01  102   Bo Kim  3      single in place of booking C (single, Cy Fox)
 
-    """
+      """
 }
 
 test "so may a split whose booking another room has traded into" {
@@ -567,7 +571,7 @@ const with_cy_and_di: List<Str> = with_cy + ["D,single,Di Orr,3/1,3/2"]
 const anns_fee = "3/1,,twin,Ann Lee,unused,70"
 
 test "so may a split whose booking has an accepted fee" {
-  result = statement_of(with_cy_and_di, even_split + [anns_fee], half)
+  result = statement_of(with_cy_and_di, even_split + [anns_fee], half_fees)
   expect result.entries.map(entry => entry.finding) == [:swap, :swap, :unused]
   expect result.orchestra() == 210
 }
@@ -829,7 +833,6 @@ test "spreading out at the booked cost leaves every amount as if the players had
   for _ in 0..stay.rng.below(3) { stay.add_double_charge() }
   for spread in more.first_items(3) { stay.add_spread(spread) }
   stay.rng.shuffle(edit stay.list)
-  unused = "\"unused\": \{\"fee_percent\": 50, \"free_nights\": {stay.rng.below(4)}}"
-  agreed = "{unused}, \"free_rooms\": \{\"one_per\": {1 + stay.rng.below(8)}}"
+  agreed = with_allowances(free_nights: stay.rng.below(4), one_per: 1 + stay.rng.below(8))
   expect stay.amounts(stay.spread, agreed) == stay.amounts(stay.as_listed, agreed)
 }

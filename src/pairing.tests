@@ -1,5 +1,5 @@
 import random
-import ./samples { bill_of, list_of, march, plain_terms, statement_of }
+import ./samples { bill_of, half_fees, list_of, march, plain_terms, statement_of }
 
 const stays: List<Str> = [
   "A,twin,Ann,3/1,3/2",
@@ -73,7 +73,7 @@ test "a player who's present gets a booking that the assignment left empty, or g
 
 // The line numbers of the charges that are disputed.
 fn disputed_lines(list_rows: [Str], bill_rows: [Str]) -> List<Int> {
-  entries = statement_of(list_rows, bill_rows, `"unused": {"fee_percent": 50}`).entries
+  entries = statement_of(list_rows, bill_rows, half_fees).entries
   entries.filter(entry => entry.disputed != 0).map(entry => entry.charge.lines[0])
 }
 

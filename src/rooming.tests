@@ -1,7 +1,7 @@
 import random
 import ./input { Invalid }
 import ./report
-import ./samples { any_rows, list_of, march, plain_terms, statement_of }
+import ./samples { any_rows, list_of, march, plain_terms, statement_of, with_allowances }
 
 fn rooms_on(list: RoomingList, day: Int) -> List<Text> {
   list.bookings_on(march(day)).map(booking => "{booking.room} {booking.players.join("+")}")
@@ -65,8 +65,7 @@ test "the room nights are the bookings of every night" (stays: List<(Bool, Day, 
 }
 
 fn spreadsheet_of(list: [Text], bill: [Text]) -> Text {
-  terms = `"unused": {"fee_percent": 50, "free_nights": 1}, "free_rooms": {"one_per": 3}`
-  report.spreadsheet(statement_of(list, bill, terms))
+  report.spreadsheet(statement_of(list, bill, with_allowances(free_nights: 1, one_per: 3)))
 }
 
 // One of a stay's rows has its place on the list, and the others come later, in any order.

@@ -1,4 +1,5 @@
 // Inputs that the tests of several modules share.
+import csv
 import random
 import time { Date }
 import ./bill { Line }
@@ -6,6 +7,7 @@ import ./decisions { Decisions }
 import ./input { Invalid }
 import ./money { Money }
 import ./names { Roster }
+import ./report
 import ./rooming { RoomingList }
 import ./statement { Statement }
 import ./terms { Terms }
@@ -13,7 +15,23 @@ import ./transfers
 
 pub const rates = `"rates": {"single": 100, "twin": 140, "triple": 180, "suite": 250}`
 
-pub fn plain_terms() -> Terms { terms.parse("\{{rates}}") }
+// `more_terms` is JSON members to go beside the rates.
+pub fn terms_with(more_terms: Str, priced: Str = rates) -> Text {
+  if more_terms.is_empty() { "\{{priced}}" } else { "\{{priced}, {more_terms}}" }
+}
+
+pub fn plain_terms() -> Terms { terms.parse(terms_with("")) }
+
+// These three are terms to go beside the rates. An unused booking costs half its rate.
+pub const half_fees = `"unused": {"fee_percent": 50}`
+
+pub fn with_free_nights(count: Int) -> Text {
+  "\"unused\": \{\"fee_percent\": 50, \"free_nights\": {count}}"
+}
+
+pub fn with_allowances(free_nights: Int, one_per: Int) -> Text {
+  "{with_free_nights(free_nights)}, \"free_rooms\": \{\"one_per\": {one_per}}"
+}
 
 // A day in March 2027.
 pub fn march(day: Int) -> Date { Date.of(2027, 3, day) else panic("March has no such day") }
@@ -39,11 +57,9 @@ pub fn refusal_of<T: Owned>(work: fn() -> T fails Invalid) -> Text {
   ""
 }
 
-// `more_terms` is JSON members to go beside the rates.
 pub fn statement_of(list_rows: [Str], bill_rows: [Str], more_terms: Str = "") -> Statement {
-  members = if more_terms.is_empty() { Text(rates) } else { "{rates}, {more_terms}" }
   list = list_of(list_rows)
-  statement.reconcile(terms.parse("\{{members}}"), list, bill_of(list, bill_rows))
+  statement.reconcile(terms.parse(terms_with(more_terms)), list, bill_of(list, bill_rows))
 }
 
 // Who owes what, as in "orchestra 100, Ann 40, disputed 5". Those who owe nothing are left out.
@@ -59,6 +75,11 @@ pub fn totals_of(result: Statement) -> Text {
   owed.map((who, amount) => "{who} {amount.text().without_trailing_zeros()}").join(", ")
 }
 
+// The cells that --csv prints.
+pub fn sheet_of(statement: Statement) -> List<List<Text>> {
+  csv.rows(report.spreadsheet(statement), ',')
+}
+
 pub fn sheet(headings: Str, rows: [Str]) -> Text {
   "{headings}\n{rows.join("\n")}\n".replace("3/", "2027-03-0")
 }
@@ -69,8 +90,6 @@ pub const crowd: List<Str> = [
   "B,single,Cy,3/1,3/3",
   "C,suite,Di,3/2,3/3",
 ]
-
-const terms_text = `"unused": {"fee_percent": 50, "free_nights": 1}, "free_rooms": {"one_per": 3}`
 
 // The rows of any bill at all and their amounts, from a few values so that they often collide.
 pub fn any_rows(size: u8, seed: u64) -> (List<Text>, List<Money>) {
@@ -93,7 +112,8 @@ pub fn any_rows(size: u8, seed: u64) -> (List<Text>, List<Money>) {
 // Also returns the total of the lines that it drew.
 pub fn any_statement(size: u8, seed: u64, more_rows: [Str] = []) -> (Statement, Money) {
   (rows, amounts) = any_rows(size, seed)
-  (statement_of(crowd, rows + more_rows, terms_text), amounts.sum())
+  agreed = with_allowances(free_nights: 1, one_per: 3)
+  (statement_of(crowd, rows + more_rows, agreed), amounts.sum())
 }
 
 // The fees of that statement that are posted twice, by their cells for the lines. None is credited.

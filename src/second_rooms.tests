@@ -3,7 +3,7 @@ import random
 import ./money { Money }
 import ./report
 import ./rooming { Player }
-import ./samples { outcome, statement_of }
+import ./samples { half_fees, outcome, statement_of }
 import ./statement { Statement }
 
 const singles: List<Str> = ["A,single,Ann,3/1,3/2", "B,single,Bo,3/1,3/2", "C,single,Cy,3/1,3/2"]
@@ -99,17 +99,15 @@ test "a second room doesn't undo the trade that holds back a split" {
   expect outcome(singles[..1] + twin, two_singles + rows) == "orchestra 240, disputed 240"
 }
 
-const half = `"unused": {"fee_percent": 50}`
-
 test "of two upgraded rooms one is paid, and a fee in that name isn't" {
   rows = ["3/1,305,suite,Ann,room,250", "3/1,306,suite,Ann,room,250", "3/1,,single,Ann,unused,50"]
-  expect outcome(singles[..1], rows, half) == "orchestra 100, Ann 150, disputed 300"
+  expect outcome(singles[..1], rows, half_fees) == "orchestra 100, Ann 150, disputed 300"
 }
 
 test "a booking that has a fee isn't empty for a second room, unless the fee has its number" {
-  expect outcome(singles[..2], anns_two + ["3/1,,,Bo,unused,60"], half)
+  expect outcome(singles[..2], anns_two + ["3/1,,,Bo,unused,60"], half_fees)
     == "orchestra 150, disputed 110"
-  expect outcome(singles[..2], anns_two + ["3/1,102,single,Bo,unused,50"], half)
+  expect outcome(singles[..2], anns_two + ["3/1,102,single,Bo,unused,50"], half_fees)
     == "orchestra 200, disputed 50"
 }
 
@@ -253,7 +251,7 @@ fn Night.add_neighbor(edit self, neighbor: Neighbor) {
   }
 }
 
-fn Night.reconciled(self) -> Statement { statement_of(@list, @bill, half) }
+fn Night.reconciled(self) -> Statement { statement_of(@list, @bill, half_fees) }
 
 // The second room is one of the night's rooms again, on the last line and with another number.
 test "a second room is paid just if a booking of its type is empty, and changes nothing else" (

@@ -3,7 +3,7 @@ import random
 import ./money { Money }
 import ./report
 import ./rooming { Player }
-import ./samples { outcome, statement_of }
+import ./samples { half_fees, outcome, statement_of, with_free_nights }
 
 const twin: List<Str> = ["A,twin,Ann,3/1,3/2", "A,twin,Bo,3/1,3/2"]
 const triple: List<Str> = ["A,triple,Ann,3/1,3/2", "A,triple,Bo,3/1,3/2", "A,triple,Cy,3/1,3/2"]
@@ -131,28 +131,27 @@ test "for free rooms, the split is one night at what the orchestra pays" {
   expect outcome(list, rows, `"free_rooms": {"one_per": 2}`) == "orchestra 390, Ann 30, Bo 30"
 }
 
-const half = `"unused": {"fee_percent": 50}`
 const cys_fee = "3/1,,single,Cy,unused,50"
 
 test "two singles leave a no-show's booking to its fee" {
-  terms = half + `, "free_rooms": {"one_per": 1}`
+  terms = half_fees + `, "free_rooms": {"one_per": 1}`
   expect outcome(with_cy, two_singles + [cys_fee], terms) == "orchestra 190, Ann 30, Bo 30"
 }
 
 test "they do so even if the fee isn't due" {
-  terms = each("", `"unused": {"fee_percent": 50, "free_nights": 1}`)
+  terms = each("", with_free_nights(1))
   expect outcome(with_cy, two_singles + [cys_fee], terms)
     == "orchestra 140, Ann 30, Bo 30, disputed 50"
 }
 
 test "a fee makes no difference if it keeps its booking, or a room has the booked type" {
   list = with_cy + ["D,single,Di,3/1,3/2"]
-  expect outcome(list, two_singles + [cys_fee], half) == "orchestra 250"
-  expect outcome(with_cy, twin_and_single + [cys_fee], half) == "orchestra 240, disputed 50"
+  expect outcome(list, two_singles + [cys_fee], half_fees) == "orchestra 250"
+  expect outcome(with_cy, twin_and_single + [cys_fee], half_fees) == "orchestra 240, disputed 50"
 }
 
 test "a fee for the split's own booking doesn't make players pay" {
-  expect outcome(with_cy, two_singles + ["3/1,,twin,Ann,unused,70"], half)
+  expect outcome(with_cy, two_singles + ["3/1,,twin,Ann,unused,70"], half_fees)
     == "orchestra 200, disputed 70"
 }
 
@@ -161,7 +160,7 @@ test "a shared room that has traded into the booking doesn't cost a room or a fe
   rows = two_singles + ["3/1,103,single,Cy,room,100", "3/1,104,triple,Di & Ed,room,180"]
   expect outcome(list, rows) == "orchestra 360, Ann 40, Bo 40, Cy 40"
   with_flo = list + ["F,twin,Flo,3/1,3/2"]
-  expect outcome(with_flo, rows + ["3/1,,twin,Flo,unused,70"], half)
+  expect outcome(with_flo, rows + ["3/1,,twin,Flo,unused,70"], half_fees)
     == "orchestra 430, Ann 40, Bo 40, Cy 40"
   expect outcome(with_flo, rows) == "orchestra 480"
 }
@@ -169,7 +168,8 @@ test "a shared room that has traded into the booking doesn't cost a room or a fe
 test "but if the bill has just the rooms that were booked, players pay nothing, whatever the fee" {
   list = triple + ["D,single,Di,3/1,3/2", "E,single,Ed,3/1,3/2", "F,single,Flo,3/1,3/2"]
   rows = two_singles + ["3/1,103,single,Cy,room,100", "3/1,104,triple,Di & Ed,room,180"]
-  expect outcome(list, rows + ["3/1,,single,Flo,unused,50"], half) == "orchestra 480, disputed 50"
+  expect outcome(list, rows + ["3/1,,single,Flo,unused,50"], half_fees)
+    == "orchestra 480, disputed 50"
 }
 
 table Room | beds: Int | cents: Int {
@@ -254,7 +254,7 @@ test "dearer splits are divided as the ticket says, whatever else happens that n
   }
 
   model.rng.shuffle(edit model.list)
-  result = statement_of(model.list, model.bill, half)
+  result = statement_of(model.list, model.bill, half_fees)
   expect (result.orchestra().units, result.disputed().units) == (model.orchestra, model.disputed)
   expect Map.of_pairs(result.players().map((player, owes) => (player, owes.units))) == model.owed
 }

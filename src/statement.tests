@@ -1,7 +1,7 @@
 // Whole tours, checked against what really happened and against the rules in NOTES.md.
 import random
 import ./money { Money }
-import ./samples { any_statement, outcome, statement_of }
+import ./samples { any_statement, half_fees, outcome, statement_of }
 
 table RoomType | beds: Int | rate: Money {
   single       | 1         | 100
@@ -67,7 +67,7 @@ test "a tour is divided as its stories say" (tour: List<(RoomType, Story)>, seed
   }
 
   rng.shuffle(edit bill)
-  result = statement_of(list, bill, `"unused": {"fee_percent": 50}`)
+  result = statement_of(list, bill, half_fees)
   expect (result.orchestra(), result.players(), result.disputed()) == (orchestra, owed, disputed)
 }
 
@@ -111,6 +111,5 @@ test "how each line spells its names changes nothing that anyone owes" (seed: u6
     }
   }
 
-  half = `"unused": {"fee_percent": 50}`
-  expect outcome(list, varied, half) == outcome(list, plain, half)
+  expect outcome(list, varied, half_fees) == outcome(list, plain, half_fees)
 }

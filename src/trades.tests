@@ -1,7 +1,9 @@
 import random
 import ./money { Money }
 import ./rooming { Player }
-import ./samples { bill_of, list_of, march, outcome, plain_terms, statement_of }
+import ./samples {
+  bill_of, half_fees, list_of, march, outcome, plain_terms, statement_of, with_allowances,
+}
 
 const ann_and_bo: List<Str> = ["A,twin,Ann,3/1,3/2", "A,twin,Bo,3/1,3/2"]
 const cy_and_di: List<Str> = ["C,single,Cy,3/1,3/2", "D,single,Di,3/1,3/2"]
@@ -11,7 +13,6 @@ const six: List<Str> = ann_and_bo + cy_and_di + ed_and_flo
 const two_singles: List<Str> = ["3/1,101,single,Ann,room,100", "3/1,102,single,Bo,room,100"]
 const traded: List<Str> = two_singles + ["3/1,103,twin,Cy & Di,room,140"]
 const ed_and_flos_twin = "3/1,104,twin,Ed & Flo,room,140"
-const half = `"unused": {"fee_percent": 50}`
 
 // The test runs once for each order.
 fn in_each_order(rows: [Str]) -> List<Str> {
@@ -38,12 +39,12 @@ test "a player who's alone in a twin can't take the one that was traded" {
 
 test "a trade doesn't take the booking of a player who has a fee" {
   rows = traded + [ed_and_flos_twin, "3/1,,single,Flo,unused,50"]
-  expect outcome(six, in_each_order(rows), half) == "orchestra 490, Ed 20, Flo 20"
+  expect outcome(six, in_each_order(rows), half_fees) == "orchestra 490, Ed 20, Flo 20"
 }
 
 test "a traded booking isn't empty, whatever fee names its player" {
   rows = traded + ["3/1,104,suite,Ed & Flo,room,250", "3/1,,single,Di,unused,50"]
-  expect outcome(six, in_each_order(rows), half) == "orchestra 540, Ed 25, Flo 25, disputed 50"
+  expect outcome(six, in_each_order(rows), half_fees) == "orchestra 540, Ed 25, Flo 25, disputed 50"
 }
 
 test "a shared room doesn't take the place of a trade that names only one occupant" {
@@ -70,7 +71,7 @@ test "a shared room, which can stand by itself, leaves the twin to a trade that 
 
 test "a fee is believed if a player whom the bill doesn't name leaves the trade in doubt" {
   rows = traded + ["3/1,,single,Di,unused,50"]
-  expect outcome(six[..5], in_each_order(rows), half) == "orchestra 390"
+  expect outcome(six[..5], in_each_order(rows), half_fees) == "orchestra 390"
 }
 
 // The numbers of the rooms that are found to be traded.
@@ -195,8 +196,7 @@ fn Night.add_neighbor(edit self, room: Room, neighbor: Neighbor) {
 
 fn Night.amounts(self, take rows: List<Text>, seed: u64) -> (Money, Map<Player, Money>, Money) {
   var rng = random.new(seed)
-  unused = "\"unused\": \{\"fee_percent\": 50, \"free_nights\": {rng.below(3)}}"
-  agreed = "{unused}, \"free_rooms\": \{\"one_per\": {1 + rng.below(12)}}"
+  agreed = with_allowances(free_nights: rng.below(3), one_per: 1 + rng.below(12))
   rows.extend(@others)
   rng.shuffle(edit rows)
   result = statement_of(@list, rows, agreed)

@@ -1,18 +1,16 @@
-import csv
 import random
 import ./bill { Charge }
 import ./money { Money }
-import ./report
 import ./samples {
-  any_statement, crowd, decisions_of, fees_posted_twice, list_of, statement_of, totals_of,
+  any_statement, crowd, decisions_of, fees_posted_twice, half_fees, list_of, sheet_of, statement_of,
+  totals_of, with_free_nights,
 }
 
 const stays: List<Str> = ["A,twin,Ann,3/1,3/3", "A,twin,Bo,3/1,3/3", "B,single,Cy,3/1,3/3"]
-const half = `"unused": {"fee_percent": 50}`
 const nothing_found = "no charge that this row covers has an amount to decide"
 
 // Who owes what after the decisions, or else why they're refused.
-fn decided(lines: [Str], rows: [Str], more_terms: Str = half, list: [Str] = stays) -> Text {
+fn decided(lines: [Str], rows: [Str], more_terms: Str = half_fees, list: [Str] = stays) -> Text {
   statement = statement_of(list, lines, more_terms)
   rulings = decisions_of(list_of(list), rows).rulings
   totals_of(apply(statement, rulings)) catch e { e.message }
@@ -61,8 +59,7 @@ test "a decision changes no free room or free unused night" {
   expect decided(rooms, ["pay,,,,room,,,why"], `"free_rooms": {"one_per": 1}`)
     == "orchestra 290, disputed 100"
   fees = ["3/1,,twin,Ann,unused,70", "3/1,,single,Cy,unused,50"]
-  three_free = `"unused": {"fee_percent": 50, "free_nights": 3}`
-  expect decided(fees, ["pay,,,,unused,,Ann,why"], three_free) == "Ann 70, disputed 50"
+  expect decided(fees, ["pay,,,,unused,,Ann,why"], with_free_nights(3)) == "Ann 70, disputed 50"
 }
 
 test "an amount that one row has moved isn't moved again by another" {
@@ -93,8 +90,7 @@ test "a false fee of 0 doesn't stop the others from being accepted" {
 
 test "a fee on a free unused night can be accepted, and no other becomes free" {
   fees = ["3/1,,twin,Ann,unused,70", "3/1,,single,Cy,unused,50"]
-  three_free = `"unused": {"fee_percent": 50, "free_nights": 3}`
-  expect decided(fees, ["accept,,,,unused,,,why"], three_free) == "orchestra 120"
+  expect decided(fees, ["accept,,,,unused,,,why"], with_free_nights(3)) == "orchestra 120"
 }
 
 test "free rooms that weren't given can't be accepted" {
@@ -210,10 +206,6 @@ fn fits(row: Drawn, cells: [Text], kind: Str) -> Bool {
     and (row.to == "" or cells[0] <= row.to)
     and (row.room == "" or row.room == cells[1])
     and (row.guest == "" or cells[2].upper_ascii().split_text(" & ").has(row.guest))
-}
-
-fn sheet_of(statement: Statement) -> List<List<Text>> {
-  csv.rows(report.spreadsheet(statement), ',')
 }
 
 // Returns none if the rows are refused.

@@ -1,16 +1,14 @@
-import csv
 import random
-import ./report
 import ./transfers
 import ./samples {
-  any_decided_statement, any_limit, any_statement, fees_posted_twice, statement_of, totals_of,
+  any_decided_statement, any_limit, any_statement, fees_posted_twice, half_fees, sheet_of,
+  statement_of, totals_of, with_free_nights,
 }
 
 const stays: List<Str> = ["A,twin,Ann,3/1,3/2", "A,twin,Bo,3/1,3/2", "B,single,Cy,3/1,3/2"]
-const half = `"unused": {"fee_percent": 50}`
 
 // Who owes what once the small disputes are written off.
-fn owed(lines: [Str], limit: Money, more_terms: Str = half) -> Text {
+fn owed(lines: [Str], limit: Money, more_terms: Str = half_fees) -> Text {
   totals_of(apply(statement_of(stays, lines, more_terms), limit))
 }
 
@@ -32,9 +30,8 @@ test "a fee for an empty booking is written off, even if the terms allow none" {
 
 test "so is one on a free unused night, and no other becomes free" {
   fees = ["3/1,,twin,Ann,unused,70", "3/1,,single,Cy,unused,50"]
-  one_free = `"unused": {"fee_percent": 50, "free_nights": 1}`
-  expect owed(fees, 49.99, one_free) == "orchestra 70, disputed 50"
-  expect owed(fees, 70, one_free) == "orchestra 120"
+  expect owed(fees, 49.99, with_free_nights(1)) == "orchestra 70, disputed 50"
+  expect owed(fees, 70, with_free_nights(1)) == "orchestra 120"
 }
 
 test "a room that's written off earns no free room" {
@@ -95,10 +92,6 @@ test "an extra is written off unless its room and name have a credit, on any dat
 
   result = apply(statement_of(stays, rows), 5)
   expect result.orchestra().units == 100 * small.sum(extra => extra.amount)
-}
-
-fn sheet_of(statement: Statement) -> List<List<Text>> {
-  csv.rows(report.spreadsheet(statement), ',')
 }
 
 // The model edits a row of the spreadsheet that's printed without the option.

@@ -1,5 +1,6 @@
 // Rooms with no name or type.
 import random
+import ./drawing { Room }
 import ./money { Money }
 import ./samples { outcome, statement_of, with_allowances }
 
@@ -53,12 +54,6 @@ test "a split that costs nothing changes nothing, though its rooms could take th
     == "orchestra 430, Di 40"
 }
 
-table Room | rate: Money {
-  single   | 100
-  twin     | 140
-  suite    | 250
-}
-
 // What happens to a booking on each of three nights.
 type Story = goes_bare | has_a_false_fee | stays | takes(Room) | no_show | splits
 
@@ -84,7 +79,7 @@ test "a room that keeps its number is paid as if it still gave its type" (
     if story == :splits { list.push("L{at},twin,Q{at},3/1,3/4") }
     for day in 1..=3 {
       start = "3/{day},{100 + at}"
-      fee = "3/{day},,{room.name},P{at},unused,{room.rate.div(2, :down)}"
+      fee = "3/{day},,{room.name},P{at},unused,{room.half_rate()}"
       if day > 1 and story is :goes_bare | :has_a_false_fee {
         prices: List<Money> = [0, 100, 140, room.rate - 1, room.rate + 1]
         price = prices[rng.below(prices.size)]

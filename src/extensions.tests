@@ -1,5 +1,5 @@
 import random
-import ./money { Money }
+import ./drawing { Room }
 import ./samples { half_fees, outcome, statement_of, with_free_nights }
 
 const single: List<Str> = ["A,single,Ann,3/3,3/4"]
@@ -126,12 +126,6 @@ test "of two such nights, only the one that an empty booking needs is the orches
   expect outcome(list, rows, half_fees) == "orchestra 540, Ann 140"
 }
 
-table Room | rate: Money {
-  single   | 100
-  twin     | 140
-  suite    | 250
-}
-
 // What becomes of a booking or two on the 2nd. Each leaves them with a room or a fee.
 type Story =
   | stays(Room)
@@ -163,14 +157,14 @@ test "private nights change nothing else, if every booking has a room or a paid 
     match story {
       :stays(room) | :roommate_takes(room) =>
         bill.push("3/2,{at},{room.name},P{at},room,{room.rate}")
-      :no_show(room) => bill.push("3/2,,{room.name},P{at},unused,{room.rate.div(2, :down)}")
+      :no_show(room) => bill.push("3/2,,{room.name},P{at},unused,{room.half_rate()}")
       :shares_a_twin => bill.push("3/2,{at},twin,P{at} & Q{at},room,140")
       :has_a_kept_room => bill.push("3/2,{at},twin,Q{at},room,140")
       :has_no_booking(_) => {}
     }
 
     if story is :roommate_takes(_) | :has_no_booking(_) {
-      room = Room.all[rng.below(3)]
+      room = Room.all[rng.below(4)]
       private.push("3/2,X{at},{room.name},Q{at},room,{room.rate}")
     }
   }

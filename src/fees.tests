@@ -1,4 +1,5 @@
 import random
+import ./drawing { PlainRoom, Room }
 import ./money { Money }
 import ./samples {
   decisions_of, half_fees, list_of, outcome, refusal_of, statement_of, totals_of, with_free_nights,
@@ -86,16 +87,10 @@ test "nor is a fee that's charged to each roommate" {
   expect outcome(twin_and_suite, rows, half_fees) == "orchestra 70, disputed 70"
 }
 
-table Room | beds: Int | rate: Int {
-  single   | 1         | 100
-  twin     | 2         | 140
-  triple   | 3         | 180
-}
-
 // The hotel charges up to two fees for each booking, whether or not it was slept in. Rooms and
 // fees each name any one of the booking's players, and a fee may leave out its type or its name.
 test "fees are paid for no more bookings of a type than were empty, and for all that were due" (
-  bookings: List<(Room, Bool)>,
+  bookings: List<(PlainRoom, Bool)>,
   seed: u64,
 ) {
   var rng = random.new(seed), list = List<Text>(), bill = List<Text>()
@@ -113,7 +108,7 @@ test "fees are paid for no more bookings of a type than were empty, and for all 
     for _ in 0..fee_count {
       guest = "P{label}x{rng.below(room.beds)}"
       details = ["{room.name},{guest}", ",{guest}", "{room.name},"][rng.below(3)]
-      bill.push("3/1,F{bill.size},{details},unused,{room.rate / 2}")
+      bill.push("3/1,F{bill.size},{details},unused,{room.half_rate()}")
       fee_types[bill.size + 1] = room
     }
   }
@@ -148,7 +143,7 @@ fn totals_of_rows(list: [Text], bill: [Text], more_terms: Str) -> (Text, Text) {
 // A booking has a fee at any price, in one line or in its roommates' parts. A line may be credited
 // in part or in full.
 test "fees under a catch-all number are paid as if each booking's had a number of its own" (
-  bookings: List<(Room, Guest)>,
+  bookings: List<(PlainRoom, Guest)>,
   seed: u64,
 ) {
   var rng = random.new(seed), list = List<Text>(), rows = List<Text>()
@@ -165,7 +160,7 @@ test "fees under a catch-all number are paid as if each booking's had a number o
       start = "3/2,F{label},{[room.name, ""][rng.below(2)]},{name},unused"
 
       // A credit doesn't tell strangers apart, so no two of them have the same price.
-      prices = [6_001 + label, room.rate * 50, room.rate * 25]
+      prices = [6_001 + label, room.rate.units / 2, room.rate.units / 4]
       cents = prices[if guest == :stranger_who_stays { 0 } else { rng.below(3) }]
       rows.push("{start},{Money.units(cents)}")
       if rng.below(4) == 0 {

@@ -1,5 +1,6 @@
 // Moves that change the number of rooms.
 import random
+import ./drawing { Amounts, PlainRoom, Room, amounts_of, book, charge_room, room_row }
 import ./money { Money }
 import ./report
 import ./rooming { Player }
@@ -582,12 +583,6 @@ test "roommates who take two singles have traded with two who share their twin" 
   expect entries[2].booking?.room == "A"
 }
 
-table Room | beds: Int | rate: Money {
-  single   | 1         | 100
-  twin     | 2         | 140
-  triple   | 3         | 180
-}
-
 // One night as it really happened: the two files, and what should come of them.
 type Model {
   rng: random.Rng,
@@ -598,22 +593,10 @@ type Model {
   disputed: Money = 0,
 }
 
-// Returns the players.
-fn Model.book(edit self, room: Room) -> List<Player> {
-  label = "L{@list.size}"
-  players = List.filled_by(room.beds, bed => "{label}x{bed}")
-  for player in players { @list.push("{label},{room.name},{player},3/1,3/2") }
-  players
-}
-
-fn Model.charge(edit self, room_type: Str, guests: [Player], amount: Money) {
-  @bill.push("3/1,{100 + @bill.size},{room_type},{guests.join("&")},room,{amount}")
-}
-
 // Books this many rooms of any type, and returns the players of each and their total rate.
 fn Model.book_several(edit self, count: Int) -> (List<List<Player>>, Money) {
   rooms = List.filled_by(count, _ => Room.all[@rng.below(3)])
-  (rooms.map(room => @book(room)), rooms.sum(room => room.rate))
+  (rooms.map(room => book(edit @list, room)), rooms.sum(room => room.rate))
 }
 
 // Spreads the players over rooms of any type, whose prices are in tens and add up to the total. A
@@ -636,15 +619,20 @@ fn Model.regroup(edit self, bookings: [List<Player>], total: Money, max_rooms: I
   var prices = List.filled(rooms.size, least)
   for _ in 0..(total - prices.sum()).units / 1000 { prices[@rng.below(rooms.size)] += 10 }
   for at, guests in rooms {
-    @charge(["single", "twin", "triple", "suite", "loft", ""][@rng.below(6)], guests, prices[at])
+    charge_room(
+      edit @bill,
+      ["single", "twin", "triple", "suite", "loft", ""][@rng.below(6)],
+      guests,
+      prices[at],
+    )
   }
 
   @orchestra += total
 }
 
 type Story =
-  | trades(Room)
-  | overcharged(Room)
+  | trades(PlainRoom)
+  | overcharged(PlainRoom)
   | upgrades
   | splits(is_triple: Bool)
   | shares_at_booked_cost
@@ -661,23 +649,23 @@ test "a move that adds no cost is the orchestra's, whatever else happens that ni
     match story {
       :trades(room) => {
         traded.push(room)
-        traders.append(model.book(room))
+        traders.append(book(edit model.list, room))
         model.orchestra += room.rate
       }
       :overcharged(room) => {
-        model.charge(room.name, model.book(room)[..1], room.rate + 0.01)
+        charge_room(edit model.bill, room.name, book(edit model.list, room)[..1], room.rate + 0.01)
         model.orchestra += room.rate
         model.disputed += 0.01
       }
       :upgrades => {
-        players = model.book(:single)
-        model.charge("suite", players, 249.03)
+        players = book(edit model.list, :single)
+        charge_room(edit model.bill, "suite", players, 249.03)
         model.orchestra += 100
         model.owed[players[0]] = 149.03
       }
       :splits(is_triple) => {
         room: Room = if is_triple { :triple } else { :twin }
-        model.regroup([model.book(room)], room.rate, max_rooms: 2 + model.rng.below(2))
+        model.regroup([book(edit model.list, room)], room.rate, max_rooms: 2 + model.rng.below(2))
       }
       :shares_at_booked_cost => {
         (bookings, rate) = model.book_several(2 + model.rng.below(2))
@@ -686,7 +674,7 @@ test "a move that adds no cost is the orchestra's, whatever else happens that ni
       :shares_for_less => {
         room = Room.all[model.rng.below(3)]
         (bookings, _) = model.book_several(2 + model.rng.below(2))
-        model.charge(room.name, bookings.flat_map(players => players), room.rate)
+        charge_room(edit model.bill, room.name, bookings.flat_map(players => players), room.rate)
         model.orchestra += room.rate
       }
       :regroups => {
@@ -698,12 +686,16 @@ test "a move that adds no cost is the orchestra's, whatever else happens that ni
 
   model.rng.shuffle(edit traders)
   for room in traded {
-    model.charge(room.name, traders.split_off(traders.size - room.beds)[..1], room.rate)
+    charge_room(
+      edit model.bill,
+      room.name,
+      traders.split_off(traders.size - room.beds)[..1],
+      room.rate,
+    )
   }
 
   model.rng.shuffle(edit model.bill)
-  result = statement_of(model.list, model.bill)
-  expect (result.orchestra(), result.players(), result.disputed())
+  expect amounts_of(statement_of(model.list, model.bill))
     == (model.orchestra, model.owed, model.disputed)
 }
 
@@ -716,7 +708,12 @@ test "however the players regroup, no booking is paid for twice" (seed: u64) {
     guests = waiting.split_off(max(waiting.size - 1 - model.rng.below(4), 0))
     room = Room.all[model.rng.below(3)]
     price = [room.rate, room.rate, 70, 40][model.rng.below(4)]
-    model.charge(room.name, if model.rng.below(8) == 0 { [] } else { guests }, price)
+    charge_room(
+      edit model.bill,
+      room.name,
+      if model.rng.below(8) == 0 { [] } else { guests },
+      price,
+    )
     total += price
     if model.rng.below(3) == 0 {
       model.bill.push("3/1,,,{[guests[0][..], ""][model.rng.below(2)]},unused,100")
@@ -750,32 +747,21 @@ type TwoBills {
   as_listed: List<Text> = [],
 }
 
-// Returns the players. The first may leave on the morning of the 2nd.
-fn TwoBills.book(edit self, room: Room, first_leaves: Bool = false) -> List<Player> {
-  label = "L{@list.size}"
-  players = List.filled_by(room.beds, bed => "{label}x{bed}")
-  for bed, player in players {
-    dates = if not first_leaves { "3/2,3/3" } else if bed == 0 { "3/1,3/2" } else { "3/1,3/3" }
-    @list.push("{label},{room.name},{player},{dates}")
+fn TwoBills.add_neighbor(edit self, room: Room, neighbor: Neighbor) {
+  players = if neighbor == :loses_a_roommate {
+    book(edit @list, room, "3/1,3/3", first_dates: "3/1,3/2")
+  } else {
+    book(edit @list, room, "3/2,3/3")
   }
 
-  players
-}
-
-// The room has its first guest's name for a number.
-fn room_row(day: Int, room_type: Str, guests: [Player], amount: Money) -> Text {
-  "3/{day},{guests[0]},{room_type},{guests.join("&")},room,{amount}"
-}
-
-fn TwoBills.add_neighbor(edit self, room: Room, neighbor: Neighbor) {
-  guest = copy @book(room, first_leaves: neighbor == :loses_a_roommate)[..1]
+  guest = players[..1]
   @common.append(match neighbor {
-    :stays => [room_row(2, room.name, guest, room.rate)]
-    :overcharged => [room_row(2, room.name, guest, room.rate + 30)]
-    :upgrades => [room_row(2, "suite", guest, 250)]
+    :stays => [room_row(room.name, guest, room.rate, day: 2)]
+    :overcharged => [room_row(room.name, guest, room.rate + 30, day: 2)]
+    :upgrades => [room_row("suite", guest, 250, day: 2)]
     :goes_unbilled => []
-    :no_show => ["3/2,,{room.name},{guest[0]},unused,{room.rate.div(2, :down)}"]
-    :loses_a_roommate => [1, 2].map(day => room_row(day, room.name, guest, room.rate))
+    :no_show => ["3/2,,{room.name},{guest[0]},unused,{room.half_rate()}"]
+    :loses_a_roommate => [1, 2].map(day => room_row(room.name, guest, room.rate, day: day))
   })
 }
 
@@ -784,7 +770,10 @@ fn TwoBills.add_neighbor(edit self, room: Room, neighbor: Neighbor) {
 fn TwoBills.add_double_charge(edit self) {
   label = "L{@list.size}"
   @list.push("{label},suite,{label}x0,3/1,3/4")
-  for day in 1..=3 { @common.push(room_row(day, "suite", ["{label}x0"], 250)) }
+  for day in 1..=3 {
+    @common.push(room_row("suite", ["{label}x0"], 250, day: day))
+  }
+
   for day in 2..=3 { @common.push("3/{day},{label}y,suite,{label}x0,room,240") }
 }
 
@@ -793,8 +782,8 @@ fn TwoBills.add_spread(edit self, spread: Spread) {
   room: Room = if spread.is_triple { :triple } else { :twin }
   var parties = List<List<Player>>(), total: Money = 0
   for _ in 0..if spread.has_two_bookings { 2 } else { 1 } {
-    players = @book(room)
-    @as_listed.push(room_row(2, room.name, players, room.rate))
+    players = book(edit @list, room, "3/2,3/3")
+    @as_listed.push(room_row(room.name, players, room.rate, day: 2))
     total += room.rate
     for bed, player in players {
       if bed > 0 or parties.is_empty() { parties.push([]) }
@@ -806,25 +795,20 @@ fn TwoBills.add_spread(edit self, spread: Spread) {
   for _ in 0..(total - prices.sum()).units / 1000 { prices[@rng.below(parties.size)] += 10 }
   for at, guests in parties {
     room_type = ["single", "twin", "triple", "suite", "loft", ""][@rng.below(6)]
-    @spread.push(room_row(2, room_type, guests, prices[at]))
+    @spread.push(room_row(room_type, guests, prices[at], day: 2))
   }
 }
 
-fn TwoBills.amounts(
-  edit self,
-  take rows: List<Text>,
-  agreed: Str,
-) -> (Money, Map<Player, Money>, Money) {
+fn TwoBills.amounts(edit self, take rows: List<Text>, agreed: Str) -> Amounts {
   rows.extend(@common)
   @rng.shuffle(edit rows)
-  result = statement_of(@list, rows, agreed)
-  (result.orchestra(), result.players(), result.disputed())
+  amounts_of(statement_of(@list, rows, agreed))
 }
 
 test "spreading out at the booked cost leaves every amount as if the players had slept as listed" (
   first: Spread,
   more: List<Spread>,
-  neighbors: List<(Room, Neighbor)>,
+  neighbors: List<(PlainRoom, Neighbor)>,
   seed: u64,
 ) {
   var stay = TwoBills { rng: random.new(seed) }

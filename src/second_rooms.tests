@@ -1,5 +1,6 @@
 // Players who are billed for more than one room in a night.
 import random
+import ./drawing { Room, book, charge_room }
 import ./money { Money }
 import ./report
 import ./rooming { Player }
@@ -137,13 +138,6 @@ test "the room as listed is the one that counts, even if two moves are then just
   expect outcome(list, rows) == "orchestra 380, disputed 250"
 }
 
-table Room | beds: Int | rate: Money {
-  single   | 1         | 100
-  twin     | 2         | 140
-  triple   | 3         | 180
-  suite    | 2         | 250
-}
-
 type Story =
   | stays(Room)
   | no_show(Room)
@@ -157,33 +151,25 @@ type Story =
 // One night's list and bill, and the players whom the bill names in a room.
 type Night { list: List<Text> = [], bill: List<Text> = [], named: List<Player> = [] }
 
-// Returns the players.
-fn Night.book(edit self, room: Room) -> List<Player> {
-  label = "L{@list.size}"
-  players = List.filled_by(room.beds, bed => "{label}x{bed}")
-  for player in players { @list.push("{label},{room.name},{player},3/1,3/2") }
-  players
-}
-
 fn Night.charge(edit self, room: Room, guests: [Player], amount: Money) {
-  @bill.push("3/1,{100 + @bill.size},{room.name},{guests.join("&")},room,{amount}")
+  charge_room(edit @bill, room.name, guests, amount)
   @named.extend(guests)
 }
 
 fn Night.add(edit self, story: Story) {
   match story {
-    :stays(room) => @charge(room, @book(room), room.rate)
-    :no_show(room) => @bill.push("3/1,,{room.name},{@book(room)[0]},unused,20")
-    :upgrades => @charge(:suite, @book(:single), 249)
-    :splits_evenly => for player in @book(:twin) { @charge(:single, [player], 70) }
-    :splits_for_less => for player in @book(:suite) { @charge(:single, [player], 100) }
-    :splits_for_more => for player in @book(:twin) { @charge(:single, [player], 100) }
+    :stays(room) => @charge(room, book(edit @list, room), room.rate)
+    :no_show(room) => @bill.push("3/1,,{room.name},{book(edit @list, room)[0]},unused,20")
+    :upgrades => @charge(:suite, book(edit @list, :single), 249)
+    :splits_evenly => for player in book(edit @list, :twin) { @charge(:single, [player], 70) }
+    :splits_for_less => for player in book(edit @list, :suite) { @charge(:single, [player], 100) }
+    :splits_for_more => for player in book(edit @list, :twin) { @charge(:single, [player], 100) }
     :shares(is_suite) => {
       room: Room = if is_suite { :suite } else { :twin }
-      @charge(room, @book(:single) + @book(:single), room.rate)
+      @charge(room, book(edit @list, :single) + book(edit @list, :single), room.rate)
     }
     :regroups => {
-      players = @book(:triple) + @book(:triple)
+      players = book(edit @list, :triple) + book(edit @list, :triple)
       for at in 0..6 by 2 { @charge(:twin, players[at..at + 2], 120) }
     }
   }
@@ -233,20 +219,17 @@ type Neighbor =
 fn Night.add_neighbor(edit self, neighbor: Neighbor) {
   match neighbor {
     :story(story) => @add(story)
-    :takes_another_type(booked, billed) => @charge(billed, @book(booked)[..1], billed.rate)
-    :goes_unbilled(room) => _ = @book(room)
+    :takes_another_type(booked, billed) =>
+      @charge(billed, book(edit @list, booked)[..1], billed.rate)
+    :goes_unbilled(room) => _ = book(edit @list, room)
     :has_a_false_fee(booked, billed) => {
-      players = @book(booked)
+      players = book(edit @list, booked)
       @charge(billed, players, billed.rate)
       @bill.push("3/1,,{booked.name},{players[0]},unused,50")
     }
     :loses_a_roommate => {
-      label = "L{@list.size}"
-      @list.extend([
-        "{label},twin,{label}x0,2027-02-28,3/1",
-        "{label},twin,{label}x1,2027-02-28,3/2",
-      ])
-      @bill.push("3/1,{100 + @bill.size},twin,{label}x0,room,140")
+      players = book(edit @list, :twin, "2027-02-28,3/2", first_dates: "2027-02-28,3/1")
+      charge_room(edit @bill, "twin", players[..1], 140)
     }
   }
 }

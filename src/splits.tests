@@ -1,5 +1,6 @@
 // Splits that cost more than their booking.
 import random
+import ./drawing { Room, book, charge_room }
 import ./money { Money }
 import ./report
 import ./rooming { Player }
@@ -172,13 +173,6 @@ test "but if the bill has just the rooms that were booked, players pay nothing, 
     == "orchestra 480, disputed 50"
 }
 
-table Room | beds: Int | cents: Int {
-  single   | 1         | 10_000
-  twin     | 2         | 14_000
-  triple   | 3         | 18_000
-  suite    | 2         | 25_000
-}
-
 // One night as it really happened: the two files, and the cents that each party should come to.
 type Model {
   rng: random.Rng,
@@ -189,44 +183,36 @@ type Model {
   disputed: Int = 0,
 }
 
-// Returns the players.
-fn Model.book(edit self, room: Room) -> List<Player> {
-  label = "L{@list.size}"
-  players = List.filled_by(room.beds, bed => "{label}x{bed}")
-  for player in players { @list.push("{label},{room.name},{player},3/1,3/2") }
-  players
-}
-
 // Returns the room's held price.
 fn Model.charge(edit self, room: Room, guest: Player, cents: Int) -> Int {
-  @bill.push("3/1,{100 + @bill.size},{room.name},{guest},room,{Money.units(cents)}")
-  @disputed += max(cents - room.cents, 0)
-  min(cents, room.cents)
+  charge_room(edit @bill, room.name, [guest], Money.units(cents))
+  @disputed += max(cents - room.rate.units, 0)
+  min(cents, room.rate.units)
 }
 
 // Each player takes a room of another type, except that one may keep the booked type.
 fn Model.split(edit self, booked: Room, one_stays: Bool) {
-  players = @book(booked)
+  players = book(edit @list, booked)
   others = Room.all.filter(room => room != booked)
   var rooms = players.map(_ => others[@rng.below(3)])
   if one_stays { rooms[@rng.below(rooms.size)] = booked }
-  if rooms.sum(room => room.cents - 333) <= booked.cents { rooms[0] = :triple }
+  if rooms.sum(room => room.rate.units - 333) <= booked.rate.units { rooms[0] = :triple }
 
   var held = List<Int>()
   for at, room in rooms {
-    held.push(@charge(room, players[at], room.cents + [0, 0, -333, 777][@rng.below(4)]))
+    held.push(@charge(room, players[at], room.rate.units + [0, 0, -333, 777][@rng.below(4)]))
   }
 
   // The ticket's words, a cent at a time.
   first = List.filled_by(rooms.size, at => if rooms[at] == booked { held[at] } else { 0 })
-  (left, weight) = (booked.cents - first.sum(), held.sum() - first.sum())
+  (left, weight) = (booked.rate.units - first.sum(), held.sum() - first.sum())
   var paid = List.filled_by(rooms.size, at => first[at] + left * (held[at] - first[at]) / weight)
   for at, player in players {
-    if paid.sum() < booked.cents and rooms[at] != booked { paid[at] += 1 }
+    if paid.sum() < booked.rate.units and rooms[at] != booked { paid[at] += 1 }
     if paid[at] < held[at] { @owed[player] = held[at] - paid[at] }
   }
 
-  @orchestra += booked.cents
+  @orchestra += booked.rate.units
 }
 
 type Story = splits | stays | overcharged | no_show
@@ -243,12 +229,14 @@ test "dearer splits are divided as the ticket says, whatever else happens that n
     match story {
       :splits if room.beds > 1 => model.split(room, not has_fees and model.rng.below(2) == 0)
       :no_show if has_fees => {
-        model.bill.push("3/1,,{room.name},{model.book(room)[0]},unused,{room.cents / 200}")
-        model.orchestra += room.cents / 2
+        model.bill.push(
+          "3/1,,{room.name},{book(edit model.list, room)[0]},unused,{room.half_rate()}"
+        )
+        model.orchestra += room.rate.units / 2
       }
       else => {
-        cents = room.cents + if story == :overcharged { 1 } else { 0 }
-        model.orchestra += model.charge(room, model.book(room)[0], cents)
+        cents = room.rate.units + if story == :overcharged { 1 } else { 0 }
+        model.orchestra += model.charge(room, book(edit model.list, room)[0], cents)
       }
     }
   }

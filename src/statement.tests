@@ -1,19 +1,18 @@
 // Whole tours, checked against what really happened and against the rules in NOTES.md.
 import random
+import ./drawing { Room, amounts_of }
 import ./money { Money }
 import ./samples { any_statement, half_fees, outcome, statement_of }
 
-table RoomType | beds: Int | rate: Money {
-  single       | 1         | 100
-  twin         | 2         | 140
-}
+// A suite's extra cost divides evenly among their beds.
+type SmallRoom = Room where it is :single | :twin
 
 // What happens to one booked room for the nights of the 2nd and the 3rd.
 type Story = stays | no_show | upgrades | extends | overcharged | posted_twice | false_fee
 
 // The model knows each room's story, and the program has only the bill. Each night, the players who
 // have ordinary stays trade beds, and the bill names one occupant of each room.
-test "a tour is divided as its stories say" (tour: List<(RoomType, Story)>, seed: u64) {
+test "a tour is divided as its stories say" (tour: List<(SmallRoom, Story)>, seed: u64) {
   var rng = random.new(seed), list = List<Text>(), bill = List<Text>(), traders = List<Text>()
   var orchestra: Money = 0, disputed: Money = 0, owed = Map<Player, Money>()
   for label, (room, story) in tour {
@@ -34,7 +33,7 @@ test "a tour is divided as its stories say" (tour: List<(RoomType, Story)>, seed
       }
 
       start = "3/{day},{label},{room.name},{guest}"
-      fee = room.rate.div(2, :down)
+      fee = room.half_rate()
       orchestra += if story == :no_show { fee } else { room.rate }
       match story {
         :stays => bill.push("{start},room,{room.rate}")
@@ -68,7 +67,7 @@ test "a tour is divided as its stories say" (tour: List<(RoomType, Story)>, seed
 
   rng.shuffle(edit bill)
   result = statement_of(list, bill, half_fees)
-  expect (result.orchestra(), result.players(), result.disputed()) == (orchestra, owed, disputed)
+  expect amounts_of(result) == (orchestra, owed, disputed)
 }
 
 test "no bill breaks the rules" (size: u8, seed: u64) {

@@ -1,4 +1,5 @@
 import random
+import ./drawing { Room }
 import ./samples { outcome, statement_of }
 
 const two_twins: List<Str> = [
@@ -44,11 +45,9 @@ test "a rate may follow the roommate whom the bill doesn't name" {
     == "orchestra 390"
 }
 
-table Room | beds: Int | rate: Int {
-  single   | 1         | 100
-  twin     | 2         | 140
-  triple   | 3         | 180
-  suite    | 1         | 250
+// Here a suite is for one player, so that a single's may trade into it alone.
+fn sleepers(room: Room) -> Int {
+  if room == :suite { 1 } else { room.beds }
 }
 
 type Naming = one_occupant | every_occupant | nobody
@@ -63,7 +62,7 @@ test "however the players trade beds, the orchestra pays what it booked" (
   if booked.is_empty() { return }
   var rng = random.new(seed), list = List<Text>(), players = List<Text>()
   for label, room in booked {
-    for bed in 0..room.beds {
+    for bed in 0..sleepers(room) {
       players.push("P{label}x{bed}")
       list.push("L{label},{room.name},P{label}x{bed},3/1,3/2")
     }
@@ -72,7 +71,7 @@ test "however the players trade beds, the orchestra pays what it booked" (
   var bill = List<Text>()
   rng.shuffle(edit players)
   for number, room in booked {
-    occupants = players.split_off(players.size - room.beds)
+    occupants = players.split_off(players.size - sleepers(room))
     guest = match naming {
       :one_occupant => occupants[0]
       :every_occupant => occupants.join("&")
@@ -84,7 +83,7 @@ test "however the players trade beds, the orchestra pays what it booked" (
   }
 
   rng.shuffle(edit bill)
-  expect outcome(list, bill) == "orchestra {booked.sum(room => room.rate)}"
+  expect outcome(list, bill) == "orchestra {booked.sum(room => room.rate.units) / 100}"
 }
 
 test "an overcharge in a traded room doesn't become the other player's upgrade" {

@@ -1,5 +1,5 @@
 import random
-import ./money { Money }
+import ./drawing { Amounts, PlainRoom, Room, amounts_of, book, room_row }
 import ./rooming { Player }
 import ./samples {
   bill_of, half_fees, list_of, march, outcome, plain_terms, statement_of, with_allowances,
@@ -126,12 +126,6 @@ test "nor does it push an upgrade into a dearer booking that's empty" {
   expect outcome(list, rows) == "orchestra 580, Gus 150"
 }
 
-table Room | beds: Int | rate: Money {
-  single   | 1         | 100
-  twin     | 2         | 140
-  triple   | 3         | 180
-}
-
 // What happens to other players that night. None could be mistaken for a part of the swap.
 type Neighbor =
   | stays
@@ -150,19 +144,6 @@ type Neighbor =
 // One night's list, and the lines of its bill that aren't the swap's.
 type Night { list: List<Text> = [], others: List<Text> = [] }
 
-// Returns the players.
-fn Night.book(edit self, room: Room) -> List<Player> {
-  label = "L{@list.size}"
-  players = List.filled_by(room.beds, bed => "{label}x{bed}")
-  for player in players { @list.push("{label},{room.name},{player},3/1,3/2") }
-  players
-}
-
-// The room has its first guest's name for a number.
-fn room_row(room_type: Str, guests: [Player], amount: Money) -> Text {
-  "3/1,{guests[0]},{room_type},{guests.join("&")},room,{amount}"
-}
-
 // Fills the rooms' beds with the players, in order.
 fn rows_for(rooms: [Room], take players: List<Player>) -> List<Text> {
   rooms.reversed().map(room => {
@@ -172,14 +153,14 @@ fn rows_for(rooms: [Room], take players: List<Player>) -> List<Text> {
 
 fn Night.add_neighbor(edit self, room: Room, neighbor: Neighbor) {
   guests = match neighbor {
-    :shares_a_suite | :shares_a_twin => @book(:single) + @book(:single)
-    :is_alone_in_a_twin => @book(:single)
-    :splits_evenly => @book(:twin)
-    else => @book(room)
+    :shares_a_suite | :shares_a_twin => book(edit @list, :single) + book(edit @list, :single)
+    :is_alone_in_a_twin => book(edit @list, :single)
+    :splits_evenly => book(edit @list, :twin)
+    else => book(edit @list, room)
   }
 
   own_room = room_row(room.name, guests, room.rate)
-  fee = "3/1,,{room.name},{guests[0]},unused,{room.rate.div(2, :down)}"
+  fee = "3/1,,{room.name},{guests[0]},unused,{room.half_rate()}"
   @others.append(match neighbor {
     :stays => [own_room]
     :overcharged => [room_row(room.name, guests, room.rate + 7)]
@@ -194,23 +175,23 @@ fn Night.add_neighbor(edit self, room: Room, neighbor: Neighbor) {
   })
 }
 
-fn Night.amounts(self, take rows: List<Text>, seed: u64) -> (Money, Map<Player, Money>, Money) {
+fn Night.amounts(self, take rows: List<Text>, seed: u64) -> Amounts {
   var rng = random.new(seed)
   agreed = with_allowances(free_nights: rng.below(3), one_per: 1 + rng.below(12))
   rows.extend(@others)
   rng.shuffle(edit rows)
-  result = statement_of(@list, rows, agreed)
-  (result.orchestra(), result.players(), result.disputed())
+  amounts_of(statement_of(@list, rows, agreed))
 }
 
 // A shuffle seldom has two roommates trade with two singles, so a few such trades are added.
-fn expect_same_amounts(shuffled: [Room], neighbors: [(Room, Neighbor)], seed: u64) {
+fn expect_same_amounts(shuffled: [Room], neighbors: [(PlainRoom, Neighbor)], seed: u64) {
   var night = Night {}, rng = random.new(seed), rooms = copy shuffled.first_items(12)
-  var listed = rooms.flat_map(room => night.book(room)), moved = copy listed
+  var listed = rooms.flat_map(room => book(edit night.list, room)), moved = copy listed
   rng.shuffle(edit moved)
   for _ in 0..rng.below(3) {
     rooms.extend([:twin, :single, :single])
-    four = night.book(:twin) + night.book(:single) + night.book(:single)
+    four =
+      book(edit night.list, :twin) + book(edit night.list, :single) + book(edit night.list, :single)
     listed.extend(four)
     moved.append(four.reversed())
   }
@@ -233,8 +214,8 @@ fn expect_same_amounts(shuffled: [Room], neighbors: [(Room, Neighbor)], seed: u6
 }
 
 test "a swap that changes no cost leaves every amount as if its players had slept as listed" (
-  shuffled: List<Room>,
-  neighbors: List<(Room, Neighbor)>,
+  shuffled: List<PlainRoom>,
+  neighbors: List<(PlainRoom, Neighbor)>,
   seed: u64,
 ) {
   expect_same_amounts(shuffled, neighbors, seed)
@@ -258,21 +239,23 @@ test "two shared twins aren't kept in a swap in place of a party that has gained
 }
 
 // What other players do around an upgrade. None of them has a suite, booked or billed.
-type Bystander = takes_two_singles | takes_a_twin | stays(Room) | never_comes(Room)
+type Bystander = takes_two_singles | takes_a_twin | stays(PlainRoom) | never_comes(PlainRoom)
 
 test "the orchestra pays just its own booking for an upgrade, whatever the others do" (
   bystanders: List<Bystander>,
   seed: u64,
 ) {
   var night = Night {}, rng = random.new(seed), rows = List<Text>()
-  upgraders = List.filled_by(1 + rng.below(2), _ => night.book(:single)[0])
+  upgraders = List.filled_by(1 + rng.below(2), _ => book(edit night.list, :single)[0])
   for player in upgraders { rows.push(room_row("suite", [player], 250)) }
   for bystander in bystanders.first_items(1 + rng.below(8)) {
     match bystander {
-      :takes_two_singles => rows.append(rows_for([:single, :single], night.book(:twin)))
-      :takes_a_twin => rows.append(rows_for([:twin], night.book(:single) + night.book(:single)))
-      :stays(room) => rows.append(rows_for([room], night.book(room)))
-      :never_comes(room) => _ = night.book(room)
+      :takes_two_singles => rows.append(rows_for([:single, :single], book(edit night.list, :twin)))
+      :takes_a_twin => rows.append(
+        rows_for([:twin], book(edit night.list, :single) + book(edit night.list, :single))
+      )
+      :stays(room) => rows.append(rows_for([room], book(edit night.list, room)))
+      :never_comes(room) => _ = book(edit night.list, room)
     }
   }
 

@@ -1,4 +1,4 @@
-// Moves that change the number of rooms.
+// Splits, shared rooms and other regroupings. What a dearer split costs is in splits.tests.
 import random
 import ./drawing { Amounts, PlainRoom, Room, amounts_of, book, charge_room, room_row }
 import ./money { Money }
@@ -10,7 +10,13 @@ import ./samples {
 import ./statement
 
 const ann_and_bo: List<Str> = ["A,twin,Ann Lee,3/1,3/2", "A,twin,Bo Kim,3/1,3/2"]
+const with_cy: List<Str> = ann_and_bo + ["C,single,Cy Fox,3/1,3/2"]
+const with_cy_and_di: List<Str> = with_cy + ["D,single,Di Orr,3/1,3/2"]
 const even_split: List<Str> = ["3/1,101,single,Ann Lee,room,70", "3/1,102,single,Bo Kim,room,70"]
+const cys_fee = "3/1,,single,Cy Fox,unused,50"
+const anns_fee = "3/1,,twin,Ann Lee,unused,70"
+
+// ---- What a split is, and what it costs ----
 
 test "a split that costs nothing is the orchestra's" {
   expect report.text(statement_of(ann_and_bo, even_split)) == """
@@ -27,12 +33,30 @@ test "a split that costs nothing is the orchestra's" {
     """
 }
 
+test "a split that costs less holds each room to its type's rate, if it has one" {
+  bo = "3/1,102,single,Bo Kim,room,20"
+  expect outcome(ann_and_bo, ["3/1,101,single,Ann Lee,room,120", bo]) == "orchestra 140"
+  expect outcome(ann_and_bo, ["3/1,101,single,Ann Lee,room,110", bo])
+    == "orchestra 120, disputed 10"
+  expect outcome(ann_and_bo, ["3/1,101,{each("loft", "")},Ann Lee,room,110", bo]) == "orchestra 130"
+}
+
 test "a split that costs more is an upgrade" {
   rows = ["3/1,101,twin,Ann Lee,room,140", "3/1,102,single,Bo Kim,room,100"]
   expect outcome(ann_and_bo, rows) == "orchestra 140, Bo Kim 100"
   expect statement_of(ann_and_bo, rows).entries.map(entry => entry.finding) == [:upgrade, :upgrade]
   expect outcome(ann_and_bo, ["3/1,101,twin,Ann Lee,room,70.01", even_split[1]])
     == "orchestra 140, Bo Kim 0.01"
+}
+
+test "a split's saving doesn't excuse an overcharge" {
+  expect outcome(with_cy, even_split + ["3/1,103,single,Cy Fox,room,170"])
+    == "orchestra 240, disputed 70"
+}
+
+test "a split needn't name every roommate, and may spell one in two ways" {
+  expect outcome(ann_and_bo + ["A,twin,Cy Fox,3/1,3/2"], even_split) == "orchestra 140"
+  expect outcome(ann_and_bo, even_split + ["3/1,101,,LEE/ANN,room,0"]) == "orchestra 140"
 }
 
 test "a player who's billed twice hasn't split up" {
@@ -50,19 +74,6 @@ test "a player who's billed twice hasn't split up" {
     """
 }
 
-test "a split that costs less holds each room to its type's rate, if it has one" {
-  bo = "3/1,102,single,Bo Kim,room,20"
-  expect outcome(ann_and_bo, ["3/1,101,single,Ann Lee,room,120", bo]) == "orchestra 140"
-  expect outcome(ann_and_bo, ["3/1,101,single,Ann Lee,room,110", bo])
-    == "orchestra 120, disputed 10"
-  expect outcome(ann_and_bo, ["3/1,101,{each("loft", "")},Ann Lee,room,110", bo]) == "orchestra 130"
-}
-
-test "a split needn't name every roommate, and may spell one in two ways" {
-  expect outcome(ann_and_bo + ["A,twin,Cy Fox,3/1,3/2"], even_split) == "orchestra 140"
-  expect outcome(ann_and_bo, even_split + ["3/1,101,,LEE/ANN,room,0"]) == "orchestra 140"
-}
-
 test "rooms that name a player twice, nobody or anyone else aren't a split" {
   list = ann_and_bo + ["B,single,Cy Fox,3/5,3/6"]
   guest = each("Ann Lee", "Ann Lee & Bo Kim", "", "Bo Kim & Zed", "Bo Kim & Cy Fox")
@@ -71,12 +82,12 @@ test "rooms that name a player twice, nobody or anyone else aren't a split" {
   expect result.entries.count(entry => entry.finding == :unbooked) == 1
 }
 
-test "a split isn't followed if another room needs its booking" {
-  expect outcome(ann_and_bo, even_split + ["3/1,103,twin,,room,140"])
-    == "orchestra 140, disputed 140"
-}
+// ---- A split leaves other players' bookings to them ----
 
-const with_cy: List<Str> = ann_and_bo + ["C,single,Cy Fox,3/1,3/2"]
+test "a split is followed though there's an empty booking, whatever else is disputed" {
+  entries = statement_of(with_cy, even_split + ["3/1,103,twin,Zed,room,140"]).entries
+  expect entries.map(entry => entry.finding) == [:balanced, :balanced, :stranger]
+}
 
 test "a split gives back a booking that it had taken from another player" {
   expect outcome(with_cy, even_split + ["3/1,103,suite,Cy Fox,room,250"])
@@ -85,14 +96,122 @@ test "a split gives back a booking that it had taken from another player" {
     == "orchestra 240, Cy Fox 40"
 }
 
-test "a split's saving doesn't excuse an overcharge" {
-  expect outcome(with_cy, even_split + ["3/1,103,single,Cy Fox,room,170"])
-    == "orchestra 240, disputed 70"
+test "a split leaves a no-show's booking to its fee" {
+  expect report.text(statement_of(with_cy, even_split + [cys_fee], half_fees)) == """
+    The orchestra owes  190.00
+    Players owe           0.00
+    To dispute            0.00
+    The bill's total    190.00
+
+    Room swaps
+    Date        Room  Guest    Lines  Change
+    2027-03-01  101   Ann Lee  2      single for booking A (twin, Ann Lee & Bo Kim), at a price that another room balances
+    2027-03-01  102   Bo Kim   3      single for booking A (twin, Ann Lee & Bo Kim), at a price that another room balances
+
+    """
 }
 
-test "a split is followed though there's an empty booking, whatever else is disputed" {
-  entries = statement_of(with_cy, even_split + ["3/1,103,twin,Zed,room,140"]).entries
-  expect entries.map(entry => entry.finding) == [:balanced, :balanced, :stranger]
+test "a fee that's disputed or waived doesn't keep a split in other players' bookings" {
+  result = statement_of(with_cy_and_di, even_split + [anns_fee], each("", with_free_nights(1)))
+  expect result.entries.map(entry => entry.finding) == [:balanced, :balanced, :slept_in]
+}
+
+test "a trade with a shared room doesn't keep a split in a no-show's booking" {
+  list = singles + [
+    "C,single,Cy Fox,3/1,3/2",
+    "D,triple,Di,3/1,3/2",
+    "D,triple,Ed,3/1,3/2",
+    "D,triple,Flo,3/1,3/2",
+  ]
+  rows = [
+    "3/1,101,single,Di,room,60",
+    "3/1,102,single,Ed,room,60",
+    "3/1,103,single,Flo,room,60",
+    "3/1,104,triple,Ann & Bo,room,180",
+    cys_fee,
+  ]
+  expect outcome(list, rows, half_fees) == "orchestra 410"
+}
+
+test "a split doesn't charge a player who has left for the room that's kept in their name" {
+  list = [
+    "A,twin,Ann Lee,3/2,3/3",
+    "A,twin,Bo Kim,3/2,3/3",
+    "C,twin,Cy Fox,3/1,3/2",
+    "C,twin,Di Orr,3/1,3/3",
+  ]
+  rows = [
+    "3/1,103,twin,Cy Fox,room,140",
+    "3/2,103,twin,Cy Fox,room,140",
+    "3/2,101,single,Ann Lee,room,70",
+    "3/2,102,single,Bo Kim,room,70",
+  ]
+  expect report.text(statement_of(list, rows, half_fees)) == """
+    The orchestra owes  420.00
+    Players owe           0.00
+    To dispute            0.00
+    The bill's total    420.00
+
+    Room swaps
+    Date        Room  Guest    Lines  Change
+    2027-03-02  101   Ann Lee  4      single for booking A (twin, Ann Lee & Bo Kim), at a price that another room balances
+    2027-03-02  102   Bo Kim   5      single for booking A (twin, Ann Lee & Bo Kim), at a price that another room balances
+
+    """
+}
+
+test "a split doesn't change which room of a double charge is disputed" {
+  list = ["A,twin,Ann,3/2,3/3", "A,twin,Bo,3/2,3/3", "C,single,Cy,3/1,3/4"]
+  split: List<Str> = ["3/2,101,single,Ann,room,70", "3/2,102,single,Bo,room,70"]
+  own = [1, 2, 3].map(day => "3/{day},103,single,Cy,room,100")
+  doubled = [2, 3].map(day => "3/{day},104,single,Cy,room,90")
+  rows = each(own + doubled, doubled + own)
+  expect outcome(list, split + rows) == "orchestra 440, disputed 180"
+}
+
+// ---- What holds a split back ----
+
+test "a split isn't followed if another room needs its booking" {
+  expect outcome(ann_and_bo, even_split + ["3/1,103,twin,,room,140"])
+    == "orchestra 140, disputed 140"
+}
+
+test "so may a split whose booking has an accepted fee" {
+  result = statement_of(with_cy_and_di, even_split + [anns_fee], half_fees)
+  expect result.entries.map(entry => entry.finding) == [:swap, :swap, :unused]
+  expect result.orchestra() == 210
+}
+
+test "so may a split whose booking another room has traded into" {
+  agreed = terms.parse(`{"rates": {"single": 100, "twin": 140, "double": 120}}`)
+  list = rooming.parse(
+    sheet("room,type,name,arrive,depart", with_cy + ["D,double,Di Orr,3/1,3/2"]),
+    agreed,
+  )
+  rows = [
+    "3/1,101,single,Ann Lee,room,60",
+    "3/1,102,double,Bo Kim,room,60",
+    "3/1,103,twin,Cy Fox,room,140",
+  ]
+  expect report.text(statement.reconcile(agreed, list, bill_of(list, rows))) == """
+    The orchestra owes  260.00
+    Players owe           0.00
+    To dispute            0.00
+    The bill's total    260.00
+
+    Room swaps
+    Date        Room  Guest    Lines  Change
+    2027-03-01  101   Ann Lee  2      single in place of booking C (single, Cy Fox)
+    2027-03-01  102   Bo Kim   3      double in place of booking D (double, Di Orr)
+    2027-03-01  103   Cy Fox   4      twin in place of booking A (twin, Ann Lee & Bo Kim)
+
+    """
+}
+
+test "roommates who take two singles have traded with two who share their twin" {
+  entries = statement_of(with_cy_and_di, even_split + ["3/1,103,twin,Cy & Di,room,140"]).entries
+  expect entries.map(entry => entry.finding) == [:swap, :swap, :swap]
+  expect entries[2].booking?.room == "A"
 }
 
 test "a trade that looks like a split stays a trade, though a double charge wants a booking" {
@@ -107,44 +226,58 @@ test "a trade that looks like a split stays a trade, though a double charge want
   expect outcome(list, rows) == "orchestra 550, disputed 100"
 }
 
-test "a split counts as one room towards free rooms, and other disputes make no difference" {
-  list = with_cy + ["D,single,Di Orr,3/1,3/2"]
-  rows = even_split + ["3/1,103,single,Cy Fox,room,115", "3/1,104,single,Di Orr,room,100"]
-  expect report.text(statement_of(list, rows, `"free_rooms": {"one_per": 2}`)) == """
+test "a trade holds back only its own split" {
+  list = with_cy_and_di + ["E,triple,Ed,3/1,3/2", "E,triple,Flo,3/1,3/2", "F,suite,Gus,3/1,3/2"]
+  rows = even_split + [
+    "3/1,103,twin,Cy,room,140", "3/1,104,triple,Ed,room,90", "3/1,105,suite,Flo,room,90",
+    "3/1,,suite,Gus,unused,125",
+  ]
+  expect statement_of(list, rows, half_fees).entries.map(entry => entry.finding)
+    == [:swap, :swap, :swap, :balanced, :balanced, :unused]
+}
+
+test "a split that costs more than its booking may still take an empty one" {
+  rows = ["3/1,101,twin,Ann Lee,room,140", "3/1,102,single,Bo Kim,room,100", cys_fee]
+  expect report.text(statement_of(with_cy, rows, half_fees)) == """
     The orchestra owes  240.00
     Players owe           0.00
-    To dispute          115.00
-    The bill's total    355.00
+    To dispute           50.00
+    The bill's total    290.00
 
     Charges to dispute
     Date        Room  Guest   Lines  Billed  Disputed  Why
-    2027-03-01  103   Cy Fox  4      115.00     15.00  the agreed rate is 100.00
-                                               100.00  1 free room night earned, billed at 100.00 with 0.00 credited
+    2027-03-01        Cy Fox  4       50.00     50.00  unused fee with no empty booking left for it
 
     Room swaps
-    Date        Room  Guest    Lines  Change
-    2027-03-01  101   Ann Lee  2      single for booking A (twin, Ann Lee & Bo Kim), at a price that another room balances
-    2027-03-01  102   Bo Kim   3      single for booking A (twin, Ann Lee & Bo Kim), at a price that another room balances
+    Date        Room  Guest   Lines  Change
+    2027-03-01  102   Bo Kim  3      single in place of booking C (single, Cy Fox)
 
     """
-  expect outcome(list, rows, `"free_rooms": {"one_per": 3}`) == "orchestra 340, disputed 15"
 }
 
-test "a split counts once on each night, at the price of all its rooms" {
-  list = ["A,twin,Ann Lee,3/1,3/3", "A,twin,Bo Kim,3/1,3/3"]
-  rows = even_split + ["3/2,101,single,Ann Lee,room,70", "3/2,102,single,Bo Kim,room,60"]
-  expect outcome(list, rows, `"free_rooms": {"one_per": 1}`) == "orchestra 140, disputed 130"
-  expect outcome(list, rows, `"free_rooms": {"one_per": 1, "counted": "night"}`) == "orchestra 270"
+test "so may a split with a room at 0, since that may be a free room" {
+  rows = ["3/1,101,twin,Ann Lee,room,140", "3/1,102,single,Bo Kim,room,0"]
+  expect report.text(statement_of(with_cy, rows, half_fees + `, "free_rooms": {"one_per": 1}`))
+    == """
+      The orchestra owes  140.00
+      Players owe           0.00
+      To dispute            0.00
+      The bill's total    140.00
+
+      Room swaps
+      Date        Room  Guest   Lines  Change
+      2027-03-01  102   Bo Kim  3      single in place of booking C (single, Cy Fox)
+
+      """
 }
 
-test "a split counts as one room towards free unused nights" {
-  list = ann_and_bo + ["C,single,Cy Fox,3/2,3/4"]
-  rows = even_split + ["3/2,,single,Cy Fox,unused,50", "3/3,,single,Cy Fox,unused,50"]
-  expect outcome(list, rows, with_free_nights(1)) == "orchestra 190, disputed 50"
-}
+// ---- What a shared room is, and what it costs ----
 
 const singles: List<Str> = ["A,single,Ann Lee,3/1,3/2", "B,single,Bo Kim,3/1,3/2"]
 const shared_twin = "3/1,101,twin,Ann Lee & Bo Kim,room,140"
+const bos_fee = "3/1,,single,Bo Kim,unused,50"
+
+fn upgraded(orchestra: Int) -> Text { "orchestra {orchestra}, Ann Lee 20, Bo Kim 20" }
 
 test "players who share a room for less than was booked owe nothing" {
   expect report.text(statement_of(singles, [shared_twin])) == """
@@ -194,9 +327,11 @@ test "a room that doesn't name all who share it, or names a stranger, stays an u
     == "orchestra 140, Ann Lee 20, Cy Fox 20"
 }
 
-fn upgraded(orchestra: Int) -> Text { "orchestra {orchestra}, Ann Lee 20, Bo Kim 20" }
+// ---- What holds a shared room back ----
 
-const bos_fee = "3/1,,single,Bo Kim,unused,50"
+test "a shared room stays an upgrade if another room needs one of its bookings" {
+  expect outcome(singles, [shared_twin, "3/1,102,single,,room,100"]) == upgraded(200)
+}
 
 test "a shared room stays an upgrade if a fee is accepted for one of its bookings" {
   expect report.text(statement_of(singles, [shared_twin, bos_fee], half_fees)) == """
@@ -243,10 +378,6 @@ test "nor does a fee that falls on a free unused night" {
     == upgraded(150)
 }
 
-test "a shared room stays an upgrade if another room needs one of its bookings" {
-  expect outcome(singles, [shared_twin, "3/1,102,single,,room,100"]) == upgraded(200)
-}
-
 test "a fee holds back only its own move, even if a split had taken its booking" {
   list = singles + ["C,triple,Cy,3/1,3/2", "C,triple,Di,3/1,3/2", "C,triple,Ed,3/1,3/2"]
   rows = [shared_twin, bos_fee, "3/1,102,,Cy,room,60", "3/1,103,,Di,room,60", "3/1,104,,Ed,room,60"]
@@ -280,15 +411,7 @@ test "a shared room is followed though a split that had no need to be would take
   expect outcome(list, rows) == "orchestra 1200"
 }
 
-test "a shared room is one room slept in, and leaves its other booking empty" {
-  list = singles + ["C,suite,Cy Fox,3/1,3/2"]
-  rows = [shared_twin, "3/1,102,suite,Cy Fox,room,250"]
-  expect outcome(list, rows, `"free_rooms": {"one_per": 1}`) == "orchestra 250, disputed 140"
-  expect outcome(list, rows, `"free_rooms": {"one_per": 2}`) == "orchestra 390"
-  fee = [shared_twin, "3/1,,suite,Cy Fox,unused,125"]
-  expect outcome(list, fee, with_free_nights(1)) == "orchestra 265"
-  expect outcome(list, fee, with_free_nights(2)) == "orchestra 140, disputed 125"
-}
+// ---- Other regroupings ----
 
 const triples: List<Str> = [
   "A,triple,Ann Lee,3/1,3/2",
@@ -331,15 +454,27 @@ test "a regrouping isn't followed at another cost, or with a player left unnamed
   expect findings.has(:unbooked) and not findings.has(:balanced)
 }
 
-test "a regrouping counts for its rooms or its bookings, whichever are fewer, at an even price" {
-  one_per_one = `"free_rooms": {"one_per": 1}`
-  expect outcome(triples, three_twins, one_per_one) == "orchestra 180, disputed 180"
+test "two triples in three twins leave a no-show's booking to its fee" {
+  list = triples + ["C,twin,Gus Ito,3/1,3/2", "C,twin,Hal Poe,3/1,3/2"]
+  rows = [
+    three_twins[0],
+    "3/1,102,twin,Cy Fox & Di Orr,room,120",
+    three_twins[2],
+    "3/1,,twin,Gus Ito,unused,70",
+  ]
+  expect report.text(statement_of(list, rows, half_fees)) == """
+    The orchestra owes  430.00
+    Players owe           0.00
+    To dispute            0.00
+    The bill's total    430.00
 
-  list = ann_and_bo + ["B,twin,Cy,3/1,3/2", "B,twin,Di,3/1,3/2", "C,twin,Ed,3/1,3/2"]
-  rows = ["3/1,101,suite,Ann & Bo & Cy,room,249.99", "3/1,102,triple,Di & Ed,room,170.01"]
-  expect outcome(list, rows) == "orchestra 420"
-  expect outcome(list, rows, one_per_one) == "orchestra 210, disputed 210"
-  expect outcome(list, rows, `"free_rooms": {"one_per": 2}`) == "orchestra 420"
+    Room swaps
+    Date        Room  Guest             Lines  Change
+    2027-03-01  101   Ann Lee & Bo Kim  2      twin for booking A (triple, Ann Lee & Bo Kim & Cy Fox), at a price that another room balances
+    2027-03-01  102   Cy Fox & Di Orr   3      twin for booking A (triple, Ann Lee & Bo Kim & Cy Fox) and booking B (triple, Di Orr & Ed Roy & Flo Day), at a price that another room balances
+    2027-03-01  103   Ed Roy & Flo Day  4      twin for booking B (triple, Di Orr & Ed Roy & Flo Day), at a price that another room balances
+
+    """
 }
 
 const six_in_twins: List<Str> = ann_and_bo + [
@@ -379,14 +514,21 @@ test "an ordinary trade is reported as one, and a free room in it pays for nothi
     == "orchestra 140, disputed 140"
 }
 
-const cys_fee = "3/1,,single,Cy Fox,unused,50"
+// ---- How moves count towards free rooms and free unused nights ----
 
-test "a split leaves a no-show's booking to its fee" {
-  expect report.text(statement_of(with_cy, even_split + [cys_fee], half_fees)) == """
-    The orchestra owes  190.00
+test "a split counts as one room towards free rooms, and other disputes make no difference" {
+  list = with_cy + ["D,single,Di Orr,3/1,3/2"]
+  rows = even_split + ["3/1,103,single,Cy Fox,room,115", "3/1,104,single,Di Orr,room,100"]
+  expect report.text(statement_of(list, rows, `"free_rooms": {"one_per": 2}`)) == """
+    The orchestra owes  240.00
     Players owe           0.00
-    To dispute            0.00
-    The bill's total    190.00
+    To dispute          115.00
+    The bill's total    355.00
+
+    Charges to dispute
+    Date        Room  Guest   Lines  Billed  Disputed  Why
+    2027-03-01  103   Cy Fox  4      115.00     15.00  the agreed rate is 100.00
+                                               100.00  1 free room night earned, billed at 100.00 with 0.00 credited
 
     Room swaps
     Date        Room  Guest    Lines  Change
@@ -394,56 +536,20 @@ test "a split leaves a no-show's booking to its fee" {
     2027-03-01  102   Bo Kim   3      single for booking A (twin, Ann Lee & Bo Kim), at a price that another room balances
 
     """
+  expect outcome(list, rows, `"free_rooms": {"one_per": 3}`) == "orchestra 340, disputed 15"
 }
 
-test "a split doesn't charge a player who has left for the room that's kept in their name" {
-  list = [
-    "A,twin,Ann Lee,3/2,3/3",
-    "A,twin,Bo Kim,3/2,3/3",
-    "C,twin,Cy Fox,3/1,3/2",
-    "C,twin,Di Orr,3/1,3/3",
-  ]
-  rows = [
-    "3/1,103,twin,Cy Fox,room,140",
-    "3/2,103,twin,Cy Fox,room,140",
-    "3/2,101,single,Ann Lee,room,70",
-    "3/2,102,single,Bo Kim,room,70",
-  ]
-  expect report.text(statement_of(list, rows, half_fees)) == """
-    The orchestra owes  420.00
-    Players owe           0.00
-    To dispute            0.00
-    The bill's total    420.00
-
-    Room swaps
-    Date        Room  Guest    Lines  Change
-    2027-03-02  101   Ann Lee  4      single for booking A (twin, Ann Lee & Bo Kim), at a price that another room balances
-    2027-03-02  102   Bo Kim   5      single for booking A (twin, Ann Lee & Bo Kim), at a price that another room balances
-
-    """
+test "a split counts once on each night, at the price of all its rooms" {
+  list = ["A,twin,Ann Lee,3/1,3/3", "A,twin,Bo Kim,3/1,3/3"]
+  rows = even_split + ["3/2,101,single,Ann Lee,room,70", "3/2,102,single,Bo Kim,room,60"]
+  expect outcome(list, rows, `"free_rooms": {"one_per": 1}`) == "orchestra 140, disputed 130"
+  expect outcome(list, rows, `"free_rooms": {"one_per": 1, "counted": "night"}`) == "orchestra 270"
 }
 
-test "two triples in three twins leave a no-show's booking to its fee" {
-  list = triples + ["C,twin,Gus Ito,3/1,3/2", "C,twin,Hal Poe,3/1,3/2"]
-  rows = [
-    three_twins[0],
-    "3/1,102,twin,Cy Fox & Di Orr,room,120",
-    three_twins[2],
-    "3/1,,twin,Gus Ito,unused,70",
-  ]
-  expect report.text(statement_of(list, rows, half_fees)) == """
-    The orchestra owes  430.00
-    Players owe           0.00
-    To dispute            0.00
-    The bill's total    430.00
-
-    Room swaps
-    Date        Room  Guest             Lines  Change
-    2027-03-01  101   Ann Lee & Bo Kim  2      twin for booking A (triple, Ann Lee & Bo Kim & Cy Fox), at a price that another room balances
-    2027-03-01  102   Cy Fox & Di Orr   3      twin for booking A (triple, Ann Lee & Bo Kim & Cy Fox) and booking B (triple, Di Orr & Ed Roy & Flo Day), at a price that another room balances
-    2027-03-01  103   Ed Roy & Flo Day  4      twin for booking B (triple, Di Orr & Ed Roy & Flo Day), at a price that another room balances
-
-    """
+test "a split counts as one room towards free unused nights" {
+  list = ann_and_bo + ["C,single,Cy Fox,3/2,3/4"]
+  rows = even_split + ["3/2,,single,Cy Fox,unused,50", "3/3,,single,Cy Fox,unused,50"]
+  expect outcome(list, rows, with_free_nights(1)) == "orchestra 190, disputed 50"
 }
 
 test "a cheaper split leaves a booking empty, and that uses up a free unused night" {
@@ -466,122 +572,28 @@ test "a cheaper split leaves a booking empty, and that uses up a free unused nig
     """
 }
 
-test "a fee that's disputed or waived doesn't keep a split in other players' bookings" {
-  result = statement_of(with_cy_and_di, even_split + [anns_fee], each("", with_free_nights(1)))
-  expect result.entries.map(entry => entry.finding) == [:balanced, :balanced, :slept_in]
+test "a shared room is one room slept in, and leaves its other booking empty" {
+  list = singles + ["C,suite,Cy Fox,3/1,3/2"]
+  rows = [shared_twin, "3/1,102,suite,Cy Fox,room,250"]
+  expect outcome(list, rows, `"free_rooms": {"one_per": 1}`) == "orchestra 250, disputed 140"
+  expect outcome(list, rows, `"free_rooms": {"one_per": 2}`) == "orchestra 390"
+  fee = [shared_twin, "3/1,,suite,Cy Fox,unused,125"]
+  expect outcome(list, fee, with_free_nights(1)) == "orchestra 265"
+  expect outcome(list, fee, with_free_nights(2)) == "orchestra 140, disputed 125"
 }
 
-test "a trade with a shared room doesn't keep a split in a no-show's booking" {
-  list = singles + [
-    "C,single,Cy Fox,3/1,3/2",
-    "D,triple,Di,3/1,3/2",
-    "D,triple,Ed,3/1,3/2",
-    "D,triple,Flo,3/1,3/2",
-  ]
-  rows = [
-    "3/1,101,single,Di,room,60",
-    "3/1,102,single,Ed,room,60",
-    "3/1,103,single,Flo,room,60",
-    "3/1,104,triple,Ann & Bo,room,180",
-    cys_fee,
-  ]
-  expect outcome(list, rows, half_fees) == "orchestra 410"
+test "a regrouping counts for its rooms or its bookings, whichever are fewer, at an even price" {
+  one_per_one = `"free_rooms": {"one_per": 1}`
+  expect outcome(triples, three_twins, one_per_one) == "orchestra 180, disputed 180"
+
+  list = ann_and_bo + ["B,twin,Cy,3/1,3/2", "B,twin,Di,3/1,3/2", "C,twin,Ed,3/1,3/2"]
+  rows = ["3/1,101,suite,Ann & Bo & Cy,room,249.99", "3/1,102,triple,Di & Ed,room,170.01"]
+  expect outcome(list, rows) == "orchestra 420"
+  expect outcome(list, rows, one_per_one) == "orchestra 210, disputed 210"
+  expect outcome(list, rows, `"free_rooms": {"one_per": 2}`) == "orchestra 420"
 }
 
-test "a trade holds back only its own split" {
-  list = with_cy_and_di + ["E,triple,Ed,3/1,3/2", "E,triple,Flo,3/1,3/2", "F,suite,Gus,3/1,3/2"]
-  rows = even_split + [
-    "3/1,103,twin,Cy,room,140", "3/1,104,triple,Ed,room,90", "3/1,105,suite,Flo,room,90",
-    "3/1,,suite,Gus,unused,125",
-  ]
-  expect statement_of(list, rows, half_fees).entries.map(entry => entry.finding)
-    == [:swap, :swap, :swap, :balanced, :balanced, :unused]
-}
-
-test "a split doesn't change which room of a double charge is disputed" {
-  list = ["A,twin,Ann,3/2,3/3", "A,twin,Bo,3/2,3/3", "C,single,Cy,3/1,3/4"]
-  split: List<Str> = ["3/2,101,single,Ann,room,70", "3/2,102,single,Bo,room,70"]
-  own = [1, 2, 3].map(day => "3/{day},103,single,Cy,room,100")
-  doubled = [2, 3].map(day => "3/{day},104,single,Cy,room,90")
-  rows = each(own + doubled, doubled + own)
-  expect outcome(list, split + rows) == "orchestra 440, disputed 180"
-}
-
-test "a split that costs more than its booking may still take an empty one" {
-  rows = ["3/1,101,twin,Ann Lee,room,140", "3/1,102,single,Bo Kim,room,100", cys_fee]
-  expect report.text(statement_of(with_cy, rows, half_fees)) == """
-    The orchestra owes  240.00
-    Players owe           0.00
-    To dispute           50.00
-    The bill's total    290.00
-
-    Charges to dispute
-    Date        Room  Guest   Lines  Billed  Disputed  Why
-    2027-03-01        Cy Fox  4       50.00     50.00  unused fee with no empty booking left for it
-
-    Room swaps
-    Date        Room  Guest   Lines  Change
-    2027-03-01  102   Bo Kim  3      single in place of booking C (single, Cy Fox)
-
-    """
-}
-
-test "so may a split with a room at 0, since that may be a free room" {
-  rows = ["3/1,101,twin,Ann Lee,room,140", "3/1,102,single,Bo Kim,room,0"]
-  expect report.text(statement_of(with_cy, rows, half_fees + `, "free_rooms": {"one_per": 1}`))
-    == """
-      The orchestra owes  140.00
-      Players owe           0.00
-      To dispute            0.00
-      The bill's total    140.00
-
-      Room swaps
-      Date        Room  Guest   Lines  Change
-      2027-03-01  102   Bo Kim  3      single in place of booking C (single, Cy Fox)
-
-      """
-}
-
-test "so may a split whose booking another room has traded into" {
-  agreed = terms.parse(`{"rates": {"single": 100, "twin": 140, "double": 120}}`)
-  list = rooming.parse(
-    sheet("room,type,name,arrive,depart", with_cy + ["D,double,Di Orr,3/1,3/2"]),
-    agreed,
-  )
-  rows = [
-    "3/1,101,single,Ann Lee,room,60",
-    "3/1,102,double,Bo Kim,room,60",
-    "3/1,103,twin,Cy Fox,room,140",
-  ]
-  expect report.text(statement.reconcile(agreed, list, bill_of(list, rows))) == """
-    The orchestra owes  260.00
-    Players owe           0.00
-    To dispute            0.00
-    The bill's total    260.00
-
-    Room swaps
-    Date        Room  Guest    Lines  Change
-    2027-03-01  101   Ann Lee  2      single in place of booking C (single, Cy Fox)
-    2027-03-01  102   Bo Kim   3      double in place of booking D (double, Di Orr)
-    2027-03-01  103   Cy Fox   4      twin in place of booking A (twin, Ann Lee & Bo Kim)
-
-    """
-}
-
-const with_cy_and_di: List<Str> = with_cy + ["D,single,Di Orr,3/1,3/2"]
-const anns_fee = "3/1,,twin,Ann Lee,unused,70"
-
-test "so may a split whose booking has an accepted fee" {
-  result = statement_of(with_cy_and_di, even_split + [anns_fee], half_fees)
-  expect result.entries.map(entry => entry.finding) == [:swap, :swap, :unused]
-  expect result.orchestra() == 210
-}
-
-test "roommates who take two singles have traded with two who share their twin" {
-  entries = statement_of(with_cy_and_di, even_split + ["3/1,103,twin,Cy & Di,room,140"]).entries
-  expect entries.map(entry => entry.finding) == [:swap, :swap, :swap]
-  expect entries[2].booking?.room == "A"
-}
+// ---- Drawn nights ----
 
 // One night as it really happened: the two files, and what should come of them.
 type Model {

@@ -22,9 +22,44 @@ fn with_example(scene: fn()) {
 
 fn reconcile() -> CommandResult { run_command("list.csv bill.csv terms.json") }
 
+// The rows are written as in samples.tests.
+fn run_with_files(
+  stays: [Str],
+  lines: [Str],
+  rows: [Str],
+  flags: Str,
+  more_terms: Str,
+) -> CommandResult {
+  rates = `"rates": {"single": 100, "twin": 140, "suite": 250}`
+  var result = CommandResult {}
+  scenarios.run(main, autostart: false, () => {
+    write_file("list.csv", sheet("room,type,name,arrive,depart", stays))
+    write_file("bill.csv", sheet("date,room,type,guest,charge,amount", lines))
+    write_file("terms.json", terms_with(more_terms, rates))
+    write_file("decisions.csv", sheet("decision,from,to,room,charge,guest,player,note", rows))
+    result = run_command("list.csv bill.csv terms.json {flags}")
+  })
+
+  result
+}
+
+fn run_with_decisions(
+  stays: [Str],
+  lines: [Str],
+  rows: [Str],
+  flags: Str = "",
+  more_terms: Str = half_fees,
+) -> CommandResult {
+  run_with_files(stays, lines, rows, "{flags} --decisions decisions.csv", more_terms)
+}
+
+fn printed(output: Str) -> CommandResult { CommandResult { stdout: output } }
+
 fn refusal(message: Str) -> CommandResult {
   CommandResult { exit_code: 2, stderr: "rooming: {message}\n" }
 }
+
+// ---- The example and the two outputs ----
 
 test "the example gives its report" with scenarios {
   with_example(() => {
@@ -53,24 +88,6 @@ test "a bill with no lines has only the totals" with scenarios {
       The bill's total    0.00
 
       """
-  })
-}
-
-test "a mistake in a file names the file, and nothing is printed" with scenarios {
-  with_example(() => {
-    write_file("bill.csv", headings + "2027-03-01,,twin,Costa,room,140\n")
-    expect reconcile() == refusal("bill.csv: line 2: a room night needs a room number")
-    expect run_command("list.csv x terms.json") == refusal("x: no such file or folder")
-    expect run_command("bill.csv list.csv terms.json")
-      == refusal(`bill.csv: there's no column "name"`)
-    expect run_command("list.csv").exit_code == 2
-  })
-}
-
-test "a name on the bill can't send control codes to the terminal" with scenarios {
-  with_example(() => {
-    write_file("bill.csv", headings + "2027-03-01,1,twin,Zed\u{1b}[2J,room,140\n")
-    expect reconcile().stdout.contains("Zed\u{fffd}[2J")
   })
 }
 
@@ -107,38 +124,194 @@ test "--csv has a row for each party to each charge" with scenarios {
   })
 }
 
-// The rows are written as in samples.tests.
-fn run_with_files(
-  stays: [Str],
-  lines: [Str],
-  rows: [Str],
-  flags: Str,
-  more_terms: Str,
-) -> CommandResult {
-  rates = `"rates": {"single": 100, "twin": 140, "suite": 250}`
-  var result = CommandResult {}
-  scenarios.run(main, autostart: false, () => {
-    write_file("list.csv", sheet("room,type,name,arrive,depart", stays))
-    write_file("bill.csv", sheet("date,room,type,guest,charge,amount", lines))
-    write_file("terms.json", terms_with(more_terms, rates))
-    write_file("decisions.csv", sheet("decision,from,to,room,charge,guest,player,note", rows))
-    result = run_command("list.csv bill.csv terms.json {flags}")
+test "a name on the bill can't send control codes to the terminal" with scenarios {
+  with_example(() => {
+    write_file("bill.csv", headings + "2027-03-01,1,twin,Zed\u{1b}[2J,room,140\n")
+    expect reconcile().stdout.contains("Zed\u{fffd}[2J")
   })
-
-  result
 }
 
-fn run_with_decisions(
-  stays: [Str],
-  lines: [Str],
-  rows: [Str],
-  flags: Str = "",
-  more_terms: Str = half_fees,
-) -> CommandResult {
-  run_with_files(stays, lines, rows, "{flags} --decisions decisions.csv", more_terms)
+// ---- Mistakes in the input ----
+
+test "a mistake in a file names the file, and nothing is printed" with scenarios {
+  with_example(() => {
+    write_file("bill.csv", headings + "2027-03-01,,twin,Costa,room,140\n")
+    expect reconcile() == refusal("bill.csv: line 2: a room night needs a room number")
+    expect run_command("list.csv x terms.json") == refusal("x: no such file or folder")
+    expect run_command("bill.csv list.csv terms.json")
+      == refusal(`bill.csv: there's no column "name"`)
+    expect run_command("list.csv").exit_code == 2
+  })
 }
 
-fn printed(output: Str) -> CommandResult { CommandResult { stdout: output } }
+test "a mistake is blamed on the file that has it" with scenarios {
+  stays = ["1,single,Ann,3/1,3/2"]
+  expect run_with_decisions(stays, ["3/1,101,,X,room,100"], ["name,,,,,X,Bo,"])
+    == refusal(`decisions.csv: line 2: "Bo" isn't on the rooming list`)
+  expect run_with_decisions(stays, ["3/1,101,,Ann,room,100"], ["name,,,,,X,Ann,"])
+    == refusal("decisions.csv: line 2: no line of the bill that this row covers has that guest")
+  expect run_with_decisions(stays, ["3/1,101,,X,room,-100"], ["name,,,,,X,Ann,"]).stderr
+    .starts_with("rooming: bill.csv: line 2: more is credited")
+}
+
+test "--write-off refuses what's negative or isn't an amount" with scenarios {
+  amount = each("2.505", "-5", "-0.01", "1,400", "1e3", "five", "", "10000000000.01")
+  expect run_quartet(small_disputes, "--write-off={amount}")
+    == refusal("--write-off needs an amount of 0 or more, such as 5 or 2.50")
+}
+
+// ---- Second rooms ----
+
+test "beside an upgrade, a double charge is disputed and a fair fee is paid" with scenarios {
+  stays = [
+    "1,single,Emil Novak,3/1,3/2",
+    "2,single,Femi Ade,3/1,3/2",
+    "3,twin,Anna Müller,3/1,3/2",
+    "3,twin,Bea Costa,3/1,3/2",
+  ]
+  lines = [
+    "3/1,201,twin,Emil Novak,room,140",
+    "3/1,202,single,Femi Ade,room,100",
+    "3/1,203,single,Femi Ade,room,100",
+    "3/1,,twin,Anna Müller & Bea Costa,unused,70",
+  ]
+  expect run_with_files(stays, lines, [], "", half_fees) == printed("""
+    The orchestra owes  270.00
+    Players owe          40.00
+    To dispute          100.00
+    The bill's total    410.00
+
+    What each player owes (the others owe nothing)
+    Player       Owes  Date        Room  Amount  For
+    Emil Novak  40.00
+                       2027-03-01  201    40.00  upgrade to twin from booking 1 (single, Emil Novak)
+
+    Charges to dispute
+    Date        Room  Guest     Lines  Billed  Disputed  Why
+    2027-03-01  203   Femi Ade  4      100.00    100.00  no booking is left for this room
+
+    """)
+}
+
+test "nor does it take the booking of a room that's kept in an absent player's name"
+    with scenarios {
+  stays = [
+    "1,single,Emil Novak,3/2,3/3",
+    "2,single,Femi Ade,3/2,3/3",
+    "3,twin,Anna Müller,3/1,3/2",
+    "3,twin,Bea Costa,3/1,3/3",
+  ]
+  lines = [
+    "3/1,204,twin,Anna Müller,room,140",
+    "3/2,201,twin,Emil Novak,room,140",
+    "3/2,202,single,Femi Ade,room,100",
+    "3/2,203,single,Femi Ade,room,100",
+    "3/2,204,twin,Anna Müller,room,140",
+  ]
+  expect run_with_files(stays, lines, [], "", half_fees) == printed("""
+    The orchestra owes  480.00
+    Players owe          40.00
+    To dispute          100.00
+    The bill's total    620.00
+
+    What each player owes (the others owe nothing)
+    Player       Owes  Date        Room  Amount  For
+    Emil Novak  40.00
+                       2027-03-02  201    40.00  upgrade to twin from booking 1 (single, Emil Novak)
+
+    Charges to dispute
+    Date        Room  Guest     Lines  Billed  Disputed  Why
+    2027-03-02  203   Femi Ade  5      100.00    100.00  no booking is left for this room
+
+    """)
+}
+
+// ---- Rooms with no name or type ----
+
+test "a room with no name or type keeps its booking, at any price" with scenarios {
+  stays = ["1,single,Emil Novak,3/1,3/5"]
+  lines = [
+    "3/1,201,single,Emil Novak,room,100",
+    "3/2,201,single,Emil Novak,room,100",
+    "3/3,201,,,room,101",
+    "3/4,201,,,room,0",
+  ]
+  expect run_with_files(stays, lines, [], "", half_fees + `, "free_rooms": {"one_per": 2}`)
+    == printed("""
+      The orchestra owes  300.00
+      Players owe           0.00
+      To dispute            1.00
+      The bill's total    301.00
+
+      Charges to dispute
+      Date        Room  Guest  Lines  Billed  Disputed  Why
+      2027-03-03  201          4      101.00      1.00  the agreed rate is 100.00
+
+      """)
+}
+
+// ---- Private nights and kept rooms ----
+
+test "a private night is the player's, though her roommate has moved to a single" with scenarios {
+  stays = ["1,twin,Anna Müller,3/1,3/2", "1,twin,Bea Costa,3/1,3/3", "2,single,Emil Novak,3/2,3/3"]
+  lines = [
+    "3/1,201,twin,Anna Müller & Bea Costa,room,140",
+    "3/2,201,twin,Anna Müller,room,140",
+    "3/2,202,single,Bea Costa,room,100",
+    "3/2,,single,Emil Novak,unused,50",
+  ]
+  expect run_with_files(stays, lines, [], "", half_fees) == printed("""
+    The orchestra owes  290.00
+    Players owe         140.00
+    To dispute            0.00
+    The bill's total    430.00
+
+    What each player owes (the others owe nothing)
+    Player         Owes  Date        Room  Amount  For
+    Anna Müller  140.00
+                         2027-03-02  201   140.00  private night (twin)
+
+    Room swaps
+    Date        Room  Guest      Lines  Change
+    2027-03-02  202   Bea Costa  4      single in place of booking 1 (twin, Bea Costa)
+
+    """)
+}
+
+test "a player who has left owes nothing, though her roommate has a row for each night"
+    with scenarios {
+  stays = [
+    "1,twin,Anna Müller,3/1,3/2",
+    "1,twin,Bea Costa,3/1,3/2",
+    "1,twin,Bea Costa,3/2,3/3",
+    "1,twin,Bea Costa,3/3,3/4",
+  ]
+  lines = [
+    "3/1,201,twin,Anna Müller,room,140",
+    "3/2,201,twin,Anna Müller,room,140",
+    "3/3,201,twin,Anna Müller,room,140",
+    "3/2,,twin,Bea Costa,unused,70",
+    "3/3,201,,Anna Müller,extra,12",
+  ]
+  expect run_with_files(stays, lines, [], "", half_fees) == printed("""
+    The orchestra owes  420.00
+    Players owe          12.00
+    To dispute           70.00
+    The bill's total    502.00
+
+    What each player owes (the others owe nothing)
+    Player      Owes  Date        Room  Amount  For
+    Bea Costa  12.00
+                      2027-03-03  201    12.00  extra on line 6
+
+    Charges to dispute
+    Date        Room  Guest      Lines  Billed  Disputed  Why
+    2027-03-02        Bea Costa  5       70.00     70.00  unused fee with no empty booking left for it
+
+    """)
+}
+
+// ---- Decisions ----
 
 test "name decisions settle a misspelling and a name that could be two players" with scenarios {
   stays = ["1,single,Ji-woo Kim,3/1,3/2", "2,single,Ann Smith,3/1,3/2", "3,single,Bo Smith,3/1,3/2"]
@@ -169,16 +342,6 @@ test "name decisions settle a misspelling and a name that could be two players" 
     2027-03-01  101   KIM/JIWOO  2      110.00     10.00  the agreed rate is 100.00
 
     """)
-}
-
-test "a mistake is blamed on the file that has it" with scenarios {
-  stays = ["1,single,Ann,3/1,3/2"]
-  expect run_with_decisions(stays, ["3/1,101,,X,room,100"], ["name,,,,,X,Bo,"])
-    == refusal(`decisions.csv: line 2: "Bo" isn't on the rooming list`)
-  expect run_with_decisions(stays, ["3/1,101,,Ann,room,100"], ["name,,,,,X,Ann,"])
-    == refusal("decisions.csv: line 2: no line of the bill that this row covers has that guest")
-  expect run_with_decisions(stays, ["3/1,101,,X,room,-100"], ["name,,,,,X,Ann,"]).stderr
-    .starts_with("rooming: bill.csv: line 2: more is credited")
 }
 
 test "an upgrade that the hotel chose is disputed, after the room's own dispute" with scenarios {
@@ -250,26 +413,6 @@ test "dues move to the orchestra and to one player, in the order of their charge
     2027-03-02  103   COLE/CY   7       24.00  players  orchestra  the conductor's contract
 
     """)
-}
-
-test "two rows can't decide the same amount" with scenarios {
-  stays = ["1,twin,Ann Ash,3/1,3/3", "1,twin,Bo Birch,3/1,3/3"]
-  lines = ["3/1,305,suite,Ann Ash,room,250.00", "3/2,305,suite,Ann Ash,room,250.00"]
-  rows = [
-    "pay,,,305,room,,Ann Ash,she asked for it",
-    "dispute,3/2,,,room,Ann Ash,,the hotel had no twin left",
-  ]
-  expect run_with_decisions(stays, lines, rows) == refusal(
-    "decisions.csv: line 3: line 2 already decides that amount of the charge on line 3 of the bill"
-  )
-}
-
-test "a row is refused once the hotel has corrected its bill" with scenarios {
-  stays = ["1,twin,Ann Ash,3/1,3/2", "1,twin,Bo Birch,3/1,3/2"]
-  lines = ["3/1,305,suite,Ann Ash,room,250.00", "3/1,305,suite,Ann Ash,room,-110.00"]
-  rows = ["dispute,,,305,room,,,the hotel had no twin left"]
-  expect run_with_decisions(stays, lines, rows)
-    == refusal("decisions.csv: line 2: no charge that this row covers has an amount to decide")
 }
 
 test "a fee's due and its disputed part both move, the due first" with scenarios {
@@ -346,6 +489,28 @@ test "with --csv, moved amounts follow their charge's other rows" with scenarios
       """)
 }
 
+// ---- Decisions that are refused ----
+
+test "two rows can't decide the same amount" with scenarios {
+  stays = ["1,twin,Ann Ash,3/1,3/3", "1,twin,Bo Birch,3/1,3/3"]
+  lines = ["3/1,305,suite,Ann Ash,room,250.00", "3/2,305,suite,Ann Ash,room,250.00"]
+  rows = [
+    "pay,,,305,room,,Ann Ash,she asked for it",
+    "dispute,3/2,,,room,Ann Ash,,the hotel had no twin left",
+  ]
+  expect run_with_decisions(stays, lines, rows) == refusal(
+    "decisions.csv: line 3: line 2 already decides that amount of the charge on line 3 of the bill"
+  )
+}
+
+test "a row is refused once the hotel has corrected its bill" with scenarios {
+  stays = ["1,twin,Ann Ash,3/1,3/2", "1,twin,Bo Birch,3/1,3/2"]
+  lines = ["3/1,305,suite,Ann Ash,room,250.00", "3/1,305,suite,Ann Ash,room,-110.00"]
+  rows = ["dispute,,,305,room,,,the hotel had no twin left"]
+  expect run_with_decisions(stays, lines, rows)
+    == refusal("decisions.csv: line 2: no charge that this row covers has an amount to decide")
+}
+
 test "a fee for a room that was slept in can't be accepted" with scenarios {
   stays = ["1,single,Ann Ash,3/1,3/2", "2,single,Cy Cole,3/1,3/2"]
   lines = [
@@ -359,11 +524,34 @@ test "a fee for a room that was slept in can't be accepted" with scenarios {
   )
 }
 
+test "a false fee can't be accepted along with a fair one under its number" with scenarios {
+  stays = ["1,single,Emil Novak,3/1,3/2", "2,single,Femi Ade,3/1,3/2"]
+  lines = [
+    "3/1,202,single,Emil Novak,room,100",
+    "3/1,999,single,Emil Novak,unused,50",
+    "3/1,999,single,Femi Ade,unused,50",
+  ]
+  rows = ["accept,,,999,unused,,,agreed with the front desk"]
+  expect run_with_decisions(stays, lines, rows) == refusal(
+    "decisions.csv: line 2: the charge on line 3 of the bill can't be accepted, since it's a fee for no empty booking"
+  )
+}
+
+// ---- Write-offs ----
+
 const quartet: List<Str> = [
   "A,single,Ana Kim,3/1,3/2",
   "B,single,Ben Ott,3/1,3/2",
   "C,twin,Cy Lee,3/1,3/2",
   "C,twin,Di Dunn,3/1,3/2",
+]
+
+const small_disputes: List<Str> = [
+  "3/1,301,suite,KIM/ANA,room,252.00",
+  "3/1,102,single,OTT/BEN,unused,51.25",
+  "3/1,103,twin,LEE/CY & DUNN/DI,room,140.00",
+  "3/1,410,,WEISS/UTE,extra,2.50",
+  "3/1,103,,LEE/CY,extra,1.80",
 ]
 
 fn run_quartet(lines: [Str], flags: Str, more_terms: Str = "") -> CommandResult {
@@ -395,14 +583,6 @@ test "disputes up to the amount are written off, and one a cent above it isn't" 
   expect run_quartet(lines, "--write-off 0") == run_quartet(lines, "")
   expect run_quartet(lines, "--write-off 5,00") == run_quartet(lines, "--write-off 5")
 }
-
-const small_disputes: List<Str> = [
-  "3/1,301,suite,KIM/ANA,room,252.00",
-  "3/1,102,single,OTT/BEN,unused,51.25",
-  "3/1,103,twin,LEE/CY & DUNN/DI,room,140.00",
-  "3/1,410,,WEISS/UTE,extra,2.50",
-  "3/1,103,,LEE/CY,extra,1.80",
-]
 
 test "rooms, fees and extras are written off, and players owe the same" with scenarios {
   expect run_quartet(small_disputes, "--write-off 2.50", half_fees) == printed("""
@@ -439,6 +619,29 @@ test "with --csv, a row that's written off keeps its place and its note" with sc
     2027-03-01,103,LEE/CY & DUNN/DI,4,as_listed,orchestra,,140.00,"booking C (twin, Cy Lee & Di Dunn)"
     2027-03-01,410,WEISS/UTE,5,written_off,orchestra,,2.50,it isn't for anyone on the rooming list
     2027-03-01,103,LEE/CY,6,extra,player,Cy Lee,1.80,extra on line 6
+
+    """)
+}
+
+// ---- What isn't written off ----
+
+test "nor are small lines that add up to more" with scenarios {
+  lines = [
+    "3/1,101,single,KIM/ANA,room,100.00",
+    "3/1,101,single,KIM/ANA,room,3.00",
+    "3/1,101,single,KIM/ANA,room,3.00",
+    "3/1,102,single,OTT/BEN,room,100.00",
+    "3/1,103,twin,LEE/CY,room,140.00",
+  ]
+  expect run_quartet(lines, "--write-off 5") == printed("""
+    The orchestra owes  340.00
+    Players owe           0.00
+    To dispute            6.00
+    The bill's total    346.00
+
+    Charges to dispute
+    Date        Room  Guest    Lines  Billed  Disputed  Why
+    2027-03-01  101   KIM/ANA  2 3 4  106.00      6.00  the agreed rate is 100.00
 
     """)
 }
@@ -513,46 +716,6 @@ test "nor is a credit, or free rooms that weren't given" with scenarios {
     """)
 }
 
-test "nor are small lines that add up to more" with scenarios {
-  lines = [
-    "3/1,101,single,KIM/ANA,room,100.00",
-    "3/1,101,single,KIM/ANA,room,3.00",
-    "3/1,101,single,KIM/ANA,room,3.00",
-    "3/1,102,single,OTT/BEN,room,100.00",
-    "3/1,103,twin,LEE/CY,room,140.00",
-  ]
-  expect run_quartet(lines, "--write-off 5") == printed("""
-    The orchestra owes  340.00
-    Players owe           0.00
-    To dispute            6.00
-    The bill's total    346.00
-
-    Charges to dispute
-    Date        Room  Guest    Lines  Billed  Disputed  Why
-    2027-03-01  101   KIM/ANA  2 3 4  106.00      6.00  the agreed rate is 100.00
-
-    """)
-}
-
-test "--write-off refuses what's negative or isn't an amount" with scenarios {
-  amount = each("2.505", "-5", "-0.01", "1,400", "1e3", "five", "", "10000000000.01")
-  expect run_quartet(small_disputes, "--write-off={amount}")
-    == refusal("--write-off needs an amount of 0 or more, such as 5 or 2.50")
-}
-
-test "a false fee can't be accepted along with a fair one under its number" with scenarios {
-  stays = ["1,single,Emil Novak,3/1,3/2", "2,single,Femi Ade,3/1,3/2"]
-  lines = [
-    "3/1,202,single,Emil Novak,room,100",
-    "3/1,999,single,Emil Novak,unused,50",
-    "3/1,999,single,Femi Ade,unused,50",
-  ]
-  rows = ["accept,,,999,unused,,,agreed with the front desk"]
-  expect run_with_decisions(stays, lines, rows) == refusal(
-    "decisions.csv: line 2: the charge on line 3 of the bill can't be accepted, since it's a fee for no empty booking"
-  )
-}
-
 test "neither a false fee nor one that's posted twice is written off" with scenarios {
   stays = [
     "1,single,Emil Novak,3/1,3/2",
@@ -580,151 +743,6 @@ test "neither a false fee nor one that's posted twice is written off" with scena
     2027-03-01        Dana Roth   6 7    100.00     50.00  the agreed fee is 50.00
 
     """)
-}
-
-test "a player who has left owes nothing, though her roommate has a row for each night"
-    with scenarios {
-  stays = [
-    "1,twin,Anna Müller,3/1,3/2",
-    "1,twin,Bea Costa,3/1,3/2",
-    "1,twin,Bea Costa,3/2,3/3",
-    "1,twin,Bea Costa,3/3,3/4",
-  ]
-  lines = [
-    "3/1,201,twin,Anna Müller,room,140",
-    "3/2,201,twin,Anna Müller,room,140",
-    "3/3,201,twin,Anna Müller,room,140",
-    "3/2,,twin,Bea Costa,unused,70",
-    "3/3,201,,Anna Müller,extra,12",
-  ]
-  expect run_with_files(stays, lines, [], "", half_fees) == printed("""
-    The orchestra owes  420.00
-    Players owe          12.00
-    To dispute           70.00
-    The bill's total    502.00
-
-    What each player owes (the others owe nothing)
-    Player      Owes  Date        Room  Amount  For
-    Bea Costa  12.00
-                      2027-03-03  201    12.00  extra on line 6
-
-    Charges to dispute
-    Date        Room  Guest      Lines  Billed  Disputed  Why
-    2027-03-02        Bea Costa  5       70.00     70.00  unused fee with no empty booking left for it
-
-    """)
-}
-
-test "beside an upgrade, a double charge is disputed and a fair fee is paid" with scenarios {
-  stays = [
-    "1,single,Emil Novak,3/1,3/2",
-    "2,single,Femi Ade,3/1,3/2",
-    "3,twin,Anna Müller,3/1,3/2",
-    "3,twin,Bea Costa,3/1,3/2",
-  ]
-  lines = [
-    "3/1,201,twin,Emil Novak,room,140",
-    "3/1,202,single,Femi Ade,room,100",
-    "3/1,203,single,Femi Ade,room,100",
-    "3/1,,twin,Anna Müller & Bea Costa,unused,70",
-  ]
-  expect run_with_files(stays, lines, [], "", half_fees) == printed("""
-    The orchestra owes  270.00
-    Players owe          40.00
-    To dispute          100.00
-    The bill's total    410.00
-
-    What each player owes (the others owe nothing)
-    Player       Owes  Date        Room  Amount  For
-    Emil Novak  40.00
-                       2027-03-01  201    40.00  upgrade to twin from booking 1 (single, Emil Novak)
-
-    Charges to dispute
-    Date        Room  Guest     Lines  Billed  Disputed  Why
-    2027-03-01  203   Femi Ade  4      100.00    100.00  no booking is left for this room
-
-    """)
-}
-
-test "nor does it take the booking of a room that's kept in an absent player's name"
-    with scenarios {
-  stays = [
-    "1,single,Emil Novak,3/2,3/3",
-    "2,single,Femi Ade,3/2,3/3",
-    "3,twin,Anna Müller,3/1,3/2",
-    "3,twin,Bea Costa,3/1,3/3",
-  ]
-  lines = [
-    "3/1,204,twin,Anna Müller,room,140",
-    "3/2,201,twin,Emil Novak,room,140",
-    "3/2,202,single,Femi Ade,room,100",
-    "3/2,203,single,Femi Ade,room,100",
-    "3/2,204,twin,Anna Müller,room,140",
-  ]
-  expect run_with_files(stays, lines, [], "", half_fees) == printed("""
-    The orchestra owes  480.00
-    Players owe          40.00
-    To dispute          100.00
-    The bill's total    620.00
-
-    What each player owes (the others owe nothing)
-    Player       Owes  Date        Room  Amount  For
-    Emil Novak  40.00
-                       2027-03-02  201    40.00  upgrade to twin from booking 1 (single, Emil Novak)
-
-    Charges to dispute
-    Date        Room  Guest     Lines  Billed  Disputed  Why
-    2027-03-02  203   Femi Ade  5      100.00    100.00  no booking is left for this room
-
-    """)
-}
-
-test "a private night is the player's, though her roommate has moved to a single" with scenarios {
-  stays = ["1,twin,Anna Müller,3/1,3/2", "1,twin,Bea Costa,3/1,3/3", "2,single,Emil Novak,3/2,3/3"]
-  lines = [
-    "3/1,201,twin,Anna Müller & Bea Costa,room,140",
-    "3/2,201,twin,Anna Müller,room,140",
-    "3/2,202,single,Bea Costa,room,100",
-    "3/2,,single,Emil Novak,unused,50",
-  ]
-  expect run_with_files(stays, lines, [], "", half_fees) == printed("""
-    The orchestra owes  290.00
-    Players owe         140.00
-    To dispute            0.00
-    The bill's total    430.00
-
-    What each player owes (the others owe nothing)
-    Player         Owes  Date        Room  Amount  For
-    Anna Müller  140.00
-                         2027-03-02  201   140.00  private night (twin)
-
-    Room swaps
-    Date        Room  Guest      Lines  Change
-    2027-03-02  202   Bea Costa  4      single in place of booking 1 (twin, Bea Costa)
-
-    """)
-}
-
-test "a room with no name or type keeps its booking, at any price" with scenarios {
-  stays = ["1,single,Emil Novak,3/1,3/5"]
-  lines = [
-    "3/1,201,single,Emil Novak,room,100",
-    "3/2,201,single,Emil Novak,room,100",
-    "3/3,201,,,room,101",
-    "3/4,201,,,room,0",
-  ]
-  expect run_with_files(stays, lines, [], "", half_fees + `, "free_rooms": {"one_per": 2}`)
-    == printed("""
-      The orchestra owes  300.00
-      Players owe           0.00
-      To dispute            1.00
-      The bill's total    301.00
-
-      Charges to dispute
-      Date        Room  Guest  Lines  Billed  Disputed  Why
-      2027-03-03  201          4      101.00      1.00  the agreed rate is 100.00
-
-      """)
 }
 
 test "an extra that the hotel took back isn't written off" with scenarios {

@@ -1,4 +1,4 @@
-// Rooms with no name or type.
+// Bare rooms, to which the bill gives no name or type.
 import random
 import ./drawing { Room }
 import ./money { Money }
@@ -8,7 +8,7 @@ const ann: List<Str> = ["A,single,Ann,3/1,3/4"]
 const first_night: List<Str> = ["3/1,101,single,Ann,room,100"]
 const at_90 = "3/2,101,,,room,90"
 
-test "it needs its number's booking of the very night before, and that booking tonight" {
+test "a bare room needs its number's booking of the very night before, and that booking tonight" {
   expect outcome(ann, first_night + [at_90]) == "orchestra 190"
   other = each("3/2,102,,,room,90", "3/3,101,,,room,90")
   expect outcome(ann, first_night + [other]) == "orchestra 100, disputed 90"
@@ -16,29 +16,29 @@ test "it needs its number's booking of the very night before, and that booking t
   expect outcome(list, first_night + [at_90]) == "orchestra 100, disputed 90"
 }
 
-test "it doesn't take the booking from its player's new room, even if another is empty" {
+test "a bare room doesn't take the booking from its player's new room, even if another is empty" {
   rows = first_night + [at_90, "3/2,102,single,Ann,room,100"]
   expect outcome(ann + ["B,single,Bo,3/2,3/3"], rows) == "orchestra 200, disputed 90"
 }
 
-test "nor from a shared room, or a room that would have none" {
+test "a bare room doesn't take the booking from a shared room, or a room that would have none" {
   rows = first_night + [at_90, "3/2,102,twin,Ann & Bo,room,140"]
   expect outcome(ann + ["B,single,Bo,3/2,3/3"], rows) == "orchestra 240, disputed 90"
   expect outcome(ann, first_night + [at_90, "3/2,102,single,,room,100"])
     == "orchestra 200, disputed 90"
 }
 
-test "it's then paired by its price, as before" {
+test "a bare room that can't keep its booking is paired by its price" {
   rows = first_night + ["3/2,101,,,room,140", "3/2,102,single,{each("Ann", "")},room,100"]
   expect outcome(ann + ["B,twin,Bo,3/2,3/3"], rows) == "orchestra 340"
 }
 
-test "it does take it if its player has swapped into another" {
+test "a bare room keeps its booking if its player has swapped into another" {
   rows = first_night + [at_90, "3/2,102,twin,Ann,room,140"]
   expect outcome(ann + ["B,twin,Bo,3/2,3/3"], rows) == "orchestra 330"
 }
 
-test "a second room, a private night or a dearer split doesn't take it" {
+test "a second room, a private night or a dearer split doesn't take a bare room's booking" {
   rows = first_night + [at_90, "3/2,102,single,Bo,room,100"]
   expect outcome(ann + ["B,single,Bo,3/2,3/3"], rows + ["3/2,103,single,Bo,room,100"])
     == "orchestra 290, disputed 100"
@@ -47,7 +47,7 @@ test "a second room, a private night or a dearer split doesn't take it" {
   expect outcome(ann + ["A,single,Bo,3/1,3/2"], rows) == "orchestra 190, Bo 100"
 }
 
-test "a split that costs nothing changes nothing, though its rooms could take the booking" {
+test "a split that costs nothing changes nothing, though it could take a bare room's booking" {
   list = ann + ["B,twin,Bo,3/2,3/3", "B,twin,Cy,3/2,3/3", "C,single,Di,3/2,3/3"]
   split: List<Str> = ["3/2,102,single,Bo,room,70", "3/2,103,single,Cy,room,70"]
   expect outcome(list, first_night + [at_90, "3/2,104,twin,Di,room,140"] + split)

@@ -32,7 +32,7 @@ test "a credit goes with the lines that it takes back, whatever name it has" {
   expect fees([("Ann", 50), ("Bo", 60), ("", -110), ("Cy", 70)]) == [" [2, 3, 4] 0", "Cy [5] 70"]
 }
 
-test "one that only lowers a price lowers its player's fee or else the first, and then the rest" {
+test "a credit that only lowers a price lowers its player's fee or else the first, and then the rest" {
   expect fees([("Ann", 50), ("Bo", 60), ("Bo", -10)]) == ["Ann [2] 50", "Bo [3, 4] 50"]
   expect fees([("Ann", 50), ("Bo", 60), (each("", "Cy"), -10)]) == ["Ann [2, 4] 40", "Bo [3] 60"]
   expect fees([("Ann", 50), ("Bo", 60), ("", -70)]) == ["Ann [2, 4] 0", "Bo [3, 4] 40"]

@@ -22,7 +22,7 @@ test "a name decision comes before the usual matching" {
   expect players_on(["3/1,101,,{guest},room,140"], ["name,,,,,{guest},Bo Smith,"]) == ["Bo Smith"]
 }
 
-test "it covers only the lines that fit its dates, room and charge" {
+test "a name decision covers only the lines that fit its dates, room and charge" {
   rows = [
     "3/1,101,,X,room,1", "3/2,101,,X,room,1", "3/3,101,,X,room,1", "3/4,101,,X,room,1",
     "3/2,102,,X,room,1", "3/2,101,,X,extra,1", "3/2,101,,Y,room,1",
@@ -67,7 +67,7 @@ test "a malformed row is refused" {
   expect refusal_of(() => decisions_of(smiths(), [row])).starts_with("line 2: {message}")
 }
 
-test "so is a row with a wrong date, or the wrong number of cells" {
+test "a row with a wrong date, or the wrong number of cells, is refused" {
   row = each("name,2027-02-30,,,,X,Bo Smith,", "name,,,,,X", "name,,,,,X,Bo Smith,a,b")
   expect refusal_of(() => decisions_of(smiths(), [row])).contains("line 2")
 }

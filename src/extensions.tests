@@ -46,12 +46,12 @@ test "a room that's still under the name of a roommate who has left isn't an ext
   expect outcome(bo_stays_on, ["3/4,101,suite,Ann,room,250"]) == "orchestra 140, Bo 110"
 }
 
-test "nor is it when the one who stayed on had swapped into that room" {
+test "a departed player's room isn't an extension if the one who stayed on had swapped into it" {
   others: List<Str> = ["B,twin,Cy,3/3,3/4", "B,twin,Di,3/3,3/4"]
   expect outcome(bo_stays_on + others, ["3/4,101,twin,Cy,room,140"]) == "orchestra 140"
 }
 
-test "it is an extension if the one who stayed on has a room of their own" {
+test "a departed player's room is an extension if the one who stayed on has a room of their own" {
   expect outcome(bo_stays_on, ["3/4,101,twin,Ann,room,140", "3/4,102,twin,Bo,room,140"])
     == "orchestra 140, Ann 140"
 }
@@ -102,14 +102,14 @@ const bo_has_moved: List<Str> = [
 
 const with_cy: List<Str> = bo_stays_on + ["B,single,Cy,3/4,3/5"]
 
-test "the room is still taken to be kept if another booking has neither a room nor a paid fee" {
+test "an absent player's room is kept if another booking has neither a room nor a paid fee" {
   expect outcome(with_cy, bo_has_moved, half_fees) == "orchestra 150, Ann 140"
   expect outcome(with_cy, bo_has_moved[..2], half_fees) == "orchestra 240"
   unpaid = each("", with_free_nights(2))
   expect outcome(with_cy, bo_has_moved, unpaid) == "orchestra 240, disputed 50"
 }
 
-test "a second room may be what another booking has" {
+test "a second room can account for a booking, and so make an absent player's night private" {
   list = with_cy + ["C,suite,Di,3/4,3/5", "D,suite,Ed,3/4,3/5"]
   suites: List<Str> = ["3/4,103,suite,Di,room,250", "3/4,104,suite,Di,room,250"]
   expect outcome(list, bo_has_moved + suites, half_fees) == "orchestra 650, Ann 140"
@@ -120,7 +120,7 @@ test "a fee in the private night's name or number isn't paid, and accounts for n
   expect outcome(with_cy, bo_has_moved[..2] + [fee], half_fees) == "orchestra 240, disputed 50"
 }
 
-test "of two such nights, only the one that an empty booking needs is the orchestra's" {
+test "of two absent players' rooms, only the one that an empty booking needs is the orchestra's" {
   list = with_cy + ["C,twin,Di,3/3,3/4", "C,twin,Ed,3/3,3/5", "D,suite,Flo,3/4,3/5"]
   rows = bo_has_moved + ["3/4,103,twin,Di,room,140", "3/4,104,suite,Ed,room,250"]
   expect outcome(list, rows, half_fees) == "orchestra 540, Ann 140"

@@ -52,7 +52,7 @@ test "an upgrade doesn't take a booking that the hotel says was empty" {
     == "orchestra 170, Ann 40"
 }
 
-test "a double charge doesn't take one either" {
+test "a double charge doesn't take a booking that the hotel says was empty" {
   rows = [ann_stays, "3/1,102,single,Ann,room,100", "3/1,,single,,unused,50"]
   expect outcome(singles, rows, half_fees) == "orchestra 150, disputed 100"
 }
@@ -82,7 +82,7 @@ test "a fee for a roommate whom the bill doesn't name isn't paid for another typ
   expect outcome(twin_and_suite, rows, half_fees) == "orchestra 140, disputed 70"
 }
 
-test "nor is a fee that's charged to each roommate" {
+test "a fee that's charged to each roommate isn't paid again for another type of booking" {
   rows = ["3/1,,twin,Ann,unused,70", "3/1,,twin,Bo,unused,70"]
   expect outcome(twin_and_suite, rows, half_fees) == "orchestra 70, disputed 70"
 }

@@ -16,7 +16,7 @@ test "the roommate who stays pays for extras and private nights after the other 
   expect outcome(ann_leaves, anns_twin(1, 4) + extras) == "orchestra 420, Ann 8, Bo 157"
 }
 
-test "and for those before the other arrives" {
+test "the roommate who comes first pays for extras and private nights before the other arrives" {
   list = ["A,twin,Ann,3/3,3/4", "A,twin,Bo,3/2,3/4"]
   extras: List<Text> = ["3/2,101,,Ann,extra,12", "3/3,101,,Ann,extra,8"]
   expect outcome(list, anns_twin(1, 3) + extras) == "orchestra 280, Bo 152, Ann 8"
@@ -69,7 +69,7 @@ test "a private night is the roommate's though the bill has a gap since the othe
   expect outcome(ann_leaves, anns_twin(3, 4)) == "orchestra 140, Bo 140"
 }
 
-test "a private night is hers if it's in another room, or the roommate has one of his own" {
+test "an absent player pays for a night in another room, or if the roommate has a room elsewhere" {
   own: List<Text> = ["3/3,102,single,Ann,room,100", "3/3,{each("102", "")},,Ann,extra,7"]
   expect outcome(ann_leaves, anns_twin(1, 3) + own + ["3/3,101,,Ann,extra,12"])
     == "orchestra 420, Ann 107, Bo 12"
@@ -77,13 +77,13 @@ test "a private night is hers if it's in another room, or the roommate has one o
     == "orchestra 420, Ann 140, Bo 100"
 }
 
-test "the morning after is the roommate's if the room leaves her name, and the next is hers" {
+test "the roommate pays for extras on the morning that a kept room changes names, but no later" {
   next = "3/3,101,twin,{each("Bo", "")},room,140"
   extras: List<Text> = ["3/3,101,,Ann,extra,12", "3/4,101,,Ann,extra,5"]
   expect outcome(ann_leaves, anns_twin(1, 2) + extras + [next]) == "orchestra 420, Bo 12, Ann 5"
 }
 
-test "on the day that she arrives, only the extras of a room that's given up are his" {
+test "on the day that a player arrives, only the extras of a room that's given up are the roommate's" {
   list = ["A,twin,Ann,3/2,3/3", "A,twin,Bo,3/1,3/3"]
   extras: List<Text> = ["3/2,101,,Ann,extra,12", "3/2,,,Ann,extra,5"]
   expect outcome(list, anns_twin(1, 1) + extras + ["3/2,101,twin,Bo,room,140"])
@@ -98,7 +98,7 @@ test "a player who has only moved to another booking hasn't left" {
   expect outcome(list, anns_twin(3, 3) + more) == "orchestra 280, Ann 12"
 }
 
-test "someone who shares an extra with her pays no more or less for her absence" {
+test "someone who shares an extra with an absent player pays no more or less for that absence" {
   list = [
     "A,triple,Ann,3/1,3/2", "A,triple,Bo,3/1,3/4", "A,triple,Cy,3/1,3/4", "B,single,Di,3/3,3/4",
   ]

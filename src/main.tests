@@ -193,7 +193,7 @@ test "beside an upgrade, a double charge is disputed and a fair fee is paid" wit
     """)
 }
 
-test "nor does it take the booking of a room that's kept in an absent player's name"
+test "a double charge doesn't take the booking of a room that's kept in an absent player's name"
     with scenarios {
   stays = [
     "1,single,Emil Novak,3/2,3/3",
@@ -625,7 +625,7 @@ test "with --csv, a row that's written off keeps its place and its note" with sc
 
 // ---- What isn't written off ----
 
-test "nor are small lines that add up to more" with scenarios {
+test "small lines that add up to more than the amount aren't written off" with scenarios {
   lines = [
     "3/1,101,single,KIM/ANA,room,100.00",
     "3/1,101,single,KIM/ANA,room,3.00",
@@ -689,7 +689,7 @@ test "an amount that a decision moves isn't written off" with scenarios {
     """)
 }
 
-test "nor is a credit, or free rooms that weren't given" with scenarios {
+test "neither a credit nor free rooms that weren't given are written off" with scenarios {
   lines = [
     "3/1,101,single,KIM/ANA,room,101.00",
     "3/1,102,single,OTT/BEN,room,101.00",

@@ -176,13 +176,13 @@ test "a split isn't followed if another room needs its booking" {
     == "orchestra 140, disputed 140"
 }
 
-test "so may a split whose booking has an accepted fee" {
+test "a split takes empty bookings if a fee is accepted for its own" {
   result = statement_of(with_cy_and_di, even_split + [anns_fee], half_fees)
   expect result.entries.map(entry => entry.finding) == [:swap, :swap, :unused]
   expect result.orchestra() == 210
 }
 
-test "so may a split whose booking another room has traded into" {
+test "a split takes other bookings if another room has traded into its own" {
   agreed = terms.parse(`{"rates": {"single": 100, "twin": 140, "double": 120}}`)
   list = rooming.parse(
     sheet("room,type,name,arrive,depart", with_cy + ["D,double,Di Orr,3/1,3/2"]),
@@ -236,7 +236,7 @@ test "a trade holds back only its own split" {
     == [:swap, :swap, :swap, :balanced, :balanced, :unused]
 }
 
-test "a split that costs more than its booking may still take an empty one" {
+test "a split that costs more than its booking may take an empty one" {
   rows = ["3/1,101,twin,Ann Lee,room,140", "3/1,102,single,Bo Kim,room,100", cys_fee]
   expect report.text(statement_of(with_cy, rows, half_fees)) == """
     The orchestra owes  240.00
@@ -255,7 +255,7 @@ test "a split that costs more than its booking may still take an empty one" {
     """
 }
 
-test "so may a split with a room at 0, since that may be a free room" {
+test "a split with a room at 0 takes an empty booking, since that may be a free room" {
   rows = ["3/1,101,twin,Ann Lee,room,140", "3/1,102,single,Bo Kim,room,0"]
   expect report.text(statement_of(with_cy, rows, half_fees + `, "free_rooms": {"one_per": 1}`))
     == """
@@ -352,7 +352,7 @@ test "a shared room stays an upgrade if a fee is accepted for one of its booking
   expect outcome(list, [shared_twin, "3/1,,single,,unused,50"], half_fees) == upgraded(150)
 }
 
-test "a fee that's disputed, or that another empty booking explains, makes no difference" {
+test "a fee that's disputed, or that another empty booking explains, holds back no shared room" {
   expect outcome(singles, [shared_twin, bos_fee]) == "orchestra 140, disputed 50"
   expect outcome(singles, [shared_twin, "3/1,101,single,,unused,50"], half_fees)
     == "orchestra 140, disputed 50"
@@ -364,7 +364,7 @@ test "a fee that's disputed, or that another empty booking explains, makes no di
   ) == "orchestra 190"
 }
 
-test "nor does a fee that falls on a free unused night" {
+test "a fee that falls on a free unused night holds back no shared room" {
   expect outcome(singles, [shared_twin, bos_fee], with_free_nights(1))
     == "orchestra 140, disputed 50"
 
@@ -495,7 +495,7 @@ test "a move that keeps the number of rooms and the cost isn't spoiled by the re
   expect outcome(six_in_twins, rows) == "orchestra 420"
 }
 
-test "nor does such a move make an upgrade of someone else's trade" {
+test "a move that keeps the number of rooms and the cost makes no upgrade of someone else's trade" {
   list = ann_and_bo + ["B,single,Cy,3/1,3/2", "C,single,Di,3/1,3/2", "D,triple,Ed,3/1,3/2"]
   regrouped: List<Str> = ["3/1,101,triple,Bo & Cy,room,140", "3/1,102,twin,Ann,room,100"]
   traded: List<Str> = ["3/1,103,triple,Di,room,180", "3/1,104,single,Ed,room,100"]

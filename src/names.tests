@@ -19,7 +19,7 @@ test "a player is found however the hotel writes the name" {
 
 test "an apostrophe is ignored" { expect candidates("ONEIL/SEAN") == ["Sean O'Neil"] }
 
-test "a word processor's hyphen is one too" {
+test "a word processor's hyphen counts as a hyphen" {
   expect Roster([Player("Ann Lee\u{2010}Fox")]).candidates("LEE FOX/ANN").size == 1
 }
 

@@ -125,7 +125,7 @@ test "whatever is billed more than once, only the cheapest is paid, or the first
     == too_many.map(at => at + 2)
 }
 
-test "so it is with rooms or fees that name nobody" {
+test "of two rooms or fees that name nobody, the dearer is disputed, or else the later" {
   start = each("single,,room", "single,,unused")
   prices = [each(40, 50), each(40, 50)]
   rows = [0, 1].map(at => "3/1,{101 + at},{start},{prices[at]}")

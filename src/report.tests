@@ -42,7 +42,7 @@ test "the report's sections and the spreadsheet's rows add up to the bill" (size
   expect_output_adds_up(statement, total)
 }
 
-test "so do credits, and amounts in the millions" {
+test "the output adds up with credits, and with amounts in the millions" {
   rows = [
     "3/1,101,single,Ann,room,1234567.89", "3/1,,,Ann,extra,-1012.50", "3/1,,,Zed,extra,-3",
     "3/1,,,,group,-20000", "3/1,,,,free,-60", "3/1,,,,free,100",
@@ -50,7 +50,7 @@ test "so do credits, and amounts in the millions" {
   expect_output_adds_up(statement_of(["A,single,Ann,3/1,3/2"], rows), 1_213_592.39)
 }
 
-test "and so do amounts that decisions have moved" (size: u8, seed: u64) {
+test "the output adds up once decisions have moved amounts" (size: u8, seed: u64) {
   (statement, total) = any_decided_statement(size, seed)
   expect_output_adds_up(statement, total)
   moved = csv.rows(spreadsheet(statement), ',').filter(row => row[4] == "decided")

@@ -29,16 +29,16 @@ test "a second room doesn't take a booking from two players who share a twin" {
     """
 }
 
-test "nor does one in the name of a player who shares it" {
+test "a second room in the name of a player who shares a twin doesn't take either one's booking" {
   rows = [anns_two[0], "3/1,102,single,Bo,room,100", shared_twin]
   expect outcome(singles, rows) == "orchestra 240, disputed 100"
 }
 
-test "a second room is still paid if a booking of its type is empty" {
+test "a second room is paid if a booking of its type is empty" {
   expect outcome(singles + ["D,single,Di,3/1,3/2"], anns_two + [shared_twin]) == "orchestra 340"
 }
 
-test "but not if players who share a room have swapped into that booking" {
+test "a second room isn't paid if players who share a room have swapped into the empty booking" {
   list = ["A,twin,Ann,3/1,3/2", "D,twin,Di,3/1,3/2"] + singles[1..]
   rows = ["3/1,101,twin,Ann,room,140", "3/1,102,twin,Ann,room,140", shared_twin]
   expect outcome(list, rows) == "orchestra 280, disputed 140"
@@ -120,7 +120,7 @@ test "the room that a player has traded into counts, though the other is cheaper
   expect outcome(list + twin, rows + split) == "orchestra 490, disputed 90"
 }
 
-test "so does a kept room, beside its player's private night and a split" {
+test "a kept room is the one that counts, beside its player's private night and a split" {
   list = twin + ["A,twin,Ann,2027-02-28,3/1", "A,twin,Bo,2027-02-28,3/2"]
   rows = ["3/1,101,twin,Ann,room,140", "3/1,102,single,Ann,room,100"]
   expect outcome(list, rows + two_singles) == "orchestra 280, Ann 100, Di 30, Ed 30"

@@ -84,12 +84,12 @@ test "a split with an unpriced room, or two of the booked type, has a room too m
 
 const with_cy: List<Str> = twin + ["C,single,Cy,3/1,3/2"]
 
-test "the extra room takes an empty booking if there is one" {
+test "a dearer split's extra room takes an empty booking if there is one" {
   expect outcome(with_cy, two_singles) == "orchestra 200"
   expect outcome(with_cy, twin_and_single) == "orchestra 240"
 }
 
-test "but not one that another room needs" {
+test "a dearer split's extra room doesn't take a booking that another room needs" {
   expect outcome(with_cy, two_singles + ["3/1,103,suite,Cy,room,250"])
     == "orchestra 240, Ann 30, Bo 30, Cy 150"
   list = twin + ["C,twin,Cy,2027-02-28,3/2", "C,twin,Di,2027-02-28,3/1"]
@@ -139,7 +139,7 @@ test "two singles leave a no-show's booking to its fee" {
   expect outcome(with_cy, two_singles + [cys_fee], terms) == "orchestra 190, Ann 30, Bo 30"
 }
 
-test "they do so even if the fee isn't due" {
+test "two singles leave a no-show's booking to its fee even if the fee isn't due" {
   terms = each("", with_free_nights(1))
   expect outcome(with_cy, two_singles + [cys_fee], terms)
     == "orchestra 140, Ann 30, Bo 30, disputed 50"
@@ -166,7 +166,7 @@ test "a shared room that has traded into the booking doesn't cost a room or a fe
   expect outcome(with_flo, rows) == "orchestra 480"
 }
 
-test "but if the bill has just the rooms that were booked, players pay nothing, whatever the fee" {
+test "if the bill has just the rooms that were booked, players pay nothing, whatever the fee" {
   list = triple + ["D,single,Di,3/1,3/2", "E,single,Ed,3/1,3/2", "F,single,Flo,3/1,3/2"]
   rows = two_singles + ["3/1,103,single,Cy,room,100", "3/1,104,triple,Di & Ed,room,180"]
   expect outcome(list, rows + ["3/1,,single,Flo,unused,50"], half_fees)
@@ -203,7 +203,7 @@ fn Model.split(edit self, booked: Room, one_stays: Bool) {
     held.push(@charge(room, players[at], room.rate.units + [0, 0, -333, 777][@rng.below(4)]))
   }
 
-  // The ticket's words, a cent at a time.
+  // A room of the booked type is paid first, and the others in proportion, a cent at a time.
   first = List.filled_by(rooms.size, at => if rooms[at] == booked { held[at] } else { 0 })
   (left, weight) = (booked.rate.units - first.sum(), held.sum() - first.sum())
   var paid = List.filled_by(rooms.size, at => first[at] + left * (held[at] - first[at]) / weight)
@@ -219,7 +219,7 @@ type Story = splits | stays | overcharged | no_show
 
 // No booking is left empty without a fee. Fees hold their own against a split only if it keeps no
 // room of the booked type, so a night has fees or such splits.
-test "dearer splits are divided as the ticket says, whatever else happens that night" (
+test "dearer splits are divided in proportion to their held prices, whatever else happens" (
   stories: List<(Room, Story)>,
   has_fees: Bool,
   seed: u64,

@@ -4,7 +4,7 @@ import ./drawing { Room, amounts_of }
 import ./money { Money }
 import ./samples { any_statement, half_fees, outcome, statement_of }
 
-// A suite's extra cost divides evenly among their beds.
+// An upgrade from one of these to a suite divides evenly among its players.
 type SmallRoom = Room where it is :single | :twin
 
 // What happens to one booked room for the nights of the 2nd and the 3rd.

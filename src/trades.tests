@@ -114,13 +114,13 @@ test "a trade that isn't sure doesn't hold back someone else's shared room" {
   expect outcome(six + [gus], rows) == "orchestra 640, Ed 25, Flo 25"
 }
 
-test "nor is it taken for a split and a shared room's upgrade" {
+test "a trade that isn't sure isn't taken for a split and a shared room's upgrade" {
   list = ["A,suite,Ann,3/1,3/2", "A,suite,Bo,3/1,3/2", gus] + cy_and_di
   rows = in_each_order(two_singles + ["3/1,103,suite,Cy & Di,room,250", unnamed_single])
   expect outcome(list, rows) == "orchestra 550"
 }
 
-test "nor does it push an upgrade into a dearer booking that's empty" {
+test "a trade that isn't sure doesn't push an upgrade into a dearer booking that's empty" {
   list = six + [gus, "H,twin,Hal,3/1,3/2", "H,twin,Ida,3/1,3/2"]
   rows = in_each_order(traded + [ed_and_flos_twin, "3/1,105,suite,Gus,room,250"])
   expect outcome(list, rows) == "orchestra 580, Gus 150"

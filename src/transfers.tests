@@ -77,7 +77,7 @@ test "a fee for no empty booking can't be accepted, by the orchestra or by a pla
   expect decided(lines, ["accept,3/2,3/2,,unused,,,why"]) == "orchestra 200, disputed 70"
 }
 
-test "nor can one for a room that's itself disputed" {
+test "a fee under the number of a room that's itself disputed can't be accepted" {
   lines = ["3/1,101,single,Zed,room,100", "3/1,101,single,Cy,unused,50"]
   expect decided(lines, ["accept,,,,room,,,why"]) == "orchestra 100, disputed 50"
   expect decided(lines, ["accept,,,,unused,,,why"]).contains("can't be accepted")
@@ -106,7 +106,7 @@ test "a decision puts right an upgrade for roommates in two rooms of the booked 
   expect decided(lines, ["dispute,,,102,room,,,why"]) == "orchestra 240, disputed 40"
 }
 
-test "and what sharers pay when a split has taken one of their bookings" {
+test "a decision puts right what sharers pay when a split has taken one of their bookings" {
   list = stays + ["C,single,Di,3/1,3/2"]
   lines = [
     "3/1,101,twin,Ann,room,140",
@@ -117,7 +117,7 @@ test "and what sharers pay when a split has taken one of their bookings" {
   expect decided(lines, ["pay,,,103,room,,Bo,why"], list: list) == "orchestra 340, Bo 40"
 }
 
-test "and an extra in a departed player's name, after a swap" {
+test "a decision puts right an extra in a departed player's name, after a swap" {
   list = ["A,twin,Ann,3/1,3/2", "A,twin,Bo,3/1,3/4", "B,twin,Cy,3/1,3/4", "B,twin,Di,3/1,3/4"]
   lines = ["3/3,101,twin,Ann,room,140", "3/3,102,twin,Bo & Di,room,140", "3/3,101,,Ann,extra,9"]
   expect decided(lines, [], list: list) == "orchestra 280, Ann 9"

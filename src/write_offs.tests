@@ -18,7 +18,7 @@ test "a small fee for a room, a guest or a booking that was slept in stays dispu
   expect owed(lines, 5) == "orchestra 241, disputed 3"
 }
 
-test "so does one on a night with no bookings, or for a room that's itself written off" {
+test "a small fee stays disputed on a night with no bookings, or for a room that's written off" {
   expect owed(["3/4,,,,unused,3"], 5) == "disputed 3"
   expect owed(["3/1,101,single,Zed,room,4", "3/1,101,single,Cy,unused,3"], 5)
     == "orchestra 4, disputed 3"
@@ -28,7 +28,7 @@ test "a fee for an empty booking is written off, even if the terms allow none" {
   expect owed(["3/1,,single,Cy,unused,3"], 5, "") == "orchestra 3"
 }
 
-test "so is one on a free unused night, and no other becomes free" {
+test "a fee on a free unused night is written off, and no other night becomes free" {
   fees = ["3/1,,twin,Ann,unused,70", "3/1,,single,Cy,unused,50"]
   expect owed(fees, 49.99, with_free_nights(1)) == "orchestra 70, disputed 50"
   expect owed(fees, 70, with_free_nights(1)) == "orchestra 120"

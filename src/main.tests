@@ -1,6 +1,6 @@
 // These tests run the real main on a simulated machine.
 import server/scenarios { CommandResult, run_command, write_file }
-import ./samples { half_fees, sheet, terms_with }
+import ./samples { half_fees, sheet, terms_with, with_free_nights }
 
 const example_list: [u8] = embed "../example/list.csv"
 const example_bill: [u8] = embed "../example/bill.csv"
@@ -30,12 +30,11 @@ fn run_with_files(
   flags: Str,
   more_terms: Str,
 ) -> CommandResult {
-  rates = `"rates": {"single": 100, "twin": 140, "suite": 250}`
   var result = CommandResult {}
   scenarios.run(main, autostart: false, () => {
     write_file("list.csv", sheet("room,type,name,arrive,depart", stays))
     write_file("bill.csv", sheet("date,room,type,guest,charge,amount", lines))
-    write_file("terms.json", terms_with(more_terms, rates))
+    write_file("terms.json", terms_with(more_terms))
     write_file("decisions.csv", sheet("decision,from,to,room,charge,guest,player,note", rows))
     result = run_command("list.csv bill.csv terms.json {flags}")
   })
@@ -160,7 +159,148 @@ test "--write-off refuses what's negative or isn't an amount" with scenarios {
     == refusal("--write-off needs an amount of 0 or more, such as 5 or 2.50")
 }
 
+test "a name that could be two players is refused" with scenarios {
+  stays = ["1,single,Ann Smith,3/1,3/2", "2,single,Bo Smith,3/1,3/2"]
+  lines = ["3/1,201,single,SMITH,room,100"]
+  expect run_with_files(stays, lines, [], "", half_fees)
+    == refusal(`bill.csv: line 2: "SMITH" could be Ann Smith or Bo Smith. Write the name in full`)
+}
+
+// ---- Corrections, fees and free rooms ----
+
+test "a room's lines are added up, and those that were taken back name nobody" with scenarios {
+  stays = ["1,twin,Anna Müller,3/1,3/2", "1,twin,Bea Costa,3/1,3/2"]
+  lines = [
+    "3/1,201,suite,SMITH/JO,room,250", "3/1,201,,,room,-250", "3/1,201,twin,MUELLER/ANNA,room,65",
+    "3/1,201,twin,COSTA/B,room,65", "3/1,201,,,room,12", "3/1,202,single,COSTA/B,room,100",
+    "3/1,202,single,COSTA/B,room,-100",
+  ]
+  expect run_with_files(stays, lines, [], "--csv", half_fees) == printed("""
+    date,room,guest,lines,finding,party,player,amount,note
+    2027-03-01,201,MUELLER/ANNA & COSTA/B,2 3 4 5 6,as_listed,orchestra,,140.00,"booking 1 (twin, Anna Müller & Bea Costa)"
+    2027-03-01,201,MUELLER/ANNA & COSTA/B,2 3 4 5 6,as_listed,disputed,,2.00,the agreed rate is 140.00
+    2027-03-01,202,,7 8,reversed,orchestra,,0.00,reversed by the hotel
+
+    """)
+}
+
+test "fees under one number are gathered by booking, and the cheaper falls on the free night"
+    with scenarios {
+  stays = ["1,twin,Anna Müller,3/1,3/2", "1,twin,Bea Costa,3/1,3/2", "2,single,Emil Novak,3/1,3/2"]
+  lines = [
+    "3/1,999,twin,Anna Müller,unused,40",
+    "3/1,999,single,Emil Novak,unused,50",
+    "3/1,999,twin,Bea Costa,unused,40",
+    "3/1,999,twin,Bea Costa,unused,-10",
+  ]
+  expect run_with_files(stays, lines, [], "", with_free_nights(1)) == printed("""
+    The orchestra owes   70.00
+    Players owe           0.00
+    To dispute           50.00
+    The bill's total    120.00
+
+    Charges to dispute
+    Date        Room  Guest       Lines  Billed  Disputed  Why
+    2027-03-01  999   Emil Novak  3       50.00     50.00  one of the unused nights that carry no fee
+
+    """)
+}
+
+test "free rooms that are counted by the night are set against the hotel's credit" with scenarios {
+  stays = [
+    "1,single,Emil Novak,3/1,3/2",
+    "2,twin,Anna Müller,3/1,3/3",
+    "2,twin,Bea Costa,3/1,3/3",
+    "3,suite,Femi Ade,3/1,3/3",
+  ]
+  lines = [
+    "3/1,201,single,Emil Novak,room,100",
+    "3/1,202,twin,Anna Müller,room,140",
+    "3/1,301,suite,Femi Ade,room,250",
+    "3/2,202,twin,Anna Müller,room,140",
+    "3/2,301,suite,Femi Ade,room,250",
+    "3/3,,,,free,-60",
+  ]
+  expect run_with_files(
+    stays,
+    lines,
+    [],
+    "",
+    half_fees + `, "free_rooms": {"one_per": 2, "counted": "night"}`,
+  )
+    == printed("""
+      The orchestra owes  780.00
+      Players owe           0.00
+      To dispute           40.00
+      The bill's total    820.00
+
+      Charges to dispute
+      Date  Room  Guest  Lines  Billed  Disputed  Why
+                                           40.00  1 free room night earned, billed at 100.00 with 60.00 credited
+
+      """)
+}
+
+// ---- Swaps ----
+
+test "two twins become a single and a triple, beside an overcharge" with scenarios {
+  stays = [
+    "1,twin,Anna Müller,3/1,3/2",
+    "1,twin,Bea Costa,3/1,3/2",
+    "2,twin,Carl Berg,3/1,3/2",
+    "2,twin,Dana Roth,3/1,3/2",
+    "3,single,Emil Novak,3/1,3/2",
+  ]
+  lines = [
+    "3/1,201,single,Anna Müller,room,100",
+    "3/1,202,triple,Carl Berg,room,180",
+    "3/1,203,single,Emil Novak,room,105",
+  ]
+  expect run_with_files(stays, lines, [], "", half_fees) == printed("""
+    The orchestra owes  380.00
+    Players owe           0.00
+    To dispute            5.00
+    The bill's total    385.00
+
+    Charges to dispute
+    Date        Room  Guest       Lines  Billed  Disputed  Why
+    2027-03-01  203   Emil Novak  4      105.00      5.00  the agreed rate is 100.00
+
+    Room swaps
+    Date        Room  Guest        Lines  Change
+    2027-03-01  201   Anna Müller  2      single for booking 1 (twin, Anna Müller & Bea Costa), at a price that another room balances
+    2027-03-01  202   Carl Berg    3      triple for booking 2 (twin, Carl Berg & Dana Roth), at a price that another room balances
+
+    """)
+}
+
 // ---- Second rooms ----
+
+test "of two upgraded rooms and a fee in one name, one room is paid" with scenarios {
+  stays = ["1,single,Emil Novak,3/1,3/2"]
+  lines = [
+    "3/1,305,suite,Emil Novak,room,250",
+    "3/1,306,suite,Emil Novak,room,250",
+    "3/1,,single,Emil Novak,unused,50",
+  ]
+  expect run_with_files(stays, lines, [], "", half_fees) == printed("""
+    The orchestra owes  100.00
+    Players owe         150.00
+    To dispute          300.00
+    The bill's total    550.00
+
+    What each player owes (the others owe nothing)
+    Player        Owes  Date        Room  Amount  For
+    Emil Novak  150.00
+                        2027-03-01  305   150.00  upgrade to suite from booking 1 (single, Emil Novak)
+
+    Charges to dispute
+    Date        Room  Guest       Lines  Billed  Disputed  Why
+    2027-03-01  306   Emil Novak  3      250.00    250.00  no booking is left for this room
+    2027-03-01        Emil Novak  4       50.00     50.00  unused fee for a room or guest billed as staying
+
+    """)
+}
 
 test "beside an upgrade, a double charge is disputed and a fair fee is paid" with scenarios {
   stays = [
@@ -250,7 +390,55 @@ test "a room with no name or type keeps its booking, at any price" with scenario
       """)
 }
 
+test "a room with no name or type gives its booking up to its player's new room" with scenarios {
+  stays = ["1,single,Emil Novak,3/1,3/3", "2,single,Femi Ade,3/2,3/3"]
+  lines = [
+    "3/1,201,single,Emil Novak,room,100",
+    "3/2,201,,,room,90",
+    "3/2,202,single,Emil Novak,room,100",
+  ]
+  expect run_with_files(stays, lines, [], "", half_fees) == printed("""
+    The orchestra owes  200.00
+    Players owe           0.00
+    To dispute           90.00
+    The bill's total    290.00
+
+    Charges to dispute
+    Date        Room  Guest  Lines  Billed  Disputed  Why
+    2027-03-02  201          3       90.00     90.00  no booking is left for this room
+
+    """)
+}
+
 // ---- Private nights and kept rooms ----
+
+test "a night before the stay is private, and one after a gap is disputed" with scenarios {
+  stays = ["1,single,Emil Novak,3/2,3/3"]
+  lines = [
+    "3/1,201,single,Emil Novak,room,110",
+    "3/2,201,single,Emil Novak,room,100",
+    "3/4,201,single,Emil Novak,room,100",
+    "3/3,201,,,extra,9",
+  ]
+  expect run_with_files(stays, lines, [], "", half_fees) == printed("""
+    The orchestra owes  100.00
+    Players owe         109.00
+    To dispute          110.00
+    The bill's total    319.00
+
+    What each player owes (the others owe nothing)
+    Player        Owes  Date        Room  Amount  For
+    Emil Novak  109.00
+                        2027-03-01  201   100.00  private night (single)
+                        2027-03-03  201     9.00  extra on line 5
+
+    Charges to dispute
+    Date        Room  Guest       Lines  Billed  Disputed  Why
+    2027-03-01  201   Emil Novak  2      110.00     10.00  the agreed rate is 100.00
+    2027-03-04  201   Emil Novak  4      100.00    100.00  no booking is left for this room
+
+    """)
+}
 
 test "a private night is the player's, though her roommate has moved to a single" with scenarios {
   stays = ["1,twin,Anna Müller,3/1,3/2", "1,twin,Bea Costa,3/1,3/3", "2,single,Emil Novak,3/2,3/3"]

@@ -13,11 +13,11 @@ import ./statement { Statement }
 import ./terms { Terms }
 import ./transfers
 
-pub const rates = `"rates": {"single": 100, "twin": 140, "triple": 180, "suite": 250}`
+const rates = `"rates": {"single": 100, "twin": 140, "triple": 180, "suite": 250}`
 
 // `more_terms` is JSON members to go beside the rates.
-pub fn terms_with(more_terms: Str, priced: Str = rates) -> Text {
-  if more_terms.is_empty() { "\{{priced}}" } else { "\{{priced}, {more_terms}}" }
+pub fn terms_with(more_terms: Str) -> Text {
+  if more_terms.is_empty() { "\{{rates}}" } else { "\{{rates}, {more_terms}}" }
 }
 
 pub fn plain_terms() -> Terms { terms.parse(terms_with("")) }

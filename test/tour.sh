@@ -1,8 +1,18 @@
 #!/bin/sh
-# Runs the built program on a four-week stay, for an orchestra of 90 and for one ten times the size.
-# Everyone shares a twin, roommates change every night, and the bill names one occupant of each room.
+# Runs the built program on four-week stays, for an orchestra of about 90 and one ten times the size.
 set -eu
 
+# Takes what the orchestra owes, what the players owe, what's disputed and the bill's total, and then
+# any options. It leaves the program's output in the file `report`.
+expect_totals() {
+  printf '%s\n' "The orchestra owes $1.00" "Players owe $2.00" "To dispute $3.00" \
+    "The bill's total $4.00" > expected
+  shift 4
+  "$PROGRAM" list.csv bill.csv terms.json "$@" > report
+  head -4 report | tr -d , | tr -s ' ' | diff expected -
+}
+
+# Everyone shares a twin, roommates change every night, and the bill names one occupant of each room.
 reconcile_tour() {
   players=$1
   echo '{"rates": {"twin": 140}, "free_rooms": {"one_per": 20}}' > terms.json
@@ -25,26 +35,11 @@ reconcile_tour() {
 
   room_nights=$((players * 14))
   free=$((room_nights / 21 * 140))
-  {
-    echo "The orchestra owes $((room_nights * 140 - free)).00"
-    echo "Players owe 84.00"
-    echo "To dispute $((free + 28 * 5)).00"
-    echo "The bill's total $((room_nights * 140 + 28 * 8)).00"
-  } > expected
-  "$PROGRAM" list.csv bill.csv terms.json > report
-  head -4 report | tr -d , | tr -s ' ' | diff expected -
+  expect_totals $((room_nights * 140 - free)) 84 $((free + 28 * 5)) $((room_nights * 140 + 28 * 8))
 }
 
 reconcile_tour 90
 reconcile_tour 900
-
-expect_orchestra_owes_all() {
-  total=$1.00
-  printf '%s\n' "The orchestra owes $total" "Players owe 0.00" "To dispute 0.00" \
-    "The bill's total $total" > expected
-  "$PROGRAM" list.csv bill.csv terms.json > report
-  head -4 report | tr -d , | tr -s ' ' | diff expected -
-}
 
 # Every night, a third of the players split their twins, a third share one in place of two singles,
 # and the rest turn pairs of triples into three twins. Each six players cost 420, 420 and 360.
@@ -71,7 +66,8 @@ reconcile_moves() {
     }
   }' > bill.csv
 
-  expect_orchestra_owes_all $((players / 18 * 1200 * 28))
+  total=$((players / 18 * 1200 * 28))
+  expect_totals $total 0 0 $total
 }
 
 reconcile_moves 90
@@ -102,7 +98,8 @@ reconcile_splits() {
     }
   }' > bill.csv
 
-  expect_orchestra_owes_all $((players / 5 * 330 * 28))
+  total=$((players / 5 * 330 * 28))
+  expect_totals $total 0 0 $total
 }
 
 reconcile_splits 90
@@ -132,10 +129,7 @@ reconcile_trades() {
   }' > bill.csv
 
   sixes=$((players / 6 * 28))
-  printf '%s\n' "The orchestra owes $((sixes * 540)).00" "Players owe $((sixes * 50)).00" \
-    "To dispute 0.00" "The bill's total $((sixes * 590)).00" > expected
-  "$PROGRAM" list.csv bill.csv terms.json > report
-  head -4 report | tr -d , | tr -s ' ' | diff expected -
+  expect_totals $((sixes * 540)) $((sixes * 50)) 0 $((sixes * 590))
 }
 
 reconcile_trades 90
@@ -173,11 +167,8 @@ reconcile_second_rooms() {
   }' > bill.csv
 
   sevens=$((players / 7))
-  printf '%s\n' "The orchestra owes $((sevens * (28 * 460 + 27 * 140))).00" \
-    "Players owe $((sevens * (28 * 33 + 140))).00" "To dispute $((sevens * 28 * 120)).00" \
-    "The bill's total $((sevens * 28 * 753)).00" > expected
-  "$PROGRAM" list.csv bill.csv terms.json > report
-  head -4 report | tr -d , | tr -s ' ' | diff expected -
+  expect_totals $((sevens * (28 * 460 + 27 * 140))) $((sevens * (28 * 33 + 140))) \
+    $((sevens * 28 * 120)) $((sevens * 28 * 753))
   [ "$(grep -c '^Last[0-9]* *6\.00$' report)" = "$sevens" ]
 }
 
@@ -207,10 +198,8 @@ reconcile_decisions() {
   }' > decisions.csv
 
   nights=$((players * 28))
-  printf '%s\n' "The orchestra owes $((nights * 110)).00" "Players owe $((nights * 75)).00" \
-    "To dispute $((nights * 75)).00" "The bill's total $((nights * 260)).00" > expected
-  "$PROGRAM" list.csv bill.csv terms.json --decisions decisions.csv > report
-  head -4 report | tr -d , | tr -s ' ' | diff expected -
+  expect_totals $((nights * 110)) $((nights * 75)) $((nights * 75)) $((nights * 260)) \
+    --decisions decisions.csv
   [ "$(sed -n '/^Decisions$/,$p' report | grep -c '^2027')" = $((nights * 2)) ]
 }
 
@@ -236,10 +225,7 @@ reconcile_write_offs() {
 
   # Each 300 room nights cost 30,000 at the agreed rate, with 540 written off and 801 disputed.
   lots=$((players * 28 / 300))
-  printf '%s\n' "The orchestra owes $((lots * 30540)).00" "Players owe 0.00" \
-    "To dispute $((lots * 801)).00" "The bill's total $((lots * 31341)).00" > expected
-  "$PROGRAM" list.csv bill.csv terms.json --write-off 5 > report
-  head -4 report | tr -d , | tr -s ' ' | diff expected -
+  expect_totals $((lots * 30540)) 0 $((lots * 801)) $((lots * 31341)) --write-off 5
   [ "$(grep '^Written off' report | tr -d ,)" = "Written off ($((lots * 540)).00 in all)" ]
   [ "$(sed -n '/^Written off/,$p' report | grep -c '^2027')" = $((lots * 200)) ]
 }
@@ -290,10 +276,7 @@ reconcile_doubtful_rooms() {
   orchestra=$((eights * (28 * 479 + 140 + 27 * 100)))
   owed=$((eights * (28 * 60 + 27 * 140)))
   disputed=$((eights * 28 * 180 + 81))
-  printf '%s\n' "The orchestra owes $orchestra.00" "Players owe $owed.00" "To dispute $disputed.00" \
-    "The bill's total $((orchestra + owed + disputed)).00" > expected
-  "$PROGRAM" list.csv bill.csv terms.json --write-off 60 > report
-  head -4 report | tr -d , | tr -s ' ' | diff expected -
+  expect_totals $orchestra $owed $disputed $((orchestra + owed + disputed)) --write-off 60
 }
 
 reconcile_doubtful_rooms 96

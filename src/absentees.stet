@@ -1,8 +1,9 @@
 // A room in the name of players who aren't on the list tonight is a private night, or else a booked
 // room that's kept in their name. It's private if the night is accounted for without it.
 import ./bill { Charge }
-import ./knock_on { labels_of }
-import ./pairing { Pair }
+import ./knock_on
+import ./pairing
+import ./pairs { Pair, labels_of }
 import ./rooming { Booking }
 import ./terms { Terms }
 
@@ -32,7 +33,7 @@ pub fn needed(
   unaccounted = roomless.map(booking => booking.room).filter(label => not paid_for.has(label))
 
   // First come the rooms that are the only sign of where a booking's players slept.
-  counts = pairing.times_named(whole.map(pair => pair.charge))
+  counts = bill.times_named(whole.map(pair => pair.charge))
   kept = knock_on.takers(unaccounted + taken_by_splits(whole, without), whole, without)
     .filter(pair => {
       rooms.has(pair.charge)

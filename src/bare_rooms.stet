@@ -1,8 +1,8 @@
 // A room with no name or type keeps the booking that its number had the night before.
 import ./absentees
 import ./bill { Charge }
-import ./knock_on { labels_of }
-import ./pairing { Pair }
+import ./knock_on
+import ./pairs { Pair, labels_of }
 import ./rooming { Booking }
 
 // Takes the pairs of the latest night before tonight's charges, and returns tonight's booking for

@@ -9,7 +9,8 @@ import ./decisions { Decisions }
 import ./input { invalid }
 import ./money { Amount, Money }
 import ./names { Roster }
-import ./rooming { Player, RoomingList }
+import ./rooming { Booking, Player, RoomingList }
+import ./rules
 
 pub type Kind =
   | room    // A night in a room, or part of its price.
@@ -52,6 +53,27 @@ pub fn Charge.is_occupied_room(self) -> Bool { @kind == :room and not @is_revers
 // The bill gives it neither a name nor a type.
 pub fn Charge.is_bare_room(self) -> Bool {
   @is_occupied_room() and @guests.is_empty() and @room_type.is_empty()
+}
+
+pub fn Charge.names_a_player_of(self, booking: Booking) -> Bool {
+  @players.any(player => booking.players.has(player))
+}
+
+// Takes one night's charges, and returns in how many rooms the bill names each player.
+pub fn times_named(charges: [Charge]) -> Map<Player, Int> {
+  claim every player: Player {
+    (result.get(player) else 0) == rules.named_in_rooms(charges).count_of(player)
+  }
+
+  named = charges.filter(charge => charge.is_occupied_room()).flat_map(room => room.players)
+  var counts = Map<Player, Int>()
+  for at, player in named {
+    invariant every other: Player { (counts.get(other) else 0) == named[..at].count_of(other) }
+
+    counts.increment(player)
+  }
+
+  counts
 }
 
 data Row { date: Date, room: Text, room_type: Text, guest: Text, charge: Text, amount: Text }

@@ -5,7 +5,8 @@ import ./absentees
 import ./bare_rooms
 import ./bill { Charge }
 import ./moves { Paired }
-import ./pairing { Pair }
+import ./pairing
+import ./pairs { Pair }
 import ./presence { Presence }
 import ./rooming { Booking, Player, RoomingList }
 import ./rules
@@ -62,7 +63,7 @@ fn has_doubtful_rooms(charges: [Charge], bookings: [Booking]) -> Bool {
   claim if rules.has_the_booked_rooms(charges, bookings) { not result }
 
   listed = Set.of(bookings.flat_map(booking => booking.players))
-  counts = pairing.times_named(charges)
+  counts = bill.times_named(charges)
   prove every room in charges {
     if rules.has_a_booked_player(room, charges, bookings) { is_sure(room, listed, counts) }
   }
@@ -161,7 +162,7 @@ fn Setting.follow_moves(self, charges: [Charge]) -> Paired {
 fn without(rooms: [Charge], charges: [Charge]) -> List<Charge> {
   numbers = Set.of(rooms.map(room => room.room))
   rest = charges.filter(charge => not numbers.has(charge.room))
-  counts = pairing.times_named(rest)
+  counts = bill.times_named(rest)
   gone = Set.of(rooms.flat_map(room => room.players).filter(player => not counts.has(player)))
   rest.filter(
     charge => charge.kind != :unused or not charge.players.any(player => gone.has(player))

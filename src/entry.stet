@@ -2,7 +2,7 @@
 import time { Date }
 import ./bill { Charge }
 import ./money { Money }
-import ./pairing { Pair }
+import ./pairs { Pair }
 import ./regrouping { Regrouping }
 import ./rooming { Booking, Player }
 import ./rules

@@ -3,7 +3,7 @@ import ./bill { Charge }
 import ./entry { Entry, share_evenly }
 import ./kept_rooms { KeptRooms }
 import ./money { Rate }
-import ./pairing { Pair }
+import ./pairs { Pair }
 import ./presence { Presence }
 import ./rooming { Player, RoomingList, Stay }
 import ./terms { Terms }

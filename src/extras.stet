@@ -1,7 +1,7 @@
 // Personal purchases, which the terms don't price and the orchestra never pays for.
 import ./entry { Entry, Share, share_evenly, total_of }
 import ./kept_rooms { KeptRooms }
-import ./pairing { Pair }
+import ./pairs { Pair }
 import ./presence { Presence }
 import ./rooming { RoomingList }
 import ./rules

@@ -2,7 +2,7 @@
 part proofs/fees
 
 import ./entry { Entry, used_nights }
-import ./pairing { Pair }
+import ./pairs { Pair }
 import ./rooming { Player }
 import ./terms { Terms }
 import ./rules

@@ -2,7 +2,7 @@
 // in that name is then for the roommates who are.
 import time { Date, DayNumber }
 import ./bill { Charge }
-import ./pairing { Pair }
+import ./pairs { Pair }
 import ./presence { Presence }
 import ./rooming { Player, RoomingList }
 

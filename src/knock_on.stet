@@ -1,8 +1,6 @@
 // Compares a night as it's paired with some of its rooms and without them.
 import graph
-import ./pairing { Pair }
-
-pub fn labels_of(pairs: [Pair]) -> Set<Text> { Set.of(pairs.flat_map(pair => pair.labels())) }
+import ./pairs { Pair }
 
 // The pairs of the whole night that have these bookings, or those that such a charge has given up,
 // and so on.

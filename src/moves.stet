@@ -13,7 +13,8 @@ import ./bill { Charge }
 import ./entry { Entry }
 import ./kept_rooms { KeptRooms }
 import ./night
-import ./pairing { Pair }
+import ./pairing
+import ./pairs { Pair }
 import ./presence { Presence }
 import ./regrouping { Regrouping }
 import ./rooming { Booking, RoomingList }

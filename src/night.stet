@@ -6,7 +6,7 @@ import ./extensions { Extension }
 import ./extras
 import ./fees
 import ./kept_rooms { KeptRooms }
-import ./pairing { Pair }
+import ./pairs { Pair }
 import ./presence { Presence }
 import ./rooming { Player, RoomingList }
 import ./rooms

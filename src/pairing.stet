@@ -6,31 +6,12 @@ part proofs/pairing
 import graph
 import ./bill { Charge }
 import ./money { Money }
+import ./pairs { Pair }
 import ./regrouping { Regrouping }
 import ./rooming { Booking, Player }
 import ./rules
 import ./terms { Terms }
 import ./trades { Trades }
-
-// A room that's part of a regrouping has no booking of its own.
-pub type Pair {
-  pub readonly charge: Charge,
-  pub readonly booking: Booking?,
-  pub readonly regrouping: Frozen<Regrouping>?,
-}
-  claim if @regrouping is some(one) { one.rooms.has(@charge) }
-
-// It's a room that was slept in, and stands for no booking.
-pub fn Pair.is_left_out(self) -> Bool {
-  @charge.is_occupied_room() and @booking is none and @regrouping is none
-}
-
-// The labels of the bookings that it stands for.
-pub fn Pair.labels(self) -> List<Text> {
-  if @booking is some(booking) { return [booking.room] }
-  one = @regrouping else return []
-  one.bookings.map(booking => booking.room)
-}
 
 pub spec fn has_distinct_bookings(pairs: [Pair]) -> Bool {
   every later in 0..pairs.size {
@@ -213,10 +194,8 @@ fn pair_by(
   standings = standings_of(charges, regrouped, booked)
   var holders = holders_of(propose(bookings, standings), charges.size, bookings.size)
   house_the_present(edit holders, charges, standings)
-  pairs = List.filled_by(charges.size, row => Pair {
-    charge: charges[row],
-    booking: booking_of(row, holders, bookings),
-    regrouping: regrouped[row],
+  pairs = List.filled_by(charges.size, row => {
+    Pair(charges[row], booking_of(row, holders, bookings), regrouped[row])
   })
 
   prove every row in 0..charges.size {
@@ -314,18 +293,14 @@ fn return_upgrades(
 
     taker = proposed.find_where(place => {
       place is some(own)
-        and names_a_player_of(room, bookings[own])
+        and room.names_a_player_of(bookings[own])
         and bookings[own].rate < min(room.amount, had.rate)
     }) else continue
 
     own = proposed[taker] else panic("it was found by its booking")
-    if names_a_player_of(charges[taker], bookings[own]) { continue }
+    if charges[taker].names_a_player_of(bookings[own]) { continue }
     if costs.allows(row, own) and costs.allows(taker, column) { proposed.swap(row, taker) }
   }
-}
-
-pub fn names_a_player_of(charge: Charge, booking: Booking) -> Bool {
-  charge.players.any(player => booking.players.has(player))
 }
 
 // A player who's present gets any booking that no room has. The scores already see to that, but
@@ -385,7 +360,7 @@ fn standings_of(
   listed = Set.of(booked.flat_map(booking => booking.players))
   rooms = charges.filter(charge => charge.is_occupied_room())
   occupied = Set.of(rooms.map(room => room.room))
-  room_counts = times_named(charges)
+  room_counts = bill.times_named(charges)
   List.filled_by(charges.size, row => match charges[row].kind {
     _ if charges[row].is_reversed => Standing.excluded
     :room if regrouped[row] is not none => :excluded
@@ -393,23 +368,6 @@ fn standings_of(
     :unused => fee_standing(charges[row], occupied, room_counts)
     :free | :extra | :group => :excluded
   })
-}
-
-// In how many of the night's rooms the bill names each player.
-pub fn times_named(charges: [Charge]) -> Map<Player, Int> {
-  claim every player: Player {
-    (result.get(player) else 0) == rules.named_in_rooms(charges).count_of(player)
-  }
-
-  named = charges.filter(charge => charge.is_occupied_room()).flat_map(room => room.players)
-  var counts = Map<Player, Int>()
-  for at, player in named {
-    invariant every other: Player { (counts.get(other) else 0) == named[..at].count_of(other) }
-
-    counts.increment(player)
-  }
-
-  counts
 }
 
 // `booked` also has the bookings that are set aside.
@@ -448,7 +406,7 @@ fn costs_of(
 fn type_of_fee(charge: Charge, booked: [Booking], terms: Terms) -> Text? {
   if charge.kind != :unused { return none }
   if terms.rates.has(charge.room_type) { return charge.room_type }
-  own = try booked.first_where(booking => charge.players.any(player => booking.players.has(player)))
+  own = try booked.first_where(booking => charge.names_a_player_of(booking))
   own.room_type
 }
 

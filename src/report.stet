@@ -318,7 +318,7 @@ fn describe_bookings(entry: Entry) -> Text {
   if entry.booking is some(booking) { return describe_booking(booking) }
   regrouping = entry.regrouping else return "no booking"
   regrouping.bookings
-    .filter(booking => booking.players.any(player => entry.charge.players.has(player)))
+    .filter(booking => entry.charge.names_a_player_of(booking))
     .map(booking => describe_booking(booking))
     .join(" and ")
 }

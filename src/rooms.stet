@@ -2,7 +2,7 @@
 import ./bill { Charge }
 import ./entry { Entry, Finding, share_evenly }
 import ./money { Money }
-import ./pairing { Pair }
+import ./pairs { Pair }
 import ./regrouping { Regrouping }
 import ./rooming { Booking, Player }
 import ./splits

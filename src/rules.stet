@@ -5,7 +5,7 @@ import ./bill { Charge }
 import ./decisions { Ruling }
 import ./entry { Entry, Part, Transfer, total_of }
 import ./money { Money }
-import ./pairing { Pair }
+import ./pairs { Pair }
 import ./regrouping { Regrouping }
 import ./rooming { Booking, Player, RoomingList }
 import ./splits

@@ -1,7 +1,8 @@
 // Finds the rooms too many, where players are billed for several in a night. They may be double
 // charges, so they have no say in how the rest of the night is paired.
 import ./bill { Charge }
-import ./pairing { Pair }
+import ./pairing
+import ./pairs { Pair, labels_of }
 import ./rooming { Booking, Player }
 
 // Takes one night's charges, and picks out rooms for as long as other rooms name all their players.
@@ -13,7 +14,7 @@ pub fn find(
   last_night: [Pair],
   passed_over: [Pair] = [],
 ) -> List<Charge> {
-  var counts = pairing.times_named(charges)
+  var counts = bill.times_named(charges)
   doubled = charges.filter(charge => is_spare(charge, counts))
   ranked = doubled.sorted_by(
     room => (
@@ -41,7 +42,7 @@ pub fn house(
   bookings: [Booking],
   last_night: [Pair],
 ) -> Map<List<Int>, Text> {
-  taken = Set.of(others.flat_map(pair => pair.labels()))
+  taken = labels_of(others)
   listed = Set.of(bookings.flat_map(booking => booking.players))
   var empty = bookings.filter(booking => not taken.has(booking.room))
   var labels = Map<List<Int>, Text>()
@@ -53,7 +54,7 @@ pub fn house(
         and (is_listed or not booking.absent_roommates.is_empty())
     })
 
-    booking = fitting.min_by(booking => not pairing.names_a_player_of(room, booking)) else continue
+    booking = fitting.min_by(booking => not room.names_a_player_of(booking)) else continue
     labels[room.lines] = booking.room
     empty.retain(other => other.room != booking.room)
   }

@@ -2,7 +2,7 @@
 import ./bill { Charge }
 import ./entry { Entry, share_evenly }
 import ./money { Money }
-import ./pairing { Pair }
+import ./pairs { Pair }
 import ./rooming { Booking }
 import ./rules
 import ./terms { Terms }

@@ -11,7 +11,8 @@ import ./kept_rooms { KeptRooms }
 import ./money { Money }
 import ./moves
 import ./night
-import ./pairing { Pair }
+import ./pairing
+import ./pairs { Pair }
 import ./presence { Presence }
 import ./rooming { Booking, Player, RoomingList }
 import ./rules

@@ -3,7 +3,7 @@
 part proofs/swaps
 
 import ./money { Money }
-import ./pairing { Pair }
+import ./pairs { Pair }
 import ./rooms
 import ./rules
 

@@ -3,7 +3,7 @@
 // booking of its type, and so change what someone else owes.
 import ./bill { Charge }
 import ./money { Money }
-import ./pairing { Pair }
+import ./pairs { Pair }
 import ./parties { Party }
 import ./rooming { Booking, Player }
 import ./terms { Terms }

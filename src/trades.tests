@@ -4,6 +4,7 @@ import ./rooming { Player }
 import ./samples {
   bill_of, half_fees, list_of, march, outcome, plain_terms, statement_of, with_allowances,
 }
+import ./pairing
 
 const ann_and_bo: List<Str> = ["A,twin,Ann,3/1,3/2", "A,twin,Bo,3/1,3/2"]
 const cy_and_di: List<Str> = ["C,single,Cy,3/1,3/2", "D,single,Di,3/1,3/2"]

@@ -18,6 +18,7 @@ import ./pairs { Pair }
 import ./presence { Presence }
 import ./regrouping { Regrouping }
 import ./rooming { Booking, RoomingList }
+import ./scores
 import ./terms { Terms }
 import ./trades { Trades }
 import ./parties { Party }
@@ -388,7 +389,7 @@ fn Tonight.is_fee_worse_off(self, entry: Entry, than: Entry) -> Bool {
   if entry.charge.kind != :unused { return false }
   had = than.booking else return false
   has = entry.booking else return true
-  pairing.fee_fit(entry.charge, has, @terms) < pairing.fee_fit(entry.charge, had, @terms)
+  scores.fee_fit(entry.charge, has, @terms) < scores.fee_fit(entry.charge, had, @terms)
 }
 
 // A room that was no upgrade gets another booking, which covers less of it.

@@ -1,9 +1,9 @@
 // Finds the rooms too many, where players are billed for several in a night. They may be double
 // charges, so they have no say in how the rest of the night is paired.
 import ./bill { Charge }
-import ./pairing
 import ./pairs { Pair, labels_of }
 import ./rooming { Booking, Player }
+import ./scores
 
 // Takes one night's charges, and picks out rooms for as long as other rooms name all their players.
 // The first to go are those that the list doesn't bear out, then any like those in `passed_over`,
@@ -50,7 +50,7 @@ pub fn house(
     // A name that's off the list can only stand for a booking that has lost a roommate.
     is_listed = room.players.any(player => listed.has(player))
     fitting = empty.filter(booking => {
-      pairing.has_type(room, booking, booking.rate)
+      scores.has_type(room, booking, booking.rate)
         and (is_listed or not booking.absent_roommates.is_empty())
     })
 

@@ -67,7 +67,7 @@ test "a player who's present gets a booking that the assignment left empty, or g
   rows = ["3/1,,single,,unused,50", "3/1,101,twin,Ann,room,140", "3/1,102,twin,Cy,room,140"]
   charges = bill.gather(bill_of(list_of(stays), rows), list_of(stays))
   var holders: List<Int?> = [2, each(none, some(0))]
-  house_the_present(edit holders, charges, [:fee, :present, :present])
+  repairs.house_the_present(edit holders, charges, [:fee, :present, :present])
   expect holders == [2, 1]
 }
 

@@ -1,5 +1,10 @@
 // Finds the rooms too many, where players are billed for several in a night. They may be double
 // charges, so they have no say in how the rest of the night is paired.
+//
+// This module decides which of a player's rooms is the second, and whether that gets a booking. A
+// fee, or a room with no name, is never a second room, so repairs.favor_the_cheaper chooses between
+// two of those. Of two rooms that are both left without a booking, extensions.stet says which is an
+// absent player's private night.
 import ./bill { Charge }
 import ./pairs { Pair, labels_of }
 import ./rooming { Booking, Player }

@@ -134,29 +134,42 @@ pub fn gather(lines: [Line], list: RoomingList) -> List<Charge> {
     groups,
     line => line.amount.units,
   )
-  var charges = List<Charge>()
+  var charges = List<Charge>(), undivided = List<List<Line>>()
   for at, group in groups.values() {
-    invariant charges.size == at and every done in 0..at {
-      charges[done].amount == groups.values()[done].sum(line => line.amount)
-    }
+    invariant charges.sum(charge => charge.amount.units) + catch_all.total_of(undivided)
+      == catch_all.total_of(groups.values()[..at])
 
-    charges.push(merge(group, standing_lines(group)))
+    refuse_excess_credit(group)
+    if may_be_several_fees(group) {
+      undivided.push(group)
+    } else {
+      charges.push(merge(group, standing_lines(group)))
+    }
   }
 
   // Only the rooms show who was staying, so the fees that share a number are divided afterwards.
   owners = Owners(list, charges)
-  var divided = List<Charge>()
-  for at, group in groups.values() {
-    invariant divided.sum(charge => charge.amount) == charges[..at].sum(charge => charge.amount)
+  for at, group in undivided {
+    invariant charges.sum(charge => charge.amount.units) + catch_all.total_of(undivided[at..])
+      == lines.sum(line => line.amount.units)
 
-    if group.size > 1 and group[0].kind == :unused and not group[0].room.is_empty() {
-      divided.append(fees_in(group, owners))
-    } else {
-      divided.push(charges[at])
-    }
+    charges.append(fees_in(group, owners))
   }
 
-  divided.sorted_by(charge => charge.lines[0])
+  charges.sorted_by(charge => charge.lines[0])
+}
+
+fn refuse_excess_credit(lines: [Line]) {
+  if lines[0].kind.is_nightly() and lines.sum(line => line.amount) < 0 {
+    fail invalid(
+      lines[0].number,
+      "more is credited than was charged. Give a credit the night and room of what it corrects",
+    )
+  }
+}
+
+fn may_be_several_fees(lines: [Line]) -> Bool {
+  lines.size > 1 and lines[0].kind == :unused and not lines[0].room.is_empty()
 }
 
 fn standing_lines(lines: [Line]) -> List<Line> {
@@ -164,9 +177,7 @@ fn standing_lines(lines: [Line]) -> List<Line> {
 }
 
 fn fees_in(lines: [Line], owners: Owners) -> List<Charge> {
-  claim if succeeds {
-    result.sum(fee => fee.amount) == lines.sum(line => line.amount)
-  }
+  claim result.sum(fee => fee.amount) == lines.sum(line => line.amount)
 
   corrected = corrections.apply(lines)
   standing = Set.of(corrected.standing.map(line => line.number))
@@ -192,17 +203,10 @@ fn subject_of(line: Line) -> Subject {
 }
 
 fn merge(lines: [Line], standing: [Line]) -> Charge {
-  claim if succeeds { result.amount == lines.sum(line => line.amount) }
+  claim result.amount == lines.sum(line => line.amount)
 
   first = lines[0]
   amount = lines.sum(line => line.amount)
-  if first.kind.is_nightly() and amount < 0 {
-    fail invalid(
-      first.number,
-      "more is credited than was charged. Give a credit the night and room of what it corrects",
-    )
-  }
-
   Charge {
     lines: lines.map(line => line.number),
     kind: first.kind,

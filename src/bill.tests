@@ -1,6 +1,5 @@
 import random
-import ./input { Invalid }
-import ./samples { bill_of, list_of }
+import ./samples { bill_of, list_of, refusal_of }
 
 fn charges(rows: [Str]) -> List<Charge> {
   list = list_of(["1,twin,Ann Lee,3/1,3/3", "1,twin,Bo Lee,3/1,3/3"])
@@ -48,14 +47,14 @@ test "a line that would take a guess is refused" {
     ("3/1,,twin,Ann,room,140", "a room night needs a room number"),
     ("3/1,101,twin,Ann,room,-140", "more is credited than was charged"),
   )
-  refusal = {
-    _ = charges([row])
-    ""
-  } catch Invalid(e) {
-    e.message
-  }
+  expect refusal_of(() => charges([row])).starts_with("line 2: {message}")
+}
 
-  expect refusal.starts_with("line 2: {message}")
+test "of two credits that are too large, the one whose charge begins first is refused" {
+  fee: List<Str> = ["3/1,999,,Ann,unused,5", "3/1,999,,Ann,unused,-9"]
+  room: List<Str> = ["3/1,101,,Ann,room,-5"]
+  expect refusal_of(() => charges(each(fee + room, room + fee)))
+    .starts_with("line 2: more is credited")
 }
 
 test "a credit takes back its own player's line, however it spells the name" {

@@ -14,6 +14,8 @@ type Owner = booking(Text) | guest(Text) | nobody_booked
 pub type Owners { list: read RoomingList, staying: Set<(Date, Text)> }
 
 pub fn Owners.new(list: RoomingList, charges: [Charge]) -> Owners {
+  from list
+
   var staying = Set<(Date, Text)>()
   for room in charges {
     if not room.is_occupied_room() { continue }

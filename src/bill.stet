@@ -43,8 +43,9 @@ pub data Charge {
   players: List<Player>,
   has_stranger: Bool,
   amount: Money,
-  repeated: Money,  // The most that two equal lines each charge if neither is credited, or else 0.
-  is_reversed: Bool,  // Credits cancel it, so it's as if it had never been posted.
+  // The most that two equal lines each charge if neither is credited, or else 0.
+  duplicate_amount: Money,
+  is_reversed: Bool,    // Credits cancel it, so it's as if it had never been posted.
   keeps: Text? = none,  // While a bare room is paired, the label of the booking that it had.
 }
 
@@ -217,12 +218,12 @@ fn merge(lines: [Line], standing: [Line]) -> Charge {
     players: Set.of(standing.flat_map(line => line.players)).keys(),
     has_stranger: standing.any(line => line.has_stranger),
     amount,
-    repeated: largest_repeated(standing),
+    duplicate_amount: largest_duplicate(standing),
     is_reversed: amount == 0 and lines.all(line => line.amount != 0),
   }
 }
 
-fn largest_repeated(lines: [Line]) -> Money {
+fn largest_duplicate(lines: [Line]) -> Money {
   claim every later, line in lines {
     every other in lines[..later] { other.amount != line.amount or line.amount <= result }
   }

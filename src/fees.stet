@@ -17,7 +17,7 @@ pub fn settle(pair: Pair, occupied: Set<Text>, named: Set<Player>, terms: Terms)
   }
 
   agreed = terms.unused_fee(booking.rate)
-  is_posted_twice = charge.repeated > 0 and charge.repeated >= agreed
+  is_posted_twice = charge.duplicate_amount > 0 and charge.duplicate_amount >= agreed
   Entry(pair, :unused, orchestra: min(charge.amount, agreed), is_posted_twice: is_posted_twice)
 }
 

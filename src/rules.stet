@@ -373,7 +373,8 @@ pub spec fn fee_due(entry: Entry, terms: Terms) -> Int {
 // Two equal lines that aren't credited each reach the agreed fee for its booking.
 pub spec fn is_posted_twice(entry: Entry, terms: Terms) -> Bool {
   booking = entry.booking else return false
-  entry.charge.repeated > 0 and entry.charge.repeated.units >= agreed_fee(booking, terms)
+  entry.charge.duplicate_amount > 0
+    and entry.charge.duplicate_amount.units >= agreed_fee(booking, terms)
 }
 
 // A fee for an empty booking is paid in full, or else waived in full, and is marked if it's posted

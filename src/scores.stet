@@ -16,7 +16,7 @@ type Evidence = name_and_type | name_and_price | type_only | name_only | nothing
 pub type Standing =
   | present      // A room with a player who's on the list tonight, and is billed in no other room.
   | unnamed      // A room with no guest's name.
-  | repeated     // A room whose players are also billed elsewhere, so it may be a double charge.
+  | named_twice  // A room whose players are also billed elsewhere, so it may be a double charge.
   | off_list     // A room whose players aren't on the list tonight. It may be a private extension.
   | fee          // An unused booking fee.
   | doubted_fee  // One that names a player who's billed in a room, though perhaps not in their own.
@@ -36,9 +36,9 @@ table score(standing: Standing, evidence: Evidence) -> u32 {
   :present or :unnamed | :type_only                    => 999_800
   :present or :unnamed | :name_only                    => 999_700
   :present             | :nothing                      => 990_000
-  :repeated            | :name_and_type                => 320
-  :repeated            | :type_only                    => 120
-  :repeated            | :name_and_price or :name_only => 20
+  :named_twice         | :name_and_type                => 320
+  :named_twice         | :type_only                    => 120
+  :named_twice         | :name_and_price or :name_only => 20
   :off_list            | :name_and_type                => 220
   :off_list            | :type_only                    => 70
   :off_list            | :name_and_price or :name_only => 20
@@ -101,7 +101,7 @@ fn room_standing(charge: Charge, listed: Set<Player>, room_counts: Map<Player, I
 
   on_list = charge.players.filter(player => listed.has(player))
   if on_list.is_empty() { return :off_list }
-  if on_list.any(player => room_counts.get(player) == 1) { :present } else { :repeated }
+  if on_list.any(player => room_counts.get(player) == 1) { :present } else { :named_twice }
 }
 
 fn fee_standing(charge: Charge, occupied: Set<Text>, room_counts: Map<Player, Int>) -> Standing {

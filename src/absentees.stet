@@ -1,6 +1,6 @@
 // A room in the name of players who aren't on the list tonight is a private night, or else a booked
 // room that's kept in their name. It's private if the night is accounted for without it.
-import ./bill { Charge }
+import ./bill { Charge, ChargeId }
 import ./knock_on
 import ./pairing
 import ./pairs { Pair, labels_of }
@@ -24,7 +24,7 @@ pub fn needed(
   whole: [Pair],
   without: [Pair],
   bookings: [Booking],
-  waived: Set<Int>,
+  waived: Set<ChargeId>,
   terms: Terms,
 ) -> List<Charge>? {
   slept_in = labels_of(without.filter(pair => pair.charge.kind == :room))
@@ -52,21 +52,17 @@ pub fn needed(
   if others.is_empty() { none } else { others.map(pair => pair.charge) }
 }
 
-fn is_paid_fee(pair: Pair, waived: Set<Int>, terms: Terms) -> Bool {
+fn is_paid_fee(pair: Pair, waived: Set<ChargeId>, terms: Terms) -> Bool {
   fee = pair.charge
   booking = pair.booking else return false
   fee.kind == :unused
     and min(fee.amount, terms.unused_fee(booking.rate)) > 0
-    and not waived.has(fee.lines[0])
+    and not waived.has(fee.id)
 }
 
 // A split's extra room takes any booking that's left to it, which doesn't account for that booking.
 fn taken_by_splits(whole: [Pair], without: [Pair]) -> List<Text> {
   splits = whole.filter(pair => pair.regrouping is some(one) and one.extra_rooms() > 0)
-  numbers = Set.of(splits.map(pair => pair.charge.room))
-  labels_of(
-    without.filter(pair => pair.charge.is_occupied_room() and numbers.has(pair.charge.room))
-  )
-    .difference(labels_of(splits))
-    .keys()
+  ids = Set.of(splits.map(pair => pair.charge.id))
+  labels_of(without.filter(pair => ids.has(pair.charge.id))).difference(labels_of(splits)).keys()
 }

@@ -1,14 +1,14 @@
 // A room with no name or type keeps the booking that its number had the night before.
 import ./absentees
-import ./bill { Charge }
+import ./bill { Charge, ChargeId }
 import ./knock_on
 import ./pairs { Pair, labels_of }
 import ./rooming { Booking }
 
 // Takes the pairs of the latest night before tonight's charges, and returns tonight's booking for
-// each such room, by its number.
-pub fn find(charges: [Charge], bookings: [Booking], latest: [Pair]) -> Map<Text, Booking> {
-  var wanted = Map<Text, Booking>()
+// each such room.
+pub fn find(charges: [Charge], bookings: [Booking], latest: [Pair]) -> Map<ChargeId, Booking> {
+  var wanted = Map<ChargeId, Booking>()
   for room in charges {
     if not room.is_bare_room() { continue }
     earlier = latest.first_where(
@@ -17,7 +17,7 @@ pub fn find(charges: [Charge], bookings: [Booking], latest: [Pair]) -> Map<Text,
     had = earlier.booking else continue
     if had.night.plus_days(1) != room.night { continue }
     if bookings.first_where(booking => booking.room == had.room) is some(booking) {
-      wanted[room.room] = booking
+      wanted[room.id] = booking
     }
   }
 
@@ -26,7 +26,7 @@ pub fn find(charges: [Charge], bookings: [Booking], latest: [Pair]) -> Map<Text,
 
 // Takes the night as it's paired without those rooms. Leaves out the bookings that another room has
 // there, if the bill names one of their players, and so shows that they've moved.
-pub fn not_taken(wanted: Map<Text, Booking>, without: [Pair]) -> Map<Text, Booking> {
+pub fn not_taken(wanted: Map<ChargeId, Booking>, without: [Pair]) -> Map<ChargeId, Booking> {
   rooms = without.filter(pair => pair.charge.is_occupied_room())
   (taken, named) = (labels_of(rooms), Set.of(rooms.flat_map(pair => pair.charge.players)))
   var open = copy wanted
@@ -38,9 +38,9 @@ pub fn not_taken(wanted: Map<Text, Booking>, without: [Pair]) -> Map<Text, Booki
 }
 
 // The charges as they're paired, with those rooms' bookings and types filled in.
-pub fn filled_in(charges: [Charge], wanted: Map<Text, Booking>) -> List<Charge> {
+pub fn filled_in(charges: [Charge], wanted: Map<ChargeId, Booking>) -> List<Charge> {
   charges.map(charge => {
-    if charge.is_bare_room() and wanted.get(charge.room) is some(booking) {
+    if wanted.get(charge.id) is some(booking) {
       Charge { ..charge, room_type: booking.room_type, keeps: booking.room }
     } else {
       copy charge
@@ -48,12 +48,12 @@ pub fn filled_in(charges: [Charge], wanted: Map<Text, Booking>) -> List<Charge> 
   })
 }
 
-// The numbers of those rooms that didn't get their bookings, or that leave another room with none.
+// Those rooms that didn't get their bookings, or that leave another room with none.
 // An absent player's room doesn't count, since it's then a private night.
-pub fn giving_way(whole: [Pair], without: [Pair], bookings: [Booking]) -> List<Text> {
+pub fn giving_way(whole: [Pair], without: [Pair], bookings: [Booking]) -> List<ChargeId> {
   left_out = whole.filter(pair => pair.is_left_out()).map(pair => pair.charge)
   ousted = Set.of(left_out).difference(Set.of(absentees.rooms_in(left_out, bookings)))
   labels = labels_of(without.filter(pair => ousted.has(pair.charge))).keys()
   takers = knock_on.takers(labels, whole, without).map(pair => pair.charge)
-  (left_out + takers).filter(room => room.keeps is not none).map(room => room.room)
+  (left_out + takers).filter(room => room.keeps is not none).map(room => room.id)
 }

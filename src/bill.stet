@@ -33,7 +33,12 @@ pub data Line {
   amount: Amount,
 }
 
+// It tells a charge from all the others on the bill. It's the number of the charge's first line
+// that isn't a credit, if there is one, since one credit can be spread over several fees.
+pub type ChargeId = Int
+
 pub data Charge {
+  id: ChargeId,
   lines: List<Int>,
   kind: Kind,
   night: Date,
@@ -48,6 +53,9 @@ pub data Charge {
   is_reversed: Bool,    // Credits cancel it, so it's as if it had never been posted.
   keeps: Text? = none,  // While a bare room is paired, the label of the booking that it had.
 }
+
+// Where it begins on the bill.
+pub fn Charge.first_line(self) -> Int { @lines[0] }
 
 pub fn Charge.is_occupied_room(self) -> Bool { @kind == :room and not @is_reversed }
 
@@ -157,7 +165,7 @@ pub fn gather(lines: [Line], list: RoomingList) -> List<Charge> {
     charges.append(fees_in(group, owners))
   }
 
-  charges.sorted_by(charge => charge.lines[0])
+  charges.sorted_by(charge => charge.first_line())
 }
 
 fn refuse_excess_credit(lines: [Line]) {
@@ -209,6 +217,7 @@ fn merge(lines: [Line], standing: [Line]) -> Charge {
   first = lines[0]
   amount = lines.sum(line => line.amount)
   Charge {
+    id: lines.first_where(line => line.amount >= 0)?.number else first.number,
     lines: lines.map(line => line.number),
     kind: first.kind,
     night: first.night,

@@ -1,4 +1,4 @@
-import ./samples { half_fees, outcome, statement_of }
+import ./samples { half_fees, outcome, statement_of, with_free_nights }
 
 const stays: List<Str> = [
   "A,single,Ann,3/2,3/3", "B,single,Bo,3/2,3/3", "C,twin,Cy,3/2,3/3", "C,twin,Di,3/2,3/3",
@@ -36,6 +36,33 @@ test "a credit that only lowers a price lowers its player's fee or else the firs
   expect fees([("Ann", 50), ("Bo", 60), ("Bo", -10)]) == ["Ann [2] 50", "Bo [3, 4] 50"]
   expect fees([("Ann", 50), ("Bo", 60), (each("", "Cy"), -10)]) == ["Ann [2, 4] 40", "Bo [3] 60"]
   expect fees([("Ann", 50), ("Bo", 60), ("", -70)]) == ["Ann [2, 4] 0", "Bo [3, 4] 40"]
+}
+
+test "fees that begin with one credit, which is spread over them, each get their own booking" {
+  rows = [
+    "3/2,999,,,unused,-30", "3/2,999,,Ann,unused,20", "3/2,999,,Ann,unused,0",
+    "3/2,999,,Bo,unused,60", "3/2,101,twin,Cy,room,140", "3/2,102,loft,Cy,room,90",
+  ]
+  [anns, bos, ..] = statement_of(stays, rows, half_fees).entries else panic("expected two fees")
+  expect anns.charge.lines == [2, 3, 4] and bos.charge.lines == [2, 5]
+  expect anns.booking?.room == "A" and bos.booking?.room == "B"
+}
+
+// This is among README.md's limits. Cy's fee comes to 0 and falls on a free night, and Bo's is 40.
+test "a fee holds back no move if it begins with the same credit as one that's waived" {
+  list = [
+    "A,single,Ann,3/2,3/3", "B,single,Bo,3/2,3/3", "C,suite,Cy,3/2,3/3", "D,single,Di,3/1,3/2",
+  ]
+  rows: List<Str> = [
+    "3/2,101,twin,Ann & Bo,room,140",
+    "3/2,102,single,Di,room,100",
+    "3/2,999,,Cy,unused,50",
+    "3/2,999,,Cy,unused,0",
+    "3/2,999,,Bo,unused,60",
+  ]
+  credit: List<Str> = ["3/2,999,,,unused,-70"]
+  expect outcome(list, credit + rows, with_free_nights(2)) == "orchestra 140, Di 100, disputed 40"
+  expect outcome(list, rows + credit, with_free_nights(2)) == "orchestra 140, Ann 20, Bo 20, Di 100"
 }
 
 test "fees keep their places among the night's other charges" {

@@ -3,7 +3,7 @@
 // oust a fee or a kept room. So the night is also paired without them, to see what they may have.
 import ./absentees
 import ./bare_rooms
-import ./bill { Charge }
+import ./bill { Charge, ChargeId }
 import ./moves { Paired }
 import ./pairing
 import ./pairs { Pair }
@@ -16,9 +16,9 @@ import ./terms { Terms }
 // What it takes to pair any of one night's charges.
 type Setting {
   bookings: [Booking],
-  wanted: Map<Text, Booking>,  // The bookings that bare rooms had last night, by their numbers.
-  last_night: [Pair],          // The pairs that settle ties.
-  waived: read Set<Int>,       // The first lines of the fees that are known to be waived.
+  wanted: Map<ChargeId, Booking>,  // The bookings that bare rooms had last night.
+  last_night: [Pair],              // The pairs that settle ties.
+  waived: read Set<ChargeId>,      // The fees that are known to be waived.
   list: read RoomingList,
   presence: read Presence,
   terms: read Terms,
@@ -33,7 +33,7 @@ pub fn pair_night(
   charges: [Charge],
   latest: [Pair],
   edit last_night: List<Pair>,
-  waived: Set<Int>,
+  waived: Set<ChargeId>,
   list: RoomingList,
   presence: Presence,
   terms: Terms,
@@ -131,7 +131,7 @@ fn Setting.with_the_rest(self, charges: [Charge], seconds: [Charge], paired: Pai
 
   var labels = second_rooms.house(seconds, paired.pairs, @bookings, @last_night)
   for pair in paired.pairs {
-    if pair.booking is some(booking) { labels[pair.charge.lines] = booking.room }
+    if pair.booking is some(booking) { labels[pair.charge.id] = booking.room }
   }
 
   pairing.pair_as(labels, @bookings, charges, paired.followed)
@@ -142,14 +142,14 @@ fn Setting.pair(self, charges: [Charge]) -> Paired {
   claim moves.are_moves_among(result.followed, @bookings)
 
   if @wanted.is_empty() { return @follow_moves(charges) }
-  bare = charges.filter(charge => charge.is_bare_room() and @wanted.has(charge.room))
+  bare = charges.filter(charge => @wanted.has(charge.id))
   others = @follow_moves(without(bare, charges)).pairs
   var wanted = bare_rooms.not_taken(@wanted, others)
   loop {
     paired = @follow_moves(bare_rooms.filled_in(charges, wanted))
-    numbers = bare_rooms.giving_way(paired.pairs, others, @bookings)
-    if numbers.is_empty() { return paired }
-    for number in numbers { _ = wanted.swap_remove(number) }
+    yielding = bare_rooms.giving_way(paired.pairs, others, @bookings)
+    if yielding.is_empty() { return paired }
+    for id in yielding { _ = wanted.swap_remove(id) }
   }
 }
 

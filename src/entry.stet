@@ -1,6 +1,6 @@
 // One charge, what it turned out to be, and who pays it.
 import time { Date }
-import ./bill { Charge }
+import ./bill { Charge, ChargeId }
 import ./money { Money }
 import ./pairs { Pair }
 import ./regrouping { Regrouping }
@@ -146,10 +146,10 @@ pub fn used_nights(entries: [Entry]) -> List<UsedNight> {
   claim nights_of_their_own(entries).is_prefix_of(result)
   claim result.sum(room => room.price.units) == entries.sum(entry => rules.paid_for_a_night(entry))
 
-  var used = List<UsedNight>(), regrouped = Map<(Date, Text, Int), Money>()
+  var used = List<UsedNight>(), regrouped = Map<(Date, ChargeId, Int), Money>()
   for at, entry in entries {
     invariant used == nights_of_their_own(entries[..at])
-    invariant every key: (Date, Text, Int) {
+    invariant every key: (Date, ChargeId, Int) {
       regrouped.has(key) == any done in 0..at { is_key_of(entries[done], key) }
     }
 
@@ -162,7 +162,7 @@ pub fn used_nights(entries: [Entry]) -> List<UsedNight> {
     night = entry.charge.night
     if entry.regrouping is some(one) {
       count = min(one.rooms.size, one.bookings.size)
-      regrouped.get_or_insert((night, one.rooms[0].room, count), 0) += entry.orchestra
+      regrouped.get_or_insert((night, one.rooms[0].id, count), 0) += entry.orchestra
     } else if entry.charge.kind == :room and entry.booking is not none {
       used.push(UsedNight { night, price: entry.orchestra })
     }
@@ -195,10 +195,10 @@ spec fn nights_of_their_own(entries: [Entry]) -> [UsedNight] {
     .map(entry => UsedNight { night: entry.charge.night, price: entry.orchestra })
 }
 
-spec fn is_key_of(entry: Entry, key: (Date, Text, Int)) -> Bool {
+spec fn is_key_of(entry: Entry, key: (Date, ChargeId, Int)) -> Bool {
   entry.regrouping is some(one)
     and entry.charge.night == key.0
-    and one.rooms.first()?.room == key.1
+    and one.rooms.first()?.id == key.1
     and min(one.rooms.size, one.bookings.size) == key.2
 }
 

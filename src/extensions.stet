@@ -1,5 +1,5 @@
 // Private extensions: nights that a player adds before or after the stay that the orchestra booked.
-import ./bill { Charge }
+import ./bill { Charge, ChargeId }
 import ./entry { Entry, share_evenly }
 import ./kept_rooms { KeptRooms }
 import ./money { Rate }
@@ -10,21 +10,21 @@ import ./terms { Terms }
 
 pub data Extension { players: List<Player>, booked_rate: Rate }
 
-// Takes one night's pairs, and returns its extensions by room number. A player pays for one room at
+// Takes one night's pairs, and returns its extensions. A player pays for one room at
 // most, and that's the cheapest, since a second is likelier to be a double charge.
 pub fn find(
   pairs: [Pair],
   kept: KeptRooms,
   list: RoomingList,
   presence: Presence,
-) -> Map<Text, Extension> {
-  var by_room = Map<Text, Extension>(), housed = Set<Player>()
+) -> Map<ChargeId, Extension> {
+  var by_room = Map<ChargeId, Extension>(), housed = Set<Player>()
   unbooked = pairs.filter(pair => pair.charge.is_occupied_room() and pair.booking is none)
   for pair in unbooked.sorted_by(pair => pair.charge.amount) {
     for player in kept.sleepers(pair.charge) {
       stay = extended_stay(player, pair.charge, list, presence) else continue
       if not housed.add(player) { continue }
-      by_room.get_or_insert(pair.charge.room, Extension {
+      by_room.get_or_insert(pair.charge.id, Extension {
         players: [],
         booked_rate: stay.rate,
       }).players.push(player)

@@ -9,7 +9,7 @@
 part proofs/moves
 
 import graph
-import ./bill { Charge }
+import ./bill { Charge, ChargeId }
 import ./entry { Entry }
 import ./kept_rooms { KeptRooms }
 import ./night
@@ -30,9 +30,9 @@ data Tonight {
   charges: [Charge],
   parties: List<Party>,  // There are none if the bill has just the rooms that were booked.
   trades: Trades,
-  one_to_one: List<Pair>,  // The charges as they're paired with no regrouping.
-  last_night: [Pair],      // The pairs that settle ties.
-  waived: read Set<Int>,   // The first lines of the fees that are known to be waived.
+  one_to_one: List<Pair>,      // The charges as they're paired with no regrouping.
+  last_night: [Pair],          // The pairs that settle ties.
+  waived: read Set<ChargeId>,  // The fees that are known to be waived.
   list: read RoomingList,
   presence: read Presence,
   terms: read Terms,
@@ -89,7 +89,7 @@ pub fn pair_night(
   bookings: [Booking],
   charges: [Charge],
   last_night: [Pair],
-  waived: Set<Int>,
+  waived: Set<ChargeId>,
   list: RoomingList,
   presence: Presence,
   terms: Terms,
@@ -119,7 +119,7 @@ fn Tonight.new(
   bookings: [Booking],
   charges: [Charge],
   last_night: [Pair],
-  waived: Set<Int>,
+  waived: Set<ChargeId>,
   list: RoomingList,
   presence: Presence,
   terms: Terms,
@@ -268,8 +268,8 @@ fn Tonight.weigh(self, found: [Frozen<Regrouping>], sure: [Frozen<Regrouping>]) 
 
   // A trial of several moves can blame the wrong one for a room that it leaves out, since a traded
   // room has any booking of its type. So those with a room that's still short get a trial apart.
-  short = Set.of(reading.entries.filter(entry => is_short(entry)).map(entry => entry.charge.room))
-  wanting = resized.filter(one => one.rooms.any(room => short.has(room.room)))
+  short = Set.of(reading.entries.filter(entry => is_short(entry)).map(entry => entry.charge.id))
+  wanting = resized.filter(one => one.rooms.any(room => short.has(room.id)))
   if wanting.size < resized.size { reading = @mend(reading, @try_out(reading, wanting)) }
 
   // Moves into as many rooms come last, since they're ordinary trades unless a room is still short.
@@ -380,7 +380,7 @@ fn Tonight.without_needed(
 // A room is left with no booking, or an accepted fee with none that fits it as well.
 fn Tonight.is_ousted(self, before: Entry, trial: Entry) -> Bool {
   if before.charge.kind == :room { return before.booking is not none and trial.booking is none }
-  if before.orchestra == 0 or @waived.has(before.charge.lines[0]) { return false }
+  if before.orchestra == 0 or @waived.has(before.charge.id) { return false }
   @is_fee_worse_off(trial, than: before)
 }
 

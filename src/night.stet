@@ -1,6 +1,7 @@
 // Settles the charges of one night.
 part proofs/night
 
+import ./bill { ChargeId }
 import ./entry { Entry }
 import ./extensions { Extension }
 import ./extras
@@ -18,7 +19,7 @@ import ./terms { Terms }
 type Night {
   occupied: Set<Text>,  // The numbers of the rooms that were slept in.
   named: Set<Player>,   // The players whom the bill names in a room.
-  extensions: Map<Text, Extension>,
+  extensions: Map<ChargeId, Extension>,
   kept: read KeptRooms,
   list: read RoomingList,
 }
@@ -116,7 +117,7 @@ fn Night.settle(
 fn Night.settle_room(self, pair: Pair, is_cost_neutral: Bool, terms: Terms) -> Entry {
   booking = pair.booking else {
     if pair.regrouping is some(one) { return rooms.settle_regrouped(pair, one, terms) }
-    extension = @extensions.get(pair.charge.room) else return rooms.settle_unbooked(pair)
+    extension = @extensions.get(pair.charge.id) else return rooms.settle_unbooked(pair)
     return extensions.settle(pair, extension, terms)
   }
 

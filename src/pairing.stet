@@ -3,7 +3,7 @@
 part proofs/pairing
 
 import graph
-import ./bill { Charge }
+import ./bill { Charge, ChargeId }
 import ./pairs { Pair }
 import ./regrouping { Regrouping }
 import ./repairs
@@ -108,9 +108,9 @@ pub fn pair(
   })
 }
 
-// The same, where the bookings are already chosen. `labels` has them by each charge's lines.
+// The same, where the bookings are already chosen. `labels` has each charge's.
 pub fn pair_as(
-  labels: Map<List<Int>, Text>,
+  labels: Map<ChargeId, Text>,
   booked: [Booking],
   charges: [Charge],
   regroupings: [Frozen<Regrouping>],
@@ -118,7 +118,7 @@ pub fn pair_as(
   claim is_pairing_of(result, booked, charges, regroupings)
 
   pair_by(booked, charges, regroupings, (bookings, _) => charges.map(charge => {
-    label = try labels.get(charge.lines)
+    label = try labels.get(charge.id)
     bookings.find_where(booking => booking.room == label)
   }))
 }

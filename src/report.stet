@@ -302,7 +302,7 @@ fn describe(entry: Entry) -> Text {
     :slept_in => "unused fee for a room or guest billed as staying"
     :none_empty => "unused fee with no empty booking left for it"
     :free => "credit for free rooms"
-    :extra => "extra on line {entry.charge.lines[0]}"
+    :extra => "extra on line {entry.charge.first_line()}"
     :group => "the orchestra's own charge"
     :reversed => "reversed by the hotel"
   }

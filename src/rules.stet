@@ -343,12 +343,12 @@ pub spec fn nights_added(entries: [Entry], at: Int) -> Int {
 
 spec fn nights_in(one: Frozen<Regrouping>) -> Int { min(one.rooms.size, one.bookings.size) }
 
-// A night's regroupings are told apart by the numbers of their first rooms.
+// A night's regroupings are told apart by their first rooms.
 spec fn is_same_move(first: Entry, second: Entry) -> Bool {
   first.regrouping is some(one)
     and second.regrouping is some(other)
     and first.charge.night == second.charge.night
-    and one.rooms.first()?.room == other.rooms.first()?.room
+    and one.rooms.first()?.id == other.rooms.first()?.id
     and nights_in(one) == nights_in(other)
 }
 

@@ -5,7 +5,7 @@
 // fee, or a room with no name, is never a second room, so repairs.favor_the_cheaper chooses between
 // two of those. Of two rooms that are both left without a booking, extensions.stet says which is an
 // absent player's private night.
-import ./bill { Charge }
+import ./bill { Charge, ChargeId }
 import ./pairs { Pair, labels_of }
 import ./rooming { Booking, Player }
 import ./scores
@@ -29,28 +29,28 @@ pub fn find(
       room.amount,
     )
   )
-  var seconds = List<Charge>()
+  var seconds = Set<ChargeId>()
   for room in reverse ranked {
     if not is_spare(room, counts) { continue }
-    seconds.push(room)
+    seconds.add(room.id)
     for player in room.players { counts[player] -= 1 }
   }
 
-  seconds.sorted_by(room => room.lines[0])
+  doubled.filter(room => seconds.has(room.id))
 }
 
 // Gives the second rooms any bookings of their types that the other pairs leave empty, and returns
-// the labels by each room's lines. Last night's rooms come first, and then the cheaper.
+// their labels. Last night's rooms come first, and then the cheaper.
 pub fn house(
   seconds: [Charge],
   others: [Pair],
   bookings: [Booking],
   last_night: [Pair],
-) -> Map<List<Int>, Text> {
+) -> Map<ChargeId, Text> {
   taken = labels_of(others)
   listed = Set.of(bookings.flat_map(booking => booking.players))
   var empty = bookings.filter(booking => not taken.has(booking.room))
-  var labels = Map<List<Int>, Text>()
+  var labels = Map<ChargeId, Text>()
   for room in seconds.sorted_by(room => (not continues(room, last_night), room.amount)) {
     // A name that's off the list can only stand for a booking that has lost a roommate.
     is_listed = room.players.any(player => listed.has(player))
@@ -60,7 +60,7 @@ pub fn house(
     })
 
     booking = fitting.min_by(booking => not room.names_a_player_of(booking)) else continue
-    labels[room.lines] = booking.room
+    labels[room.id] = booking.room
     empty.retain(other => other.room != booking.room)
   }
 

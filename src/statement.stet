@@ -2,7 +2,7 @@
 part proofs/statement
 
 import time { Date }
-import ./bill { Charge, Line }
+import ./bill { Charge, ChargeId, Line }
 import ./doubtful_rooms
 import ./entry { Entry, cents_moved, cents_moved_to_players }
 import ./fees
@@ -72,8 +72,10 @@ pub fn reconcile(terms: Terms, list: RoomingList, lines: [Line]) -> Statement {
   })
 
   if not waived.is_empty() {
-    entries =
-      settle_stay(charges, Set.of(waived.map(fee => fee.charge.lines[0])), list, presence, terms)
+    // Fees that begin with the same credit, which was spread over them, count as waived together.
+    starts = Set.of(waived.map(fee => fee.charge.first_line()))
+    ids = charges.filter(charge => starts.has(charge.first_line())).map(charge => charge.id)
+    entries = settle_stay(charges, Set.of(ids), list, presence, terms)
   }
 
   account = free_rooms.account(entries, terms.free_rooms)
@@ -89,10 +91,10 @@ fn may_hold_back_a_move(fee: Entry, presence: Presence) -> Bool {
     and booking.players.any(player => presence.is_named(player, booking.night))
 }
 
-// Takes the first lines of any fees that are already known to be waived.
+// Takes any fees that are already known to be waived.
 fn settle_stay(
   charges: [Charge],
-  waived: Set<Int>,
+  waived: Set<ChargeId>,
   list: RoomingList,
   presence: Presence,
   terms: Terms,
@@ -140,7 +142,7 @@ fn settle_stay(
 
 fn pair_nights(
   nights: [MapEntry<Date, List<Charge>>],
-  waived: Set<Int>,
+  waived: Set<ChargeId>,
   list: RoomingList,
   presence: Presence,
   terms: Terms,

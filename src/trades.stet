@@ -1,19 +1,17 @@
 // Finds the players who only traded beds: between them, they have the very rooms that were booked
 // for them. Those rooms and bookings are kept to each other. Otherwise a traded room could take any
 // booking of its type, and so change what someone else owes.
-import ./bill { Charge }
+import ./bill { Charge, ChargeId }
 import ./money { Money }
 import ./pairs { Pair }
 import ./parties { Party }
 import ./rooming { Booking, Player }
 import ./terms { Terms }
 
-// The numbers of the rooms and the labels of the bookings.
-pub data Trades { rooms: Set<Text> = Set(), bookings: Set<Text> = Set() }
+// The bookings are known by their labels.
+pub data Trades { rooms: Set<ChargeId> = Set(), bookings: Set<Text> = Set() }
 
-pub fn Trades.has_room(self, charge: Charge) -> Bool {
-  charge.is_occupied_room() and @rooms.has(charge.room)
-}
+pub fn Trades.has_room(self, charge: Charge) -> Bool { @rooms.has(charge.id) }
 
 pub fn Trades.has(self, party: Party) -> Bool { party.rooms.any(room => @has_room(room)) }
 
@@ -39,7 +37,7 @@ pub fn find(parties: [Party], pairs: [Pair], terms: Terms) -> Trades {
 
   fees = pairs.filter(pair => pair.charge.kind == :unused and not pair.charge.is_reversed)
   named_in_fees = Set.of(fees.flat_map(fee => fee.charge.players))
-  unmatched = Set.of(pairs.filter(pair => is_unmatched(pair)).map(pair => pair.charge.room))
+  unmatched = Set.of(pairs.filter(pair => is_unmatched(pair)).map(pair => pair.charge.id))
 
   // If either of two parties could have traded, the first to be left out is one with a fee, then a
   // shared room, which can stand by itself, and then one that the pairing takes for an upgrade.
@@ -47,7 +45,7 @@ pub fn find(parties: [Party], pairs: [Pair], terms: Terms) -> Trades {
     party => (
       not has_fee(party, named_in_fees),
       not is_shared_room(party),
-      not party.rooms.any(room => unmatched.has(room.room)),
+      not party.rooms.any(room => unmatched.has(room.id)),
     )
   )
   hides_a_player = moved.any(party => {
@@ -79,7 +77,7 @@ fn trades_among(parties: [Party]) -> Trades {
   for likeness in Likeness.all {
     rest = parties.filter(party => not trades.has(party))
     for mover in balanced(rest.map(party => Mover { party, excess: excess_of(party, likeness) })) {
-      trades.rooms.extend(mover.party.rooms.map(room => room.room))
+      trades.rooms.extend(mover.party.rooms.map(room => room.id))
       trades.bookings.extend(mover.party.bookings.map(booking => booking.room))
     }
   }

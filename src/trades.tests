@@ -80,7 +80,8 @@ fn traded_rooms(list_rows: [Str], bill_rows: [Str]) -> Text {
   list = list_of(list_rows)
   (bookings, charges) = (list.bookings_on(march(1)), bill.gather(bill_of(list, bill_rows), list))
   pairs = pairing.pair(bookings, charges, [], plain_terms())
-  find(parties.find(bookings, charges), pairs, plain_terms()).rooms.keys().sorted().join(" ")
+  found = find(parties.find(bookings, charges), pairs, plain_terms())
+  charges.filter(charge => found.has_room(charge)).map(room => room.room).join(" ")
 }
 
 test "traded rooms needn't sleep as many players as they were booked for" {
@@ -101,7 +102,7 @@ test "a stranger's room can't be the traded one, so it leaves no doubt" {
 test "a traded room can only have a traded booking at its own price" {
   list = list_of(six[..5])
   twin = bill.gather(bill_of(list, traded), list)[2]
-  trades = Trades { rooms: Set.of([twin.room]), bookings: Set.of([Text("A"), "C", "D"]) }
+  trades = Trades { rooms: Set.of([twin.id]), bookings: Set.of([Text("A"), "C", "D"]) }
   expect list.bookings_on(march(1)).map(booking => trades.allows(twin, booking))
     == [true, false, false, false]
 }

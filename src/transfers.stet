@@ -93,7 +93,7 @@ fn decide(entry: Entry, found: [Ruling]) -> Entry {
 fn only_ruling(entry: Entry, part: Part, found: [Ruling]) -> Ruling? {
   on_part = found.filter(ruling => ruling.part == part)
   ruling = try on_part.first()
-  charge = "the charge on line {entry.charge.lines[0]} of the bill"
+  charge = "the charge on line {entry.charge.first_line()} of the bill"
   if on_part.get(1) is some(second) {
     fail invalid(second.line, "line {ruling.line} already decides that amount of {charge}")
   }

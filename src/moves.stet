@@ -8,10 +8,10 @@
 // trial, and the two pairings are compared.
 part proofs/moves
 
-import graph
 import ./bill { Charge, ChargeId }
 import ./entry { Entry }
 import ./kept_rooms { KeptRooms }
+import ./knock_on
 import ./night
 import ./pairing
 import ./pairs { Pair }
@@ -44,12 +44,27 @@ pub data Paired {
   ties: List<Pair>,  // The pairs that settle tomorrow's ties.
 }
 
-// The night with some regroupings followed. There's an entry for each charge, in the same order.
-data Reading { followed: List<Frozen<Regrouping>>, entries: List<Entry> }
+// The night with some regroupings followed. Each charge has a pair and an entry, in the same order.
+data Reading { followed: List<Frozen<Regrouping>>, pairs: List<Pair>, entries: List<Entry> }
 
-// The regroupings that no other charge prevents, and the night's entries if they were all followed.
-// With no such regroupings, there are no entries.
-data Trial { unopposed: List<Frozen<Regrouping>>, entries: List<Entry> }
+// The positions of the charges that meet the test.
+fn Reading.charges_where(self, is_met: fn(Int) -> Bool) -> List<Int> {
+  List.filled_by(@pairs.size, at => at).filter(at => is_met(at))
+}
+
+fn Reading.labels_at(self, positions: [Int]) -> List<Text> {
+  positions.flat_map(at => @pairs[at].labels())
+}
+
+// The bookings that these charges have in this reading, and those of the charges that would have to
+// make way for them in the other.
+fn Reading.bookings_for(self, positions: [Int], other: Reading) -> Set<Text> {
+  knock_on.chain(@labels_at(positions), other.pairs, @pairs, through_moves: false)
+}
+
+// The regroupings that no other charge prevents, and the night if they were all followed. With no
+// such regroupings, that reading is empty.
+data Trial { unopposed: List<Frozen<Regrouping>>, reading: Reading }
 
 spec fn are_from(chosen: [Frozen<Regrouping>], all: [Frozen<Regrouping>]) -> Bool {
   every one in chosen { all.has(one) }
@@ -220,21 +235,14 @@ fn Tonight.dearer_splits_to_follow(
 
   trial = @try_out(before, candidates)
   if trial.unopposed.is_empty() { return [] }
-  after = trial.entries
-  left_out = rooms_left_out(before.entries)
-  fees = positions(after).filter(at => @is_fee_worse_off(before.entries[at], than: after[at]))
-  for_rooms = knock_on(left_out, after, before.entries)
-  for_fees = knock_on(fees, after, before.entries)
+  after = trial.reading
+  left_out = after.charges_where(at => before.pairs[at].is_left_out())
+  fees = after.charges_where(at => @is_fee_worse_off(before.entries[at], than: after.entries[at]))
+  for_rooms = after.bookings_for(left_out, before)
+  for_fees = after.bookings_for(fees, before)
   trial.unopposed.filter(one => {
     one.is_dearer_split()
       and (uses_any(one, for_rooms) or (uses_any(one, for_fees) and not one.keeps_a_booked_type()))
-  })
-}
-
-// The positions of the rooms with no booking.
-fn rooms_left_out(entries: [Entry]) -> List<Int> {
-  positions(entries).filter(at => {
-    entries[at].charge.is_occupied_room() and labels(entries[at]).is_empty()
   })
 }
 
@@ -249,7 +257,7 @@ fn Tonight.weigh(self, found: [Frozen<Regrouping>], sure: [Frozen<Regrouping>]) 
   loop {
     invariant are_from(reading.followed, sure + found) and are_from(trial.unopposed, found)
 
-    spreads = spreads_to_follow(reading.entries, trial)
+    spreads = spreads_to_follow(reading, trial)
     if spreads.is_empty() { break }
     reading = @follow(reading.followed + spreads)
     trial = @try_out(reading, resized)
@@ -286,31 +294,31 @@ fn Tonight.try_out(self, before: Reading, candidates: [Frozen<Regrouping>]) -> T
 
   var open = candidates.filter(one => not before.followed.has(one))
   while not open.is_empty() {
-    entries = @follow(copy before.followed + copy open).entries
-    unopposed = @without_needed(open, before.entries, entries)
-    if unopposed.size == open.size { return Trial { unopposed, entries } }
+    reading = @follow(copy before.followed + copy open)
+    unopposed = @without_needed(open, before, reading)
+    if unopposed.size == open.size { return Trial { unopposed, reading } }
     open = unopposed
   }
 
-  Trial { unopposed: [], entries: [] }
+  Trial { unopposed: [], reading: Reading { followed: [], pairs: [], entries: [] } }
 }
 
 // Players who moved into fewer rooms may have traded into a spread's booking. Such spreads wait for
 // the others, and stay trades unless the orchestra would then pay more of some charge.
-fn spreads_to_follow(before: [Entry], trial: Trial) -> List<Frozen<Regrouping>> {
+fn spreads_to_follow(before: Reading, trial: Trial) -> List<Frozen<Regrouping>> {
   claim are_from(result, trial.unopposed)
 
   spreads = trial.unopposed.filter(one => one.is_spread())
   if spreads.is_empty() { return [] }
-  after = trial.entries
+  after = trial.reading
   merged =
-    positions(after).filter(at => after[at].regrouping is some(one) and one.extra_rooms() < 0)
-  traded = Set.of(merged.flat_map(at => labels(before[at])))
+    after.charges_where(at => after.pairs[at].regrouping is some(one) and one.extra_rooms() < 0)
+  traded = Set.of(before.labels_at(merged))
   untraded = spreads.filter(one => not uses_any(one, traded))
   if not untraded.is_empty() { return untraded }
 
-  changed = positions(after).filter(at => after[at].orchestra > before[at].orchestra)
-  wanted = knock_on(changed, after, before)
+  changed = after.charges_where(at => after.entries[at].orchestra > before.entries[at].orchestra)
+  wanted = after.bookings_for(changed, before)
   spreads.filter(one => uses_any(one, wanted))
 }
 
@@ -318,15 +326,15 @@ fn spreads_to_follow(before: [Entry], trial: Trial) -> List<Frozen<Regrouping>> 
 fn Tonight.mend(self, take before: Reading, trial: Trial) -> Reading {
   claim every one in result.followed { (old before).followed.has(one) or trial.unopposed.has(one) }
 
-  after = trial.entries
+  after = trial.reading
 
   // Following one move can show up another, such as one whose higher price it seemed to balance.
   var reading = before, open = copy trial.unopposed
   loop {
     invariant are_from(open, trial.unopposed)
 
-    wronged = positions(after).filter(at => is_wronged(reading.entries[at], after[at]))
-    wanted = knock_on(wronged, after, reading.entries)
+    wronged = after.charges_where(at => is_wronged(reading.entries[at], after.entries[at]))
+    wanted = after.bookings_for(wronged, reading)
     more = open.filter(one => uses_any(one, wanted))
     if more.is_empty() { return reading }
     open.retain(one => not uses_any(one, wanted))
@@ -341,7 +349,8 @@ fn Tonight.follow(self, take followed: List<Frozen<Regrouping>>) -> Reading {
     pairing.pair_around(followed, @bookings, @charges, @one_to_one, @last_night, @terms, @trades)
 
   // Kept rooms aren't known until every night is paired, and only say which players pay.
-  Reading { followed, entries: night.settle(pairs, KeptRooms(), @list, @presence, @terms) }
+  entries = night.settle(pairs, KeptRooms(), @list, @presence, @terms)
+  Reading { followed, pairs, entries }
 }
 
 // Whether a room calls for a regrouping, given what it would be in the trial.
@@ -364,16 +373,17 @@ fn is_short(entry: Entry) -> Bool {
 fn Tonight.without_needed(
   self,
   regroupings: [Frozen<Regrouping>],
-  before: [Entry],
-  trial: [Entry],
+  before: Reading,
+  after: Reading,
 ) -> List<Frozen<Regrouping>> {
   claim are_from(result, regroupings)
 
-  others = positions(trial).filter(at => trial[at].regrouping is none)
-  needed = knock_on(others.filter(at => @is_ousted(before[at], trial[at])), before, trial)
-  traded = knock_on(others.filter(at => loses_trade(before[at], trial[at])), before, trial)
-  shortchanged = positions(trial).filter(at => loses_even_move(before[at], trial[at]))
-  yielded = traded.difference(Set.of(shortchanged.flat_map(at => labels(trial[at]))))
+  others = after.charges_where(at => after.pairs[at].regrouping is none)
+  ousted = others.filter(at => @is_ousted(before.entries[at], after.entries[at]))
+  traded = others.filter(at => loses_trade(before.entries[at], after.entries[at]))
+  shortchanged = after.charges_where(at => loses_even_move(before.entries[at], after.entries[at]))
+  needed = before.bookings_for(ousted, after)
+  yielded = before.bookings_for(traded, after).difference(Set.of(after.labels_at(shortchanged)))
   regroupings.filter(one => not uses_any(one, needed) and not uses_any(one, yielded))
 }
 
@@ -400,27 +410,6 @@ fn loses_trade(before: Entry, trial: Entry) -> Bool {
     and trial.orchestra < before.orchestra
 }
 
-// The labels of the bookings that these charges have in one pairing. If another charge has one of
-// those in the other pairing, it has to make way, so its bookings count too, and so on.
-fn knock_on(starts: [Int], one: [Entry], other: [Entry]) -> Set<Text> {
-  var holders = Map<Text, Int>()
-  for at, entry in other {
-    if entry.booking is some(booking) { holders[booking.room] = at }
-  }
-
-  graph.reachable(starts.flat_map(at => labels(one[at])), label => {
-    holders.get(label).map(at => labels(one[at])) else []
-  })
-}
-
-fn labels(entry: Entry) -> List<Text> {
-  if entry.booking is some(booking) { return [booking.room] }
-  one = entry.regrouping else return []
-  one.bookings.map(booking => booking.room)
-}
-
 fn uses_any(one: Regrouping, booking_labels: Set<Text>) -> Bool {
   one.bookings.any(booking => booking_labels.has(booking.room))
 }
-
-fn positions(entries: [Entry]) -> List<Int> { List.filled_by(entries.size, at => at) }

@@ -1,34 +1,31 @@
 // A room in the name of players who aren't on the list tonight is a private night, or else a booked
 // room that's kept in their name. It's private if the night is accounted for without it.
-import ./bill { Charge, ChargeId }
+import ./bill { Charge }
 import ./knock_on
 import ./pairing
 import ./pairs { Pair, labels_of }
 import ./rooming { Booking }
-import ./terms { Terms }
+import ./tonight { Tonight }
 
-// Takes one night's charges and bookings.
-pub fn rooms_in(charges: [Charge], bookings: [Booking]) -> List<Charge> {
-  listed = Set.of(bookings.flat_map(booking => booking.players))
+pub fn rooms_in(tonight: Tonight, charges: [Charge]) -> List<Charge> {
   charges.filter(room => {
     room.is_occupied_room()
       and not room.players.is_empty()
-      and not room.players.any(player => listed.has(player))
+      and not room.players.any(player => tonight.listed.has(player))
   })
 }
 
 // Takes the night as it's paired with such rooms and without them. Returns the ones that it needs
 // most. That's empty if they're all private, and none if none of them would account for the night.
 pub fn needed(
+  tonight: Tonight,
   rooms: [Charge],
   whole: [Pair],
   without: [Pair],
   bookings: [Booking],
-  waived: Set<ChargeId>,
-  terms: Terms,
 ) -> List<Charge>? {
   slept_in = labels_of(without.filter(pair => pair.charge.kind == :room))
-  paid_for = labels_of(without.filter(pair => is_paid_fee(pair, waived, terms)))
+  paid_for = labels_of(without.filter(pair => is_paid_fee(tonight, pair)))
   roomless = bookings.filter(booking => not slept_in.has(booking.room))
   unaccounted = roomless.map(booking => booking.room).filter(label => not paid_for.has(label))
 
@@ -52,12 +49,12 @@ pub fn needed(
   if others.is_empty() { none } else { others.map(pair => pair.charge) }
 }
 
-fn is_paid_fee(pair: Pair, waived: Set<ChargeId>, terms: Terms) -> Bool {
+fn is_paid_fee(tonight: Tonight, pair: Pair) -> Bool {
   fee = pair.charge
   booking = pair.booking else return false
   fee.kind == :unused
-    and min(fee.amount, terms.unused_fee(booking.rate)) > 0
-    and not waived.has(fee.id)
+    and min(fee.amount, tonight.terms.unused_fee(booking.rate)) > 0
+    and not tonight.waived.has(fee.id)
 }
 
 // A split's extra room takes any booking that's left to it, which doesn't account for that booking.

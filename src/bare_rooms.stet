@@ -4,6 +4,7 @@ import ./bill { Charge, ChargeId }
 import ./knock_on
 import ./pairs { Pair, labels_of }
 import ./rooming { Booking }
+import ./tonight { Tonight }
 
 // Takes the pairs of the latest night before tonight's charges, and returns tonight's booking for
 // each such room.
@@ -50,9 +51,9 @@ pub fn filled_in(charges: [Charge], wanted: Map<ChargeId, Booking>) -> List<Char
 
 // Those rooms that didn't get their bookings, or that leave another room with none.
 // An absent player's room doesn't count, since it's then a private night.
-pub fn giving_way(whole: [Pair], without: [Pair], bookings: [Booking]) -> List<ChargeId> {
+pub fn giving_way(tonight: Tonight, whole: [Pair], without: [Pair]) -> List<ChargeId> {
   left_out = whole.filter(pair => pair.is_left_out()).map(pair => pair.charge)
-  ousted = Set.of(left_out).difference(Set.of(absentees.rooms_in(left_out, bookings)))
+  ousted = Set.of(left_out).difference(Set.of(absentees.rooms_in(tonight, left_out)))
   labels = labels_of(without.filter(pair => ousted.has(pair.charge))).keys()
   takers = knock_on.takers(labels, whole, without).map(pair => pair.charge)
   (left_out + takers).filter(room => room.keeps is not none).map(room => room.id)

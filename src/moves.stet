@@ -8,34 +8,28 @@
 // trial, and the two pairings are compared.
 part proofs/moves
 
-import ./bill { Charge, ChargeId }
+import ./bill { Charge }
 import ./entry { Entry }
 import ./kept_rooms { KeptRooms }
 import ./knock_on
 import ./night
 import ./pairing
 import ./pairs { Pair }
-import ./presence { Presence }
 import ./regrouping { Regrouping }
-import ./rooming { Booking, RoomingList }
+import ./rooming { Booking }
 import ./scores
-import ./terms { Terms }
+import ./tonight { Tonight }
 import ./trades { Trades }
 import ./parties { Party }
 import ./rules
 
-// One night's bookings and charges, and what else it takes to settle them.
-data Tonight {
-  bookings: [Booking],
+// Some of a night's charges as they're paired with no regrouping.
+data Baseline {
+  tonight: read Tonight,
   charges: [Charge],
   parties: List<Party>,  // There are none if the bill has just the rooms that were booked.
   trades: Trades,
-  one_to_one: List<Pair>,      // The charges as they're paired with no regrouping.
-  last_night: [Pair],          // The pairs that settle ties.
-  waived: read Set<ChargeId>,  // The fees that are known to be waived.
-  list: read RoomingList,
-  presence: read Presence,
-  terms: read Terms,
+  one_to_one: List<Pair>,
 }
 
 pub data Paired {
@@ -99,26 +93,16 @@ spec fn divide(linked: [Party], bookings: [Booking]) -> Bool {
   }
 }
 
-// Takes one night's bookings and charges.
-pub fn pair_night(
-  bookings: [Booking],
-  charges: [Charge],
-  last_night: [Pair],
-  waived: Set<ChargeId>,
-  list: RoomingList,
-  presence: Presence,
-  terms: Terms,
-) -> Paired {
-  proved require bookings.all_distinct(booking => booking.room)
+pub fn follow_moves(tonight: Tonight, charges: [Charge]) -> Paired {
+  spec bookings = tonight.bookings
   claim are_pairs_of(result.pairs, charges, bookings)
   claim are_moves_among(result.followed, bookings)
 
-  tonight = Tonight(bookings, charges, last_night, waived, list, presence, terms)
-  (followed, one_to_one) = (tonight.regroupings_to_follow(), tonight.one_to_one)
-  proof parties_are_apart(followed, tonight.parties, bookings)
+  baseline = Baseline(tonight, charges)
+  (followed, one_to_one) = (baseline.regroupings_to_follow(), baseline.one_to_one)
+  proof parties_are_apart(followed, baseline.parties, bookings)
   prove if rules.has_the_booked_rooms(charges, bookings) { followed.is_empty() }
-  pairs =
-    pairing.pair_around(followed, bookings, charges, one_to_one, last_night, terms, tonight.trades)
+  pairs = pairing.pair_around(tonight, followed, charges, one_to_one, baseline.trades)
 
   // A room that a spread's extra room seemed to push out has to keep its booking tomorrow too.
   ties = if followed.any(one => one.is_spread()) { pairs } else { one_to_one }
@@ -130,42 +114,23 @@ pub fn Paired.extent(self) -> (Int, Int) {
   (@followed.count(one => not one.is_dearer_split()), @followed.size)
 }
 
-fn Tonight.new(
-  bookings: [Booking],
-  charges: [Charge],
-  last_night: [Pair],
-  waived: Set<ChargeId>,
-  list: RoomingList,
-  presence: Presence,
-  terms: Terms,
-) -> Tonight {
-  proved require bookings.all_distinct(booking => booking.room)
-  claim result.bookings == bookings and result.charges == charges
+fn Baseline.new(tonight: Tonight, charges: [Charge]) -> Baseline {
+  spec bookings = tonight.bookings
+  claim result.tonight.bookings == bookings and result.charges == charges
   claim are_pairs_of(result.one_to_one, charges, bookings)
   claim divide(result.parties, bookings)
   claim if rules.has_the_booked_rooms(charges, bookings) { result.parties.is_empty() }
 
-  var one_to_one = pairing.pair(bookings, charges, last_night, terms)
+  var one_to_one = pairing.pair(tonight, charges, tonight.last_night)
   proof booked_rooms_fill_the_bookings(one_to_one, charges, bookings)
   var linked = List<Party>(), traded = Trades {}
-  if not fills_the_bookings(one_to_one, charges, bookings) {
-    linked = parties.find(bookings, charges)
-    traded = trades.find(linked, one_to_one, terms)
-    one_to_one = pairing.keep_trades(traded, bookings, charges, one_to_one, last_night, terms)
+  if not fills_the_bookings(one_to_one, charges, tonight.bookings) {
+    linked = parties.find(tonight.bookings, charges)
+    traded = trades.find(linked, one_to_one, tonight.terms)
+    one_to_one = pairing.keep_trades(tonight, traded, charges, one_to_one)
   }
 
-  Tonight {
-    bookings,
-    charges,
-    parties: linked,
-    trades: traded,
-    one_to_one,
-    last_night,
-    waived,
-    list,
-    presence,
-    terms,
-  }
+  Baseline { tonight, charges, parties: linked, trades: traded, one_to_one }
 }
 
 // The bill has just the rooms that were booked, so at most the players have traded them.
@@ -189,10 +154,10 @@ fn have_same_items(one: [(Text, Int)], other: [(Text, Int)]) -> Bool {
   one.sorted() == other.sorted()
 }
 
-fn Tonight.regroupings_to_follow(self) -> List<Frozen<Regrouping>> {
+fn Baseline.regroupings_to_follow(self) -> List<Frozen<Regrouping>> {
   claim regrouping.are_among(result, @parties)
 
-  found = regrouping.find(@parties.filter(party => not @trades.has(party)), @terms)
+  found = regrouping.find(@parties.filter(party => not @trades.has(party)), @tonight.terms)
   if found.is_empty() { return [] }
   dearer = found.filter(one => one.is_dearer_split())
   others = found.filter(one => not one.is_dearer_split())
@@ -226,7 +191,7 @@ fn Tonight.regroupings_to_follow(self) -> List<Frozen<Regrouping>> {
 // Tries out the candidates, and returns the dearer splits with a room that has no booking, or that
 // has left someone else's room without one. If no room has the booked type, it's enough to have
 // taken a fee's booking.
-fn Tonight.dearer_splits_to_follow(
+fn Baseline.dearer_splits_to_follow(
   self,
   before: Reading,
   candidates: [Frozen<Regrouping>],
@@ -247,7 +212,7 @@ fn Tonight.dearer_splits_to_follow(
 }
 
 // Follows the sure regroupings and some of those that were found, which aren't dearer splits.
-fn Tonight.weigh(self, found: [Frozen<Regrouping>], sure: [Frozen<Regrouping>]) -> Reading {
+fn Baseline.weigh(self, found: [Frozen<Regrouping>], sure: [Frozen<Regrouping>]) -> Reading {
   claim are_from(result.followed, sure + found)
 
   resized = found.filter(one => one.extra_rooms() != 0)
@@ -289,7 +254,7 @@ fn Tonight.weigh(self, found: [Frozen<Regrouping>], sure: [Frozen<Regrouping>]) 
 }
 
 // Weighs those of the candidates that aren't followed yet.
-fn Tonight.try_out(self, before: Reading, candidates: [Frozen<Regrouping>]) -> Trial {
+fn Baseline.try_out(self, before: Reading, candidates: [Frozen<Regrouping>]) -> Trial {
   claim are_from(result.unopposed, candidates)
 
   var open = candidates.filter(one => not before.followed.has(one))
@@ -323,7 +288,7 @@ fn spreads_to_follow(before: Reading, trial: Trial) -> List<Frozen<Regrouping>> 
 }
 
 // Also follows those of the trial's regroupings that a room calls for.
-fn Tonight.mend(self, take before: Reading, trial: Trial) -> Reading {
+fn Baseline.mend(self, take before: Reading, trial: Trial) -> Reading {
   claim every one in result.followed { (old before).followed.has(one) or trial.unopposed.has(one) }
 
   after = trial.reading
@@ -342,14 +307,13 @@ fn Tonight.mend(self, take before: Reading, trial: Trial) -> Reading {
   }
 }
 
-fn Tonight.follow(self, take followed: List<Frozen<Regrouping>>) -> Reading {
+fn Baseline.follow(self, take followed: List<Frozen<Regrouping>>) -> Reading {
   claim result.followed == old followed
 
-  pairs =
-    pairing.pair_around(followed, @bookings, @charges, @one_to_one, @last_night, @terms, @trades)
+  pairs = pairing.pair_around(@tonight, followed, @charges, @one_to_one, @trades)
 
   // Kept rooms aren't known until every night is paired, and only say which players pay.
-  entries = night.settle(pairs, KeptRooms(), @list, @presence, @terms)
+  entries = night.settle(pairs, KeptRooms(), @tonight.list, @tonight.presence, @tonight.terms)
   Reading { followed, pairs, entries }
 }
 
@@ -370,7 +334,7 @@ fn is_short(entry: Entry) -> Bool {
 
 // Leaves out the regroupings whose bookings another charge needs. A room that could fall back on
 // another booking doesn't stand in the way of a move that changes no cost.
-fn Tonight.without_needed(
+fn Baseline.without_needed(
   self,
   regroupings: [Frozen<Regrouping>],
   before: Reading,
@@ -388,18 +352,19 @@ fn Tonight.without_needed(
 }
 
 // A room is left with no booking, or an accepted fee with none that fits it as well.
-fn Tonight.is_ousted(self, before: Entry, trial: Entry) -> Bool {
+fn Baseline.is_ousted(self, before: Entry, trial: Entry) -> Bool {
   if before.charge.kind == :room { return before.booking is not none and trial.booking is none }
-  if before.orchestra == 0 or @waived.has(before.charge.id) { return false }
+  if before.orchestra == 0 or @tonight.waived.has(before.charge.id) { return false }
   @is_fee_worse_off(trial, than: before)
 }
 
 // Takes one charge's entries in two pairings.
-fn Tonight.is_fee_worse_off(self, entry: Entry, than: Entry) -> Bool {
+fn Baseline.is_fee_worse_off(self, entry: Entry, than: Entry) -> Bool {
   if entry.charge.kind != :unused { return false }
   had = than.booking else return false
   has = entry.booking else return true
-  scores.fee_fit(entry.charge, has, @terms) < scores.fee_fit(entry.charge, had, @terms)
+  scores.fee_fit(entry.charge, has, @tonight.terms)
+    < scores.fee_fit(entry.charge, had, @tonight.terms)
 }
 
 // A room that was no upgrade gets another booking, which covers less of it.

@@ -8,6 +8,7 @@ import ./samples {
   bill_of, half_fees, outcome, sheet, statement_of, with_allowances, with_free_nights,
 }
 import ./statement
+import ./terms
 
 const ann_and_bo: List<Str> = ["A,twin,Ann Lee,3/1,3/2", "A,twin,Bo Kim,3/1,3/2"]
 const with_cy: List<Str> = ann_and_bo + ["C,single,Cy Fox,3/1,3/2"]

@@ -10,7 +10,7 @@ import ./repairs
 import ./rooming { Booking, Player }
 import ./rules
 import ./scores { Standing }
-import ./terms { Terms }
+import ./tonight { Tonight }
 import ./trades { Trades }
 
 pub spec fn has_distinct_bookings(pairs: [Pair]) -> Bool {
@@ -85,20 +85,19 @@ pub spec fn is_pairing_of(
     and leaves_no_room_out(pairs, charges, booked)
 }
 
-// Takes one night's bookings and charges, and returns a pair for each charge, in the same order.
+// Takes some of the night's charges, and returns a pair for each charge, in the same order.
 // The trades' rooms and bookings are kept to each other, and the regroupings' are set aside.
 pub fn pair(
-  booked: [Booking],
+  tonight: Tonight,
   charges: [Charge],
   earlier_pairs: [Pair],
-  terms: Terms,
   trades: Trades = Trades {},
   regroupings: [Frozen<Regrouping>] = [],
 ) -> List<Pair> {
-  claim is_pairing_of(result, booked, charges, regroupings)
+  claim is_pairing_of(result, tonight.bookings, charges, regroupings)
 
-  pair_by(booked, charges, regroupings, (bookings, standings) => {
-    costs = scores.costs_of(charges, standings, bookings, booked, earlier_pairs, terms, trades)
+  pair_by(tonight, charges, regroupings, (bookings, standings) => {
+    costs = scores.costs_of(tonight, charges, standings, bookings, earlier_pairs, trades)
     var proposed = graph.min_cost_assignment(charges.size, bookings.size, costs.cells)
     repairs.favor_the_cheaper(edit proposed, costs, charges, standings)
     repairs.return_upgrades(edit proposed, costs, charges, bookings, standings)
@@ -110,14 +109,14 @@ pub fn pair(
 
 // The same, where the bookings are already chosen. `labels` has each charge's.
 pub fn pair_as(
-  labels: Map<ChargeId, Text>,
-  booked: [Booking],
+  tonight: Tonight,
   charges: [Charge],
+  labels: Map<ChargeId, Text>,
   regroupings: [Frozen<Regrouping>],
 ) -> List<Pair> {
-  claim is_pairing_of(result, booked, charges, regroupings)
+  claim is_pairing_of(result, tonight.bookings, charges, regroupings)
 
-  pair_by(booked, charges, regroupings, (bookings, _) => charges.map(charge => {
+  pair_by(tonight, charges, regroupings, (bookings, _) => charges.map(charge => {
     label = try labels.get(charge.id)
     bookings.find_where(booking => booking.room == label)
   }))
@@ -125,18 +124,18 @@ pub fn pair_as(
 
 // `propose` gets the bookings that aren't set aside, and returns the position of each charge's.
 fn pair_by(
-  booked: [Booking],
+  tonight: Tonight,
   charges: [Charge],
   regroupings: [Frozen<Regrouping>],
   propose: fn([Booking], [Standing]) -> List<Int?>,
 ) -> List<Pair> {
-  claim is_pairing_of(result, booked, charges, regroupings)
+  claim is_pairing_of(result, tonight.bookings, charges, regroupings)
 
   by_room = regrouping.by_room(regroupings)
   regrouped =
     charges.map(charge => if charge.is_occupied_room() { by_room.get(charge) } else { none })
-  bookings = outside(booked, regrouped)
-  standings = scores.standings_of(charges, regrouped, booked)
+  bookings = outside(tonight.bookings, regrouped)
+  standings = scores.standings_of(tonight, charges, regrouped)
   var holders = holders_of(propose(bookings, standings), charges.size, bookings.size)
   repairs.house_the_present(edit holders, charges, standings)
   pairs = List.filled_by(charges.size, row => {
@@ -155,7 +154,7 @@ fn pair_by(
   }
 
   proof held_bookings_are_distinct(pairs, holders, bookings)
-  proof all_are_held(pairs, holders, bookings, regrouped, booked)
+  proof all_are_held(pairs, holders, bookings, regrouped, tonight.bookings)
   pairs
 }
 
@@ -211,34 +210,30 @@ spec fn is_set_aside(booking: Booking, regrouped: [Frozen<Regrouping>?]) -> Bool
 
 // Takes a night as it's paired with no regard to trades, and pairs it again if that splits one up.
 pub fn keep_trades(
+  tonight: Tonight,
   trades: Trades,
-  bookings: [Booking],
   charges: [Charge],
   take pairs: List<Pair>,
-  last_night: [Pair],
-  terms: Terms,
 ) -> List<Pair> {
   are_kept = pairs.all(one => match one.booking {
     some(booking) => trades.allows(one.charge, booking)
     none => not trades.has_room(one.charge)
   })
 
-  if are_kept { pairs } else { pair(bookings, charges, last_night, terms, trades) }
+  if are_kept { pairs } else { pair(tonight, charges, tonight.last_night, trades) }
 }
 
 // Pairs a night again with some regroupings set aside. In a tie, a room keeps the booking it had.
 // Around a spread that's last night's, if any, since the extra room may have pushed it out tonight.
 pub fn pair_around(
+  tonight: Tonight,
   regroupings: [Frozen<Regrouping>],
-  bookings: [Booking],
   charges: [Charge],
   one_to_one: [Pair],
-  last_night: [Pair],
-  terms: Terms,
   trades: Trades,
 ) -> List<Pair> {
   if regroupings.is_empty() { return copy one_to_one }
   var earlier_pairs = copy one_to_one
-  if regroupings.any(one => one.is_spread()) { earlier_pairs.extend(last_night) }
-  pair(bookings, charges, earlier_pairs, terms, trades, regroupings)
+  if regroupings.any(one => one.is_spread()) { earlier_pairs.extend(tonight.last_night) }
+  pair(tonight, charges, earlier_pairs, trades, regroupings)
 }

@@ -1,5 +1,5 @@
 import random
-import ./samples { bill_of, half_fees, list_of, march, plain_terms, statement_of }
+import ./samples { bill_of, half_fees, list_of, on_the_first, statement_of }
 
 const stays: List<Str> = [
   "A,twin,Ann,3/1,3/2",
@@ -11,9 +11,7 @@ const stays: List<Str> = [
 
 // The label of each charge's booking, or - if it has none.
 fn paired(list_rows: [Str], bill_rows: [Str]) -> Text {
-  list = list_of(list_rows)
-  charges = bill.gather(bill_of(list, bill_rows), list)
-  pairs = pair(list.bookings_on(march(1)), charges, [], plain_terms())
+  pairs = on_the_first(list_rows, bill_rows, (tonight, charges) => pair(tonight, charges, []))
   pairs.map(pair => Text(pair.booking?.room else "-")).join(" ")
 }
 

@@ -2,15 +2,17 @@
 import csv
 import random
 import time { Date }
-import ./bill { Line }
+import ./bill { Charge, ChargeId, Line }
 import ./decisions { Decisions }
 import ./input { Invalid }
 import ./money { Money }
 import ./names { Roster }
+import ./presence { Presence }
 import ./report
 import ./rooming { RoomingList }
 import ./statement { Statement }
 import ./terms { Terms }
+import ./tonight { Tonight }
 import ./transfers
 
 const rates = `"rates": {"single": 100, "twin": 140, "triple": 180, "suite": 250}`
@@ -49,6 +51,19 @@ pub fn bill_of(list: RoomingList, rows: [Str], decided: Decisions = Decisions {}
 // Each row is decision,from,to,room,charge,guest,player,note.
 pub fn decisions_of(list: RoomingList, rows: [Str]) -> Decisions {
   decisions.parse(sheet("decision,from,to,room,charge,guest,player,note", rows), list.players())
+}
+
+// Gives the work the 1st of March and the bill's charges, which are all for that night.
+pub fn on_the_first<T: Owned>(
+  list_rows: [Str],
+  bill_rows: [Str],
+  work: fn(Tonight, [Charge]) -> T,
+) -> T {
+  list = list_of(list_rows)
+  charges = bill.gather(bill_of(list, bill_rows), list)
+  (bookings, presence, agreed) = (list.bookings_on(march(1)), Presence(charges), plain_terms())
+  waived = Set<ChargeId>()
+  work(Tonight(bookings, [], waived, list, presence, agreed), charges)
 }
 
 // The message of the mistake that the work finds in its input, or nothing if there's none.

@@ -7,6 +7,7 @@ import ./regrouping { Regrouping }
 import ./rooming { Booking, Player }
 import ./rules
 import ./terms { Terms }
+import ./tonight { Tonight }
 import ./trades { Trades }
 
 // What a charge and a booking have in common.
@@ -65,26 +66,25 @@ pub fn Costs.of(self, row: Int, column: u32?) -> Int {
 pub fn Costs.allows(self, row: Int, column: u32) -> Bool { @of(row, column) != top_score }
 
 pub fn standings_of(
+  tonight: Tonight,
   charges: [Charge],
   regrouped: [Frozen<Regrouping>?],
-  booked: [Booking],
 ) -> List<Standing> {
   proved require regrouped.size == charges.size
   claim result.size == charges.size
   claim every row, charge in charges {
-    if regrouped[row] is none and rules.has_a_booked_player(charge, charges, booked) {
+    if regrouped[row] is none and rules.has_a_booked_player(charge, charges, tonight.bookings) {
       result[row] == :present
     }
   }
 
-  listed = Set.of(booked.flat_map(booking => booking.players))
   rooms = charges.filter(charge => charge.is_occupied_room())
   occupied = Set.of(rooms.map(room => room.room))
   room_counts = bill.times_named(charges)
   List.filled_by(charges.size, row => match charges[row].kind {
     _ if charges[row].is_reversed => Standing.excluded
     :room if regrouped[row] is not none => :excluded
-    :room => room_standing(charges[row], listed, room_counts)
+    :room => room_standing(charges[row], tonight.listed, room_counts)
     :unused => fee_standing(charges[row], occupied, room_counts)
     :free | :extra | :group => :excluded
   })
@@ -109,14 +109,13 @@ fn fee_standing(charge: Charge, occupied: Set<Text>, room_counts: Map<Player, In
   if charge.players.any(player => room_counts.has(player)) { :doubted_fee } else { :fee }
 }
 
-// `booked` also has the bookings that are set aside.
+// Takes those of the night's bookings that aren't set aside.
 pub fn costs_of(
+  tonight: Tonight,
   charges: [Charge],
   standings: [Standing],
   bookings: [Booking],
-  booked: [Booking],
   earlier_pairs: [Pair],
-  terms: Terms,
   trades: Trades,
 ) -> Costs {
   var labels_before = Map<Text, Text>()
@@ -124,10 +123,11 @@ pub fn costs_of(
     if earlier.booking is some(booking) { labels_before[earlier.charge.room] = booking.room }
   }
 
+  terms = tonight.terms
   var cells = List<u32>()
   for row, charge in charges {
     label_before = labels_before.get(charge.room)
-    fee_type = type_of_fee(charge, booked, terms)
+    fee_type = type_of_fee(charge, tonight.bookings, terms)
     for booking in bookings {
       is_allowed = trades.allows(charge, booking)
         and (charge.keeps is none or charge.keeps == booking.room)

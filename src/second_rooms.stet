@@ -9,23 +9,19 @@ import ./bill { Charge, ChargeId }
 import ./pairs { Pair, labels_of }
 import ./rooming { Booking, Player }
 import ./scores
+import ./tonight { Tonight }
 
 // Takes one night's charges, and picks out rooms for as long as other rooms name all their players.
 // The first to go are those that the list doesn't bear out, then any like those in `passed_over`,
 // those that are new tonight, the dearer and the later.
-pub fn find(
-  charges: [Charge],
-  bookings: [Booking],
-  last_night: [Pair],
-  passed_over: [Pair] = [],
-) -> List<Charge> {
+pub fn find(tonight: Tonight, charges: [Charge], passed_over: [Pair] = []) -> List<Charge> {
   var counts = bill.times_named(charges)
   doubled = charges.filter(charge => is_spare(charge, counts))
   ranked = doubled.sorted_by(
     room => (
-      not is_as_listed(room, bookings, counts),
+      not is_as_listed(room, tonight.bookings, counts),
       passed_over.any(other => is_like(room, other.charge)),
-      not continues(room, last_night),
+      not continues(room, tonight.last_night),
       room.amount,
     )
   )
@@ -41,19 +37,13 @@ pub fn find(
 
 // Gives the second rooms any bookings of their types that the other pairs leave empty, and returns
 // their labels. Last night's rooms come first, and then the cheaper.
-pub fn house(
-  seconds: [Charge],
-  others: [Pair],
-  bookings: [Booking],
-  last_night: [Pair],
-) -> Map<ChargeId, Text> {
+pub fn house(tonight: Tonight, seconds: [Charge], others: [Pair]) -> Map<ChargeId, Text> {
   taken = labels_of(others)
-  listed = Set.of(bookings.flat_map(booking => booking.players))
-  var empty = bookings.filter(booking => not taken.has(booking.room))
+  var empty = tonight.bookings.filter(booking => not taken.has(booking.room))
   var labels = Map<ChargeId, Text>()
-  for room in seconds.sorted_by(room => (not continues(room, last_night), room.amount)) {
+  for room in seconds.sorted_by(room => (not continues(room, tonight.last_night), room.amount)) {
     // A name that's off the list can only stand for a booking that has lost a roommate.
-    is_listed = room.players.any(player => listed.has(player))
+    is_listed = room.players.any(player => tonight.listed.has(player))
     fitting = empty.filter(booking => {
       scores.has_type(room, booking, booking.rate)
         and (is_listed or not booking.absent_roommates.is_empty())

@@ -17,6 +17,7 @@ import ./presence { Presence }
 import ./rooming { Booking, Player, RoomingList }
 import ./rules
 import ./terms { Terms }
+import ./tonight { Tonight }
 
 // The entries are in order of their dates.
 pub data Statement { entries: List<Entry>, free_rooms: Account }
@@ -156,16 +157,9 @@ fn pair_nights(
   for group in nights {
     bookings = list.bookings_on(group.key)
     latest = if paired.last() is some(pairs) { pairs[..] } else { [] }
-    pairs = doubtful_rooms.pair_night(
-      bookings,
-      group.value,
-      latest,
-      edit last_night,
-      waived,
-      list,
-      presence,
-      terms,
-    )
+    tonight = Tonight(bookings, last_night, waived, list, presence, terms)
+    (pairs, ties) = doubtful_rooms.pair_night(tonight, group.value, latest)
+    last_night = ties
     paired.push(pairs)
   }
 

@@ -2,7 +2,7 @@ import random
 import ./drawing { Amounts, PlainRoom, Room, amounts_of, book, room_row }
 import ./rooming { Player }
 import ./samples {
-  bill_of, half_fees, list_of, march, outcome, plain_terms, statement_of, with_allowances,
+  bill_of, half_fees, list_of, march, on_the_first, outcome, statement_of, with_allowances,
 }
 import ./pairing
 
@@ -77,11 +77,11 @@ test "a fee is believed if a player whom the bill doesn't name leaves the trade 
 
 // The numbers of the rooms that are found to be traded.
 fn traded_rooms(list_rows: [Str], bill_rows: [Str]) -> Text {
-  list = list_of(list_rows)
-  (bookings, charges) = (list.bookings_on(march(1)), bill.gather(bill_of(list, bill_rows), list))
-  pairs = pairing.pair(bookings, charges, [], plain_terms())
-  found = find(parties.find(bookings, charges), pairs, plain_terms())
-  charges.filter(charge => found.has_room(charge)).map(room => room.room).join(" ")
+  on_the_first(list_rows, bill_rows, (tonight, charges) => {
+    pairs = pairing.pair(tonight, charges, [])
+    found = find(parties.find(tonight.bookings, charges), pairs, tonight.terms)
+    charges.filter(charge => found.has_room(charge)).map(room => room.room).join(" ")
+  })
 }
 
 test "traded rooms needn't sleep as many players as they were booked for" {

@@ -3,6 +3,7 @@
 // oust a fee or a kept room. So the night is also paired without them, to see what they may have.
 import ./absentees
 import ./bare_rooms
+import ./baseline { Baseline }
 import ./bill { Charge, ChargeId }
 import ./moves { Paired }
 import ./pairing
@@ -18,10 +19,10 @@ type Wanted = Map<ChargeId, Booking>
 // Returns a pair for each of the night's charges, in the same order, and the pairs that settle
 // tomorrow's ties. `latest` is what it returned for the bill's previous date.
 pub fn pair_night(tonight: Tonight, charges: [Charge], latest: [Pair]) -> (List<Pair>, List<Pair>) {
-  claim moves.are_pairs_of(result.0, charges, tonight.bookings)
+  claim pairing.are_pairs_of(result.0, charges, tonight.bookings)
 
   if not has_doubtful_rooms(tonight, charges) {
-    plain = moves.follow_moves(tonight, charges)
+    plain = moves.follow(Baseline(tonight, charges))
     return (plain.pairs, plain.ties)
   }
 
@@ -134,12 +135,12 @@ fn with_the_rest(
 fn pair_some(tonight: Tonight, all_wanted: Wanted, charges: [Charge]) -> Paired {
   claim moves.are_moves_among(result.followed, tonight.bookings)
 
-  if all_wanted.is_empty() { return moves.follow_moves(tonight, charges) }
+  if all_wanted.is_empty() { return moves.follow(Baseline(tonight, charges)) }
   bare = charges.filter(charge => all_wanted.has(charge.id))
-  others = moves.follow_moves(tonight, without(bare, charges)).pairs
+  others = moves.follow(Baseline(tonight, without(bare, charges))).pairs
   var wanted = bare_rooms.not_taken(all_wanted, others)
   loop {
-    paired = moves.follow_moves(tonight, bare_rooms.filled_in(charges, wanted))
+    paired = moves.follow(Baseline(tonight, bare_rooms.filled_in(charges, wanted)))
     yielding = bare_rooms.giving_way(tonight, paired.pairs, others)
     if yielding.is_empty() { return paired }
     for id in yielding { _ = wanted.swap_remove(id) }

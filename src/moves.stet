@@ -8,7 +8,7 @@
 // trial, and the two pairings are compared.
 part proofs/moves
 
-import ./bill { Charge }
+import ./baseline { Baseline }
 import ./entry { Entry }
 import ./kept_rooms { KeptRooms }
 import ./knock_on
@@ -19,18 +19,8 @@ import ./regrouping { Regrouping }
 import ./rooming { Booking }
 import ./scores
 import ./tonight { Tonight }
-import ./trades { Trades }
 import ./parties { Party }
 import ./rules
-
-// Some of a night's charges as they're paired with no regrouping.
-data Baseline {
-  tonight: read Tonight,
-  charges: [Charge],
-  parties: List<Party>,  // There are none if the bill has just the rooms that were booked.
-  trades: Trades,
-  one_to_one: List<Pair>,
-}
 
 pub data Paired {
   pairs: List<Pair>,  // There's one for each charge, in the same order.
@@ -64,21 +54,6 @@ spec fn are_from(chosen: [Frozen<Regrouping>], all: [Frozen<Regrouping>]) -> Boo
   every one in chosen { all.has(one) }
 }
 
-pub spec fn are_pairs_of(pairs: [Pair], charges: [Charge], bookings: [Booking]) -> Bool {
-  pairs.size == charges.size
-    and (every at in 0..charges.size { pairs[at].charge == charges[at] })
-    and pairing.has_distinct_bookings(pairs)
-    and pairing.keeps_regroupings_apart(pairs)
-    and pairing.leaves_no_room_out(pairs, charges, bookings)
-    and (every pair in pairs {
-      (if pair.booking is some(booking) { bookings.has(booking) })
-        and if pair.regrouping is some(one) {
-          every booking in one.bookings { bookings.has(booking) }
-        }
-    })
-    and if rules.has_the_booked_rooms(charges, bookings) { pairing.costs_as_booked(pairs) }
-}
-
 // The regroupings have only these bookings, and none of them twice.
 pub spec fn are_moves_among(followed: [Frozen<Regrouping>], bookings: [Booking]) -> Bool {
   pairing.are_apart(followed) and every one in followed {
@@ -86,26 +61,18 @@ pub spec fn are_moves_among(followed: [Frozen<Regrouping>], bookings: [Booking])
   }
 }
 
-// The parties have only these bookings, and none of them twice.
-spec fn divide(linked: [Party], bookings: [Booking]) -> Bool {
-  parties.are_apart(linked) and every party in linked {
-    every booking in party.bookings { bookings.has(booking) }
-  }
-}
-
-pub fn follow_moves(tonight: Tonight, charges: [Charge]) -> Paired {
-  spec bookings = tonight.bookings
-  claim are_pairs_of(result.pairs, charges, bookings)
+pub fn follow(baseline: Baseline) -> Paired {
+  spec bookings = baseline.tonight.bookings
+  claim pairing.are_pairs_of(result.pairs, baseline.charges, bookings)
   claim are_moves_among(result.followed, bookings)
 
-  baseline = Baseline(tonight, charges)
-  (followed, one_to_one) = (baseline.regroupings_to_follow(), baseline.one_to_one)
+  followed = regroupings_to_follow(baseline)
   proof parties_are_apart(followed, baseline.parties, bookings)
-  prove if rules.has_the_booked_rooms(charges, bookings) { followed.is_empty() }
-  pairs = pairing.pair_around(tonight, followed, charges, one_to_one, baseline.trades)
+  prove if rules.has_the_booked_rooms(baseline.charges, bookings) { followed.is_empty() }
+  pairs = baseline.pair_around(followed)
 
   // A room that a spread's extra room seemed to push out has to keep its booking tomorrow too.
-  ties = if followed.any(one => one.is_spread()) { pairs } else { one_to_one }
+  ties = if followed.any(one => one.is_spread()) { pairs } else { baseline.pairs }
   Paired { pairs, followed, ties }
 }
 
@@ -114,50 +81,13 @@ pub fn Paired.extent(self) -> (Int, Int) {
   (@followed.count(one => not one.is_dearer_split()), @followed.size)
 }
 
-fn Baseline.new(tonight: Tonight, charges: [Charge]) -> Baseline {
-  spec bookings = tonight.bookings
-  claim result.tonight.bookings == bookings and result.charges == charges
-  claim are_pairs_of(result.one_to_one, charges, bookings)
-  claim divide(result.parties, bookings)
-  claim if rules.has_the_booked_rooms(charges, bookings) { result.parties.is_empty() }
+fn regroupings_to_follow(baseline: Baseline) -> List<Frozen<Regrouping>> {
+  claim regrouping.are_among(result, baseline.parties)
 
-  var one_to_one = pairing.pair(tonight, charges, tonight.last_night)
-  proof booked_rooms_fill_the_bookings(one_to_one, charges, bookings)
-  var linked = List<Party>(), traded = Trades {}
-  if not fills_the_bookings(one_to_one, charges, tonight.bookings) {
-    linked = parties.find(tonight.bookings, charges)
-    traded = trades.find(linked, one_to_one, tonight.terms)
-    one_to_one = pairing.keep_trades(tonight, traded, charges, one_to_one)
-  }
-
-  Baseline { tonight, charges, parties: linked, trades: traded, one_to_one }
-}
-
-// The bill has just the rooms that were booked, so at most the players have traded them.
-fn fills_the_bookings(pairs: [Pair], charges: [Charge], bookings: [Booking]) -> Bool {
-  claim if rules.has_the_booked_rooms(charges, bookings) and pairing.costs_as_booked(pairs) {
-    result
-  }
-
-  billed = charges
-    .filter(charge => charge.is_occupied_room())
-    .map(room => (room.room_type, room.amount.units))
-  booked = bookings.map(booking => (booking.room_type, booking.rate.units))
-  prove if rules.has_the_booked_rooms(charges, bookings) { is_permutation(billed, booked) }
-  have_same_items(billed, booked)
-    and pairs.all(pair => pair.booking is not none or not pair.charge.is_occupied_room())
-}
-
-fn have_same_items(one: [(Text, Int)], other: [(Text, Int)]) -> Bool {
-  claim if is_permutation(one, other) { result }
-
-  one.sorted() == other.sorted()
-}
-
-fn Baseline.regroupings_to_follow(self) -> List<Frozen<Regrouping>> {
-  claim regrouping.are_among(result, @parties)
-
-  found = regrouping.find(@parties.filter(party => not @trades.has(party)), @tonight.terms)
+  found = regrouping.find(
+    baseline.parties.filter(party => not baseline.trades.has(party)),
+    baseline.tonight.terms,
+  )
   if found.is_empty() { return [] }
   dearer = found.filter(one => one.is_dearer_split())
   others = found.filter(one => not one.is_dearer_split())
@@ -165,22 +95,25 @@ fn Baseline.regroupings_to_follow(self) -> List<Frozen<Regrouping>> {
   // A dearer split gives back the booking that its extra room took, so the rest is weighed afresh.
   var sure = List<Frozen<Regrouping>>()
   loop {
-    invariant regrouping.are_among(sure, @parties)
+    invariant regrouping.are_among(sure, baseline.parties)
 
-    reading = @weigh(others, sure)
+    reading = weigh(baseline, others, sure)
 
     // A split that keeps a room of the booked type has the first call on an empty booking.
-    var more =
-      @dearer_splits_to_follow(reading, dearer.filter(one => not one.keeps_a_booked_type()))
+    var more = dearer_splits_to_follow(
+      baseline,
+      reading,
+      dearer.filter(one => not one.keeps_a_booked_type()),
+    )
     if more.is_empty() and dearer.any(one => one.keeps_a_booked_type()) {
-      more = @dearer_splits_to_follow(reading, dearer)
+      more = dearer_splits_to_follow(baseline, reading, dearer)
     }
 
     // A shared room that has traded into a split's booking may be able to stand by itself.
     if more.is_empty()
         and not dearer.is_empty()
         and others.any(one => not reading.followed.has(one)) {
-      more = @dearer_splits_to_follow(reading, found)
+      more = dearer_splits_to_follow(baseline, reading, found)
     }
 
     if more.is_empty() { return reading.followed }
@@ -191,18 +124,20 @@ fn Baseline.regroupings_to_follow(self) -> List<Frozen<Regrouping>> {
 // Tries out the candidates, and returns the dearer splits with a room that has no booking, or that
 // has left someone else's room without one. If no room has the booked type, it's enough to have
 // taken a fee's booking.
-fn Baseline.dearer_splits_to_follow(
-  self,
+fn dearer_splits_to_follow(
+  baseline: Baseline,
   before: Reading,
   candidates: [Frozen<Regrouping>],
 ) -> List<Frozen<Regrouping>> {
   claim are_from(result, candidates)
 
-  trial = @try_out(before, candidates)
+  trial = try_out(baseline, before, candidates)
   if trial.unopposed.is_empty() { return [] }
   after = trial.reading
   left_out = after.charges_where(at => before.pairs[at].is_left_out())
-  fees = after.charges_where(at => @is_fee_worse_off(before.entries[at], than: after.entries[at]))
+  fees = after.charges_where(
+    at => is_fee_worse_off(baseline.tonight, before.entries[at], than: after.entries[at])
+  )
   for_rooms = after.bookings_for(left_out, before)
   for_fees = after.bookings_for(fees, before)
   trial.unopposed.filter(one => {
@@ -212,55 +147,57 @@ fn Baseline.dearer_splits_to_follow(
 }
 
 // Follows the sure regroupings and some of those that were found, which aren't dearer splits.
-fn Baseline.weigh(self, found: [Frozen<Regrouping>], sure: [Frozen<Regrouping>]) -> Reading {
+fn weigh(baseline: Baseline, found: [Frozen<Regrouping>], sure: [Frozen<Regrouping>]) -> Reading {
   claim are_from(result.followed, sure + found)
 
   resized = found.filter(one => one.extra_rooms() != 0)
 
   // Once some spreads have given back the bookings that they took, the rest is weighed afresh.
-  var reading = @follow(copy sure), trial = @try_out(reading, resized)
+  var reading = read_with(baseline, copy sure), trial = try_out(baseline, reading, resized)
   loop {
     invariant are_from(reading.followed, sure + found) and are_from(trial.unopposed, found)
 
     spreads = spreads_to_follow(reading, trial)
     if spreads.is_empty() { break }
-    reading = @follow(reading.followed + spreads)
-    trial = @try_out(reading, resized)
+    reading = read_with(baseline, reading.followed + spreads)
+    trial = try_out(baseline, reading, resized)
   }
 
   spread_count = reading.followed.size
-  reading = @mend(reading, trial)
+  reading = mend(baseline, reading, trial)
 
   // A room too many may have kept a fee from a booking that a shared room left empty. So the other
   // moves are weighed again, once those into more rooms have given their bookings back.
   larger = reading.followed.filter(one => one.extra_rooms() > 0 or sure.has(one))
   if spread_count < larger.size < reading.followed.size {
-    reading = @follow(larger)
-    reading = @mend(reading, @try_out(reading, resized))
+    reading = read_with(baseline, larger)
+    reading = mend(baseline, reading, try_out(baseline, reading, resized))
   }
 
   // A trial of several moves can blame the wrong one for a room that it leaves out, since a traded
   // room has any booking of its type. So those with a room that's still short get a trial apart.
   short = Set.of(reading.entries.filter(entry => is_short(entry)).map(entry => entry.charge.id))
   wanting = resized.filter(one => one.rooms.any(room => short.has(room.id)))
-  if wanting.size < resized.size { reading = @mend(reading, @try_out(reading, wanting)) }
+  if wanting.size < resized.size {
+    reading = mend(baseline, reading, try_out(baseline, reading, wanting))
+  }
 
   // Moves into as many rooms come last, since they're ordinary trades unless a room is still short.
   if resized.size < found.size and reading.entries.any(entry => is_short(entry)) {
-    reading = @mend(reading, @try_out(reading, found))
+    reading = mend(baseline, reading, try_out(baseline, reading, found))
   }
 
   reading
 }
 
 // Weighs those of the candidates that aren't followed yet.
-fn Baseline.try_out(self, before: Reading, candidates: [Frozen<Regrouping>]) -> Trial {
+fn try_out(baseline: Baseline, before: Reading, candidates: [Frozen<Regrouping>]) -> Trial {
   claim are_from(result.unopposed, candidates)
 
   var open = candidates.filter(one => not before.followed.has(one))
   while not open.is_empty() {
-    reading = @follow(copy before.followed + copy open)
-    unopposed = @without_needed(open, before, reading)
+    reading = read_with(baseline, copy before.followed + copy open)
+    unopposed = without_needed(baseline, open, before, reading)
     if unopposed.size == open.size { return Trial { unopposed, reading } }
     open = unopposed
   }
@@ -288,7 +225,7 @@ fn spreads_to_follow(before: Reading, trial: Trial) -> List<Frozen<Regrouping>> 
 }
 
 // Also follows those of the trial's regroupings that a room calls for.
-fn Baseline.mend(self, take before: Reading, trial: Trial) -> Reading {
+fn mend(baseline: Baseline, take before: Reading, trial: Trial) -> Reading {
   claim every one in result.followed { (old before).followed.has(one) or trial.unopposed.has(one) }
 
   after = trial.reading
@@ -303,17 +240,18 @@ fn Baseline.mend(self, take before: Reading, trial: Trial) -> Reading {
     more = open.filter(one => uses_any(one, wanted))
     if more.is_empty() { return reading }
     open.retain(one => not uses_any(one, wanted))
-    reading = @follow(reading.followed + more)
+    reading = read_with(baseline, reading.followed + more)
   }
 }
 
-fn Baseline.follow(self, take followed: List<Frozen<Regrouping>>) -> Reading {
+fn read_with(baseline: Baseline, take followed: List<Frozen<Regrouping>>) -> Reading {
   claim result.followed == old followed
 
-  pairs = pairing.pair_around(@tonight, followed, @charges, @one_to_one, @trades)
+  pairs = baseline.pair_around(followed)
 
   // Kept rooms aren't known until every night is paired, and only say which players pay.
-  entries = night.settle(pairs, KeptRooms(), @tonight.list, @tonight.presence, @tonight.terms)
+  tonight = baseline.tonight
+  entries = night.settle(pairs, KeptRooms(), tonight.list, tonight.presence, tonight.terms)
   Reading { followed, pairs, entries }
 }
 
@@ -334,8 +272,8 @@ fn is_short(entry: Entry) -> Bool {
 
 // Leaves out the regroupings whose bookings another charge needs. A room that could fall back on
 // another booking doesn't stand in the way of a move that changes no cost.
-fn Baseline.without_needed(
-  self,
+fn without_needed(
+  baseline: Baseline,
   regroupings: [Frozen<Regrouping>],
   before: Reading,
   after: Reading,
@@ -343,7 +281,7 @@ fn Baseline.without_needed(
   claim are_from(result, regroupings)
 
   others = after.charges_where(at => after.pairs[at].regrouping is none)
-  ousted = others.filter(at => @is_ousted(before.entries[at], after.entries[at]))
+  ousted = others.filter(at => is_ousted(baseline.tonight, before.entries[at], after.entries[at]))
   traded = others.filter(at => loses_trade(before.entries[at], after.entries[at]))
   shortchanged = after.charges_where(at => loses_even_move(before.entries[at], after.entries[at]))
   needed = before.bookings_for(ousted, after)
@@ -352,19 +290,19 @@ fn Baseline.without_needed(
 }
 
 // A room is left with no booking, or an accepted fee with none that fits it as well.
-fn Baseline.is_ousted(self, before: Entry, trial: Entry) -> Bool {
+fn is_ousted(tonight: Tonight, before: Entry, trial: Entry) -> Bool {
   if before.charge.kind == :room { return before.booking is not none and trial.booking is none }
-  if before.orchestra == 0 or @tonight.waived.has(before.charge.id) { return false }
-  @is_fee_worse_off(trial, than: before)
+  if before.orchestra == 0 or tonight.waived.has(before.charge.id) { return false }
+  is_fee_worse_off(tonight, trial, than: before)
 }
 
 // Takes one charge's entries in two pairings.
-fn Baseline.is_fee_worse_off(self, entry: Entry, than: Entry) -> Bool {
+fn is_fee_worse_off(tonight: Tonight, entry: Entry, than: Entry) -> Bool {
   if entry.charge.kind != :unused { return false }
   had = than.booking else return false
   has = entry.booking else return true
-  scores.fee_fit(entry.charge, has, @tonight.terms)
-    < scores.fee_fit(entry.charge, had, @tonight.terms)
+  scores.fee_fit(entry.charge, has, tonight.terms)
+    < scores.fee_fit(entry.charge, had, tonight.terms)
 }
 
 // A room that was no upgrade gets another booking, which covers less of it.

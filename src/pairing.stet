@@ -85,6 +85,22 @@ pub spec fn is_pairing_of(
     and leaves_no_room_out(pairs, charges, booked)
 }
 
+// What holds of a night's pairs, whichever moves are followed.
+pub spec fn are_pairs_of(pairs: [Pair], charges: [Charge], bookings: [Booking]) -> Bool {
+  pairs.size == charges.size
+    and (every at in 0..charges.size { pairs[at].charge == charges[at] })
+    and has_distinct_bookings(pairs)
+    and keeps_regroupings_apart(pairs)
+    and leaves_no_room_out(pairs, charges, bookings)
+    and (every pair in pairs {
+      (if pair.booking is some(booking) { bookings.has(booking) })
+        and if pair.regrouping is some(one) {
+          every booking in one.bookings { bookings.has(booking) }
+        }
+    })
+    and if rules.has_the_booked_rooms(charges, bookings) { costs_as_booked(pairs) }
+}
+
 // Takes some of the night's charges, and returns a pair for each charge, in the same order.
 // The trades' rooms and bookings are kept to each other, and the regroupings' are set aside.
 pub fn pair(
@@ -206,34 +222,4 @@ spec fn is_set_aside(booking: Booking, regrouped: [Frozen<Regrouping>?]) -> Bool
   any found in regrouped {
     found is some(one) and any own in one.bookings { own.room == booking.room }
   }
-}
-
-// Takes a night as it's paired with no regard to trades, and pairs it again if that splits one up.
-pub fn keep_trades(
-  tonight: Tonight,
-  trades: Trades,
-  charges: [Charge],
-  take pairs: List<Pair>,
-) -> List<Pair> {
-  are_kept = pairs.all(one => match one.booking {
-    some(booking) => trades.allows(one.charge, booking)
-    none => not trades.has_room(one.charge)
-  })
-
-  if are_kept { pairs } else { pair(tonight, charges, tonight.last_night, trades) }
-}
-
-// Pairs a night again with some regroupings set aside. In a tie, a room keeps the booking it had.
-// Around a spread that's last night's, if any, since the extra room may have pushed it out tonight.
-pub fn pair_around(
-  tonight: Tonight,
-  regroupings: [Frozen<Regrouping>],
-  charges: [Charge],
-  one_to_one: [Pair],
-  trades: Trades,
-) -> List<Pair> {
-  if regroupings.is_empty() { return copy one_to_one }
-  var earlier_pairs = copy one_to_one
-  if regroupings.any(one => one.is_spread()) { earlier_pairs.extend(tonight.last_night) }
-  pair(tonight, charges, earlier_pairs, trades, regroupings)
 }

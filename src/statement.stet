@@ -9,7 +9,6 @@ import ./fees
 import ./free_rooms { Account }
 import ./kept_rooms { KeptRooms }
 import ./money { Money }
-import ./moves
 import ./night
 import ./pairing
 import ./pairs { Pair }
@@ -168,7 +167,9 @@ fn pair_nights(
 
 spec fn is_paired(date: Date, charges: [Charge], pairs: [Pair], list: RoomingList) -> Bool {
   list.bookings_on(date) returns _
-    and if list.bookings_on(date) returns bookings { moves.are_pairs_of(pairs, charges, bookings) }
+    and if list.bookings_on(date) returns bookings {
+      pairing.are_pairs_of(pairs, charges, bookings)
+    }
 }
 
 fn settle_night(

@@ -20,6 +20,13 @@ pub fn Trades.allows(self, charge: Charge, booking: Booking) -> Bool {
   @has_room(charge) and charge.amount == booking.rate
 }
 
+pub fn Trades.are_kept_by(self, pairs: [Pair]) -> Bool {
+  pairs.all(pair => match pair.booking {
+    some(booking) => @allows(pair.charge, booking)
+    none => not @has_room(pair.charge)
+  })
+}
+
 // What a room has to have in common with a booking. Those that also sleep as many players are the
 // surer trades, since a player who's alone in a twin has likelier upgraded.
 type Likeness = price_and_players | price

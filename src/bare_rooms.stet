@@ -6,18 +6,13 @@ import ./pairs { Pair, labels_of }
 import ./rooming { Booking }
 import ./tonight { Tonight }
 
-// Takes the pairs of the latest night before tonight's charges, and returns tonight's booking for
-// each such room.
-pub fn find(charges: [Charge], bookings: [Booking], latest: [Pair]) -> Map<ChargeId, Booking> {
+// Returns tonight's booking for each such room whose number had it the night before.
+pub fn find(tonight: Tonight, charges: [Charge]) -> Map<ChargeId, Booking> {
   var wanted = Map<ChargeId, Booking>()
   for room in charges {
     if not room.is_bare_room() { continue }
-    earlier = latest.first_where(
-      pair => pair.charge.room == room.room and pair.charge.is_occupied_room()
-    ) else continue
-    had = earlier.booking else continue
-    if had.night.plus_days(1) != room.night { continue }
-    if bookings.first_where(booking => booking.room == had.room) is some(booking) {
+    label = tonight.last_night.label_of(room) else continue
+    if tonight.bookings.first_where(booking => booking.room == label) is some(booking) {
       wanted[room.id] = booking
     }
   }

@@ -4,7 +4,7 @@ part proofs/baseline
 
 import ./bill { Charge }
 import ./pairing { are_pairs_of }
-import ./pairs { Pair }
+import ./pairs { Pair, labels_by_number }
 import ./parties { Party }
 import ./regrouping { Regrouping }
 import ./rooming { Booking }
@@ -34,14 +34,14 @@ pub spec fn divide(linked: [Party], bookings: [Booking]) -> Bool {
 pub fn Baseline.new(tonight: Tonight, charges: [Charge]) -> Baseline {
   claim result.tonight.bookings == tonight.bookings and result.charges == charges
 
-  var pairs = pairing.pair(tonight, charges, tonight.last_night)
+  var pairs = pairing.pair(tonight, charges, tonight.last_night.preferred)
   proof booked_rooms_fill_the_bookings(pairs, charges, tonight.bookings)
   var linked = List<Party>(), traded = Trades {}
   if not fills_the_bookings(pairs, charges, tonight.bookings) {
     linked = parties.find(tonight.bookings, charges)
     traded = trades.find(linked, pairs, tonight.terms)
     if not traded.are_kept_by(pairs) {
-      pairs = pairing.pair(tonight, charges, tonight.last_night, traded)
+      pairs = pairing.pair(tonight, charges, tonight.last_night.preferred, traded)
     }
   }
 
@@ -58,9 +58,12 @@ pub fn Baseline.pair_around(self, regroupings: [Frozen<Regrouping>]) -> List<Pai
   }
 
   if regroupings.is_empty() { return @pairs }
-  var earlier_pairs = copy @pairs
-  if regroupings.any(one => one.is_spread()) { earlier_pairs.extend(@tonight.last_night) }
-  pairing.pair(@tonight, @charges, earlier_pairs, @trades, regroupings)
+  var preferred = labels_by_number(@pairs)
+  if regroupings.any(one => one.is_spread()) {
+    for number, label in @tonight.last_night.preferred { preferred[number] = label }
+  }
+
+  pairing.pair(@tonight, @charges, preferred, @trades, regroupings)
 }
 
 // The bill has just the rooms that were booked, so at most the players have traded them.

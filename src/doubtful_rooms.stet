@@ -13,32 +13,18 @@ import ./rules
 import ./second_rooms
 import ./tonight { Tonight }
 
-// The bookings that bare rooms had last night.
-type Wanted = Map<ChargeId, Booking>
+// Takes all of the night's charges.
+pub fn pair_night(tonight: Tonight, charges: [Charge]) -> Paired {
+  claim pairing.are_pairs_of(result.pairs, charges, tonight.bookings)
 
-// Returns a pair for each of the night's charges, in the same order, and the pairs that settle
-// tomorrow's ties. `latest` is what it returned for the bill's previous date.
-pub fn pair_night(tonight: Tonight, charges: [Charge], latest: [Pair]) -> (List<Pair>, List<Pair>) {
-  claim pairing.are_pairs_of(result.0, charges, tonight.bookings)
-
-  if not has_doubtful_rooms(tonight, charges) {
-    plain = moves.follow(Baseline(tonight, charges))
-    return (plain.pairs, plain.ties)
-  }
-
-  wanted = bare_rooms.find(charges, tonight.bookings, latest)
-  (seconds, counted) = without_second_rooms(tonight, wanted, charges)
+  if not has_doubtful_rooms(tonight, charges) { return moves.follow(Baseline(tonight, charges)) }
+  (seconds, counted) = without_second_rooms(tonight, charges)
   housed = second_rooms.house(tonight, seconds, counted.pairs)
-  paired = without_private_nights(
-    tonight,
-    wanted,
-    without(seconds, charges),
-    counted,
-    housed.values(),
-  ) else counted
+  paired = without_private_nights(tonight, without(seconds, charges), counted, housed.values())
+    else counted
   pairs = with_the_rest(tonight, charges, seconds, paired)
-  ties = paired.ties + pairs.filter(pair => seconds.has(pair.charge))
-  (pairs, ties)
+  precedent = paired.precedent + pairs.filter(pair => seconds.has(pair.charge))
+  Paired { pairs, followed: paired.followed, precedent }
 }
 
 // Some room names no booked player whom the bill names only there.
@@ -62,31 +48,27 @@ fn is_sure(room: Charge, listed: Set<Player>, counts: Map<Player, Int>) -> Bool 
 }
 
 // Returns the second rooms, and the night as it's paired without them.
-fn without_second_rooms(
-  tonight: Tonight,
-  wanted: Wanted,
-  charges: [Charge],
-) -> (List<Charge>, Paired) {
+fn without_second_rooms(tonight: Tonight, charges: [Charge]) -> (List<Charge>, Paired) {
   claim moves.are_moves_among(result.1.followed, tonight.bookings)
 
   var seconds = second_rooms.find(tonight, charges)
-  if seconds.is_empty() { return ([], pair_some(tonight, wanted, charges)) }
-  var best = pair_some(tonight, wanted, without(seconds, charges))
+  if seconds.is_empty() { return ([], pair_some(tonight, charges)) }
+  var best = pair_some(tonight, without(seconds, charges))
 
   // The bill may not show which room is the second, so the other is tried unless it's in a move.
   unmoved = best.pairs.filter(pair => pair.charge.is_occupied_room() and pair.regrouping is none)
   others = second_rooms.find(tonight, charges, passed_over: unmoved)
   if others != seconds {
-    other = pair_some(tonight, wanted, without(others, charges))
+    other = pair_some(tonight, without(others, charges))
     if other.extent() > best.extent() { (seconds, best) = (others, other) }
   }
 
   // If no move decides, it's a room that gets no booking when they're all paired.
-  whole = pairing.pair(tonight, charges, tonight.last_night, regroupings: best.followed)
+  whole = pairing.pair(tonight, charges, tonight.last_night.preferred, regroupings: best.followed)
   left_out = whole.filter(pair => pair.is_left_out())
   unfitting = second_rooms.find(tonight, charges, passed_over: left_out)
   if unfitting == seconds { return (seconds, best) }
-  fitting = pair_some(tonight, wanted, without(unfitting, charges))
+  fitting = pair_some(tonight, without(unfitting, charges))
   if fitting.extent() >= best.extent() { (unfitting, fitting) } else { (seconds, best) }
 }
 
@@ -94,7 +76,6 @@ fn without_second_rooms(
 // bookings in `housed` already are, by second rooms.
 fn without_private_nights(
   tonight: Tonight,
-  wanted: Wanted,
   charges: [Charge],
   whole: Paired,
   housed: [Text],
@@ -104,7 +85,7 @@ fn without_private_nights(
   open = tonight.bookings.filter(booking => not housed.has(booking.room))
   var private = absentees.rooms_in(tonight, charges)
   while not private.is_empty() {
-    trial = pair_some(tonight, wanted, without(private, charges))
+    trial = pair_some(tonight, without(private, charges))
     needed = try absentees.needed(tonight, private, whole.pairs, trial.pairs, open)
     if needed.is_empty() { return trial }
     private.retain(room => not needed.has(room))
@@ -132,9 +113,10 @@ fn with_the_rest(
 }
 
 // A bare room that can't keep its booking is paired like any room with no name.
-fn pair_some(tonight: Tonight, all_wanted: Wanted, charges: [Charge]) -> Paired {
+fn pair_some(tonight: Tonight, charges: [Charge]) -> Paired {
   claim moves.are_moves_among(result.followed, tonight.bookings)
 
+  all_wanted = bare_rooms.find(tonight, charges)
   if all_wanted.is_empty() { return moves.follow(Baseline(tonight, charges)) }
   bare = charges.filter(charge => all_wanted.has(charge.id))
   others = moves.follow(Baseline(tonight, without(bare, charges))).pairs

@@ -25,7 +25,7 @@ import ./rules
 pub data Paired {
   pairs: List<Pair>,  // There's one for each charge, in the same order.
   followed: List<Frozen<Regrouping>>,
-  ties: List<Pair>,  // The pairs that settle tomorrow's ties.
+  precedent: List<Pair>,  // The pairs that settle tomorrow's ties (last_night.stet).
 }
 
 // The night with some regroupings followed. Each charge has a pair and an entry, in the same order.
@@ -72,8 +72,8 @@ pub fn follow(baseline: Baseline) -> Paired {
   pairs = baseline.pair_around(followed)
 
   // A room that a spread's extra room seemed to push out has to keep its booking tomorrow too.
-  ties = if followed.any(one => one.is_spread()) { pairs } else { baseline.pairs }
-  Paired { pairs, followed, ties }
+  precedent = if followed.any(one => one.is_spread()) { pairs } else { baseline.pairs }
+  Paired { pairs, followed, precedent }
 }
 
 // How many moves are followed, with dearer splits counting last.

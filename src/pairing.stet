@@ -4,7 +4,7 @@ part proofs/pairing
 
 import graph
 import ./bill { Charge, ChargeId }
-import ./pairs { Pair }
+import ./pairs { Labels, Pair }
 import ./regrouping { Regrouping }
 import ./repairs
 import ./rooming { Booking, Player }
@@ -102,18 +102,19 @@ pub spec fn are_pairs_of(pairs: [Pair], charges: [Charge], bookings: [Booking]) 
 }
 
 // Takes some of the night's charges, and returns a pair for each charge, in the same order.
-// The trades' rooms and bookings are kept to each other, and the regroupings' are set aside.
+// The trades' rooms and bookings are kept to each other, and the regroupings' are set aside. In a
+// tie, a room gets the booking that's preferred for its number.
 pub fn pair(
   tonight: Tonight,
   charges: [Charge],
-  earlier_pairs: [Pair],
+  preferred: Labels,
   trades: Trades = Trades {},
   regroupings: [Frozen<Regrouping>] = [],
 ) -> List<Pair> {
   claim is_pairing_of(result, tonight.bookings, charges, regroupings)
 
   pair_by(tonight, charges, regroupings, (bookings, standings) => {
-    costs = scores.costs_of(tonight, charges, standings, bookings, earlier_pairs, trades)
+    costs = scores.costs_of(tonight, charges, standings, bookings, preferred, trades)
     var proposed = graph.min_cost_assignment(charges.size, bookings.size, costs.cells)
     repairs.favor_the_cheaper(edit proposed, costs, charges, standings)
     repairs.return_upgrades(edit proposed, costs, charges, bookings, standings)

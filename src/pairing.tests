@@ -11,7 +11,7 @@ const stays: List<Str> = [
 
 // The label of each charge's booking, or - if it has none.
 fn paired(list_rows: [Str], bill_rows: [Str]) -> Text {
-  pairs = on_the_first(list_rows, bill_rows, (tonight, charges) => pair(tonight, charges, []))
+  pairs = on_the_first(list_rows, bill_rows, (tonight, charges) => pair(tonight, charges, Map()))
   pairs.map(pair => Text(pair.booking?.room else "-")).join(" ")
 }
 

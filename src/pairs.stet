@@ -30,3 +30,18 @@ pub fn Pair.labels(self) -> List<Text> {
 }
 
 pub fn labels_of(pairs: [Pair]) -> Set<Text> { Set.of(pairs.flat_map(pair => pair.labels())) }
+
+// The label of a booking for each of some room numbers.
+pub type Labels = Map<Text, Text>
+
+// It has the rooms that were slept in, and have a booking of their own.
+pub fn labels_by_number(pairs: [Pair]) -> Labels {
+  var labels = Labels()
+  for pair in pairs {
+    if pair.charge.is_occupied_room() and pair.booking is some(booking) {
+      labels[pair.charge.room] = booking.room
+    }
+  }
+
+  labels
+}

@@ -5,6 +5,7 @@ import time { Date }
 import ./bill { Charge, ChargeId, Line }
 import ./decisions { Decisions }
 import ./input { Invalid }
+import ./last_night { LastNight }
 import ./money { Money }
 import ./names { Roster }
 import ./presence { Presence }
@@ -62,8 +63,8 @@ pub fn on_the_first<T: Owned>(
   list = list_of(list_rows)
   charges = bill.gather(bill_of(list, bill_rows), list)
   (bookings, presence, agreed) = (list.bookings_on(march(1)), Presence(charges), plain_terms())
-  waived = Set<ChargeId>()
-  work(Tonight(bookings, [], waived, list, presence, agreed), charges)
+  (last_night, waived) = (LastNight.empty(), Set<ChargeId>())
+  work(Tonight(bookings, last_night, waived, list, presence, agreed), charges)
 }
 
 // The message of the mistake that the work finds in its input, or nothing if there's none.

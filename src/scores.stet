@@ -2,7 +2,7 @@
 // desk, players swap beds, and a bill may name only one occupant, so no one sign decides.
 import ./bill { Charge }
 import ./money { Money }
-import ./pairs { Pair }
+import ./pairs { Labels }
 import ./regrouping { Regrouping }
 import ./rooming { Booking, Player }
 import ./rules
@@ -115,26 +115,21 @@ pub fn costs_of(
   charges: [Charge],
   standings: [Standing],
   bookings: [Booking],
-  earlier_pairs: [Pair],
+  preferred: Labels,
   trades: Trades,
 ) -> Costs {
-  var labels_before = Map<Text, Text>()
-  for earlier in earlier_pairs.filter(earlier => earlier.charge.is_occupied_room()) {
-    if earlier.booking is some(booking) { labels_before[earlier.charge.room] = booking.room }
-  }
-
   terms = tonight.terms
   var cells = List<u32>()
   for row, charge in charges {
-    label_before = labels_before.get(charge.room)
+    preferred_label = preferred.get(charge.room)
     fee_type = type_of_fee(charge, tonight.bookings, terms)
     for booking in bookings {
       is_allowed = trades.allows(charge, booking)
         and (charge.keeps is none or charge.keeps == booking.room)
         and not (fee_type is some(meant) and is_for_another_type(charge, meant, booking, terms))
       standing = if is_allowed { standings[row] } else { :excluded }
-      is_continued = label_before == booking.room
-      cells.push(top_score - score_pair(charge, standing, booking, is_continued, terms))
+      is_preferred = preferred_label == booking.room
+      cells.push(top_score - score_pair(charge, standing, booking, is_preferred, terms))
     }
   }
 
@@ -160,7 +155,7 @@ fn score_pair(
   charge: Charge,
   standing: Standing,
   booking: Booking,
-  is_continued: Bool,
+  is_preferred: Bool,
   terms: Terms,
 ) -> u32 {
   // A hotel keeps a room under one name after that guest has left and a roommate has stayed on.
@@ -172,8 +167,8 @@ fn score_pair(
   if base == 0 { return 0 }
 
   // Of two pairs that are otherwise equal, the better is the one whose price covers the charge, and
-  // then the one in which the room keeps the booking that it had in the earlier pairs.
-  base + (if charge.amount <= price { 2 } else { 0 }) + (if is_continued { 1 } else { 0 })
+  // then the one with the booking that's preferred for the room.
+  base + (if charge.amount <= price { 2 } else { 0 }) + (if is_preferred { 1 } else { 0 })
 }
 
 // The higher this is, the likelier it is that the fee is for that booking.

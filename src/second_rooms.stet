@@ -21,7 +21,7 @@ pub fn find(tonight: Tonight, charges: [Charge], passed_over: [Pair] = []) -> Li
     room => (
       not is_as_listed(room, tonight.bookings, counts),
       passed_over.any(other => is_like(room, other.charge)),
-      not continues(room, tonight.last_night),
+      not tonight.last_night.has(room),
       room.amount,
     )
   )
@@ -41,7 +41,7 @@ pub fn house(tonight: Tonight, seconds: [Charge], others: [Pair]) -> Map<ChargeI
   taken = labels_of(others)
   var empty = tonight.bookings.filter(booking => not taken.has(booking.room))
   var labels = Map<ChargeId, Text>()
-  for room in seconds.sorted_by(room => (not continues(room, tonight.last_night), room.amount)) {
+  for room in seconds.sorted_by(room => (not tonight.last_night.has(room), room.amount)) {
     // A name that's off the list can only stand for a booking that has lost a roommate.
     is_listed = room.players.any(player => tonight.listed.has(player))
     fitting = empty.filter(booking => {
@@ -81,13 +81,4 @@ fn is_like(room: Charge, other: Charge) -> Bool {
   room.players == other.players
     and room.room_type == other.room_type
     and room.amount == other.amount
-}
-
-fn continues(room: Charge, last_night: [Pair]) -> Bool {
-  last_night.any(earlier => {
-    earlier.charge.room == room.room
-      and earlier.charge.players == room.players
-      and earlier.charge.is_occupied_room()
-      and not earlier.is_left_out()
-  })
 }

@@ -8,6 +8,7 @@ import ./entry { Entry, cents_moved, cents_moved_to_players }
 import ./fees
 import ./free_rooms { Account }
 import ./kept_rooms { KeptRooms }
+import ./last_night { LastNight }
 import ./money { Money }
 import ./night
 import ./pairing
@@ -152,14 +153,13 @@ fn pair_nights(
     is_paired(nights[at].key, nights[at].value, result[at], list)
   }
 
-  var paired = List<List<Pair>>(), last_night = List<Pair>()
+  var paired = List<List<Pair>>(), last_night = LastNight.empty()
   for group in nights {
     bookings = list.bookings_on(group.key)
-    latest = if paired.last() is some(pairs) { pairs[..] } else { [] }
     tonight = Tonight(bookings, last_night, waived, list, presence, terms)
-    (pairs, ties) = doubtful_rooms.pair_night(tonight, group.value, latest)
-    last_night = ties
-    paired.push(pairs)
+    found = doubtful_rooms.pair_night(tonight, group.value)
+    last_night = LastNight(group.key, found.pairs, found.precedent)
+    paired.push(found.pairs)
   }
 
   paired

@@ -1,6 +1,6 @@
 // What every stage of pairing knows about a night, whichever of its charges it's given.
 import ./bill { ChargeId }
-import ./pairs { Pair }
+import ./last_night { LastNight }
 import ./presence { Presence }
 import ./rooming { Booking, Player, RoomingList }
 import ./terms { Terms }
@@ -8,7 +8,7 @@ import ./terms { Terms }
 pub type Tonight {
   pub readonly bookings: [Booking],
   pub readonly listed: Set<Player>,  // The players of those bookings.
-  pub readonly last_night: [Pair],
+  pub readonly last_night: read LastNight,
   pub readonly waived: read Set<ChargeId>,  // The fees that are known to fall on free nights.
   pub readonly list: read RoomingList,
   pub readonly presence: read Presence,
@@ -21,7 +21,7 @@ pub type Tonight {
 
 pub fn Tonight.new(
   bookings: [Booking],
-  last_night: [Pair],
+  last_night: LastNight,
   waived: Set<ChargeId>,
   list: RoomingList,
   presence: Presence,

@@ -78,7 +78,7 @@ test "a fee is believed if a player whom the bill doesn't name leaves the trade 
 // The numbers of the rooms that are found to be traded.
 fn traded_rooms(list_rows: [Str], bill_rows: [Str]) -> Text {
   on_the_first(list_rows, bill_rows, (tonight, charges) => {
-    pairs = pairing.pair(tonight, charges, [])
+    pairs = pairing.pair(tonight, charges, Map())
     found = find(parties.find(tonight.bookings, charges), pairs, tonight.terms)
     charges.filter(charge => found.has_room(charge)).map(room => room.room).join(" ")
   })

@@ -2,6 +2,7 @@
 import random
 import ./drawing { Room }
 import ./money { Money }
+import ./report
 import ./samples { outcome, statement_of, with_allowances }
 
 const ann: List<Str> = ["A,single,Ann,3/1,3/4"]
@@ -52,6 +53,12 @@ test "a split that costs nothing changes nothing, though it could take a bare ro
   split: List<Str> = ["3/2,102,single,Bo,room,70", "3/2,103,single,Cy,room,70"]
   expect outcome(list, first_night + [at_90, "3/2,104,twin,Di,room,140"] + split)
     == "orchestra 430, Di 40"
+}
+
+test "a bare room is reported with its booking's type" {
+  list = ann + ["B,twin,Bo,3/2,3/3"]
+  rows = first_night + ["3/2,101,,,room,140", "3/2,102,single,Bo,room,100"]
+  expect report.text(statement_of(list, rows)).contains("single for booking A (single, Ann), at a")
 }
 
 // What happens to a booking on each of three nights.

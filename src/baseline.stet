@@ -2,6 +2,7 @@
 // Moves are weighed against that.
 part proofs/baseline
 
+import ./bare_rooms { Pins }
 import ./bill { Charge }
 import ./pairing { are_pairs_of }
 import ./pairs { Pair, labels_by_number }
@@ -18,6 +19,7 @@ pub type Baseline {
   pub readonly pairs: List<Pair>,
   pub readonly parties: List<Party>,  // There are none if the bill has just the booked rooms.
   pub readonly trades: Trades,
+  pins: read Pins,
 }
   claim are_pairs_of(@pairs, @charges, @tonight.bookings)
   claim divide(@parties, @tonight.bookings)
@@ -31,21 +33,21 @@ pub spec fn divide(linked: [Party], bookings: [Booking]) -> Bool {
 }
 
 // Takes some of the night's charges.
-pub fn Baseline.new(tonight: Tonight, charges: [Charge]) -> Baseline {
+pub fn Baseline.new(tonight: Tonight, charges: [Charge], pins: Pins) -> Baseline {
   claim result.tonight.bookings == tonight.bookings and result.charges == charges
 
-  var pairs = pairing.pair(tonight, charges, tonight.last_night.preferred)
+  var pairs = pairing.pair(tonight, charges, tonight.last_night.preferred, pins)
   proof booked_rooms_fill_the_bookings(pairs, charges, tonight.bookings)
   var linked = List<Party>(), traded = Trades {}
-  if not fills_the_bookings(pairs, charges, tonight.bookings) {
+  if not fills_the_bookings(pairs, charges, tonight.bookings, pins) {
     linked = parties.find(tonight.bookings, charges)
     traded = trades.find(linked, pairs, tonight.terms)
     if not traded.are_kept_by(pairs) {
-      pairs = pairing.pair(tonight, charges, tonight.last_night.preferred, traded)
+      pairs = pairing.pair(tonight, charges, tonight.last_night.preferred, pins, traded)
     }
   }
 
-  Baseline { tonight, charges, pairs, parties: linked, trades: traded }
+  Baseline { tonight, charges, pairs, parties: linked, trades: traded, pins }
 }
 
 // Pairs the night again with some regroupings set aside. In a tie, a room keeps the booking it had.
@@ -63,18 +65,18 @@ pub fn Baseline.pair_around(self, regroupings: [Frozen<Regrouping>]) -> List<Pai
     for number, label in @tonight.last_night.preferred { preferred[number] = label }
   }
 
-  pairing.pair(@tonight, @charges, preferred, @trades, regroupings)
+  pairing.pair(@tonight, @charges, preferred, @pins, @trades, regroupings)
 }
 
 // The bill has just the rooms that were booked, so at most the players have traded them.
-fn fills_the_bookings(pairs: [Pair], charges: [Charge], bookings: [Booking]) -> Bool {
+fn fills_the_bookings(pairs: [Pair], charges: [Charge], bookings: [Booking], pins: Pins) -> Bool {
   claim if rules.has_the_booked_rooms(charges, bookings) and pairing.costs_as_booked(pairs) {
     result
   }
 
   billed = charges
     .filter(charge => charge.is_occupied_room())
-    .map(room => (room.room_type, room.amount.units))
+    .map(room => (bare_rooms.type_of(room, pins.get(room.id)), room.amount.units))
   booked = bookings.map(booking => (booking.room_type, booking.rate.units))
   prove if rules.has_the_booked_rooms(charges, bookings) { is_permutation(billed, booked) }
   have_same_items(billed, booked)

@@ -50,8 +50,7 @@ pub data Charge {
   amount: Money,
   // The most that two equal lines each charge if neither is credited, or else 0.
   duplicate_amount: Money,
-  is_reversed: Bool,    // Credits cancel it, so it's as if it had never been posted.
-  keeps: Text? = none,  // While a bare room is paired, the label of the booking that it had.
+  is_reversed: Bool,  // Credits cancel it, so it's as if it had never been posted.
 }
 
 // Where it begins on the bill.

@@ -2,7 +2,7 @@
 // pairing with the rest, such a room could take a booking by pushing its room onto another, and so
 // oust a fee or a kept room. So the night is also paired without them, to see what they may have.
 import ./absentees
-import ./bare_rooms
+import ./bare_rooms { Pins }
 import ./baseline { Baseline }
 import ./bill { Charge, ChargeId }
 import ./moves { Paired }
@@ -17,7 +17,7 @@ import ./tonight { Tonight }
 pub fn pair_night(tonight: Tonight, charges: [Charge]) -> Paired {
   claim pairing.are_pairs_of(result.pairs, charges, tonight.bookings)
 
-  if not has_doubtful_rooms(tonight, charges) { return moves.follow(Baseline(tonight, charges)) }
+  if not has_doubtful_rooms(tonight, charges) { return pair_with(tonight, charges) }
   (seconds, counted) = without_second_rooms(tonight, charges)
   housed = second_rooms.house(tonight, seconds, counted.pairs)
   paired = without_private_nights(tonight, without(seconds, charges), counted, housed.values())
@@ -116,17 +116,21 @@ fn with_the_rest(
 fn pair_some(tonight: Tonight, charges: [Charge]) -> Paired {
   claim moves.are_moves_among(result.followed, tonight.bookings)
 
-  all_wanted = bare_rooms.find(tonight, charges)
-  if all_wanted.is_empty() { return moves.follow(Baseline(tonight, charges)) }
-  bare = charges.filter(charge => all_wanted.has(charge.id))
-  others = moves.follow(Baseline(tonight, without(bare, charges))).pairs
-  var wanted = bare_rooms.not_taken(all_wanted, others)
+  wanted = bare_rooms.pin(tonight, charges)
+  if wanted.is_empty() { return pair_with(tonight, charges) }
+  bare = charges.filter(room => wanted.has(room.id))
+  others = pair_with(tonight, without(bare, charges)).pairs
+  var pins = bare_rooms.not_taken(wanted, others)
   loop {
-    paired = moves.follow(Baseline(tonight, bare_rooms.filled_in(charges, wanted)))
-    yielding = bare_rooms.giving_way(tonight, paired.pairs, others)
+    paired = pair_with(tonight, charges, pins)
+    yielding = bare_rooms.giving_way(tonight, pins, paired.pairs, others)
     if yielding.is_empty() { return paired }
-    for id in yielding { _ = wanted.swap_remove(id) }
+    for id in yielding { _ = pins.swap_remove(id) }
   }
+}
+
+fn pair_with(tonight: Tonight, charges: [Charge], pins: Pins = Pins()) -> Paired {
+  moves.follow(Baseline(tonight, charges, pins))
 }
 
 // The rooms were slept in all the same. So the charges under their numbers are left out with them,

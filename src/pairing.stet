@@ -3,6 +3,7 @@
 part proofs/pairing
 
 import graph
+import ./bare_rooms { Pins }
 import ./bill { Charge, ChargeId }
 import ./pairs { Labels, Pair }
 import ./regrouping { Regrouping }
@@ -108,13 +109,14 @@ pub fn pair(
   tonight: Tonight,
   charges: [Charge],
   preferred: Labels,
+  pins: Pins = Pins(),
   trades: Trades = Trades {},
   regroupings: [Frozen<Regrouping>] = [],
 ) -> List<Pair> {
   claim is_pairing_of(result, tonight.bookings, charges, regroupings)
 
   pair_by(tonight, charges, regroupings, (bookings, standings) => {
-    costs = scores.costs_of(tonight, charges, standings, bookings, preferred, trades)
+    costs = scores.costs_of(tonight, charges, standings, bookings, preferred, pins, trades)
     var proposed = graph.min_cost_assignment(charges.size, bookings.size, costs.cells)
     repairs.favor_the_cheaper(edit proposed, costs, charges, standings)
     repairs.return_upgrades(edit proposed, costs, charges, bookings, standings)

@@ -1,6 +1,7 @@
 // The statement as the travel manager reads it.
 import csv
 import unicode { Align }
+import ./bare_rooms
 import ./entry { Destination, Entry, Transfer, cents_moved, cents_moved_to_players }
 import ./free_rooms { Account }
 import ./input
@@ -309,8 +310,8 @@ fn describe(entry: Entry) -> Text {
 }
 
 fn type_of_room(entry: Entry) -> Text {
-  if entry.charge.is_bare_room() and entry.booking is some(booking) { return booking.room_type }
-  if entry.charge.room_type.is_empty() { "room" } else { entry.charge.room_type }
+  room_type = bare_rooms.type_of(entry.charge, entry.booking)
+  if room_type.is_empty() { "room" } else { room_type }
 }
 
 // A room in a regrouping is shown with the bookings of the players whom it names.

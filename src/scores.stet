@@ -1,5 +1,6 @@
 // How well each of a night's charges fits each of its bookings. Room numbers change at the front
 // desk, players swap beds, and a bill may name only one occupant, so no one sign decides.
+import ./bare_rooms { Pins }
 import ./bill { Charge }
 import ./money { Money }
 import ./pairs { Labels }
@@ -116,20 +117,25 @@ pub fn costs_of(
   standings: [Standing],
   bookings: [Booking],
   preferred: Labels,
+  pins: Pins,
   trades: Trades,
 ) -> Costs {
   terms = tonight.terms
   var cells = List<u32>()
   for row, charge in charges {
     preferred_label = preferred.get(charge.room)
+    pin = pins.get(charge.id)
     fee_type = type_of_fee(charge, tonight.bookings, terms)
     for booking in bookings {
       is_allowed = trades.allows(charge, booking)
-        and (charge.keeps is none or charge.keeps == booking.room)
+        and (pin is not some(own) or own.room == booking.room)
         and not (fee_type is some(meant) and is_for_another_type(charge, meant, booking, terms))
       standing = if is_allowed { standings[row] } else { :excluded }
       is_preferred = preferred_label == booking.room
-      cells.push(top_score - score_pair(charge, standing, booking, is_preferred, terms))
+      cells.push(
+        top_score
+          - score_pair(charge, standing, booking, terms, is_preferred, is_pinned: pin is not none)
+      )
     }
   }
 
@@ -155,15 +161,16 @@ fn score_pair(
   charge: Charge,
   standing: Standing,
   booking: Booking,
-  is_preferred: Bool,
   terms: Terms,
+  is_preferred: Bool = false,
+  is_pinned: Bool = false,
 ) -> u32 {
   // A hotel keeps a room under one name after that guest has left and a roommate has stayed on.
   // That's the only way for a name that's off the list to stand for a booking.
   if standing == :off_list and booking.absent_roommates.is_empty() { return 0 }
   names = if standing == :off_list { booking.absent_roommates[..] } else { booking.players[..] }
   price: Money = if charge.kind == :unused { terms.unused_fee(booking.rate) } else { booking.rate }
-  base = score(standing, evidence_for(charge, booking, names, price))
+  base = score(standing, evidence_for(charge, booking, names, price, is_pinned))
   if base == 0 { return 0 }
 
   // Of two pairs that are otherwise equal, the better is the one whose price covers the charge, and
@@ -173,21 +180,28 @@ fn score_pair(
 
 // The higher this is, the likelier it is that the fee is for that booking.
 pub fn fee_fit(fee: Charge, booking: Booking, terms: Terms) -> u32 {
-  score_pair(fee, :fee, booking, false, terms)
+  score_pair(fee, :fee, booking, terms)
 }
 
 pub fn has_nothing_in_common(room: Charge, booking: Booking) -> Bool {
   evidence_for(room, booking, booking.players, booking.rate) == :nothing
 }
 
-fn evidence_for(charge: Charge, booking: Booking, names: [Player], price: Money) -> Evidence {
+// A bare room has the type of the booking that it's pinned to.
+fn evidence_for(
+  charge: Charge,
+  booking: Booking,
+  names: [Player],
+  price: Money,
+  is_pinned: Bool = false,
+) -> Evidence {
   has_name = if charge.players.is_empty() {
     charge.room == booking.room
   } else {
     charge.players.any(player => names.has(player))
   }
 
-  match (has_name, has_type(charge, booking, price)) {
+  match (has_name, is_pinned or has_type(charge, booking, price)) {
     (true, true) => :name_and_type
     (false, true) => :type_only
     (true, false) => if charge.amount == price { :name_and_price } else { :name_only }

@@ -109,6 +109,12 @@ test "an absent player's room is kept if another booking has neither a room nor 
   expect outcome(with_cy, bo_has_moved, unpaid) == "orchestra 240, disputed 50"
 }
 
+test "a waived fee doesn't leave a kept room disputed, where the bill has a gap before it" {
+  list = ["A,twin,Ann,3/1,3/2", "A,twin,Bo,3/1,3/5", "B,single,Cy,3/4,3/5"]
+  expect outcome(list, bo_has_moved, half_fees) == "orchestra 150, disputed 140"
+  expect outcome(list, bo_has_moved, with_free_nights(9)) == "orchestra 240, disputed 50"
+}
+
 test "a second room can account for a booking, and so make an absent player's night private" {
   list = with_cy + ["C,suite,Di,3/4,3/5", "D,suite,Ed,3/4,3/5"]
   suites: List<Str> = ["3/4,103,suite,Di,room,250", "3/4,104,suite,Di,room,250"]

@@ -1,5 +1,5 @@
-// Lemmas that carry the rules from a night's pairs to the whole statement.
-part of statement
+// Lemmas that carry the rules from a night's pairs to the whole stay.
+part of stay
 
 spec fn are_settled(pairs: [Pair], entries: [Entry], date: Date) -> Bool {
   entries.size == pairs.size and every at in 0..pairs.size {

@@ -123,6 +123,11 @@ pub fn costs_of(
   terms = tonight.terms
   var cells = List<u32>()
   for row, charge in charges {
+    if standings[row] == :excluded {
+      cells.grow_by(bookings.size, top_score)
+      continue
+    }
+
     preferred_label = preferred.get(charge.room)
     pin = pins.get(charge.id)
     fee_type = type_of_fee(charge, tonight.bookings, terms)

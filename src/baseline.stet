@@ -74,13 +74,23 @@ fn fills_the_bookings(pairs: [Pair], charges: [Charge], bookings: [Booking], pin
     result
   }
 
-  billed = charges
-    .filter(charge => charge.is_occupied_room())
-    .map(room => (bare_rooms.type_of(room, pins.get(room.id)), room.amount.units))
+  billed = types_and_prices(charges, pins)
   booked = bookings.map(booking => (booking.room_type, booking.rate.units))
+  proof booked_rooms_have_types(charges, bookings)
   prove if rules.has_the_booked_rooms(charges, bookings) { is_permutation(billed, booked) }
   have_same_items(billed, booked)
     and pairs.all(pair => pair.booking is not none or not pair.charge.is_occupied_room())
+}
+
+fn types_and_prices(charges: [Charge], pins: Pins) -> List<(Text, Int)> {
+  spec rooms = charges.filter(charge => rules.is_occupied(charge))
+  claim if every room in rooms { room.room_type != "" } {
+    identical(result, rooms.map(room => (room.room_type, room.amount.units)))
+  }
+
+  charges
+    .filter(charge => charge.is_occupied_room())
+    .map(room => (bare_rooms.type_of(room, pins.get(room.id)), room.amount.units))
 }
 
 fn have_same_items(one: [(Text, Int)], other: [(Text, Int)]) -> Bool {

@@ -65,6 +65,14 @@ proof fn same_rooms(charges: [Charge], bookings: [Booking]) {
   permutation_sum(billed, booked, kind => kind.1)
 }
 
+proof fn booked_rooms_have_types(charges: [Charge], bookings: [Booking]) {
+  claim if rules.has_the_booked_rooms(charges, bookings) {
+    every room in charges { not rules.is_occupied(room) or room.room_type != "" }
+  }
+
+  if rules.has_the_booked_rooms(charges, bookings) { same_rooms(charges, bookings) }
+}
+
 proof fn all_are_housed(pairs: [Pair], charges: [Charge], bookings: [Booking]) {
   require bookings.all_distinct(booking => booking.room)
   require pairing.leaves_no_room_out(pairs, charges, bookings)

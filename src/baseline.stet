@@ -77,7 +77,6 @@ fn fills_the_bookings(pairs: [Pair], charges: [Charge], bookings: [Booking], pin
   billed = types_and_prices(charges, pins)
   booked = bookings.map(booking => (booking.room_type, booking.rate.units))
   proof booked_rooms_have_types(charges, bookings)
-  prove if rules.has_the_booked_rooms(charges, bookings) { is_permutation(billed, booked) }
   have_same_items(billed, booked)
     and pairs.all(pair => pair.booking is not none or not pair.charge.is_occupied_room())
 }

@@ -1,23 +1,60 @@
 # rooming
 
-Reconciles a touring orchestra's rooming list with a hotel's bill, night by night. It follows
-roommate swaps, upgrades and private extensions, even when the bill names only one occupant, and
-prints what the orchestra owes, what each player owes and which charges to dispute.
+This command checks a hotel's bill for a touring orchestra. Ninety musicians rarely sleep exactly
+where the rooming list put them: they swap beds, take better rooms, stay on for a night or don't
+come. The travel manager gives the command the list, the bill and the agreed terms. It works out
+night by night what happened, even where the bill names only one occupant of a room, and prints what
+the orchestra owes, what each player owes and which charges to dispute.
+
+## Checking a bill
+Build the command, and run it on the three files in [example/](example):
 
     stet build
     tmp/main example/list.csv example/bill.csv example/terms.json
 
-The report ([example/report.txt](example/report.txt)) begins with the totals, and then gives each
-player's items, each dispute with its bill lines and its reason, and the swaps:
+The report begins with the totals. Then it gives each player's items, each dispute with its lines on
+the bill and its reason, and the swaps:
 
     The orchestra owes    810.00
     Players owe           452.50
     To dispute            165.00
     The bill's total    1,427.50
 
+    What each player owes (the others owe nothing)
+    Player         Owes  Date        Room  Amount  For
+    Anna Müller  140.00
+                         2027-03-03  201   140.00  private night (twin)
+    Dana Roth     12.50
+                         2027-03-02  202    12.50  extra on line 11
+    Emil Novak   300.00
+                         2027-03-01  305   150.00  upgrade to suite from booking 3 (single, Emil Novak)
+                         2027-03-02  305   150.00  upgrade to suite from booking 3 (single, Emil Novak)
+
+    Charges to dispute
+    Date        Room  Guest       Lines  Billed  Disputed  Why
+    2027-03-01  203   NOVAK/EMIL  6       50.00     50.00  unused fee for a room or guest billed as staying
+    2027-03-02  204   ADE/FEMI    10     115.00     15.00  the agreed rate is 100.00
+                                                   100.00  1 free room night earned, billed at 100.00 with 0.00 credited
+
+    Room swaps
+    Date        Room  Guest      Lines  Change
+    2027-03-02  202   COSTA/BEA  8      twin in place of booking 2 (twin, Chloe Park & Dana Roth)
+
 With `--csv` it prints every charge and who pays it, for a spreadsheet. It exits with 0 when it has
 reconciled the bill, with or without disputes, with 2 for a mistake in the input, and with 3 if the
 output couldn't be written.
+
+The report and this page use a few words in a fixed sense:
+
+- A **booking** is one room on the list for one night. A twin for three nights is three bookings.
+- A **charge** is one item on the bill, such as one room for one night, with its lines added up. The
+  command **pairs** each room with the booking that it stands for, if there is one.
+- A **fee** is what the hotel charges for a booking that stayed empty.
+- A room is **held to** a rate if nobody pays more than that for it. The rest is disputed.
+- An **upgrade** is a dearer type of room than was booked, and its players pay the difference.
+- A **private night** is one that a player adds before or after their listed stay, and pays for.
+- A **kept room** is one that the hotel keeps in the name of a roommate who has left or hasn't yet
+  arrived.
 
 ## The three files
 The list and the bill are UTF-8 CSV, with columns in any order, and other columns are ignored. Dates
@@ -53,58 +90,6 @@ of:
   whole `stay`, or for each `night` by itself.
 - `unused` lets 2 room nights go unused for nothing, and the rest cost 50% of their rate. Without
   it, every such fee is disputed.
-
-## Which moves are followed
-Players may trade beds and rooms, even if the bill names only one occupant of each. Where the names
-show who traded with whom, those rooms keep to those bookings, so that the trade doesn't change what
-anyone else owes. If the bill would look the same had someone else traded, the wrong players can
-still be charged for an upgrade. A swap into other types of room, such as two twins for a triple and
-a single, can be missed unless the bill gives the types and names every occupant.
-
-Three more kinds of move are followed, night by night:
-
-| Move | What the bill has to name | Who pays |
-|-|-|-|
-| A split | One booking's roommates, in several rooms. | The orchestra, if together they cost exactly the booking's rate. If they cost less, it pays each up to its type's agreed rate, if there is one. If they cost more, it's an upgrade, as below. |
-| A shared room | All the players of several bookings, in one room. | The bookings count as one, at the sum of their rates, under the usual rules for overcharges and upgrades. |
-| Any other regrouping | All the players of several bookings, in several rooms. | The orchestra, if the rooms cost exactly what the bookings do. Otherwise the move isn't followed. |
-
-The rooms may name only the players of those bookings. A move isn't followed if a fee is accepted
-for one of its bookings, or another room needs one, such as a room that has traded into it.
-
-Otherwise a split that costs no more than its booking, or a regrouping into more rooms at exactly
-the booked cost, is followed even if its extra room could take another booking. That booking stays
-free for its own room or fee, or else counts as empty. The remaining moves, and any with a room
-billed at 0, which may be a free room, are followed only where a room would otherwise have no
-booking or be an upgrade, or where a move that changes no cost would otherwise be disputed.
-
-A split that costs more than its booking has rules of its own. All its rooms need priced types, and
-at most one may have the booked type. It's followed where a room would otherwise have no booking,
-and if none has the booked type, also where a fee would lose its booking. Each room is then held to
-its type's rate. The orchestra pays up to the booked rate, first towards a room of the booked type,
-and the players in each room share the rest. So if two roommates leave a twin at 140 for singles at
-100, they owe 30 each. In any other dearer split, the extra room takes an empty booking, or else is
-disputed.
-
-**If the bill names only one of those who share a room, it can't show that the other came, so that
-stays an upgrade.** Ask the hotel for every occupant's name.
-
-For free rooms and free unused nights, a move counts for its rooms or its bookings, whichever are
-fewer. Those share evenly what the orchestra pays, and any other bookings count as empty.
-
-A second room in a player's name is paid only if a booking of its type would be empty without that
-room. Otherwise it's disputed, and the rest of the night is as it is without it.
-
-A room with no name or type takes the booking that its number had the night before, if no other room
-has it. It's then treated as if it gave that booking's type.
-
-A hotel may keep a room in the name of a roommate who has left or hasn't yet arrived. Its extras and
-private nights then go to the roommates who are there, apart from extras on the named player's day
-of departure. But such a room is that player's private night if, without it, their shared booking
-has a room and every other booking has a room or a paid fee. The rest of the night is then as it is
-without it.
-
-[NOTES.md](NOTES.md) has the finer rules.
 
 ## Decisions
 The first report is never the last word. Keep what you decide in a fourth file, and give it again
@@ -195,6 +180,60 @@ rules above on rates and on who pays for what don't hold for an amount that's wr
 
 AMOUNT is written as on the bill, and 0 writes off nothing. One that's negative or isn't an amount
 is a mistake in the input.
+
+## When players change rooms
+Players may trade beds and rooms, even if the bill names only one occupant of each. Where the names
+show who traded with whom, those rooms keep to those bookings, so that the trade doesn't change what
+anyone else owes. If the bill would look the same had someone else traded, the wrong players can
+still be charged for an upgrade. A swap into other types of room, such as two twins for a triple and
+a single, can be missed unless the bill gives the types and names every occupant.
+
+There are three more kinds of move, in which the rooms don't each stand for one booking. A move is
+**followed** when the command takes its rooms together to stand for its bookings on that night. If
+it isn't followed, each room needs a booking of its own.
+
+| Move | What the bill has to name | Who pays |
+|-|-|-|
+| A split | One booking's roommates, in several rooms. | The orchestra, if together they cost exactly the booking's rate. If they cost less, it pays each up to its type's agreed rate, if there is one. If they cost more, it's an upgrade, as below. |
+| A shared room | All the players of several bookings, in one room. | The bookings count as one, at the sum of their rates, under the usual rules for overcharges and upgrades. |
+| Any other regrouping | All the players of several bookings, in several rooms. | The orchestra, if the rooms cost exactly what the bookings do. Otherwise the move isn't followed. |
+
+The rooms may name only the players of those bookings. A move isn't followed if a fee is accepted
+for one of its bookings, or another room needs one, such as a room that has traded into it.
+
+Otherwise a split that costs no more than its booking, or a regrouping into more rooms at exactly
+the booked cost, is followed even if its extra room could take another booking. That booking stays
+free for its own room or fee, or else counts as empty. The remaining moves, and any with a room
+billed at 0, which may be a free room, are followed only where a room would otherwise have no
+booking or be an upgrade, or where a move that changes no cost would otherwise be disputed.
+
+A **dearer split,** which costs more than its booking, has rules of its own. All its rooms need priced
+types, and at most one may have the booked type. It's followed where a room would otherwise have no
+booking, and if none has the booked type, also where a fee would lose its booking. Each room is then
+held to its type's rate. The orchestra pays up to the booked rate, first towards a room of the
+booked type, and the players in each room share the rest. So if two roommates leave a twin at 140
+for singles at 100, they owe 30 each. In any other dearer split, the extra room takes an empty
+booking, or else is disputed.
+
+**If the bill names only one of those who share a room, it can't show that the other came, so that
+stays an upgrade.** Ask the hotel for every occupant's name.
+
+For free rooms and free unused nights, a move counts for its rooms or its bookings, whichever are
+fewer. Those share evenly what the orchestra pays, and any other bookings count as empty.
+
+## Second rooms, rooms with no name, and kept rooms
+A second room in a player's name is paid only if a booking of its type would be empty without that
+room. Otherwise it's disputed, and the rest of the night is as it is without it.
+
+A room with no name or type takes the booking that its number had the night before, if no other room
+has it. It's then treated as if it gave that booking's type.
+
+A kept room's extras and private nights go to the roommates who are there, apart from extras on the
+named player's day of departure. But a room in an absent player's name is that player's private
+night if, without it, their shared booking has a room and every other booking has a room or a paid
+fee. The rest of the night is then as it is without it.
+
+[NOTES.md](NOTES.md) has the finer rules, such as how names are matched.
 
 ## Limits
 A bill doesn't show everything, so check these by hand where they matter. Each says what a decision
@@ -370,3 +409,13 @@ what really happened. They also read the outputs back and add them up, and run f
 That a swap or a split at the booked cost changes nothing that anyone else owes is also only tested,
 by comparing generated stays with the same stays as listed. For swaps, those bills name every
 occupant.
+
+## Working on it
+`stet test` runs the tests. A change has to pass `stet prove --thorough`, and then
+`stet test --thorough --scripts`.
+
+[src/main.stet](src/main.stet) reads the files, reconciles them, applies the decisions and write-offs,
+and prints the answer. The hard part is pairing, and [src/stages.stet](src/stages.stet) gives its
+stages in order, with the module for each. The tests share the inputs in
+[src/samples.tests](src/samples.tests), and those that draw a bill build it with
+[src/drawing.tests](src/drawing.tests).

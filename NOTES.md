@@ -71,7 +71,7 @@ Rules 1, 3, 8 and 9 hold whatever is decided or written off. Rules 2 and 4 to 7 
 ### Private nights
 - A private night has to be joined to the player's listed stay by an unbroken run of billed nights, or it's disputed. A night counts if the bill names the player, or has that room with no name or in the name of anyone whose listed stay overlaps theirs. The players whom the bill names pay for it, unless the room is only kept in their name, up to the agreed rate, and for one room a night.
 - An absent player's room is the orchestra's if a shared booking that has lost a roommate is otherwise unaccounted for that night, and is theirs or of the same type. That goes for nights before their stay as for those after it.
-- A fee doesn't account for a booking here if it falls on a free unused night, or has the absent player's name or that room's number.
+- In deciding whether a night is private, a fee doesn't count as paid if it falls on a free unused night, or has the absent player's name or that room's number.
 - A kept room that's the only sign of where a booking's players slept stays the orchestra's if another absent player's room could be the private one, or if only a split's extra room would have its booking (rule 6).
 
 ### Extras, and who pays in a kept room

@@ -51,6 +51,7 @@ The report and this page use a few words in a fixed sense:
   command **pairs** each room with the booking that it stands for, if there is one.
 - A **fee** is what the hotel charges for a booking that stayed empty.
 - A room is **held to** a rate if nobody pays more than that for it. The rest is disputed.
+- A **swap** or a **trade** puts players in other booked rooms or beds than the list gave them.
 - An **upgrade** is a dearer type of room than was booked, and its players pay the difference.
 - A **private night** is one that a player adds before or after their listed stay, and pays for.
 - A **kept room** is one that the hotel keeps in the name of a roommate who has left or hasn't yet
@@ -207,12 +208,12 @@ free for its own room or fee, or else counts as empty. The remaining moves, and 
 billed at 0, which may be a free room, are followed only where a room would otherwise have no
 booking or be an upgrade, or where a move that changes no cost would otherwise be disputed.
 
-A **dearer split,** which costs more than its booking, has rules of its own. All its rooms need priced
-types, and at most one may have the booked type. It's followed where a room would otherwise have no
-booking, and if none has the booked type, also where a fee would lose its booking. Each room is then
-held to its type's rate. The orchestra pays up to the booked rate, first towards a room of the
-booked type, and the players in each room share the rest. So if two roommates leave a twin at 140
-for singles at 100, they owe 30 each. In any other dearer split, the extra room takes an empty
+A **dearer split,** which costs more than its booking, has rules of its own. All its rooms need
+priced types, and at most one may have the booked type. It's followed where a room would otherwise
+have no booking, and if none has the booked type, also where a fee would lose its booking. Each room
+is then held to its type's rate. The orchestra pays up to the booked rate, first towards a room of
+the booked type, and the players in each room share the rest. So if two roommates leave a twin at
+140 for singles at 100, they owe 30 each. In any other dearer split, the extra room takes an empty
 booking, or else is disputed.
 
 **If the bill names only one of those who share a room, it can't show that the other came, so that
@@ -236,9 +237,11 @@ fee. The rest of the night is then as it is without it.
 [NOTES.md](NOTES.md) has the finer rules, such as how names are matched.
 
 ## Limits
-A bill doesn't show everything, so check these by hand where they matter. Each says what a decision
-can put right. It can only move a whole due or a whole disputed part, and to one payer.
+A bill doesn't show everything, and the report doesn't flag what's doubtful, so check these by hand
+where they matter. Some say what a decision can put right. It can only move a whole due or a whole
+disputed part, and to one payer.
 
+### Swaps and upgrades
 - **Ties aren't flagged.** If either of two groups could have traded, upgraded or split up, the
   order of the rows can decide who pays. A double charge is the exception: where nothing else
   decides, the dearer is disputed, and at equal prices the later line. `pay` gives an upgrade to the
@@ -246,10 +249,18 @@ can put right. It can only move a whole due or a whole disputed part, and to one
 - **Players pay for an upgrade even if the hotel chose it.** `dispute` or `pay` puts that right.
 - **A swap into other types of room can be disputed or charged to players** if the bill has no
   names, no types, or one name for each room. `accept` and `pay` put that right.
-- **A room with no name or type can be disputed in full** if its number had no booking the night
-  before, as on a first night or after a change of rooms, or if another room has that booking. It
-  then usually needs an empty booking at exactly its price, so one at 0 doesn't count as a free room
-  that was given. `accept` pays for it, but no decision changes the free rooms.
+- **An unrelated discount can pay for an upgrade or an overcharge,** if they cancel to the cent, and
+  no decision undoes that. But one split's saving doesn't count against another's extra cost, which
+  `pay` can give to the orchestra.
+- **A move that saves money can cost its players.** Two twins at 140 that become a single at 100 and
+  a triple at 170 cost the triple's players 30, though the move saves 10.
+- **A booked player's only room can be disputed in full,** if other rooms take every booking. A
+  split's rooms can do that when someone has moved into its type of room, and so can a room with no
+  name.
+- **A supplement is only an upgrade if its line is the last with a type.** A suite's 150 and then a
+  single's 100, for one room and night, leave the 150 disputed.
+
+### Splits and second rooms
 - **Roommates who take two rooms of the booked type can be charged for an upgrade,** if a cheaper
   booking is empty. On a first night, or if the old room is overcharged, it may be the one who
   stayed who pays. `pay` or `dispute` moves the upgrade, but the orchestra still pays for both
@@ -260,37 +271,81 @@ can put right. It can only move a whole due or a whole disputed part, and to one
 - **If a dearer split's room takes a booking that a shared room gave up, neither move is followed.**
   The split costs its players nothing, and the sharers may pay for an upgrade. `pay` moves that
   upgrade, but nothing charges the split's own rooms to its players.
-- **A departed player pays for extras in their name** if the one who stayed on wasn't their roommate
-  on the list. `pay` puts that right.
+- **A night's splits are weighed together,** so one may be followed that a trade or a fee would have
+  held back by itself. Decisions can move what its players owe, but not change the pairing.
 - **A second room in a player's name is paid** if a booking of its type is otherwise empty. No
   decision disputes it, though `name` can give it to the colleague who had it.
+
+### Rooms with no name or type
+- **A room with no name or type can be disputed in full** if its number had no booking the night
+  before, as on a first night or after a change of rooms, or if another room has that booking. It
+  then usually needs an empty booking at exactly its price, so one at 0 doesn't count as a free room
+  that was given. `accept` pays for it, but no decision changes the free rooms.
+- **A label on the list is taken for the hotel's number if a room has no name.** So a nameless suite
+  in room 3 can be charged as an upgrade to the no-show whose label is 3, and their fee disputed.
+- **A private night with no type is held to the rate of the player's first stay on the list,** among
+  those that it's joined to. After a single and then a suite, a private night in the suite is held
+  to the single's rate. After a dearer room, an overcharge can go to the player.
+
+### Private nights and kept rooms
+- **The orchestra can pay for a private night if the roommate has left the shared room.** If the
+  roommate takes a single whose player shares a twin with another single's, the two sharers also pay
+  20 each. If the roommate is a no-show, the fee for that is disputed.
 - **A kept room can be charged to the absent player** if someone else has moved into its type of
   room, and a fee is paid for the booking that they left. `pay` and `dispute` put that right.
-- **A write-off can pay for a disputed room beside a fee in its guest's name,** as when both are
-  misspelled, if AMOUNT covers the room's whole price. `name` puts that right.
+- **An absent player can also pay for a kept room** if it's billed twice, if it's upgraded while
+  someone else has a private night in the booked type, or if a stray fee takes its booking after a
+  swap, even a fee of 0.
+
+### Extras
+- **A departed player pays for extras in their name** if the one who stayed on wasn't their roommate
+  on the list. `pay` puts that right.
+- **An extra with no name is disputed if its room is billed with no name that night,** even if the
+  night before names the player. `accept` puts that right. On a day when the room changes hands, it
+  goes to the player who arrives, and `pay` puts that right.
+- **A refund can go to another player than the charge did.** In a kept room, an extra on the named
+  player's day of departure is theirs, and its credit the next day is the roommate's.
+- **Repeated `extra` and `group` lines are all paid,** as when a page of the bill is pasted twice.
+
+### Unused fees
 - **A false fee can be paid** if it names a roommate whom no room names, and a booking of that type
   was empty. `dispute` puts that right.
+- **A fee in a stranger's name is paid** if a booking of its type is empty.
 - **A fair fee can be disputed** if it names a player who has traded, or if a split's extra room has
   taken its booking. That happens when another room has traded into the split's booking, or a dearer
   split keeps a room of the booked type. No decision accepts that fee. Such a trade can also leave a
   room charged to a player who has left, which `pay` puts right.
-- **An unrelated discount can pay for an upgrade or an overcharge,** if they cancel to the cent, and
-  no decision undoes that. But one split's saving doesn't count against another's extra cost, which
-  `pay` can give to the orchestra.
-- **A night's splits are weighed together,** so one may be followed that a trade or a fee would have
-  held back by itself. Decisions can move what its players owe, but not change the pairing.
-- **A room that's credited in full but has a line at 0,** such as its tax, counts as a free room
-  that was given, and a fee for it is disputed. No decision changes either.
+- **A fee that's billed in halves with no room number is half disputed.** Neither `accept` nor a
+  write-off pays the second half.
+- **A fee that should be free can be paid** if the bill covers only part of the stay, since the other
+  nights use up the free ones. So does a deputy's night, even if it's accepted, unless a `name`
+  decision gives it to a player.
+- **A fee can be mistaken for one that's free, and so be disputed,** if a credit that comes first
+  under their room number lowers both.
+
+### Free rooms
 - **The free nights are the cheapest,** both for free rooms and for unused bookings. No decision
   changes which they are, though `accept` pays a fee that falls on one.
+- **A room that's credited in full but has a line at 0,** such as its tax, counts as a free room
+  that was given, and a fee for it is disputed. No decision changes either.
+- **A free room that was given is claimed again** if it's part of a split, or is billed to a name
+  such as COMP.
+- **An upgrade's supplement on a free night is disputed** as a free room that wasn't given, and isn't
+  charged to the player.
+- **A `free` line with a positive amount is disputed** as free rooms that weren't given.
+
+### Decisions and write-offs
+- **`accept` or a write-off can pay for a disputed room beside a fee in its guest's name,** as when
+  both are misspelled. A write-off only does if AMOUNT covers the room's whole price. `name` puts
+  that right.
+- **If `--decisions` is given twice, the first file is ignored.**
 
 ## What's proved, and what isn't
 The rules below are proved for every bill that gets a report. They all share three gaps:
 
 - **Which booking a room or a fee stands for is mostly only tested.** The proofs say who pays once
   that's chosen, and not that the choice is right. After a wrong one, the orchestra may pay for a
-  double charge, an upgrade or a private night, or a player for a booked room. See the limits above,
-  and [REVIEWS.md](REVIEWS.md).
+  double charge, an upgrade or a private night, or a player for a booked room. See the limits above.
 - **"Slept in" goes by room numbers and bookings, and not by guests' names.** So it isn't proved that
   a guest's room and an unused fee in their name are never both paid. A decision or a write-off can
   pay for such a room.
@@ -414,8 +469,8 @@ occupant.
 `stet test` runs the tests. A change has to pass `stet prove --thorough`, and then
 `stet test --thorough --scripts`.
 
-[src/main.stet](src/main.stet) reads the files, reconciles them, applies the decisions and write-offs,
-and prints the answer. The hard part is pairing, and [src/stages.stet](src/stages.stet) gives its
-stages in order, with the module for each. The tests share the inputs in
+[src/main.stet](src/main.stet) reads the files, reconciles them, applies the decisions and
+write-offs, and prints the answer. The hard part is pairing, and [src/stages.stet](src/stages.stet)
+gives its stages in order, with the module for each. The tests share the inputs in
 [src/samples.tests](src/samples.tests), and those that draw a bill build it with
 [src/drawing.tests](src/drawing.tests).

@@ -136,3 +136,18 @@ test "a credit with the wrong name or type still takes back the line that it fit
   charge = only_charge(["3/1,101,twin,Bo,room,140", "3/1,101,suite,Ann,room,250", credit])
   expect charge.players == ["Bo Lee"] and charge.room_type == "twin"
 }
+
+// The credits come first, and may be spread over several of the fees under one number.
+test "no two charges have the same id" (seed: u64) {
+  var rng = random.new(seed), postings = List<Text>()
+  list = list_of(["1,single,Ann,3/1,3/2", "2,single,Bo,3/1,3/2", "3,single,Cy,3/1,3/2"])
+  for guest in ["Ann", "Bo", "Cy", "Ann", "Zed", ""] {
+    postings.push("3/1,999,,{guest},unused,{[20, 50][rng.below(2)]}")
+    postings.push("3/1,{101 + rng.below(3)},,{guest},{["room,100", "extra,-3"][rng.below(2)]}")
+  }
+
+  rng.shuffle(edit postings)
+  credits = List.filled_by(rng.below(3), _ => "3/1,999,,,unused,{-1 - rng.below(60)}")
+  ids = gather(bill_of(list, credits + postings), list).map(charge => charge.id)
+  expect Set.of(ids).size == ids.size
+}

@@ -15,12 +15,12 @@ import ./knock_on
 import ./night
 import ./pairing
 import ./pairs { Pair }
+import ./parties { Party }
 import ./regrouping { Regrouping }
 import ./rooming { Booking }
+import ./rules
 import ./scores
 import ./tonight { Tonight }
-import ./parties { Party }
-import ./rules
 
 pub data Paired {
   pairs: List<Pair>,  // There's one for each charge, in the same order.
